@@ -1,0 +1,18 @@
+# Notes
+
+## Open questions
+SPEC.md is a short brief. These are the places where it's silent and the answer matters, with what the service does for now.
+
+1. **Who is an owner?** Anyone with an account who registers a machine. Nothing checks a purchase, and one person with two accounts is two owners.
+2. **Do reviews of a model's other production builds stay on its page after a part changes?** Yes. They're the model's own reviews, so they're shown and counted, and marked as being about different parts. Otherwise a maker could wipe bad reviews by recording a new build. They're lent to a sibling only if that very build matches.
+3. **Which rating counts if an owner has rated several machines that a page draws on?** Their latest rating of the page's own model, or else their latest borrowed one.
+4. **Who removes abuse?** Nobody but the author can remove a post, so that the maker can't hide unfavorable ones. There's no moderation.
+
+## Rules that must always hold
+1. I'm shown another model's remark, rating or answer only if every assembly that determines that quality is the same in both machines, down to its production revision. If nobody has recorded what determines it, nothing is borrowed.
+2. Whatever is borrowed tells me which model it was written about.
+3. Bad reviews reach me just as good ones do: everything that applies is on the page, whatever it says.
+4. An owner counts once in a rating, however many machines they have and however often they rate.
+5. My question goes to the owners of every machine that's equivalent in that respect, and only they can answer it.
+6. I can only review a machine that I've registered, and nobody else can change or remove what I post.
+7. Only engineers can change the record of what a machine is made of.
