@@ -1,0 +1,15 @@
+// What the maker's engineers record: the qualities that owners review.
+
+// The name of a quality or a model in a URL. It has one spelling, so "WM-1" can't be a second
+// "wm-1".
+pub type Code = Text where is_code(it), "must be 1 to 64 lower-case letters, digits, - or _"
+
+fn is_code(text: Str) -> Bool {
+  1 <= text.size <= 64 and text.bytes.all(byte => byte is 'a'..='z' | '0'..='9' | '-' | '_')
+}
+
+// A name for people to read.
+pub type Name = Text
+  where not it.is_blank() and it.char_count() <= 100, "must be 1 to 100 characters"
+
+pub data Quality { name: Name }
