@@ -1,4 +1,6 @@
-// What the maker's engineers record: the qualities that owners review.
+// What the maker's engineers record: the qualities that owners review, the models, and the builds
+// in which each model was made.
+import ./design { Assemblies }
 
 // The name of a quality or a model in a URL. It has one spelling, so "WM-1" can't be a second
 // "wm-1".
@@ -13,3 +15,14 @@ pub type Name = Text
   where not it.is_blank() and it.char_count() <= 100, "must be 1 to 100 characters"
 
 pub data Quality { name: Name }
+pub data Model { name: Name }
+
+// A build is a production run of a model, in which every machine has the same parts. Its number is
+// on the machine's rating plate, and the highest is the one on sale.
+pub type BuildNumber = Int where 1 <= it <= max_build_number
+pub const max_build_number = 9_999
+
+pub data BuildId { model: Code, build: BuildNumber }
+pub BuildId is Ordered
+
+pub data Build { assemblies: Assemblies }

@@ -1,13 +1,26 @@
 // The routes for the catalog, which engineers write.
+import error
 import json { Json }
-import server/http { Anyone, Request, Response, Staff }
+import server/http { Anyone, Created, Reply, Request, Response, Staff }
 import server/verbs { Verbs }
-import ./catalog { Code, Name, Quality }
-import ./state { database }
+import ./catalog { Build, BuildId, BuildNumber, Code, Model, Name, Quality }
+import ./design { Assemblies }
+import ./state { database, State }
+
+const max_assemblies = 1_000
+const max_levels = 16
 
 pub fn add_routes(edit router: http.Router<Text>) {
   router.read("GET /qualities", list_qualities)
   router.write("PUT /qualities/:quality", put_quality)
+  router.read("GET /models", list_models)
+  router.write("PUT /models/:model", put_model)
+  router.read("GET /models/:model/builds/:build", show_build)
+
+  router.with(http.Options { max_body: 1 << 20 }, group => {
+    group.write("POST /models/:model/builds", add_build)
+    group.write("PUT /models/:model/builds/:build", correct_build)
+  })
 }
 
 data Naming is Json { name: Name }
@@ -28,4 +41,96 @@ fn put_quality(caller: Staff<Text>, request: Request, quality: Code, naming: Nam
     state.qualities.put(quality, Quality { name: naming.name })
     http.json_of(200, QualityView { quality, name: naming.name })
   })
+}
+
+data ModelView is Json { model: Text, name: Text, builds: List<BuildNumber> }
+data ModelList is Json { models: List<ModelView> }
+
+fn ModelView.new(state: State, model: Code, name: Str) -> ModelView {
+  ModelView { model, name, builds: state.build_numbers(model) }
+}
+
+fn list_models(_: Anyone, request: Request) -> ModelList {
+  database.read(request, state => {
+    ModelList {
+      models: state.models.all().map(row => ModelView(state, row.key(), row.value().name)),
+    }
+  })
+}
+
+fn put_model(caller: Staff<Text>, request: Request, model: Code, naming: Naming) -> Response {
+  database.write(request, caller, (state, _) => {
+    state.models.put(model, Model { name: naming.name })
+    http.json_of(200, ModelView(state, model, naming.name))
+  })
+}
+
+data NewBuild is Json { build: BuildNumber, assemblies: Assemblies }
+data Correction is Json { assemblies: Assemblies }
+
+fn show_build(_: Staff<Text>, model: Code, build: BuildNumber) -> Response {
+  found = error.found(database.state().builds.get(BuildId { model, build }))
+  text = json.encode_deep(Correction { assemblies: found.assemblies }) catch TooDeep(_) {
+    panic("a saved build is at most 16 levels deep")
+  }
+
+  http.json(200, text)
+}
+
+// A change in production is a new build. This never replaces one, since the reviews of the old
+// parts would then be taken for reviews of the new ones.
+fn add_build(caller: Staff<Text>, request: Request, model: Code, new: NewBuild) -> Response {
+  database.write(request, caller, (state, _) => {
+    found = error.found(state.models.get(model))
+    id = BuildId { model, build: new.build }
+    if state.builds.has(id) {
+      fail error.conflict("That build is already recorded.", code: "build_exists")
+    }
+
+    state.builds.insert(id, checked_build(state, new.assemblies))
+    Created(ModelView(state, model, found.name)).respond()
+  })
+}
+
+// This is for a record that was wrong or incomplete. Pages and inboxes follow it at once.
+fn correct_build(
+  caller: Staff<Text>,
+  request: Request,
+  model: Code,
+  build: BuildNumber,
+  correction: Correction,
+) -> Response {
+  database.write(request, caller, (state, _) => {
+    id = BuildId { model, build }
+    if not state.builds.has(id) { fail error.not_found() }
+
+    state.builds.put(id, checked_build(state, correction.assemblies))
+    http.empty(204)
+  })
+}
+
+fn checked_build(state: State, assemblies: Assemblies) -> Build {
+  count = check_and_count(state, assemblies, max_levels)
+  error.check(
+    count <= max_assemblies,
+    "A build has at most 1,000 assemblies.",
+    code: "too_many_assemblies",
+  )
+  Build { assemblies }
+}
+
+// A misspelled quality is refused, since its assembly would silently be left out of comparisons.
+fn check_and_count(state: State, assemblies: Assemblies, levels_left: Int) -> Int {
+  var count = 0
+  for _, assembly in assemblies {
+    error.check(levels_left > 0, "Assemblies nest at most 16 deep.", code: "too_deep")
+    error.check(
+      assembly.determines.all(quality => state.qualities.has(quality)),
+      "An assembly determines a quality that isn't recorded.",
+      code: "unknown_quality",
+    )
+    count += 1 + check_and_count(state, assembly.contains, levels_left - 1)
+  }
+
+  count
 }

@@ -1,5 +1,5 @@
 import server/scenarios { anonymous, kill, start }
-import ./scenes { log_in, sign_up, with_server }
+import ./scenes { post_build, put_build, log_in, record_range, sign_up, washer, with_server }
 
 with scenarios
 
@@ -22,5 +22,71 @@ test "a quality needs an engineer, a code and a name" {
     expect log_in("admin").put("/qualities/Noise", `{"name":"Noise"}`).status() == 404
     expect log_in("admin").put("/qualities/noise", `{"name":" "}`).status() == 400
     expect anonymous().get("/qualities").int_at("qualities.size") == 0
+  })
+}
+
+test "a new build is listed, and never replaces an earlier one" {
+  with_server(() => {
+    admin = record_range()
+    first = admin.get("/models/aqua/builds/1").body
+    expect post_build(admin, "aqua", 1, washer("B", "DIAL")).text_at("error") == "build_exists"
+    expect post_build(admin, "aqua", 10, washer("C", "DIAL")).status() == 201
+    expect post_build(admin, "aqua", 2, washer("B", "DIAL")).status() == 201
+    expect post_build(admin, "delta", 1, washer("B", "DIAL")).status() == 404
+    expect admin.get("/models/aqua/builds/1").body == first
+    expect anonymous().get("/models").json_at("models.0")
+      == `{"model":"aqua","name":"Aqua","builds":[1,2,10]}`
+  })
+}
+
+test "only an engineer reads or corrects a build" {
+  with_server(() => {
+    (admin, ann) = (record_range(), sign_up("ann"))
+    expect ann.get("/models/aqua/builds/1").status() == 403
+    expect put_build(ann, "aqua", 1, washer("C", "DIAL")).status() == 403
+    expect put_build(admin, "aqua", 2, washer("B", "DIAL")).status() == 404
+    expect put_build(admin, "aqua", 1, washer("B", "DIAL")).status() == 204
+
+    saved = admin.get("/models/aqua/builds/1")
+    expect saved.text_at("assemblies.motor.revision") == "B"
+    expect admin.put("/models/aqua/builds/1", saved.body).status() == 204
+  })
+}
+
+test "a misspelled quality or field is refused, however deep it is" {
+  with_server(() => {
+    admin = record_range()
+    nested = `{"drive":{"part":"D","revision":"A","contains":{"motor":{"part":"M","revision":"A","determines":["noise"]}}}}`
+    expect post_build(admin, "aqua", 2, nested.replace("noise", "nosie")).text_at("error")
+      == "unknown_quality"
+    expect put_build(admin, "aqua", 1, nested.replace("noise", "nosie")).status() == 400
+    expect post_build(admin, "aqua", 2, nested.replace("determines", "determine")).status() == 400
+    expect post_build(admin, "aqua", 2, nested).status() == 201
+  })
+}
+
+fn chain(levels: Int) -> Text {
+  `{"a":{"part":"P","revision":"A","contains":`.repeat(levels) + `{}` + "}}".repeat(levels)
+}
+
+fn row_of(count: Int) -> Text {
+  var slots = List<Text>()
+  for slot in 0..count { slots.push("\"{slot}\":" + `{"part":"P","revision":"A"}`) }
+  "\{{slots.join(",")}}"
+}
+
+test "a build has at most 16 levels and 1,000 assemblies" {
+  with_server(() => {
+    admin = record_range()
+    expect post_build(admin, "aqua", 2, chain(17)).text_at("error") == "too_deep"
+    expect post_build(admin, "aqua", 2, chain(5_000)).status() == 400
+    expect post_build(admin, "aqua", 2, row_of(1_001)).text_at("error") == "too_many_assemblies"
+    expect post_build(admin, "aqua", 2, chain(16)).status() == 201
+    expect post_build(admin, "aqua", 3, row_of(1_000)).status() == 201
+
+    kill()
+    start([])
+    expect admin.get("/models/aqua/builds/2").body.count(`"part"`) == 16
+    expect admin.get("/models/aqua/builds/3").body.count(`"part"`) == 1_000
   })
 }

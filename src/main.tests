@@ -2,26 +2,39 @@
 import server/access_test { Customer }
 import server/request_search
 import server/scenarios { day, wait }
-import ./scenes { log_in, sign_up, with_server }
+import ./scenes { log_in, post_build, put_build, record_range, sign_up, washer, with_server }
 
 with scenarios
 
+fn with_range(scene: fn()) {
+  with_server(() => {
+    _ = record_range()
+    scene()
+  })
+}
+
 // Creates one member. The next two tests find each route by themselves.
 fn set_up_customer(name: Str) -> Customer {
+  admin = log_in("admin")
+  build = admin.get("/models").int_at("models.0.builds.size") + 1
+  nested = `{"drive":{"part":"D","revision":"A","contains":` + washer("A", "DIAL") + "}}"
+  _ = post_build(admin, "aqua", build, nested)
+  _ = put_build(admin, "aqua", build, washer("A", "DIAL"))
+
   Customer {
     people: [sign_up(name)],
-    staff: [log_in("admin")],
-    staff_only: ["PUT /qualities/:quality"],
+    staff: [admin],
+    staff_only: ["PUT /qualities/:quality", "PUT /models/:model", "/models/:model/builds/*"],
   }
 }
 
 test "each route keeps members apart" {
   set_time_limit(5m)
-  access_test.run(with_server, set_up_customer, [:shared("/qualities")])
+  access_test.run(with_range, set_up_customer, [:shared("/qualities"), :shared("GET /models")])
 }
 
 test "no sequence of requests breaks a rule" (seed: request_search.Seed) {
-  request_search.run(with_server, seed, set_up_customer)
+  request_search.run(with_range, seed, set_up_customer)
 }
 
 test "an old session needs the password to delete the account" {

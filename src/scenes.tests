@@ -1,6 +1,7 @@
 // Steps that the scenario tests share. Those run the real server on a simulated network, disk and
 // clock.
-import server/scenarios { TestClient, anonymous, as_user }
+import json
+import server/scenarios { Reply, TestClient, anonymous, as_user }
 import ./main
 
 pub fn with_server(scene: fn()) {
@@ -14,4 +15,38 @@ pub fn sign_up(name: Str) -> TestClient {
 pub fn log_in(name: Str) -> TestClient {
   as_user(name)
     .with_login(anonymous().post("/login", "name={name}&password={name}+password", :form))
+}
+
+// The JSON for a washer's assemblies. Its motor determines noise, and its panel ease of use.
+pub fn washer(motor_revision: Str, panel: Str) -> Text {
+  `{"motor":{"part":"M1","revision":"REVISION","determines":["noise"]},"panel":{"part":"PANEL","revision":"A","determines":["ease"]}}`
+    .replace("REVISION", motor_revision)
+    .replace("PANEL", panel)
+}
+
+pub fn post_build(engineer: TestClient, model: Str, build: Int, assemblies: Str) -> Reply {
+  engineer.post("/models/{model}/builds", "\{\"build\":{build},\"assemblies\":{assemblies}}")
+}
+
+pub fn put_build(engineer: TestClient, model: Str, build: Int, assemblies: Str) -> Reply {
+  engineer.put("/models/{model}/builds/{build}", "\{\"assemblies\":{assemblies}}")
+}
+
+// Records three models, and returns the admin. Aqua shares its motor with Brook. It shares its
+// panel with Creek, whose motor is a later revision.
+pub fn record_range() -> TestClient {
+  admin = log_in("admin")
+  expect admin.put("/qualities/noise", `{"name":"Noise"}`).status() == 200
+  expect admin.put("/qualities/ease", `{"name":"Ease of use"}`).status() == 200
+  for (name, motor_revision, panel) in [
+    ("Aqua", "A", "DIAL"),
+    ("Brook", "A", "TOUCH"),
+    ("Creek", "B", "DIAL"),
+  ] {
+    model = name.lower_ascii()
+    expect admin.put("/models/{model}", json.object().put("name", name).finish()).status() == 200
+    expect post_build(admin, model, 1, washer(motor_revision, panel)).status() == 201
+  }
+
+  admin
 }

@@ -1,9 +1,23 @@
 // These tests break each rule in `State.rules` on purpose. The routes never do, so nothing else
 // would notice if a rule were weakened or removed.
 
+const aqua = BuildId { model: "aqua", build: 1 }
+
+fn sample_state() -> State {
+  var state = State {}
+  state.qualities.put("noise", Quality { name: "Noise" })
+  add_model(edit state, aqua)
+  state
+}
+
+fn add_model(edit state: State, id: BuildId) {
+  state.models.put(id.model, Model { name: "Washer" })
+  state.builds.put(id, Build { assemblies: Map() })
+}
+
 // Returns whether the rules let this member make this edit.
 fn is_allowed(user_id: Str, role: Int = 0, make_edit: fn(edit State)) -> Bool {
-  before = State {}
+  before = sample_state()
   var after = copy before, tx = saved_state.fake_tx(user_id, Moment.epoch(), role)
   make_edit(edit after)
   saved_state.run_rules(before, after, edit tx)
@@ -19,9 +33,23 @@ fn add_qualities(edit state: State, count: Int) {
 test "only engineers change the catalog" {
   expect is_allowed("eve", engineer_role, state => add_qualities(edit state, 1))
   expect not is_allowed("ann", state => add_qualities(edit state, 1))
+  expect not is_allowed("ann", state => state.models.put("aqua", Model { name: "Mine" }))
+
+  second = BuildId { ..aqua, build: 2 }
+  expect is_allowed("eve", engineer_role, state => add_model(edit state, second))
+  expect not is_allowed("ann", state => state.builds.put(second, Build { assemblies: Map() }))
+}
+
+test "the catalog loses nothing, and each build has a model" {
+  expect not is_allowed("eve", engineer_role, state => state.qualities.remove("noise"))
+  expect not is_allowed("eve", engineer_role, state => state.models.remove("aqua"))
+  expect not is_allowed("eve", engineer_role, state => state.builds.remove(aqua))
+  expect not is_allowed("eve", engineer_role, state => {
+    state.builds.put(BuildId { model: "delta", build: 1 }, Build { assemblies: Map() })
+  })
 }
 
 test "there are at most 50 qualities" {
-  expect is_allowed("eve", engineer_role, state => add_qualities(edit state, 50))
-  expect not is_allowed("eve", engineer_role, state => add_qualities(edit state, 51))
+  expect is_allowed("eve", engineer_role, state => add_qualities(edit state, 49))
+  expect not is_allowed("eve", engineer_role, state => add_qualities(edit state, 50))
 }
