@@ -11,11 +11,13 @@ import server/members
 import server/saved_state
 import ./accounts
 import ./engineering
+import ./machines
 import ./state { admin_role, database, engineer_role }
 
 fn add_routes(edit router: http.Router<Text>) {
   accounts.add_routes(edit router)
   engineering.add_routes(edit router)
+  machines.add_routes(edit router)
   router.health("/healthz", () => true)
 }
 

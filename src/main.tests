@@ -15,14 +15,16 @@ fn with_range(scene: fn()) {
 
 // Creates one member. The next two tests find each route by themselves.
 fn set_up_customer(name: Str) -> Customer {
-  admin = log_in("admin")
+  (admin, owner, spare) = (log_in("admin"), sign_up(name), log_in(name))
   build = admin.get("/models").int_at("models.0.builds.size") + 1
   nested = `{"drive":{"part":"D","revision":"A","contains":` + washer("A", "DIAL") + "}}"
   _ = post_build(admin, "aqua", build, nested)
-  _ = put_build(admin, "aqua", build, washer("A", "DIAL"))
+  _ = put_build(admin, "aqua", build, nested.replace("DIAL", "TOUCH"))
+  _ = owner.put("/me/machines/aqua/1", "")
 
   Customer {
-    people: [sign_up(name)],
+    people: [owner],
+    leavers: [(spare, spare.new_request("POST", "/logout", ""))],
     staff: [admin],
     staff_only: ["PUT /qualities/:quality", "PUT /models/:model", "/models/:model/builds/*"],
   }

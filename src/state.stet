@@ -9,11 +9,15 @@ pub const admin_role = 2
 
 // A model's page has a section for every quality.
 const max_qualities = 50
+const max_machines = 20
+
+pub data Machine { registered_at: Moment }
 
 pub type State {
   pub qualities: store.Table<Code, Quality> = store.Table(),
   pub models: store.Table<Code, Model> = store.Table(),
   pub builds: store.Table<BuildId, Build> = store.Table(),
+  pub machines: store.Table<(Text, BuildId), Machine> = store.Table(),  // by owner and build
 }
 
 pub State is store.Tables
@@ -26,12 +30,21 @@ pub fn State.build_numbers(self, model: Code) -> List<BuildNumber> {
   @builds.all().from(first).through(last).map(row => row.key().build)
 }
 
+pub fn State.owns(self, member: Str, build: BuildId) -> Bool { @machines.has((member, build)) }
+
+// Deletes a removed member's rows. The library calls it as that member.
+pub fn State.remove_member(edit self, edit tx: Tx, _member_id: Str) {
+  // A new table won't compile until it's listed here.
+  State { qualities: _, models: _, builds: _, machines: _ } = self
+  _ = @machines.remove_range(:under(tx.user_id))
+}
+
 pub State is saved_state.Stored {
   keeps_members = true
 
   fn rules(before: State, after: State, edit tx: Tx) {
     // A new table won't compile until it's listed here.
-    State { qualities, models, builds } = after
+    State { qualities, models, builds, machines } = after
 
     is_catalog_unchanged = qualities.all_changes(before.qualities, (_, _, _) => false)
       and models.all_changes(before.models, (_, _, _) => false)
@@ -54,6 +67,21 @@ pub State is saved_state.Stored {
       "there are at most 50 qualities",
       qualities.size() <= max_qualities,
       message: "There are too many qualities.",
+    )
+
+    only_own_machines = machines.all_changes(before.machines, ((owner, build), _, row) => {
+      owner == tx.user_id and (row is none or builds.has(build))
+    })
+
+    tx.guard_rule(
+      "a member registers only recorded builds, and only for themselves",
+      only_own_machines,
+    )
+
+    tx.guard_rule(
+      "a member has at most 20 machines",
+      machines.count_under(tx.user_id) <= max_machines,
+      message: "You have too many machines.",
     )
   }
 }

@@ -7,12 +7,17 @@ fn sample_state() -> State {
   var state = State {}
   state.qualities.put("noise", Quality { name: "Noise" })
   add_model(edit state, aqua)
+  register(edit state, "ann", aqua)
   state
 }
 
 fn add_model(edit state: State, id: BuildId) {
   state.models.put(id.model, Model { name: "Washer" })
   state.builds.put(id, Build { assemblies: Map() })
+}
+
+fn register(edit state: State, owner: Str, build: BuildId) {
+  state.machines.put((owner, build), Machine { registered_at: Moment.epoch() })
 }
 
 // Returns whether the rules let this member make this edit.
@@ -52,4 +57,31 @@ test "the catalog loses nothing, and each build has a model" {
 test "there are at most 50 qualities" {
   expect is_allowed("eve", engineer_role, state => add_qualities(edit state, 49))
   expect not is_allowed("eve", engineer_role, state => add_qualities(edit state, 50))
+}
+
+test "a member registers only recorded builds, and only for themselves" {
+  expect is_allowed("bo", state => register(edit state, "bo", aqua))
+  expect not is_allowed("bo", state => register(edit state, "bo", BuildId { ..aqua, build: 2 }))
+  expect not is_allowed("bo", state => register(edit state, "cy", aqua))
+  expect not is_allowed("eve", admin_role, state => state.machines.remove(("ann", aqua)))
+}
+
+test "a member has at most 20 machines" {
+  count = each(20, 21)
+  expect (count == 20) == is_allowed(
+    "eve",
+    engineer_role,
+    state => for build in 1..=count {
+      id = BuildId { ..aqua, build: BuildNumber(build) }
+      add_model(edit state, id)
+      register(edit state, "eve", id)
+    },
+  )
+}
+
+test "a removed member's rows are deleted, and nobody else's are" {
+  var state = sample_state(), tx = saved_state.fake_tx("bo", Moment.epoch())
+  register(edit state, "bo", aqua)
+  state.remove_member(edit tx, "bo")
+  expect state.machines.all().keys() == [("ann", aqua)]
 }
