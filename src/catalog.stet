@@ -25,4 +25,5 @@ pub const max_build_number = 9_999
 pub data BuildId { model: Code, build: BuildNumber }
 pub BuildId is Ordered
 
-pub data Build { assemblies: Assemblies }
+// Every page reads every build, so reading one mustn't copy its assemblies.
+pub data Build { assemblies: Frozen<Assemblies> }

@@ -116,7 +116,7 @@ fn checked_build(state: State, assemblies: Assemblies) -> Build {
     "A build has at most 1,000 assemblies.",
     code: "too_many_assemblies",
   )
-  Build { assemblies }
+  Build { assemblies: Frozen.of(assemblies) }
 }
 
 // A misspelled quality is refused, since its assembly would silently be left out of comparisons.

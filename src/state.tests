@@ -13,7 +13,7 @@ fn sample_state() -> State {
 
 fn add_model(edit state: State, id: BuildId) {
   state.models.put(id.model, Model { name: "Washer" })
-  state.builds.put(id, Build { assemblies: Map() })
+  state.builds.put(id, Build { assemblies: Frozen.of(Map()) })
 }
 
 fn register(edit state: State, owner: Str, build: BuildId) {
@@ -42,7 +42,9 @@ test "only engineers change the catalog" {
 
   second = BuildId { ..aqua, build: 2 }
   expect is_allowed("eve", engineer_role, state => add_model(edit state, second))
-  expect not is_allowed("ann", state => state.builds.put(second, Build { assemblies: Map() }))
+  expect not is_allowed("ann", state => state.builds.put(second, Build {
+    assemblies: Frozen.of(Map()),
+  }))
 }
 
 test "the catalog loses nothing, and each build has a model" {
@@ -50,7 +52,7 @@ test "the catalog loses nothing, and each build has a model" {
   expect not is_allowed("eve", engineer_role, state => state.models.remove("aqua"))
   expect not is_allowed("eve", engineer_role, state => state.builds.remove(aqua))
   expect not is_allowed("eve", engineer_role, state => {
-    state.builds.put(BuildId { model: "delta", build: 1 }, Build { assemblies: Map() })
+    state.builds.put(BuildId { model: "delta", build: 1 }, Build { assemblies: Frozen.of(Map()) })
   })
 }
 

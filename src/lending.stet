@@ -1,0 +1,90 @@
+// Which builds' posts belong on a page. Remarks, ratings, questions and answers all go by this, and
+// it's never told what a post says, so it can't favor the kind ones.
+import json { Json }
+import ./catalog { BuildId, Code }
+import ./design
+import ./state { State }
+
+// What a reader is told about where a post came from. A post that's borrowed always has the same
+// parts. One of the page's own model may be about a build with other parts.
+pub data Source { model: Text, name: Text, build: Int, borrowed: Bool, same_parts: Bool }
+pub Source is Json
+
+// The builds whose posts about `quality` belong on the page of build `page`. It's worked out for
+// each request and never saved, so it can't outlast a correction.
+pub type Scope {
+  pub readonly page: BuildId,
+  pub readonly quality: Code,
+  pub readonly sources: Map<BuildId, Source>,
+}
+
+pub fn Scope.new(state: State, page: BuildId, quality: Code) -> Scope {
+  claim result.page == page and result.quality == quality and result.is_true_of(state)
+
+  var sources = Map<BuildId, Source>()
+  builds = state.builds.all().keys()
+  for done, origin in builds {
+    invariant every id: BuildId {
+      sources.has(id) == (builds[..done].has(id) and applies(state, id, page, quality))
+    }
+
+    same_parts = are_equivalent(state, origin, page, quality)
+    borrowed = origin.model != page.model
+    if borrowed and not same_parts { continue }
+
+    name = state.models.get(origin.model)?.name else panic("each build has a model")
+    sources[origin] = Source {
+      model: origin.model,
+      name,
+      build: origin.build,
+      borrowed,
+      same_parts,
+    }
+  }
+
+  Scope { page, quality, sources }
+}
+
+// Returns whether an owner of one build can speak for the other. They always can for their own.
+pub fn are_equivalent(state: State, one: BuildId, other: BuildId, quality: Code) -> Bool {
+  claim result == is_equivalent(state, one, other, quality)
+
+  if one == other { return true }
+  ours = state.builds.get(one) else return false
+  theirs = state.builds.get(other) else return false
+  design.are_equivalent(ours.assemblies, theirs.assemblies, quality)
+}
+
+// ## The rule, for claims
+
+pub spec fn Scope.is_true_of(self, state: State) -> Bool {
+  (every origin: BuildId {
+    @sources.has(origin) == applies(state, origin, @page, @quality)
+  }) and every origin, source in @sources { describes(source, state, origin, @page, @quality) }
+}
+
+pub spec fn is_equivalent(state: State, one: BuildId, other: BuildId, quality: Code) -> Bool {
+  one == other
+    or (state.builds.row(one) is some(ours)
+      and state.builds.row(other) is some(theirs)
+      and design.same_relevant_parts(ours.assemblies, theirs.assemblies, quality))
+}
+
+pub spec fn applies(state: State, origin: BuildId, page: BuildId, quality: Code) -> Bool {
+  state.builds.row(origin) is not none
+    and (origin.model == page.model or is_equivalent(state, origin, page, quality))
+}
+
+pub spec fn describes(
+  source: Source,
+  state: State,
+  origin: BuildId,
+  page: BuildId,
+  quality: Code,
+) -> Bool {
+  source.model == origin.model
+    and source.build == origin.build
+    and (state.models.row(origin.model) is some(model) and source.name == model.name)
+    and source.borrowed == (origin.model != page.model)
+    and source.same_parts == is_equivalent(state, origin, page, quality)
+}
