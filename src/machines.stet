@@ -4,12 +4,18 @@ import json { Json }
 import server/http { Request, Response, SignedIn }
 import server/verbs { Verbs }
 import ./catalog { BuildId, BuildNumber, Code }
-import ./state { database, Machine }
+import ./state { database, Machine, State }
 
 pub fn add_routes(edit router: http.Router<Text>) {
   router.read("GET /me/machines", list)
   router.write("PUT /me/machines/:model/:build", register)
   router.write("DELETE /me/machines/:model/:build", unregister)
+}
+
+pub fn check_owner(state: State, member: Str, build: BuildId) {
+  if not state.owns(member, build) {
+    fail error.forbidden("Register that machine first.", code: "not_an_owner")
+  }
 }
 
 data MachineView is Json { model: Text, build: Int, registered_at: Moment }

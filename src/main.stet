@@ -12,12 +12,14 @@ import server/saved_state
 import ./accounts
 import ./engineering
 import ./machines
+import ./remarks
 import ./state { admin_role, database, engineer_role }
 
 fn add_routes(edit router: http.Router<Text>) {
   accounts.add_routes(edit router)
   engineering.add_routes(edit router)
   machines.add_routes(edit router)
+  remarks.add_routes(edit router)
   router.health("/healthz", () => true)
 }
 

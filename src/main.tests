@@ -2,7 +2,9 @@
 import server/access_test { Customer }
 import server/request_search
 import server/scenarios { day, wait }
-import ./scenes { log_in, post_build, put_build, record_range, sign_up, washer, with_server }
+import ./scenes {
+  log_in, post_build, put_build, record_range, remark, sign_up, washer, with_server,
+}
 
 with scenarios
 
@@ -21,6 +23,7 @@ fn set_up_customer(name: Str) -> Customer {
   _ = post_build(admin, "aqua", build, nested)
   _ = put_build(admin, "aqua", build, nested.replace("DIAL", "TOUCH"))
   _ = owner.put("/me/machines/aqua/1", "")
+  _ = remark(owner, "aqua", "noise", "{name} finds it quiet")
 
   Customer {
     people: [owner],

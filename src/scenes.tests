@@ -50,3 +50,18 @@ pub fn record_range() -> TestClient {
 
   admin
 }
+
+// Signs up a member who owns the first build of each of these models.
+pub fn owner_of(name: Str, models: [Str]) -> TestClient {
+  owner = sign_up(name)
+  for model in models {
+    expect owner.put("/me/machines/{model}/1", "").status() == 204
+  }
+
+  owner
+}
+
+pub fn remark(owner: TestClient, model: Str, quality: Str, text: Str, build: Int = 1) -> Reply {
+  body = json.object().put("model", model).put("build", build).put("quality", quality)
+  owner.post("/remarks", body.put("text", text).finish())
+}

@@ -2,6 +2,7 @@
 import server/saved_state { Tx }
 import server/store
 import ./catalog { Build, BuildId, BuildNumber, Code, max_build_number, Model, Quality }
+import ./posts { Byline, Posts }
 
 // A higher role includes the lower ones. Shoppers and owners have role 0.
 pub const engineer_role = 1
@@ -9,7 +10,10 @@ pub const admin_role = 2
 
 // A model's page has a section for every quality.
 const max_qualities = 50
+
+// These are for each member. With them, removing a member's rows fits in one change.
 const max_machines = 20
+const max_posts_of_a_kind = 1_000
 
 pub data Machine { registered_at: Moment }
 
@@ -18,6 +22,7 @@ pub type State {
   pub models: store.Table<Code, Model> = store.Table(),
   pub builds: store.Table<BuildId, Build> = store.Table(),
   pub machines: store.Table<(Text, BuildId), Machine> = store.Table(),  // by owner and build
+  pub remarks: Posts = store.Table(),
 }
 
 pub State is store.Tables
@@ -35,8 +40,9 @@ pub fn State.owns(self, member: Str, build: BuildId) -> Bool { @machines.has((me
 // Deletes a removed member's rows. The library calls it as that member.
 pub fn State.remove_member(edit self, edit tx: Tx, _member_id: Str) {
   // A new table won't compile until it's listed here.
-  State { qualities: _, models: _, builds: _, machines: _ } = self
+  State { qualities: _, models: _, builds: _, machines: _, remarks: _ } = self
   _ = @machines.remove_range(:under(tx.user_id))
+  for id in @remarks.all_with_key(it => it.author, tx.user_id).keys() { @remarks.remove(id) }
 }
 
 pub State is saved_state.Stored {
@@ -44,7 +50,7 @@ pub State is saved_state.Stored {
 
   fn rules(before: State, after: State, edit tx: Tx) {
     // A new table won't compile until it's listed here.
-    State { qualities, models, builds, machines } = after
+    State { qualities, models, builds, machines, remarks } = after
 
     is_catalog_unchanged = qualities.all_changes(before.qualities, (_, _, _) => false)
       and models.all_changes(before.models, (_, _, _) => false)
@@ -83,5 +89,26 @@ pub State is saved_state.Stored {
       machines.count_under(tx.user_id) <= max_machines,
       message: "You have too many machines.",
     )
+
+    // There's no exception for staff, so the maker can't remove an unfavorable post.
+    only_own_posts =
+      remarks.all_changes(before.remarks, (_, was, now) => is_own(tx.user_id, was?.by, now?.by))
+    tx.guard_rule("only its author adds, changes or removes a post", only_own_posts)
+
+    only_owners = remarks.all_new_values(before.remarks, row => row.by, by => after.is_by_owner(by))
+    tx.guard_rule("only a machine's owner reviews it", only_owners)
+
+    tx.guard_rule(
+      "a member has at most 1,000 posts of each kind",
+      remarks.count_by(it => it.author, tx.user_id) <= max_posts_of_a_kind,
+      message: "You have too many posts of that kind.",
+    )
   }
 }
+
+// Takes a post's byline from before and after a change, where none means that it didn't exist.
+fn is_own(member: Str, was: Byline?, now: Byline?) -> Bool {
+  (was is none or was?.author_id == member) and (now is none or now?.author_id == member)
+}
+
+fn State.is_by_owner(self, by: Byline) -> Bool { @owns(by.author_id, by.build) }

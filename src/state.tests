@@ -1,6 +1,8 @@
 // These tests break each rule in `State.rules` on purpose. The routes never do, so nothing else
 // would notice if a rule were weakened or removed.
 
+import ./posts { Post }
+
 const aqua = BuildId { model: "aqua", build: 1 }
 
 fn sample_state() -> State {
@@ -8,6 +10,7 @@ fn sample_state() -> State {
   state.qualities.put("noise", Quality { name: "Noise" })
   add_model(edit state, aqua)
   register(edit state, "ann", aqua)
+  state.remarks.put("r1", post_by("ann"))
   state
 }
 
@@ -19,6 +22,12 @@ fn add_model(edit state: State, id: BuildId) {
 fn register(edit state: State, owner: Str, build: BuildId) {
   state.machines.put((owner, build), Machine { registered_at: Moment.epoch() })
 }
+
+fn byline(author: Str) -> Byline {
+  Byline { author_id: author, author_name: author, build: aqua, posted_at: Moment.epoch() }
+}
+
+fn post_by(author: Str) -> Post { Post { by: byline(author), quality: "noise", text: "Loud" } }
 
 // Returns whether the rules let this member make this edit.
 fn is_allowed(user_id: Str, role: Int = 0, make_edit: fn(edit State)) -> Bool {
@@ -81,9 +90,34 @@ test "a member has at most 20 machines" {
   )
 }
 
+test "only its author adds, changes or removes a post" {
+  expect is_allowed("ann", state => state.remarks.remove("r1"))
+  expect not is_allowed("eve", admin_role, state => state.remarks.remove("r1"))
+  expect not is_allowed("bo", state => state.remarks.put("r2", post_by("ann")))
+  expect not is_allowed("bo", state => state.remarks.put("r1", Post {
+    ..post_by("ann"),
+    text: "Quiet",
+  }))
+}
+
+test "only a machine's owner reviews it" {
+  expect is_allowed("ann", state => state.remarks.put("r2", post_by("ann")))
+  expect not is_allowed("bo", state => state.remarks.put("r2", post_by("bo")))
+}
+
+test "a member has at most 1,000 posts of each kind" {
+  count = each(1_000, 1_001)
+  expect (count == 1_000) == is_allowed(
+    "ann",
+    state => for number in 1..=count { state.remarks.put("r{number}", post_by("ann")) },
+  )
+}
+
 test "a removed member's rows are deleted, and nobody else's are" {
   var state = sample_state(), tx = saved_state.fake_tx("bo", Moment.epoch())
   register(edit state, "bo", aqua)
+  state.remarks.put("r2", post_by("bo"))
   state.remove_member(edit tx, "bo")
   expect state.machines.all().keys() == [("ann", aqua)]
+  expect state.remarks.all().keys() == ["r1"]
 }

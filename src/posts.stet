@@ -1,0 +1,29 @@
+// What members write, as it's stored.
+import server/saved_state { Tx }
+import server/store
+import ./catalog { BuildId, Code }
+
+pub type Words = Text
+  where not it.is_blank() and it.char_count() <= 4_000, "must be 1 to 4,000 characters"
+
+// Who wrote a post and when, and which build it's about.
+pub data Byline { author_id: Text, author_name: Text, build: BuildId, posted_at: Moment }
+
+pub fn Byline.new(tx: Tx, build: BuildId) -> Byline {
+  member = tx.members.get(tx.user_id) else panic("only a member posts")
+  Byline { author_id: tx.user_id, author_name: member.name, build, posted_at: tx.now }
+}
+
+// A remark or a question.
+pub data Post { by: Byline, quality: Code, text: Words }
+pub data PostIndexes { author: store.Index<Text>, quality: store.Index<Text> }
+
+pub PostIndexes is store.Indexes<Text, Post> {
+  fn add_keys(edit self, _id: Text, post: Post) {
+    @author.add(post.by.author_id)
+    @quality.add(post.quality)
+  }
+}
+
+// These are kept by id, and ids sort by age.
+pub type Posts = store.Table<Text, Post, store.InMemory, PostIndexes>

@@ -1,0 +1,69 @@
+// Owners' remarks about one quality of a machine.
+import error
+import json { Json }
+import server/http { Created, Reply, Request, Response, SignedIn }
+import server/verbs { Verbs }
+import ./catalog { BuildId, BuildNumber, Code }
+import ./machines
+import ./paging { Listing, Wanted }
+import ./posts { Byline, Post, Words }
+import ./state { database }
+
+pub fn add_routes(edit router: http.Router<Text>) {
+  router.write("POST /remarks", add)
+  router.write("DELETE /remarks/:id", delete)
+  router.read("GET /me/remarks", list_own)
+}
+
+data NewRemark is Json { model: Code, build: BuildNumber, quality: Code, text: Words }
+
+data OwnRemark is Json {
+  id: Text,
+  model: Text,
+  build: Int,
+  quality: Text,
+  text: Text,
+  posted_at: Moment,
+}
+
+fn OwnRemark.new(id: Str, remark: Post) -> OwnRemark {
+  BuildId { model, build } = remark.by.build
+  OwnRemark {
+    id,
+    model,
+    build,
+    quality: remark.quality,
+    text: remark.text,
+    posted_at: remark.by.posted_at,
+  }
+}
+
+fn add(caller: SignedIn<Text>, request: Request, new: NewRemark) -> Response {
+  database.write(request, caller, (state, tx) => {
+    build = BuildId { model: new.model, build: new.build }
+    if not state.qualities.has(new.quality) { fail error.not_found() }
+    machines.check_owner(state, tx.user_id, build)
+
+    id = tx.new_id()
+    remark = Post { by: Byline(tx, build), quality: new.quality, text: new.text }
+    state.remarks.insert(id, remark)
+    Created(OwnRemark(id, remark)).respond()
+  })
+}
+
+fn delete(caller: SignedIn<Text>, request: Request, id: Str) -> Response {
+  database.write(request, caller, (state, tx) => {
+    remark = error.found(state.remarks.get(id))
+    if remark.by.author_id != tx.user_id { fail error.forbidden(code: "not_the_author") }
+
+    state.remarks.remove(id)
+    http.empty(204)
+  })
+}
+
+fn list_own(caller: SignedIn<Text>, request: Request, wanted: Wanted) -> Listing<OwnRemark> {
+  database.read(request, state => {
+    rows = state.remarks.all_with_key(it => it.author, caller.id).reversed()
+    Listing(rows.page(wanted.from, wanted.limit, (id, remark) => OwnRemark(id, remark)))
+  })
+}
