@@ -12,6 +12,7 @@ import server/saved_state
 import ./accounts
 import ./engineering
 import ./machines
+import ./pages
 import ./remarks
 import ./state { admin_role, database, engineer_role }
 
@@ -20,6 +21,7 @@ fn add_routes(edit router: http.Router<Text>) {
   engineering.add_routes(edit router)
   machines.add_routes(edit router)
   remarks.add_routes(edit router)
+  pages.add_routes(edit router)
   router.health("/healthz", () => true)
 }
 

@@ -35,7 +35,7 @@ fn set_up_customer(name: Str) -> Customer {
 
 test "each route keeps members apart" {
   set_time_limit(5m)
-  access_test.run(with_range, set_up_customer, [:shared("/qualities"), :shared("GET /models")])
+  access_test.run(with_range, set_up_customer, [:shared("/qualities"), :shared("GET /models/*")])
 }
 
 test "no sequence of requests breaks a rule" (seed: request_search.Seed) {

@@ -1,0 +1,73 @@
+// A model's page, which anyone may read. It has a section for each quality, with the model's own
+// posts and those that it borrows.
+import error
+import json { Json }
+import server/http { Anyone, Request }
+import server/verbs { Verbs }
+import ./catalog { BuildId, BuildNumber, Code }
+import ./lending { Scope }
+import ./paging { Listing, Wanted }
+import ./remarks { ShownRemark }
+import ./state { database, State }
+
+pub fn add_routes(edit router: http.Router<Text>) {
+  router.read("GET /models/:model", show_page)
+  router.read("GET /models/:model/qualities/:quality/remarks", list_remarks)
+}
+
+// Without a build, a page is for the one on sale.
+data Choice is http.Query { build: BuildNumber? = none }
+
+fn page_id(state: State, model: Code, choice: Choice) -> BuildId {
+  id = BuildId { model, build: choice.build else error.found(state.build_numbers(model).last()) }
+  if not state.builds.has(id) { fail error.not_found() }
+  id
+}
+
+fn scope_of(state: State, model: Code, choice: Choice, quality: Code) -> Scope {
+  if not state.qualities.has(quality) { fail error.not_found() }
+  Scope(state, page_id(state, model, choice), quality)
+}
+
+data Page is Json {
+  model: Text,
+  name: Text,
+  build: Int,
+  builds: List<BuildNumber>,
+  qualities: List<Section>,
+}
+
+data Section { quality: Text, name: Text, remarks: Listing<ShownRemark> }
+
+// A section has the newest few of each list, and says where the rest begins.
+const newest_few = Wanted { limit: 5 }
+
+fn show_page(_: Anyone, request: Request, model: Code, choice: Choice) -> Page {
+  database.read(request, state => {
+    page = page_id(state, model, choice)
+    name = state.models.get(model)?.name else panic("each build has a model")
+    qualities = state.qualities.all().map(row => Section(state, page, row.key(), row.value().name))
+    Page { model, name, build: page.build, builds: state.build_numbers(model), qualities }
+  })
+}
+
+fn Section.new(state: State, page: BuildId, quality: Code, name: Str) -> Section {
+  claim every item in result.remarks.items { remarks.is_rightly_shown(item, state, page, quality) }
+
+  scope = Scope(state, page, quality)
+  Section { quality, name, remarks: remarks.shown(state, scope, newest_few) }
+}
+
+fn list_remarks(
+  _: Anyone,
+  request: Request,
+  model: Code,
+  quality: Code,
+  choice: Choice,
+  wanted: Wanted,
+) -> Listing<ShownRemark> {
+  database.read(
+    request,
+    state => remarks.shown(state, scope_of(state, model, choice, quality), wanted),
+  )
+}

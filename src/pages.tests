@@ -1,0 +1,106 @@
+import server/scenarios { anonymous, wait }
+import ./scenes { owner_of, post_build, put_build, record_range, remark, washer, with_server }
+
+with scenarios
+
+// The texts of the remarks about one quality, from the newest.
+fn texts(model: Str, quality: Str, query: Str = "") -> List<Text> {
+  reply = anonymous().get("/models/{model}/qualities/{quality}/remarks{query}")
+  List.filled_by(reply.int_at("items.size"), at => reply.text_at("items.{at}.text"))
+}
+
+test "good and bad remarks are borrowed for just the qualities whose parts match" {
+  with_server(() => {
+    _ = record_range()
+    ann = owner_of("ann", ["aqua"])
+    for text in ["Whisper quiet", "Deafening"] { _ = remark(ann, "aqua", "noise", text) }
+    for text in ["Simple", "Baffling"] { _ = remark(ann, "aqua", "ease", text) }
+
+    for model in ["aqua", "brook"] {
+      expect texts(model, "noise") == ["Deafening", "Whisper quiet"]
+    }
+
+    for model in ["aqua", "creek"] { expect texts(model, "ease") == ["Baffling", "Simple"] }
+    expect texts("creek", "noise").is_empty() and texts("brook", "ease").is_empty()
+  })
+}
+
+test "a page names the model that each remark was written about" {
+  with_server(() => {
+    _ = record_range()
+    _ = remark(owner_of("ann", ["aqua"]), "aqua", "noise", "Quiet")
+    _ = remark(owner_of("bo", ["brook"]), "brook", "noise", "Loud")
+
+    page = anonymous().get("/models/brook")
+    expect page.text_at("name") == "Brook" and page.text_at("qualities.1.name") == "Noise"
+    expect page.text_at("qualities.1.remarks.items.1.author") == "ann"
+    expect page.json_at("qualities.1.remarks.items.0.source")
+      == `{"model":"brook","name":"Brook","build":1,"borrowed":false,"same_parts":true}`
+    expect page.json_at("qualities.1.remarks.items.1.source")
+      == `{"model":"aqua","name":"Aqua","build":1,"borrowed":true,"same_parts":true}`
+  })
+}
+
+test "a revision in production changes what's borrowed, and loses none of the model's own remarks" {
+  with_server(() => {
+    admin = record_range()
+    for model in ["aqua", "brook", "creek"] {
+      _ = remark(owner_of("{model}-owner", [model]), model, "noise", model)
+    }
+
+    expect post_build(admin, "aqua", 2, washer("B", "DIAL")).status() == 201
+    expect texts("aqua", "noise") == ["creek", "aqua"]
+    expect texts("aqua", "noise", "?build=1") == ["brook", "aqua"]
+    expect texts("brook", "noise") == ["brook", "aqua"]
+    expect texts("creek", "noise") == ["creek"]
+
+    page = anonymous().get("/models/aqua")
+    expect page.int_at("build") == 2
+    expect page.json_at("qualities.1.remarks.items.1.source.same_parts") == "false"
+  })
+}
+
+test "a corrected record moves remarks at once" {
+  with_server(() => {
+    admin = record_range()
+    _ = remark(owner_of("ann", ["aqua"]), "aqua", "noise", "Quiet")
+    expect texts("brook", "noise") == ["Quiet"]
+    expect put_build(admin, "aqua", 1, washer("B", "DIAL")).status() == 204
+    expect texts("brook", "noise").is_empty() and texts("creek", "noise") == ["Quiet"]
+  })
+}
+
+test "a page's cursor leads to the rest of its remarks" {
+  with_server(() => {
+    _ = record_range()
+    ann = owner_of("ann", ["aqua", "creek"])
+    for number in 0..7 {
+      for model in ["aqua", "creek"] { _ = remark(ann, model, "noise", "{model} {number}") }
+    }
+
+    page = anonymous().get("/models/brook")
+    expect page.text_at("qualities.1.remarks.items.4.text") == "aqua 2"
+    expect texts("brook", "noise", "?from={page.text_at("qualities.1.remarks.next")}")
+      == ["aqua 1", "aqua 0"]
+  })
+}
+
+test "there's no page for what isn't recorded" {
+  with_server(() => {
+    expect record_range().put("/models/delta", `{"name":"Delta"}`).status() == 200
+    for path in ["delta", "ebb", "aqua?build=2", "aqua/qualities/smell/remarks"] {
+      expect anonymous().get("/models/{path}").status() == 404
+    }
+  })
+}
+
+test "a member who leaves takes their remarks off every page" {
+  with_server(() => {
+    _ = record_range()
+    ann = owner_of("ann", ["aqua"])
+    _ = remark(ann, "aqua", "noise", "Quiet")
+    expect ann.delete("/me").status() == 204
+    wait(1m)
+    expect texts("aqua", "noise").is_empty() and texts("brook", "noise").is_empty()
+  })
+}
