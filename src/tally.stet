@@ -1,0 +1,54 @@
+// Adds up ratings, so that each owner counts once.
+import ./catalog { BuildId }
+
+pub type Stars = Int where 1 <= it <= 5, "must be 1 to 5"
+pub type Average = Decimal(2)
+
+// One rating that applies to a page. A later one has a greater `sequence`.
+pub data Vote { owner: Text, build: BuildId, is_borrowed: Bool, sequence: Text, stars: Stars }
+
+// Returns each owner's latest rating of the page's own model, or else their latest borrowed one.
+pub fn one_each(votes: [Vote]) -> List<Vote> {
+  claim every chosen in result { votes.has(chosen) }
+  claim every vote in votes {
+    any chosen in result { chosen.owner == vote.owner and not vote.outranks(chosen) }
+  }
+
+  // Nobody gets a second vote by owning a second machine.
+  claim every i in 0..result.size {
+    every j in 0..i { result[i].owner != result[j].owner }
+  }
+
+  var best = Map<Text, Vote>()
+  for done, vote in votes {
+    invariant every owner, chosen in best { chosen.owner == owner and votes.has(chosen) }
+    invariant every seen in votes[..done] {
+      best.get(seen.owner) is some(chosen) and not seen.outranks(chosen)
+    }
+
+    if best.get(vote.owner) is some(earlier) and not vote.outranks(earlier) { continue }
+    best[vote.owner] = vote
+  }
+
+  best.values()
+}
+
+pub fn Vote.outranks(self, other: Vote) -> Bool {
+  if @is_borrowed != other.is_borrowed { other.is_borrowed } else { @sequence > other.sequence }
+}
+
+// A low rating has the same chance to count as a high one.
+pub proof fn stars_never_decide(vote: Vote, other: Vote, stars: Stars, other_stars: Stars) {
+  claim vote.outranks(other)
+    == Vote { ..vote, stars }.outranks(Vote { ..other, stars: other_stars })
+}
+
+// How many gave one star, two stars, and so on.
+pub fn histogram(votes: [Vote]) -> List<Int> {
+  List.filled_by(5, at => votes.count(vote => vote.stars == at + 1))
+}
+
+// This is none if there are no votes.
+pub fn average(votes: [Vote]) -> Average? {
+  Average.from_ratio(votes.sum(vote => Int(vote.stars)), votes.size, :half_even)
+}

@@ -1,0 +1,24 @@
+fn vote(owner: Str, sequence: Str, stars: Stars, is_borrowed: Bool = false) -> Vote {
+  Vote { owner, build: BuildId { model: "aqua", build: 1 }, is_borrowed, sequence, stars }
+}
+
+test "an owner's latest rating counts, in whatever order they're found" {
+  (earlier, later) = (vote("ann", "1", each(1, 5)), vote("ann", "2", 3))
+  expect one_each([earlier, later]) == [later] and one_each([later, earlier]) == [later]
+}
+
+test "a rating of the page's own model beats a later borrowed one" {
+  (own, borrowed) = (vote("ann", "1", each(1, 5)), vote("ann", "2", 3, is_borrowed: true))
+  expect one_each([own, borrowed]) == [own] and one_each([borrowed, own]) == [own]
+}
+
+test "votes are added up" {
+  votes = [vote("ann", "1", 5), vote("bo", "2", 5), vote("cy", "3", 1)]
+  expect one_each(votes).size == 3
+  expect histogram(votes) == [1, 0, 0, 0, 2]
+  expect average(votes) == some(Average.units(367))
+}
+
+test "no votes have no average" {
+  expect histogram([]) == [0, 0, 0, 0, 0] and average([]) is none
+}
