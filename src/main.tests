@@ -3,7 +3,7 @@ import server/access_test { Customer }
 import server/request_search
 import server/scenarios { day, wait }
 import ./scenes {
-  log_in, post_build, put_build, record_range, remark, sign_up, washer, with_server,
+  give_stars, log_in, post_build, put_build, record_range, remark, sign_up, washer, with_server,
 }
 
 with scenarios
@@ -24,6 +24,7 @@ fn set_up_customer(name: Str) -> Customer {
   _ = put_build(admin, "aqua", build, nested.replace("DIAL", "TOUCH"))
   _ = owner.put("/me/machines/aqua/1", "")
   _ = remark(owner, "aqua", "noise", "{name} finds it quiet")
+  _ = give_stars(owner, "aqua", "noise", 4)
 
   Customer {
     people: [owner],

@@ -7,6 +7,7 @@ import server/verbs { Verbs }
 import ./catalog { BuildId, BuildNumber, Code }
 import ./lending { Scope }
 import ./paging { Listing, Wanted }
+import ./ratings { Summary }
 import ./remarks { ShownRemark }
 import ./state { database, State }
 
@@ -37,7 +38,7 @@ data Page is Json {
   qualities: List<Section>,
 }
 
-data Section { quality: Text, name: Text, remarks: Listing<ShownRemark> }
+data Section { quality: Text, name: Text, rating: Summary, remarks: Listing<ShownRemark> }
 
 // A section has the newest few of each list, and says where the rest begins.
 const newest_few = Wanted { limit: 5 }
@@ -55,7 +56,12 @@ fn Section.new(state: State, page: BuildId, quality: Code, name: Str) -> Section
   claim every item in result.remarks.items { remarks.is_rightly_shown(item, state, page, quality) }
 
   scope = Scope(state, page, quality)
-  Section { quality, name, remarks: remarks.shown(state, scope, newest_few) }
+  Section {
+    quality,
+    name,
+    rating: ratings.summary(state, scope),
+    remarks: remarks.shown(state, scope, newest_few),
+  }
 }
 
 fn list_remarks(

@@ -2,6 +2,7 @@
 import server/saved_state { Tx }
 import server/store
 import ./catalog { BuildId, Code }
+import ./tally { Stars }
 
 pub type Words = Text
   where not it.is_blank() and it.char_count() <= 4_000, "must be 1 to 4,000 characters"
@@ -27,3 +28,15 @@ pub PostIndexes is store.Indexes<Text, Post> {
 
 // These are kept by id, and ids sort by age.
 pub type Posts = store.Table<Text, Post, store.InMemory, PostIndexes>
+
+// Keyed by quality, build and owner, so rating again replaces the earlier one. A later rating has a
+// greater `sequence`, even if the clock is set back.
+pub type RatingKey = (Code, BuildId, Text)
+pub data Rating { stars: Stars, sequence: Text }
+pub data RatingIndexes { author: store.Index<Text> }
+
+pub RatingIndexes is store.Indexes<RatingKey, Rating> {
+  fn add_keys(edit self, key: RatingKey, _rating: Rating) { @author.add(key.2) }
+}
+
+pub type Ratings = store.Table<RatingKey, Rating, store.InMemory, RatingIndexes>

@@ -65,3 +65,13 @@ pub fn remark(owner: TestClient, model: Str, quality: Str, text: Str, build: Int
   body = json.object().put("model", model).put("build", build).put("quality", quality)
   owner.post("/remarks", body.put("text", text).finish())
 }
+
+pub fn give_stars(
+  owner: TestClient,
+  model: Str,
+  quality: Str,
+  stars: Int,
+  build: Int = 1,
+) -> Reply {
+  owner.put("/me/ratings/{model}/{build}/{quality}", json.object().put("stars", stars).finish())
+}

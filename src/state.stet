@@ -2,7 +2,7 @@
 import server/saved_state { Tx }
 import server/store
 import ./catalog { Build, BuildId, BuildNumber, Code, max_build_number, Model, Quality }
-import ./posts { Byline, Posts }
+import ./posts { Byline, Posts, Ratings }
 
 // A higher role includes the lower ones. Shoppers and owners have role 0.
 pub const engineer_role = 1
@@ -23,6 +23,7 @@ pub type State {
   pub builds: store.Table<BuildId, Build> = store.Table(),
   pub machines: store.Table<(Text, BuildId), Machine> = store.Table(),  // by owner and build
   pub remarks: Posts = store.Table(),
+  pub ratings: Ratings = store.Table(),
 }
 
 pub State is store.Tables
@@ -40,9 +41,10 @@ pub fn State.owns(self, member: Str, build: BuildId) -> Bool { @machines.has((me
 // Deletes a removed member's rows. The library calls it as that member.
 pub fn State.remove_member(edit self, edit tx: Tx, _member_id: Str) {
   // A new table won't compile until it's listed here.
-  State { qualities: _, models: _, builds: _, machines: _, remarks: _ } = self
+  State { qualities: _, models: _, builds: _, machines: _, remarks: _, ratings: _ } = self
   _ = @machines.remove_range(:under(tx.user_id))
   for id in @remarks.all_with_key(it => it.author, tx.user_id).keys() { @remarks.remove(id) }
+  for key in @ratings.all_with_key(it => it.author, tx.user_id).keys() { @ratings.remove(key) }
 }
 
 pub State is saved_state.Stored {
@@ -50,7 +52,7 @@ pub State is saved_state.Stored {
 
   fn rules(before: State, after: State, edit tx: Tx) {
     // A new table won't compile until it's listed here.
-    State { qualities, models, builds, machines, remarks } = after
+    State { qualities, models, builds, machines, remarks, ratings } = after
 
     is_catalog_unchanged = qualities.all_changes(before.qualities, (_, _, _) => false)
       and models.all_changes(before.models, (_, _, _) => false)
@@ -91,16 +93,23 @@ pub State is saved_state.Stored {
     )
 
     // There's no exception for staff, so the maker can't remove an unfavorable post.
-    only_own_posts =
-      remarks.all_changes(before.remarks, (_, was, now) => is_own(tx.user_id, was?.by, now?.by))
+    only_own_posts = remarks.all_changes(
+      before.remarks,
+      (_, was, now) => is_own(tx.user_id, was?.by, now?.by),
+    ) and ratings.all_changes(before.ratings, ((_, _, owner), _, _) => owner == tx.user_id)
     tx.guard_rule("only its author adds, changes or removes a post", only_own_posts)
 
     only_owners = remarks.all_new_values(before.remarks, row => row.by, by => after.is_by_owner(by))
+      and ratings.all_changes(
+        before.ratings,
+        ((_, build, owner), _, row) => row is none or after.owns(owner, build),
+      )
     tx.guard_rule("only a machine's owner reviews it", only_owners)
 
     tx.guard_rule(
       "a member has at most 1,000 posts of each kind",
-      remarks.count_by(it => it.author, tx.user_id) <= max_posts_of_a_kind,
+      remarks.count_by(it => it.author, tx.user_id) <= max_posts_of_a_kind
+        and ratings.count_by(it => it.author, tx.user_id) <= max_posts_of_a_kind,
       message: "You have too many posts of that kind.",
     )
   }

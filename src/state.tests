@@ -1,7 +1,7 @@
 // These tests break each rule in `State.rules` on purpose. The routes never do, so nothing else
 // would notice if a rule were weakened or removed.
 
-import ./posts { Post }
+import ./posts { Post, Rating }
 
 const aqua = BuildId { model: "aqua", build: 1 }
 
@@ -11,6 +11,7 @@ fn sample_state() -> State {
   add_model(edit state, aqua)
   register(edit state, "ann", aqua)
   state.remarks.put("r1", post_by("ann"))
+  rate(edit state, "ann")
   state
 }
 
@@ -28,6 +29,10 @@ fn byline(author: Str) -> Byline {
 }
 
 fn post_by(author: Str) -> Post { Post { by: byline(author), quality: "noise", text: "Loud" } }
+
+fn rate(edit state: State, owner: Str, quality: Code = "noise") {
+  state.ratings.put((quality, aqua, owner), Rating { stars: 1, sequence: "1" })
+}
 
 // Returns whether the rules let this member make this edit.
 fn is_allowed(user_id: Str, role: Int = 0, make_edit: fn(edit State)) -> Bool {
@@ -93,6 +98,8 @@ test "a member has at most 20 machines" {
 test "only its author adds, changes or removes a post" {
   expect is_allowed("ann", state => state.remarks.remove("r1"))
   expect not is_allowed("eve", admin_role, state => state.remarks.remove("r1"))
+  expect not is_allowed("eve", admin_role, state => state.ratings.remove(("noise", aqua, "ann")))
+  expect not is_allowed("bo", state => rate(edit state, "ann", "ease"))
   expect not is_allowed("bo", state => state.remarks.put("r2", post_by("ann")))
   expect not is_allowed("bo", state => state.remarks.put("r1", Post {
     ..post_by("ann"),
@@ -103,6 +110,8 @@ test "only its author adds, changes or removes a post" {
 test "only a machine's owner reviews it" {
   expect is_allowed("ann", state => state.remarks.put("r2", post_by("ann")))
   expect not is_allowed("bo", state => state.remarks.put("r2", post_by("bo")))
+  expect is_allowed("ann", state => rate(edit state, "ann", "ease"))
+  expect not is_allowed("bo", state => rate(edit state, "bo"))
 }
 
 test "a member has at most 1,000 posts of each kind" {
@@ -111,13 +120,19 @@ test "a member has at most 1,000 posts of each kind" {
     "ann",
     state => for number in 1..=count { state.remarks.put("r{number}", post_by("ann")) },
   )
+  expect (count == 1_000) == is_allowed(
+    "ann",
+    state => for number in 1..count { rate(edit state, "ann", Code("q{number}")) },
+  )
 }
 
 test "a removed member's rows are deleted, and nobody else's are" {
   var state = sample_state(), tx = saved_state.fake_tx("bo", Moment.epoch())
   register(edit state, "bo", aqua)
   state.remarks.put("r2", post_by("bo"))
+  rate(edit state, "bo")
   state.remove_member(edit tx, "bo")
   expect state.machines.all().keys() == [("ann", aqua)]
   expect state.remarks.all().keys() == ["r1"]
+  expect state.ratings.all().keys() == [("noise", aqua, "ann")]
 }

@@ -1,0 +1,163 @@
+// Owners' ratings of one quality of a machine.
+import error
+import json { Json }
+import server/http { Request, Response, SignedIn }
+import server/verbs { Verbs }
+import ./catalog { BuildId, BuildNumber, Code }
+import ./lending { Scope, Source }
+import ./machines
+import ./paging { Listing, Wanted }
+import ./posts { Rating }
+import ./state { database, State }
+import ./tally { Average, Stars, Vote }
+
+pub fn add_routes(edit router: http.Router<Text>) {
+  router.write("PUT /me/ratings/:model/:build/:quality", rate)
+  router.write("DELETE /me/ratings/:model/:build/:quality", delete)
+  router.read("GET /me/ratings", list_own)
+}
+
+data NewRating is Json { stars: Stars }
+
+fn rate(
+  caller: SignedIn<Text>,
+  request: Request,
+  model: Code,
+  build: BuildNumber,
+  quality: Code,
+  new: NewRating,
+) -> Response {
+  database.write(request, caller, (state, tx) => {
+    id = BuildId { model, build }
+    if not state.qualities.has(quality) { fail error.not_found() }
+    machines.check_owner(state, tx.user_id, id)
+
+    state.ratings.put((quality, id, tx.user_id), Rating { stars: new.stars, sequence: tx.new_id() })
+    http.empty(204)
+  })
+}
+
+fn delete(
+  caller: SignedIn<Text>,
+  request: Request,
+  model: Code,
+  build: BuildNumber,
+  quality: Code,
+) -> Response {
+  database.write(request, caller, (state, tx) => {
+    key = (quality, BuildId { model, build }, tx.user_id)
+    if not state.ratings.has(key) { fail error.not_found() }
+
+    state.ratings.remove(key)
+    http.empty(204)
+  })
+}
+
+data OwnRating is Json { model: Text, build: Int, quality: Text, stars: Int }
+
+fn list_own(caller: SignedIn<Text>, request: Request, wanted: Wanted) -> Listing<OwnRating> {
+  database.read(request, state => {
+    rows = state.ratings.all_with_key(it => it.author, caller.id)
+    Listing(rows.page(wanted.from, wanted.limit, ((quality, id, _), rating) => {
+      OwnRating { model: id.model, build: id.build, quality, stars: rating.stars }
+    }))
+  })
+}
+
+// ## On a page
+
+// `sources` says how many of the owners rated each build, so a borrowed rating names its model too.
+pub data Summary { owners: Int, average: Average?, stars: List<Int>, sources: List<Share> }
+pub Summary is Json { writes_null = true }
+pub data Share { source: Source, owners: Int }
+
+pub fn summary(state: State, scope: Scope) -> Summary {
+  counted = counted_votes(state, scope)
+  by_build = counted.group_by(vote => vote.build)
+  sources = scope.sources.filter_map((build, source) => {
+    Share { source, owners: (try by_build.get(build)).size }
+  })
+
+  Summary {
+    owners: counted.size,
+    average: tally.average(counted),
+    stars: tally.histogram(counted),
+    sources,
+  }
+}
+
+// One vote for each owner who has a rating that applies to the page, and no others.
+fn counted_votes(state: State, scope: Scope) -> List<Vote> {
+  claim every i in 0..result.size {
+    every j in 0..i { result[i].owner != result[j].owner }
+  }
+
+  claim if scope.is_true_of(state) {
+    every vote in result {
+      is_saved(vote, state, scope.quality)
+        and lending.applies(state, vote.build, scope.page, scope.quality)
+    }
+  }
+
+  claim every build: BuildId {
+    every owner: Text {
+      if scope.is_true_of(state)
+          and lending.applies(state, build, scope.page, scope.quality)
+          and state.ratings.row((scope.quality, build, owner)) is not none {
+        any vote in result { vote.owner == owner }
+      }
+    }
+  }
+
+  tally.one_each(votes_in(state, scope))
+}
+
+// Every rating in the scope, high or low, and no others.
+fn votes_in(state: State, scope: Scope) -> List<Vote> {
+  claim every vote in result {
+    scope.sources.has(vote.build) and is_saved(vote, state, scope.quality)
+  }
+
+  claim every build: BuildId {
+    if scope.sources.has(build) { has_all_of(result, state, scope.quality, build) }
+  }
+
+  var votes = List<Vote>()
+  for build, source in scope.sources {
+    invariant every vote in votes {
+      scope.sources.has(vote.build) and is_saved(vote, state, scope.quality)
+    }
+
+    invariant every done: BuildId {
+      if scope.sources.has(done) and not _rest.has(done) {
+        has_all_of(votes, state, scope.quality, done)
+      }
+    }
+
+    votes.append(votes_on(state, scope.quality, build, source.borrowed))
+  }
+
+  votes
+}
+
+fn votes_on(state: State, quality: Code, build: BuildId, is_borrowed: Bool) -> List<Vote> {
+  claim every vote in result { vote.build == build and is_saved(vote, state, quality) }
+  claim has_all_of(result, state, quality, build)
+
+  state.ratings.all().under((quality, build)).to_list().map((((_, _, owner), rating)) => {
+    Vote { owner, build, is_borrowed, sequence: rating.sequence, stars: rating.stars }
+  })
+}
+
+spec fn is_saved(vote: Vote, state: State, quality: Code) -> Bool {
+  state.ratings.row((quality, vote.build, vote.owner)) is some(rating)
+    and vote.stars == rating.stars
+}
+
+spec fn has_all_of(votes: [Vote], state: State, quality: Code, build: BuildId) -> Bool {
+  every owner: Text {
+    if state.ratings.row((quality, build, owner)) is not none {
+      any vote in votes { vote.owner == owner and vote.build == build }
+    }
+  }
+}

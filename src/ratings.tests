@@ -1,0 +1,75 @@
+import tasks
+import server/scenarios { anonymous }
+import ./scenes { give_stars, owner_of, post_build, record_range, washer, with_server }
+
+with scenarios
+
+// A field of the noise rating on a model's page.
+fn noise(model: Str, field: Str) -> Text {
+  anonymous().get("/models/{model}").json_at("qualities.1.rating.{field}")
+}
+
+test "high and low ratings are borrowed alike, and their models are named" {
+  with_server(() => {
+    _ = record_range()
+    expect give_stars(owner_of("ann", ["aqua"]), "aqua", "noise", 5).status() == 204
+    expect give_stars(owner_of("bo", ["aqua"]), "aqua", "noise", 1).status() == 204
+    expect give_stars(owner_of("cy", ["brook"]), "brook", "noise", 4).status() == 204
+
+    expect noise("brook", "owners") == "3" and noise("brook", "average") == "3.33"
+    expect noise("brook", "stars") == "[1,0,0,1,1]"
+    expect noise("brook", "sources.0")
+      == `{"source":{"model":"aqua","name":"Aqua","build":1,"borrowed":true,"same_parts":true},"owners":2}`
+    expect noise("creek", "owners") == "0" and noise("creek", "average") == "null"
+    expect noise("creek", "sources") == "[]"
+  })
+}
+
+test "an owner of several machines counts once on each page" {
+  with_server(() => {
+    admin = record_range()
+    expect post_build(admin, "creek", 2, washer("A", "DIAL")).status() == 201
+    ann = owner_of("ann", ["aqua", "brook"])
+    _ = give_stars(ann, "brook", "noise", 2)
+    _ = give_stars(ann, "aqua", "noise", 5)
+    expect noise("aqua", "stars") == "[0,0,0,0,1]" and noise("brook", "stars") == "[0,1,0,0,0]"
+    expect noise("creek", "stars") == "[0,0,0,0,1]"
+
+    _ = give_stars(ann, "brook", "noise", 1)
+    expect noise("creek", "stars") == "[1,0,0,0,0]" and noise("creek", "sources.size") == "1"
+
+    expect ann.delete("/me/ratings/brook/1/noise").status() == 204
+    expect ann.delete("/me/ratings/brook/1/noise").status() == 404
+    expect noise("brook", "stars") == "[0,0,0,0,1]"
+    expect ann.get("/me/ratings").json_at("items")
+      == `[{"model":"aqua","build":1,"quality":"noise","stars":5}]`
+  })
+}
+
+test "ratings that one owner sends at the same time count once" {
+  with_server(() => {
+    _ = record_range()
+    (ann, bo) = (owner_of("ann", ["aqua", "brook"]), owner_of("bo", ["aqua"]))
+    sent = [(ann, "aqua"), (ann, "aqua"), (ann, "brook"), (bo, "aqua")]
+    statuses = simulate(
+      only: [],
+      () => tasks.map_index(4, at => give_stars(sent[at].0, sent[at].1, "noise", 5).status()),
+    )
+    expect statuses.all(status => status == 204)
+    expect noise("aqua", "stars") == "[0,0,0,0,2]" and noise("brook", "owners") == "2"
+  })
+}
+
+test "a rating needs an owner, a recorded quality and 1 to 5 stars" {
+  with_server(() => {
+    _ = record_range()
+    ann = owner_of("ann", ["aqua"])
+    expect give_stars(ann, "brook", "noise", 3).status() == 403
+    expect give_stars(ann, "aqua", "smell", 3).status() == 404
+    for stars in [0, 6] {
+      expect give_stars(ann, "aqua", "noise", stars).status() == 400
+    }
+
+    expect noise("aqua", "owners") == "0"
+  })
+}
