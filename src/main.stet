@@ -13,6 +13,7 @@ import ./accounts
 import ./engineering
 import ./machines
 import ./pages
+import ./questions
 import ./ratings
 import ./remarks
 import ./state { admin_role, database, engineer_role }
@@ -23,6 +24,7 @@ fn add_routes(edit router: http.Router<Text>) {
   machines.add_routes(edit router)
   remarks.add_routes(edit router)
   ratings.add_routes(edit router)
+  questions.add_routes(edit router)
   pages.add_routes(edit router)
   router.health("/healthz", () => true)
 }

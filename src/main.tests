@@ -3,7 +3,8 @@ import server/access_test { Customer }
 import server/request_search
 import server/scenarios { day, wait }
 import ./scenes {
-  give_stars, log_in, post_build, put_build, record_range, remark, sign_up, washer, with_server,
+  ask_about, give_stars, log_in, post_build, put_build, record_range, remark, sign_up, washer,
+  with_server,
 }
 
 with scenarios
@@ -25,6 +26,7 @@ fn set_up_customer(name: Str) -> Customer {
   _ = owner.put("/me/machines/aqua/1", "")
   _ = remark(owner, "aqua", "noise", "{name} finds it quiet")
   _ = give_stars(owner, "aqua", "noise", 4)
+  _ = ask_about(owner, "brook", "noise", "{name} wonders if it hums")
 
   Customer {
     people: [owner],

@@ -7,6 +7,7 @@ import server/verbs { Verbs }
 import ./catalog { BuildId, BuildNumber, Code }
 import ./lending { Scope }
 import ./paging { Listing, Wanted }
+import ./questions { ShownQuestion }
 import ./ratings { Summary }
 import ./remarks { ShownRemark }
 import ./state { database, State }
@@ -14,20 +15,15 @@ import ./state { database, State }
 pub fn add_routes(edit router: http.Router<Text>) {
   router.read("GET /models/:model", show_page)
   router.read("GET /models/:model/qualities/:quality/remarks", list_remarks)
+  router.read("GET /models/:model/qualities/:quality/questions", list_questions)
 }
 
 // Without a build, a page is for the one on sale.
 data Choice is http.Query { build: BuildNumber? = none }
 
-fn page_id(state: State, model: Code, choice: Choice) -> BuildId {
-  id = BuildId { model, build: choice.build else error.found(state.build_numbers(model).last()) }
-  if not state.builds.has(id) { fail error.not_found() }
-  id
-}
-
 fn scope_of(state: State, model: Code, choice: Choice, quality: Code) -> Scope {
   if not state.qualities.has(quality) { fail error.not_found() }
-  Scope(state, page_id(state, model, choice), quality)
+  Scope(state, error.found(state.find_build(model, choice.build)), quality)
 }
 
 data Page is Json {
@@ -38,14 +34,20 @@ data Page is Json {
   qualities: List<Section>,
 }
 
-data Section { quality: Text, name: Text, rating: Summary, remarks: Listing<ShownRemark> }
+data Section {
+  quality: Text,
+  name: Text,
+  rating: Summary,
+  remarks: Listing<ShownRemark>,
+  questions: Listing<ShownQuestion>,
+}
 
 // A section has the newest few of each list, and says where the rest begins.
 const newest_few = Wanted { limit: 5 }
 
 fn show_page(_: Anyone, request: Request, model: Code, choice: Choice) -> Page {
   database.read(request, state => {
-    page = page_id(state, model, choice)
+    page = error.found(state.find_build(model, choice.build))
     name = state.models.get(model)?.name else panic("each build has a model")
     qualities = state.qualities.all().map(row => Section(state, page, row.key(), row.value().name))
     Page { model, name, build: page.build, builds: state.build_numbers(model), qualities }
@@ -61,6 +63,7 @@ fn Section.new(state: State, page: BuildId, quality: Code, name: Str) -> Section
     name,
     rating: ratings.summary(state, scope),
     remarks: remarks.shown(state, scope, newest_few),
+    questions: questions.shown(state, scope, newest_few),
   }
 }
 
@@ -75,5 +78,19 @@ fn list_remarks(
   database.read(
     request,
     state => remarks.shown(state, scope_of(state, model, choice, quality), wanted),
+  )
+}
+
+fn list_questions(
+  _: Anyone,
+  request: Request,
+  model: Code,
+  quality: Code,
+  choice: Choice,
+  wanted: Wanted,
+) -> Listing<ShownQuestion> {
+  database.read(
+    request,
+    state => questions.shown(state, scope_of(state, model, choice, quality), wanted),
   )
 }

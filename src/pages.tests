@@ -1,12 +1,13 @@
 import server/scenarios { anonymous, wait }
-import ./scenes { owner_of, post_build, put_build, record_range, remark, washer, with_server }
+import ./scenes {
+  column, owner_of, post_build, put_build, record_range, remark, washer, with_server,
+}
 
 with scenarios
 
 // The texts of the remarks about one quality, from the newest.
 fn texts(model: Str, quality: Str, query: Str = "") -> List<Text> {
-  reply = anonymous().get("/models/{model}/qualities/{quality}/remarks{query}")
-  List.filled_by(reply.int_at("items.size"), at => reply.text_at("items.{at}.text"))
+  column(anonymous().get("/models/{model}/qualities/{quality}/remarks{query}"), "text")
 }
 
 test "good and bad remarks are borrowed for just the qualities whose parts match" {

@@ -1,7 +1,10 @@
-// What members write, as it's stored.
+// What members write, as it's stored, and what remarks and questions have in common.
+import error
+import json { Json }
 import server/saved_state { Tx }
 import server/store
 import ./catalog { BuildId, Code }
+import ./paging { Listing, Wanted }
 import ./tally { Stars }
 
 pub type Words = Text
@@ -28,6 +31,27 @@ pub PostIndexes is store.Indexes<Text, Post> {
 
 // These are kept by id, and ids sort by age.
 pub type Posts = store.Table<Text, Post, store.InMemory, PostIndexes>
+
+// A post as its author sees it.
+pub data OwnPost { id: Text, model: Text, build: Int, quality: Text, text: Text, posted_at: Moment }
+pub OwnPost is Json
+
+pub fn OwnPost.new(id: Str, post: Post) -> OwnPost {
+  BuildId { model, build } = post.by.build
+  OwnPost { id, model, build, quality: post.quality, text: post.text, posted_at: post.by.posted_at }
+}
+
+pub fn list_own(posts: Posts, member: Str, wanted: Wanted) -> Listing<OwnPost> {
+  rows = posts.all_with_key(it => it.author, member).reversed()
+  Listing(rows.page(wanted.from, wanted.limit, (id, post) => OwnPost(id, post)))
+}
+
+pub fn remove_own(edit posts: Posts, member: Str, id: Str) {
+  post = error.found(posts.get(id))
+  if post.by.author_id != member { fail error.forbidden(code: "not_the_author") }
+
+  posts.remove(id)
+}
 
 // Keyed by quality, build and owner, so rating again replaces the earlier one. A later rating has a
 // greater `sequence`, even if the clock is set back.

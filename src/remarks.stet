@@ -7,7 +7,7 @@ import ./catalog { BuildId, BuildNumber, Code }
 import ./lending { Scope, Source }
 import ./machines
 import ./paging { Listing, Wanted }
-import ./posts { Byline, Post, Words }
+import ./posts { Byline, OwnPost, Post, Words }
 import ./state { database, State }
 
 pub fn add_routes(edit router: http.Router<Text>) {
@@ -18,27 +18,6 @@ pub fn add_routes(edit router: http.Router<Text>) {
 
 data NewRemark is Json { model: Code, build: BuildNumber, quality: Code, text: Words }
 
-data OwnRemark is Json {
-  id: Text,
-  model: Text,
-  build: Int,
-  quality: Text,
-  text: Text,
-  posted_at: Moment,
-}
-
-fn OwnRemark.new(id: Str, remark: Post) -> OwnRemark {
-  BuildId { model, build } = remark.by.build
-  OwnRemark {
-    id,
-    model,
-    build,
-    quality: remark.quality,
-    text: remark.text,
-    posted_at: remark.by.posted_at,
-  }
-}
-
 fn add(caller: SignedIn<Text>, request: Request, new: NewRemark) -> Response {
   database.write(request, caller, (state, tx) => {
     build = BuildId { model: new.model, build: new.build }
@@ -48,25 +27,19 @@ fn add(caller: SignedIn<Text>, request: Request, new: NewRemark) -> Response {
     id = tx.new_id()
     remark = Post { by: Byline(tx, build), quality: new.quality, text: new.text }
     state.remarks.insert(id, remark)
-    Created(OwnRemark(id, remark)).respond()
+    Created(OwnPost(id, remark)).respond()
   })
 }
 
 fn delete(caller: SignedIn<Text>, request: Request, id: Str) -> Response {
   database.write(request, caller, (state, tx) => {
-    remark = error.found(state.remarks.get(id))
-    if remark.by.author_id != tx.user_id { fail error.forbidden(code: "not_the_author") }
-
-    state.remarks.remove(id)
+    posts.remove_own(edit state.remarks, tx.user_id, id)
     http.empty(204)
   })
 }
 
-fn list_own(caller: SignedIn<Text>, request: Request, wanted: Wanted) -> Listing<OwnRemark> {
-  database.read(request, state => {
-    rows = state.remarks.all_with_key(it => it.author, caller.id).reversed()
-    Listing(rows.page(wanted.from, wanted.limit, (id, remark) => OwnRemark(id, remark)))
-  })
+fn list_own(caller: SignedIn<Text>, request: Request, wanted: Wanted) -> Listing<OwnPost> {
+  database.read(request, state => posts.list_own(state.remarks, caller.id, wanted))
 }
 
 // ## On a page

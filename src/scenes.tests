@@ -75,3 +75,14 @@ pub fn give_stars(
 ) -> Reply {
   owner.put("/me/ratings/{model}/{build}/{quality}", json.object().put("stars", stars).finish())
 }
+
+// Asks about the build that's on sale, and returns the question's id.
+pub fn ask_about(shopper: TestClient, model: Str, quality: Str, text: Str) -> Text {
+  body = json.object().put("model", model).put("quality", quality).put("text", text)
+  shopper.post("/questions", body.finish()).text_at("id")
+}
+
+// One field of each item in a list.
+pub fn column(listing: Reply, field: Str) -> List<Text> {
+  List.filled_by(listing.int_at("items.size"), at => listing.text_at("items.{at}.{field}"))
+}

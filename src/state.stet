@@ -24,6 +24,7 @@ pub type State {
   pub machines: store.Table<(Text, BuildId), Machine> = store.Table(),  // by owner and build
   pub remarks: Posts = store.Table(),
   pub ratings: Ratings = store.Table(),
+  pub questions: Posts = store.Table(),
 }
 
 pub State is store.Tables
@@ -36,15 +37,23 @@ pub fn State.build_numbers(self, model: Code) -> List<BuildNumber> {
   @builds.all().from(first).through(last).map(row => row.key().build)
 }
 
+// Without a number, this finds the build on sale.
+pub fn State.find_build(self, model: Code, number: BuildNumber?) -> BuildId? {
+  id = BuildId { model, build: try (number else @build_numbers(model).last()) }
+  if @builds.has(id) { id } else { none }
+}
+
 pub fn State.owns(self, member: Str, build: BuildId) -> Bool { @machines.has((member, build)) }
 
 // Deletes a removed member's rows. The library calls it as that member.
 pub fn State.remove_member(edit self, edit tx: Tx, _member_id: Str) {
   // A new table won't compile until it's listed here.
-  State { qualities: _, models: _, builds: _, machines: _, remarks: _, ratings: _ } = self
+  State { qualities: _, models: _, builds: _, machines: _, remarks: _, ratings: _, questions: _ } =
+    self
   _ = @machines.remove_range(:under(tx.user_id))
   for id in @remarks.all_with_key(it => it.author, tx.user_id).keys() { @remarks.remove(id) }
   for key in @ratings.all_with_key(it => it.author, tx.user_id).keys() { @ratings.remove(key) }
+  for id in @questions.all_with_key(it => it.author, tx.user_id).keys() { @questions.remove(id) }
 }
 
 pub State is saved_state.Stored {
@@ -52,7 +61,7 @@ pub State is saved_state.Stored {
 
   fn rules(before: State, after: State, edit tx: Tx) {
     // A new table won't compile until it's listed here.
-    State { qualities, models, builds, machines, remarks, ratings } = after
+    State { qualities, models, builds, machines, remarks, ratings, questions } = after
 
     is_catalog_unchanged = qualities.all_changes(before.qualities, (_, _, _) => false)
       and models.all_changes(before.models, (_, _, _) => false)
@@ -96,7 +105,12 @@ pub State is saved_state.Stored {
     only_own_posts = remarks.all_changes(
       before.remarks,
       (_, was, now) => is_own(tx.user_id, was?.by, now?.by),
-    ) and ratings.all_changes(before.ratings, ((_, _, owner), _, _) => owner == tx.user_id)
+    )
+      and ratings.all_changes(before.ratings, ((_, _, owner), _, _) => owner == tx.user_id)
+      and questions.all_changes(
+        before.questions,
+        (_, was, now) => is_own(tx.user_id, was?.by, now?.by),
+      )
     tx.guard_rule("only its author adds, changes or removes a post", only_own_posts)
 
     only_owners = remarks.all_new_values(before.remarks, row => row.by, by => after.is_by_owner(by))
@@ -109,7 +123,8 @@ pub State is saved_state.Stored {
     tx.guard_rule(
       "a member has at most 1,000 posts of each kind",
       remarks.count_by(it => it.author, tx.user_id) <= max_posts_of_a_kind
-        and ratings.count_by(it => it.author, tx.user_id) <= max_posts_of_a_kind,
+        and ratings.count_by(it => it.author, tx.user_id) <= max_posts_of_a_kind
+        and questions.count_by(it => it.author, tx.user_id) <= max_posts_of_a_kind,
       message: "You have too many posts of that kind.",
     )
   }

@@ -12,6 +12,7 @@ fn sample_state() -> State {
   register(edit state, "ann", aqua)
   state.remarks.put("r1", post_by("ann"))
   rate(edit state, "ann")
+  state.questions.put("q1", post_by("sam"))
   state
 }
 
@@ -100,6 +101,8 @@ test "only its author adds, changes or removes a post" {
   expect not is_allowed("eve", admin_role, state => state.remarks.remove("r1"))
   expect not is_allowed("eve", admin_role, state => state.ratings.remove(("noise", aqua, "ann")))
   expect not is_allowed("bo", state => rate(edit state, "ann", "ease"))
+  expect is_allowed("sam", state => state.questions.remove("q1"))
+  expect not is_allowed("eve", admin_role, state => state.questions.remove("q1"))
   expect not is_allowed("bo", state => state.remarks.put("r2", post_by("ann")))
   expect not is_allowed("bo", state => state.remarks.put("r1", Post {
     ..post_by("ann"),
@@ -124,6 +127,10 @@ test "a member has at most 1,000 posts of each kind" {
     "ann",
     state => for number in 1..count { rate(edit state, "ann", Code("q{number}")) },
   )
+  expect (count == 1_000) == is_allowed(
+    "sam",
+    state => for number in 1..=count { state.questions.put("q{number}", post_by("sam")) },
+  )
 }
 
 test "a removed member's rows are deleted, and nobody else's are" {
@@ -131,8 +138,9 @@ test "a removed member's rows are deleted, and nobody else's are" {
   register(edit state, "bo", aqua)
   state.remarks.put("r2", post_by("bo"))
   rate(edit state, "bo")
+  state.questions.put("q2", post_by("bo"))
   state.remove_member(edit tx, "bo")
   expect state.machines.all().keys() == [("ann", aqua)]
-  expect state.remarks.all().keys() == ["r1"]
+  expect state.remarks.all().keys() == ["r1"] and state.questions.all().keys() == ["q1"]
   expect state.ratings.all().keys() == [("noise", aqua, "ann")]
 }

@@ -1,0 +1,62 @@
+// Shoppers' questions about one quality of a machine.
+import error
+import json { Json }
+import server/http { Created, Reply, Request, Response, SignedIn }
+import server/verbs { Verbs }
+import ./catalog { BuildId, BuildNumber, Code }
+import ./lending { Scope, Source }
+import ./paging { Listing, Wanted }
+import ./posts { Byline, OwnPost, Post, Words }
+import ./state { database, State }
+
+pub fn add_routes(edit router: http.Router<Text>) {
+  router.write("POST /questions", ask)
+  router.write("DELETE /questions/:id", withdraw)
+  router.read("GET /me/questions", list_own)
+}
+
+// A shopper needn't know about builds. Without one, they're asking about the one on sale.
+data NewQuestion is Json { model: Code, build: BuildNumber? = none, quality: Code, text: Words }
+
+fn ask(caller: SignedIn<Text>, request: Request, new: NewQuestion) -> Response {
+  database.write(request, caller, (state, tx) => {
+    build = error.found(state.find_build(new.model, new.build))
+    if not state.qualities.has(new.quality) { fail error.not_found() }
+
+    id = tx.new_id()
+    question = Post { by: Byline(tx, build), quality: new.quality, text: new.text }
+    state.questions.insert(id, question)
+    Created(OwnPost(id, question)).respond()
+  })
+}
+
+fn withdraw(caller: SignedIn<Text>, request: Request, id: Str) -> Response {
+  database.write(request, caller, (state, tx) => {
+    posts.remove_own(edit state.questions, tx.user_id, id)
+    http.empty(204)
+  })
+}
+
+fn list_own(caller: SignedIn<Text>, request: Request, wanted: Wanted) -> Listing<OwnPost> {
+  database.read(request, state => posts.list_own(state.questions, caller.id, wanted))
+}
+
+// ## On a page
+
+pub data ShownQuestion { id: Text, author: Text, text: Text, posted_at: Moment, source: Source }
+pub ShownQuestion is Json
+
+// The questions that belong in a scope, from the newest.
+pub fn shown(state: State, scope: Scope, wanted: Wanted) -> Listing<ShownQuestion> {
+  rows = state.questions.all_with_key(it => it.quality, scope.quality).reversed()
+  Listing(rows.page(wanted.from, wanted.limit, (id, question) => {
+    source = try scope.sources.get(question.by.build)
+    ShownQuestion {
+      id,
+      author: question.by.author_name,
+      text: question.text,
+      posted_at: question.by.posted_at,
+      source,
+    }
+  }))
+}
