@@ -1,8 +1,9 @@
-// Which builds' posts belong on a page. Remarks, ratings, questions and answers all go by this, and
-// it's never told what a post says, so it can't favor the kind ones.
+// Which builds' posts belong on a page. Remarks, ratings, questions and answers all go by this,
+// which depends only on the catalog, so it can't favor the kind ones.
 import json { Json }
 import ./catalog { BuildId, Code }
 import ./design
+import ./posts { Byline }
 import ./state { State }
 
 // What a reader is told about where a post came from. A post that's borrowed always has the same
@@ -43,6 +44,18 @@ pub fn Scope.new(state: State, page: BuildId, quality: Code) -> Scope {
   }
 
   Scope { page, quality, sources }
+}
+
+// A remark or an answer as it appears on a page.
+pub data ShownPost { id: Text, author: Text, text: Text, posted_at: Moment, source: Source }
+pub ShownPost is Json
+
+// Returns none if the post doesn't belong on the page.
+pub fn Scope.show(self, id: Str, by: Byline, text: Str) -> ShownPost? {
+  claim (result is not none) == @sources.has(by.build)
+
+  source = try @sources.get(by.build)
+  ShownPost { id, author: by.author_name, text, posted_at: by.posted_at, source }
 }
 
 // Returns whether an owner of one build can speak for the other. They always can for their own.
@@ -87,4 +100,18 @@ pub spec fn describes(
     and (state.models.row(origin.model) is some(model) and source.name == model.name)
     and source.borrowed == (origin.model != page.model)
     and source.same_parts == is_equivalent(state, origin, page, quality)
+}
+
+// The post applies to the page, and is shown with its own words and its own model.
+pub spec fn ShownPost.is_rightly_shown(
+  self,
+  by: Byline,
+  text: Str,
+  state: State,
+  page: BuildId,
+  quality: Code,
+) -> Bool {
+  @text == text
+    and applies(state, by.build, page, quality)
+    and describes(@source, state, by.build, page, quality)
 }

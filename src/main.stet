@@ -10,6 +10,7 @@ import server/http
 import server/members
 import server/saved_state
 import ./accounts
+import ./answers
 import ./engineering
 import ./machines
 import ./pages
@@ -25,6 +26,7 @@ fn add_routes(edit router: http.Router<Text>) {
   remarks.add_routes(edit router)
   ratings.add_routes(edit router)
   questions.add_routes(edit router)
+  answers.add_routes(edit router)
   pages.add_routes(edit router)
   router.health("/healthz", () => true)
 }

@@ -3,8 +3,8 @@ import server/access_test { Customer }
 import server/request_search
 import server/scenarios { day, wait }
 import ./scenes {
-  ask_about, give_stars, log_in, post_build, put_build, record_range, remark, sign_up, washer,
-  with_server,
+  answer, ask_about, give_stars, log_in, post_build, put_build, record_range, remark, sign_up,
+  washer, with_server,
 }
 
 with scenarios
@@ -26,7 +26,8 @@ fn set_up_customer(name: Str) -> Customer {
   _ = owner.put("/me/machines/aqua/1", "")
   _ = remark(owner, "aqua", "noise", "{name} finds it quiet")
   _ = give_stars(owner, "aqua", "noise", 4)
-  _ = ask_about(owner, "brook", "noise", "{name} wonders if it hums")
+  question = ask_about(owner, "brook", "noise", "{name} wonders if it hums")
+  _ = answer(owner, question, "aqua", "{name} says it doesn't")
 
   Customer {
     people: [owner],
@@ -38,7 +39,11 @@ fn set_up_customer(name: Str) -> Customer {
 
 test "each route keeps members apart" {
   set_time_limit(5m)
-  access_test.run(with_range, set_up_customer, [:shared("/qualities"), :shared("GET /models/*")])
+  access_test.run(with_range, set_up_customer, [
+    :shared("/qualities"),
+    :shared("GET /models/*"),
+    :shared_input("POST /questions/:id/answers", "id"),
+  ])
 }
 
 test "no sequence of requests breaks a rule" (seed: request_search.Seed) {

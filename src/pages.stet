@@ -4,18 +4,20 @@ import error
 import json { Json }
 import server/http { Anyone, Request }
 import server/verbs { Verbs }
+import ./answers
 import ./catalog { BuildId, BuildNumber, Code }
-import ./lending { Scope }
+import ./lending { Scope, ShownPost }
 import ./paging { Listing, Wanted }
 import ./questions { ShownQuestion }
 import ./ratings { Summary }
-import ./remarks { ShownRemark }
+import ./remarks
 import ./state { database, State }
 
 pub fn add_routes(edit router: http.Router<Text>) {
   router.read("GET /models/:model", show_page)
   router.read("GET /models/:model/qualities/:quality/remarks", list_remarks)
   router.read("GET /models/:model/qualities/:quality/questions", list_questions)
+  router.read("GET /models/:model/questions/:id/answers", list_answers)
 }
 
 // Without a build, a page is for the one on sale.
@@ -38,7 +40,7 @@ data Section {
   quality: Text,
   name: Text,
   rating: Summary,
-  remarks: Listing<ShownRemark>,
+  remarks: Listing<ShownPost>,
   questions: Listing<ShownQuestion>,
 }
 
@@ -74,7 +76,7 @@ fn list_remarks(
   quality: Code,
   choice: Choice,
   wanted: Wanted,
-) -> Listing<ShownRemark> {
+) -> Listing<ShownPost> {
   database.read(
     request,
     state => remarks.shown(state, scope_of(state, model, choice, quality), wanted),
@@ -93,4 +95,21 @@ fn list_questions(
     request,
     state => questions.shown(state, scope_of(state, model, choice, quality), wanted),
   )
+}
+
+fn list_answers(
+  _: Anyone,
+  request: Request,
+  model: Code,
+  id: Str,
+  choice: Choice,
+  wanted: Wanted,
+) -> Listing<ShownPost> {
+  database.read(request, state => {
+    question = error.found(state.questions.get(id))
+    scope = scope_of(state, model, choice, question.quality)
+    if not scope.sources.has(question.by.build) { fail error.not_found() }
+
+    answers.shown(state, scope, id, wanted)
+  })
 }

@@ -18,6 +18,10 @@ pub fn Byline.new(tx: Tx, build: BuildId) -> Byline {
   Byline { author_id: tx.user_id, author_name: member.name, build, posted_at: tx.now }
 }
 
+pub fn Byline.check_author(self, member: Str) {
+  if @author_id != member { fail error.forbidden(code: "not_the_author") }
+}
+
 // A remark or a question.
 pub data Post { by: Byline, quality: Code, text: Words }
 pub data PostIndexes { author: store.Index<Text>, quality: store.Index<Text> }
@@ -47,9 +51,7 @@ pub fn list_own(posts: Posts, member: Str, wanted: Wanted) -> Listing<OwnPost> {
 }
 
 pub fn remove_own(edit posts: Posts, member: Str, id: Str) {
-  post = error.found(posts.get(id))
-  if post.by.author_id != member { fail error.forbidden(code: "not_the_author") }
-
+  error.found(posts.get(id)).by.check_author(member)
   posts.remove(id)
 }
 
@@ -64,3 +66,22 @@ pub RatingIndexes is store.Indexes<RatingKey, Rating> {
 }
 
 pub type Ratings = store.Table<RatingKey, Rating, store.InMemory, RatingIndexes>
+
+// If its question is withdrawn, an answer is on no page, and stays in its author's own list.
+pub data Answer { by: Byline, question: Text, text: Words }
+
+pub data AnswerIndexes {
+  author: store.Index<Text>,
+  question: store.Index<Text>,
+  author_and_question: store.Index<(Text, Text)>,
+}
+
+pub AnswerIndexes is store.Indexes<Text, Answer> {
+  fn add_keys(edit self, _id: Text, answer: Answer) {
+    @author.add(answer.by.author_id)
+    @question.add(answer.question)
+    @author_and_question.add_unique((answer.by.author_id, answer.question))
+  }
+}
+
+pub type Answers = store.Table<Text, Answer, store.InMemory, AnswerIndexes>

@@ -3,8 +3,9 @@ import error
 import json { Json }
 import server/http { Created, Reply, Request, Response, SignedIn }
 import server/verbs { Verbs }
-import ./catalog { BuildId, BuildNumber, Code }
-import ./lending { Scope, Source }
+import ./answers
+import ./catalog { BuildNumber, Code }
+import ./lending { Scope, ShownPost, Source }
 import ./paging { Listing, Wanted }
 import ./posts { Byline, OwnPost, Post, Words }
 import ./state { database, State }
@@ -43,20 +44,32 @@ fn list_own(caller: SignedIn<Text>, request: Request, wanted: Wanted) -> Listing
 
 // ## On a page
 
-pub data ShownQuestion { id: Text, author: Text, text: Text, posted_at: Moment, source: Source }
+pub data ShownQuestion {
+  id: Text,
+  author: Text,
+  text: Text,
+  posted_at: Moment,
+  source: Source,
+  answers: Listing<ShownPost>,
+}
+
 pub ShownQuestion is Json
+
+const newest_answers = Wanted { limit: 3 }
 
 // The questions that belong in a scope, from the newest.
 pub fn shown(state: State, scope: Scope, wanted: Wanted) -> Listing<ShownQuestion> {
   rows = state.questions.all_with_key(it => it.quality, scope.quality).reversed()
   Listing(rows.page(wanted.from, wanted.limit, (id, question) => {
-    source = try scope.sources.get(question.by.build)
+    ShownPost { author, text, posted_at, source, .. } =
+      try scope.show(id, question.by, question.text)
     ShownQuestion {
       id,
-      author: question.by.author_name,
-      text: question.text,
-      posted_at: question.by.posted_at,
+      author,
+      text,
+      posted_at,
       source,
+      answers: answers.shown(state, scope, id, newest_answers),
     }
   }))
 }

@@ -4,7 +4,7 @@ import json { Json }
 import server/http { Created, Reply, Request, Response, SignedIn }
 import server/verbs { Verbs }
 import ./catalog { BuildId, BuildNumber, Code }
-import ./lending { Scope, Source }
+import ./lending { Scope, ShownPost }
 import ./machines
 import ./paging { Listing, Wanted }
 import ./posts { Byline, OwnPost, Post, Words }
@@ -44,42 +44,20 @@ fn list_own(caller: SignedIn<Text>, request: Request, wanted: Wanted) -> Listing
 
 // ## On a page
 
-pub data ShownRemark { id: Text, author: Text, text: Text, posted_at: Moment, source: Source }
-pub ShownRemark is Json
-
 // The remarks that belong in a scope, from the newest.
-pub fn shown(state: State, scope: Scope, wanted: Wanted) -> Listing<ShownRemark> {
+pub fn shown(state: State, scope: Scope, wanted: Wanted) -> Listing<ShownPost> {
   claim if scope.is_true_of(state) {
     every item in result.items { is_rightly_shown(item, state, scope.page, scope.quality) }
   }
 
   rows = state.remarks.all_with_key(it => it.quality, scope.quality).reversed()
-  Listing(rows.page(wanted.from, wanted.limit, (id, remark) => show(scope, id, remark)))
+  Listing(
+    rows.page(wanted.from, wanted.limit, (id, remark) => scope.show(id, remark.by, remark.text))
+  )
 }
 
-fn show(scope: Scope, id: Str, remark: Post) -> ShownRemark? {
-  claim (result is not none) == scope.sources.has(remark.by.build)
-
-  source = try scope.sources.get(remark.by.build)
-  ShownRemark {
-    id,
-    author: remark.by.author_name,
-    text: remark.text,
-    posted_at: remark.by.posted_at,
-    source,
-  }
-}
-
-// It's a real remark about this quality, it applies to the page, and it names its own model.
-pub spec fn is_rightly_shown(
-  item: ShownRemark,
-  state: State,
-  page: BuildId,
-  quality: Code,
-) -> Bool {
+pub spec fn is_rightly_shown(item: ShownPost, state: State, page: BuildId, quality: Code) -> Bool {
   state.remarks.row(item.id) is some(remark)
-    and item.text == remark.text
     and remark.quality == quality
-    and lending.applies(state, remark.by.build, page, quality)
-    and lending.describes(item.source, state, remark.by.build, page, quality)
+    and item.is_rightly_shown(remark.by, remark.text, state, page, quality)
 }

@@ -86,3 +86,8 @@ pub fn ask_about(shopper: TestClient, model: Str, quality: Str, text: Str) -> Te
 pub fn column(listing: Reply, field: Str) -> List<Text> {
   List.filled_by(listing.int_at("items.size"), at => listing.text_at("items.{at}.{field}"))
 }
+
+pub fn answer(owner: TestClient, question: Str, model: Str, text: Str, build: Int = 1) -> Reply {
+  body = json.object().put("model", model).put("build", build).put("text", text)
+  owner.post("/questions/{question}/answers", body.finish())
+}

@@ -2,7 +2,8 @@
 import server/saved_state { Tx }
 import server/store
 import ./catalog { Build, BuildId, BuildNumber, Code, max_build_number, Model, Quality }
-import ./posts { Byline, Posts, Ratings }
+import ./lending
+import ./posts { Answers, Byline, Posts, Ratings }
 
 // A higher role includes the lower ones. Shoppers and owners have role 0.
 pub const engineer_role = 1
@@ -25,6 +26,7 @@ pub type State {
   pub remarks: Posts = store.Table(),
   pub ratings: Ratings = store.Table(),
   pub questions: Posts = store.Table(),
+  pub answers: Answers = store.Table(),
 }
 
 pub State is store.Tables
@@ -45,15 +47,29 @@ pub fn State.find_build(self, model: Code, number: BuildNumber?) -> BuildId? {
 
 pub fn State.owns(self, member: Str, build: BuildId) -> Bool { @machines.has((member, build)) }
 
+pub fn State.has_answered(self, member: Str, question: Str) -> Bool {
+  @answers.count_by(it => it.author_and_question, (member, question)) > 0
+}
+
 // Deletes a removed member's rows. The library calls it as that member.
 pub fn State.remove_member(edit self, edit tx: Tx, _member_id: Str) {
   // A new table won't compile until it's listed here.
-  State { qualities: _, models: _, builds: _, machines: _, remarks: _, ratings: _, questions: _ } =
-    self
+  State {
+    qualities: _,
+    models: _,
+    builds: _,
+    machines: _,
+    remarks: _,
+    ratings: _,
+    questions: _,
+    answers: _,
+  } = self
+
   _ = @machines.remove_range(:under(tx.user_id))
   for id in @remarks.all_with_key(it => it.author, tx.user_id).keys() { @remarks.remove(id) }
   for key in @ratings.all_with_key(it => it.author, tx.user_id).keys() { @ratings.remove(key) }
   for id in @questions.all_with_key(it => it.author, tx.user_id).keys() { @questions.remove(id) }
+  for id in @answers.all_with_key(it => it.author, tx.user_id).keys() { @answers.remove(id) }
 }
 
 pub State is saved_state.Stored {
@@ -61,7 +77,7 @@ pub State is saved_state.Stored {
 
   fn rules(before: State, after: State, edit tx: Tx) {
     // A new table won't compile until it's listed here.
-    State { qualities, models, builds, machines, remarks, ratings, questions } = after
+    State { qualities, models, builds, machines, remarks, ratings, questions, answers } = after
 
     is_catalog_unchanged = qualities.all_changes(before.qualities, (_, _, _) => false)
       and models.all_changes(before.models, (_, _, _) => false)
@@ -107,6 +123,7 @@ pub State is saved_state.Stored {
       (_, was, now) => is_own(tx.user_id, was?.by, now?.by),
     )
       and ratings.all_changes(before.ratings, ((_, _, owner), _, _) => owner == tx.user_id)
+      and answers.all_changes(before.answers, (_, was, now) => is_own(tx.user_id, was?.by, now?.by))
       and questions.all_changes(
         before.questions,
         (_, was, now) => is_own(tx.user_id, was?.by, now?.by),
@@ -114,17 +131,33 @@ pub State is saved_state.Stored {
     tx.guard_rule("only its author adds, changes or removes a post", only_own_posts)
 
     only_owners = remarks.all_new_values(before.remarks, row => row.by, by => after.is_by_owner(by))
+      and answers.all_new_values(before.answers, row => row.by, by => after.is_by_owner(by))
       and ratings.all_changes(
         before.ratings,
         ((_, build, owner), _, row) => row is none or after.owns(owner, build),
       )
     tx.guard_rule("only a machine's owner reviews it", only_owners)
 
+    only_equivalent = answers.all_new_values(
+      before.answers,
+      row => (row.question, row.by.build),
+      ((id, build)) => {
+        questions.get(id) is some(asked)
+          and lending.are_equivalent(after, build, asked.by.build, asked.quality)
+      },
+    )
+
+    tx.guard_rule(
+      "an answer comes from a machine that's equivalent to the one asked about",
+      only_equivalent,
+    )
+
     tx.guard_rule(
       "a member has at most 1,000 posts of each kind",
       remarks.count_by(it => it.author, tx.user_id) <= max_posts_of_a_kind
         and ratings.count_by(it => it.author, tx.user_id) <= max_posts_of_a_kind
-        and questions.count_by(it => it.author, tx.user_id) <= max_posts_of_a_kind,
+        and questions.count_by(it => it.author, tx.user_id) <= max_posts_of_a_kind
+        and answers.count_by(it => it.author, tx.user_id) <= max_posts_of_a_kind,
       message: "You have too many posts of that kind.",
     )
   }

@@ -1,7 +1,7 @@
 // These tests break each rule in `State.rules` on purpose. The routes never do, so nothing else
 // would notice if a rule were weakened or removed.
 
-import ./posts { Post, Rating }
+import ./posts { Answer, Post, Rating }
 
 const aqua = BuildId { model: "aqua", build: 1 }
 
@@ -13,6 +13,7 @@ fn sample_state() -> State {
   state.remarks.put("r1", post_by("ann"))
   rate(edit state, "ann")
   state.questions.put("q1", post_by("sam"))
+  state.answers.put("a1", answer_by("ann"))
   state
 }
 
@@ -30,6 +31,10 @@ fn byline(author: Str) -> Byline {
 }
 
 fn post_by(author: Str) -> Post { Post { by: byline(author), quality: "noise", text: "Loud" } }
+
+fn answer_by(author: Str, question: Str = "q1") -> Answer {
+  Answer { by: byline(author), question, text: "Yes" }
+}
 
 fn rate(edit state: State, owner: Str, quality: Code = "noise") {
   state.ratings.put((quality, aqua, owner), Rating { stars: 1, sequence: "1" })
@@ -101,6 +106,8 @@ test "only its author adds, changes or removes a post" {
   expect not is_allowed("eve", admin_role, state => state.remarks.remove("r1"))
   expect not is_allowed("eve", admin_role, state => state.ratings.remove(("noise", aqua, "ann")))
   expect not is_allowed("bo", state => rate(edit state, "ann", "ease"))
+  expect is_allowed("ann", state => state.answers.remove("a1"))
+  expect not is_allowed("sam", state => state.answers.remove("a1"))
   expect is_allowed("sam", state => state.questions.remove("q1"))
   expect not is_allowed("eve", admin_role, state => state.questions.remove("q1"))
   expect not is_allowed("bo", state => state.remarks.put("r2", post_by("ann")))
@@ -115,6 +122,16 @@ test "only a machine's owner reviews it" {
   expect not is_allowed("bo", state => state.remarks.put("r2", post_by("bo")))
   expect is_allowed("ann", state => rate(edit state, "ann", "ease"))
   expect not is_allowed("bo", state => rate(edit state, "bo"))
+  expect not is_allowed("bo", state => state.answers.put("a2", answer_by("bo")))
+}
+
+test "an answer comes from a machine that's equivalent to the one asked about" {
+  build = BuildId { ..aqua, build: each(1, 2) }
+  expect (build == aqua) == is_allowed("eve", engineer_role, state => {
+    add_model(edit state, build)
+    register(edit state, "eve", build)
+    state.answers.put("a2", Answer { ..answer_by("eve"), by: Byline { ..byline("eve"), build } })
+  })
 }
 
 test "a member has at most 1,000 posts of each kind" {
@@ -131,6 +148,13 @@ test "a member has at most 1,000 posts of each kind" {
     "sam",
     state => for number in 1..=count { state.questions.put("q{number}", post_by("sam")) },
   )
+  expect (count == 1_000) == is_allowed(
+    "ann",
+    state => for number in 2..=count {
+      state.questions.put("q{number}", post_by("ann"))
+      state.answers.put("a{number}", answer_by("ann", "q{number}"))
+    },
+  )
 }
 
 test "a removed member's rows are deleted, and nobody else's are" {
@@ -139,8 +163,10 @@ test "a removed member's rows are deleted, and nobody else's are" {
   state.remarks.put("r2", post_by("bo"))
   rate(edit state, "bo")
   state.questions.put("q2", post_by("bo"))
+  state.answers.put("a2", answer_by("bo"))
   state.remove_member(edit tx, "bo")
   expect state.machines.all().keys() == [("ann", aqua)]
   expect state.remarks.all().keys() == ["r1"] and state.questions.all().keys() == ["q1"]
+  expect state.answers.all().keys() == ["a1"]
   expect state.ratings.all().keys() == [("noise", aqua, "ann")]
 }

@@ -1,0 +1,105 @@
+// Owners' answers to shoppers' questions.
+import error
+import json { Json }
+import server/http { Created, Reply, Request, Response, SignedIn }
+import server/verbs { Verbs }
+import ./catalog { BuildId, BuildNumber, Code }
+import ./lending { Scope, ShownPost }
+import ./machines
+import ./paging { Listing, Wanted }
+import ./posts { Answer, Byline, Words }
+import ./state { database, State }
+
+pub fn add_routes(edit router: http.Router<Text>) {
+  router.write("POST /questions/:id/answers", add)
+  router.write("DELETE /answers/:id", delete)
+  router.read("GET /me/answers", list_own)
+}
+
+// The model and build are those of the owner's own machine, which the answer will name.
+data NewAnswer is Json { model: Code, build: BuildNumber, text: Words }
+
+data OwnAnswer is Json {
+  id: Text,
+  question: Text,
+  model: Text,
+  build: Int,
+  text: Text,
+  posted_at: Moment,
+}
+
+fn OwnAnswer.new(id: Str, answer: Answer) -> OwnAnswer {
+  Answer { by, question, text } = answer
+  OwnAnswer {
+    id,
+    question,
+    model: by.build.model,
+    build: by.build.build,
+    text,
+    posted_at: by.posted_at,
+  }
+}
+
+fn add(caller: SignedIn<Text>, request: Request, id: Str, new: NewAnswer) -> Response {
+  database.write(request, caller, (state, tx) => {
+    build = BuildId { model: new.model, build: new.build }
+    check_may_answer(state, tx.user_id, build, id)
+
+    answer_id = tx.new_id()
+    answer = Answer { by: Byline(tx, build), question: id, text: new.text }
+    state.answers.insert(answer_id, answer)
+    Created(OwnAnswer(answer_id, answer)).respond()
+  })
+}
+
+fn check_may_answer(state: State, member: Str, build: BuildId, question_id: Str) {
+  claim succeeds
+    == (state.questions.row(question_id) is some(asked)
+      and state.owns(member, build)
+      and lending.is_equivalent(state, build, asked.by.build, asked.quality)
+      and not state.has_answered(member, question_id))
+
+  question = error.found(state.questions.get(question_id))
+  machines.check_owner(state, member, build)
+  if not lending.are_equivalent(state, build, question.by.build, question.quality) {
+    fail error.forbidden("That machine's parts differ for this quality.", code: "not_equivalent")
+  }
+
+  if state.has_answered(member, question_id) {
+    fail error.conflict("You've already answered that.", code: "already_answered")
+  }
+}
+
+fn delete(caller: SignedIn<Text>, request: Request, id: Str) -> Response {
+  database.write(request, caller, (state, tx) => {
+    error.found(state.answers.get(id)).by.check_author(tx.user_id)
+    state.answers.remove(id)
+    http.empty(204)
+  })
+}
+
+fn list_own(caller: SignedIn<Text>, request: Request, wanted: Wanted) -> Listing<OwnAnswer> {
+  database.read(request, state => {
+    rows = state.answers.all_with_key(it => it.author, caller.id).reversed()
+    Listing(rows.page(wanted.from, wanted.limit, (id, answer) => OwnAnswer(id, answer)))
+  })
+}
+
+// ## On a page
+
+// A question's answers that belong in a scope, from the newest. Each is judged by the machine that
+// it was written about, since a record may have been corrected after it was accepted.
+pub fn shown(state: State, scope: Scope, question_id: Str, wanted: Wanted) -> Listing<ShownPost> {
+  claim if scope.is_true_of(state) {
+    every item in result.items {
+      state.answers.row(item.id) is some(answer)
+        and answer.question == question_id
+        and item.is_rightly_shown(answer.by, answer.text, state, scope.page, scope.quality)
+    }
+  }
+
+  rows = state.answers.all_with_key(it => it.question, question_id).reversed()
+  Listing(
+    rows.page(wanted.from, wanted.limit, (id, answer) => scope.show(id, answer.by, answer.text))
+  )
+}

@@ -1,0 +1,84 @@
+import tasks
+import server/scenarios { anonymous }
+import ./scenes {
+  answer, ask_about, column, owner_of, post_build, put_build, record_range, sign_up, washer,
+  with_server,
+}
+
+with scenarios
+
+fn answers_on(model: Str, question: Str, query: Str = "") -> scenarios.Reply {
+  anonymous().get("/models/{model}/questions/{question}/answers{query}")
+}
+
+test "only an owner of an equivalent machine answers, and the answer names that machine" {
+  with_server(() => {
+    _ = record_range()
+    (sam, bo) = (sign_up("sam"), owner_of("bo", ["brook", "creek"]))
+    id = ask_about(sam, "aqua", "noise", "Is it loud?")
+    expect answer(sam, id, "aqua", "No").text_at("error") == "not_an_owner"
+    expect answer(bo, id, "creek", "No").text_at("error") == "not_equivalent"
+    expect answer(bo, "unknown", "brook", "Yes").status() == 404
+    expect answer(bo, id, "brook", "Yes").status() == 201
+
+    expect anonymous()
+        .get("/models/aqua")
+        .json_at("qualities.1.questions.items.0.answers.items.0.source")
+      == `{"model":"brook","name":"Brook","build":1,"borrowed":true,"same_parts":true}`
+    expect column(answers_on("brook", id), "text") == ["Yes"]
+    expect answers_on("creek", id).status() == 404
+  })
+}
+
+test "an owner of the same model can't answer for a build with other parts" {
+  with_server(() => {
+    expect post_build(record_range(), "aqua", 2, washer("B", "DIAL")).status() == 201
+    (sam, ann) = (sign_up("sam"), owner_of("ann", ["aqua"]))
+    expect answer(ann, ask_about(sam, "aqua", "noise", "Loud?"), "aqua", "No").status() == 403
+    expect answer(ann, ask_about(sam, "aqua", "ease", "Easy?"), "aqua", "No").status() == 201
+  })
+}
+
+test "a borrowed answer leaves a page once its machine no longer matches" {
+  with_server(() => {
+    admin = record_range()
+    id = ask_about(sign_up("sam"), "aqua", "noise", "Is it loud?")
+    _ = answer(owner_of("ann", ["aqua"]), id, "aqua", "No")
+    _ = answer(owner_of("bo", ["brook"]), id, "brook", "Yes")
+
+    expect post_build(admin, "aqua", 2, washer("C", "DIAL")).status() == 201
+    expect column(answers_on("aqua", id), "text") == ["No"]
+    expect column(answers_on("aqua", id, "?build=1"), "text") == ["Yes", "No"]
+
+    expect put_build(admin, "brook", 1, washer("B", "TOUCH")).status() == 204
+    expect column(answers_on("aqua", id, "?build=1"), "text") == ["No"]
+  })
+}
+
+test "an owner answers once, even from two machines at the same time" {
+  with_server(() => {
+    _ = record_range()
+    id = ask_about(sign_up("sam"), "aqua", "noise", "Is it loud?")
+    models = ["aqua", "brook"]
+    ann = owner_of("ann", models)
+    statuses =
+      simulate(only: [], () => tasks.map_index(2, at => answer(ann, id, models[at], "No").status()))
+    expect statuses.has(201) and statuses.has(409)
+    expect answers_on("aqua", id).int_at("items.size") == 1
+  })
+}
+
+test "an answer stays its author's, even once the question is withdrawn" {
+  with_server(() => {
+    _ = record_range()
+    (sam, ann) = (sign_up("sam"), owner_of("ann", ["aqua"]))
+    question = ask_about(sam, "aqua", "noise", "Is it loud?")
+    id = answer(ann, question, "aqua", "No").text_at("id")
+    expect sam.delete("/answers/{id}").status() == 403
+
+    expect sam.delete("/questions/{question}").status() == 204
+    expect answers_on("aqua", question).status() == 404
+    expect column(ann.get("/me/answers"), "id") == [id]
+    expect ann.delete("/answers/{id}").status() == 204
+  })
+}
