@@ -33,7 +33,7 @@ pub fn Scope.new(state: State, page: BuildId, quality: Code) -> Scope {
     borrowed = origin.model != page.model
     if borrowed and not same_parts { continue }
 
-    name = state.models.get(origin.model)?.name else panic("each build has a model")
+    name = state.model_name(origin)
     sources[origin] = Source {
       model: origin.model,
       name,

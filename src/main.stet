@@ -12,6 +12,7 @@ import server/saved_state
 import ./accounts
 import ./answers
 import ./engineering
+import ./inbox
 import ./machines
 import ./pages
 import ./questions
@@ -27,6 +28,7 @@ fn add_routes(edit router: http.Router<Text>) {
   ratings.add_routes(edit router)
   questions.add_routes(edit router)
   answers.add_routes(edit router)
+  inbox.add_routes(edit router)
   pages.add_routes(edit router)
   router.health("/healthz", () => true)
 }

@@ -42,6 +42,7 @@ test "each route keeps members apart" {
   access_test.run(with_range, set_up_customer, [
     :shared("/qualities"),
     :shared("GET /models/*"),
+    :shared_reply("GET /me/inbox"),
     :shared_input("POST /questions/:id/answers", "id"),
   ])
 }

@@ -50,7 +50,7 @@ const newest_few = Wanted { limit: 5 }
 fn show_page(_: Anyone, request: Request, model: Code, choice: Choice) -> Page {
   database.read(request, state => {
     page = error.found(state.find_build(model, choice.build))
-    name = state.models.get(model)?.name else panic("each build has a model")
+    name = state.model_name(page)
     qualities = state.qualities.all().map(row => Section(state, page, row.key(), row.value().name))
     Page { model, name, build: page.build, builds: state.build_numbers(model), qualities }
   })

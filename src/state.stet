@@ -45,6 +45,10 @@ pub fn State.find_build(self, model: Code, number: BuildNumber?) -> BuildId? {
   if @builds.has(id) { id } else { none }
 }
 
+pub fn State.model_name(self, build: BuildId) -> Text {
+  @models.get(build.model)?.name else panic("each build has a model")
+}
+
 pub fn State.owns(self, member: Str, build: BuildId) -> Bool { @machines.has((member, build)) }
 
 pub fn State.has_answered(self, member: Str, question: Str) -> Bool {
