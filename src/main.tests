@@ -33,7 +33,12 @@ fn set_up_customer(name: Str) -> Customer {
     people: [owner],
     leavers: [(spare, spare.new_request("POST", "/logout", ""))],
     staff: [admin],
-    staff_only: ["PUT /qualities/:quality", "PUT /models/:model", "/models/:model/builds/*"],
+    staff_only: [
+      "PUT /qualities/:quality",
+      "PUT /models/:model",
+      "/models/:model/builds/*",
+      "/engineers/*",
+    ],
   }
 }
 
