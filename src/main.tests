@@ -23,6 +23,8 @@ fn set_up_customer(name: Str) -> Customer {
   nested = `{"drive":{"part":"D","revision":"A","contains":` + washer("A", "DIAL") + "}}"
   _ = post_build(admin, "aqua", build, nested)
   _ = put_build(admin, "aqua", build, nested.replace("DIAL", "TOUCH"))
+  _ = admin.put("/engineers/{name}", "")
+  _ = admin.delete("/engineers/{name}")
   _ = owner.put("/me/machines/aqua/1", "")
   _ = remark(owner, "aqua", "noise", "{name} finds it quiet")
   _ = give_stars(owner, "aqua", "noise", 4)
@@ -53,6 +55,7 @@ test "each route keeps members apart" {
 }
 
 test "no sequence of requests breaks a rule" (seed: request_search.Seed) {
+  set_time_limit(5m)
   request_search.run(with_range, seed, set_up_customer)
 }
 
