@@ -3,7 +3,7 @@ import server/saved_state { Tx }
 import server/store
 import ./catalog { Build, BuildId, BuildNumber, Code, max_build_number, Model, Quality }
 import ./lending
-import ./posts { Answers, Byline, Posts, Ratings }
+import ./posts { Answers, Byline, Posts, RatingKey, Ratings }
 
 // A higher role includes the lower ones. Shoppers and owners have role 0.
 pub const engineer_role = 1
@@ -71,9 +71,23 @@ pub fn State.remove_member(edit self, edit tx: Tx, _member_id: Str) {
 
   _ = @machines.remove_range(:under(tx.user_id))
   for id in @remarks.all_with_key(it => it.author, tx.user_id).keys() { @remarks.remove(id) }
-  for key in @ratings.all_with_key(it => it.author, tx.user_id).keys() { @ratings.remove(key) }
   for id in @questions.all_with_key(it => it.author, tx.user_id).keys() { @questions.remove(id) }
   for id in @answers.all_with_key(it => it.author, tx.user_id).keys() { @answers.remove(id) }
+  remove_ratings(edit @ratings, tx.user_id)
+}
+
+fn remove_ratings(edit ratings: Ratings, member: Str) {
+  claim every key: RatingKey {
+    ratings.row(key) == (old ratings).row(key) or (key.2 == member and ratings.row(key) is none)
+  }
+
+  for own in ratings.all_with_key(it => it.author, member).keys() {
+    invariant every key: RatingKey {
+      ratings.row(key) == (old ratings).row(key) or (key.2 == member and ratings.row(key) is none)
+    }
+
+    ratings.remove(own)
+  }
 }
 
 pub State is saved_state.Stored {
@@ -92,13 +106,15 @@ pub State is saved_state.Stored {
     )
 
     // Posts refer to these, and have to be able to name their model.
-    is_catalog_kept = qualities.all_changes(before.qualities, (_, _, row) => row is not none)
+    is_catalog_whole = qualities.all_changes(before.qualities, (_, _, row) => row is not none)
       and models.all_changes(before.models, (_, _, row) => row is not none)
       and builds.all_changes(
         before.builds,
-        (id, _, row) => row is not none and models.has(id.model),
+        (id, was, now) => now is not none and (was is not none or models.has(id.model)),
       )
-    tx.guard_rule("the catalog loses nothing, and each build has a model", is_catalog_kept)
+    kept_catalog_whole =
+      tx.keeps_rule("the catalog loses nothing, and each build has a model", is_catalog_whole)
+    proved require kept_catalog_whole
 
     tx.guard_rule(
       "there are at most 50 qualities",
@@ -110,10 +126,11 @@ pub State is saved_state.Stored {
       owner == tx.user_id and (row is none or builds.has(build))
     })
 
-    tx.guard_rule(
+    kept_only_own_machines = tx.keeps_rule(
       "a member registers only recorded builds, and only for themselves",
       only_own_machines,
     )
+    proved require kept_only_own_machines
 
     tx.guard_rule(
       "a member has at most 20 machines",
@@ -132,7 +149,9 @@ pub State is saved_state.Stored {
         before.questions,
         (_, was, now) => is_own(tx.user_id, was?.by, now?.by),
       )
-    tx.guard_rule("only its author adds, changes or removes a post", only_own_posts)
+    kept_only_own_posts =
+      tx.keeps_rule("only its author adds, changes or removes a post", only_own_posts)
+    proved require kept_only_own_posts
 
     only_owners = remarks.all_new_values(before.remarks, row => row.by, by => after.is_by_owner(by))
       and answers.all_new_values(before.answers, row => row.by, by => after.is_by_owner(by))
@@ -140,7 +159,8 @@ pub State is saved_state.Stored {
         before.ratings,
         ((_, build, owner), _, row) => row is none or after.owns(owner, build),
       )
-    tx.guard_rule("only a machine's owner reviews it", only_owners)
+    kept_only_owners = tx.keeps_rule("only a machine's owner reviews it", only_owners)
+    proved require kept_only_owners
 
     only_equivalent = answers.all_new_values(
       before.answers,
@@ -151,10 +171,11 @@ pub State is saved_state.Stored {
       },
     )
 
-    tx.guard_rule(
+    kept_only_equivalent = tx.keeps_rule(
       "an answer comes from a machine that's equivalent to the one asked about",
       only_equivalent,
     )
+    proved require kept_only_equivalent
 
     tx.guard_rule(
       "a member has at most 1,000 posts of each kind",
