@@ -36,7 +36,8 @@ type Action =
   | answer_all(Member, Machine)
   | crash
 
-type Actions = List<Action> where it.size <= 14
+// Short runs seldom have one owner rate two machines that match.
+type Actions = [Action; 40]
 
 data Part { slot: Slot, number: Text, revision: Text, marks: List<Quality> }
 
