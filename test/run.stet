@@ -1,0 +1,130 @@
+// Runs the built server at full size: forty models in two builds of 1,000 assemblies each, and 50
+// qualities. It's started in an empty folder, with the program's path in PROGRAM and its address in
+// URL. Tests of behavior, races and failures are in src/.
+import exec
+import json
+import settings
+import unix
+import web
+
+const model_count = 40
+const quality_count = 50
+const password = "a long password"
+const longest = "🧺".repeat(4_000)
+
+// Starts the server, and waits until it says that it's ready.
+fn start() -> exec.Child {
+  program = settings.program("PROGRAM") else panic("PROGRAM isn't set")
+  options = exec.Start {
+    output: :pipe,
+    error: :discard,
+    settings: [
+      exec.EnvVar { name: "ADMIN_NAME", value: "admin" },
+      exec.EnvVar { name: "ADMIN_PASSWORD", value: password },
+    ],
+    overrides: exec.any_environment(),
+  }
+
+  :started(server) = exec.start(program, options) else panic("the server didn't start")
+  if Exec.stream(server, :output)?.next() is none { panic("the server didn't start") }
+  server
+}
+
+fn send(api: web.Client, method: Str, path: Url, body: Str) -> json.Doc {
+  reply =
+    api.request(path, web.Request { method, body: :bytes("application/json", copy body.bytes) })
+  json.parse(if reply.body.is_empty() { "null".bytes } else { reply.body })
+}
+
+fn signed_in(guest: web.Client, url: Url, path: Url, name: Str) -> web.Client {
+  login = json.object().put("name", name).put("password", password).finish()
+  token = send(guest, "POST", path, login).at("token").text()
+  web.Client { ..guest, auth: web.bearer_from_secret(copy token, url) }
+}
+
+// One drive that determines every quality. Only the last of its 999 parts is ever revised, so a
+// comparison has to look at them all.
+fn assemblies(last_revision: Str) -> Text {
+  var parts = json.object()
+  for slot in 1..=999 {
+    revision = if slot == 999 { last_revision } else { "A" }
+    parts = parts.object("s{slot}", json.object().put("part", "P{slot}").put("revision", revision))
+  }
+
+  drive = json.object()
+    .put("part", "DRIVE")
+    .put("revision", "A")
+    .put("determines", List.filled_by(quality_count, at => "q{at}"))
+  json.object().object("drive", drive.object("contains", parts)).finish()
+}
+
+fn record_range(admin: web.Client) {
+  for quality in 0..quality_count {
+    _ = send(admin, "PUT", "/qualities/q{quality}", `{"name":"Quality"}`)
+  }
+
+  for model in 0..model_count {
+    _ = send(admin, "PUT", "/models/m{model}", json.object().put("name", "Washer {model}").finish())
+    for (build, revision) in [(1, "A"), (2, "B")] {
+      body = json.object().put("build", build).raw("assemblies", assemblies(revision))
+      _ = send(admin, "POST", "/models/m{model}/builds", body.finish())
+    }
+  }
+}
+
+fn longest_post(build: Int) -> Text {
+  json.object()
+    .put("model", "m0")
+    .put("build", build)
+    .put("quality", "q0")
+    .put("text", longest)
+    .finish()
+}
+
+fn confirm(holds: Bool, what: Str) {
+  if not holds { panic("expected that {what}") }
+}
+
+fn main() {
+  url = settings.url("URL") else panic("URL isn't set")
+  var server = start()
+  guest = web.Client { site: web.site(url), timeout: 60s }
+  record_range(signed_in(guest, url, "/login", "admin"))
+
+  // Ann has as many machines as she may, and rates every quality of each.
+  (ann, sam) = (signed_in(guest, url, "/join", "ann"), signed_in(guest, url, "/join", "sam"))
+  for model in 0..20 {
+    _ = send(ann, "PUT", "/me/machines/m{model}/1", "")
+    for quality in 0..quality_count {
+      _ = send(ann, "PUT", "/me/ratings/m{model}/1/q{quality}", `{"stars":2}`)
+    }
+  }
+
+  _ = send(ann, "POST", "/remarks", longest_post(1))
+  for build in [1, 2] { _ = send(sam, "POST", "/questions", longest_post(build)) }
+
+  // It's all really on the disk.
+  _ = exec.stop(server, :kill, 0s)
+  server = start()
+
+  page = json.parse(guest.get("/models/m39?build=1").body)
+  section = page.at("qualities").item(0)
+  remark = section.at("remarks").at("items").item(0)
+  confirm(section.at("rating").at("owners").int() == 1, "Ann counts once")
+  confirm(remark.at("text").text() == longest, "the remark is borrowed")
+  confirm(remark.at("source").at("name").text() == "Washer 0", "the remark names its model")
+
+  revised = json.parse(guest.get("/models/m39").body)
+  confirm(
+    revised.at("qualities").item(0).at("rating").at("owners").int() == 0,
+    "a revision stops borrowing",
+  )
+  confirm(
+    json.parse(ann.get("/me/inbox").body).at("items").items().count() == 1,
+    "Ann is sent one question",
+  )
+
+  // On Windows, :term is a kill.
+  stopped = exec.stop(server, :term, 10s)
+  confirm(stopped is :exited(0) or Process.system() is :windows, "the server stops cleanly")
+}
