@@ -16,3 +16,16 @@ SPEC.md is a short brief. These are the places where it's silent and the answer 
 5. My question goes to the owners of every machine that's equivalent in that respect, and only they can answer it.
 6. I can only review a machine that I've registered, and nobody else can change or remove what I post.
 7. Only engineers can change the record of what a machine is made of.
+
+## Other rules
+- Part numbers and revisions are compared exactly, so "b" isn't "B". The same part in a slot of another name doesn't match, and nor do builds whose engineers marked different assemblies as relevant.
+- A new build never replaces an old one. Correcting a build's record does, and every page and inbox follows at once, even for earlier posts.
+- Qualities, models and builds can't be deleted. A model has no page until it has a build.
+- A question stays about the build that it was asked about. It isn't sent to owners of the same model whose relevant parts differ.
+- Questions are delivered only to the inbox, which also has those from before the owner registered. It leaves out the ones that they asked or have answered. No mail is sent.
+- An owner answers a question once, unless they remove that answer. They may post several remarks on one quality.
+- Withdrawing a question takes its answers off the pages. They stay in their authors' own lists.
+- Giving up a machine stops its questions, and keeps what was posted about it.
+- Remarks, questions and answers show their author's account name, and are listed from the newest. Ratings are anonymous.
+- An average has two decimal places, with halves rounded to even, and is null if there are no ratings.
+- Only engineers can read a build's assemblies.

@@ -1,3 +1,91 @@
 # Sibling reviews
 
-An HTTP review service that carries owners' remarks to other appliance models only where the parts responsible are the same. SPEC.md has the brief, and NOTES.md the rules.
+An HTTP review service for an appliance maker. Engineers record what each model is made of, and which assemblies determine each quality, such as noise. A model's page then has its own remarks, ratings and answers, and those of the siblings whose relevant parts are the same. Shoppers' questions go to the owners of all those machines. NOTES.md has the rules and the open questions.
+
+## Running it
+
+    stet build
+    ADMIN_NAME=admin ADMIN_PASSWORD='a long password' tmp/main
+
+It listens on `HOST` and `PORT` (127.0.0.1:8080), and keeps its data in the folder `DATA` (data/). The admin is added at the first start. In another shell, record two washers with one motor, review one, and read the other's page:
+
+    api=127.0.0.1:8080
+    token() { curl -s $api/$1 --json "{\"name\": \"$2\", \"password\": \"a long password\"}" | sed 's/.*"token":"\([^"]*\)".*/\1/'; }
+    admin="Authorization: Bearer $(token login admin)"
+    ann="Authorization: Bearer $(token join ann)"
+
+    curl -X PUT $api/qualities/noise -H "$admin" --json '{"name": "Noise"}'
+    for model in aqua brook; do
+      curl -X PUT $api/models/$model -H "$admin" --json "{\"name\": \"The $model\"}"
+      curl $api/models/$model/builds -H "$admin" --json '{"build": 1, "assemblies": {
+        "motor": {"part": "M-200", "revision": "B", "determines": ["noise"], "contains": {
+          "bearing": {"part": "6204", "revision": "A"}}},
+        "panel": {"part": "PANEL-'$model'", "revision": "A"}}}'
+    done
+
+    curl -X PUT $api/me/machines/aqua/1 -H "$ann"
+    curl -X PUT $api/me/ratings/aqua/1/noise -H "$ann" --json '{"stars": 2}'
+    curl $api/remarks -H "$ann" --json '{"model": "aqua", "build": 1, "quality": "noise", "text": "It whines."}'
+    curl $api/models/brook
+
+Ann's remark and rating are there, each with `"source":{"model":"aqua","name":"The aqua","build":1,"borrowed":true,"same_parts":true}`.
+
+## What's borrowed
+
+A *build* is a production run of a model, whose number is on the machine's rating plate. When a part is revised in production, engineers add a build. Every post is about one build.
+
+Each assembly sits in a named *slot*, such as `motor`. It's *relevant* to a quality if it `determines` it, or is inside one that does. Two builds are *equivalent* for a quality if they have relevant assemblies, in the same slots, with the same parts and revisions, and neither has any more.
+
+## Routes
+
+Bodies are JSON, and a `?` marks an optional field. An error is `{"error": CODE, "message": …}`. A list of posts or ratings is `{"items": […], "next": CURSOR}`, and takes `?from=CURSOR&limit=50` (up to 200).
+
+| Anyone | |
+|-|-|
+| `POST /join`, `POST /login` | `{name, password}`. Returns a `token`, to send as `Authorization: Bearer` |
+| `GET /qualities`, `GET /models` | The qualities, and the models with their build numbers |
+| `GET /models/:model` | The page: for each quality, its rating, its 5 newest remarks, and its 5 newest questions with up to 3 answers each |
+| `GET /models/:model/qualities/:quality/remarks` | All of a page's remarks |
+| `GET /models/:model/qualities/:quality/questions` | All of its questions |
+| `GET /models/:model/questions/:id/answers` | All of a question's answers on that page |
+| `GET /healthz` | Whether it's ready |
+
+A page and its lists are for the model's highest build, unless you add `?build=N`.
+
+| Members | |
+|-|-|
+| `PUT`, `DELETE /me/machines/:model/:build` | Register a machine, or give it up |
+| `PUT`, `DELETE /me/ratings/:model/:build/:quality` | `{stars}`, from 1 to 5 |
+| `POST /remarks` | `{model, build, quality, text}` |
+| `POST /questions` | `{model, build?, quality, text}`. This needs no machine |
+| `GET /me/inbox` | The questions that you can answer, each with the machine to answer from |
+| `POST /questions/:id/answers` | `{model, build, text}`, naming your own machine |
+| `DELETE /remarks/:id`, `/questions/:id`, `/answers/:id` | Remove your own |
+| `GET /me/machines`, `/me/ratings`, `/me/remarks`, `/me/questions`, `/me/answers` | List your own |
+| `POST /logout`, `DELETE /me` | Leaving deletes all of yours, and needs `{password}` ten minutes after logging in |
+
+| Engineers | |
+|-|-|
+| `PUT /qualities/:quality`, `PUT /models/:model` | `{name}`. The code in the path has lower-case letters, digits, `-` and `_`, as a slot does |
+| `POST /models/:model/builds` | `{build, assemblies}`. Each slot has `{part, revision, determines?, contains?}` |
+| `GET`, `PUT /models/:model/builds/:build` | `{assemblies}`. Read a record, or correct a wrong one |
+| `PUT`, `DELETE /engineers/:name` | Appoint or dismiss an engineer. Only the admin may |
+
+There can be 50 qualities. A build has up to 1,000 assemblies, 16 deep, in 1 MiB of JSON. A member has up to 20 machines and 1,000 posts of each kind, each of up to 4,000 characters.
+
+## What's proved, and what isn't
+
+The proofs take the store's word for what its tables do. The numbers are those of the rules in NOTES.md.
+
+| Rule | Proved | Only tested |
+|-|-|-|
+| 1 | Two builds are found equivalent exactly when the definition above holds, and never if a part differs anywhere inside an assembly that determines the quality. Every remark or answer listed, and every rating counted, is from the page's own model or an equivalent build | The same for listed questions, and that each route picks the right page |
+| 2 | Every remark or answer listed has its own model's name and build, and says truly whether it's borrowed | The models named for questions and ratings, and the JSON |
+| 3 | The builds that a page draws on are all those that apply. Every owner with a rating that applies is counted, and the stars play no part in ranking one owner's ratings | That paging through a list leaves nothing out |
+| 4 | The ratings that are counted are all by different owners | Which of an owner's ratings counts, the totals and the average |
+| 5 | No route can save an answer from a machine that isn't equivalent. An owner of one that is passes the check, unless they've answered already | What's in an inbox |
+| 6 | No route can save a remark, rating or answer for a machine that its author hasn't registered, or change or remove someone else's post | Signing in, and that leaving deletes everything |
+
+Rule 7 and the quotas are checked at run time, on every change to the data. The tests also compare every page and inbox with a plain model, send requests at the same time, cut the power during writes, and try each route as the wrong person.
+
+With 120 builds of 300 assemblies, 10 qualities, 60,000 ratings and 60,000 remarks, a page took about 20 ms and the server 90 MB. With 1,000 assemblies that all determine 50 qualities, a page took 0.4 s and an inbox 0.75 s.
