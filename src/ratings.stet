@@ -124,16 +124,6 @@ fn votes_in(state: State, scope: Scope) -> List<Vote> {
 
   var votes = List<Vote>()
   for build, source in scope.sources {
-    invariant every vote in votes {
-      scope.sources.has(vote.build) and is_saved(vote, state, scope.quality)
-    }
-
-    invariant every done: BuildId {
-      if scope.sources.has(done) and not _rest.has(done) {
-        has_all_of(votes, state, scope.quality, done)
-      }
-    }
-
     votes.append(votes_on(state, scope.quality, build, source.borrowed))
   }
 

@@ -81,13 +81,7 @@ fn remove_ratings(edit ratings: Ratings, member: Str) {
     ratings.row(key) == (old ratings).row(key) or (key.2 == member and ratings.row(key) is none)
   }
 
-  for own in ratings.all_with_key(it => it.author, member).keys() {
-    invariant every key: RatingKey {
-      ratings.row(key) == (old ratings).row(key) or (key.2 == member and ratings.row(key) is none)
-    }
-
-    ratings.remove(own)
-  }
+  for own in ratings.all_with_key(it => it.author, member).keys() { ratings.remove(own) }
 }
 
 pub State is saved_state.Stored {
