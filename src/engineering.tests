@@ -1,5 +1,7 @@
 import server/scenarios { anonymous, kill, start }
-import ./scenes { post_build, put_build, log_in, record_range, sign_up, washer, with_server }
+import ./scenes {
+  post_build, put_build, log_in, owner_of, record_range, remark, sign_up, washer, with_server,
+}
 
 with scenarios
 
@@ -50,6 +52,34 @@ test "only an engineer reads or corrects a build" {
     saved = admin.get("/models/aqua/builds/1")
     expect saved.text_at("assemblies.motor.revision") == "B"
     expect admin.put("/models/aqua/builds/1", saved.body).status() == 204
+  })
+}
+
+test "only a serving engineer corrects a nested assembly, and pages follow the correction" {
+  with_server(() => {
+    (admin, ann) = (record_range(), owner_of("ann", ["aqua"]))
+    (eve, dismissed) = (sign_up("eve"), sign_up("dee"))
+    for name in ["eve", "dee"] { expect admin.put("/engineers/{name}", "").status() == 204 }
+
+    nested = `{"motor":{"part":"M","revision":"A","determines":["noise"],"contains":{"bearing":{"part":"B","revision":"OLD"}}}}`
+    for model in ["aqua", "brook"] {
+      expect put_build(dismissed, model, 1, nested).status() == 204
+    }
+
+    expect admin.delete("/engineers/dee").status() == 204
+    _ = remark(ann, "aqua", "noise", "Quiet")
+
+    (revised, borrowed) = (nested.replace("OLD", "NEW"), "/models/brook/qualities/noise/remarks")
+    for (caller, status) in [(anonymous(), 401), (ann, 403), (dismissed, 403)] {
+      expect put_build(caller, "aqua", 1, revised).status() == status
+      expect caller.get("/models/aqua/builds/1").status() == status
+      expect anonymous().get(borrowed).int_at("items.size") == 1
+    }
+
+    expect put_build(eve, "aqua", 1, revised).status() == 204
+    expect eve.get("/models/aqua/builds/1").text_at("assemblies.motor.contains.bearing.revision")
+      == "NEW"
+    expect anonymous().get(borrowed).int_at("items.size") == 0
   })
 }
 

@@ -3,8 +3,8 @@ import server/access_test { Customer }
 import server/request_search
 import server/scenarios { day, wait }
 import ./scenes {
-  answer, ask_about, give_stars, log_in, post_build, put_build, record_range, remark, sign_up,
-  washer, with_server,
+  answer, ask_about, give_stars, log_in, owner_of, post_build, put_build, record_range, remark,
+  sign_up, washer, with_server,
 }
 
 with scenarios
@@ -31,9 +31,16 @@ fn set_up_customer(name: Str) -> Customer {
   question = ask_about(owner, "brook", "noise", "{name} wonders if it hums")
   _ = answer(owner, question, "aqua", "{name} says it doesn't")
 
+  // A leaver has to have used a record, or there's nothing for them to try once they've gone.
+  leaver = owner_of("{name}-leaver", ["aqua"])
+  _ = spare.put("/me/machines/aqua/1", "")
+
   Customer {
     people: [owner],
-    leavers: [(spare, spare.new_request("POST", "/logout", ""))],
+    leavers: [
+      (spare, spare.new_request("POST", "/logout", "")),
+      (leaver, leaver.new_request("DELETE", "/me", "")),
+    ],
     staff: [admin],
     staff_only: [
       "PUT /qualities/:quality",
@@ -44,6 +51,9 @@ fn set_up_customer(name: Str) -> Customer {
   }
 }
 
+// This prints that no correction worked with `contains`. Whatever the set-up sends, the library
+// puts a text where a nested assembly belongs, which gets 400. engineering.tests covers that
+// request.
 test "each route keeps members apart" {
   set_time_limit(5m)
   access_test.run(with_range, set_up_customer, [
