@@ -94,10 +94,11 @@ pub State is saved_state.Stored {
     is_catalog_unchanged = qualities.all_changes(before.qualities, (_, _, _) => false)
       and models.all_changes(before.models, (_, _, _) => false)
       and builds.all_changes(before.builds, (_, _, _) => false)
-    tx.guard_rule(
+    kept_only_engineers = tx.keeps_rule(
       "only engineers change the catalog",
       tx.role >= engineer_role or is_catalog_unchanged,
     )
+    proved require kept_only_engineers
 
     // Posts refer to these, and have to be able to name their model.
     is_catalog_whole = qualities.all_changes(before.qualities, (_, _, row) => row is not none)
