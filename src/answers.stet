@@ -92,14 +92,33 @@ fn list_own(caller: SignedIn<Text>, request: Request, wanted: Wanted) -> Listing
 pub fn shown(state: State, scope: Scope, question_id: Str, wanted: Wanted) -> Listing<ShownPost> {
   claim if scope.is_true_of(state) {
     every item in result.items {
-      state.answers.row(item.id) is some(answer)
-        and answer.question == question_id
-        and item.is_rightly_shown(answer.by, answer.text, state, scope.page, scope.quality)
+      is_rightly_shown(item, state, scope.page, scope.quality, question_id)
     }
   }
 
-  rows = state.answers.all_with_key(it => it.question, question_id).reversed()
-  Listing(
-    rows.page(wanted.from, wanted.limit, (id, answer) => scope.show(id, answer.by, answer.text))
+  claim paging.is_part_of(
+    result,
+    wanted,
+    state.answers.contents().filter((_, answer) => answer.question == question_id),
   )
+
+  rows = state.answers.all_with_key(it => it.question, question_id)
+  paging.newest_first(rows, wanted, (id, answer) => {
+    // Only its machine decides whether an answer is listed, and not its words or its author.
+    claim (result is not none) == scope.sources.has(answer.by.build)
+
+    scope.show(id, answer.by, answer.text)
+  })
+}
+
+pub spec fn is_rightly_shown(
+  item: ShownPost,
+  state: State,
+  page: BuildId,
+  quality: Code,
+  question_id: Str,
+) -> Bool {
+  state.answers.row(item.id) is some(answer)
+    and answer.question == question_id
+    and item.is_rightly_shown(answer.by, answer.text, state, page, quality)
 }

@@ -102,7 +102,7 @@ pub spec fn describes(
     and source.same_parts == is_equivalent(state, origin, page, quality)
 }
 
-// The post applies to the page, and is shown with its own words and its own model.
+// The post applies to the page, and is shown with its own words, author and model.
 pub spec fn ShownPost.is_rightly_shown(
   self,
   by: Byline,
@@ -112,6 +112,7 @@ pub spec fn ShownPost.is_rightly_shown(
   quality: Code,
 ) -> Bool {
   @text == text
+    and @author == by.author_name
     and applies(state, by.build, page, quality)
     and describes(@source, state, by.build, page, quality)
 }

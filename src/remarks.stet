@@ -50,10 +50,19 @@ pub fn shown(state: State, scope: Scope, wanted: Wanted) -> Listing<ShownPost> {
     every item in result.items { is_rightly_shown(item, state, scope.page, scope.quality) }
   }
 
-  rows = state.remarks.all_with_key(it => it.quality, scope.quality).reversed()
-  Listing(
-    rows.page(wanted.from, wanted.limit, (id, remark) => scope.show(id, remark.by, remark.text))
+  claim paging.is_part_of(
+    result,
+    wanted,
+    state.remarks.contents().filter((_, remark) => remark.quality == scope.quality),
   )
+
+  rows = state.remarks.all_with_key(it => it.quality, scope.quality)
+  paging.newest_first(rows, wanted, (id, remark) => {
+    // Only its machine decides whether a remark is listed, and not its words or its author.
+    claim (result is not none) == scope.sources.has(remark.by.build)
+
+    scope.show(id, remark.by, remark.text)
+  })
 }
 
 pub spec fn is_rightly_shown(item: ShownPost, state: State, page: BuildId, quality: Code) -> Bool {
