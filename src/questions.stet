@@ -4,7 +4,7 @@ import json { Json }
 import server/http { Created, Reply, Request, Response, SignedIn }
 import server/verbs { Verbs }
 import ./answers
-import ./catalog { BuildNumber, Code }
+import ./catalog { BuildId, BuildNumber, Code }
 import ./lending { Scope, ShownPost, Source }
 import ./paging { Listing, Wanted }
 import ./posts { Byline, OwnPost, Post, Words }
@@ -59,8 +59,26 @@ const newest_answers = Wanted { limit: 3 }
 
 // The questions that belong in a scope, from the newest.
 pub fn shown(state: State, scope: Scope, wanted: Wanted) -> Listing<ShownQuestion> {
-  rows = state.questions.all_with_key(it => it.quality, scope.quality).reversed()
-  Listing(rows.page(wanted.from, wanted.limit, (id, question) => {
+  claim if scope.is_true_of(state) {
+    every item in result.items { is_rightly_shown(item, state, scope.page, scope.quality) }
+  }
+
+  // Each has the start of its own list of answers on this page, so the claims on that list hold.
+  claim every item in result.items {
+    item.answers == answers.shown(state, scope, item.id, newest_answers)
+  }
+
+  claim paging.is_part_of(
+    result,
+    wanted,
+    state.questions.contents().filter((_, question) => question.quality == scope.quality),
+  )
+
+  rows = state.questions.all_with_key(it => it.quality, scope.quality)
+  paging.newest_first(rows, wanted, (id, question) => {
+    // Only its machine decides whether a question is listed, and not its words or its author.
+    claim (result is not none) == scope.sources.has(question.by.build)
+
     ShownPost { author, text, posted_at, source, .. } =
       try scope.show(id, question.by, question.text)
     ShownQuestion {
@@ -71,5 +89,18 @@ pub fn shown(state: State, scope: Scope, wanted: Wanted) -> Listing<ShownQuestio
       source,
       answers: answers.shown(state, scope, id, newest_answers),
     }
-  }))
+  })
+}
+
+pub spec fn is_rightly_shown(
+  item: ShownQuestion,
+  state: State,
+  page: BuildId,
+  quality: Code,
+) -> Bool {
+  ShownQuestion { id, author, text, posted_at, source, .. } = item
+  post = ShownPost { id, author, text, posted_at, source }
+  state.questions.row(id) is some(question)
+    and question.quality == quality
+    and post.is_rightly_shown(question.by, question.text, state, page, quality)
 }
