@@ -86,28 +86,8 @@ pub fn summary(state: State, scope: Scope) -> Summary {
   }
 }
 
-// One vote for each owner who has a rating that applies to the page, and no others.
 fn counted_votes(state: State, scope: Scope) -> List<Vote> {
-  claim every i in 0..result.size {
-    every j in 0..i { result[i].owner != result[j].owner }
-  }
-
-  claim if scope.is_true_of(state) {
-    every vote in result {
-      is_saved(vote, state, scope.quality)
-        and lending.applies(state, vote.build, scope.page, scope.quality)
-    }
-  }
-
-  claim every build: BuildId {
-    every owner: Text {
-      if scope.is_true_of(state)
-          and lending.applies(state, build, scope.page, scope.quality)
-          and state.ratings.row((scope.quality, build, owner)) is not none {
-        any vote in result { vote.owner == owner }
-      }
-    }
-  }
+  claim if scope.is_true_of(state) { are_counted(result, state, scope.page, scope.quality) }
 
   tally.one_each(votes_in(state, scope))
 }
@@ -115,7 +95,9 @@ fn counted_votes(state: State, scope: Scope) -> List<Vote> {
 // Every rating in the scope, high or low, and no others.
 fn votes_in(state: State, scope: Scope) -> List<Vote> {
   claim every vote in result {
-    scope.sources.has(vote.build) and is_saved(vote, state, scope.quality)
+    scope.sources.get(vote.build) is some(source)
+      and vote.is_borrowed == source.borrowed
+      and is_saved(vote, state, scope.quality)
   }
 
   claim every build: BuildId {
@@ -131,7 +113,10 @@ fn votes_in(state: State, scope: Scope) -> List<Vote> {
 }
 
 fn votes_on(state: State, quality: Code, build: BuildId, is_borrowed: Bool) -> List<Vote> {
-  claim every vote in result { vote.build == build and is_saved(vote, state, quality) }
+  claim every vote in result {
+    vote.build == build and vote.is_borrowed == is_borrowed and is_saved(vote, state, quality)
+  }
+
   claim has_all_of(result, state, quality, build)
 
   state.ratings.all().under((quality, build)).to_list().map((((_, _, owner), rating)) => {
@@ -139,9 +124,42 @@ fn votes_on(state: State, quality: Code, build: BuildId, is_borrowed: Bool) -> L
   })
 }
 
+// ## The rule, for claims
+
+// There's one vote for each owner who has a rating that applies to the page, and no others.
+spec fn are_counted(votes: [Vote], state: State, page: BuildId, quality: Code) -> Bool {
+  (every i in 0..votes.size {
+    every j in 0..i { votes[i].owner != votes[j].owner }
+  })
+    and (every vote in votes {
+      is_saved(vote, state, quality) and lending.applies(state, vote.build, page, quality)
+    })
+    and every build: BuildId {
+      every owner: Text {
+        if lending.applies(state, build, page, quality)
+            and state.ratings.row((quality, build, owner)) is some(rating) {
+          any vote in votes {
+            vote.owner == owner and stands_for(vote, build, rating.sequence, page)
+          }
+        }
+      }
+    }
+}
+
+// Whether a vote may count in place of its owner's rating of `build`. The page's own model comes
+// first, and then the later rating. Neither's stars come into it.
+spec fn stands_for(vote: Vote, build: BuildId, sequence: Str, page: BuildId) -> Bool {
+  match (vote.build.model == page.model, build.model == page.model) {
+    (true, false) => true
+    (false, true) => false
+    else => vote.sequence >= sequence
+  }
+}
+
 spec fn is_saved(vote: Vote, state: State, quality: Code) -> Bool {
   state.ratings.row((quality, vote.build, vote.owner)) is some(rating)
     and vote.stars == rating.stars
+    and vote.sequence == rating.sequence
 }
 
 spec fn has_all_of(votes: [Vote], state: State, quality: Code, build: BuildId) -> Bool {
