@@ -72,18 +72,50 @@ pub Summary is Json { writes_null = true }
 pub data Share { source: Source, owners: Int }
 
 pub fn summary(state: State, scope: Scope) -> Summary {
-  counted = counted_votes(state, scope)
-  by_build = counted.group_by(vote => vote.build)
-  sources = scope.sources.filter_map((build, source) => {
-    Share { source, owners: (try by_build.get(build)).size }
-  })
+  claim if scope.is_true_of(state) { result.is_true_of(state, scope.page, scope.quality) }
 
+  counted = counted_votes(state, scope)
   Summary {
     owners: counted.size,
     average: tally.average(counted),
     stars: tally.histogram(counted),
-    sources,
+    sources: shares_of(counted, scope),
   }
+}
+
+// How many of the votes are about each build that has any.
+fn shares_of(votes: [Vote], scope: Scope) -> List<Share> {
+  claim every share in result {
+    any vote in votes {
+      scope.sources.get(vote.build) == some(share.source)
+        and share.owners == votes.count(other => other.build == vote.build)
+    }
+  }
+
+  claim every vote in votes {
+    if scope.sources.get(vote.build) is some(source) {
+      any share in result { share.source == source }
+    }
+  }
+
+  claim if every build, source in scope.sources {
+    source.model == build.model and source.build == build.build
+  } {
+    every i in 0..result.size {
+      every j in 0..i { result[i].source != result[j].source }
+    }
+  }
+
+  by_build = votes.group_by(vote => vote.build)
+  prove every build, group in by_build {
+    identical(group, votes.filter(vote => vote.build == build))
+  }
+
+  prove every build, group in by_build { group.size == votes.count(vote => vote.build == build) }
+  prove every build, group in by_build { votes.has(group[0]) and group[0].build == build }
+  scope.sources.filter_map((build, source) => {
+    Share { source, owners: (try by_build.get(build)).size }
+  })
 }
 
 fn counted_votes(state: State, scope: Scope) -> List<Vote> {
@@ -125,6 +157,41 @@ fn votes_on(state: State, quality: Code, build: BuildId, is_borrowed: Bool) -> L
 }
 
 // ## The rule, for claims
+
+// Every figure is worked out from the same votes, which are the ones that count.
+pub spec fn Summary.is_true_of(self, state: State, page: BuildId, quality: Code) -> Bool {
+  any votes: [Vote] {
+    are_counted(votes, state, page, quality)
+      and @owners == votes.size
+      and tally.is_average(@average, votes)
+      and tally.is_histogram(@stars, votes)
+      and are_shares(@sources, votes, state, page, quality)
+  }
+}
+
+// Each build that has votes is named once, with how many it has, and no other is.
+spec fn are_shares(
+  shares: [Share],
+  votes: [Vote],
+  state: State,
+  page: BuildId,
+  quality: Code,
+) -> Bool {
+  (every share in shares {
+    any vote in votes {
+      lending.describes(share.source, state, vote.build, page, quality)
+        and share.owners == votes.count(other => other.build == vote.build)
+    }
+  })
+    and (every vote in votes {
+      any share in shares {
+        lending.describes(share.source, state, vote.build, page, quality)
+      }
+    })
+    and every i in 0..shares.size {
+      every j in 0..i { shares[i].source != shares[j].source }
+    }
+}
 
 // There's one vote for each owner who has a rating that applies to the page, and no others.
 spec fn are_counted(votes: [Vote], state: State, page: BuildId, quality: Code) -> Bool {

@@ -45,10 +45,33 @@ pub proof fn stars_never_decide(vote: Vote, other: Vote, stars: Stars, other_sta
 
 // How many gave one star, two stars, and so on.
 pub fn histogram(votes: [Vote]) -> List<Int> {
+  claim is_histogram(result, votes)
+
+  // No vote is lost, or counted under two numbers of stars.
+  claim result.sum() == votes.size
+
   List.filled_by(5, at => votes.count(vote => vote.stars == at + 1))
 }
 
 // This is none if there are no votes.
 pub fn average(votes: [Vote]) -> Average? {
+  claim is_average(result, votes)
+  claim if result is some(mean) { 100 <= mean.units <= 500 }
+
   Average.from_ratio(votes.sum(vote => Int(vote.stars)), votes.size, :half_even)
+}
+
+// ## For claims
+
+pub spec fn is_histogram(counts: [Int], votes: [Vote]) -> Bool {
+  counts.size == 5 and every stars in 1..=5 {
+    counts[stars - 1] == votes.count(vote => vote.stars == stars)
+  }
+}
+
+// It's the nearest hundredth to the mean, or the even one of two that are as near.
+pub spec fn is_average(shown: Average?, votes: [Vote]) -> Bool {
+  mean = shown else return votes.size == 0
+  error = (mean.units * votes.size - 100 * votes.sum(vote => Int(vote.stars))).abs()
+  votes.size > 0 and (2 * error < votes.size or (2 * error == votes.size and mean.units % 2 == 0))
 }
