@@ -37,7 +37,7 @@ data Page is Json {
 }
 
 data Section {
-  quality: Text,
+  quality: Code,
   name: Text,
   rating: Summary,
   remarks: Listing<ShownPost>,
@@ -48,16 +48,45 @@ data Section {
 const newest_few = Wanted { limit: 5 }
 
 fn show_page(_: Anyone, request: Request, model: Code, choice: Choice) -> Page {
-  database.read(request, state => {
-    page = error.found(state.find_build(model, choice.build))
-    name = state.model_name(page)
-    qualities = state.qualities.all().map(row => Section(state, page, row.key(), row.value().name))
-    Page { model, name, build: page.build, builds: state.build_numbers(model), qualities }
-  })
+  database.read(request, state => Page(state, model, choice))
+}
+
+fn Page.new(state: State, model: Code, choice: Choice) -> Page {
+  claim if state.find_build(model, choice.build) is some(page) {
+    succeeds
+      and result.model == model
+      and result.build == page.build
+      and every section in result.qualities {
+        section == Section(state, page, section.quality, section.name)
+      }
+  } else {
+    fails
+  }
+
+  // No quality is left off a page.
+  claim every quality: Code {
+    if succeeds and state.qualities.has(quality) {
+      any section in result.qualities { section.quality == quality }
+    }
+  }
+
+  page = error.found(state.find_build(model, choice.build))
+  name = state.model_name(page)
+  qualities =
+    state.qualities.all().to_list().map(((quality, row)) => Section(state, page, quality, row.name))
+  Page { model, name, build: page.build, builds: state.build_numbers(model), qualities }
 }
 
 fn Section.new(state: State, page: BuildId, quality: Code, name: Str) -> Section {
+  claim result.quality == quality and result.rating.is_true_of(state, page, quality)
   claim every item in result.remarks.items { remarks.is_rightly_shown(item, state, page, quality) }
+  claim every item in result.questions.items {
+    questions.is_rightly_shown(item, state, page, quality)
+  }
+
+  // It has the start of each whole list, with nothing taken out.
+  claim result.remarks == remarks.shown(state, Scope(state, page, quality), newest_few)
+  claim result.questions == questions.shown(state, Scope(state, page, quality), newest_few)
 
   scope = Scope(state, page, quality)
   Section {
@@ -77,10 +106,15 @@ fn list_remarks(
   choice: Choice,
   wanted: Wanted,
 ) -> Listing<ShownPost> {
-  database.read(
-    request,
-    state => remarks.shown(state, scope_of(state, model, choice, quality), wanted),
-  )
+  database.read(request, state => {
+    claim if state.qualities.has(quality) and state.find_build(model, choice.build) is some(page) {
+      succeeds and result == remarks.shown(state, Scope(state, page, quality), wanted)
+    } else {
+      fails
+    }
+
+    remarks.shown(state, scope_of(state, model, choice, quality), wanted)
+  })
 }
 
 fn list_questions(
@@ -91,10 +125,15 @@ fn list_questions(
   choice: Choice,
   wanted: Wanted,
 ) -> Listing<ShownQuestion> {
-  database.read(
-    request,
-    state => questions.shown(state, scope_of(state, model, choice, quality), wanted),
-  )
+  database.read(request, state => {
+    claim if state.qualities.has(quality) and state.find_build(model, choice.build) is some(page) {
+      succeeds and result == questions.shown(state, Scope(state, page, quality), wanted)
+    } else {
+      fails
+    }
+
+    questions.shown(state, scope_of(state, model, choice, quality), wanted)
+  })
 }
 
 fn list_answers(
@@ -106,6 +145,16 @@ fn list_answers(
   wanted: Wanted,
 ) -> Listing<ShownPost> {
   database.read(request, state => {
+    // Answers are judged by their question's quality, and only on a page that has that question.
+    claim if state.questions.row(id) is some(asked)
+        and state.qualities.has(asked.quality)
+        and state.find_build(model, choice.build) is some(page)
+        and lending.applies(state, asked.by.build, page, asked.quality) {
+      succeeds and result == answers.shown(state, Scope(state, page, asked.quality), id, wanted)
+    } else {
+      fails
+    }
+
     question = error.found(state.questions.get(id))
     scope = scope_of(state, model, choice, question.quality)
     if not scope.sources.has(question.by.build) { fail error.not_found() }

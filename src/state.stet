@@ -35,14 +35,32 @@ pub const database = saved_state.Database<State>.new()
 
 // The model's builds, from the first to the one on sale.
 pub fn State.build_numbers(self, model: Code) -> List<BuildNumber> {
+  claim every build: BuildNumber {
+    result.has(build) == (@builds.row(BuildId { model, build }) is not none)
+  }
+
+  claim result.is_sorted()
+
   (first, last) = (BuildId { model, build: 1 }, BuildId { model, build: max_build_number })
-  @builds.all().from(first).through(last).map(row => row.key().build)
+  @builds.all().from(first).through(last).keys().map(id => id.build)
 }
 
 // Without a number, this finds the build on sale.
 pub fn State.find_build(self, model: Code, number: BuildNumber?) -> BuildId? {
+  claim every id: BuildId { (result == some(id)) == @is_chosen(id, model, number) }
+
   id = BuildId { model, build: try (number else @build_numbers(model).last()) }
   if @builds.has(id) { id } else { none }
+}
+
+// It's the model's build with this number, or without one, its highest.
+pub spec fn State.is_chosen(self, id: BuildId, model: Code, number: BuildNumber?) -> Bool {
+  id.model == model and @builds.row(id) is not none and match number {
+    some(wanted) => id.build == wanted
+    none => every other: BuildId {
+      if other.model == model and @builds.row(other) is not none { other.build <= id.build }
+    }
+  }
 }
 
 pub fn State.model_name(self, build: BuildId) -> Text {
