@@ -67,9 +67,19 @@ pub fn State.model_name(self, build: BuildId) -> Text {
   @models.get(build.model)?.name else panic("each build has a model")
 }
 
-pub fn State.owns(self, member: Str, build: BuildId) -> Bool { @machines.has((member, build)) }
+pub fn State.owns(self, member: Str, build: BuildId) -> Bool {
+  claim result == (@machines.row((member, build)) is not none)
+
+  @machines.has((member, build))
+}
 
 pub fn State.has_answered(self, member: Str, question: Str) -> Bool {
+  claim result == any id: Text {
+    @answers.row(id) is some(answer)
+      and answer.by.author_id == member
+      and answer.question == question
+  }
+
   @answers.count_by(it => it.author_and_question, (member, question)) > 0
 }
 
