@@ -42,6 +42,19 @@ fn OwnAnswer.new(id: Str, answer: Answer) -> OwnAnswer {
 
 fn add(caller: SignedIn<Text>, request: Request, id: Str, new: NewAnswer) -> Response {
   database.write(request, caller, (state, tx) => {
+    // An answer is accepted whatever it says, and saved as it was sent.
+    claim succeeds
+      == may_answer(old state, tx.user_id, BuildId { model: new.model, build: new.build }, id)
+    claim if succeeds {
+      any answer_id: Text {
+        (old state).answers.row(answer_id) is none
+          and state.answers.row(answer_id) is some(saved)
+          and saved.by.build == BuildId { model: new.model, build: new.build }
+          and saved.question == id
+          and saved.text == new.text
+      }
+    }
+
     build = BuildId { model: new.model, build: new.build }
     check_may_answer(state, tx.user_id, build, id)
 
@@ -52,12 +65,15 @@ fn add(caller: SignedIn<Text>, request: Request, id: Str, new: NewAnswer) -> Res
   })
 }
 
+spec fn may_answer(state: State, member: Str, build: BuildId, question_id: Str) -> Bool {
+  state.questions.row(question_id) is some(asked)
+    and state.owns(member, build)
+    and lending.is_equivalent(state, build, asked.by.build, asked.quality)
+    and not state.has_answered(member, question_id)
+}
+
 fn check_may_answer(state: State, member: Str, build: BuildId, question_id: Str) {
-  claim succeeds
-    == (state.questions.row(question_id) is some(asked)
-      and state.owns(member, build)
-      and lending.is_equivalent(state, build, asked.by.build, asked.quality)
-      and not state.has_answered(member, question_id))
+  claim succeeds == may_answer(state, member, build, question_id)
 
   question = error.found(state.questions.get(question_id))
   machines.check_owner(state, member, build)

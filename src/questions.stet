@@ -21,6 +21,20 @@ data NewQuestion is Json { model: Code, build: BuildNumber? = none, quality: Cod
 
 fn ask(caller: SignedIn<Text>, request: Request, new: NewQuestion) -> Response {
   database.write(request, caller, (state, tx) => {
+    // A question is accepted whatever it says, and saved as it was sent.
+    claim succeeds
+      == ((old state).qualities.has(new.quality)
+        and (old state).find_build(new.model, new.build) is not none)
+    claim if succeeds {
+      any id: Text {
+        (old state).questions.row(id) is none
+          and state.questions.row(id) is some(saved)
+          and (old state).is_chosen(saved.by.build, new.model, new.build)
+          and saved.quality == new.quality
+          and saved.text == new.text
+      }
+    }
+
     build = error.found(state.find_build(new.model, new.build))
     if not state.qualities.has(new.quality) { fail error.not_found() }
 

@@ -2,6 +2,7 @@
 import error
 import json { Json }
 import server/http { Request, Response, SignedIn }
+import server/saved_state
 import server/verbs { Verbs }
 import ./catalog { BuildId, BuildNumber, Code }
 import ./lending { Scope, Source }
@@ -28,6 +29,17 @@ fn rate(
   new: NewRating,
 ) -> Response {
   database.write(request, caller, (state, tx) => {
+    // An owner's rating is accepted whatever its stars, which play no part in its sequence.
+    claim succeeds
+      == ((old state).qualities.has(quality)
+        and (old state).owns(tx.user_id, BuildId { model, build }))
+    claim if succeeds {
+      any saved_state.Tx.new_id(_) returned sequence {
+        state.ratings.row((quality, BuildId { model, build }, tx.user_id))
+          == some(Rating { stars: new.stars, sequence })
+      }
+    }
+
     id = BuildId { model, build }
     if not state.qualities.has(quality) { fail error.not_found() }
     machines.check_owner(state, tx.user_id, id)

@@ -20,6 +20,20 @@ data NewRemark is Json { model: Code, build: BuildNumber, quality: Code, text: W
 
 fn add(caller: SignedIn<Text>, request: Request, new: NewRemark) -> Response {
   database.write(request, caller, (state, tx) => {
+    // An owner's remark is accepted whatever it says, and saved as it was sent.
+    claim succeeds
+      == ((old state).qualities.has(new.quality)
+        and (old state).owns(tx.user_id, BuildId { model: new.model, build: new.build }))
+    claim if succeeds {
+      any id: Text {
+        (old state).remarks.row(id) is none
+          and state.remarks.row(id) is some(saved)
+          and saved.by.build == BuildId { model: new.model, build: new.build }
+          and saved.quality == new.quality
+          and saved.text == new.text
+      }
+    }
+
     build = BuildId { model: new.model, build: new.build }
     if not state.qualities.has(new.quality) { fail error.not_found() }
     machines.check_owner(state, tx.user_id, build)
