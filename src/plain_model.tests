@@ -1,9 +1,10 @@
 // Runs generated actions on the server and on a plain model, and compares every page and inbox. The
 // model is written from SPEC.md and NOTES.md, and calls none of the server's code.
-import json
+import format
+import json { Json }
 import server/scenarios { Reply, TestClient, anonymous, kill, start }
 import ./scenes {
-  answer, column, give_stars, post_build, put_build, record_range, remark, sign_up, with_server,
+  answer, give_stars, post_build, put_build, record_range, remark, sign_up, with_server,
 }
 
 table Machine | model: Str | build: Int {
@@ -20,8 +21,8 @@ table Slot | path: Str {
   panel    | "panel/"
 }
 
-type Member = ann | bo
-type Quality = ease | noise  // in a page's order
+type Member = ann | bo | cy | di | ed  // more than a page shows of one question's answers
+type Quality = ease | noise            // in a page's order
 type Stars = Int where 1 <= it <= 5
 
 // Machines differ from a common design in a few ways, so that they often match.
@@ -32,9 +33,14 @@ type Action =
   | correct(Machine, Tweaks)
   | give_up(Member, Machine)
   | review(Member, Machine, Quality, Stars)
+  | all_review(Quality, [(Machine, Stars); 5])
   | ask(Member, Machine, Quality)
+  | all_ask(Quality, [Machine; 5])
   | answer_all(Member, Machine)
+  | all_answer([Machine; 5])
   | crash
+
+const verdicts: [Str] = ["Dreadful, avoid it", "Poor", "So-so", "Good", "Superb!"]  // by stars
 
 // Short runs seldom have one owner rate two machines that match.
 type Actions = [Action; 40]
@@ -46,15 +52,31 @@ data Said {
   by: Member,
   machine: Machine,
   quality: Quality,
-  stars: Int = 0,
+  text: Text,
+  posted_at: Text,
   question: Text = "",
 }
+
+fn Said.new(reply: Reply, by: Member, machine: Machine, quality: Quality, text: Str) -> Said {
+  Said {
+    id: reply.text_at("id"),
+    by,
+    machine,
+    quality,
+    text,
+    posted_at: reply.text_at("posted_at"),
+  }
+}
+
+data Rated { by: Member, machine: Machine, quality: Quality, stars: Int }
 
 // Each list of posts is newest first.
 data World {
   parts: Map<Machine, List<Part>> = Map(),
+  names: Map<Text, Text> = Map.of_pairs([("aqua", "Aqua"), ("brook", "Brook"), ("creek", "Creek")]),
   owned: List<(Member, Machine)> = [],
-  reviews: List<Said> = [],
+  ratings: List<Rated> = [],
+  remarks: List<Said> = [],
   questions: List<Said> = [],
   answers: List<Said> = [],
 }
@@ -102,11 +124,12 @@ fn World.are_alike(self, one: Machine, other: Machine, quality: Quality) -> Bool
   one == other or (not relevant.is_empty() and relevant == @relevant(other, quality))
 }
 
+fn World.applies(self, machine: Machine, page: Machine, quality: Quality) -> Bool {
+  machine.model == page.model or @are_alike(machine, page, quality)
+}
+
 fn World.on_page(self, posts: [Said], page: Machine, quality: Quality) -> List<Said> {
-  posts.filter(
-    post => post.quality == quality
-      and (post.machine.model == page.model or @are_alike(post.machine, page, quality))
-  )
+  posts.filter(post => post.quality == quality and @applies(post.machine, page, quality))
 }
 
 fn World.has_answered(self, member: Member, question: Said) -> Bool {
@@ -135,34 +158,44 @@ fn World.act(edit self, admin: TestClient, clients: [TestClient], action: Action
       client = clients[Int(by)]
       @register(client, by, machine)
       expect give_stars(client, machine.model, quality.name, stars, machine.build).status() == 204
-      id = remark(client, machine.model, quality.name, "{stars} stars", machine.build).text_at("id")
-      @reviews.insert(0, Said { id, by, machine, quality, stars })
+      @ratings.retain(was => (was.by, was.machine, was.quality) != (by, machine, quality))
+      @ratings.insert(0, Rated { by, machine, quality, stars })
+
+      text = verdicts[stars - 1]
+      reply = remark(client, machine.model, quality.name, text, machine.build)
+      @remarks.insert(0, Said(reply, by, machine, quality, text))
+    }
+    :all_review(quality, reviews) => for at, (machine, stars) in reviews {
+      @act(admin, clients, :review(Member.all[at], machine, quality, stars))
     }
     :ask(by, machine, quality) => {
       body = json.object()
         .put("model", machine.model)
         .put("build", machine.build)
         .put("quality", quality.name)
-      id = clients[Int(by)].post("/questions", body.put("text", "Well?").finish()).text_at("id")
-      @questions.insert(0, Said { id, by, machine, quality })
+      text = "{verdicts[@questions.size % 5]}?"
+      reply = clients[Int(by)].post("/questions", body.put("text", text).finish())
+      @questions.insert(0, Said(reply, by, machine, quality, text))
+    }
+    :all_ask(quality, machines) => for at, machine in machines {
+      @act(admin, clients, :ask(Member.all[at], machine, quality))
     }
     :answer_all(by, machine) => {
       @register(clients[Int(by)], by, machine)
       for question in copy @questions {
-        reply = answer(clients[Int(by)], question.id, machine.model, "Yes", machine.build)
+        text = verdicts[@answers.size % 5]
+        reply = answer(clients[Int(by)], question.id, machine.model, text, machine.build)
         is_alike = @are_alike(machine, question.machine, question.quality)
         expect reply.status()
           == if not is_alike { 403 } else if @has_answered(by, question) { 409 } else { 201 }
         if reply.status() == 201 {
-          @answers.insert(0, Said {
-            id: reply.text_at("id"),
-            by,
-            machine,
-            quality: question.quality,
-            question: question.id,
-          })
+          said = Said(reply, by, machine, question.quality, text)
+          @answers.insert(0, Said { ..said, question: question.id })
         }
       }
+    }
+    :all_answer(machines) => for at, machine in machines {
+      @act(admin, clients, :answer_all(Member.all[at], machine))
     }
     :crash => {
       kill()
@@ -171,63 +204,155 @@ fn World.act(edit self, admin: TestClient, clients: [TestClient], action: Action
   }
 }
 
-// Checks the start of a list, which is all that a page has.
-fn expect_listed(reply: Reply, list: Str, posts: [Said], page: Machine) {
-  expect reply.int_at("{list}.items.size") == posts.size
-  for at, post in posts {
-    item = "{list}.items.{at}"
-    expect reply.text_at("{item}.id") == post.id
-    expect reply.text_at("{item}.source.model") == post.machine.model
-    expect reply.int_at("{item}.source.build") == post.machine.build
-    expect reply.json_at("{item}.source.borrowed") == "{post.machine.model != page.model}"
+// ## What the server sends
+
+type Average = Decimal(2)
+
+data Source { model: Text, name: Text, build: Int, borrowed: Bool, same_parts: Bool }
+data Share { source: Source, owners: Int }
+data Rating { owners: Int, average: Average?, stars: List<Int>, sources: List<Share> }
+data Post is Json { id: Text, author: Text, text: Text, posted_at: Text, source: Source }
+data Question is Json { post: format.Flat<Post>, answers: Listing<Post> }
+data Section { quality: Text, rating: Rating, remarks: Listing<Post>, questions: Listing<Question> }
+data Page is Json { model: Text, name: Text, build: Int, qualities: List<Section> }
+
+data Named { model: Text, name: Text, build: Int }
+
+data Invitation is Json {
+  id: Text,
+  author: Text,
+  quality: Text,
+  text: Text,
+  about: Named,
+  answer_from: Named,
+}
+
+data Listing<T: Owned> { items: List<T>, next: Text? }
+Listing<T: Json> is Json
+
+// Follows a list's cursors to its end. `path` ends with a query, which doesn't have a `from`.
+fn read_on<T: Json + Owned + Copy>(client: TestClient, path: Str, first: Listing<T>) -> List<T> {
+  var items = copy first.items, next = copy first.next
+  while next is some(cursor) {
+    part = json.decode<Listing<T>>(client.get("{path}&from={cursor}").body)
+    expect not part.items.is_empty()
+    items.extend(part.items)
+    next = part.next
+  }
+
+  items
+}
+
+// ## What it should send
+
+fn World.source(self, machine: Machine, page: Machine, quality: Quality) -> Source {
+  Source {
+    model: machine.model,
+    name: @names[machine.model],
+    build: machine.build,
+    borrowed: machine.model != page.model,
+    same_parts: @are_alike(machine, page, quality),
+  }
+}
+
+fn World.listed(self, posts: [Said], page: Machine, quality: Quality) -> List<Post> {
+  @on_page(posts, page, quality).map(post => Post {
+    id: post.id,
+    author: post.by.name,
+    text: post.text,
+    posted_at: post.posted_at,
+    source: @source(post.machine, page, quality),
+  })
+}
+
+fn World.rating(self, page: Machine, quality: Quality) -> Rating {
+  counted = Member.all.filter_map(member => {
+    theirs = @ratings.filter(
+      rated => rated.by == member
+        and rated.quality == quality
+        and @applies(rated.machine, page, quality)
+    )
+    theirs.first_where(rated => rated.machine.model == page.model) else theirs.first()
+  })
+
+  // With five owners or fewer, a mean is never halfway between two hundredths.
+  (owners, total) = (counted.size, counted.sum(rated => rated.stars))
+  Rating {
+    owners,
+    average: if owners == 0 { none } else { Average.units((100 * total + owners / 2) / owners) },
+    stars: List.filled_by(5, at => counted.count(rated => rated.stars == at + 1)),
+    sources: Machine.all
+      .map(machine => Share {
+        source: @source(machine, page, quality),
+        owners: counted.count(rated => rated.machine == machine),
+      })
+      .filter(share => share.owners > 0),
   }
 }
 
 fn World.check_page(self, page: Machine) {
-  reply = anonymous().get("/models/{page.model}?build={page.build}")
+  (reader, path) = (anonymous(), "/models/{page.model}")
+  shown = json.decode<Page>(reader.get("{path}?build={page.build}").body)
+  expect (shown.model, shown.name, shown.build) == (page.model, @names[page.model], page.build)
+  expect shown.qualities.map(section => section.quality) == ["ease", "noise"]
+
+  query = "build={page.build}&limit=4"
   for quality in Quality.all {
-    section = "qualities.{Int(quality)}"
-    reviews = @on_page(@reviews, page, quality)
-    expect_listed(reply, "{section}.remarks", reviews.first_items(5), page)
+    section = shown.qualities[Int(quality)]
+    expect section.rating == @rating(page, quality)
 
-    counted = Member.all.filter_map(member => {
-      theirs = reviews.filter(review => review.by == member)
-      (theirs.first_where(review => review.machine.model == page.model) else theirs.first())?.stars
-    })
+    lists = "{path}/qualities/{quality.name}"
+    remarks = read_on(reader, "{lists}/remarks?{query}", section.remarks)
+    expect remarks == @listed(@remarks, page, quality)
+    expect section.remarks.items.size == min(remarks.size, 5)
 
-    expect reply.int_at("{section}.rating.owners") == counted.size
-    for stars in 1..=5 {
-      expect reply.int_at("{section}.rating.stars.{stars - 1}")
-        == counted.count(given => given == stars)
-    }
+    questions = read_on(reader, "{lists}/questions?{query}", section.questions)
+    expect questions.map(question => question.post.value) == @listed(@questions, page, quality)
+    expect section.questions.items.size == min(questions.size, 5)
 
-    questions = @on_page(@questions, page, quality)
-    expect_listed(reply, "{section}.questions", questions.first_items(5), page)
-    for at, question in questions.first_items(5) {
-      answers = @on_page(@answers, page, quality).filter(post => post.question == question.id)
-      expect_listed(reply, "{section}.questions.items.{at}.answers", answers, page)
+    for question in questions {
+      id = question.post.value.id
+      answers = read_on(reader, "{path}/questions/{id}/answers?{query}", question.answers)
+      expect answers == @listed(@answers.filter(post => post.question == id), page, quality)
+      expect question.answers.items.size == min(answers.size, 3)
     }
   }
 }
 
-fn World.inbox(self, member: Member) -> List<Text> {
+fn World.named(self, machine: Machine) -> Named {
+  Named { model: machine.model, name: @names[machine.model], build: machine.build }
+}
+
+// The member's machines that they could answer from.
+fn World.qualifying(self, member: Member, question: Said) -> List<Machine> {
+  Machine.all.filter(
+    machine => @owned.has((member, machine))
+      and @are_alike(machine, question.machine, question.quality)
+  )
+}
+
+fn World.check_inbox(self, client: TestClient, member: Member) {
   waiting = @questions.filter(question => {
     question.by != member
       and not @has_answered(member, question)
-      and @owned.any(
-        ((owner, machine)) => owner == member
-          and @are_alike(machine, question.machine, question.quality)
-      )
+      and not @qualifying(member, question).is_empty()
   })
 
-  waiting.map(question => question.id)
+  path = "/me/inbox?limit=4"
+  sent = read_on(client, path, json.decode<Listing<Invitation>>(client.get(path).body))
+  expect sent.map(item => item.id) == waiting.map(question => question.id)
+  for at, question in waiting {
+    item = sent[at]
+    expect (item.author, item.quality, item.text)
+      == (question.by.name, question.quality.name, question.text)
+    expect item.about == @named(question.machine)
+    expect @qualifying(member, question).any(machine => item.answer_from == @named(machine))
+  }
 }
 
-test "every page and inbox agrees with a plain model" (designs: [Tweaks; 4], actions: Actions)
-    with scenarios {
-  set_time_limit(120s)
+fn compare(designs: [Tweaks; 4], actions: [Action]) {
   with_server(() => {
-    (admin, clients) = (record_range(), [sign_up("ann"), sign_up("bo")])
+    (admin, clients) = (record_range(), Member.all.map(member => sign_up(member.name)))
     expect post_build(admin, "aqua", 2, `{}`).status() == 201
 
     var world = World {}
@@ -238,9 +363,36 @@ test "every page and inbox agrees with a plain model" (designs: [Tweaks; 4], act
     for action in actions {
       world.act(admin, clients, action)
       for page in Machine.all { world.check_page(page) }
-      for member in Member.all {
-        expect column(clients[Int(member)].get("/me/inbox"), "id") == world.inbox(member)
-      }
+      for member in Member.all { world.check_inbox(clients[Int(member)], member) }
     }
   })
+}
+
+test "every page and inbox agrees with a plain model" (designs: [Tweaks; 4], actions: Actions)
+    with scenarios {
+  set_time_limit(120s)
+  compare(designs, actions)
+}
+
+// Generated runs often reach this too, but this one always has lists that run to several parts,
+// with posts that don't apply among them.
+test "long lists agree with the plain model" with scenarios {
+  machines: [Machine; 5] = [:aqua_1, :brook, :creek, :aqua_2, :brook]
+  reviews =
+    Action.all_review(:noise, [(:aqua_1, 1), (:brook, 5), (:creek, 2), (:aqua_2, 4), (:brook, 1)])
+  questions = Action.all_ask(:noise, machines)
+  compare(
+    [[], [], [], []],
+    [
+      reviews,
+      reviews,
+      reviews,
+      questions,
+      questions,
+      questions,
+      :all_answer(machines),
+      :correct(:creek, [:revise(:bearing)]),
+      :correct(:aqua_2, [:revise(:bearing)]),
+    ],
+  )
 }
