@@ -2,7 +2,7 @@
 // model is written from SPEC.md and NOTES.md, and calls none of the server's code.
 import format
 import json { Json }
-import server/scenarios { Reply, TestClient, anonymous, kill, start }
+import server/scenarios { Reply, TestClient, anonymous, kill, start, wait }
 import ./scenes {
   answer, give_stars, post_build, put_build, record_range, remark, sign_up, with_server,
 }
@@ -29,6 +29,9 @@ type Stars = Int where 1 <= it <= 5
 type Tweak = revise(Slot) | replace(Slot) | toggle_mark(Slot, Quality) | omit_bearing
 type Tweaks = List<Tweak> where it.size <= 2
 
+type Kind = remarks | questions | answers
+type Pick = Int where 0 <= it <= 30  // a place in a list, which wraps round
+
 type Action =
   | correct(Machine, Tweaks)
   | give_up(Member, Machine)
@@ -38,6 +41,10 @@ type Action =
   | all_ask(Quality, [Machine; 5])
   | answer_all(Member, Machine)
   | all_answer([Machine; 5])
+  | remove(Kind, Pick)
+  | unrate(Pick)
+  | rename(Machine)
+  | leave(Member)
   | crash
 
 const verdicts: [Str] = ["Dreadful, avoid it", "Poor", "So-so", "Good", "Superb!"]  // by stars
@@ -141,7 +148,7 @@ fn World.register(edit self, client: TestClient, member: Member, machine: Machin
   @owned.push_unique((member, machine))
 }
 
-fn World.act(edit self, admin: TestClient, clients: [TestClient], action: Action) {
+fn World.act(edit self, admin: TestClient, edit clients: List<TestClient>, action: Action) {
   match action {
     :correct(machine, tweaks) => {
       @parts[machine] = parts_with(tweaks)
@@ -166,7 +173,7 @@ fn World.act(edit self, admin: TestClient, clients: [TestClient], action: Action
       @remarks.insert(0, Said(reply, by, machine, quality, text))
     }
     :all_review(quality, reviews) => for at, (machine, stars) in reviews {
-      @act(admin, clients, :review(Member.all[at], machine, quality, stars))
+      @act(admin, edit clients, :review(Member.all[at], machine, quality, stars))
     }
     :ask(by, machine, quality) => {
       body = json.object()
@@ -178,7 +185,7 @@ fn World.act(edit self, admin: TestClient, clients: [TestClient], action: Action
       @questions.insert(0, Said(reply, by, machine, quality, text))
     }
     :all_ask(quality, machines) => for at, machine in machines {
-      @act(admin, clients, :ask(Member.all[at], machine, quality))
+      @act(admin, edit clients, :ask(Member.all[at], machine, quality))
     }
     :answer_all(by, machine) => {
       @register(clients[Int(by)], by, machine)
@@ -195,7 +202,46 @@ fn World.act(edit self, admin: TestClient, clients: [TestClient], action: Action
       }
     }
     :all_answer(machines) => for at, machine in machines {
-      @act(admin, clients, :answer_all(Member.all[at], machine))
+      @act(admin, edit clients, :answer_all(Member.all[at], machine))
+    }
+    :remove(kind, pick) => {
+      edit posts = match kind {
+        :remarks => @remarks
+        :questions => @questions
+        :answers => @answers
+      }
+
+      if posts.is_empty() { return }
+      post = posts.remove(pick % posts.size)
+      path = "/{kind.name}/{post.id}"
+      for other in [admin, clients[(Int(post.by) + 1) % clients.size]] {
+        expect other.delete(path).status() == 403
+      }
+
+      expect clients[Int(post.by)].delete(path).status() == 204
+    }
+    :unrate(pick) => if not @ratings.is_empty() {
+      Rated { by, machine, quality, .. } = @ratings.remove(pick % @ratings.size)
+      path = "/me/ratings/{machine.model}/{machine.build}/{quality.name}"
+      expect clients[Int(by)].delete(path).status() == 204
+    }
+    :rename(machine) => {
+      @names[machine.model] += "+"
+      body = json.object().put("name", @names[machine.model]).finish()
+      expect admin.put("/models/{machine.model}", body).status() == 200
+    }
+    // Someone new then takes their name, and inherits nothing.
+    :leave(member) => {
+      body = json.object().put("password", "{member.name} password").finish()
+      expect clients[Int(member)].call("DELETE", "/me", body).status() == 204
+      wait(1m)
+      clients[Int(member)] = sign_up(member.name)
+
+      @owned.retain(((owner, _)) => owner != member)
+      @ratings.retain(rated => rated.by != member)
+      @remarks.retain(post => post.by != member)
+      @questions.retain(post => post.by != member)
+      @answers.retain(post => post.by != member)
     }
     :crash => {
       kill()
@@ -352,16 +398,17 @@ fn World.check_inbox(self, client: TestClient, member: Member) {
 
 fn compare(designs: [Tweaks; 4], actions: [Action]) {
   with_server(() => {
-    (admin, clients) = (record_range(), Member.all.map(member => sign_up(member.name)))
+    admin = record_range()
+    var clients = Member.all.map(member => sign_up(member.name))
     expect post_build(admin, "aqua", 2, `{}`).status() == 201
 
     var world = World {}
     for machine in Machine.all {
-      world.act(admin, clients, :correct(machine, designs[Int(machine)]))
+      world.act(admin, edit clients, :correct(machine, designs[Int(machine)]))
     }
 
     for action in actions {
-      world.act(admin, clients, action)
+      world.act(admin, edit clients, action)
       for page in Machine.all { world.check_page(page) }
       for member in Member.all { world.check_inbox(clients[Int(member)], member) }
     }
@@ -393,6 +440,12 @@ test "long lists agree with the plain model" with scenarios {
       :all_answer(machines),
       :correct(:creek, [:revise(:bearing)]),
       :correct(:aqua_2, [:revise(:bearing)]),
+      :rename(:brook),
+      :remove(:remarks, 3),
+      :remove(:questions, 3),
+      :remove(:answers, 0),
+      :unrate(0),
+      :leave(:bo),
     ],
   )
 }
