@@ -1,0 +1,70 @@
+// Each scene is played with and without a secret, and no outsider may be sent anything different.
+// Every word in a scene is tried in every input, so these keep to a very small catalog.
+import server/scenarios { TestClient, anonymous }
+import server/two_worlds
+import ./scenes {
+  answer, ask_about, give_stars, log_in, owner_of, post_build, put_build, remark, sign_up,
+  with_server,
+}
+
+with scenarios
+
+fn motor(part: Str) -> Text {
+  `{"motor":{"part":"PART","revision":"A","determines":["noise"]}}`.replace("PART", part)
+}
+
+// Records models that share a motor, and returns the admin.
+fn record(models: [Str]) -> TestClient {
+  admin = log_in("admin")
+  expect admin.put("/qualities/noise", `{"name":"noise"}`).status() == 200
+  for model in models {
+    expect admin.put("/models/{model}", "\{\"name\":\"{model}\"}").status() == 200
+    expect post_build(admin, model, 1, motor("M1")).status() == 201
+  }
+
+  admin
+}
+
+test "nobody else can tell which machines a member has registered" {
+  set_time_limit(5m)
+  two_worlds.run(with_server, worlds => {
+    (admin, ann, bo) = (record(["aqua"]), sign_up("ann"), sign_up("bo"))
+    _ = ask_about(bo, "aqua", "noise", "Loud?")
+    _ = worlds.secretly(
+      owner: ann,
+      outsiders: [bo, admin, anonymous()],
+      () => ann.put("/me/machines/aqua/1", ""),
+    )
+  })
+}
+
+test "nobody else can tell who gave a rating" {
+  set_time_limit(5m)
+  two_worlds.run(with_server, worlds => {
+    (admin, bo) = (record(["aqua"]), sign_up("bo"))
+    (ann, cy) = (owner_of("ann", ["aqua"]), owner_of("cy", ["aqua"]))
+    _ = remark(ann, "aqua", "noise", "Loud")
+    _ = worlds.secretly_either(
+      owner: ann,
+      outsiders: [bo, admin, anonymous()],
+      () => give_stars(ann, "aqua", "noise", 1),
+      () => give_stars(cy, "aqua", "noise", 1),
+    )
+  })
+}
+
+// Anyone may learn which builds match, so neither of the two motors matches Brook's.
+test "only engineers can tell which parts a build has" {
+  set_time_limit(5m)
+  two_worlds.run(with_server, worlds => {
+    (admin, ann) = (record(["aqua", "brook"]), owner_of("ann", ["aqua"]))
+    question = ask_about(ann, "brook", "noise", "Loud?")
+    _ = worlds.secretly_either(
+      owner: admin,
+      outsiders: [ann, anonymous()],
+      () => put_build(admin, "aqua", 1, motor("M2")),
+      () => put_build(admin, "aqua", 1, motor("M3")),
+    )
+    expect answer(ann, question, "aqua", "Yes").status() == 403
+  })
+}
