@@ -86,6 +86,43 @@ test "a page's cursor leads to the rest of its remarks" {
   })
 }
 
+// The proofs take the store's word for how a list is cut into parts.
+test "no remark is lost behind many that don't apply, or because a part is too large" {
+  set_time_limit(120s)
+  with_server(() => {
+    _ = record_range()
+    ann = owner_of("ann", ["aqua", "creek"])
+    longest = "🧺".repeat(4_000)
+    ids = List.filled_by(200, _ => remark(ann, "aqua", "noise", longest).text_at("id"))
+    for _ in 0..500 { expect remark(ann, "creek", "noise", "Loud").status() == 201 }
+
+    var listed = List<Text>(), from = ""
+    loop {
+      part = anonymous().get("/models/brook/qualities/noise/remarks?limit=200&from={from}")
+      expect 0 < part.int_at("items.size") < 200
+      listed.append(column(part, "id"))
+      if part.json_at("next") == "null" { break }
+      from = part.text_at("next")
+    }
+
+    expect listed == ids.reversed()
+  })
+}
+
+test "a cursor skips nothing when remarks come and go between parts" {
+  with_server(() => {
+    _ = record_range()
+    ann = owner_of("ann", ["aqua"])
+    for text in ["1", "2", "3", "4"] { _ = remark(ann, "aqua", "noise", text) }
+
+    first = anonymous().get("/models/brook/qualities/noise/remarks?limit=2")
+    for id in column(first, "id") { expect ann.delete("/remarks/{id}").status() == 204 }
+    _ = remark(ann, "aqua", "noise", "5")
+    expect texts("brook", "noise", "?from={first.text_at("next")}") == ["2", "1"]
+    expect texts("brook", "noise", "?from=nonsense") == ["5", "2", "1"]
+  })
+}
+
 test "there's no page for what isn't recorded" {
   with_server(() => {
     expect record_range().put("/models/delta", `{"name":"Delta"}`).status() == 200

@@ -1,5 +1,5 @@
 import tasks
-import server/scenarios { anonymous }
+import server/scenarios { anonymous, kill, move_clock, start }
 import ./scenes { give_stars, owner_of, post_build, record_range, washer, with_server }
 
 with scenarios
@@ -43,6 +43,21 @@ test "an owner of several machines counts once on each page" {
     expect noise("brook", "stars") == "[0,0,0,0,1]"
     expect ann.get("/me/ratings").json_at("items")
       == `[{"model":"aqua","build":1,"quality":"noise","stars":5}]`
+  })
+}
+
+test "an owner's later rating counts, even if the clock was set back in between" {
+  with_server(() => {
+    expect post_build(record_range(), "creek", 2, washer("A", "DIAL")).status() == 201
+    ann = owner_of("ann", ["aqua", "brook"])
+    (earlier, later) = each(("aqua", "brook"), ("brook", "aqua"))
+    expect give_stars(ann, earlier, "noise", 5).status() == 204
+
+    move_clock(-2h)
+    kill()
+    start([])
+    expect give_stars(ann, later, "noise", 1).status() == 204
+    expect noise("creek", "stars") == "[1,0,0,0,0]"
   })
 }
 

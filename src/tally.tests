@@ -19,6 +19,12 @@ test "votes are added up" {
   expect average(votes) == some(Average.units(367))
 }
 
+test "an average that's halfway goes to the even hundredth" {
+  (twos, hundredths) = each((1, 112), (3, 138))
+  votes = List.filled_by(8, at => vote("owner {at}", "1", if at < twos { 2 } else { 1 }))
+  expect average(votes) == some(Average.units(hundredths))
+}
+
 test "no votes have no average" {
   expect histogram([]) == [0, 0, 0, 0, 0] and average([]) is none
 }
