@@ -48,33 +48,32 @@ data Section {
 const newest_few = Wanted { limit: 5 }
 
 fn show_page(_: Anyone, request: Request, model: Code, choice: Choice) -> Page {
-  database.read(request, state => Page(state, model, choice))
-}
-
-fn Page.new(state: State, model: Code, choice: Choice) -> Page {
-  claim if state.find_build(model, choice.build) is some(page) {
-    succeeds
-      and result.model == model
-      and result.build == page.build
-      and every section in result.qualities {
-        section == Section(state, page, section.quality, section.name)
-      }
-  } else {
-    fails
-  }
-
-  // No quality is left off a page.
-  claim every quality: Code {
-    if succeeds and state.qualities.has(quality) {
-      any section in result.qualities { section.quality == quality }
+  database.read(request, state => {
+    claim if state.find_build(model, choice.build) is some(page) {
+      succeeds
+        and result.model == model
+        and result.build == page.build
+        and every section in result.qualities {
+          section == Section(state, page, section.quality, section.name)
+        }
+    } else {
+      fails
     }
-  }
 
-  page = error.found(state.find_build(model, choice.build))
-  name = state.model_name(page)
-  qualities =
-    state.qualities.all().to_list().map(((quality, row)) => Section(state, page, quality, row.name))
-  Page { model, name, build: page.build, builds: state.build_numbers(model), qualities }
+    // No quality is left off a page.
+    claim every quality: Code {
+      if succeeds and state.qualities.has(quality) {
+        any section in result.qualities { section.quality == quality }
+      }
+    }
+
+    page = error.found(state.find_build(model, choice.build))
+    name = state.model_name(page)
+    qualities = state.qualities.all()
+      .to_list()
+      .map(((quality, row)) => Section(state, page, quality, row.name))
+    Page { model, name, build: page.build, builds: state.build_numbers(model), qualities }
+  })
 }
 
 fn Section.new(state: State, page: BuildId, quality: Code, name: Str) -> Section {

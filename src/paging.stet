@@ -31,8 +31,9 @@ pub inline fn newest_first<T: Owned, V: Copy + Owned, O: store.Order<Text, V, st
       and result.next == page.next
   }
 
-  note_walk(rows.plan)
-  Listing(rows.reversed().page(wanted.from, wanted.limit, to_item))
+  walk = rows.reversed()
+  note_walk(walk.plan)
+  Listing(walk.page(wanted.from, wanted.limit, to_item))
 }
 
 // ## For claims
@@ -40,8 +41,8 @@ pub inline fn newest_first<T: Owned, V: Copy + Owned, O: store.Order<Text, V, st
 // A claim can't read an iterator that's passed to a call, so it reads this call's argument.
 fn note_walk<V: Copy + Owned>(_plan: ProofOnly<store.WalkPlan<Text, V>>) {}
 
-// The store was asked for the wanted part of all these rows, and this is its answer, untouched.
-// Which rows become items is up to `to_item`, so give that closure a claim too.
+// The store was asked for the wanted part of all these rows, from the newest, and this is its
+// answer, untouched. Which rows become items is up to `to_item`, so give that a claim too.
 pub spec fn is_part_of<T: Owned, V: Copy + Owned>(
   listing: Listing<T>,
   wanted: Wanted,
@@ -49,6 +50,7 @@ pub spec fn is_part_of<T: Owned, V: Copy + Owned>(
 ) -> Bool {
   (any note_walk<V>(plan) returned _ {
     plan.is_exact
+      and plan.is_reversed
       and not plan.is_limited
       and every id: Text { identical(plan.rows.get(id), rows.get(id)) }
   })
