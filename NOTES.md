@@ -29,3 +29,4 @@ SPEC.md is a short brief. These are the places where it's silent and the answer 
 - Remarks, questions and answers show their author's account name, and are listed from the newest. Ratings are anonymous.
 - An average has two decimal places, with halves rounded to even, and is null if there are no ratings.
 - Only engineers can read a build's assemblies.
+- Only a member sees their list of machines, though each of their remarks and answers names one.

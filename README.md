@@ -75,17 +75,25 @@ There can be 50 qualities. A build has up to 1,000 assemblies, 16 deep, in 1 MiB
 
 ## What's proved, and what isn't
 
-The proofs take the store's word for what its tables do. The numbers are those of the rules in NOTES.md.
+The numbers are those of the rules in NOTES.md. Rules 1 to 4 are proved of a model's page and of its three lists, for the build that was asked for.
 
 | Rule | Proved | Only tested |
 |-|-|-|
-| 1 | Two builds are found equivalent exactly when the definition above holds, and never if a part differs anywhere inside an assembly that determines the quality. Every remark or answer listed, and every rating counted, is from the page's own model or an equivalent build | The same for listed questions, and that each route picks the right page |
-| 2 | Every remark or answer listed has its own model's name and build, and says truly whether it's borrowed | The models named for questions and ratings, and the JSON |
-| 3 | The builds that a page draws on are all those that apply. Every owner with a rating that applies is counted, and the stars play no part in ranking one owner's ratings | That paging through a list leaves nothing out |
-| 4 | The ratings that are counted are all by different owners | Which of an owner's ratings counts, the totals and the average |
-| 5 | No route can save an answer from a machine that isn't equivalent. An owner of one that is passes the check, unless they've answered already | What's in an inbox |
+| 1 | Two builds are found equivalent exactly when the definition above holds, and never if a part differs anywhere inside an assembly that determines the quality. Every remark, question or answer listed, and every rating counted, is from the page's own model or an equivalent build | That a build's assemblies are saved as the engineer sent them |
+| 2 | Every remark, question or answer listed has its own words, author, model and build, and says truly whether it's borrowed and has the same parts. A rating names each build that it counts, once, with its number of owners | The name at the top of a page |
+| 3 | An owner's remark or rating is accepted whatever it says, and saved as it was sent. A page has every quality. Each list is drawn from all the posts that apply, and none is dropped for its words or its author. Every owner with a rating that applies is counted | That following a list's cursors reaches all of it, from the newest |
+| 4 | A rating counts one vote for each owner: their latest of the page's own model, or else their latest borrowed one, whatever its stars. The count of owners, the stars and the average are those of just these votes | That the store's ids, which say what's latest, keep rising |
+| 5 | An inbox is drawn from all the questions, and takes exactly those of other people that its owner hasn't answered and has an equivalent machine for. Each names such a machine, and an answer from it is accepted. No route can save an answer from a machine that isn't equivalent | Its cursors, and that the route reads the caller's own inbox |
 | 6 | No route can save a remark, rating or answer for a machine that its author hasn't registered, or change or remove someone else's post | Signing in, and that leaving deletes everything |
+| 7 | No route changes a quality, a model or a build for anyone but an engineer or the admin | That only the admin appoints and dismisses engineers |
 
-Rule 7 and the quotas are checked at run time, on every change to the data. The tests also compare every page and inbox with a plain model, send requests at the same time, cut the power during writes, and try each route as the wrong person.
+The proofs stop in three places:
+- **At the store,** whose word they take for what its tables do. It also cuts each list into parts, and promises a proof nothing about which rows are in which. So what's proved is that it's given every row and the caller's cursor, that the right rows become items, and that its answer isn't altered.
+- **At HTTP.** They begin where a route reads or changes the data, and end at the value that it returns. Reading a request and writing JSON are only tested. "Accepted" is of a request that has got that far, and is within its member's quota.
+- **At a panic or a limit.** A request that's stopped has no answer for a proof to describe.
+
+The quotas are checked at run time, on every change to the data. It's only tested that nobody else can tell which machines a member has registered or who gave a rating, and that only engineers can tell which parts a build has.
+
+The tests also compare every page and inbox with a plain model, to the end of every list, as five members post, remove posts and leave. Others send requests at the same time, cut the power during writes, and try each route as the wrong person.
 
 With 120 builds of 300 assemblies, 10 qualities, 60,000 ratings and 60,000 remarks, a page took about 20 ms and the server 90 MB. With 1,000 assemblies that all determine 50 qualities, a page took 0.4 s and an inbox 0.75 s.
