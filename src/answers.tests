@@ -55,6 +55,27 @@ test "a borrowed answer leaves a page once its machine no longer matches" {
   })
 }
 
+test "an answer stays on its own model's page when the sibling asked about stops matching" {
+  with_server(() => {
+    admin = record_range()
+    id = ask_about(sign_up("sam"), "aqua", "noise", "Is it loud?")
+    _ = answer(owner_of("ann", ["aqua"]), id, "aqua", "No")
+    _ = answer(owner_of("bo", ["brook"]), id, "brook", "Deafening")
+
+    match each("new build", "correction") {
+      "new build" => expect post_build(admin, "brook", 2, washer("C", "TOUCH")).status() == 201
+      else => expect put_build(admin, "aqua", 1, washer("C", "DIAL")).status() == 204
+    }
+
+    (page, question) = (anonymous().get("/models/brook"), "qualities.1.questions.items.0")
+    expect page.text_at("{question}.answers.items.0.text") == "Deafening"
+    expect page.json_at("{question}.source")
+      == `{"model":"aqua","name":"Aqua","build":1,"borrowed":true,"same_parts":false}`
+    expect column(answers_on("brook", id), "text") == ["Deafening"]
+    expect answers_on("creek", id).status() == 404
+  })
+}
+
 test "an owner answers once, even from two machines at the same time" {
   with_server(() => {
     _ = record_range()
