@@ -127,6 +127,14 @@ pub fn shown(state: State, scope: Scope, question_id: Str, wanted: Wanted) -> Li
   })
 }
 
+pub spec fn any_applies(state: State, question_id: Str, page: BuildId, quality: Code) -> Bool {
+  any id: Text {
+    state.answers.row(id) is some(answer)
+      and answer.question == question_id
+      and lending.applies(state, answer.by.build, page, quality)
+  }
+}
+
 pub spec fn is_rightly_shown(
   item: ShownPost,
   state: State,

@@ -356,6 +356,13 @@ fn World.check_page(self, page: Machine) {
     expect questions.map(question => question.post.value) == @listed(@questions, page, quality)
     expect section.questions.items.size == min(questions.size, 5)
 
+    // Whichever questions are listed, no answer that applies is lost while its question stands.
+    for post in @on_page(@answers, page, quality) {
+      if @questions.any(question => question.id == post.question) {
+        expect questions.any(question => question.post.value.id == post.question)
+      }
+    }
+
     for question in questions {
       id = question.post.value.id
       answers = read_on(reader, "{path}/questions/{id}/answers?{query}", question.answers)

@@ -93,6 +93,11 @@ pub fn shown(state: State, scope: Scope, wanted: Wanted) -> Listing<ShownQuestio
     // Only its machine decides whether a question is listed, and not its words or its author.
     claim (result is not none) == scope.sources.has(question.by.build)
 
+    // No answer that applies is left without a question to appear under.
+    claim if scope.is_true_of(state) and answers.any_applies(state, id, scope.page, scope.quality) {
+      result is not none
+    }
+
     ShownPost { author, text, posted_at, source, .. } =
       try scope.show(id, question.by, question.text)
     ShownQuestion {
