@@ -22,6 +22,7 @@ SPEC.md is a short brief. These are the places where it's silent and the answer 
 - A new build never replaces an old one. Correcting a build's record does, and every page and inbox follows at once, even for earlier posts.
 - Qualities, models and builds can't be deleted. A model has no page until it has a build.
 - A question stays about the build that it was asked about. It isn't sent to owners of the same model whose relevant parts differ.
+- A page lists a question if it applies, or if any of its answers does. So a sibling's question can be there with `same_parts` false, and it then has only the answers that apply.
 - Questions are delivered only to the inbox, which also has those from before the owner registered. It leaves out the ones that they asked or have answered. No mail is sent.
 - An owner answers a question once, unless they remove that answer. They may post several remarks on one quality.
 - Withdrawing a question takes its answers off the pages. They stay in their authors' own lists.

@@ -127,6 +127,19 @@ pub fn shown(state: State, scope: Scope, question_id: Str, wanted: Wanted) -> Li
   })
 }
 
+// Returns whether any of a question's answers belongs in a scope.
+pub fn has_any(state: State, scope: Scope, question_id: Str) -> Bool {
+  claim if scope.is_true_of(state) {
+    result == any_applies(state, question_id, scope.page, scope.quality)
+  }
+
+  for row in state.answers.all_with_key(it => it.question, question_id) {
+    if scope.sources.has(row.value().by.build) { return true }
+  }
+
+  false
+}
+
 pub spec fn any_applies(state: State, question_id: Str, page: BuildId, quality: Code) -> Bool {
   any id: Text {
     state.answers.row(id) is some(answer)

@@ -6,10 +6,22 @@ import ./design
 import ./posts { Byline }
 import ./state { State }
 
-// What a reader is told about where a post came from. A post that's borrowed always has the same
-// parts. One of the page's own model may be about a build with other parts.
+// What a reader is told about where a post came from. A remark, rating or answer that's borrowed
+// always has the same parts. One of the page's own model may be about a build with other parts.
 pub data Source { model: Text, name: Text, build: Int, borrowed: Bool, same_parts: Bool }
 pub Source is Json
+
+pub fn Source.new(state: State, origin: BuildId, page: BuildId, quality: Code) -> Source {
+  claim describes(result, state, origin, page, quality)
+
+  Source {
+    model: origin.model,
+    name: state.model_name(origin),
+    build: origin.build,
+    borrowed: origin.model != page.model,
+    same_parts: are_equivalent(state, origin, page, quality),
+  }
+}
 
 // The builds whose posts about `quality` belong on the page of build `page`. It's worked out for
 // each request and never saved, so it can't outlast a correction.
@@ -29,18 +41,8 @@ pub fn Scope.new(state: State, page: BuildId, quality: Code) -> Scope {
       sources.has(id) == (builds[..done].has(id) and applies(state, id, page, quality))
     }
 
-    same_parts = are_equivalent(state, origin, page, quality)
-    borrowed = origin.model != page.model
-    if borrowed and not same_parts { continue }
-
-    name = state.model_name(origin)
-    sources[origin] = Source {
-      model: origin.model,
-      name,
-      build: origin.build,
-      borrowed,
-      same_parts,
-    }
+    source = Source(state, origin, page, quality)
+    if source.same_parts or not source.borrowed { sources[origin] = source }
   }
 
   Scope { page, quality, sources }

@@ -79,11 +79,8 @@ fn show_page(_: Anyone, request: Request, model: Code, choice: Choice) -> Page {
 fn Section.new(state: State, page: BuildId, quality: Code, name: Str) -> Section {
   claim result.quality == quality and result.rating.is_true_of(state, page, quality)
   claim every item in result.remarks.items { remarks.is_rightly_shown(item, state, page, quality) }
-  claim every item in result.questions.items {
-    questions.is_rightly_shown(item, state, page, quality)
-  }
 
-  // It has the start of each whole list, with nothing taken out.
+  // It has the start of each whole list, with nothing taken out, so the claims on those lists hold.
   claim result.remarks == remarks.shown(state, Scope(state, page, quality), newest_few)
   claim result.questions == questions.shown(state, Scope(state, page, quality), newest_few)
 
@@ -148,7 +145,7 @@ fn list_answers(
     claim if state.questions.row(id) is some(asked)
         and state.qualities.has(asked.quality)
         and state.find_build(model, choice.build) is some(page)
-        and lending.applies(state, asked.by.build, page, asked.quality) {
+        and questions.belongs(state, id, asked, page, asked.quality) {
       succeeds and result == answers.shown(state, Scope(state, page, asked.quality), id, wanted)
     } else {
       fails
@@ -156,7 +153,7 @@ fn list_answers(
 
     question = error.found(state.questions.get(id))
     scope = scope_of(state, model, choice, question.quality)
-    if not scope.sources.has(question.by.build) { fail error.not_found() }
+    if not questions.is_listed(state, scope, id, question) { fail error.not_found() }
 
     answers.shown(state, scope, id, wanted)
   })

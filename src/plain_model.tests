@@ -139,6 +139,17 @@ fn World.on_page(self, posts: [Said], page: Machine, quality: Quality) -> List<S
   posts.filter(post => post.quality == quality and @applies(post.machine, page, quality))
 }
 
+fn World.answers_on(self, question_id: Str, page: Machine, quality: Quality) -> List<Said> {
+  @on_page(@answers.filter(post => post.question == question_id), page, quality)
+}
+
+fn World.questions_on(self, page: Machine, quality: Quality) -> List<Said> {
+  @questions.filter(question => {
+    is_answered_here = not @answers_on(question.id, page, quality).is_empty()
+    question.quality == quality and (is_answered_here or @applies(question.machine, page, quality))
+  })
+}
+
 fn World.has_answered(self, member: Member, question: Said) -> Bool {
   @answers.any(post => post.by == member and post.question == question.id)
 }
@@ -302,7 +313,7 @@ fn World.source(self, machine: Machine, page: Machine, quality: Quality) -> Sour
 }
 
 fn World.listed(self, posts: [Said], page: Machine, quality: Quality) -> List<Post> {
-  @on_page(posts, page, quality).map(post => Post {
+  posts.map(post => Post {
     id: post.id,
     author: post.by.name,
     text: post.text,
@@ -349,11 +360,12 @@ fn World.check_page(self, page: Machine) {
 
     lists = "{path}/qualities/{quality.name}"
     remarks = read_on(reader, "{lists}/remarks?{query}", section.remarks)
-    expect remarks == @listed(@remarks, page, quality)
+    expect remarks == @listed(@on_page(@remarks, page, quality), page, quality)
     expect section.remarks.items.size == min(remarks.size, 5)
 
     questions = read_on(reader, "{lists}/questions?{query}", section.questions)
-    expect questions.map(question => question.post.value) == @listed(@questions, page, quality)
+    expect questions.map(question => question.post.value)
+      == @listed(@questions_on(page, quality), page, quality)
     expect section.questions.items.size == min(questions.size, 5)
 
     // Whichever questions are listed, no answer that applies is lost while its question stands.
@@ -366,7 +378,7 @@ fn World.check_page(self, page: Machine) {
     for question in questions {
       id = question.post.value.id
       answers = read_on(reader, "{path}/questions/{id}/answers?{query}", question.answers)
-      expect answers == @listed(@answers.filter(post => post.question == id), page, quality)
+      expect answers == @listed(@answers_on(id, page, quality), page, quality)
       expect question.answers.items.size == min(answers.size, 3)
     }
   }

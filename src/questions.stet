@@ -90,36 +90,69 @@ pub fn shown(state: State, scope: Scope, wanted: Wanted) -> Listing<ShownQuestio
 
   rows = state.questions.all_with_key(it => it.quality, scope.quality)
   paging.newest_first(rows, wanted, (id, question) => {
-    // Only its machine decides whether a question is listed, and not its words or its author.
-    claim (result is not none) == scope.sources.has(question.by.build)
+    // Only machines decide whether a question is listed, and not anyone's words or name.
+    claim if scope.is_true_of(state) {
+      (result is not none) == belongs(state, id, question, scope.page, scope.quality)
+    }
 
     // No answer that applies is left without a question to appear under.
     claim if scope.is_true_of(state) and answers.any_applies(state, id, scope.page, scope.quality) {
       result is not none
     }
 
-    ShownPost { author, text, posted_at, source, .. } =
-      try scope.show(id, question.by, question.text)
-    ShownQuestion {
-      id,
-      author,
-      text,
-      posted_at,
-      source,
-      answers: answers.shown(state, scope, id, newest_answers),
-    }
+    show(state, scope, id, question)
   })
 }
 
-pub spec fn is_rightly_shown(
-  item: ShownQuestion,
-  state: State,
-  page: BuildId,
-  quality: Code,
-) -> Bool {
-  ShownQuestion { id, author, text, posted_at, source, .. } = item
-  post = ShownPost { id, author, text, posted_at, source }
-  state.questions.row(id) is some(question)
+// Returns none if the question doesn't belong on the page.
+fn show(state: State, scope: Scope, id: Str, question: Post) -> ShownQuestion? {
+  claim if scope.is_true_of(state) {
+    (result is not none) == belongs(state, id, question, scope.page, scope.quality)
+  }
+
+  claim if result is some(item) {
+    item.id == id and item.answers == answers.shown(state, scope, id, newest_answers)
+  }
+
+  claim if scope.is_true_of(state) and result is some(item) {
+    item.text == question.text
+      and item.author == question.by.author_name
+      and lending.describes(item.source, state, question.by.build, scope.page, scope.quality)
+  }
+
+  if not is_listed(state, scope, id, question) { return none }
+
+  by = question.by
+  ShownQuestion {
+    id,
+    author: by.author_name,
+    text: question.text,
+    posted_at: by.posted_at,
+    source: scope.sources.get(by.build) else Source(state, by.build, scope.page, scope.quality),
+    answers: answers.shown(state, scope, id, newest_answers),
+  }
+}
+
+// After a new build or a correction, the machine asked about may no longer match one that answered.
+// The question then stays on the pages where that answer belongs, or the answer would be lost.
+pub fn is_listed(state: State, scope: Scope, id: Str, question: Post) -> Bool {
+  claim if scope.is_true_of(state) {
+    result == belongs(state, id, question, scope.page, scope.quality)
+  }
+
+  scope.sources.has(question.by.build) or answers.has_any(state, scope, id)
+}
+
+pub spec fn belongs(state: State, id: Str, question: Post, page: BuildId, quality: Code) -> Bool {
+  lending.applies(state, question.by.build, page, quality)
+    or answers.any_applies(state, id, page, quality)
+}
+
+spec fn is_rightly_shown(item: ShownQuestion, state: State, page: BuildId, quality: Code) -> Bool {
+  state.questions.row(item.id) is some(question)
     and question.quality == quality
-    and post.is_rightly_shown(question.by, question.text, state, page, quality)
+    and belongs(state, item.id, question, page, quality)
+    and item.text == question.text
+    and item.author == question.by.author_name
+    and lending.describes(item.source, state, question.by.build, page, quality)
 }
