@@ -19,6 +19,16 @@ test "the admin appoints and dismisses an engineer" {
   })
 }
 
+test "a member who joined under an email address is appointed and dismissed too" {
+  with_server(() => {
+    (admin, eve) = (scenes.log_in("admin"), sign_up("eve@maker.example"))
+    expect admin.put("/engineers/eve@maker.example", "").status() == 204
+    expect record_quality(eve) == 200
+    expect admin.delete("/engineers/eve@maker.example").status() == 204
+    expect record_quality(eve) == 403
+  })
+}
+
 test "nobody else appoints an engineer, and the admin can't be dismissed" {
   with_server(() => {
     (admin, eve, ann) = (scenes.log_in("admin"), sign_up("eve"), sign_up("ann"))
