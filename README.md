@@ -69,7 +69,7 @@ A page and its lists are for the model's highest build, unless you add `?build=N
 | `PUT /qualities/:quality`, `PUT /models/:model` | `{name}`. The code in the path has lower-case letters, digits, `-` and `_`, as a slot does |
 | `POST /models/:model/builds` | `{build, assemblies}`. Each slot has `{part, revision, determines?, contains?}` |
 | `GET`, `PUT /models/:model/builds/:build` | `{assemblies}`. Read a record, or correct a wrong one |
-| `PUT`, `DELETE /engineers/:name` | Appoint or dismiss an engineer. Only the admin may |
+| `PUT`, `DELETE /engineers/:name` | Appoint or dismiss an engineer. Only the admin may. Anyone can join under any free name, even an email address, so ask the person for theirs first |
 
 There can be 50 qualities. A build has up to 1,000 assemblies, 16 deep, in 1 MiB of JSON. A member has up to 20 machines and 1,000 posts of each kind, each of up to 4,000 characters.
 

@@ -54,7 +54,8 @@ fn set_role(caller: Staff<Text>, request: Request, name: Str, role: Int) -> Resp
       fail error.forbidden("Only the admin can do that.", code: "not_the_admin")
     }
 
-    member = error.found(tx.members.by_name(name))
+    // `by_name` skips a name with an @ until it's confirmed by mail, and this service sends none.
+    member = error.found(tx.members.any_by_name(name))
     members.set_role(edit tx, member.id, role, members.as_staff(caller), database)
     http.empty(204)
   })
