@@ -9,4 +9,6 @@ limits src/main.stet
   // The proofs of `State.rules` leave out any change that calls this.
   nobody may use saved_state.Tx.skip_proof
   // Whoever can give a role can make an engineer.
-  only src/accounts may use members.set_role
+  only src/accounts may use members.set_role, members.Members.any_by_name
+  // With these, one person could act as another, and remove their posts.
+  nobody may use members.set_password, saved_state.Tx.act_for

@@ -20,6 +20,10 @@ import ./ratings
 import ./remarks
 import ./state { admin_role, database, engineer_role }
 
+// A removed member's posts are deleted in their own name, which `State.rules` allows. So nobody is
+// removed unless they leave.
+claim never uses members.remove_account except [accounts.leave]
+
 fn add_routes(edit router: http.Router<Text>) {
   accounts.add_routes(edit router)
   engineering.add_routes(edit router)
