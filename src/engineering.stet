@@ -81,6 +81,11 @@ fn show_build(_: Staff<Text>, model: Code, build: BuildNumber) -> Response {
 // parts would then be taken for reviews of the new ones.
 fn add_build(caller: Staff<Text>, request: Request, model: Code, new: NewBuild) -> Response {
   database.write(request, caller, (state, _) => {
+    claim if succeeds {
+      not (old state).builds.has(BuildId { model, build: new.build })
+        and records_only(state, old state, BuildId { model, build: new.build }, new.assemblies)
+    }
+
     found = error.found(state.models.get(model))
     id = BuildId { model, build: new.build }
     if state.builds.has(id) {
@@ -101,12 +106,23 @@ fn correct_build(
   correction: Correction,
 ) -> Response {
   database.write(request, caller, (state, _) => {
+    claim if succeeds {
+      records_only(state, old state, BuildId { model, build }, correction.assemblies)
+    }
+
     id = BuildId { model, build }
     if not state.builds.has(id) { fail error.not_found() }
 
     state.builds.put(id, checked_build(state, correction.assemblies))
     http.empty(204)
   })
+}
+
+// This build has just these assemblies, and every other build is as it was.
+spec fn records_only(after: State, before: State, id: BuildId, assemblies: Assemblies) -> Bool {
+  after.builds.differs_only_at(before.builds, id)
+    and after.builds.row(id) is some(saved)
+    and identical(saved.assemblies.value, assemblies)
 }
 
 fn checked_build(state: State, assemblies: Assemblies) -> Build {
