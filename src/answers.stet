@@ -52,6 +52,7 @@ fn add(caller: SignedIn<Text>, request: Request, id: Str, new: NewAnswer) -> Res
           and saved.by.build == BuildId { model: new.model, build: new.build }
           and saved.question == id
           and saved.text == new.text
+          and tx.members.get(tx.user_id)?.name == saved.by.author_name
       }
     }
 

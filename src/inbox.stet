@@ -29,7 +29,11 @@ data Invitation is Json {
 }
 
 fn list(caller: SignedIn<Text>, request: Request, wanted: Wanted) -> Listing<Invitation> {
-  database.read(request, state => shown(state, caller.id, wanted))
+  database.read(request, state => {
+    claim result == shown(state, caller.id, wanted)
+
+    shown(state, caller.id, wanted)
+  })
 }
 
 // Lists other people's questions that the member can answer and hasn't, from the newest.

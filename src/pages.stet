@@ -52,6 +52,7 @@ fn show_page(_: Anyone, request: Request, model: Code, choice: Choice) -> Page {
     claim if state.find_build(model, choice.build) is some(page) {
       succeeds
         and result.model == model
+        and state.models.row(model)?.name == result.name
         and result.build == page.build
         and every section in result.qualities {
           section == Section(state, page, section.quality, section.name)

@@ -32,6 +32,7 @@ fn ask(caller: SignedIn<Text>, request: Request, new: NewQuestion) -> Response {
           and (old state).is_chosen(saved.by.build, new.model, new.build)
           and saved.quality == new.quality
           and saved.text == new.text
+          and tx.members.get(tx.user_id)?.name == saved.by.author_name
       }
     }
 

@@ -31,6 +31,7 @@ fn add(caller: SignedIn<Text>, request: Request, new: NewRemark) -> Response {
           and saved.by.build == BuildId { model: new.model, build: new.build }
           and saved.quality == new.quality
           and saved.text == new.text
+          and tx.members.get(tx.user_id)?.name == saved.by.author_name
       }
     }
 
