@@ -3,10 +3,14 @@
 ## Open questions
 SPEC.md is a short brief. These are the places where it's silent and the answer matters, with what the service does for now.
 
-1. **Who is an owner?** Anyone with an account who registers a machine. Nothing checks a purchase, and one person with two accounts is two owners.
+1. **Who is an owner?** Anyone with an account who registers a machine. Nothing checks a purchase, and one person with two accounts is two owners. The maker's staff can be owners too. The alternative is to ask for a serial number.
 2. **Do reviews of a model's other production builds stay on its page after a part changes?** Yes. They're the model's own reviews, so they're shown and counted, and marked as being about different parts. Otherwise a maker could wipe bad reviews by recording a new build. They're lent to a sibling only if that very build matches.
-3. **Which rating counts if an owner has rated several machines that a page draws on?** Their latest rating of the page's own model, or else their latest borrowed one.
-4. **Who removes abuse?** Nobody but the author can remove a post, so that the maker can't hide unfavorable ones. There's no moderation.
+3. **Which rating counts if an owner has rated several machines that a page draws on?** Their latest rating of the page's own model, or else their latest borrowed one. So 5 stars for build 1 replace an earlier 1 star for build 2, even on build 2's page and with other parts. The alternative is to prefer a rating of the same parts.
+4. **Who removes abuse?** Nobody but the author can remove a post, so that the maker can't hide unfavorable ones. There's no moderation. An account can store 48 MB and an address can open 600 accounts an hour, so a stranger can fill the server. New posts then get 507, and only more memory cures it. The alternatives are a moderator, or checking who joins.
+5. **May an asker take other people's answers off the pages?** Yes, by withdrawing the question or leaving. So the maker could ask questions, and withdraw those whose answers it dislikes, despite rule 6. The alternative is to keep an answered question, without its author's name.
+6. **Should a correction leave a trace?** It keeps no history. An engineer who unmarks a motor stops its bad reviews from reaching the siblings, along with its good ones, and no reader can tell.
+7. **Which build is on sale?** The highest, and none can be deleted. So if 22 is typed for 2, pages and new questions default to it until there's a higher one. The alternative is to let engineers name the build on sale.
+8. **What if a password is lost or stolen?** It can't be changed or reset. The admin can dismiss an engineer, but nobody can dismiss an admin.
 
 ## Rules that must always hold
 1. I'm shown another model's remark, rating or answer only if every assembly that determines that quality is the same in both machines, down to its production revision. If nobody has recorded what determines it, nothing is borrowed.

@@ -7,7 +7,9 @@ An HTTP review service for an appliance maker. Engineers record what each model 
     stet build
     ADMIN_NAME=admin ADMIN_PASSWORD='a long password' tmp/main
 
-It listens on `HOST` and `PORT` (127.0.0.1:8080), and keeps its data in the folder `DATA` (data/). The admin is added at the first start. In another shell, record two washers with one motor, review one, and read the other's page:
+It listens on `HOST` and `PORT` (127.0.0.1:8080), and keeps its data in the folder `DATA` (data/). The admin is added at the first start. If they leave or lose their password, start it with an `ADMIN_NAME` that hasn't been used, which adds another.
+
+In another shell, record two washers with one motor, review one, and read the other's page:
 
     api=127.0.0.1:8080
     token() { curl -s $api/$1 --json "{\"name\": \"$2\", \"password\": \"a long password\"}" | sed 's/.*"token":"\([^"]*\)".*/\1/'; }
@@ -81,9 +83,9 @@ The numbers are those of the rules in NOTES.md. Rules 1 to 4 are proved of a mod
 |-|-|-|
 | 1 | Two builds are found equivalent exactly when the definition above holds, and never if a part differs anywhere inside an assembly that determines the quality. Every remark or answer listed, and every rating counted, is from the page's own model or an equivalent build. So is every question, unless it's there for such an answer. Adding or correcting a build saves the assemblies that were sent, and changes no other build | That a valid build is accepted, and a misspelled quality isn't |
 | 2 | Every remark, question or answer listed has its own words, author, model and build, and says truly whether it's borrowed and has the same parts. A rating names each build that it counts, once, with its number of owners. A post is saved under its author's own name, and a page has its model's | Qualities' names, and the times of posts |
-| 3 | An owner's remark or rating is accepted whatever it says, and saved as it was sent. A page has every quality. Each list is drawn from all the posts that apply, and none is dropped for its words or its author. A question is drawn on wherever one of its answers applies. Every owner with a rating that applies is counted | That following a list's cursors reaches all of it, from the newest |
+| 3 | An owner's remark or rating is accepted whatever it says, and saved as it was sent. A page has every quality. Each list is drawn from all the posts that apply, and none is dropped for its words or its author. An answer that applies brings its question with it, unless that was withdrawn. Every owner with a rating that applies is counted | That following a list's cursors reaches all of it, from the newest |
 | 4 | A rating counts one vote for each owner: their latest of the page's own model, or else their latest borrowed one, whatever its stars. The count of owners, the stars and the average are those of just these votes | That the store's ids, which say what's latest, keep rising |
-| 5 | A member is sent their own inbox. It's drawn from all the questions, and takes exactly those of other people that its owner hasn't answered and has an equivalent machine for. Each names such a machine, and an answer from it is accepted. No route can save an answer from a machine that isn't equivalent | Its cursors |
+| 5 | A member is sent their own inbox. It's drawn from all the questions, and takes exactly those of other people that they haven't answered and have an equivalent machine for. Each names such a machine, and an answer from it is accepted. No route can save an answer from a machine that isn't equivalent | Its cursors |
 | 6 | No route can save a remark, rating or answer for a machine that its author hasn't registered, or change or delete someone else's post. Only leaving closes an account. Withdrawing a question does take other people's answers off the pages | Signing in, and that leaving deletes all of the leaver's data and nobody else's |
 | 7 | No route changes a quality, a model or a build for anyone but an engineer or the admin | That only the admin appoints and dismisses engineers |
 
@@ -96,4 +98,4 @@ The quotas are checked at run time, on every change to the data. It's only teste
 
 The tests also compare every page and inbox with a plain model, to the end of every list, as five members post, remove posts and leave. Others send requests at the same time, cut the power during writes, and try each route as the wrong person.
 
-With 120 builds of 300 assemblies, 10 qualities, 60,000 ratings and 60,000 remarks, a page took about 20 ms and the server 90 MB. With 1,000 assemblies that all determine 50 qualities, a page took 0.4 s and an inbox 0.75 s.
+With 120 builds of 300 assemblies, 10 qualities, 60,000 ratings and 60,000 remarks, a page took about 20 ms and the server 90 MB. Every page compares every build for every quality, so its time grows with the catalog: about 0.1 s for 1,000 such builds, and 0.8 s for 400 builds of 1,000 assemblies with 50 qualities. With 160 builds in which each of 1,000 assemblies names all 50 qualities, a page took 3 s and a 20-machine inbox 17 s. Many such pages at once get 429 or 504.
