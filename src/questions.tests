@@ -1,5 +1,8 @@
-import server/scenarios { anonymous }
-import ./scenes { ask_about, column, post_build, record_range, sign_up, washer, with_server }
+import server/scenarios { anonymous, kill, start }
+import ./scenes {
+  Cast, answer, ask_about, column, post_build, record_range, revised_range, sign_up, washer,
+  with_server,
+}
 
 with scenarios
 
@@ -38,5 +41,59 @@ test "only its author withdraws a question" {
     expect column(sam.get("/me/questions"), "id") == [id]
     expect sam.delete("/questions/{id}").status() == 204
     expect anonymous().get("/models/aqua/qualities/noise/questions").int_at("items.size") == 0
+  })
+}
+
+// A field of the list of questions about noise on a page.
+fn on_page(page: Str, field: Str) -> Text {
+  anonymous().get("/models/{page}").json_at("qualities.1.questions.{field}")
+}
+
+test "a withdrawn question keeps its answers on their pages, and loses its asker's name and words" {
+  with_server(() => {
+    Cast { ann, bob, sam, .. } = revised_range()
+    id = ask_about(sam, "aqua", "noise", "Is it loud?")
+    answer_id = answer(bob, id, "brook", "Very.").text_at("id")
+    pages = ["aqua", "brook"]
+    before = pages.map(page => on_page(page, "items"))
+    expect sam.delete("/questions/{id}").status() == 204
+
+    for at, page in pages {
+      expect on_page(page, "items")
+        == before[at].replace(`"sam"`, "null").replace(`"Is it loud?"`, "null")
+      expect on_page(page, "items.0.answers.items.0.source.name") == `"Brook"`
+      expect column(anonymous().get("/models/{page}/questions/{id}/answers"), "text") == ["Very."]
+    }
+
+    expect on_page("aqua?build=1", "items") == "[]"
+    expect anonymous().get("/models/aqua/questions/{id}/answers?build=1").status() == 404
+    expect ann.get("/me/inbox").json_at("items") == "[]"
+    expect sam.get("/me/questions").json_at("items") == "[]"
+    expect answer(ann, id, "brook", "No").status() == 404
+    for member in [sam, bob] { expect member.delete("/questions/{id}").status() == 404 }
+
+    expect bob.delete("/answers/{answer_id}").status() == 204
+    for page in pages { expect on_page(page, "items") == "[]" }
+  })
+}
+
+test "an asker who leaves takes only their unanswered questions off the pages" {
+  with_server(() => {
+    Cast { bob, sam, .. } = revised_range()
+    id = ask_about(sam, "aqua", "noise", "Is it loud?")
+    _ = ask_about(sam, "aqua", "noise", "Does it rattle?")
+    expect answer(bob, id, "brook", "Very.").status() == 201
+    expect sam.delete("/me").status() == 204
+    kill()
+    start([])
+
+    listed = anonymous().get("/models/aqua/qualities/noise/questions")
+    expect column(listed, "id") == [id]
+    expect on_page("aqua", "items.0.author") == "null" and on_page("aqua", "items.0.text") == "null"
+    expect on_page("aqua", "items.0.answers.items.0.text") == `"Very."`
+
+    newcomer = sign_up("sam")
+    expect newcomer.get("/me/questions").json_at("items") == "[]"
+    expect newcomer.delete("/questions/{id}").status() == 404
   })
 }

@@ -61,6 +61,19 @@ pub fn owner_of(name: Str, models: [Str]) -> TestClient {
   owner
 }
 
+pub data Cast { admin: TestClient, ann: TestClient, bob: TestClient, sam: TestClient }
+
+// Aqua's build 1 has the old motor, and its build 2 and Brook have the revised one. Ann owns all
+// three, Bob owns the Brook, and Sam owns nothing.
+pub fn revised_range() -> Cast {
+  admin = record_range()
+  expect post_build(admin, "aqua", 2, washer("B", "DIAL")).status() == 201
+  expect put_build(admin, "brook", 1, washer("B", "TOUCH")).status() == 204
+  ann = owner_of("ann", ["aqua", "brook"])
+  expect ann.put("/me/machines/aqua/2", "").status() == 204
+  Cast { admin, ann, bob: owner_of("bob", ["brook"]), sam: sign_up("sam") }
+}
+
 pub fn remark(owner: TestClient, model: Str, quality: Str, text: Str, build: Int = 1) -> Reply {
   body = json.object().put("model", model).put("build", build).put("quality", quality)
   owner.post("/remarks", body.put("text", text).finish())
