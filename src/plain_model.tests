@@ -368,11 +368,9 @@ fn World.check_page(self, page: Machine) {
       == @listed(@questions_on(page, quality), page, quality)
     expect section.questions.items.size == min(questions.size, 5)
 
-    // Whichever questions are listed, no answer that applies is lost while its question stands.
+    // Whichever questions are listed, no answer that applies is lost, whatever its asker has done.
     for post in @on_page(@answers, page, quality) {
-      if @questions.any(question => question.id == post.question) {
-        expect questions.any(question => question.post.value.id == post.question)
-      }
+      expect questions.any(question => question.post.value.id == post.question)
     }
 
     for question in questions {

@@ -83,6 +83,14 @@ pub fn State.has_answered(self, member: Str, question: Str) -> Bool {
   @answers.count_by(it => it.author_and_question, (member, question)) > 0
 }
 
+fn State.has_answers(self, question: Str) -> Bool {
+  claim result == any id: Text {
+    @answers.row(id) is some(answer) and answer.question == question
+  }
+
+  @answers.count_by(it => it.question, question) > 0
+}
+
 // Deletes a removed member's rows. The library calls it as that member.
 pub fn State.remove_member(edit self, edit tx: Tx, _member_id: Str) {
   // A new table won't compile until it's listed here.
@@ -175,6 +183,15 @@ pub State is saved_state.Stored {
     kept_only_own_posts =
       tx.keeps_rule("only its author adds, changes or removes a post", only_own_posts)
     proved require kept_only_own_posts
+
+    // A page reaches an answer through its question, which it finds by quality.
+    no_answer_stranded = questions.all_changes(before.questions, (id, was, now) => {
+      was is none or now?.quality == was?.quality or not after.has_answers(id)
+    })
+
+    kept_no_answer_stranded =
+      tx.keeps_rule("a question stays for as long as it has an answer", no_answer_stranded)
+    proved require kept_no_answer_stranded
 
     only_owners = remarks.all_new_values(before.remarks, row => row.by, by => after.is_by_owner(by))
       and answers.all_new_values(before.answers, row => row.by, by => after.is_by_owner(by))

@@ -13,6 +13,7 @@ fn sample_state() -> State {
   state.remarks.put("r1", post_by("ann"))
   rate(edit state, "ann")
   state.questions.put("q1", post_by("sam"))
+  state.questions.put("unanswered", post_by("sam"))
   state.answers.put("a1", answer_by("ann"))
   state
 }
@@ -108,12 +109,20 @@ test "only its author adds, changes or removes a post" {
   expect not is_allowed("bo", state => rate(edit state, "ann", "ease"))
   expect is_allowed("ann", state => state.answers.remove("a1"))
   expect not is_allowed("sam", state => state.answers.remove("a1"))
-  expect is_allowed("sam", state => state.questions.remove("q1"))
-  expect not is_allowed("eve", admin_role, state => state.questions.remove("q1"))
+  expect is_allowed("sam", state => state.questions.remove("unanswered"))
+  expect not is_allowed("eve", admin_role, state => state.questions.remove("unanswered"))
   expect not is_allowed("bo", state => state.remarks.put("r2", post_by("ann")))
   expect not is_allowed("bo", state => state.remarks.put("r1", Post {
     ..post_by("ann"),
     text: "Quiet",
+  }))
+}
+
+test "a question stays for as long as it has an answer" {
+  expect not is_allowed("sam", state => state.questions.remove("q1"))
+  expect not is_allowed("sam", state => state.questions.put("q1", Post {
+    ..post_by("sam"),
+    quality: "ease",
   }))
 }
 
@@ -146,7 +155,7 @@ test "a member has at most 1,000 posts of each kind" {
   )
   expect (count == 1_000) == is_allowed(
     "sam",
-    state => for number in 1..=count { state.questions.put("q{number}", post_by("sam")) },
+    state => for number in 1..count { state.questions.put("q{number}", post_by("sam")) },
   )
   expect (count == 1_000) == is_allowed(
     "ann",
@@ -166,7 +175,8 @@ test "a removed member's rows are deleted, and nobody else's are" {
   state.answers.put("a2", answer_by("bo"))
   state.remove_member(edit tx, "bo")
   expect state.machines.all().keys() == [("ann", aqua)]
-  expect state.remarks.all().keys() == ["r1"] and state.questions.all().keys() == ["q1"]
+  expect state.remarks.all().keys() == ["r1"]
+    and state.questions.all().keys() == ["q1", "unanswered"]
   expect state.answers.all().keys() == ["a1"]
   expect state.ratings.all().keys() == [("noise", aqua, "ann")]
 }
