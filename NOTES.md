@@ -7,10 +7,9 @@ SPEC.md is a short brief. These are the places where it's silent and the answer 
 2. **Do reviews of a model's other production builds stay on its page after a part changes?** Yes. They're the model's own reviews, so they're shown and counted, and marked as being about different parts. Otherwise a maker could wipe bad reviews by recording a new build. They're lent to a sibling only if that very build matches.
 3. **Which rating counts if an owner has rated several machines that a page draws on?** Their latest rating of the page's own model, or else their latest borrowed one. So 5 stars for build 1 replace an earlier 1 star for build 2, even on build 2's page and with other parts. The alternative is to prefer a rating of the same parts.
 4. **Who removes abuse?** Nobody but the author can remove a post, so that the maker can't hide unfavorable ones. There's no moderation. An account can store 48 MB and an address can open 600 accounts an hour, so a stranger can fill the server. New posts then get 507, and only more memory cures it. The alternatives are a moderator, or checking who joins.
-5. **May an asker take other people's answers off the pages?** Yes, by withdrawing the question or leaving. So the maker could ask questions, and withdraw those whose answers it dislikes, despite rule 6. The alternative is to keep an answered question, without its author's name.
-6. **Should a correction leave a trace?** It keeps no history. An engineer who unmarks a motor stops its bad reviews from reaching the siblings, along with its good ones, and no reader can tell.
-7. **Which build is on sale?** The highest, and none can be deleted. So if 22 is typed for 2, pages and new questions default to it until there's a higher one. The alternative is to let engineers name the build on sale.
-8. **What if a password is lost or stolen?** It can't be changed or reset. The admin can dismiss an engineer, but nobody can dismiss an admin.
+5. **Should a correction leave a trace?** It keeps no history. An engineer who unmarks a motor stops its bad reviews from reaching the siblings, along with its good ones, and no reader can tell.
+6. **Which build is on sale?** The highest, and none can be deleted. So if 22 is typed for 2, pages and new questions default to it until there's a higher one. The alternative is to let engineers name the build on sale.
+7. **What if a password is lost or stolen?** It can't be changed or reset. The admin can dismiss an engineer, but nobody can dismiss an admin.
 
 ## Rules that must always hold
 1. I'm shown another model's remark, rating or answer only if every assembly that determines that quality is the same in both machines, down to its production revision. If nobody has recorded what determines it, nothing is borrowed.
@@ -20,16 +19,19 @@ SPEC.md is a short brief. These are the places where it's silent and the answer 
 5. My question goes to the owners of every machine that's equivalent in that respect, and only they can answer it.
 6. I can only review a machine that I've registered, and nobody else can change or remove what I post.
 7. Only engineers can change the record of what a machine is made of.
+8. Nothing that an asker does takes my answer off a page.
 
 ## Other rules
 - Part numbers and revisions are compared exactly, so "b" isn't "B". The same part in a slot of another name doesn't match, and nor do builds whose engineers marked different assemblies as relevant.
 - A new build never replaces an old one. Correcting a build's record does, and every page and inbox follows at once, even for earlier posts.
 - Qualities, models and builds can't be deleted. A model has no page until it has a build.
 - A question stays about the build that it was asked about. It isn't sent to owners of the same model whose relevant parts differ.
-- A page lists a question if it applies, or if any of its answers does. So a sibling's question can be there with `same_parts` false, and it then has only the answers that apply.
+- A page lists an open question if it applies, or if any of its answers does. So a sibling's question can be there with `same_parts` false, and it then has only the answers that apply.
 - Questions are delivered only to the inbox, which also has those from before the owner registered. It leaves out the ones that they asked or have answered. No mail is sent.
 - An owner answers a question once, unless they remove that answer. They may post several remarks on one quality.
-- Withdrawing a question takes its answers off the pages. They stay in their authors' own lists.
+- Withdrawing a question, or leaving, erases the asker's name and words and nothing else. The question stays in its old place, with `author` and `text` null, on just the pages where one of its answers applies. Its list of answers is 404 on the others.
+- A withdrawn question is in no inbox, and isn't in its asker's own list or limits. Answering it, or withdrawing it again, gets 404. Once it has no answer, nothing of it is kept.
+- Questions that an earlier release deleted stay gone. Their answers are only in their authors' own lists.
 - Giving up a machine stops its questions, and keeps what was posted about it.
 - Remarks, questions and answers show their author's account name, and are listed from the newest. Ratings are anonymous.
 - An average has two decimal places, with halves rounded to even, and is null if there are no ratings.

@@ -67,16 +67,17 @@ fn add(caller: SignedIn<Text>, request: Request, id: Str, new: NewAnswer) -> Res
 }
 
 spec fn may_answer(state: State, member: Str, build: BuildId, question_id: Str) -> Bool {
-  state.questions.row(question_id) is some(asked)
+  state.questions.row(question_id) is some(question)
+    and question.asked is not none
     and state.owns(member, build)
-    and lending.is_equivalent(state, build, asked.by.build, asked.quality)
+    and lending.is_equivalent(state, build, question.build, question.quality)
     and not state.has_answered(member, question_id)
 }
 
 fn check_may_answer(state: State, member: Str, build: BuildId, question_id: Str) {
   claim succeeds == may_answer(state, member, build, question_id)
 
-  question = error.found(state.questions.get(question_id))
+  question = error.found(state.open_question(question_id))
   machines.check_owner(state, member, build)
   if not lending.are_equivalent(state, build, question.by.build, question.quality) {
     fail error.forbidden("That machine's parts differ for this quality.", code: "not_equivalent")
@@ -90,7 +91,7 @@ fn check_may_answer(state: State, member: Str, build: BuildId, question_id: Str)
 fn delete(caller: SignedIn<Text>, request: Request, id: Str) -> Response {
   database.write(request, caller, (state, tx) => {
     error.found(state.answers.get(id)).by.check_author(tx.user_id)
-    state.answers.remove(id)
+    state.remove_answer(id)
     http.empty(204)
   })
 }

@@ -98,8 +98,27 @@ test "an answer stays its author's, even once the question is withdrawn" {
     expect sam.delete("/answers/{id}").status() == 403
 
     expect sam.delete("/questions/{question}").status() == 204
-    expect answers_on("aqua", question).status() == 404
+    expect column(answers_on("aqua", question), "id") == [id]
     expect column(ann.get("/me/answers"), "id") == [id]
     expect ann.delete("/answers/{id}").status() == 204
+    expect answers_on("aqua", question).status() == 404
+  })
+}
+
+test "an answer that's sent as its question is withdrawn is either refused or on the page" {
+  with_server(() => {
+    _ = record_range()
+    (sam, ann) = (sign_up("sam"), owner_of("ann", ["aqua"]))
+    id = ask_about(sam, "aqua", "noise", "Is it loud?")
+    statuses = simulate(only: [], () => tasks.map_index(2, at => {
+      if at == 0 {
+        sam.delete("/questions/{id}").status()
+      } else {
+        answer(ann, id, "aqua", "Very").status()
+      }
+    }))
+
+    expect (statuses[0], statuses[1], answers_on("aqua", id).status()) is (204, 201, 200)
+      | (204, 404, 404)
   })
 }

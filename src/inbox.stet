@@ -6,7 +6,7 @@ import server/verbs { Verbs }
 import ./catalog { BuildId, Code }
 import ./lending
 import ./paging { Listing, Wanted }
-import ./posts { Post }
+import ./posts { Question }
 import ./state { database, State }
 
 pub fn add_routes(edit router: http.Router<Text>) { router.read("GET /me/inbox", list) }
@@ -36,7 +36,7 @@ fn list(caller: SignedIn<Text>, request: Request, wanted: Wanted) -> Listing<Inv
   })
 }
 
-// Lists other people's questions that the member can answer and hasn't, from the newest.
+// Lists other people's open questions that the member can answer and hasn't, from the newest.
 fn shown(state: State, member: Str, wanted: Wanted) -> Listing<Invitation> {
   claim paging.is_part_of(result, wanted, state.questions.contents())
   claim before Inbox.invitation(inbox, _, _) { inbox.member == member }
@@ -66,21 +66,22 @@ fn Inbox.new(state: State, member: Str) -> Inbox {
 }
 
 // Returns none if the question isn't sent to this member.
-fn Inbox.invitation(edit self, id: Str, question: Post) -> Invitation? {
-  (by, quality) = (question.by, question.quality)
+fn Inbox.invitation(edit self, id: Str, question: Question) -> Invitation? {
+  Question { build, quality, posted_at, .. } = question
+  asked = try question.asked
   machine = try @compared.get_or_insert_by(
-    (by.build, quality),
-    () => qualifying(@state, @owned, by.build, quality),
+    (build, quality),
+    () => qualifying(@state, @owned, build, quality),
   )
-  if by.author_id == @member or @state.has_answered(@member, id) { return none }
+  if asked.author_id == @member or @state.has_answered(@member, id) { return none }
 
   Invitation {
     id,
-    author: by.author_name,
+    author: asked.author_name,
     quality,
-    text: question.text,
-    posted_at: by.posted_at,
-    about: Named(@state, by.build),
+    text: asked.text,
+    posted_at,
+    about: Named(@state, build),
     answer_from: Named(@state, machine),
   }
 }
@@ -100,24 +101,32 @@ fn qualifying(state: State, owned: [BuildId], asked: BuildId, quality: Code) -> 
 
 // ## The rule, for claims
 
-// It's someone else's question, which the member hasn't answered and owns a machine to answer from.
-spec fn is_sent(state: State, member: Str, id: Str, question: Post) -> Bool {
-  question.by.author_id != member
+// It's someone else's open question, which the member hasn't answered and owns a machine to answer
+// from.
+spec fn is_sent(state: State, member: Str, id: Str, question: Question) -> Bool {
+  question.asked is some(asked)
+    and asked.author_id != member
     and not state.has_answered(member, id)
     and any machine: BuildId { can_answer_from(state, member, machine, question) }
 }
 
-spec fn can_answer_from(state: State, member: Str, machine: BuildId, question: Post) -> Bool {
+spec fn can_answer_from(state: State, member: Str, machine: BuildId, question: Question) -> Bool {
   state.owns(member, machine)
-    and lending.is_equivalent(state, machine, question.by.build, question.quality)
+    and lending.is_equivalent(state, machine, question.build, question.quality)
 }
 
 // It has the question's own words and model, and a machine whose answer would be accepted.
-spec fn Invitation.is_true_of(self, state: State, member: Str, id: Str, question: Post) -> Bool {
+spec fn Invitation.is_true_of(
+  self,
+  state: State,
+  member: Str,
+  id: Str,
+  question: Question,
+) -> Bool {
   @id == id
     and @quality == question.quality
-    and @text == question.text
-    and @about.names(question.by.build, state)
+    and question.asked?.text == @text
+    and @about.names(question.build, state)
     and any machine: BuildId {
       @answer_from.names(machine, state) and can_answer_from(state, member, machine, question)
     }

@@ -62,6 +62,7 @@ data Said {
   text: Text,
   posted_at: Text,
   question: Text = "",
+  is_withdrawn: Bool = false,
 }
 
 fn Said.new(reply: Reply, by: Member, machine: Machine, quality: Quality, text: Str) -> Said {
@@ -146,7 +147,8 @@ fn World.answers_on(self, question_id: Str, page: Machine, quality: Quality) -> 
 fn World.questions_on(self, page: Machine, quality: Quality) -> List<Said> {
   @questions.filter(question => {
     is_answered_here = not @answers_on(question.id, page, quality).is_empty()
-    question.quality == quality and (is_answered_here or @applies(question.machine, page, quality))
+    is_asked_here = not question.is_withdrawn and @applies(question.machine, page, quality)
+    question.quality == quality and (is_answered_here or is_asked_here)
   })
 }
 
@@ -205,7 +207,16 @@ fn World.act(edit self, admin: TestClient, edit clients: List<TestClient>, actio
         reply = answer(clients[Int(by)], question.id, machine.model, text, machine.build)
         is_alike = @are_alike(machine, question.machine, question.quality)
         expect reply.status()
-          == if not is_alike { 403 } else if @has_answered(by, question) { 409 } else { 201 }
+          == if question.is_withdrawn {
+            404
+          } else if not is_alike {
+            403
+          } else if @has_answered(by, question) {
+            409
+          } else {
+            201
+          }
+
         if reply.status() == 201 {
           said = Said(reply, by, machine, question.quality, text)
           @answers.insert(0, Said { ..said, question: question.id })
@@ -223,13 +234,17 @@ fn World.act(edit self, admin: TestClient, edit clients: List<TestClient>, actio
       }
 
       if posts.is_empty() { return }
-      post = posts.remove(pick % posts.size)
+      at = pick % posts.size
+      post = copy posts[at]
+      if kind is :questions { posts[at].is_withdrawn = true } else { _ = posts.remove(at) }
+
       path = "/{kind.name}/{post.id}"
       for other in [admin, clients[(Int(post.by) + 1) % clients.size]] {
-        expect other.delete(path).status() == 403
+        expect other.delete(path).status() == if post.is_withdrawn { 404 } else { 403 }
       }
 
-      expect clients[Int(post.by)].delete(path).status() == 204
+      expect clients[Int(post.by)].delete(path).status()
+        == if post.is_withdrawn { 404 } else { 204 }
     }
     :unrate(pick) => if not @ratings.is_empty() {
       Rated { by, machine, quality, .. } = @ratings.remove(pick % @ratings.size)
@@ -251,7 +266,10 @@ fn World.act(edit self, admin: TestClient, edit clients: List<TestClient>, actio
       @owned.retain(((owner, _)) => owner != member)
       @ratings.retain(rated => rated.by != member)
       @remarks.retain(post => post.by != member)
-      @questions.retain(post => post.by != member)
+      for edit question in @questions {
+        if question.by == member { question.is_withdrawn = true }
+      }
+
       @answers.retain(post => post.by != member)
     }
     :crash => {
@@ -268,7 +286,7 @@ type Average = Decimal(2)
 data Source { model: Text, name: Text, build: Int, borrowed: Bool, same_parts: Bool }
 data Share { source: Source, owners: Int }
 data Rating { owners: Int, average: Average?, stars: List<Int>, sources: List<Share> }
-data Post is Json { id: Text, author: Text, text: Text, posted_at: Text, source: Source }
+data Post is Json { id: Text, author: Text?, text: Text?, posted_at: Text, source: Source }
 data Question is Json { post: format.Flat<Post>, answers: Listing<Post> }
 data Section { quality: Text, rating: Rating, remarks: Listing<Post>, questions: Listing<Question> }
 data Page is Json { model: Text, name: Text, build: Int, qualities: List<Section> }
@@ -315,8 +333,8 @@ fn World.source(self, machine: Machine, page: Machine, quality: Quality) -> Sour
 fn World.listed(self, posts: [Said], page: Machine, quality: Quality) -> List<Post> {
   posts.map(post => Post {
     id: post.id,
-    author: post.by.name,
-    text: post.text,
+    author: if post.is_withdrawn { none } else { post.by.name },
+    text: if post.is_withdrawn { none } else { post.text },
     posted_at: post.posted_at,
     source: @source(post.machine, page, quality),
   })
@@ -379,6 +397,14 @@ fn World.check_page(self, page: Machine) {
       expect answers == @listed(@answers_on(id, page, quality), page, quality)
       expect question.answers.items.size == min(answers.size, 3)
     }
+
+    for question in @questions.filter(
+      question => question.is_withdrawn and question.quality == quality
+    ) {
+      if @answers_on(question.id, page, quality).is_empty() {
+        expect reader.get("{path}/questions/{question.id}/answers?{query}").status() == 404
+      }
+    }
   }
 }
 
@@ -397,6 +423,7 @@ fn World.qualifying(self, member: Member, question: Said) -> List<Machine> {
 fn World.check_inbox(self, client: TestClient, member: Member) {
   waiting = @questions.filter(question => {
     question.by != member
+      and not question.is_withdrawn
       and not @has_answered(member, question)
       and not @qualifying(member, question).is_empty()
   })

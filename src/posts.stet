@@ -4,7 +4,6 @@ import json { Json }
 import server/saved_state { Tx }
 import server/store
 import ./catalog { BuildId, Code }
-import ./paging { Listing, Wanted }
 import ./tally { Stars }
 
 pub type Words = Text
@@ -22,7 +21,7 @@ pub fn Byline.check_author(self, member: Str) {
   if @author_id != member { fail error.forbidden(code: "not_the_author") }
 }
 
-// A remark or a question.
+// A remark, or a question as it was asked.
 pub data Post { by: Byline, quality: Code, text: Words }
 pub data PostIndexes { author: store.Index<Text>, quality: store.Index<Text> }
 
@@ -45,15 +44,47 @@ pub fn OwnPost.new(id: Str, post: Post) -> OwnPost {
   OwnPost { id, model, build, quality: post.quality, text: post.text, posted_at: post.by.posted_at }
 }
 
-pub fn list_own(posts: Posts, member: Str, wanted: Wanted) -> Listing<OwnPost> {
-  rows = posts.all_with_key(it => it.author, member).reversed()
-  Listing(rows.page(wanted.from, wanted.limit, (id, post) => OwnPost(id, post)))
+// Withdrawing a question erases `asked`. The rest stays, for its answers to appear under.
+pub data Question { asked: Asked?, build: BuildId, quality: Code, posted_at: Moment }
+pub data Asked { author_id: Text, author_name: Text, text: Words }
+
+pub Question is store.Row {
+  version = 2
+  fn upgrade(take old: Post) -> Question { Question(old) }
 }
 
-pub fn remove_own(edit posts: Posts, member: Str, id: Str) {
-  error.found(posts.get(id)).by.check_author(member)
-  posts.remove(id)
+pub fn Question.new(post: Post) -> Question {
+  claim result.as_asked() == some(post)
+
+  Byline { author_id, author_name, build, posted_at } = post.by
+  Question {
+    asked: Asked { author_id, author_name, text: post.text },
+    build,
+    quality: post.quality,
+    posted_at,
+  }
 }
+
+// Returns none if the question has been withdrawn.
+pub fn Question.as_asked(self) -> Post? {
+  Asked { author_id, author_name, text } = try @asked
+  Post {
+    by: Byline { author_id, author_name, build: @build, posted_at: @posted_at },
+    quality: @quality,
+    text,
+  }
+}
+
+pub data QuestionIndexes { author: store.Index<Text>, quality: store.Index<Text> }
+
+pub QuestionIndexes is store.Indexes<Text, Question> {
+  fn add_keys(edit self, _id: Text, question: Question) {
+    if question.asked is some(asked) { @author.add(asked.author_id) }
+    @quality.add(question.quality)
+  }
+}
+
+pub type Questions = store.Table<Text, Question, store.InMemory, QuestionIndexes>
 
 // Keyed by quality, build and owner, so rating again replaces the earlier one. A later rating has a
 // greater `sequence`, even if the clock is set back.
@@ -67,7 +98,7 @@ pub RatingIndexes is store.Indexes<RatingKey, Rating> {
 
 pub type Ratings = store.Table<RatingKey, Rating, store.InMemory, RatingIndexes>
 
-// If its question is withdrawn, an answer is on no page, and stays in its author's own list.
+// Its question may be missing, since earlier releases deleted one that was withdrawn.
 pub data Answer { by: Byline, question: Text, text: Words }
 
 pub data AnswerIndexes {

@@ -7,7 +7,7 @@ import ./answers
 import ./catalog { BuildId, BuildNumber, Code }
 import ./lending { Scope, ShownPost, Source }
 import ./paging { Listing, Wanted }
-import ./posts { Byline, OwnPost, Post, Words }
+import ./posts { Byline, OwnPost, Post, Question, Words }
 import ./state { database, State }
 
 pub fn add_routes(edit router: http.Router<Text>) {
@@ -29,10 +29,11 @@ fn ask(caller: SignedIn<Text>, request: Request, new: NewQuestion) -> Response {
       any id: Text {
         (old state).questions.row(id) is none
           and state.questions.row(id) is some(saved)
-          and (old state).is_chosen(saved.by.build, new.model, new.build)
+          and (old state).is_chosen(saved.build, new.model, new.build)
           and saved.quality == new.quality
-          and saved.text == new.text
-          and tx.members.get(tx.user_id)?.name == saved.by.author_name
+          and saved.asked is some(asked)
+          and asked.text == new.text
+          and tx.members.get(tx.user_id)?.name == asked.author_name
       }
     }
 
@@ -41,41 +42,61 @@ fn ask(caller: SignedIn<Text>, request: Request, new: NewQuestion) -> Response {
 
     id = tx.new_id()
     question = Post { by: Byline(tx, build), quality: new.quality, text: new.text }
-    state.questions.insert(id, question)
+    state.questions.insert(id, Question(question))
     Created(OwnPost(id, question)).respond()
   })
 }
 
 fn withdraw(caller: SignedIn<Text>, request: Request, id: Str) -> Response {
   database.write(request, caller, (state, tx) => {
-    posts.remove_own(edit state.questions, tx.user_id, id)
+    claim succeeds == ((old state).questions.row(id)?.asked?.author_id == tx.user_id)
+
+    // The asker's name and words go, and no other question is touched.
+    claim if succeeds {
+      state.questions.row(id)?.asked is none
+        and state.questions.differs_only_at((old state).questions, id)
+    }
+
+    error.found(state.open_question(id)).by.check_author(tx.user_id)
+    tx.allow_when_full()  // as a removal is, though this may be an edit
+    state.withdraw_question(id)
     http.empty(204)
   })
 }
 
 fn list_own(caller: SignedIn<Text>, request: Request, wanted: Wanted) -> Listing<OwnPost> {
-  database.read(request, state => posts.list_own(state.questions, caller.id, wanted))
+  database.read(request, state => {
+    rows = state.questions.all_with_key(it => it.author, caller.id).reversed()
+    Listing(
+      rows.page(wanted.from, wanted.limit, (id, question) => OwnPost(id, try question.as_asked()))
+    )
+  })
 }
 
 // ## On a page
 
+// A withdrawn question has no author or text.
 pub data ShownQuestion {
   id: Text,
-  author: Text,
-  text: Text,
+  author: Text?,
+  text: Text?,
   posted_at: Moment,
   source: Source,
   answers: Listing<ShownPost>,
 }
 
-pub ShownQuestion is Json
+pub ShownQuestion is Json { writes_null = true }
 
 const newest_answers = Wanted { limit: 3 }
 
 // The questions that belong in a scope, from the newest.
 pub fn shown(state: State, scope: Scope, wanted: Wanted) -> Listing<ShownQuestion> {
   claim if scope.is_true_of(state) {
-    every item in result.items { is_rightly_shown(item, state, scope.page, scope.quality) }
+    every item in result.items {
+      state.questions.row(item.id) is some(question)
+        and question.quality == scope.quality
+        and is_rightly_shown(item, question, state, scope.page, scope.quality)
+    }
   }
 
   // Each has the start of its own list of answers on this page, so the claims on that list hold.
@@ -91,7 +112,7 @@ pub fn shown(state: State, scope: Scope, wanted: Wanted) -> Listing<ShownQuestio
 
   rows = state.questions.all_with_key(it => it.quality, scope.quality)
   paging.newest_first(rows, wanted, (id, question) => {
-    // Only machines decide whether a question is listed, and not anyone's words or name.
+    // Nobody's words or name decide whether a question is listed.
     claim if scope.is_true_of(state) {
       (result is not none) == belongs(state, id, question, scope.page, scope.quality)
     }
@@ -101,12 +122,20 @@ pub fn shown(state: State, scope: Scope, wanted: Wanted) -> Listing<ShownQuestio
       result is not none
     }
 
+    claim if result is some(item) {
+      item.id == id and item.answers == answers.shown(state, scope, id, newest_answers)
+    }
+
+    claim if scope.is_true_of(state) and result is some(item) {
+      is_rightly_shown(item, question, state, scope.page, scope.quality)
+    }
+
     show(state, scope, id, question)
   })
 }
 
 // Returns none if the question doesn't belong on the page.
-fn show(state: State, scope: Scope, id: Str, question: Post) -> ShownQuestion? {
+fn show(state: State, scope: Scope, id: Str, question: Question) -> ShownQuestion? {
   claim if scope.is_true_of(state) {
     (result is not none) == belongs(state, id, question, scope.page, scope.quality)
   }
@@ -116,44 +145,57 @@ fn show(state: State, scope: Scope, id: Str, question: Post) -> ShownQuestion? {
   }
 
   claim if scope.is_true_of(state) and result is some(item) {
-    item.text == question.text
-      and item.author == question.by.author_name
-      and lending.describes(item.source, state, question.by.build, scope.page, scope.quality)
+    item.text == question.asked?.text
+      and item.author == question.asked?.author_name
+      and lending.describes(item.source, state, question.build, scope.page, scope.quality)
   }
 
   if not is_listed(state, scope, id, question) { return none }
 
-  by = question.by
+  Question { asked, build, posted_at, .. } = question
   ShownQuestion {
     id,
-    author: by.author_name,
-    text: question.text,
-    posted_at: by.posted_at,
-    source: scope.sources.get(by.build) else Source(state, by.build, scope.page, scope.quality),
+    author: asked?.author_name,
+    text: asked?.text,
+    posted_at,
+    source: scope.sources.get(build) else Source(state, build, scope.page, scope.quality),
     answers: answers.shown(state, scope, id, newest_answers),
   }
 }
 
 // After a new build or a correction, the machine asked about may no longer match one that answered.
-// The question then stays on the pages where that answer belongs, or the answer would be lost.
-pub fn is_listed(state: State, scope: Scope, id: Str, question: Post) -> Bool {
+// The question then stays on the pages where that answer belongs, or the answer would be lost. A
+// withdrawn question is on those pages alone.
+pub fn is_listed(state: State, scope: Scope, id: Str, question: Question) -> Bool {
   claim if scope.is_true_of(state) {
     result == belongs(state, id, question, scope.page, scope.quality)
   }
 
-  scope.sources.has(question.by.build) or answers.has_any(state, scope, id)
+  (question.asked is not none and scope.sources.has(question.build))
+    or answers.has_any(state, scope, id)
 }
 
-pub spec fn belongs(state: State, id: Str, question: Post, page: BuildId, quality: Code) -> Bool {
-  lending.applies(state, question.by.build, page, quality)
+pub spec fn belongs(
+  state: State,
+  id: Str,
+  question: Question,
+  page: BuildId,
+  quality: Code,
+) -> Bool {
+  (question.asked is not none and lending.applies(state, question.build, page, quality))
     or answers.any_applies(state, id, page, quality)
 }
 
-spec fn is_rightly_shown(item: ShownQuestion, state: State, page: BuildId, quality: Code) -> Bool {
-  state.questions.row(item.id) is some(question)
-    and question.quality == quality
-    and belongs(state, item.id, question, page, quality)
-    and item.text == question.text
-    and item.author == question.by.author_name
-    and lending.describes(item.source, state, question.by.build, page, quality)
+spec fn is_rightly_shown(
+  item: ShownQuestion,
+  question: Question,
+  state: State,
+  page: BuildId,
+  quality: Code,
+) -> Bool {
+  opaque
+  belongs(state, item.id, question, page, quality)
+    and item.text == question.asked?.text
+    and item.author == question.asked?.author_name
+    and lending.describes(item.source, state, question.build, page, quality)
 }

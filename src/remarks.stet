@@ -48,13 +48,17 @@ fn add(caller: SignedIn<Text>, request: Request, new: NewRemark) -> Response {
 
 fn delete(caller: SignedIn<Text>, request: Request, id: Str) -> Response {
   database.write(request, caller, (state, tx) => {
-    posts.remove_own(edit state.remarks, tx.user_id, id)
+    error.found(state.remarks.get(id)).by.check_author(tx.user_id)
+    state.remarks.remove(id)
     http.empty(204)
   })
 }
 
 fn list_own(caller: SignedIn<Text>, request: Request, wanted: Wanted) -> Listing<OwnPost> {
-  database.read(request, state => posts.list_own(state.remarks, caller.id, wanted))
+  database.read(request, state => {
+    rows = state.remarks.all_with_key(it => it.author, caller.id).reversed()
+    Listing(rows.page(wanted.from, wanted.limit, (id, remark) => OwnPost(id, remark)))
+  })
 }
 
 // ## On a page

@@ -3,7 +3,7 @@ import server/saved_state { Tx }
 import server/store
 import ./catalog { Build, BuildId, BuildNumber, Code, max_build_number, Model, Quality }
 import ./lending
-import ./posts { Answers, Byline, Posts, RatingKey, Ratings }
+import ./posts { Answers, Byline, Post, Posts, Question, Questions, RatingKey, Ratings }
 
 // A higher role includes the lower ones. Shoppers and owners have role 0.
 pub const engineer_role = 1
@@ -25,7 +25,7 @@ pub type State {
   pub machines: store.Table<(Text, BuildId), Machine> = store.Table(),  // by owner and build
   pub remarks: Posts = store.Table(),
   pub ratings: Ratings = store.Table(),
-  pub questions: Posts = store.Table(),
+  pub questions: Questions = store.Table(),
   pub answers: Answers = store.Table(),
 }
 
@@ -83,12 +83,36 @@ pub fn State.has_answered(self, member: Str, question: Str) -> Bool {
   @answers.count_by(it => it.author_and_question, (member, question)) > 0
 }
 
+// Returns none if the question is unknown or withdrawn.
+pub fn State.open_question(self, id: Str) -> Post? { (try @questions.get(id)).as_asked() }
+
 fn State.has_answers(self, question: Str) -> Bool {
   claim result == any id: Text {
     @answers.row(id) is some(answer) and answer.question == question
   }
 
   @answers.count_by(it => it.question, question) > 0
+}
+
+// Erases the asker's name and words. Without an answer, the rest could never be shown, so it goes
+// too.
+pub fn State.withdraw_question(edit self, id: Str) {
+  if @has_answers(id) {
+    _ = @questions.update(id, question => { question.asked = none })
+  } else {
+    @questions.remove(id)
+  }
+}
+
+// A withdrawn question is in nobody's quota, so it goes with its last answer.
+pub fn State.remove_answer(edit self, id: Str) {
+  answer = @answers.get(id) else return
+  @answers.remove(id)
+  if @questions.get(answer.question) is some(question)
+      and question.asked is none
+      and not @has_answers(answer.question) {
+    @questions.remove(answer.question)
+  }
 }
 
 // Deletes a removed member's rows. The library calls it as that member.
@@ -107,9 +131,33 @@ pub fn State.remove_member(edit self, edit tx: Tx, _member_id: Str) {
 
   _ = @machines.remove_range(:under(tx.user_id))
   for id in @remarks.all_with_key(it => it.author, tx.user_id).keys() { @remarks.remove(id) }
-  for id in @questions.all_with_key(it => it.author, tx.user_id).keys() { @questions.remove(id) }
-  for id in @answers.all_with_key(it => it.author, tx.user_id).keys() { @answers.remove(id) }
+  @remove_answers_of(tx.user_id)
+  for id in @questions.all_with_key(it => it.author, tx.user_id).keys() { @withdraw_question(id) }
   remove_ratings(edit @ratings, tx.user_id)
+}
+
+fn State.remove_answers_of(edit self, member: Str) {
+  claim every id: Text {
+    @answers.row(id) == (old @answers).row(id)
+      or (@answers.row(id) is none and (old @answers).row(id)?.by.author_id == member)
+  }
+
+  claim every id: Text {
+    @questions.row(id) == (old @questions).row(id)
+      or (@questions.row(id) is none
+        and (old @questions).row(id)?.asked is none
+        and not @has_answers(id))
+  }
+
+  for own in @answers.all_with_key(it => it.author, member).keys() {
+    invariant every id: Text {
+      if @answers.row(id) is some(answer) {
+        @questions.row(answer.question) == (old @questions).row(answer.question)
+      }
+    }
+
+    @remove_answer(own)
+  }
 }
 
 fn remove_ratings(edit ratings: Ratings, member: Str) {
@@ -178,7 +226,7 @@ pub State is saved_state.Stored {
       and answers.all_changes(before.answers, (_, was, now) => is_own(tx.user_id, was?.by, now?.by))
       and questions.all_changes(
         before.questions,
-        (_, was, now) => is_own(tx.user_id, was?.by, now?.by),
+        (_, was, now) => is_own_question(tx.user_id, was, now),
       )
     kept_only_own_posts =
       tx.keeps_rule("only its author adds, changes or removes a post", only_own_posts)
@@ -206,13 +254,14 @@ pub State is saved_state.Stored {
       before.answers,
       row => (row.question, row.by.build),
       ((id, build)) => {
-        questions.get(id) is some(asked)
-          and lending.are_equivalent(after, build, asked.by.build, asked.quality)
+        questions.get(id) is some(question)
+          and question.asked is not none
+          and lending.are_equivalent(after, build, question.build, question.quality)
       },
     )
 
     kept_only_equivalent = tx.keeps_rule(
-      "an answer comes from a machine that's equivalent to the one asked about",
+      "an answer comes from a machine that's equivalent to the one in an open question",
       only_equivalent,
     )
     proved require kept_only_equivalent
@@ -231,6 +280,13 @@ pub State is saved_state.Stored {
 // Takes a post's byline from before and after a change, where none means that it didn't exist.
 fn is_own(member: Str, was: Byline?, now: Byline?) -> Bool {
   (was is none or was?.author_id == member) and (now is none or now?.author_id == member)
+}
+
+// A withdrawn question is nobody's. It can't be changed, and another rule says when it may go.
+fn is_own_question(member: Str, was: Question?, now: Question?) -> Bool {
+  earlier = was else return now?.asked?.author_id == member
+  asked = earlier.asked else return now is none
+  asked.author_id == member and (now?.asked is none or now?.asked?.author_id == member)
 }
 
 fn State.is_by_owner(self, by: Byline) -> Bool { @owns(by.author_id, by.build) }

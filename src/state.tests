@@ -1,7 +1,7 @@
 // These tests break each rule in `State.rules` on purpose. The routes never do, so nothing else
 // would notice if a rule were weakened or removed.
 
-import ./posts { Answer, Post, Rating }
+import ./posts { Answer, Rating }
 
 const aqua = BuildId { model: "aqua", build: 1 }
 
@@ -12,9 +12,11 @@ fn sample_state() -> State {
   register(edit state, "ann", aqua)
   state.remarks.put("r1", post_by("ann"))
   rate(edit state, "ann")
-  state.questions.put("q1", post_by("sam"))
-  state.questions.put("unanswered", post_by("sam"))
+  state.questions.put("q1", question_by("sam"))
+  state.questions.put("unanswered", question_by("sam"))
   state.answers.put("a1", answer_by("ann"))
+  state.questions.put("withdrawn", withdrawn())
+  state.answers.put("last", answer_by("cy", "withdrawn"))
   state
 }
 
@@ -32,6 +34,10 @@ fn byline(author: Str) -> Byline {
 }
 
 fn post_by(author: Str) -> Post { Post { by: byline(author), quality: "noise", text: "Loud" } }
+
+fn question_by(author: Str) -> Question { Question(post_by(author)) }
+
+fn withdrawn() -> Question { Question { ..question_by("sam"), asked: none } }
 
 fn answer_by(author: Str, question: Str = "q1") -> Answer {
   Answer { by: byline(author), question, text: "Yes" }
@@ -118,12 +124,52 @@ test "only its author adds, changes or removes a post" {
   }))
 }
 
+test "only its author withdraws a question, and nobody changes it after that" {
+  expect is_allowed("sam", state => state.questions.put("q1", withdrawn()))
+  expect not is_allowed("eve", admin_role, state => state.questions.put("q1", withdrawn()))
+  expect not is_allowed("sam", state => state.questions.put("q1", question_by("bo")))
+  expect not is_allowed("sam", state => state.questions.put("q2", question_by("bo")))
+  expect not is_allowed("sam", state => state.questions.put("q2", withdrawn()))
+  expect not is_allowed("sam", state => state.questions.put("withdrawn", question_by("sam")))
+}
+
 test "a question stays for as long as it has an answer" {
-  expect not is_allowed("sam", state => state.questions.remove("q1"))
-  expect not is_allowed("sam", state => state.questions.put("q1", Post {
-    ..post_by("sam"),
+  for id in ["q1", "withdrawn"] {
+    expect not is_allowed("sam", state => state.questions.remove(id))
+  }
+
+  expect not is_allowed("sam", state => state.questions.put("q1", Question {
+    ..question_by("sam"),
     quality: "ease",
   }))
+
+  expect is_allowed("cy", state => state.remove_answer("last"))
+}
+
+test "nobody answers a withdrawn question" {
+  expect is_allowed("ann", state => state.answers.put("a2", answer_by("ann", "unanswered")))
+  expect not is_allowed("ann", state => state.answers.put("a2", answer_by("ann", "withdrawn")))
+}
+
+test "nothing is kept of a withdrawn question that has no answer" {
+  var state = sample_state(), tx = saved_state.fake_tx("cy", Moment.epoch())
+  state.withdraw_question("unanswered")
+  if each(true, false) { state.remove_answer("last") } else { state.remove_member(edit tx, "cy") }
+  expect state.questions.all().keys() == ["q1"]
+}
+
+test "a withdrawn question is outside its asker's quota" {
+  expect is_allowed("sam", state => {
+    state.withdraw_question("q1")
+    for number in 2..=1_000 { state.questions.put("q{number}", question_by("sam")) }
+  })
+}
+
+test "an answer can be removed if an earlier release deleted its question" {
+  var state = sample_state()
+  state.questions.remove("q1")
+  state.remove_answer("a1")
+  expect state.answers.all().keys() == ["last"]
 }
 
 test "only a machine's owner reviews it" {
@@ -155,12 +201,12 @@ test "a member has at most 1,000 posts of each kind" {
   )
   expect (count == 1_000) == is_allowed(
     "sam",
-    state => for number in 1..count { state.questions.put("q{number}", post_by("sam")) },
+    state => for number in 1..count { state.questions.put("q{number}", question_by("sam")) },
   )
   expect (count == 1_000) == is_allowed(
     "ann",
     state => for number in 2..=count {
-      state.questions.put("q{number}", post_by("ann"))
+      state.questions.put("q{number}", question_by("ann"))
       state.answers.put("a{number}", answer_by("ann", "q{number}"))
     },
   )
@@ -171,12 +217,12 @@ test "a removed member's rows are deleted, and nobody else's are" {
   register(edit state, "bo", aqua)
   state.remarks.put("r2", post_by("bo"))
   rate(edit state, "bo")
-  state.questions.put("q2", post_by("bo"))
+  state.questions.put("q2", question_by("bo"))
   state.answers.put("a2", answer_by("bo"))
   state.remove_member(edit tx, "bo")
   expect state.machines.all().keys() == [("ann", aqua)]
   expect state.remarks.all().keys() == ["r1"]
-    and state.questions.all().keys() == ["q1", "unanswered"]
-  expect state.answers.all().keys() == ["a1"]
+    and state.questions.all().keys() == ["q1", "unanswered", "withdrawn"]
+  expect state.answers.all().keys() == ["a1", "last"]
   expect state.ratings.all().keys() == [("noise", aqua, "ann")]
 }
