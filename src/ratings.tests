@@ -1,6 +1,8 @@
 import tasks
 import server/scenarios { anonymous, kill, move_clock, start }
-import ./scenes { give_stars, owner_of, post_build, record_range, washer, with_server }
+import ./scenes {
+  give_stars, owner_of, post_build, record_range, revised_range, washer, with_server,
+}
 
 with scenarios
 
@@ -43,6 +45,35 @@ test "an owner of several machines counts once on each page" {
     expect noise("brook", "stars") == "[0,0,0,0,1]"
     expect ann.get("/me/ratings").json_at("items")
       == `[{"model":"aqua","build":1,"quality":"noise","stars":5}]`
+  })
+}
+
+test "an owner's rating of a page's parts isn't replaced by a later one of other parts" {
+  with_server(() => {
+    ann = revised_range().ann
+    pages = ["aqua?build=2", "aqua?build=1", "brook"]
+    _ = give_stars(ann, "aqua", "noise", 1, build: 2)
+    _ = give_stars(ann, "aqua", "noise", 5, build: 1)
+    expect pages.map(page => noise(page, "average")) == ["1.00", "5.00", "1.00"]
+    expect pages.all(page => noise(page, "owners") == "1")
+
+    _ = give_stars(ann, "brook", "noise", 2)
+    expect pages.map(page => noise(page, "average")) == ["1.00", "5.00", "2.00"]
+  })
+}
+
+test "a borrowed rating of the same parts comes before one of the model's other parts" {
+  with_server(() => {
+    ann = revised_range().ann
+    _ = give_stars(ann, "brook", "noise", 2)
+    _ = give_stars(ann, "aqua", "noise", 5, build: 1)
+    expect noise("aqua", "average") == "2.00"
+      and noise("aqua", "sources.0.source.name") == `"Brook"`
+
+    expect ann.delete("/me/ratings/brook/1/noise").status() == 204
+    expect noise("aqua", "average") == "5.00" and noise("brook", "average") == "null"
+    expect noise("aqua", "sources.0.source")
+      == `{"model":"aqua","name":"Aqua","build":1,"borrowed":false,"same_parts":false}`
   })
 }
 
