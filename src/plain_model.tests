@@ -376,6 +376,15 @@ fn World.check_page(self, page: Machine) {
     section = shown.qualities[Int(quality)]
     expect section.rating == @rating(page, quality)
 
+    // Whichever rating is chosen, everyone who rated these parts is counted by them.
+    raters = @ratings
+      .filter(rated => rated.quality == quality and @are_alike(rated.machine, page, quality))
+      .map(rated => rated.by)
+    expect section.rating.sources
+        .filter(share => share.source.same_parts)
+        .sum(share => share.owners)
+      == Set.of(raters).size
+
     lists = "{path}/qualities/{quality.name}"
     remarks = read_on(reader, "{lists}/remarks?{query}", section.remarks)
     expect remarks == @listed(@on_page(@remarks, page, quality), page, quality)

@@ -133,6 +133,19 @@ fn shares_of(votes: [Vote], scope: Scope) -> List<Share> {
 fn counted_votes(state: State, scope: Scope) -> List<Vote> {
   claim if scope.is_true_of(state) { are_counted(result, state, scope.page, scope.quality) }
 
+  // What an owner said of a page's parts is never replaced by what they said of others.
+  claim if scope.is_true_of(state) {
+    every vote in result {
+      every build: BuildId {
+        if state.builds.row(build) is not none
+            and lending.is_equivalent(state, build, scope.page, scope.quality)
+            and state.ratings.row((scope.quality, build, vote.owner)) is not none {
+          lending.is_equivalent(state, vote.build, scope.page, scope.quality)
+        }
+      }
+    }
+  }
+
   tally.one_each(votes_in(state, scope))
 }
 
