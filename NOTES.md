@@ -5,17 +5,16 @@ SPEC.md is a short brief. These are the places where it's silent and the answer 
 
 1. **Who is an owner?** Anyone with an account who registers a machine. Nothing checks a purchase, and one person with two accounts is two owners. The maker's staff can be owners too. The alternative is to ask for a serial number.
 2. **Do reviews of a model's other production builds stay on its page after a part changes?** Yes. They're the model's own reviews, so they're shown and counted, and marked as being about different parts. Otherwise a maker could wipe bad reviews by recording a new build. They're lent to a sibling only if that very build matches.
-3. **Which rating counts if an owner has rated several machines that a page draws on?** Their latest rating of the page's own model, or else their latest borrowed one. So 5 stars for build 1 replace an earlier 1 star for build 2, even on build 2's page and with other parts. The alternative is to prefer a rating of the same parts.
-4. **Who removes abuse?** Nobody but the author can remove a post, so that the maker can't hide unfavorable ones. There's no moderation. An account can store 48 MB and an address can open 600 accounts an hour, so a stranger can fill the server. New posts then get 507, and only more memory cures it. The alternatives are a moderator, or checking who joins.
-5. **Should a correction leave a trace?** It keeps no history. An engineer who unmarks a motor stops its bad reviews from reaching the siblings, along with its good ones, and no reader can tell.
-6. **Which build is on sale?** The highest, and none can be deleted. So if 22 is typed for 2, pages and new questions default to it until there's a higher one. The alternative is to let engineers name the build on sale.
-7. **What if a password is lost or stolen?** It can't be changed or reset. The admin can dismiss an engineer, but nobody can dismiss an admin.
+3. **Who removes abuse?** Nobody but the author can remove a post, so that the maker can't hide unfavorable ones. There's no moderation. An account can store 48 MB and an address can open 600 accounts an hour, so a stranger can fill the server. New posts then get 507, and only more memory cures it. The alternatives are a moderator, or checking who joins.
+4. **Should a correction leave a trace?** It keeps no history. An engineer who unmarks a motor stops its bad reviews from reaching the siblings, along with its good ones, and no reader can tell.
+5. **Which build is on sale?** The highest, and none can be deleted. So if 22 is typed for 2, pages and new questions default to it until there's a higher one. The alternative is to let engineers name the build on sale.
+6. **What if a password is lost or stolen?** It can't be changed or reset. The admin can dismiss an engineer, but nobody can dismiss an admin.
 
 ## Rules that must always hold
 1. I'm shown another model's remark, rating or answer only if every assembly that determines that quality is the same in both machines, down to its production revision. If nobody has recorded what determines it, nothing is borrowed.
 2. Whatever is borrowed tells me which model it was written about.
 3. Bad reviews reach me just as good ones do: everything that applies is on the page, whatever it says.
-4. An owner counts once in a rating, however many machines they have and however often they rate.
+4. I count once in a rating, however many machines I have and however often I rate, and by my rating of the same parts if I gave one.
 5. My question goes to the owners of every machine that's equivalent in that respect, and only they can answer it.
 6. I can only review a machine that I've registered, and nobody else can change or remove what I post.
 7. Only engineers can change the record of what a machine is made of.
@@ -34,6 +33,7 @@ SPEC.md is a short brief. These are the places where it's silent and the answer 
 - Questions that an earlier release deleted stay gone. Their answers are only in their authors' own lists.
 - Giving up a machine stops its questions, and keeps what was posted about it.
 - Remarks, questions and answers show their author's account name, and are listed from the newest. Ratings are anonymous.
+- Of an owner's ratings that apply to a page, one with `same_parts` true comes first. Among those that tie, the page's own model comes before a borrowed one, and then the latest wins.
 - An average has two decimal places, with halves rounded to even, and is null if there are no ratings.
 - Only engineers can read a build's assemblies.
 - Only a member sees their list of machines, though each of their remarks and answers names one.

@@ -347,7 +347,9 @@ fn World.rating(self, page: Machine, quality: Quality) -> Rating {
         and rated.quality == quality
         and @applies(rated.machine, page, quality)
     )
-    theirs.first_where(rated => rated.machine.model == page.model) else theirs.first()
+    alike = theirs.filter(rated => @are_alike(rated.machine, page, quality))
+    tied = if alike.is_empty() { theirs } else { alike }
+    tied.first_where(rated => rated.machine.model == page.model) else tied.first()
   })
 
   // With five owners or fewer, a mean is never halfway between two hundredths.

@@ -153,6 +153,7 @@ fn counted_votes(state: State, scope: Scope) -> List<Vote> {
 fn votes_in(state: State, scope: Scope) -> List<Vote> {
   claim every vote in result {
     scope.sources.get(vote.build) is some(source)
+      and vote.same_parts == source.same_parts
       and vote.is_borrowed == source.borrowed
       and is_saved(vote, state, scope.quality)
   }
@@ -162,22 +163,30 @@ fn votes_in(state: State, scope: Scope) -> List<Vote> {
   }
 
   var votes = List<Vote>()
-  for build, source in scope.sources {
-    votes.append(votes_on(state, scope.quality, build, source.borrowed))
-  }
+  for build, source in scope.sources { votes.append(votes_on(state, scope.quality, build, source)) }
 
   votes
 }
 
-fn votes_on(state: State, quality: Code, build: BuildId, is_borrowed: Bool) -> List<Vote> {
+fn votes_on(state: State, quality: Code, build: BuildId, source: Source) -> List<Vote> {
   claim every vote in result {
-    vote.build == build and vote.is_borrowed == is_borrowed and is_saved(vote, state, quality)
+    vote.build == build
+      and vote.same_parts == source.same_parts
+      and vote.is_borrowed == source.borrowed
   }
 
+  claim every vote in result { is_saved(vote, state, quality) }
   claim has_all_of(result, state, quality, build)
 
   state.ratings.all().under((quality, build)).to_list().map((((_, _, owner), rating)) => {
-    Vote { owner, build, is_borrowed, sequence: rating.sequence, stars: rating.stars }
+    Vote {
+      owner,
+      build,
+      same_parts: source.same_parts,
+      is_borrowed: source.borrowed,
+      sequence: rating.sequence,
+      stars: rating.stars,
+    }
   })
 }
 
@@ -231,16 +240,26 @@ spec fn are_counted(votes: [Vote], state: State, page: BuildId, quality: Code) -
         if lending.applies(state, build, page, quality)
             and state.ratings.row((quality, build, owner)) is some(rating) {
           any vote in votes {
-            vote.owner == owner and stands_for(vote, build, rating.sequence, page)
+            vote.owner == owner and stands_for(vote, build, rating.sequence, state, page, quality)
           }
         }
       }
     }
 }
 
-// Whether a vote may count in place of its owner's rating of `build`. The page's own model comes
-// first, and then the later rating. Neither's stars come into it.
-spec fn stands_for(vote: Vote, build: BuildId, sequence: Str, page: BuildId) -> Bool {
+// Whether a vote may count in place of its owner's rating of `build`. The page's own parts come
+// first, then its own model, and then the later rating. Neither's stars come into it.
+spec fn stands_for(
+  vote: Vote,
+  build: BuildId,
+  sequence: Str,
+  state: State,
+  page: BuildId,
+  quality: Code,
+) -> Bool {
+  has_same_parts = lending.is_equivalent(state, vote.build, page, quality)
+  if has_same_parts != lending.is_equivalent(state, build, page, quality) { return has_same_parts }
+
   match (vote.build.model == page.model, build.model == page.model) {
     (true, false) => true
     (false, true) => false

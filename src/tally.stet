@@ -5,9 +5,16 @@ pub type Stars = Int where 1 <= it <= 5, "must be 1 to 5"
 pub type Average = Decimal(2)
 
 // One rating that applies to a page. A later one has a greater `sequence`.
-pub data Vote { owner: Text, build: BuildId, is_borrowed: Bool, sequence: Text, stars: Stars }
+pub data Vote {
+  owner: Text,
+  build: BuildId,
+  same_parts: Bool,
+  is_borrowed: Bool,
+  sequence: Text,
+  stars: Stars,
+}
 
-// Returns each owner's latest rating of the page's own model, or else their latest borrowed one.
+// Returns each owner's highest-ranking vote.
 pub fn one_each(votes: [Vote]) -> List<Vote> {
   claim every chosen in result { votes.has(chosen) }
   claim every vote in votes {
@@ -33,7 +40,9 @@ pub fn one_each(votes: [Vote]) -> List<Vote> {
   best.values()
 }
 
+// The page's own parts come first, then its own model, and then the later rating.
 pub fn Vote.outranks(self, other: Vote) -> Bool {
+  if @same_parts != other.same_parts { return @same_parts }
   if @is_borrowed != other.is_borrowed { other.is_borrowed } else { @sequence > other.sequence }
 }
 

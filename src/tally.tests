@@ -1,5 +1,12 @@
 fn vote(owner: Str, sequence: Str, stars: Stars, is_borrowed: Bool = false) -> Vote {
-  Vote { owner, build: BuildId { model: "aqua", build: 1 }, is_borrowed, sequence, stars }
+  Vote {
+    owner,
+    build: BuildId { model: "aqua", build: 1 },
+    same_parts: true,
+    is_borrowed,
+    sequence,
+    stars,
+  }
 }
 
 test "an owner's latest rating counts, in whatever order they're found" {
@@ -10,6 +17,12 @@ test "an owner's latest rating counts, in whatever order they're found" {
 test "a rating of the page's own model beats a later borrowed one" {
   (own, borrowed) = (vote("ann", "1", each(1, 5)), vote("ann", "2", 3, is_borrowed: true))
   expect one_each([own, borrowed]) == [own] and one_each([borrowed, own]) == [own]
+}
+
+test "a rating of the same parts beats a later one of other parts, even if it's borrowed" {
+  same = vote("ann", "1", each(1, 5), is_borrowed: each(false, true))
+  other = Vote { ..vote("ann", "2", 3), same_parts: false }
+  expect one_each([same, other]) == [same] and one_each([other, same]) == [same]
 }
 
 test "votes are added up" {
