@@ -1,3 +1,4 @@
+import json
 import server/scenarios { anonymous, kill, start }
 import ./scenes {
   post_build, put_build, log_in, owner_of, record_range, remark, sign_up, washer, with_server,
@@ -118,5 +119,28 @@ test "a build has at most 16 levels and 1,000 assemblies" {
     start([])
     expect admin.get("/models/aqua/builds/2").body.count(`"part"`) == 16
     expect admin.get("/models/aqua/builds/3").body.count(`"part"`) == 1_000
+  })
+}
+
+test "a record that fits in a request is refused, or can be sent back as it reads" {
+  with_server(() => {
+    admin = record_range()
+    codes = List.filled_by(15, at => "{at}".pad_start(64, 'q'))
+    for code in codes {
+      expect admin.put("/qualities/{code}", `{"name":"Quality"}`).status() == 200
+    }
+
+    // None has `contains`, which each gains as it's read.
+    assembly = json.object().put("part", "P").put("revision", "A").put("determines", codes).finish()
+    var assemblies = json.object()
+    for slot in 0..990 { assemblies = assemblies.raw("s{slot}", assembly) }
+
+    status = post_build(admin, "brook", 2, assemblies.finish()).status()
+    saved = admin.get("/models/brook/builds/2")
+    if status == 201 {
+      expect admin.put("/models/brook/builds/2", saved.body).status() == 204
+    } else {
+      expect (status, saved.status()) == (413, 404)
+    }
   })
 }
