@@ -144,3 +144,92 @@ test "a record that fits in a request is refused, or can be sent back as it read
     }
   })
 }
+
+const mebibyte = 1 << 20
+const longest_code = "q".repeat(64)
+
+type Levels = Int where 1 <= it <= 14  // inside a frame and a holder
+type Excess = Int where -40 <= it <= 40
+
+// A chain of assemblies, each inside the last. `part` may need escapes.
+data Branch { levels: Levels, part: Part, is_marked: Bool }
+
+table Part | number: Str {
+  plain    | "P"
+  quoted   | `"P\`
+  markup   | "</&>"
+}
+
+// A terse record leaves out each field that's empty, and one that's read back doesn't.
+fn branch_json(branch: Branch, is_terse: Bool) -> Text {
+  var inside = "\{}"
+  for _ in 0..branch.levels {
+    var fields = json.object().put("part", branch.part.number).put("revision", "A")
+    if branch.is_marked or not is_terse {
+      fields = fields.raw("determines", if branch.is_marked { `["noise"]` } else { "[]" })
+    }
+
+    if inside != "\{}" or not is_terse { fields = fields.raw("contains", inside) }
+    inside = json.object().object("a", fields).finish()
+  }
+
+  inside
+}
+
+// These branches, inside an assembly that's `padding` bytes longer than it needs to be.
+fn padded_record(branches: [Branch], padding: Int, is_terse: Bool) -> Text {
+  var inside = json.object()
+  for at, branch in branches {
+    holder = json.object().put("part", "P").put("revision", "A").raw("determines", "[]")
+    inside = inside.object("{at}", holder.raw("contains", branch_json(branch, is_terse)))
+  }
+
+  (marks, rest) = (padding / 67, padding % 67)  // A mark is a code, two quotes and a comma.
+  frame = json.object()
+    .put("part", "P".repeat(1 + rest / 2))
+    .put("revision", "A".repeat(1 + rest - rest / 2))
+    .put("determines", List.filled_by(1 + marks, _ => copy longest_code))
+  json.object().object("frame", frame.object("contains", inside)).finish()
+}
+
+fn check_round_trip(branches: [Branch], excess: Int, is_new: Bool) {
+  with_server(() => {
+    admin = record_range()
+    expect admin.put("/qualities/{longest_code}", `{"name":"Quality"}`).status() == 200
+    path = "/models/aqua/builds/{if is_new { 2 } else { 1 }}"
+    before = admin.get(path).body
+
+    padding = mebibyte + excess - `{"assemblies":}`.size - padded_record(branches, 0, false).size
+    sent = padded_record(branches, padding, true)
+    reply = if is_new {
+      post_build(admin, "aqua", 2, sent)
+    } else {
+      put_build(admin, "aqua", 1, sent)
+    }
+
+    saved = admin.get(path).body
+    if excess > 0 {
+      expect reply.status() == 413 and saved == before
+    } else {
+      expect reply.status() == if is_new { 201 } else { 204 }
+      expect saved.size == mebibyte + excess and admin.put(path, saved).status() == 204
+    }
+  })
+}
+
+test "a record is accepted just if it can be sent back as it reads" (
+  branches: [Branch; 3],
+  excess: Excess,
+  is_new: Bool,
+) {
+  set_time_limit(120s)
+  check_round_trip(branches, excess, is_new)
+}
+
+test "a record may read back at exactly 1 MiB" {
+  check_round_trip(
+    [Branch { levels: 14, part: :quoted, is_marked: false }],
+    each(0, 1),
+    each(true, false),
+  )
+}
