@@ -23,6 +23,7 @@ SPEC.md is a short brief. These are the places where it's silent and the answer 
 ## Other rules
 - Part numbers and revisions are compared exactly, so "b" isn't "B". The same part in a slot of another name doesn't match, and nor do builds whose engineers marked different assemblies as relevant.
 - A new build never replaces an old one. Correcting a build's record does, and every page and inbox follows at once, even for earlier posts.
+- A record that's accepted can be sent back as it reads. One that an earlier release accepted may read back over the limit, and a correction then has to shorten it.
 - Qualities, models and builds can't be deleted. A model has no page until it has a build.
 - A question stays about the build that it was asked about. It isn't sent to owners of the same model whose relevant parts differ.
 - A page lists an open question if it applies, or if any of its answers does. So a sibling's question can be there with `same_parts` false, and it then has only the answers that apply.

@@ -73,7 +73,9 @@ A page and its lists are for the model's highest build, unless you add `?build=N
 | `GET`, `PUT /models/:model/builds/:build` | `{assemblies}`. Read a record, or correct a wrong one |
 | `PUT`, `DELETE /engineers/:name` | Appoint or dismiss an engineer. Only the admin may. Anyone can join under any free name, even an email address, so ask the person for theirs first |
 
-There can be 50 qualities. A build has up to 1,000 assemblies, 16 deep, in 1 MiB of JSON. A member has up to 20 machines and 1,000 posts of each kind, each of up to 4,000 characters.
+There can be 50 qualities. A build has up to 1,000 assemblies, 16 deep. Its record has to fit in 1 MiB (1,048,576 bytes) of JSON both as it's sent and as it reads back, or it gets 413. It reads back without spaces, and with `determines` and `contains` in every assembly, which adds up to 30 bytes to each.
+
+A member has up to 20 machines and 1,000 posts of each kind, each of up to 4,000 characters.
 
 ## What's proved, and what isn't
 
@@ -81,7 +83,7 @@ The numbers are those of the rules in NOTES.md. Rules 1 to 4 are proved of a mod
 
 | Rule | Proved | Only tested |
 |-|-|-|
-| 1 | Two builds are found equivalent exactly when the definition above holds, and never if a part differs anywhere inside an assembly that determines the quality. Every remark or answer listed, and every rating counted, is from the page's own model or an equivalent build. So is every question, unless it's there for such an answer. Adding or correcting a build saves the assemblies that were sent, and changes no other build | That a valid build is accepted, and a misspelled quality isn't |
+| 1 | Two builds are found equivalent exactly when the definition above holds, and never if a part differs anywhere inside an assembly that determines the quality. Every remark or answer listed, and every rating counted, is from the page's own model or an equivalent build. So is every question, unless it's there for such an answer. Adding or correcting a build saves the assemblies that were sent, and changes no other build | That a valid build is accepted, and accepted again as it reads back, and that a misspelled quality isn't |
 | 2 | Every remark, question or answer listed has its own words, author, model and build, and says truly whether it's borrowed and has the same parts. A rating names each build that it counts, once, with its number of owners. A post is saved under its author's own name, and a page has its model's | Qualities' names, and the times of posts |
 | 3 | An owner's remark or rating is accepted whatever it says, and saved as it was sent. A page has every quality. Each list is drawn from all the posts that apply, and none is dropped for its words or its author. An answer that applies brings its question with it. Every owner with a rating that applies is counted | That following a list's cursors reaches all of it, from the newest |
 | 4 | A rating counts one vote for each owner, whatever its stars. It's of the page's own parts if they rated those. Among those that tie, it's of the page's own model if there is one, and then the latest. The count of owners, the stars and the average are those of just these votes | That the store's ids, which say what's latest, keep rising |

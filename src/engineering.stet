@@ -9,6 +9,7 @@ import ./state { database, State }
 
 const max_assemblies = 1_000
 const max_levels = 16
+const max_record_bytes = 1 << 20
 
 pub fn add_routes(edit router: http.Router<Text>) {
   router.read("GET /qualities", list_qualities)
@@ -17,7 +18,7 @@ pub fn add_routes(edit router: http.Router<Text>) {
   router.write("PUT /models/:model", put_model)
   router.read("GET /models/:model/builds/:build", show_build)
 
-  router.with(http.Options { max_body: 1 << 20 }, group => {
+  router.with(http.Options { max_body: max_record_bytes }, group => {
     group.write("POST /models/:model/builds", add_build)
     group.write("PUT /models/:model/builds/:build", correct_build)
   })
@@ -70,11 +71,13 @@ data Correction is Json { assemblies: Assemblies }
 
 fn show_build(_: Staff<Text>, model: Code, build: BuildNumber) -> Response {
   found = error.found(database.state().builds.get(BuildId { model, build }))
-  text = json.encode_deep(Correction { assemblies: found.assemblies }) catch TooDeep(_) {
-    panic("a saved build is at most 16 levels deep")
-  }
+  http.json(200, record_json(found.assemblies))
+}
 
-  http.json(200, text)
+fn record_json(assemblies: Assemblies) -> Text {
+  json.encode_deep(Correction { assemblies }) catch TooDeep(_) {
+    panic("a checked build is at most 16 levels deep")
+  }
 }
 
 // A change in production is a new build. This never replaces one, since the reviews of the old
@@ -132,6 +135,12 @@ fn checked_build(state: State, assemblies: Assemblies) -> Build {
     "A build has at most 1,000 assemblies.",
     code: "too_many_assemblies",
   )
+
+  // A record is read back with every field, so it may be larger than it was when it was sent.
+  if record_json(assemblies).size > max_record_bytes {
+    fail error.new(413, "A build's record has to read back in 1 MiB.", code: "record_too_large")
+  }
+
   Build { assemblies: Frozen.of(assemblies) }
 }
 
