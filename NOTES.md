@@ -1,14 +1,7 @@
 # Notes
 
 ## Open questions
-SPEC.md is a short brief. These are the places where it's silent and the answer matters, with what the service does for now.
-
-1. **Who is an owner?** Anyone with an account who registers a machine. Nothing checks a purchase, and one person with two accounts is two owners. The maker's staff can be owners too. The alternative is to ask for a serial number.
-2. **Do reviews of a model's other production builds stay on its page after a part changes?** Yes. They're the model's own reviews, so they're shown and counted, and marked as being about different parts. Otherwise a maker could wipe bad reviews by recording a new build. They're lent to a sibling only if that very build matches.
-3. **Who removes abuse?** Nobody but the author can remove a post, so that the maker can't hide unfavorable ones. There's no moderation. An account can store 48 MB and an address can open 600 accounts an hour, so a stranger can fill the server. New posts then get 507, and only more memory cures it. The alternatives are a moderator, or checking who joins.
-4. **Should a correction leave a trace?** It keeps no history. An engineer who unmarks a motor stops its bad reviews from reaching the siblings, along with its good ones, and no reader can tell.
-5. **Which build is on sale?** The highest, and none can be deleted. So if 22 is typed for 2, pages and new questions default to it until there's a higher one. The alternative is to let engineers name the build on sale.
-6. **What if a password is lost or stolen?** It can't be changed or reset. The admin can dismiss an engineer, but nobody can dismiss an admin.
+None.
 
 ## Rules that must always hold
 1. I'm shown another model's remark, rating or answer only if every assembly that determines that quality is the same in both machines, down to its production revision. If nobody has recorded what determines it, nothing is borrowed.
@@ -19,12 +12,18 @@ SPEC.md is a short brief. These are the places where it's silent and the answer 
 6. I can only review a machine that I've registered, and nobody else can change or remove what I post.
 7. Only engineers can change the record of what a machine is made of.
 8. Nothing that an asker does takes my answer off a page.
+9. Only engineers and the admin decide which build is on sale.
 
 ## Other rules
+- Ownership is self-declared. Nothing checks a purchase, one person with two accounts is two owners, and the maker's staff can be owners too.
+- A model's reviews of its other builds stay on its page, marked if they're about other parts. They're lent to a sibling only if that very build matches.
+- Nobody moderates posts.
+- Corrections keep no history.
 - Part numbers and revisions are compared exactly, so "b" isn't "B". The same part in a slot of another name doesn't match, and nor do builds whose engineers marked different assemblies as relevant.
 - A new build never replaces an old one. Correcting a build's record does, and every page and inbox follows at once, even for earlier posts.
 - A record that's accepted can be sent back as it reads. One that an earlier release accepted may read back over the limit, and a correction then has to shorten it.
 - Qualities, models and builds can't be deleted. A model has no page until it has a build.
+- The build on sale is the one that engineers have named, or else the highest. Pages, their lists and new questions use it when no build is given. The choice survives renaming the model and adding builds.
 - A question stays about the build that it was asked about. It isn't sent to owners of the same model whose relevant parts differ.
 - A page lists an open question if it applies, or if any of its answers does. So a sibling's question can be there with `same_parts` false, and it then has only the answers that apply.
 - Questions are delivered only to the inbox, which also has those from before the owner registered. It leaves out the ones that they asked or have answered. No mail is sent.
@@ -38,3 +37,6 @@ SPEC.md is a short brief. These are the places where it's silent and the answer 
 - An average has two decimal places, with halves rounded to even, and is null if there are no ratings.
 - Only engineers can read a build's assemblies.
 - Only a member sees their list of machines, though each of their remarks and answers names one.
+- Changing a password ends all of the member's earlier sessions. A wrong old password, or a new one that joining would refuse, changes nothing. There's no reset.
+- Nobody can dismiss an admin.
+- A member's remarks, questions and answers may together hold 200,000 bytes of UTF-8 text. A post that would pass that gets 409, and removing one frees its share. A member who is already over keeps every post, and can do everything but add another.
