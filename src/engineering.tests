@@ -122,7 +122,7 @@ test "a build has at most 16 levels and 1,000 assemblies" {
   })
 }
 
-test "a record that fits in a request is refused, or can be sent back as it reads" {
+test "a record that fits in a request is refused if it wouldn't once it's read back" {
   with_server(() => {
     admin = record_range()
     codes = List.filled_by(15, at => "{at}".pad_start(64, 'q'))
@@ -135,13 +135,8 @@ test "a record that fits in a request is refused, or can be sent back as it read
     var assemblies = json.object()
     for slot in 0..990 { assemblies = assemblies.raw("s{slot}", assembly) }
 
-    status = post_build(admin, "brook", 2, assemblies.finish()).status()
-    saved = admin.get("/models/brook/builds/2")
-    if status == 201 {
-      expect admin.put("/models/brook/builds/2", saved.body).status() == 204
-    } else {
-      expect (status, saved.status()) == (413, 404)
-    }
+    expect post_build(admin, "brook", 2, assemblies.finish()).text_at("error") == "record_too_large"
+    expect admin.get("/models/brook/builds/2").status() == 404
   })
 }
 
