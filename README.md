@@ -45,14 +45,14 @@ Bodies are JSON, and a `?` marks an optional field. An error is `{"error": CODE,
 | Anyone | |
 |-|-|
 | `POST /join`, `POST /login` | `{name, password}`. Returns a `token`, to send as `Authorization: Bearer` |
-| `GET /qualities`, `GET /models` | The qualities, and the models with their build numbers |
+| `GET /qualities`, `GET /models` | The qualities, and the models with their build numbers and `on_sale`, which is null for one with no build |
 | `GET /models/:model` | The page: for each quality, its rating, its 5 newest remarks, and its 5 newest questions with up to 3 answers each |
 | `GET /models/:model/qualities/:quality/remarks` | All of a page's remarks |
 | `GET /models/:model/qualities/:quality/questions` | All of its questions |
 | `GET /models/:model/questions/:id/answers` | All of a question's answers on that page |
 | `GET /healthz` | Whether it's ready |
 
-A page and its lists are for the model's highest build, unless you add `?build=N`.
+A page and its lists are for the build on sale, unless you add `?build=N`. That's the model's highest, unless engineers have named another.
 
 | Members | |
 |-|-|
@@ -71,6 +71,7 @@ A page and its lists are for the model's highest build, unless you add `?build=N
 | `PUT /qualities/:quality`, `PUT /models/:model` | `{name}`. The code in the path has lower-case letters, digits, `-` and `_`, as a slot does |
 | `POST /models/:model/builds` | `{build, assemblies}`. Each slot has `{part, revision, determines?, contains?}` |
 | `GET`, `PUT /models/:model/builds/:build` | `{assemblies}`. Read a record, or correct a wrong one |
+| `PUT`, `DELETE /models/:model/on-sale` | `{build}`. Name the build on sale, or go back to the highest |
 | `PUT`, `DELETE /engineers/:name` | Appoint or dismiss an engineer. Only the admin may. Anyone can join under any free name, even an email address, so ask the person for theirs first |
 
 There can be 50 qualities. A build has up to 1,000 assemblies, 16 deep. Its record has to fit in 1 MiB (1,048,576 bytes) of JSON both as it's sent and as it reads back, or it gets 413. It reads back without spaces, and with `determines` and `contains` in every assembly, which adds up to 30 bytes to each.
@@ -91,6 +92,7 @@ The numbers are those of the rules in NOTES.md. Rules 1 to 4 are proved of a mod
 | 6 | No route can save a remark, rating or answer for a machine that its author hasn't registered, or change or delete someone else's post. Only leaving closes an account. | Signing in, and that leaving deletes all of the leaver's data and nobody else's |
 | 7 | No route changes a quality, a model or a build for anyone but an engineer or the admin | That only the admin appoints and dismisses engineers |
 | 8 | No change deletes a question that has an answer, or moves it to another quality. Its asker can always withdraw it, which erases their name and words. It's then listed, without them, exactly where one of its answers applies | That leaving withdraws every question, that a withdrawn one keeps its place, source and time, and that it's deleted with its last answer |
+| 9 | No route changes the build on sale for anyone but an engineer or the admin, or names one that isn't recorded. Naming one puts it on sale, and renaming a model or adding a build keeps that choice. A page, a list or a question without a build is for the named one, or else the highest | That a recorded build can be named, and the `on_sale` that's sent |
 
 The proofs stop in three places:
 - **At the store,** whose word they take for what its tables do. It also cuts each list into parts, and promises a proof nothing about which rows are in which. So what's proved is that it's given every row and the caller's cursor, that the right rows become items, and that its answer isn't altered.

@@ -15,10 +15,12 @@ pub type Name = Text
   where not it.is_blank() and it.char_count() <= 100, "must be 1 to 100 characters"
 
 pub data Quality { name: Name }
-pub data Model { name: Name }
+
+// Unless engineers have named the build on sale, it's the highest.
+pub data Model { name: Name, named_build: BuildNumber? = none }
 
 // A build is a production run of a model, in which every machine has the same parts. Its number is
-// on the machine's rating plate, and the highest is the one on sale.
+// on the machine's rating plate.
 pub type BuildNumber = Int where 1 <= it <= max_build_number
 pub const max_build_number = 9_999
 

@@ -16,6 +16,8 @@ pub fn add_routes(edit router: http.Router<Text>) {
   router.write("PUT /qualities/:quality", put_quality)
   router.read("GET /models", list_models)
   router.write("PUT /models/:model", put_model)
+  router.write("PUT /models/:model/on-sale", name_on_sale)
+  router.write("DELETE /models/:model/on-sale", reset_on_sale)
   router.read("GET /models/:model/builds/:build", show_build)
 
   router.with(http.Options { max_body: max_record_bytes }, group => {
@@ -44,11 +46,17 @@ fn put_quality(caller: Staff<Text>, request: Request, quality: Code, naming: Nam
   })
 }
 
-data ModelView is Json { model: Text, name: Text, builds: List<BuildNumber> }
+data ModelView { model: Text, name: Text, builds: List<BuildNumber>, on_sale: BuildNumber? }
+ModelView is Json { writes_null = true }
 data ModelList is Json { models: List<ModelView> }
 
 fn ModelView.new(state: State, model: Code, name: Str) -> ModelView {
-  ModelView { model, name, builds: state.build_numbers(model) }
+  ModelView {
+    model,
+    name,
+    builds: state.build_numbers(model),
+    on_sale: state.find_build(model, none)?.build,
+  }
 }
 
 fn list_models(_: Anyone, request: Request) -> ModelList {
@@ -61,9 +69,47 @@ fn list_models(_: Anyone, request: Request) -> ModelList {
 
 fn put_model(caller: Staff<Text>, request: Request, model: Code, naming: Naming) -> Response {
   database.write(request, caller, (state, _) => {
-    state.models.put(model, Model { name: naming.name })
+    claim every code: Code {
+      state.models.row(code)?.named_build == (old state).models.row(code)?.named_build
+    }
+
+    if not state.models.update(model, row => { row.name = naming.name }) {
+      state.models.insert(model, Model { name: naming.name })
+    }
+
     http.json_of(200, ModelView(state, model, naming.name))
   })
+}
+
+data OnSale is Json { build: BuildNumber }
+
+fn name_on_sale(caller: Staff<Text>, request: Request, model: Code, wanted: OnSale) -> Response {
+  database.write(request, caller, (state, _) => {
+    claim if succeeds {
+      state.is_chosen(BuildId { model, build: wanted.build }, model, none)
+        and state.models.differs_only_at((old state).models, model)
+    }
+
+    if not state.builds.has(BuildId { model, build: wanted.build }) { fail error.not_found() }
+    set_named_build(edit state, model, wanted.build)
+    http.empty(204)
+  })
+}
+
+fn reset_on_sale(caller: Staff<Text>, request: Request, model: Code) -> Response {
+  database.write(request, caller, (state, _) => {
+    claim if succeeds {
+      state.models.row(model)?.named_build is none
+        and state.models.differs_only_at((old state).models, model)
+    }
+
+    set_named_build(edit state, model, none)
+    http.empty(204)
+  })
+}
+
+fn set_named_build(edit state: State, model: Code, build: BuildNumber?) {
+  if not state.models.update(model, row => { row.named_build = build }) { fail error.not_found() }
 }
 
 data NewBuild is Json { build: BuildNumber, assemblies: Assemblies }
@@ -121,9 +167,10 @@ fn correct_build(
   })
 }
 
-// This build has just these assemblies, and every other build is as it was.
+// This build has just these assemblies, and every other build and every model is as it was.
 spec fn records_only(after: State, before: State, id: BuildId, assemblies: Assemblies) -> Bool {
   after.builds.differs_only_at(before.builds, id)
+    and identical(after.models, before.models)
     and after.builds.row(id) is some(saved)
     and identical(saved.assemblies.value, assemblies)
 }

@@ -1,7 +1,8 @@
 import json
 import server/scenarios { anonymous, kill, start }
 import ./scenes {
-  post_build, put_build, log_in, owner_of, record_range, remark, sign_up, washer, with_server,
+  Cast, ask_about, column, post_build, put_build, put_on_sale, log_in, owner_of, record_range,
+  remark, revised_range, sign_up, washer, with_server,
 }
 
 with scenarios
@@ -38,7 +39,53 @@ test "a new build is listed, and never replaces an earlier one" {
     expect post_build(admin, "delta", 1, washer("B", "DIAL")).status() == 404
     expect admin.get("/models/aqua/builds/1").body == first
     expect anonymous().get("/models").json_at("models.0")
-      == `{"model":"aqua","name":"Aqua","builds":[1,2,10]}`
+      == `{"model":"aqua","name":"Aqua","builds":[1,2,10],"on_sale":10}`
+  })
+}
+
+test "the build that an engineer names stays on sale until they go back to the highest" {
+  with_server(() => {
+    Cast { admin, ann, bob, sam } = revised_range()
+    eve = sign_up("eve")
+    expect admin.put("/engineers/eve", "").status() == 204
+    expect remark(bob, "brook", "noise", "Loud").status() == 201
+    expect post_build(eve, "aqua", 22, washer("C", "DIAL")).int_at("on_sale") == 22
+    expect put_on_sale(eve, "aqua", 7).status() == 404
+    expect put_on_sale(ann, "aqua", 2).status() == 403
+    expect anonymous().get("/models/aqua").int_at("build") == 22
+
+    expect put_on_sale(eve, "aqua", 2).status() == 204
+    expect post_build(eve, "aqua", 3, washer("C", "DIAL")).int_at("on_sale") == 2
+    expect eve.put("/models/aqua", `{"name":"Aqua Plus"}`).int_at("on_sale") == 2
+    expect ann.delete("/models/aqua/on-sale").status() == 403
+    kill()
+    start([])
+
+    borrowed = "/models/aqua/qualities/noise/remarks"
+    expect anonymous().get("/models").json_at("models.0")
+      == `{"model":"aqua","name":"Aqua Plus","builds":[1,2,3,22],"on_sale":2}`
+    expect anonymous().get("/models/aqua").int_at("build") == 2
+    expect anonymous().get("/models/aqua?build=22").int_at("build") == 22
+    expect column(anonymous().get(borrowed), "text") == ["Loud"]
+    _ = ask_about(sam, "aqua", "noise", "Is it loud?")
+
+    expect eve.delete("/models/aqua/on-sale").status() == 204
+    expect anonymous().get("/models/aqua").int_at("build") == 22
+    expect column(anonymous().get(borrowed), "text").is_empty()
+    expect sam.get("/me/questions").int_at("items.0.build") == 2
+  })
+}
+
+test "a model without a build has none on sale, and an unknown one gets 404" {
+  with_server(() => {
+    admin = record_range()
+    expect put_on_sale(admin, "delta", 1).status() == 404
+    expect admin.delete("/models/delta/on-sale").status() == 404
+
+    expect admin.put("/models/delta", `{"name":"Delta"}`).json_at("on_sale") == "null"
+    expect put_on_sale(admin, "delta", 1).status() == 404
+    expect admin.delete("/models/delta/on-sale").status() == 204
+    expect anonymous().get("/models").json_at("models.3.on_sale") == "null"
   })
 }
 

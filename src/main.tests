@@ -3,8 +3,8 @@ import server/access_test { Customer }
 import server/request_search
 import server/scenarios { day, wait }
 import ./scenes {
-  answer, ask_about, give_stars, log_in, owner_of, post_build, put_build, record_range, remark,
-  sign_up, washer, with_server,
+  answer, ask_about, give_stars, log_in, owner_of, post_build, put_build, put_on_sale, record_range,
+  remark, sign_up, washer, with_server,
 }
 
 with scenarios
@@ -23,6 +23,8 @@ fn set_up_customer(name: Str) -> Customer {
   nested = `{"drive":{"part":"D","revision":"A","contains":` + washer("A", "DIAL") + "}}"
   _ = post_build(admin, "aqua", build, nested)
   _ = put_build(admin, "aqua", build, nested.replace("DIAL", "TOUCH"))
+  _ = put_on_sale(admin, "aqua", 1)
+  _ = admin.delete("/models/aqua/on-sale")
   _ = admin.put("/engineers/{name}", "")
   _ = admin.delete("/engineers/{name}")
   _ = owner.put("/me/machines/aqua/1", "")
@@ -46,6 +48,7 @@ fn set_up_customer(name: Str) -> Customer {
       "PUT /qualities/:quality",
       "PUT /models/:model",
       "/models/:model/builds/*",
+      "/models/:model/on-sale",
       "/engineers/*",
     ],
   }

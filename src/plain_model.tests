@@ -4,7 +4,8 @@ import format
 import json { Json }
 import server/scenarios { Reply, TestClient, anonymous, kill, start, wait }
 import ./scenes {
-  answer, give_stars, post_build, put_build, record_range, remark, sign_up, with_server,
+  answer, give_stars, post_build, put_build, put_on_sale, record_range, remark, sign_up,
+  with_server,
 }
 
 table Machine | model: Str | build: Int {
@@ -44,6 +45,8 @@ type Action =
   | remove(Kind, Pick)
   | unrate(Pick)
   | rename(Machine)
+  | sell(Machine)
+  | sell_highest(Machine)
   | leave(Member)
   | crash
 
@@ -82,6 +85,7 @@ data Rated { by: Member, machine: Machine, quality: Quality, stars: Int }
 data World {
   parts: Map<Machine, List<Part>> = Map(),
   names: Map<Text, Text> = Map.of_pairs([("aqua", "Aqua"), ("brook", "Brook"), ("creek", "Creek")]),
+  named_builds: Map<Text, Int> = Map(),
   owned: List<(Member, Machine)> = [],
   ratings: List<Rated> = [],
   remarks: List<Said> = [],
@@ -152,6 +156,11 @@ fn World.questions_on(self, page: Machine, quality: Quality) -> List<Said> {
   })
 }
 
+fn World.is_on_sale(self, machine: Machine) -> Bool {
+  if @named_builds.get(machine.model) is some(build) { return machine.build == build }
+  Machine.all.all(other => other.model != machine.model or other.build <= machine.build)
+}
+
 fn World.has_answered(self, member: Member, question: Said) -> Bool {
   @answers.any(post => post.by == member and post.question == question.id)
 }
@@ -189,10 +198,8 @@ fn World.act(edit self, admin: TestClient, edit clients: List<TestClient>, actio
       @act(admin, edit clients, :review(Member.all[at], machine, quality, stars))
     }
     :ask(by, machine, quality) => {
-      body = json.object()
-        .put("model", machine.model)
-        .put("build", machine.build)
-        .put("quality", quality.name)
+      var body = json.object().put("model", machine.model).put("quality", quality.name)
+      if not @is_on_sale(machine) { body = body.put("build", machine.build) }
       text = "{verdicts[@questions.size % 5]}?"
       reply = clients[Int(by)].post("/questions", body.put("text", text).finish())
       @questions.insert(0, Said(reply, by, machine, quality, text))
@@ -255,6 +262,14 @@ fn World.act(edit self, admin: TestClient, edit clients: List<TestClient>, actio
       @names[machine.model] += "+"
       body = json.object().put("name", @names[machine.model]).finish()
       expect admin.put("/models/{machine.model}", body).status() == 200
+    }
+    :sell(machine) => {
+      @named_builds[machine.model] = machine.build
+      expect put_on_sale(admin, machine.model, machine.build).status() == 204
+    }
+    :sell_highest(machine) => {
+      _ = @named_builds.swap_remove(machine.model)
+      expect admin.delete("/models/{machine.model}/on-sale").status() == 204
     }
     // Someone new then takes their name, and inherits nothing.
     :leave(member) => {
@@ -369,11 +384,11 @@ fn World.rating(self, page: Machine, quality: Quality) -> Rating {
 
 fn World.check_page(self, page: Machine) {
   (reader, path) = (anonymous(), "/models/{page.model}")
-  shown = json.decode<Page>(reader.get("{path}?build={page.build}").body)
+  query = if @is_on_sale(page) { "limit=4" } else { "limit=4&build={page.build}" }
+  shown = json.decode<Page>(reader.get("{path}?{query}").body)
   expect (shown.model, shown.name, shown.build) == (page.model, @names[page.model], page.build)
   expect shown.qualities.map(section => section.quality) == ["ease", "noise"]
 
-  query = "build={page.build}&limit=4"
   for quality in Quality.all {
     section = shown.qualities[Int(quality)]
     expect section.rating == @rating(page, quality)
@@ -495,6 +510,7 @@ test "long lists agree with the plain model" with scenarios {
       :all_answer(machines),
       :correct(:creek, [:revise(:bearing)]),
       :correct(:aqua_2, [:revise(:bearing)]),
+      :sell(:aqua_1),
       :rename(:brook),
       :remove(:remarks, 3),
       :remove(:questions, 3),

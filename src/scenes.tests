@@ -32,6 +32,10 @@ pub fn put_build(engineer: TestClient, model: Str, build: Int, assemblies: Str) 
   engineer.put("/models/{model}/builds/{build}", "\{\"assemblies\":{assemblies}}")
 }
 
+pub fn put_on_sale(engineer: TestClient, model: Str, build: Int) -> Reply {
+  engineer.put("/models/{model}/on-sale", json.object().put("build", build).finish())
+}
+
 // Records three models, and returns the admin. Aqua shares its motor with Brook. It shares its
 // panel with Creek, whose motor is a later revision.
 pub fn record_range() -> TestClient {

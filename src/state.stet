@@ -33,7 +33,7 @@ pub State is store.Tables
 
 pub const database = saved_state.Database<State>.new()
 
-// The model's builds, from the first to the one on sale.
+// The model's builds, from the lowest to the highest.
 pub fn State.build_numbers(self, model: Code) -> List<BuildNumber> {
   claim every build: BuildNumber {
     result.has(build) == (@builds.row(BuildId { model, build }) is not none)
@@ -49,18 +49,22 @@ pub fn State.build_numbers(self, model: Code) -> List<BuildNumber> {
 pub fn State.find_build(self, model: Code, number: BuildNumber?) -> BuildId? {
   claim every id: BuildId { (result == some(id)) == @is_chosen(id, model, number) }
 
-  id = BuildId { model, build: try (number else @build_numbers(model).last()) }
+  named = number else @models.get(model)?.named_build
+  id = BuildId { model, build: try (named else @build_numbers(model).last()) }
   if @builds.has(id) { id } else { none }
 }
 
-// It's the model's build with this number, or without one, its highest.
+// It's the model's build with this number, or else the one that engineers named, or else its
+// highest.
 pub spec fn State.is_chosen(self, id: BuildId, model: Code, number: BuildNumber?) -> Bool {
-  id.model == model and @builds.row(id) is not none and match number {
-    some(wanted) => id.build == wanted
-    none => every other: BuildId {
-      if other.model == model and @builds.row(other) is not none { other.build <= id.build }
+  id.model == model
+    and @builds.row(id) is not none
+    and match number else @models.row(model)?.named_build {
+      some(wanted) => id.build == wanted
+      none => every other: BuildId {
+        if other.model == model and @builds.row(other) is not none { other.build <= id.build }
+      }
     }
-  }
 }
 
 pub fn State.model_name(self, build: BuildId) -> Text {
@@ -194,6 +198,16 @@ pub State is saved_state.Stored {
     kept_catalog_whole =
       tx.keeps_rule("the catalog loses nothing, and each build has a model", is_catalog_whole)
     proved require kept_catalog_whole
+
+    // Otherwise the model would have no page.
+    is_on_sale_recorded = models.all_changes(before.models, (model, was, now) => {
+      build = now?.named_build else return true
+      was?.named_build == build or builds.has(BuildId { model, build })
+    })
+
+    kept_on_sale_recorded =
+      tx.keeps_rule("the build on sale is a recorded one", is_on_sale_recorded)
+    proved require kept_on_sale_recorded
 
     tx.guard_rule(
       "there are at most 50 qualities",

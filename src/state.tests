@@ -83,6 +83,15 @@ test "the catalog loses nothing, and each build has a model" {
   })
 }
 
+test "the build on sale is a recorded one, which only engineers name" {
+  (role, build) = (each(0, engineer_role), BuildNumber(each(1, 2)))
+  expect (role == engineer_role and build == 1)
+    == is_allowed("eve", role, state => state.models.put("aqua", Model {
+      name: "Washer",
+      named_build: build,
+    }))
+}
+
 test "there are at most 50 qualities" {
   expect is_allowed("eve", engineer_role, state => add_qualities(edit state, 49))
   expect not is_allowed("eve", engineer_role, state => add_qualities(edit state, 50))
