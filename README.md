@@ -64,6 +64,7 @@ A page and its lists are for the build on sale, unless you add `?build=N`. That'
 | `POST /questions/:id/answers` | `{model, build, text}`, naming your own machine |
 | `DELETE /remarks/:id`, `/questions/:id`, `/answers/:id` | Remove your own. A question that has answers stays above them, with `author` and `text` null |
 | `GET /me/machines`, `/me/ratings`, `/me/remarks`, `/me/questions`, `/me/answers` | List your own |
+| `PUT /me/password` | `{old_password, new_password}`. Returns a new `token`, and all your earlier ones stop working. There's no reset |
 | `POST /logout`, `DELETE /me` | Leaving removes all of yours in that way, and needs `{password}` ten minutes after logging in |
 
 | Engineers | |
@@ -89,7 +90,7 @@ The numbers are those of the rules in NOTES.md. Rules 1 to 4 are proved of a mod
 | 3 | An owner's remark or rating is accepted whatever it says, and saved as it was sent. A page has every quality. Each list is drawn from all the posts that apply, and none is dropped for its words or its author. An answer that applies brings its question with it. Every owner with a rating that applies is counted | That following a list's cursors reaches all of it, from the newest |
 | 4 | A rating counts one vote for each owner, whatever its stars. It's of the page's own parts if they rated those. Among those that tie, it's of the page's own model if there is one, and then the latest. The count of owners, the stars and the average are those of just these votes | That the store's ids, which say what's latest, keep rising |
 | 5 | A member is sent their own inbox. It's drawn from all the questions, and takes exactly the open ones of other people that they haven't answered and have an equivalent machine for. Each names such a machine, and an answer from it is accepted. No route can save an answer from a machine that isn't equivalent, or to a withdrawn question | Its cursors |
-| 6 | No route can save a remark, rating or answer for a machine that its author hasn't registered, or change or delete someone else's post. Only leaving closes an account. | Signing in, and that leaving deletes all of the leaver's data and nobody else's |
+| 6 | No route can save a remark, rating or answer for a machine that its author hasn't registered, or change or delete someone else's post. Only leaving closes an account. | Signing in, changing a password, and that leaving deletes all of the leaver's data and nobody else's |
 | 7 | No route changes a quality, a model or a build for anyone but an engineer or the admin | That only the admin appoints and dismisses engineers |
 | 8 | No change deletes a question that has an answer, or moves it to another quality. Its asker can always withdraw it, which erases their name and words. It's then listed, without them, exactly where one of its answers applies | That leaving withdraws every question, that a withdrawn one keeps its place, source and time, and that it's deleted with its last answer |
 | 9 | No route changes the build on sale for anyone but an engineer or the admin, or names one that isn't recorded. Naming one puts it on sale, and renaming a model or adding a build keeps that choice. A page, a list or a question without a build is for the named one, or else the highest | That a recorded build can be named, and the `on_sale` that's sent |

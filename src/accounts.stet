@@ -1,6 +1,8 @@
-// Signing up, logging in and leaving, and appointing engineers.
+// Signing up, logging in, changing a password and leaving, and appointing engineers.
 import error
-import server/account
+import json { Json }
+import unicode
+import server/account { Password }
 import server/http { Anyone, NoLimit, Request, Response, SignedIn, Staff }
 import server/members
 import server/verbs { Verbs }
@@ -15,6 +17,7 @@ pub fn add_routes(edit router: http.Router<Text>) {
   router.with(members.slow, group => {
     group.write("POST /join", join)
     group.write("POST /login", log_in)
+    group.write("PUT /me/password", change_password)
     group.write("DELETE /me", leave)
   })
 
@@ -32,6 +35,30 @@ fn log_in(_: Anyone<NoLimit>, request: Request) -> Response {
 
 fn log_out(caller: SignedIn<Text>, request: Request) -> Response {
   members.log_out(request, caller, database)
+}
+
+// The new one is a Text, since a Password can't be compared with a name. Never log this.
+data PasswordChange is Json { old_password: Password, new_password: Text }
+
+// This ends all of the member's sessions, and replies with a new one.
+fn change_password(caller: SignedIn<Text>, request: Request, change: PasswordChange) -> Response {
+  PasswordChange { old_password, new_password } = change
+  members.new_password(
+    request,
+    caller,
+    old_password,
+    Password(new_password),
+    database,
+    (_, member) => {
+      // server/members refuses this when someone joins, but not afterwards.
+      error.check(
+        unicode.name_key(new_password) != unicode.name_key(member.name),
+        "the password can't be the name that you sign in with",
+        code: "bad_password",
+      )
+      member.to_response()
+    },
+  )
 }
 
 // Ten minutes after logging in, a member has to send their password to do this.

@@ -1,5 +1,6 @@
-import server/scenarios { TestClient }
-import ./scenes { sign_up, with_server }
+import tasks
+import server/scenarios { TestClient, anonymous, as_user, kill, start }
+import ./scenes { put_password, revised_range, sign_up, with_server }
 
 with scenarios
 
@@ -36,5 +37,92 @@ test "nobody else appoints an engineer, and the admin can't be dismissed" {
     for member in [eve, ann] { expect member.put("/engineers/ann", "").status() == 403 }
     for member in [eve, admin] { expect member.delete("/engineers/admin").status() == 403 }
     expect record_quality(ann) == 403 and record_quality(admin) == 200
+  })
+}
+
+fn status_of(path: Str, name: Str, password: Str) -> Int {
+  anonymous()
+    .post(path, json.object().put("name", name).put("password", password).finish())
+    .status()
+}
+
+test "changing a password needs the old one, and ends every earlier session" {
+  with_server(() => {
+    cast = revised_range()
+    sessions = [cast.ann, scenes.log_in("ann")]
+    expect put_password(cast.ann, "a wrong guess", "a fresh secret").status() == 403
+    expect cast.ann.put("/me/password", `{"new_password":"a fresh secret"}`).status() == 400
+    for session in sessions { expect session.get("/me/machines").status() == 200 }
+
+    reply = put_password(cast.ann, "ann password", "a fresh secret")
+    expect reply.status() == 200
+    if each(false, true) {
+      kill()
+      start([])
+    }
+
+    expect as_user("ann").with_login(reply).get("/me/machines").int_at("machines.size") == 3
+    for session in sessions { expect session.get("/me/machines").status() == 401 }
+    expect status_of("/login", "ann", "ann password") == 401
+    expect status_of("/login", "ann", "a fresh secret") == 200
+    expect cast.bob.get("/me/machines").status() == 200
+  })
+}
+
+test "a new password that joining would refuse changes nothing" {
+  (name, password) = each(
+    ("ann", "short"),
+    ("ann", "iloveyou"),
+    ("ann", "x".repeat(4_097)),
+    ("ann-the-owner", "ann-the-owner"),
+    ("Ann@maker.example", " aNN@maker.example "),
+    ("Straßeneck", "STRASSENECK"),
+    ("Éléonore", "éléonore"),
+    ("ÉLÉONORE", "Éléonore"),
+    ("Éléonore", "E\u{301}le\u{301}onore"),
+  )
+  with_server(() => {
+    expect status_of("/join", name, password) == 400
+    member = sign_up(name)
+    expect put_password(member, "{name} password", password).status() == 400
+    expect member.get("/me/machines").status() == 200
+    expect status_of("/login", name, "{name} password") == 200
+  })
+}
+
+test "a new password may have any character that joining allows" {
+  with_server(() => {
+    password = "ann-the-owner\u{0}"
+    expect status_of("/join", "bo", password) == 200
+    expect put_password(sign_up("ann-the-owner"), "ann-the-owner password", password).status()
+      == 200
+    expect status_of("/login", "ann-the-owner", password) == 200
+  })
+}
+
+test "the admin's new password outlasts a restart with the old one in the settings" {
+  with_server(() => {
+    reply = put_password(scenes.log_in("admin"), "admin password", "a fresh secret")
+    kill()
+    start([])
+    expect record_quality(as_user("admin").with_login(reply)) == 200
+    expect status_of("/login", "admin", "admin password") == 401
+  })
+}
+
+test "of two changes of password at the same time, just one is made" {
+  with_server(() => {
+    sessions = [sign_up("ann"), scenes.log_in("ann")]
+    replies = simulate(
+      only: [],
+      () => tasks.map_index(
+        2,
+        at => put_password(sessions[at], "ann password", "fresh secret {at}"),
+      ),
+    )
+    expect replies.count(reply => reply.status() == 200) == 1
+    for at, reply in replies {
+      expect (status_of("/login", "ann", "fresh secret {at}") == 200) == (reply.status() == 200)
+    }
   })
 }

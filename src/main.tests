@@ -3,8 +3,8 @@ import server/access_test { Customer }
 import server/request_search
 import server/scenarios { day, wait }
 import ./scenes {
-  answer, ask_about, give_stars, log_in, owner_of, post_build, put_build, put_on_sale, record_range,
-  remark, sign_up, washer, with_server,
+  answer, ask_about, give_stars, log_in, owner_of, post_build, put_build, put_on_sale, put_password,
+  record_range, remark, sign_up, washer, with_server,
 }
 
 with scenarios
@@ -18,7 +18,10 @@ fn with_range(scene: fn()) {
 
 // Creates one member. The next two tests find each route by themselves.
 fn set_up_customer(name: Str) -> Customer {
-  (admin, owner, spare) = (log_in("admin"), sign_up(name), log_in(name))
+  // This comes first, since it ends the member's sessions.
+  _ = put_password(sign_up(name), "{name} password", "{name} password")
+
+  (admin, owner, spare) = (log_in("admin"), log_in(name), log_in(name))
   build = admin.get("/models").int_at("models.0.builds.size") + 1
   nested = `{"drive":{"part":"D","revision":"A","contains":` + washer("A", "DIAL") + "}}"
   _ = post_build(admin, "aqua", build, nested)

@@ -17,6 +17,11 @@ pub fn log_in(name: Str) -> TestClient {
     .with_login(anonymous().post("/login", "name={name}&password={name}+password", :form))
 }
 
+pub fn put_password(member: TestClient, old_password: Str, new_password: Str) -> Reply {
+  body = json.object().put("old_password", old_password).put("new_password", new_password)
+  member.put("/me/password", body.finish())
+}
+
 // The JSON for a washer's assemblies. Its motor determines noise, and its panel ease of use.
 pub fn washer(motor_revision: Str, panel: Str) -> Text {
   `{"motor":{"part":"M1","revision":"REVISION","determines":["noise"]},"panel":{"part":"PANEL","revision":"A","determines":["ease"]}}`
