@@ -77,7 +77,7 @@ A page and its lists are for the build on sale, unless you add `?build=N`. That'
 
 There can be 50 qualities. A build has up to 1,000 assemblies, 16 deep. Its record has to fit in 1 MiB (1,048,576 bytes) of JSON both as it's sent and as it reads back, or it gets 413. It reads back without spaces, and with `determines` and `contains` in every assembly, which adds up to 30 bytes to each.
 
-A member has up to 20 machines and 1,000 posts of each kind, each of up to 4,000 characters.
+A member has up to 20 machines and 1,000 posts of each kind, each of up to 4,000 characters. Their remarks, questions and answers together hold up to 200,000 bytes of UTF-8 text, and a post that would pass that gets 409. This slows a flood and doesn't stop one, since anyone can open more accounts.
 
 ## What's proved, and what isn't
 

@@ -91,9 +91,13 @@ test "no remark is lost behind many that don't apply, or because a part is too l
   set_time_limit(120s)
   with_server(() => {
     _ = record_range()
-    ann = owner_of("ann", ["aqua", "creek"])
+    (ann, writers) =
+      (owner_of("ann", ["creek"]), List.filled_by(20, at => owner_of("writer{at}", ["aqua"])))
     longest = "🧺".repeat(4_000)
-    ids = List.filled_by(200, _ => remark(ann, "aqua", "noise", longest).text_at("id"))
+    ids = List.filled_by(
+      200,
+      at => remark(writers[at % 20], "aqua", "noise", longest).text_at("id"),
+    )
     for _ in 0..500 { expect remark(ann, "creek", "noise", "Loud").status() == 201 }
 
     var listed = List<Text>(), from = ""

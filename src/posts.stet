@@ -27,7 +27,7 @@ pub data PostIndexes { author: store.Index<Text>, quality: store.Index<Text> }
 
 pub PostIndexes is store.Indexes<Text, Post> {
   fn add_keys(edit self, _id: Text, post: Post) {
-    @author.add(post.by.author_id)
+    @author.add_amount(post.by.author_id, post.text.size)
     @quality.add(post.quality)
   }
 }
@@ -79,7 +79,7 @@ pub data QuestionIndexes { author: store.Index<Text>, quality: store.Index<Text>
 
 pub QuestionIndexes is store.Indexes<Text, Question> {
   fn add_keys(edit self, _id: Text, question: Question) {
-    if question.asked is some(asked) { @author.add(asked.author_id) }
+    if question.asked is some(asked) { @author.add_amount(asked.author_id, asked.text.size) }
     @quality.add(question.quality)
   }
 }
@@ -109,7 +109,7 @@ pub data AnswerIndexes {
 
 pub AnswerIndexes is store.Indexes<Text, Answer> {
   fn add_keys(edit self, _id: Text, answer: Answer) {
-    @author.add(answer.by.author_id)
+    @author.add_amount(answer.by.author_id, answer.text.size)
     @question.add(answer.question)
     @author_and_question.add_unique((answer.by.author_id, answer.question))
   }

@@ -15,6 +15,7 @@ const max_qualities = 50
 // These are for each member. With them, removing a member's rows fits in one change.
 const max_machines = 20
 const max_posts_of_a_kind = 1_000
+const max_text_bytes = 200_000
 
 pub data Machine { registered_at: Moment }
 
@@ -288,6 +289,13 @@ pub State is saved_state.Stored {
         and answers.count_by(it => it.author, tx.user_id) <= max_posts_of_a_kind,
       message: "You have too many posts of that kind.",
     )
+
+    // Someone who posted more before there was a limit can do everything but add to it.
+    tx.guard_rule(
+      "a member's posts have at most 200,000 bytes of text",
+      after.text_bytes(tx.user_id) <= max(max_text_bytes, before.text_bytes(tx.user_id)),
+      message: "Your posts would have too much text. Remove one first.",
+    )
   }
 }
 
@@ -301,6 +309,13 @@ fn is_own_question(member: Str, was: Question?, now: Question?) -> Bool {
   earlier = was else return now?.asked?.author_id == member
   asked = earlier.asked else return now is none
   asked.author_id == member and (now?.asked is none or now?.asked?.author_id == member)
+}
+
+// The size of the text in a member's remarks, open questions and answers.
+fn State.text_bytes(self, member: Str) -> Int {
+  @remarks.sum_by(it => it.author, member)
+    + @questions.sum_by(it => it.author, member)
+    + @answers.sum_by(it => it.author, member)
 }
 
 fn State.is_by_owner(self, by: Byline) -> Bool { @owns(by.author_id, by.build) }

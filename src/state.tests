@@ -48,8 +48,12 @@ fn rate(edit state: State, owner: Str, quality: Code = "noise") {
 }
 
 // Returns whether the rules let this member make this edit.
-fn is_allowed(user_id: Str, role: Int = 0, make_edit: fn(edit State)) -> Bool {
-  before = sample_state()
+fn is_allowed(
+  user_id: Str,
+  role: Int = 0,
+  before: State = sample_state(),
+  make_edit: fn(edit State),
+) -> Bool {
   var after = copy before, tx = saved_state.fake_tx(user_id, Moment.epoch(), role)
   make_edit(edit after)
   saved_state.run_rules(before, after, edit tx)
@@ -219,6 +223,34 @@ test "a member has at most 1,000 posts of each kind" {
       state.answers.put("a{number}", answer_by("ann", "q{number}"))
     },
   )
+}
+
+test "a member who is over the limit on text can do everything but add to it" {
+  var before = sample_state(), tx = saved_state.fake_tx("ann", Moment.epoch())
+  for number in 0..60 {
+    before.remarks.put("long{number}", Post { ..post_by("ann"), text: "x".repeat(4_000) })
+  }
+
+  before.questions.put("own", question_by("ann"))
+
+  expect not is_allowed("ann", before: before, state => state.remarks.put("r2", post_by("ann")))
+  expect not is_allowed(
+    "ann",
+    before: before,
+    state => state.questions.put("q2", question_by("ann")),
+  )
+  expect not is_allowed(
+    "ann",
+    before: before,
+    state => state.answers.put("a2", answer_by("ann", "unanswered")),
+  )
+
+  expect is_allowed("ann", before: before, state => rate(edit state, "ann", "ease"))
+  expect is_allowed("ann", before: before, state => state.machines.remove(("ann", aqua)))
+  expect is_allowed("ann", before: before, state => state.remarks.remove("r1"))
+  expect is_allowed("ann", before: before, state => state.withdraw_question("own"))
+  expect is_allowed("ann", before: before, state => state.remove_member(edit tx, "ann"))
+  expect is_allowed("sam", before: before, state => state.questions.put("q2", question_by("sam")))
 }
 
 test "a removed member's rows are deleted, and nobody else's are" {

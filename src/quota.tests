@@ -1,0 +1,77 @@
+// The limit on the text in all of a member's posts together.
+import json
+import tasks
+import server/scenarios { Reply, TestClient, kill, start }
+import ./scenes { Cast, answer, ask_about, give_stars, remark, revised_range, with_server }
+
+with scenarios
+
+// Posts 192,000 bytes, in 12 remarks, and returns their ids.
+fn nearly_fill(owner: TestClient) -> List<Text> {
+  List.filled_by(12, _ => remark(owner, "brook", "noise", "🧺".repeat(4_000)).text_at("id"))
+}
+
+test "remarks, questions and answers share 200,000 bytes, and removing one frees its share" {
+  with_server(() => {
+    Cast { ann, sam, .. } = revised_range()
+    remarks = nearly_fill(ann)
+    expect remark(ann, "brook", "noise", "🧺".repeat(4_000)).status() == 409
+    for _ in 0..2 { _ = ask_about(ann, "aqua", "noise", "x".repeat(4_000)) }
+
+    question = ask_about(sam, "aqua", "noise", "Is it loud?")
+    kill()
+    start([])
+    expect answer(ann, question, "brook", "Y").status() == 409
+    expect give_stars(ann, "brook", "noise", 1).status() == 204
+
+    expect ann.delete("/remarks/{remarks[0]}").status() == 204
+    expect answer(ann, question, "brook", "Y").status() == 201
+  })
+}
+
+type Kind = remarks | questions | answers
+
+// Ann posts about the Brook. Sam asks what she answers, and Bob answers what she asks.
+fn post(cast: Cast, kind: Kind, text: Str) -> Reply {
+  match kind {
+    :remarks => remark(cast.ann, "brook", "noise", text)
+    :answers => answer(cast.ann, ask_about(cast.sam, "brook", "noise", "Loud?"), "brook", text)
+    :questions => {
+      body = json.object().put("model", "brook").put("quality", "noise").put("text", text)
+      reply = cast.ann.post("/questions", body.finish())
+      if reply.status() == 201 {
+        expect answer(cast.bob, reply.text_at("id"), "brook", "Yes").status() == 201
+      }
+
+      reply
+    }
+  }
+}
+
+test "each kind of post counts to the byte, and is freed when it's removed" {
+  (first, second) = (each(Kind.all), each(Kind.all))
+  with_server(() => {
+    cast = revised_range()
+    _ = nearly_fill(cast.ann)
+    rest = "é".repeat(3_999)  // 7,998 bytes
+    id = post(cast, first, rest).text_at("id")
+    expect post(cast, second, "€").status() == 409
+    expect post(cast, second, "é").status() == 201
+
+    expect cast.ann.delete("/{first.name}/{id}").status() == 204
+    expect post(cast, second, rest + "x").status() == 409
+    expect post(cast, second, rest).status() == 201
+  })
+}
+
+test "posts that are sent at the same time can't pass the limit together" {
+  with_server(() => {
+    cast = revised_range()
+    _ = nearly_fill(cast.ann)
+    statuses = simulate(
+      only: [],
+      () => tasks.map_index(3, at => post(cast, Kind.all[at], "x".repeat(4_000)).status()),
+    )
+    expect statuses.sorted() == [201, 201, 409]
+  })
+}
