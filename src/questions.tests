@@ -1,4 +1,4 @@
-import server/scenarios { anonymous, kill, start }
+import server/scenarios { anonymous, kill, set_disk_fault, start }
 import ./scenes {
   Cast, answer, ask_about, column, post_build, record_range, revised_range, sign_up, washer,
   with_server,
@@ -83,9 +83,14 @@ test "an asker who leaves takes only their unanswered questions off the pages" {
     id = ask_about(sam, "aqua", "noise", "Is it loud?")
     _ = ask_about(sam, "aqua", "noise", "Does it rattle?")
     expect answer(bob, id, "brook", "Very.").status() == 201
+
+    // With a slow disk, any work that's left until after the reply isn't done in time.
+    set_disk_fault(:slow(200ms))
     expect sam.delete("/me").status() == 204
-    kill()
-    start([])
+    if each(false, true) {
+      kill()
+      start([])
+    }
 
     listed = anonymous().get("/models/aqua/qualities/noise/questions")
     expect column(listed, "id") == [id]
