@@ -28,7 +28,7 @@ None.
 - A page lists an open question if it applies, or if any of its answers does. So a sibling's question can be there with `same_parts` false, and it then has only the answers that apply.
 - Questions are delivered only to the inbox, which also has those from before the owner registered. It leaves out the ones that they asked or have answered. No mail is sent.
 - An owner answers a question once, unless they remove that answer. They may post several remarks on one quality.
-- Withdrawing a question, or leaving, erases the asker's name and words and nothing else. The question stays in its old place, with `author` and `text` null, on just the pages where one of its answers applies. Its list of answers is 404 on the others.
+- Withdrawing a question, or leaving, at once erases the asker's name and words and nothing else. The question stays in its old place, with `author` and `text` null, on just the pages where one of its answers applies. Its list of answers is 404 on the others.
 - A withdrawn question is in no inbox, and isn't in its asker's own list or limits. Answering it, or withdrawing it again, gets 404. Once it has no answer, nothing of it is kept.
 - Questions that an earlier release deleted stay gone. Their answers are only in their authors' own lists.
 - Giving up a machine stops its questions, and keeps what was posted about it.

@@ -21,6 +21,7 @@ pub fn add_routes(edit router: http.Router<Text>) {
     group.write("DELETE /me", leave)
   })
 
+  // `leave` deletes a member's rows itself. This is for any that an earlier release hadn't got to.
   members.on_removed(edit router, database, State.remove_member)
 }
 
@@ -64,7 +65,15 @@ fn change_password(caller: SignedIn<Text>, request: Request, change: PasswordCha
 // Ten minutes after logging in, a member has to send their password to do this.
 pub fn leave(caller: SignedIn<Text>, request: Request) -> Response {
   password = account.password_if_sent(request)
-  members.delete_account(request, caller, password, database, password_grace: 600s)
+  members.confirm_caller(request, caller, password, database, grace: 600s)
+
+  // It's one change, so no page has their name or words once they've been told that they've left.
+  database.write(request, caller, (state, tx) => {
+    tx.allow_when_full()
+    state.remove_member(edit tx, tx.user_id)
+    members.remove_account(edit tx, tx.user_id, members.as_self(), database)
+    http.empty(204)
+  })
 }
 
 fn appoint(caller: Staff<Text>, request: Request, name: Str) -> Response {

@@ -1,4 +1,4 @@
-import server/scenarios { anonymous, wait }
+import server/scenarios { anonymous }
 import ./scenes {
   column, owner_of, post_build, put_build, record_range, remark, washer, with_server,
 }
@@ -142,7 +142,6 @@ test "a member who leaves takes their remarks off every page" {
     ann = owner_of("ann", ["aqua"])
     _ = remark(ann, "aqua", "noise", "Quiet")
     expect ann.delete("/me").status() == 204
-    wait(1m)
     expect texts("aqua", "noise").is_empty() and texts("brook", "noise").is_empty()
   })
 }

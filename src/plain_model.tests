@@ -2,7 +2,7 @@
 // model is written from SPEC.md and NOTES.md, and calls none of the server's code.
 import format
 import json { Json }
-import server/scenarios { Reply, TestClient, anonymous, kill, start, wait }
+import server/scenarios { Reply, TestClient, anonymous, kill, start }
 import ./scenes {
   answer, give_stars, post_build, put_build, put_on_sale, record_range, remark, sign_up,
   with_server,
@@ -275,7 +275,6 @@ fn World.act(edit self, admin: TestClient, edit clients: List<TestClient>, actio
     :leave(member) => {
       body = json.object().put("password", "{member.name} password").finish()
       expect clients[Int(member)].call("DELETE", "/me", body).status() == 204
-      wait(1m)
       clients[Int(member)] = sign_up(member.name)
 
       @owned.retain(((owner, _)) => owner != member)

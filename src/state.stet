@@ -120,7 +120,7 @@ pub fn State.remove_answer(edit self, id: Str) {
   }
 }
 
-// Deletes a removed member's rows. The library calls it as that member.
+// Deletes a leaving member's rows, in a change that's made as that member.
 pub fn State.remove_member(edit self, edit tx: Tx, _member_id: Str) {
   // A new table won't compile until it's listed here.
   State {
