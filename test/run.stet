@@ -72,6 +72,21 @@ fn record_range(admin: web.Client) {
   }
 }
 
+// Records a build that reads back within a few bytes of 1 MiB, and sends that as a correction.
+fn send_back_largest(admin: web.Client) {
+  motor = json.object()
+    .put("part", "M")
+    .put("revision", "A")
+    .put("determines", List.filled(209_699, "q0"))
+  body = json.object().put("build", 1).object("assemblies", json.object().object("motor", motor))
+  _ = send(admin, "PUT", "/models/largest", `{"name":"Largest"}`)
+  _ = send(admin, "POST", "/models/largest/builds", body.finish())
+
+  record = admin.get("/models/largest/builds/1").body
+  confirm(record.size > (1 << 20) - 5, "the record is as large as it can be")
+  _ = send(admin, "PUT", "/models/largest/builds/1", record.utf8_lossy())
+}
+
 fn longest_post(build: Int) -> Text {
   json.object()
     .put("model", "m0")
@@ -89,7 +104,9 @@ fn main() {
   url = settings.url("URL") else panic("URL isn't set")
   var server = start()
   guest = web.Client { site: web.site(url), timeout: 60s }
-  record_range(signed_in(guest, url, "/login", "admin"))
+  admin = signed_in(guest, url, "/login", "admin")
+  record_range(admin)
+  send_back_largest(admin)
 
   // Ann has as many machines as she may, and rates every quality of each.
   (ann, sam) = (signed_in(guest, url, "/join", "ann"), signed_in(guest, url, "/join", "sam"))
@@ -119,9 +136,23 @@ fn main() {
     revised.at("qualities").item(0).at("rating").at("owners").int() == 0,
     "a revision stops borrowing",
   )
+  inbox = json.parse(ann.get("/me/inbox").body)
+  confirm(inbox.at("items").items().count() == 1, "Ann is sent one question")
+
+  // Her answer outlasts its asker, whose name is gone however soon the server is killed.
+  id = inbox.at("items").item(0).at("id").text()
+  answer = json.object().put("model", "m0").put("build", 1).put("text", longest)
+  _ = send(ann, "POST", "/questions/{id}/answers", answer.finish())
+  _ = send(sam, "DELETE", "/me", "")
+  _ = exec.stop(server, :kill, 0s)
+  server = start()
+
+  listed = json.parse(guest.get("/models/m0/qualities/q0/questions?build=1").body)
+  question = listed.at("items").item(0)
+  confirm(question.at("author").opt_text() is none, "Sam's name is erased")
   confirm(
-    json.parse(ann.get("/me/inbox").body).at("items").items().count() == 1,
-    "Ann is sent one question",
+    question.at("answers").at("items").item(0).at("text").text() == longest,
+    "Ann's answer stays",
   )
 
   // On Windows, :term is a kill.
