@@ -9,6 +9,8 @@ An HTTP review service for an appliance maker. Engineers record what each model 
 
 It listens on `HOST` and `PORT` (127.0.0.1:8080), and keeps its data in the folder `DATA` (data/). The admin is added at the first start. If they leave or lose their password, start it with an `ADMIN_NAME` that hasn't been used, which adds another.
 
+It opens an earlier release's data, but an earlier release can't open its data. So back that folder up before you upgrade.
+
 In another shell, record two washers with one motor, review one, and read the other's page:
 
     api=127.0.0.1:8080
@@ -86,8 +88,8 @@ The numbers are those of the rules in NOTES.md. Rules 1 to 4 are proved of a mod
 | Rule | Proved | Only tested |
 |-|-|-|
 | 1 | Two builds are found equivalent exactly when the definition above holds, and never if a part differs anywhere inside an assembly that determines the quality. Every remark or answer listed, and every rating counted, is from the page's own model or an equivalent build. So is every question, unless it's there for such an answer. Adding or correcting a build saves the assemblies that were sent, and changes no other build | That a valid build is accepted, and accepted again as it reads back, and that a misspelled quality isn't |
-| 2 | Every remark, question or answer listed has its own words, author, model and build, and says truly whether it's borrowed and has the same parts. A rating names each build that it counts, once, with its number of owners. A post is saved under its author's own name, and a page has its model's | Qualities' names, and the times of posts |
-| 3 | An owner's remark or rating is accepted whatever it says, and saved as it was sent. A page has every quality. Each list is drawn from all the posts that apply, and none is dropped for its words or its author. An answer that applies brings its question with it. Every owner with a rating that applies is counted | That following a list's cursors reaches all of it, from the newest |
+| 2 | Every remark, question or answer listed has its own model and build, and its own words and author unless it was withdrawn, and says truly whether it's borrowed and has the same parts. A rating names each build that it counts, once, with its number of owners. A post is saved under its author's own name, and a page has its model's | Qualities' names, and the times of posts |
+| 3 | An owner's remark or rating is accepted whatever it says, and saved as it was sent. A page has every quality. Each list is drawn from all the posts that apply, and none is dropped for its words or its author. An answer that applies brings its question with it, unless an earlier release deleted that. Every owner with a rating that applies is counted | That following a list's cursors reaches all of it, from the newest |
 | 4 | A rating counts one vote for each owner, whatever its stars. It's of the page's own parts if they rated those. Among those that tie, it's of the page's own model if there is one, and then the latest. The count of owners, the stars and the average are those of just these votes | That the store's ids, which say what's latest, keep rising |
 | 5 | A member is sent their own inbox. It's drawn from all the questions, and takes exactly the open ones of other people that they haven't answered and have an equivalent machine for. Each names such a machine, and an answer from it is accepted. No route can save an answer from a machine that isn't equivalent, or to a withdrawn question | Its cursors |
 | 6 | No route can save a remark, rating or answer for a machine that its author hasn't registered, or change or delete someone else's post. Only leaving closes an account. | Signing in, changing a password, and that leaving deletes all of the leaver's data and nobody else's |
