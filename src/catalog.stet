@@ -1,9 +1,10 @@
-// What the maker's engineers record: the qualities that owners review, the models, and the builds
-// in which each model was made.
-import ./design { Assemblies }
+// What the maker's engineers record: the qualities that owners review, the models, the builds in
+// which each model was made, and the kits that repair them.
+import json { Json }
+import ./design { Assemblies, Assembly }
 
-// The name of a quality or a model in a URL. It has one spelling, so "WM-1" can't be a second
-// "wm-1".
+// The name of a quality, a model or a kit in a URL. It has one spelling, so "WM-1" can't be a
+// second "wm-1".
 pub type Code = Text where is_code(it), "must be 1 to 64 lower-case letters, digits, - or _"
 
 fn is_code(text: Str) -> Bool {
@@ -29,3 +30,11 @@ pub BuildId is Ordered
 
 // Every page reads every build, so reading one mustn't copy its assemblies.
 pub data Build { assemblies: Frozen<Assemblies> }
+
+// A repair kit, whose assembly wholly replaces the one at its path. `fits` lists the models that it
+// may be fitted to from now on.
+pub data Kit { name: Name, fits: List<Code>, path: Slots, assembly: Frozen<Assembly> }
+pub Kit is Json
+
+pub type Slots = List<Code> where 1 <= it.size <= max_levels, "must be 1 to 16 slots"
+pub const max_levels = 16

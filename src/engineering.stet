@@ -1,15 +1,14 @@
-// The routes for the catalog, which engineers write.
+// The routes for qualities, models and builds, which engineers write.
 import error
 import json { Json }
 import server/http { Anyone, Created, Reply, Request, Response, Staff }
 import server/verbs { Verbs }
-import ./catalog { Build, BuildId, BuildNumber, Code, Model, Name, Quality }
+import ./catalog { Build, BuildId, BuildNumber, Code, max_levels, Model, Name, Quality }
 import ./design { Assemblies }
 import ./state { database, State }
 
 const max_assemblies = 1_000
-const max_levels = 16
-const max_record_bytes = 1 << 20
+pub const max_record_bytes = 1 << 20
 
 pub fn add_routes(edit router: http.Router<Text>) {
   router.read("GET /qualities", list_qualities)
@@ -176,19 +175,25 @@ spec fn records_only(after: State, before: State, id: BuildId, assemblies: Assem
 }
 
 fn checked_build(state: State, assemblies: Assemblies) -> Build {
-  count = check_and_count(state, assemblies, max_levels)
+  check_assemblies(state, assemblies, levels_above: 0)
+  check_record_size(record_json(assemblies))
+  Build { assemblies: Frozen.of(assemblies) }
+}
+
+pub fn check_assemblies(state: State, assemblies: Assemblies, levels_above: Size) {
+  count = check_and_count(state, assemblies, max_levels - levels_above)
   error.check(
     count <= max_assemblies,
-    "A build has at most 1,000 assemblies.",
+    "A build or a kit has at most 1,000 assemblies.",
     code: "too_many_assemblies",
   )
+}
 
-  // A record is read back with every field, so it may be larger than it was when it was sent.
-  if record_json(assemblies).size > max_record_bytes {
-    fail error.new(413, "A build's record has to read back in 1 MiB.", code: "record_too_large")
+// A record is read back with every field, so it may be larger than it was when it was sent.
+pub fn check_record_size(read_back: Str) {
+  if read_back.size > max_record_bytes {
+    fail error.new(413, "A record has to read back in 1 MiB.", code: "record_too_large")
   }
-
-  Build { assemblies: Frozen.of(assemblies) }
 }
 
 // A misspelled quality is refused, since its assembly would silently be left out of comparisons.

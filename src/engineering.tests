@@ -1,8 +1,8 @@
 import json
 import server/scenarios { anonymous, kill, start }
 import ./scenes {
-  Cast, ask_about, column, post_build, put_build, put_on_sale, log_in, owner_of, record_range,
-  remark, revised_range, sign_up, washer, with_server,
+  Cast, ask_about, chain, column, post_build, put_build, put_on_sale, log_in, owner_of,
+  record_range, remark, revised_range, row_of, sign_up, washer, with_server,
 }
 
 with scenarios
@@ -141,16 +141,6 @@ test "a misspelled quality or field is refused, however deep it is" {
     expect post_build(admin, "aqua", 2, nested.replace("determines", "determine")).status() == 400
     expect post_build(admin, "aqua", 2, nested).status() == 201
   })
-}
-
-fn chain(levels: Int) -> Text {
-  `{"a":{"part":"P","revision":"A","contains":`.repeat(levels) + `{}` + "}}".repeat(levels)
-}
-
-fn row_of(count: Int) -> Text {
-  var slots = List<Text>()
-  for slot in 0..count { slots.push("\"{slot}\":" + `{"part":"P","revision":"A"}`) }
-  "\{{slots.join(",")}}"
 }
 
 test "a build has at most 16 levels and 1,000 assemblies" {

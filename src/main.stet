@@ -13,6 +13,7 @@ import ./accounts
 import ./answers
 import ./engineering
 import ./inbox
+import ./kits
 import ./machines
 import ./pages
 import ./questions
@@ -27,6 +28,7 @@ claim never uses members.remove_account except [accounts.leave]
 fn add_routes(edit router: http.Router<Text>) {
   accounts.add_routes(edit router)
   engineering.add_routes(edit router)
+  kits.add_routes(edit router)
   machines.add_routes(edit router)
   remarks.add_routes(edit router)
   ratings.add_routes(edit router)

@@ -3,8 +3,8 @@ import server/access_test { Customer }
 import server/request_search
 import server/scenarios { day, wait }
 import ./scenes {
-  answer, ask_about, give_stars, log_in, owner_of, post_build, put_build, put_on_sale, put_password,
-  record_range, remark, sign_up, washer, with_server,
+  answer, ask_about, give_stars, log_in, owner_of, post_build, put_build, put_kit, put_on_sale,
+  put_password, record_range, remark, sign_up, washer, with_server,
 }
 
 with scenarios
@@ -26,6 +26,13 @@ fn set_up_customer(name: Str) -> Customer {
   nested = `{"drive":{"part":"D","revision":"A","contains":` + washer("A", "DIAL") + "}}"
   _ = post_build(admin, "aqua", build, nested)
   _ = put_build(admin, "aqua", build, nested.replace("DIAL", "TOUCH"))
+  _ = put_kit(
+    admin,
+    "panel",
+    ["aqua"],
+    ["panel"],
+    `{"part":"P","revision":"A","determines":["ease"]}`,
+  )
   _ = put_on_sale(admin, "aqua", 1)
   _ = admin.delete("/models/aqua/on-sale")
   _ = admin.put("/engineers/{name}", "")
@@ -52,6 +59,7 @@ fn set_up_customer(name: Str) -> Customer {
       "PUT /models/:model",
       "/models/:model/builds/*",
       "/models/:model/on-sale",
+      "/kits/:kit",
       "/engineers/*",
     ],
   }
@@ -65,6 +73,7 @@ test "each route keeps members apart" {
   access_test.run(with_range, set_up_customer, [
     :shared("/qualities"),
     :shared("GET /models/*"),
+    :shared("GET /kits"),
     :shared_reply("GET /me/inbox"),
     :shared_input("POST /questions/:id/answers", "id"),
   ])

@@ -3,7 +3,7 @@
 import server/scenarios { TestClient, anonymous }
 import server/two_worlds
 import ./scenes {
-  answer, ask_about, give_stars, log_in, owner_of, post_build, put_build, remark, sign_up,
+  answer, ask_about, give_stars, log_in, owner_of, post_build, put_build, put_kit, remark, sign_up,
   with_server,
 }
 
@@ -11,6 +11,15 @@ with scenarios
 
 fn motor(part: Str) -> Text {
   `{"motor":{"part":"PART","revision":"A","determines":["noise"]}}`.replace("PART", part)
+}
+
+const kit_motor = `{"part":"M1","revision":"A","determines":["noise"]}`
+
+// two_worlds can't make up an assembly, so each outsider has to be seen to send one.
+fn try_to_record_a_kit(outsiders: [TestClient]) {
+  for outsider in outsiders {
+    _ = put_kit(outsider, "aqua", ["aqua"], ["motor"], kit_motor)
+  }
 }
 
 // Records models that share a motor, and returns the admin.
@@ -35,6 +44,7 @@ test "nobody else can tell which machines a member has registered" {
       outsiders: [bo, admin, anonymous()],
       () => ann.put("/me/machines/aqua/1", ""),
     )
+    try_to_record_a_kit([bo, admin])
   })
 }
 
@@ -50,6 +60,7 @@ test "nobody else can tell who gave a rating" {
       () => give_stars(ann, "aqua", "noise", 1),
       () => give_stars(cy, "aqua", "noise", 1),
     )
+    try_to_record_a_kit([bo, admin])
   })
 }
 
@@ -66,5 +77,6 @@ test "only engineers can tell which parts a build has" {
       () => put_build(admin, "aqua", 1, motor("M3")),
     )
     expect answer(ann, question, "aqua", "Yes").status() == 403
+    try_to_record_a_kit([ann])
   })
 }

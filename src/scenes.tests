@@ -29,6 +29,16 @@ pub fn washer(motor_revision: Str, panel: Str) -> Text {
     .replace("PANEL", panel)
 }
 
+pub fn chain(levels: Int) -> Text {
+  `{"a":{"part":"P","revision":"A","contains":`.repeat(levels) + `{}` + "}}".repeat(levels)
+}
+
+pub fn row_of(count: Int) -> Text {
+  var slots = List<Text>()
+  for slot in 0..count { slots.push("\"{slot}\":" + `{"part":"P","revision":"A"}`) }
+  "\{{slots.join(",")}}"
+}
+
 pub fn post_build(engineer: TestClient, model: Str, build: Int, assemblies: Str) -> Reply {
   engineer.post("/models/{model}/builds", "\{\"build\":{build},\"assemblies\":{assemblies}}")
 }
@@ -112,4 +122,74 @@ pub fn column(listing: Reply, field: Str) -> List<Text> {
 pub fn answer(owner: TestClient, question: Str, model: Str, text: Str, build: Int = 1) -> Reply {
   body = json.object().put("model", model).put("build", build).put("text", text)
   owner.post("/questions/{question}/answers", body.finish())
+}
+
+// ## Repairs
+
+pub fn bearing(revision: Str) -> Text {
+  json.object().put("part", "6204").put("revision", revision).finish()
+}
+
+// A motor that determines noise. `contains` is the JSON for what's inside it.
+fn motor_holding(contains: Str) -> Text {
+  `{"part":"M1","revision":"A","determines":["noise"],"contains":` + contains + "}"
+}
+
+fn motor_with(bearing_revision: Str) -> Text {
+  motor_holding(json.object().raw("bearing", bearing(bearing_revision)).finish())
+}
+
+fn washer_with(motor: Str, panel: Str) -> Text {
+  fields = json.object().put("part", panel).put("revision", "A").raw("determines", `["ease"]`)
+  json.object().raw("motor", motor).object("panel", fields).finish()
+}
+
+pub fn kit_json(kit: Str, fits: [Text], path: [Text], assembly: Str) -> Text {
+  fields = json.object().put("name", "The {kit} kit").put("fits", copy fits).put("path", copy path)
+  fields.raw("assembly", assembly).finish()
+}
+
+pub fn put_kit(engineer: TestClient, kit: Str, fits: [Text], path: [Text], assembly: Str) -> Reply {
+  engineer.put("/kits/{kit}", kit_json(kit, fits, path, assembly))
+}
+
+pub data Fleet {
+  admin: TestClient,
+  ann: TestClient,
+  bob: TestClient,
+  cyd: TestClient,
+  sam: TestClient,
+}
+
+// Aqua 1 and the Cove have bearing A, and Aqua 2 and the Brook have B. Only the Brook's panel
+// differs, and nothing determines looks. The kit `quiet` has bearing B, and `old-motor` is Aqua 1's
+// whole motor. Ann and Bob each own an Aqua 1, Cyd owns the Brook, and Sam owns nothing.
+pub fn fleet() -> Fleet {
+  admin = log_in("admin")
+  for path in [
+    "qualities/ease", "qualities/looks", "qualities/noise", "models/aqua", "models/brook",
+    "models/cove",
+  ] {
+    expect admin.put("/{path}", `{"name":"Name"}`).status() == 200
+  }
+
+  for (model, build, revision, panel) in [
+    ("aqua", 1, "A", "DIAL"),
+    ("aqua", 2, "B", "DIAL"),
+    ("brook", 1, "B", "TOUCH"),
+    ("cove", 1, "A", "DIAL"),
+  ] {
+    expect post_build(admin, model, build, washer_with(motor_with(revision), panel)).status() == 201
+  }
+
+  expect put_kit(admin, "quiet", ["aqua", "cove"], ["motor", "bearing"], bearing("B")).status()
+    == 204
+  expect put_kit(admin, "old-motor", ["aqua"], ["motor"], motor_with("A")).status() == 204
+  Fleet {
+    admin,
+    ann: owner_of("ann", ["aqua"]),
+    bob: owner_of("bob", ["aqua"]),
+    cyd: owner_of("cyd", ["brook"]),
+    sam: sign_up("sam"),
+  }
 }

@@ -1,7 +1,7 @@
 // The stored data, and the rules that every change to it has to follow.
 import server/saved_state { Tx }
 import server/store
-import ./catalog { Build, BuildId, BuildNumber, Code, max_build_number, Model, Quality }
+import ./catalog { Build, BuildId, BuildNumber, Code, Kit, max_build_number, Model, Quality }
 import ./lending
 import ./posts { Answers, Byline, Post, Posts, Question, Questions, RatingKey, Ratings }
 
@@ -11,6 +11,7 @@ pub const admin_role = 2
 
 // A model's page has a section for every quality.
 const max_qualities = 50
+const max_kits = 200
 
 // These are for each member. With them, removing a member's rows fits in one change.
 const max_machines = 20
@@ -23,6 +24,7 @@ pub type State {
   pub qualities: store.Table<Code, Quality> = store.Table(),
   pub models: store.Table<Code, Model> = store.Table(),
   pub builds: store.Table<BuildId, Build> = store.Table(),
+  pub kits: store.Table<Code, Kit> = store.Table(),
   pub machines: store.Table<(Text, BuildId), Machine> = store.Table(),  // by owner and build
   pub remarks: Posts = store.Table(),
   pub ratings: Ratings = store.Table(),
@@ -127,6 +129,7 @@ pub fn State.remove_member(edit self, edit tx: Tx, _member_id: Str) {
     qualities: _,
     models: _,
     builds: _,
+    kits: _,
     machines: _,
     remarks: _,
     ratings: _,
@@ -178,11 +181,13 @@ pub State is saved_state.Stored {
 
   fn rules(before: State, after: State, edit tx: Tx) {
     // A new table won't compile until it's listed here.
-    State { qualities, models, builds, machines, remarks, ratings, questions, answers } = after
+    State { qualities, models, builds, kits, machines, remarks, ratings, questions, answers } =
+      after
 
     is_catalog_unchanged = qualities.all_changes(before.qualities, (_, _, _) => false)
       and models.all_changes(before.models, (_, _, _) => false)
       and builds.all_changes(before.builds, (_, _, _) => false)
+      and kits.all_changes(before.kits, (_, _, _) => false)
     kept_only_engineers = tx.keeps_rule(
       "only engineers change the catalog",
       tx.role >= engineer_role or is_catalog_unchanged,
@@ -192,6 +197,7 @@ pub State is saved_state.Stored {
     // Posts refer to these, and have to be able to name their model.
     is_catalog_whole = qualities.all_changes(before.qualities, (_, _, row) => row is not none)
       and models.all_changes(before.models, (_, _, row) => row is not none)
+      and kits.all_changes(before.kits, (_, _, row) => row is not none)
       and builds.all_changes(
         before.builds,
         (id, was, now) => now is not none and (was is not none or models.has(id.model)),
@@ -214,6 +220,12 @@ pub State is saved_state.Stored {
       "there are at most 50 qualities",
       qualities.size() <= max_qualities,
       message: "There are too many qualities.",
+    )
+
+    tx.guard_rule(
+      "there are at most 200 kits",
+      kits.size() <= max_kits,
+      message: "There are too many kits.",
     )
 
     only_own_machines = machines.all_changes(before.machines, ((owner, build), _, row) => {

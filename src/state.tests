@@ -1,6 +1,7 @@
 // These tests break each rule in `State.rules` on purpose. The routes never do, so nothing else
 // would notice if a rule were weakened or removed.
 
+import ./design { Assembly }
 import ./posts { Answer, Rating }
 
 const aqua = BuildId { model: "aqua", build: 1 }
@@ -9,6 +10,7 @@ fn sample_state() -> State {
   var state = State {}
   state.qualities.put("noise", Quality { name: "Noise" })
   add_model(edit state, aqua)
+  add_kit(edit state, "quiet")
   register(edit state, "ann", aqua)
   state.remarks.put("r1", post_by("ann"))
   rate(edit state, "ann")
@@ -23,6 +25,11 @@ fn sample_state() -> State {
 fn add_model(edit state: State, id: BuildId) {
   state.models.put(id.model, Model { name: "Washer" })
   state.builds.put(id, Build { assemblies: Frozen.of(Map()) })
+}
+
+fn add_kit(edit state: State, code: Code) {
+  assembly = Frozen.of(Assembly { part: "M1", revision: "B" })
+  state.kits.put(code, Kit { name: "Kit", fits: ["aqua"], path: ["motor"], assembly })
 }
 
 fn register(edit state: State, owner: Str, build: BuildId) {
@@ -70,6 +77,8 @@ test "only engineers change the catalog" {
   expect is_allowed("eve", engineer_role, state => add_qualities(edit state, 1))
   expect not is_allowed("ann", state => add_qualities(edit state, 1))
   expect not is_allowed("ann", state => state.models.put("aqua", Model { name: "Mine" }))
+  expect is_allowed("eve", engineer_role, state => add_kit(edit state, "new"))
+  expect not is_allowed("ann", state => add_kit(edit state, "new"))
 
   second = BuildId { ..aqua, build: 2 }
   expect is_allowed("eve", engineer_role, state => add_model(edit state, second))
@@ -82,6 +91,7 @@ test "the catalog loses nothing, and each build has a model" {
   expect not is_allowed("eve", engineer_role, state => state.qualities.remove("noise"))
   expect not is_allowed("eve", engineer_role, state => state.models.remove("aqua"))
   expect not is_allowed("eve", engineer_role, state => state.builds.remove(aqua))
+  expect not is_allowed("eve", engineer_role, state => state.kits.remove("quiet"))
   expect not is_allowed("eve", engineer_role, state => {
     state.builds.put(BuildId { model: "delta", build: 1 }, Build { assemblies: Frozen.of(Map()) })
   })
@@ -99,6 +109,15 @@ test "the build on sale is a recorded one, which only engineers name" {
 test "there are at most 50 qualities" {
   expect is_allowed("eve", engineer_role, state => add_qualities(edit state, 49))
   expect not is_allowed("eve", engineer_role, state => add_qualities(edit state, 50))
+}
+
+test "there are at most 200 kits" {
+  count = each(200, 201)
+  expect (count == 200) == is_allowed(
+    "eve",
+    engineer_role,
+    state => for number in 1..count { add_kit(edit state, Code("k{number}")) },
+  )
 }
 
 test "a member registers only recorded builds, and only for themselves" {
