@@ -38,3 +38,9 @@ pub Kit is Json
 
 pub type Slots = List<Code> where 1 <= it.size <= max_levels, "must be 1 to 16 slots"
 pub const max_levels = 16
+
+// The kits fitted to a machine, in the order that they apply. It's empty for one that's as built.
+pub type Repairs = List<Code>
+  where it.size <= 5 and has_no_repeats(it), "must be at most five kits, with none twice"
+
+fn has_no_repeats(kits: [Code]) -> Bool { kits.all(kit => kits.count(other => other == kit) == 1) }

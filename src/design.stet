@@ -23,6 +23,28 @@ pub data Assembly {
 
 pub Assembly is Json
 
+// Puts another assembly in place of the one at this path, and of all that's inside it. Returns
+// false if there's none there.
+pub fn replace_at(edit assemblies: Assemblies, path: [Code], take new: Assembly) -> Bool {
+  claim result == (entry_at(old assemblies, path) is not none)
+  claim if result {
+    every other: [Code] {
+      entry_at(assemblies, other)
+        == if path.is_prefix_of(other) {
+          entry_within(old new, other[path.size..])
+        } else {
+          entry_at(old assemblies, other)
+        }
+    }
+  }
+
+  slot = path.first() else return false
+  edit outer = assemblies.get(slot) else return false
+  if path.size > 1 { return replace_at(edit outer.contains, path[1..], new) }
+  outer = new
+  true
+}
+
 // Returns whether what's said of one machine's quality holds for the other's.
 pub fn are_equivalent(ours: Assemblies, theirs: Assemblies, quality: Code) -> Bool {
   claim result == same_relevant_parts(ours, theirs, quality)
@@ -124,6 +146,20 @@ spec fn is_matched(
 ) -> Bool {
   our = relevant_at(ours, path, quality, in_ours)
   our is none or our == relevant_at(theirs, path, quality, in_theirs)
+}
+
+// An assembly's part, its revision and what it determines.
+pub type Entry = (Marking, Marking, List<Code>)
+
+pub spec fn entry_at(assemblies: Assemblies, path: [Code]) -> Entry? {
+  assembly = assembly_at(assemblies, path) else return none
+  (assembly.part, assembly.revision, assembly.determines)
+}
+
+// The empty path leads to the assembly itself.
+pub spec fn entry_within(assembly: Assembly, path: [Code]) -> Entry? {
+  if path.size > 0 { return entry_at(assembly.contains, path) }
+  (assembly.part, assembly.revision, assembly.determines)
 }
 
 // ## The harm

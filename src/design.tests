@@ -66,3 +66,21 @@ test "a slot can't be filled twice, and a revision can't be left out" {
   expect parse(`{"motor": {"part": "M"}}`) fails json.Error { .. }
   expect parse(`{"motor": {"part": "M", "revision": ""}}`) fails json.Error { .. }
 }
+
+test "a replacement takes the place of an assembly, its contents and what it determines" {
+  (original, new) = (parse(washer), Assembly { part: "MOTOR-2", revision: "A" })
+  var parts = parse(washer)
+  expect replace_at(edit parts, ["drive", "motor"], new) and parts["drive"].contains["motor"] == new
+  expect replace_at(edit parts, ["drive", "motor"], original["drive"].contains["motor"])
+  expect parts == original
+}
+
+test "nothing is replaced at a path that isn't there" {
+  var parts = parse(washer)
+  paths: List<List<Code>> = [[], ["motor"], ["drive", "pump"], ["drive", "belt", "bearing"]]
+  for path in paths {
+    expect not replace_at(edit parts, path, Assembly { part: "P", revision: "A" })
+  }
+
+  expect parts == parse(washer)
+}

@@ -3,7 +3,7 @@ import error
 import json { Json }
 import server/http { Request, Response, SignedIn }
 import server/verbs { Verbs }
-import ./catalog { BuildId, BuildNumber, Code }
+import ./catalog { BuildId, BuildNumber, Code, Repairs }
 import ./state { database, Machine, State }
 
 pub fn add_routes(edit router: http.Router<Text>) {
@@ -18,14 +18,15 @@ pub fn check_owner(state: State, member: Str, build: BuildId) {
   }
 }
 
-data MachineView is Json { model: Text, build: Int, registered_at: Moment }
+data MachineView is Json { model: Text, build: Int, repairs: Repairs, registered_at: Moment }
 data MachineList is Json { machines: List<MachineView> }
 
 fn list(caller: SignedIn<Text>, request: Request) -> MachineList {
   database.read(request, state => {
     machines = state.machines.all().under(caller.id).map(row => {
       (_, id) = row.key()
-      MachineView { model: id.model, build: id.build, registered_at: row.value().registered_at }
+      Machine { repairs, registered_at } = row.value()
+      MachineView { model: id.model, build: id.build, repairs, registered_at }
     })
 
     MachineList { machines }

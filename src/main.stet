@@ -19,6 +19,7 @@ import ./pages
 import ./questions
 import ./ratings
 import ./remarks
+import ./repairs
 import ./state { admin_role, database, engineer_role }
 
 // A removed member's posts are deleted in their own name, which `State.rules` allows. So nobody is
@@ -30,6 +31,7 @@ fn add_routes(edit router: http.Router<Text>) {
   engineering.add_routes(edit router)
   kits.add_routes(edit router)
   machines.add_routes(edit router)
+  repairs.add_routes(edit router)
   remarks.add_routes(edit router)
   ratings.add_routes(edit router)
   questions.add_routes(edit router)

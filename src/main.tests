@@ -3,7 +3,7 @@ import server/access_test { Customer }
 import server/request_search
 import server/scenarios { day, wait }
 import ./scenes {
-  answer, ask_about, give_stars, log_in, owner_of, post_build, put_build, put_kit, put_on_sale,
+  answer, ask_about, fit, give_stars, log_in, owner_of, post_build, put_build, put_kit, put_on_sale,
   put_password, record_range, remark, sign_up, washer, with_server,
 }
 
@@ -26,13 +26,8 @@ fn set_up_customer(name: Str) -> Customer {
   nested = `{"drive":{"part":"D","revision":"A","contains":` + washer("A", "DIAL") + "}}"
   _ = post_build(admin, "aqua", build, nested)
   _ = put_build(admin, "aqua", build, nested.replace("DIAL", "TOUCH"))
-  _ = put_kit(
-    admin,
-    "panel",
-    ["aqua"],
-    ["panel"],
-    `{"part":"P","revision":"A","determines":["ease"]}`,
-  )
+  panel = `{"part":"P","revision":"A","determines":["ease"]}`
+  for kit in ["panel", "spare-panel"] { _ = put_kit(admin, kit, ["aqua"], ["panel"], panel) }
   _ = put_on_sale(admin, "aqua", 1)
   _ = admin.delete("/models/aqua/on-sale")
   _ = admin.put("/engineers/{name}", "")
@@ -40,6 +35,7 @@ fn set_up_customer(name: Str) -> Customer {
   _ = owner.put("/me/machines/aqua/1", "")
   _ = remark(owner, "aqua", "noise", "{name} finds it quiet")
   _ = give_stars(owner, "aqua", "noise", 4)
+  _ = fit(owner, ["panel", "spare-panel"])
   question = ask_about(owner, "brook", "noise", "{name} wonders if it hums")
   _ = answer(owner, question, "aqua", "{name} says it doesn't")
 

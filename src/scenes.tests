@@ -153,6 +153,10 @@ pub fn put_kit(engineer: TestClient, kit: Str, fits: [Text], path: [Text], assem
   engineer.put("/kits/{kit}", kit_json(kit, fits, path, assembly))
 }
 
+pub fn fit(owner: TestClient, kits: [Text], model: Str = "aqua", build: Int = 1) -> Reply {
+  owner.put("/me/machines/{model}/{build}/repairs", json.object().put("kits", copy kits).finish())
+}
+
 pub data Fleet {
   admin: TestClient,
   ann: TestClient,

@@ -1,7 +1,9 @@
 // The stored data, and the rules that every change to it has to follow.
 import server/saved_state { Tx }
 import server/store
-import ./catalog { Build, BuildId, BuildNumber, Code, Kit, max_build_number, Model, Quality }
+import ./catalog {
+  Build, BuildId, BuildNumber, Code, Kit, max_build_number, Model, Quality, Repairs,
+}
 import ./lending
 import ./posts { Answers, Byline, Post, Posts, Question, Questions, RatingKey, Ratings }
 
@@ -18,7 +20,7 @@ const max_machines = 20
 const max_posts_of_a_kind = 1_000
 const max_text_bytes = 200_000
 
-pub data Machine { registered_at: Moment }
+pub data Machine { registered_at: Moment, repairs: Repairs = [] }
 
 pub type State {
   pub qualities: store.Table<Code, Quality> = store.Table(),

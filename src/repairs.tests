@@ -1,0 +1,70 @@
+import server/scenarios { TestClient, kill, start }
+import ./scenes { Fleet, bearing, fit, fleet, put_kit, with_server }
+
+with scenarios
+
+fn fitted(owner: TestClient) -> Text { owner.get("/me/machines").json_at("machines.0.repairs") }
+
+test "repairs are set as a whole, and last until the machine is given up" {
+  with_server(() => {
+    Fleet { ann, bob, .. } = fleet()
+    expect fitted(ann) == "[]"
+    expect fit(ann, ["quiet", "old-motor"]).status() == 204
+    expect fitted(ann) == `["quiet","old-motor"]` and fitted(bob) == "[]"
+    expect fit(ann, []).status() == 204 and fitted(ann) == "[]"
+
+    expect fit(ann, ["quiet"]).status() == 204
+    expect ann.put("/me/machines/aqua/1", "").status() == 204
+    kill()
+    start([])
+    expect fitted(ann) == `["quiet"]`
+
+    expect ann.delete("/me/machines/aqua/1").status() == 204
+    expect ann.put("/me/machines/aqua/1", "").status() == 204
+    expect fitted(ann) == "[]"
+  })
+}
+
+test "a list of repairs that's refused changes nothing" {
+  with_server(() => {
+    Fleet { admin, ann, cyd, sam, .. } = fleet()
+    expect fit(sam, ["quiet"]).status() == 403 and fit(sam, ["unknown"]).status() == 403
+    expect fit(cyd, ["quiet"], "brook").status() == 409 and fitted(cyd) == "[]"
+    expect fit(cyd, ["quiet", "unknown"], "brook").status() == 404
+
+    six = List.filled_by(6, at => "k{at}")
+    for kit in six {
+      expect put_kit(admin, kit, ["aqua"], ["motor", "bearing"], bearing("C")).status() == 204
+    }
+
+    expect fit(ann, six[..5]).status() == 204 and fit(ann, ["quiet"]).status() == 204
+    expect fit(ann, ["unknown"]).status() == 404
+    expect fit(ann, ["quiet", "quiet"]).status() == 400
+    expect fit(ann, ["quiet", "old-motor", "quiet"]).status() == 400
+    expect fit(ann, six).status() == 400
+    expect ann.put("/me/machines/aqua/1/repairs", `{}`).status() == 400
+    expect fitted(ann) == `["quiet"]`
+  })
+}
+
+test "a kit's path has to be there when its turn comes" {
+  with_server(() => {
+    Fleet { admin, ann, .. } = fleet()
+    sealed = `{"part":"M2","revision":"A","contains":{"seal":{"part":"S","revision":"A"}}}`
+    expect put_kit(admin, "sealed", ["aqua"], ["motor"], sealed).status() == 204
+    expect put_kit(admin, "seal", ["aqua"], ["motor", "seal"], bearing("A")).status() == 204
+
+    expect fit(ann, ["seal"]).status() == 409 and fit(ann, ["seal", "sealed"]).status() == 409
+    expect fit(ann, ["sealed", "quiet"]).status() == 409 and fitted(ann) == "[]"
+    expect fit(ann, ["quiet", "sealed", "seal"]).status() == 204
+  })
+}
+
+test "dropping a model from a kit undoes no repair, and allows no new list with it" {
+  with_server(() => {
+    Fleet { admin, ann, .. } = fleet()
+    expect fit(ann, ["quiet"]).status() == 204
+    expect put_kit(admin, "quiet", ["cove"], ["motor", "bearing"], bearing("B")).status() == 204
+    expect fit(ann, ["old-motor", "quiet"]).status() == 409 and fitted(ann) == `["quiet"]`
+  })
+}
