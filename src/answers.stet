@@ -3,7 +3,7 @@ import error
 import json { Json }
 import server/http { Created, Reply, Request, Response, SignedIn }
 import server/verbs { Verbs }
-import ./catalog { BuildId, BuildNumber, Code }
+import ./catalog { BuildId, BuildNumber, Code, Origin, Repairs }
 import ./lending { Scope, ShownPost }
 import ./machines
 import ./paging { Listing, Wanted }
@@ -24,6 +24,7 @@ data OwnAnswer is Json {
   question: Text,
   model: Text,
   build: Int,
+  repairs: Repairs,
   text: Text,
   posted_at: Moment,
 }
@@ -35,6 +36,7 @@ fn OwnAnswer.new(id: Str, answer: Answer) -> OwnAnswer {
     question,
     model: by.build.model,
     build: by.build.build,
+    repairs: by.repairs,
     text,
     posted_at: by.posted_at,
   }
@@ -50,6 +52,7 @@ fn add(caller: SignedIn<Text>, request: Request, id: Str, new: NewAnswer) -> Res
         (old state).answers.row(answer_id) is none
           and state.answers.row(answer_id) is some(saved)
           and saved.by.build == BuildId { model: new.model, build: new.build }
+          and (old state).machine(tx.user_id, saved.by.build) == saved.by.origin()
           and saved.question == id
           and saved.text == new.text
           and tx.members.get(tx.user_id)?.name == saved.by.author_name
@@ -57,10 +60,10 @@ fn add(caller: SignedIn<Text>, request: Request, id: Str, new: NewAnswer) -> Res
     }
 
     build = BuildId { model: new.model, build: new.build }
-    check_may_answer(state, tx.user_id, build, id)
+    origin = check_may_answer(state, tx.user_id, build, id)
 
     answer_id = tx.new_id()
-    answer = Answer { by: Byline(tx, build), question: id, text: new.text }
+    answer = Answer { by: Byline(tx, origin), question: id, text: new.text }
     state.answers.insert(answer_id, answer)
     Created(OwnAnswer(answer_id, answer)).respond()
   })
@@ -74,11 +77,13 @@ spec fn may_answer(state: State, member: Str, build: BuildId, question_id: Str) 
     and not state.has_answered(member, question_id)
 }
 
-fn check_may_answer(state: State, member: Str, build: BuildId, question_id: Str) {
+// Returns the machine that the answer will be about.
+fn check_may_answer(state: State, member: Str, build: BuildId, question_id: Str) -> Origin {
   claim succeeds == may_answer(state, member, build, question_id)
+  claim if succeeds { state.machine(member, build) == result }
 
   question = error.found(state.open_question(question_id))
-  machines.check_owner(state, member, build)
+  origin = machines.owned(state, member, build)
   if not lending.are_equivalent(state, build, question.by.build, question.quality) {
     fail error.forbidden("That machine's parts differ for this quality.", code: "not_equivalent")
   }
@@ -86,6 +91,8 @@ fn check_may_answer(state: State, member: Str, build: BuildId, question_id: Str)
   if state.has_answered(member, question_id) {
     fail error.conflict("You've already answered that.", code: "already_answered")
   }
+
+  origin
 }
 
 fn delete(caller: SignedIn<Text>, request: Request, id: Str) -> Response {

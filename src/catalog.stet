@@ -44,3 +44,9 @@ pub type Repairs = List<Code>
   where it.size <= 5 and has_no_repeats(it), "must be at most five kits, with none twice"
 
 fn has_no_repeats(kits: [Code]) -> Bool { kits.all(kit => kits.count(other => other == kit) == 1) }
+
+// The kind of machine that a post is about.
+pub data Origin { build: BuildId, repairs: Repairs }
+pub Origin is Ordered
+
+pub fn BuildId.as_built(self) -> Origin { Origin { build: self, repairs: [] } }

@@ -3,7 +3,7 @@ import error
 import json { Json }
 import server/http { Request, Response, SignedIn }
 import server/verbs { Verbs }
-import ./catalog { BuildId, BuildNumber, Code, Repairs }
+import ./catalog { BuildId, BuildNumber, Code, Origin, Repairs }
 import ./state { database, Machine, State }
 
 pub fn add_routes(edit router: http.Router<Text>) {
@@ -12,10 +12,10 @@ pub fn add_routes(edit router: http.Router<Text>) {
   router.write("DELETE /me/machines/:model/:build", unregister)
 }
 
-pub fn check_owner(state: State, member: Str, build: BuildId) {
-  if not state.owns(member, build) {
-    fail error.forbidden("Register that machine first.", code: "not_an_owner")
-  }
+// Returns the member's machine as it's repaired now, and refuses anyone who hasn't registered one.
+pub fn owned(state: State, member: Str, build: BuildId) -> Origin {
+  state.machine(member, build)
+    else fail error.forbidden("Register that machine first.", code: "not_an_owner")
 }
 
 data MachineView is Json { model: Text, build: Int, repairs: Repairs, registered_at: Moment }

@@ -1,21 +1,29 @@
 // What members write, as it's stored, and what remarks and questions have in common.
 import error
-import json { Json }
 import server/saved_state { Tx }
 import server/store
-import ./catalog { BuildId, Code }
+import ./catalog { BuildId, Code, Origin, Repairs }
 import ./tally { Stars }
 
 pub type Words = Text
   where not it.is_blank() and it.char_count() <= 4_000, "must be 1 to 4,000 characters"
 
-// Who wrote a post and when, and which build it's about.
-pub data Byline { author_id: Text, author_name: Text, build: BuildId, posted_at: Moment }
-
-pub fn Byline.new(tx: Tx, build: BuildId) -> Byline {
-  member = tx.members.get(tx.user_id) else panic("only a member posts")
-  Byline { author_id: tx.user_id, author_name: member.name, build, posted_at: tx.now }
+// Who wrote a post and when, and which machine it's about, with the repairs that it had then.
+pub data Byline {
+  author_id: Text,
+  author_name: Text,
+  build: BuildId,
+  repairs: Repairs = [],
+  posted_at: Moment,
 }
+
+pub fn Byline.new(tx: Tx, origin: Origin) -> Byline {
+  member = tx.members.get(tx.user_id) else panic("only a member posts")
+  Origin { build, repairs } = origin
+  Byline { author_id: tx.user_id, author_name: member.name, build, repairs, posted_at: tx.now }
+}
+
+pub fn Byline.origin(self) -> Origin { Origin { build: @build, repairs: @repairs } }
 
 pub fn Byline.check_author(self, member: Str) {
   if @author_id != member { fail error.forbidden(code: "not_the_author") }
@@ -35,15 +43,6 @@ pub PostIndexes is store.Indexes<Text, Post> {
 // These are kept by id, and ids sort by age.
 pub type Posts = store.Table<Text, Post, store.InMemory, PostIndexes>
 
-// A post as its author sees it.
-pub data OwnPost { id: Text, model: Text, build: Int, quality: Text, text: Text, posted_at: Moment }
-pub OwnPost is Json
-
-pub fn OwnPost.new(id: Str, post: Post) -> OwnPost {
-  BuildId { model, build } = post.by.build
-  OwnPost { id, model, build, quality: post.quality, text: post.text, posted_at: post.by.posted_at }
-}
-
 // Withdrawing a question erases `asked`. The rest stays, for its answers to appear under.
 pub data Question { asked: Asked?, build: BuildId, quality: Code, posted_at: Moment }
 pub data Asked { author_id: Text, author_name: Text, text: Words }
@@ -54,9 +53,10 @@ pub Question is store.Row {
 }
 
 pub fn Question.new(post: Post) -> Question {
-  claim result.as_asked() == some(post)
+  // A question is about a build as built.
+  claim result.as_asked() == some(Post { ..post, by: Byline { ..post.by, repairs: [] } })
 
-  Byline { author_id, author_name, build, posted_at } = post.by
+  Byline { author_id, author_name, build, posted_at, .. } = post.by
   Question {
     asked: Asked { author_id, author_name, text: post.text },
     build,
@@ -69,7 +69,7 @@ pub fn Question.new(post: Post) -> Question {
 pub fn Question.as_asked(self) -> Post? {
   Asked { author_id, author_name, text } = try @asked
   Post {
-    by: Byline { author_id, author_name, build: @build, posted_at: @posted_at },
+    by: Byline { author_id, author_name, build: @build, repairs: [], posted_at: @posted_at },
     quality: @quality,
     text,
   }

@@ -7,7 +7,7 @@ import ./answers
 import ./catalog { BuildId, BuildNumber, Code }
 import ./lending { Scope, ShownPost, Source }
 import ./paging { Listing, Wanted }
-import ./posts { Byline, OwnPost, Post, Question, Words }
+import ./posts { Byline, Post, Question, Words }
 import ./state { database, State }
 
 pub fn add_routes(edit router: http.Router<Text>) {
@@ -18,6 +18,21 @@ pub fn add_routes(edit router: http.Router<Text>) {
 
 // A shopper needn't know about builds. Without one, they're asking about the one on sale.
 data NewQuestion is Json { model: Code, build: BuildNumber? = none, quality: Code, text: Words }
+
+data OwnQuestion is Json {
+  id: Text,
+  model: Text,
+  build: Int,
+  quality: Text,
+  text: Text,
+  posted_at: Moment,
+}
+
+fn OwnQuestion.new(id: Str, question: Post) -> OwnQuestion {
+  Post { by, quality, text } = question
+  BuildId { model, build } = by.build
+  OwnQuestion { id, model, build, quality, text, posted_at: by.posted_at }
+}
 
 fn ask(caller: SignedIn<Text>, request: Request, new: NewQuestion) -> Response {
   database.write(request, caller, (state, tx) => {
@@ -41,9 +56,9 @@ fn ask(caller: SignedIn<Text>, request: Request, new: NewQuestion) -> Response {
     if not state.qualities.has(new.quality) { fail error.not_found() }
 
     id = tx.new_id()
-    question = Post { by: Byline(tx, build), quality: new.quality, text: new.text }
+    question = Post { by: Byline(tx, build.as_built()), quality: new.quality, text: new.text }
     state.questions.insert(id, Question(question))
-    Created(OwnPost(id, question)).respond()
+    Created(OwnQuestion(id, question)).respond()
   })
 }
 
@@ -64,11 +79,15 @@ fn withdraw(caller: SignedIn<Text>, request: Request, id: Str) -> Response {
   })
 }
 
-fn list_own(caller: SignedIn<Text>, request: Request, wanted: Wanted) -> Listing<OwnPost> {
+fn list_own(caller: SignedIn<Text>, request: Request, wanted: Wanted) -> Listing<OwnQuestion> {
   database.read(request, state => {
     rows = state.questions.all_with_key(it => it.author, caller.id).reversed()
     Listing(
-      rows.page(wanted.from, wanted.limit, (id, question) => OwnPost(id, try question.as_asked()))
+      rows.page(
+        wanted.from,
+        wanted.limit,
+        (id, question) => OwnQuestion(id, try question.as_asked()),
+      )
     )
   })
 }

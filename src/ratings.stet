@@ -42,7 +42,7 @@ fn rate(
 
     id = BuildId { model, build }
     if not state.qualities.has(quality) { fail error.not_found() }
-    machines.check_owner(state, tx.user_id, id)
+    _ = machines.owned(state, tx.user_id, id)
 
     state.ratings.put((quality, id, tx.user_id), Rating { stars: new.stars, sequence: tx.new_id() })
     http.empty(204)

@@ -3,11 +3,11 @@ import error
 import json { Json }
 import server/http { Created, Reply, Request, Response, SignedIn }
 import server/verbs { Verbs }
-import ./catalog { BuildId, BuildNumber, Code }
+import ./catalog { BuildId, BuildNumber, Code, Repairs }
 import ./lending { Scope, ShownPost }
 import ./machines
 import ./paging { Listing, Wanted }
-import ./posts { Byline, OwnPost, Post, Words }
+import ./posts { Byline, Post, Words }
 import ./state { database, State }
 
 pub fn add_routes(edit router: http.Router<Text>) {
@@ -17,6 +17,22 @@ pub fn add_routes(edit router: http.Router<Text>) {
 }
 
 data NewRemark is Json { model: Code, build: BuildNumber, quality: Code, text: Words }
+
+data OwnRemark is Json {
+  id: Text,
+  model: Text,
+  build: Int,
+  repairs: Repairs,
+  quality: Text,
+  text: Text,
+  posted_at: Moment,
+}
+
+fn OwnRemark.new(id: Str, remark: Post) -> OwnRemark {
+  Post { by, quality, text } = remark
+  BuildId { model, build } = by.build
+  OwnRemark { id, model, build, repairs: by.repairs, quality, text, posted_at: by.posted_at }
+}
 
 fn add(caller: SignedIn<Text>, request: Request, new: NewRemark) -> Response {
   database.write(request, caller, (state, tx) => {
@@ -29,6 +45,7 @@ fn add(caller: SignedIn<Text>, request: Request, new: NewRemark) -> Response {
         (old state).remarks.row(id) is none
           and state.remarks.row(id) is some(saved)
           and saved.by.build == BuildId { model: new.model, build: new.build }
+          and (old state).machine(tx.user_id, saved.by.build) == saved.by.origin()
           and saved.quality == new.quality
           and saved.text == new.text
           and tx.members.get(tx.user_id)?.name == saved.by.author_name
@@ -37,12 +54,12 @@ fn add(caller: SignedIn<Text>, request: Request, new: NewRemark) -> Response {
 
     build = BuildId { model: new.model, build: new.build }
     if not state.qualities.has(new.quality) { fail error.not_found() }
-    machines.check_owner(state, tx.user_id, build)
+    origin = machines.owned(state, tx.user_id, build)
 
     id = tx.new_id()
-    remark = Post { by: Byline(tx, build), quality: new.quality, text: new.text }
+    remark = Post { by: Byline(tx, origin), quality: new.quality, text: new.text }
     state.remarks.insert(id, remark)
-    Created(OwnPost(id, remark)).respond()
+    Created(OwnRemark(id, remark)).respond()
   })
 }
 
@@ -54,10 +71,10 @@ fn delete(caller: SignedIn<Text>, request: Request, id: Str) -> Response {
   })
 }
 
-fn list_own(caller: SignedIn<Text>, request: Request, wanted: Wanted) -> Listing<OwnPost> {
+fn list_own(caller: SignedIn<Text>, request: Request, wanted: Wanted) -> Listing<OwnRemark> {
   database.read(request, state => {
     rows = state.remarks.all_with_key(it => it.author, caller.id).reversed()
-    Listing(rows.page(wanted.from, wanted.limit, (id, remark) => OwnPost(id, remark)))
+    Listing(rows.page(wanted.from, wanted.limit, (id, remark) => OwnRemark(id, remark)))
   })
 }
 

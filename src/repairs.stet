@@ -37,7 +37,7 @@ fn set(
     }
 
     id = BuildId { model, build }
-    machines.check_owner(state, tx.user_id, id)
+    _ = machines.owned(state, tx.user_id, id)
     check_kits(state, id, new.kits)
 
     _ = state.machines.update((tx.user_id, id), machine => { machine.repairs = new.kits })

@@ -1,5 +1,5 @@
 import server/scenarios { TestClient, kill, start }
-import ./scenes { Fleet, bearing, fit, fleet, put_kit, with_server }
+import ./scenes { Fleet, answer, ask_about, bearing, fit, fleet, put_kit, remark, with_server }
 
 with scenarios
 
@@ -66,5 +66,23 @@ test "dropping a model from a kit undoes no repair, and allows no new list with 
     expect fit(ann, ["quiet"]).status() == 204
     expect put_kit(admin, "quiet", ["cove"], ["motor", "bearing"], bearing("B")).status() == 204
     expect fit(ann, ["old-motor", "quiet"]).status() == 409 and fitted(ann) == `["quiet"]`
+  })
+}
+
+test "my remarks and answers keep the repairs that they were posted with, and questions have none" {
+  with_server(() => {
+    Fleet { ann, sam, .. } = fleet()
+    expect remark(ann, "aqua", "noise", "It whines.").json_at("repairs") == "[]"
+    _ = fit(ann, ["quiet"])
+    expect remark(ann, "aqua", "noise", "Silent now.").json_at("repairs") == `["quiet"]`
+    expect answer(ann, ask_about(sam, "aqua", "ease", "Easy?"), "aqua", "Yes").status() == 201
+    _ = ask_about(ann, "aqua", "noise", "Loud?")
+    _ = fit(ann, ["old-motor"])
+
+    remarks = ann.get("/me/remarks")
+    expect remarks.json_at("items.0.repairs") == `["quiet"]`
+      and remarks.json_at("items.1.repairs") == "[]"
+    expect ann.get("/me/answers").json_at("items.0.repairs") == `["quiet"]`
+    expect not ann.get("/me/questions").contains("repairs")
   })
 }

@@ -2,7 +2,7 @@
 import server/saved_state { Tx }
 import server/store
 import ./catalog {
-  Build, BuildId, BuildNumber, Code, Kit, max_build_number, Model, Quality, Repairs,
+  Build, BuildId, BuildNumber, Code, Kit, max_build_number, Model, Origin, Quality, Repairs,
 }
 import ./lending
 import ./posts { Answers, Byline, Post, Posts, Question, Questions, RatingKey, Ratings }
@@ -80,6 +80,14 @@ pub fn State.owns(self, member: Str, build: BuildId) -> Bool {
   claim result == (@machines.row((member, build)) is not none)
 
   @machines.has((member, build))
+}
+
+// The member's machine of this build, with its present repairs.
+pub fn State.machine(self, member: Str, build: BuildId) -> Origin? {
+  claim result?.repairs == @machines.row((member, build))?.repairs
+  claim if result is some(origin) { origin.build == build }
+
+  Origin { build, repairs: (try @machines.get((member, build))).repairs }
 }
 
 pub fn State.has_answered(self, member: Str, question: Str) -> Bool {
@@ -276,8 +284,17 @@ pub State is saved_state.Stored {
         before.ratings,
         ((_, build, owner), _, row) => row is none or after.owns(owner, build),
       )
-    kept_only_owners = tx.keeps_rule("only a machine's owner reviews it", only_owners)
+    kept_only_owners =
+      tx.keeps_rule("only a machine's owner reviews it, with its present repairs", only_owners)
     proved require kept_only_owners
+
+    stays_about_its_machine = remarks.all_changes(
+      before.remarks,
+      (_, was, now) => is_same_machine(was?.by, now?.by),
+    ) and answers.all_changes(before.answers, (_, was, now) => is_same_machine(was?.by, now?.by))
+    kept_its_machine =
+      tx.keeps_rule("a post stays about the same build and repairs", stays_about_its_machine)
+    proved require kept_its_machine
 
     only_equivalent = answers.all_new_values(
       before.answers,
@@ -318,6 +335,10 @@ fn is_own(member: Str, was: Byline?, now: Byline?) -> Bool {
   (was is none or was?.author_id == member) and (now is none or now?.author_id == member)
 }
 
+fn is_same_machine(was: Byline?, now: Byline?) -> Bool {
+  was is none or now is none or (was?.build == now?.build and was?.repairs == now?.repairs)
+}
+
 // A withdrawn question is nobody's. It can't be changed, and another rule says when it may go.
 fn is_own_question(member: Str, was: Question?, now: Question?) -> Bool {
   earlier = was else return now?.asked?.author_id == member
@@ -332,4 +353,4 @@ fn State.text_bytes(self, member: Str) -> Int {
     + @answers.sum_by(it => it.author, member)
 }
 
-fn State.is_by_owner(self, by: Byline) -> Bool { @owns(by.author_id, by.build) }
+fn State.is_by_owner(self, by: Byline) -> Bool { @machine(by.author_id, by.build) == by.origin() }

@@ -32,8 +32,8 @@ fn add_kit(edit state: State, code: Code) {
   state.kits.put(code, Kit { name: "Kit", fits: ["aqua"], path: ["motor"], assembly })
 }
 
-fn register(edit state: State, owner: Str, build: BuildId) {
-  state.machines.put((owner, build), Machine { registered_at: Moment.epoch() })
+fn register(edit state: State, owner: Str, build: BuildId, repairs: Repairs = []) {
+  state.machines.put((owner, build), Machine { registered_at: Moment.epoch(), repairs })
 }
 
 fn byline(author: Str) -> Byline {
@@ -210,6 +210,28 @@ test "only a machine's owner reviews it" {
   expect is_allowed("ann", state => rate(edit state, "ann", "ease"))
   expect not is_allowed("bo", state => rate(edit state, "bo"))
   expect not is_allowed("bo", state => state.answers.put("a2", answer_by("bo")))
+}
+
+test "a new post has its machine's present repairs, and an earlier one keeps its own" {
+  var before = sample_state()
+  register(edit before, "ann", aqua, ["quiet"])
+  (id, is_repaired) = (each("r1", "r2"), each(true, false))
+  by = Byline { ..byline("ann"), repairs: if is_repaired { ["quiet"] } else { [] } }
+
+  // "r1" is there already, and was posted before the repair.
+  expect (is_repaired == (id == "r2"))
+    == is_allowed("ann", before: before, state => state.remarks.put(id, Post {
+      ..post_by("ann"),
+      by,
+    }))
+
+  expect (is_repaired == (id == "r2")) == is_allowed("ann", before: before, state => {
+    if id == "r1" {
+      state.answers.put("a1", Answer { ..answer_by("ann"), by })
+    } else {
+      state.answers.put("a2", Answer { ..answer_by("ann", "unanswered"), by })
+    }
+  })
 }
 
 test "an answer comes from a machine that's equivalent to the one asked about" {
