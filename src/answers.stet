@@ -72,8 +72,8 @@ fn add(caller: SignedIn<Text>, request: Request, id: Str, new: NewAnswer) -> Res
 spec fn may_answer(state: State, member: Str, build: BuildId, question_id: Str) -> Bool {
   state.questions.row(question_id) is some(question)
     and question.asked is not none
-    and state.owns(member, build)
-    and lending.is_equivalent(state, build, question.build, question.quality)
+    and state.machine(member, build) is some(origin)
+    and lending.is_equivalent(state, origin, question.build, question.quality)
     and not state.has_answered(member, question_id)
 }
 
@@ -84,7 +84,7 @@ fn check_may_answer(state: State, member: Str, build: BuildId, question_id: Str)
 
   question = error.found(state.open_question(question_id))
   origin = machines.owned(state, member, build)
-  if not lending.are_equivalent(state, build, question.by.build, question.quality) {
+  if not lending.are_equivalent(state, origin, question.by.build, question.quality) {
     fail error.forbidden("That machine's parts differ for this quality.", code: "not_equivalent")
   }
 

@@ -50,10 +50,16 @@ pub fn are_equivalent(ours: Assemblies, theirs: Assemblies, quality: Code) -> Bo
   claim result == same_relevant_parts(ours, theirs, quality)
 
   // Two machines with nothing recorded for a quality have nothing known in common.
-  is_recorded = first_unmatched(ours, Assemblies(), quality) is not none
-  is_recorded
+  is_determined(ours, quality)
     and first_unmatched(ours, theirs, quality) is none
     and first_unmatched(theirs, ours, quality) is none
+}
+
+// Returns whether any of these assemblies determines the quality.
+pub fn is_determined(assemblies: Assemblies, quality: Code) -> Bool {
+  claim result == has_relevant_parts(assemblies, quality)
+
+  first_unmatched(assemblies, Assemblies(), quality) is not none
 }
 
 // Returns the path of a relevant assembly of ours that they lack, that isn't relevant in theirs, or
@@ -113,10 +119,13 @@ fn first_unmatched(
 // Something is relevant to the quality, and at every path, either neither machine has a relevant
 // assembly, or both have the same part in the same revision.
 pub spec fn same_relevant_parts(ours: Assemblies, theirs: Assemblies, quality: Code) -> Bool {
-  (any path: [Code] { relevant_at(ours, path, quality, false) is not none })
-    and every path: [Code] {
-      relevant_at(ours, path, quality, false) == relevant_at(theirs, path, quality, false)
-    }
+  has_relevant_parts(ours, quality) and every path: [Code] {
+    relevant_at(ours, path, quality, false) == relevant_at(theirs, path, quality, false)
+  }
+}
+
+pub spec fn has_relevant_parts(assemblies: Assemblies, quality: Code) -> Bool {
+  any path: [Code] { relevant_at(assemblies, path, quality, false) is not none }
 }
 
 // The part and revision at this path, if there's an assembly there and it's relevant.

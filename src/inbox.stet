@@ -1,10 +1,10 @@
 // The questions that are sent to an owner. An inbox is worked out when it's read, so it has the
-// questions from before they registered, and follows corrections to the catalog.
+// questions from before they registered, and follows their repairs and corrections to the catalog.
 import json { Json }
 import server/http { Request, SignedIn }
 import server/verbs { Verbs }
-import ./catalog { BuildId, Code }
-import ./lending
+import ./catalog { BuildId, Code, Origin }
+import ./lending { Assembled }
 import ./paging { Listing, Wanted }
 import ./posts { Question }
 import ./state { database, State }
@@ -55,14 +55,18 @@ fn shown(state: State, member: Str, wanted: Wanted) -> Listing<Invitation> {
 type Inbox {
   state: read State,
   member: Text,
-  owned: List<BuildId>,
+  owned: List<Assembled>,
   compared: Map<(BuildId, Code), BuildId?> = Map(),
 }
-  claim every build: BuildId { @owned.has(build) == @state.owns(@member, build) }
+  claim are_owned(@owned, @state, @member)
   claim every key, found in @compared { is_qualifying(found, @state, @owned, key.0, key.1) }
 
 fn Inbox.new(state: State, member: Str) -> Inbox {
-  Inbox { state, member, owned: state.machines.all().under(member).keys().map(key => key.1) }
+  owned = state.machines.all().under(member).to_list().map((((_, build), machine)) => {
+    Assembled(state, Origin { build, repairs: machine.repairs })
+  })
+
+  Inbox { state, member, owned }
 }
 
 // Returns none if the question isn't sent to this member.
@@ -87,13 +91,18 @@ fn Inbox.invitation(edit self, id: Str, question: Question) -> Invitation? {
 }
 
 // Returns one of these machines that's equivalent to the build asked about, and that very build if
-// it's among them.
-fn qualifying(state: State, owned: [BuildId], asked: BuildId, quality: Code) -> BuildId? {
-  claim is_qualifying(result, state, owned, asked, quality)
+// it's one of those.
+fn qualifying(state: State, owned: [Assembled], asked: BuildId, quality: Code) -> BuildId? {
+  claim if every machine in owned { machine.is_true_of(state) } {
+    is_qualifying(result, state, owned, asked, quality)
+  }
 
-  if owned.has(asked) { return asked }
   for machine in owned {
-    if lending.are_equivalent(state, machine, asked, quality) { return machine }
+    if machine.origin.build == asked and machine.is_like(state, asked, quality) { return asked }
+  }
+
+  for machine in owned {
+    if machine.is_like(state, asked, quality) { return machine.origin.build }
   }
 
   none
@@ -111,8 +120,8 @@ spec fn is_sent(state: State, member: Str, id: Str, question: Question) -> Bool 
 }
 
 spec fn can_answer_from(state: State, member: Str, machine: BuildId, question: Question) -> Bool {
-  state.owns(member, machine)
-    and lending.is_equivalent(state, machine, question.build, question.quality)
+  state.machine(member, machine) is some(origin)
+    and lending.is_equivalent(state, origin, question.build, question.quality)
 }
 
 // It has the question's own words and model, and a machine whose answer would be accepted.
@@ -136,15 +145,31 @@ spec fn Named.names(self, id: BuildId, state: State) -> Bool {
   @model == id.model and @build == id.build and state.models.row(id.model)?.name == @name
 }
 
+// These are all of the member's machines, with their present repairs.
+spec fn are_owned(owned: [Assembled], state: State, member: Str) -> Bool {
+  (every machine in owned {
+    machine.is_true_of(state) and state.machine(member, machine.origin.build) == machine.origin
+  })
+    and every build: BuildId {
+      if state.owns(member, build) {
+        any machine in owned { machine.origin.build == build }
+      }
+    }
+}
+
 spec fn is_qualifying(
   found: BuildId?,
   state: State,
-  owned: [BuildId],
+  owned: [Assembled],
   asked: BuildId,
   quality: Code,
 ) -> Bool {
   match found {
-    some(machine) => owned.has(machine) and lending.is_equivalent(state, machine, asked, quality)
-    none => every machine in owned { not lending.is_equivalent(state, machine, asked, quality) }
+    some(build) => any machine in owned {
+      machine.origin.build == build and lending.is_equivalent(state, machine.origin, asked, quality)
+    }
+    none => every machine in owned {
+      not lending.is_equivalent(state, machine.origin, asked, quality)
+    }
   }
 }

@@ -1,7 +1,7 @@
 import server/scenarios { TestClient }
 import ./scenes {
-  answer, ask_about, column, owner_of, post_build, put_build, record_range, sign_up, washer,
-  with_server,
+  Fleet, answer, ask_about, column, fit, fleet, put_kit, owner_of, post_build, put_build,
+  record_range, sign_up, washer, with_server,
 }
 
 with scenarios
@@ -51,5 +51,55 @@ test "an inbox follows revisions, corrections and what's still owned" {
 
     expect ann.delete("/me/machines/aqua/1").status() == 204
     expect questions_for(ann).is_empty()
+  })
+}
+
+test "an inbox and the right to answer go by the machine's present repairs" {
+  with_server(() => {
+    Fleet { ann, sam, .. } = fleet()
+    cove = ask_about(sam, "cove", "noise", "Cove?")
+    brook = ask_about(sam, "brook", "noise", "Brook?")
+    _ = sam.post("/questions", `{"model":"aqua","build":1,"quality":"looks","text":"Looks?"}`)
+    expect questions_for(ann) == ["Looks?", "Cove?"]
+
+    _ = fit(ann, ["quiet"])
+    expect questions_for(ann) == ["Looks?", "Brook?"]
+    expect answer(ann, cove, "aqua", "Loud").status() == 403
+    expect answer(ann, brook, "aqua", "Quiet").status() == 201
+
+    _ = fit(ann, [])
+    expect questions_for(ann) == ["Looks?", "Cove?"]
+  })
+}
+
+test "a repaired machine doesn't answer for its own build's other parts" {
+  with_server(() => {
+    Fleet { ann, sam, .. } = fleet()
+    reply = sam.post("/questions", `{"model":"aqua","build":1,"quality":"noise","text":"Loud?"}`)
+    expect ann.put("/me/machines/cove/1", "").status() == 204
+    expect column(ann.get("/me/inbox"), "answer_from.model") == ["aqua"]
+
+    _ = fit(ann, ["quiet"])
+    expect column(ann.get("/me/inbox"), "answer_from.model") == ["cove"]
+    expect answer(ann, reply.text_at("id"), "aqua", "No").status() == 403
+  })
+}
+
+test "a kit that adds or removes all that determines a quality ends the match with its build" {
+  with_server(() => {
+    Fleet { admin, ann, sam, .. } = fleet()
+    for quality in ["ease", "looks", "noise"] {
+      body = `{"model":"aqua","build":1,"quality":"WORD","text":"WORD"}`.replace("WORD", quality)
+      expect sam.post("/questions", body).status() == 201
+    }
+
+    _ = put_kit(
+      admin,
+      "fascia",
+      ["aqua"],
+      ["panel"],
+      `{"part":"DIAL","revision":"A","determines":["looks"]}`,
+    )
+    expect fit(ann, ["fascia"]).status() == 204 and questions_for(ann) == ["noise"]
   })
 }

@@ -1,9 +1,10 @@
 // Which builds' posts belong on a page. Remarks, ratings, questions and answers all go by this,
 // which depends only on the catalog, so it can't favor the kind ones.
 import json { Json }
-import ./catalog { BuildId, Code }
-import ./design
+import ./catalog { BuildId, Code, Origin }
+import ./design { Assemblies }
 import ./posts { Byline }
+import ./repairs
 import ./state { State }
 
 // What a reader is told about where a post came from. A remark, rating or answer that's borrowed
@@ -19,7 +20,7 @@ pub fn Source.new(state: State, origin: BuildId, page: BuildId, quality: Code) -
     name: state.model_name(origin),
     build: origin.build,
     borrowed: origin.model != page.model,
-    same_parts: are_equivalent(state, origin, page, quality),
+    same_parts: are_equivalent(state, origin.as_built(), page, quality),
   }
 }
 
@@ -60,14 +61,35 @@ pub fn Scope.show(self, id: Str, by: Byline, text: Str) -> ShownPost? {
   ShownPost { id, author: by.author_name, text, posted_at: by.posted_at, source }
 }
 
-// Returns whether an owner of one build can speak for the other. They always can for their own.
-pub fn are_equivalent(state: State, one: BuildId, other: BuildId, quality: Code) -> Bool {
+// Returns whether an owner of this machine can speak for the other build, as built.
+pub fn are_equivalent(state: State, one: Origin, other: BuildId, quality: Code) -> Bool {
   claim result == is_equivalent(state, one, other, quality)
 
-  if one == other { return true }
-  ours = state.builds.get(one) else return false
-  theirs = state.builds.get(other) else return false
-  design.are_equivalent(ours.assemblies, theirs.assemblies, quality)
+  Assembled(state, one).is_like(state, other, quality)
+}
+
+// A machine with its kits fitted, to compare with many builds. It has no parts if a correction has
+// left one of those kits without its path.
+pub type Assembled { pub readonly origin: Origin, parts: Frozen<Assemblies>? }
+
+pub fn Assembled.new(state: State, origin: Origin) -> Assembled {
+  claim result.origin == origin and result.is_true_of(state)
+
+  Assembled { origin, parts: repairs.parts_of(state, origin.build, origin.repairs) }
+}
+
+pub fn Assembled.is_like(self, state: State, other: BuildId, quality: Code) -> Bool {
+  claim if @is_true_of(state) { result == is_equivalent(state, @origin, other, quality) }
+
+  is_own_build = @origin.build == other
+  if is_own_build and @origin.repairs.is_empty() { return true }
+
+  ours = @parts else return false
+  theirs = (state.builds.get(other) else return false).assemblies
+  design.are_equivalent(ours, theirs, quality)
+    or (is_own_build
+      and not design.is_determined(ours, quality)
+      and not design.is_determined(theirs, quality))
 }
 
 // ## The rule, for claims
@@ -78,16 +100,25 @@ pub spec fn Scope.is_true_of(self, state: State) -> Bool {
   }) and every origin, source in @sources { describes(source, state, origin, @page, @quality) }
 }
 
-pub spec fn is_equivalent(state: State, one: BuildId, other: BuildId, quality: Code) -> Bool {
-  one == other
-    or (state.builds.row(one) is some(ours)
+pub spec fn Assembled.is_true_of(self, state: State) -> Bool {
+  identical(@parts, repairs.parts_of(state, @origin.build, @origin.repairs))
+}
+
+// It's that build as built, or has the same relevant parts as repaired, or it's of that build and
+// has no relevant parts either way.
+pub spec fn is_equivalent(state: State, one: Origin, other: BuildId, quality: Code) -> Bool {
+  (one.build == other and one.repairs.size == 0)
+    or (repairs.parts_of(state, one.build, one.repairs) is some(ours)
       and state.builds.row(other) is some(theirs)
-      and design.same_relevant_parts(ours.assemblies, theirs.assemblies, quality))
+      and (design.same_relevant_parts(ours, theirs.assemblies, quality)
+        or (one.build == other
+          and not design.has_relevant_parts(ours, quality)
+          and not design.has_relevant_parts(theirs.assemblies, quality))))
 }
 
 pub spec fn applies(state: State, origin: BuildId, page: BuildId, quality: Code) -> Bool {
   state.builds.row(origin) is not none
-    and (origin.model == page.model or is_equivalent(state, origin, page, quality))
+    and (origin.model == page.model or is_equivalent(state, origin.as_built(), page, quality))
 }
 
 pub spec fn describes(
@@ -101,7 +132,7 @@ pub spec fn describes(
     and source.build == origin.build
     and (state.models.row(origin.model) is some(model) and source.name == model.name)
     and source.borrowed == (origin.model != page.model)
-    and source.same_parts == is_equivalent(state, origin, page, quality)
+    and source.same_parts == is_equivalent(state, origin.as_built(), page, quality)
 }
 
 // The post applies to the page, and is shown with its own words, author and model.

@@ -138,9 +138,9 @@ fn counted_votes(state: State, scope: Scope) -> List<Vote> {
     every vote in result {
       every build: BuildId {
         if state.builds.row(build) is not none
-            and lending.is_equivalent(state, build, scope.page, scope.quality)
+            and lending.is_equivalent(state, build.as_built(), scope.page, scope.quality)
             and state.ratings.row((scope.quality, build, vote.owner)) is not none {
-          lending.is_equivalent(state, vote.build, scope.page, scope.quality)
+          lending.is_equivalent(state, vote.build.as_built(), scope.page, scope.quality)
         }
       }
     }
@@ -257,8 +257,10 @@ spec fn stands_for(
   page: BuildId,
   quality: Code,
 ) -> Bool {
-  has_same_parts = lending.is_equivalent(state, vote.build, page, quality)
-  if has_same_parts != lending.is_equivalent(state, build, page, quality) { return has_same_parts }
+  has_same_parts = lending.is_equivalent(state, vote.build.as_built(), page, quality)
+  if has_same_parts != lending.is_equivalent(state, build.as_built(), page, quality) {
+    return has_same_parts
+  }
 
   match (vote.build.model == page.model, build.model == page.model) {
     (true, false) => true

@@ -298,11 +298,11 @@ pub State is saved_state.Stored {
 
     only_equivalent = answers.all_new_values(
       before.answers,
-      row => (row.question, row.by.build),
-      ((id, build)) => {
+      row => (row.question, row.by.origin()),
+      ((id, origin)) => {
         questions.get(id) is some(question)
           and question.asked is not none
-          and lending.are_equivalent(after, build, question.build, question.quality)
+          and lending.are_equivalent(after, origin, question.build, question.quality)
       },
     )
 

@@ -1,7 +1,7 @@
 // These tests break each rule in `State.rules` on purpose. The routes never do, so nothing else
 // would notice if a rule were weakened or removed.
 
-import ./design { Assembly }
+import ./design { Assemblies, Assembly }
 import ./posts { Answer, Rating }
 
 const aqua = BuildId { model: "aqua", build: 1 }
@@ -213,7 +213,9 @@ test "only a machine's owner reviews it" {
 }
 
 test "a new post has its machine's present repairs, and an earlier one keeps its own" {
-  var before = sample_state()
+  var before = sample_state(), assemblies = Assemblies()
+  assemblies["motor"] = Assembly { part: "M1", revision: "A" }
+  before.builds.put(aqua, Build { assemblies: Frozen.of(assemblies) })
   register(edit before, "ann", aqua, ["quiet"])
   (id, is_repaired) = (each("r1", "r2"), each(true, false))
   by = Byline { ..byline("ann"), repairs: if is_repaired { ["quiet"] } else { [] } }
@@ -240,6 +242,15 @@ test "an answer comes from a machine that's equivalent to the one asked about" {
     add_model(edit state, build)
     register(edit state, "eve", build)
     state.answers.put("a2", Answer { ..answer_by("eve"), by: Byline { ..byline("eve"), build } })
+  })
+}
+
+test "an answer comes from a machine that's equivalent as repaired" {
+  // The build has no motor for the kit to replace.
+  by = Byline { ..byline("bo"), repairs: if each(true, false) { ["quiet"] } else { [] } }
+  expect by.repairs.is_empty() == is_allowed("bo", state => {
+    register(edit state, "bo", aqua, by.repairs)
+    state.answers.put("a2", Answer { ..answer_by("bo"), by })
   })
 }
 
