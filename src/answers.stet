@@ -30,7 +30,7 @@ data OwnAnswer is Json {
 }
 
 fn OwnAnswer.new(id: Str, answer: Answer) -> OwnAnswer {
-  Answer { by, question, text } = answer
+  Answer { by, question, text, .. } = answer
   OwnAnswer {
     id,
     question,
@@ -63,7 +63,8 @@ fn add(caller: SignedIn<Text>, request: Request, id: Str, new: NewAnswer) -> Res
     origin = check_may_answer(state, tx.user_id, build, id)
 
     answer_id = tx.new_id()
-    answer = Answer { by: Byline(tx, origin), question: id, text: new.text }
+    quality = state.questions.get(id)?.quality
+    answer = Answer { by: Byline(tx, origin), question: id, text: new.text, quality }
     state.answers.insert(answer_id, answer)
     Created(OwnAnswer(answer_id, answer)).respond()
   })
@@ -130,9 +131,11 @@ pub fn shown(state: State, scope: Scope, question_id: Str, wanted: Wanted) -> Li
   rows = state.answers.all_with_key(it => it.question, question_id)
   paging.newest_first(rows, wanted, (id, answer) => {
     // Only its machine decides whether an answer is listed, and not its words or its author.
-    claim (result is not none) == scope.sources.has(answer.by.build)
+    claim if scope.is_true_of(state) {
+      (result is not none) == lending.applies(state, answer.by.origin(), scope.page, scope.quality)
+    }
 
-    scope.show(id, answer.by, answer.text)
+    scope.show(state, id, answer.by, answer.text)
   })
 }
 
@@ -143,7 +146,7 @@ pub fn has_any(state: State, scope: Scope, question_id: Str) -> Bool {
   }
 
   for row in state.answers.all_with_key(it => it.question, question_id) {
-    if scope.sources.has(row.value().by.build) { return true }
+    if scope.source(state, row.value().by.origin()) is not none { return true }
   }
 
   false
@@ -153,7 +156,7 @@ pub spec fn any_applies(state: State, question_id: Str, page: BuildId, quality: 
   any id: Text {
     state.answers.row(id) is some(answer)
       and answer.question == question_id
-      and lending.applies(state, answer.by.build, page, quality)
+      and lending.applies(state, answer.by.origin(), page, quality)
   }
 }
 

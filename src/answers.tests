@@ -24,7 +24,7 @@ test "only an owner of an equivalent machine answers, and the answer names that 
     expect anonymous()
         .get("/models/aqua")
         .json_at("qualities.1.questions.items.0.answers.items.0.source")
-      == `{"model":"brook","name":"Brook","build":1,"borrowed":true,"same_parts":true}`
+      == `{"model":"brook","name":"Brook","build":1,"repairs":[],"borrowed":true,"same_parts":true}`
     expect column(answers_on("brook", id), "text") == ["Yes"]
     expect answers_on("creek", id).status() == 404
   })
@@ -70,7 +70,7 @@ test "an answer stays on its own model's page when the sibling asked about stops
     (page, question) = (anonymous().get("/models/brook"), "qualities.1.questions.items.0")
     expect page.text_at("{question}.answers.items.0.text") == "Deafening"
     expect page.json_at("{question}.source")
-      == `{"model":"aqua","name":"Aqua","build":1,"borrowed":true,"same_parts":false}`
+      == `{"model":"aqua","name":"Aqua","build":1,"repairs":[],"borrowed":true,"same_parts":false}`
     expect column(answers_on("brook", id), "text") == ["Deafening"]
     expect answers_on("creek", id).status() == 404
   })

@@ -1,52 +1,89 @@
-// Which builds' posts belong on a page. Remarks, ratings, questions and answers all go by this,
+// Which machines' posts belong on a page. Remarks, ratings, questions and answers all go by this,
 // which depends only on the catalog, so it can't favor the kind ones.
 import json { Json }
-import ./catalog { BuildId, Code, Origin }
+import ./catalog { BuildId, Code, Origin, Repairs }
 import ./design { Assemblies }
 import ./posts { Byline }
 import ./repairs
 import ./state { State }
 
 // What a reader is told about where a post came from. A remark, rating or answer that's borrowed
-// always has the same parts. One of the page's own model may be about a build with other parts.
-pub data Source { model: Text, name: Text, build: Int, borrowed: Bool, same_parts: Bool }
+// always has the same parts. One of the page's own model may be about a machine with other parts.
+pub data Source {
+  model: Text,
+  name: Text,
+  build: Int,
+  repairs: Repairs,
+  borrowed: Bool,
+  same_parts: Bool,
+}
+
 pub Source is Json
 
-pub fn Source.new(state: State, origin: BuildId, page: BuildId, quality: Code) -> Source {
+pub fn Source.new(state: State, origin: Origin, page: BuildId, quality: Code) -> Source {
   claim describes(result, state, origin, page, quality)
 
   Source {
-    model: origin.model,
-    name: state.model_name(origin),
-    build: origin.build,
-    borrowed: origin.model != page.model,
-    same_parts: are_equivalent(state, origin.as_built(), page, quality),
+    model: origin.build.model,
+    name: state.model_name(origin.build),
+    build: origin.build.build,
+    repairs: origin.repairs,
+    borrowed: origin.build.model != page.model,
+    same_parts: are_equivalent(state, origin, page, quality),
   }
 }
 
-// The builds whose posts about `quality` belong on the page of build `page`. It's worked out for
+// Returns none if this machine's posts don't belong on the page.
+fn source_on(state: State, origin: Origin, page: BuildId, quality: Code) -> Source? {
+  claim is_verdict(result, state, origin, page, quality)
+
+  if not state.builds.has(origin.build) { return none }
+  source = Source(state, origin, page, quality)
+  if source.same_parts or not source.borrowed { source } else { none }
+}
+
+// The machines whose posts about `quality` belong on the page of build `page`. It's worked out for
 // each request and never saved, so it can't outlast a correction.
 pub type Scope {
   pub readonly page: BuildId,
   pub readonly quality: Code,
-  pub readonly sources: Map<BuildId, Source>,
+  pub readonly as_built: Map<BuildId, Source>,
+
+  // Many posts are about the same repaired machine, which is only compared once. This just saves
+  // time, since one that's missing is compared when it's met.
+  repaired: Map<Origin, Source?>,
 }
 
 pub fn Scope.new(state: State, page: BuildId, quality: Code) -> Scope {
   claim result.page == page and result.quality == quality and result.is_true_of(state)
 
-  var sources = Map<BuildId, Source>()
+  var as_built = Map<BuildId, Source>()
   builds = state.builds.all().keys()
-  for done, origin in builds {
+  for done, build in builds {
     invariant every id: BuildId {
-      sources.has(id) == (builds[..done].has(id) and applies(state, id, page, quality))
+      as_built.has(id) == (builds[..done].has(id) and applies(state, id.as_built(), page, quality))
     }
 
-    source = Source(state, origin, page, quality)
-    if source.same_parts or not source.borrowed { sources[origin] = source }
+    if source_on(state, build.as_built(), page, quality) is some(source) {
+      as_built[build] = source
+    }
   }
 
-  Scope { page, quality, sources }
+  var repaired = Map<Origin, Source?>()
+  for origin in state.repaired_origins(quality) {
+    repaired[origin] = source_on(state, origin, page, quality)
+  }
+
+  Scope { page, quality, as_built, repaired }
+}
+
+// Returns none if this machine's posts don't belong on the page.
+pub fn Scope.source(self, state: State, origin: Origin) -> Source? {
+  claim if @is_true_of(state) { is_verdict(result, state, origin, @page, @quality) }
+
+  if origin.repairs.is_empty() { return @as_built.get(origin.build) }
+  if @repaired.get(origin) is some(known) { return known }
+  source_on(state, origin, @page, @quality)
 }
 
 // A remark or an answer as it appears on a page.
@@ -54,10 +91,12 @@ pub data ShownPost { id: Text, author: Text, text: Text, posted_at: Moment, sour
 pub ShownPost is Json
 
 // Returns none if the post doesn't belong on the page.
-pub fn Scope.show(self, id: Str, by: Byline, text: Str) -> ShownPost? {
-  claim (result is not none) == @sources.has(by.build)
+pub fn Scope.show(self, state: State, id: Str, by: Byline, text: Str) -> ShownPost? {
+  claim if @is_true_of(state) {
+    (result is not none) == applies(state, by.origin(), @page, @quality)
+  }
 
-  source = try @sources.get(by.build)
+  source = try @source(state, by.origin())
   ShownPost { id, author: by.author_name, text, posted_at: by.posted_at, source }
 }
 
@@ -95,9 +134,25 @@ pub fn Assembled.is_like(self, state: State, other: BuildId, quality: Code) -> B
 // ## The rule, for claims
 
 pub spec fn Scope.is_true_of(self, state: State) -> Bool {
-  (every origin: BuildId {
-    @sources.has(origin) == applies(state, origin, @page, @quality)
-  }) and every origin, source in @sources { describes(source, state, origin, @page, @quality) }
+  (every build: BuildId {
+    @as_built.has(build) == applies(state, build.as_built(), @page, @quality)
+  })
+    and (every build, source in @as_built {
+      describes(source, state, build.as_built(), @page, @quality)
+    })
+    and every origin, known in @repaired { is_verdict(known, state, origin, @page, @quality) }
+}
+
+// There's a source just if the machine's posts apply, and it's true.
+spec fn is_verdict(
+  found: Source?,
+  state: State,
+  origin: Origin,
+  page: BuildId,
+  quality: Code,
+) -> Bool {
+  (found is not none) == applies(state, origin, page, quality)
+    and if found is some(source) { describes(source, state, origin, page, quality) }
 }
 
 pub spec fn Assembled.is_true_of(self, state: State) -> Bool {
@@ -116,26 +171,27 @@ pub spec fn is_equivalent(state: State, one: Origin, other: BuildId, quality: Co
           and not design.has_relevant_parts(theirs.assemblies, quality))))
 }
 
-pub spec fn applies(state: State, origin: BuildId, page: BuildId, quality: Code) -> Bool {
-  state.builds.row(origin) is not none
-    and (origin.model == page.model or is_equivalent(state, origin.as_built(), page, quality))
+pub spec fn applies(state: State, origin: Origin, page: BuildId, quality: Code) -> Bool {
+  state.builds.row(origin.build) is not none
+    and (origin.build.model == page.model or is_equivalent(state, origin, page, quality))
 }
 
 pub spec fn describes(
   source: Source,
   state: State,
-  origin: BuildId,
+  origin: Origin,
   page: BuildId,
   quality: Code,
 ) -> Bool {
-  source.model == origin.model
-    and source.build == origin.build
-    and (state.models.row(origin.model) is some(model) and source.name == model.name)
-    and source.borrowed == (origin.model != page.model)
-    and source.same_parts == is_equivalent(state, origin.as_built(), page, quality)
+  source.model == origin.build.model
+    and source.build == origin.build.build
+    and source.repairs == origin.repairs
+    and (state.models.row(origin.build.model) is some(model) and source.name == model.name)
+    and source.borrowed == (origin.build.model != page.model)
+    and source.same_parts == is_equivalent(state, origin, page, quality)
 }
 
-// The post applies to the page, and is shown with its own words, author and model.
+// The post applies to the page, and is shown with its own words, author, model and repairs.
 pub spec fn ShownPost.is_rightly_shown(
   self,
   by: Byline,
@@ -146,6 +202,6 @@ pub spec fn ShownPost.is_rightly_shown(
 ) -> Bool {
   @text == text
     and @author == by.author_name
-    and applies(state, by.build, page, quality)
-    and describes(@source, state, by.build, page, quality)
+    and applies(state, by.origin(), page, quality)
+    and describes(@source, state, by.origin(), page, quality)
 }

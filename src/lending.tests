@@ -16,25 +16,68 @@ fn listed(model: Code, build: BuildNumber, quality: Code) -> List<Source> {
   add(edit state, "aqua", 2, "B")
   add(edit state, "brook", 1, "A")
   add(edit state, "creek", 1, "B")
-  Scope(state, BuildId { model, build }, quality).sources.values()
+  Scope(state, BuildId { model, build }, quality).as_built.values()
 }
 
 test "a page draws on all its model's builds, and on the siblings that match its own build" {
   expect listed("aqua", 2, "noise") == [
-    Source { model: "aqua", name: "The aqua", build: 1, borrowed: false, same_parts: false },
-    Source { model: "aqua", name: "The aqua", build: 2, borrowed: false, same_parts: true },
-    Source { model: "creek", name: "The creek", build: 1, borrowed: true, same_parts: true },
+    Source {
+      model: "aqua",
+      name: "The aqua",
+      build: 1,
+      repairs: [],
+      borrowed: false,
+      same_parts: false,
+    },
+    Source {
+      model: "aqua",
+      name: "The aqua",
+      build: 2,
+      repairs: [],
+      borrowed: false,
+      same_parts: true,
+    },
+    Source {
+      model: "creek",
+      name: "The creek",
+      build: 1,
+      repairs: [],
+      borrowed: true,
+      same_parts: true,
+    },
   ]
 }
 
 test "a sibling lends only the build that matches" {
   expect listed("brook", 1, "noise") == [
-    Source { model: "aqua", name: "The aqua", build: 1, borrowed: true, same_parts: true },
-    Source { model: "brook", name: "The brook", build: 1, borrowed: false, same_parts: true },
+    Source {
+      model: "aqua",
+      name: "The aqua",
+      build: 1,
+      repairs: [],
+      borrowed: true,
+      same_parts: true,
+    },
+    Source {
+      model: "brook",
+      name: "The brook",
+      build: 1,
+      repairs: [],
+      borrowed: false,
+      same_parts: true,
+    },
   ]
 }
 
 test "a quality that nothing determines has only the model's own posts" {
-  expect listed("brook", 1, "ease")
-    == [Source { model: "brook", name: "The brook", build: 1, borrowed: false, same_parts: true }]
+  expect listed("brook", 1, "ease") == [
+    Source {
+      model: "brook",
+      name: "The brook",
+      build: 1,
+      repairs: [],
+      borrowed: false,
+      same_parts: true,
+    },
+  ]
 }

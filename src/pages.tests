@@ -36,9 +36,9 @@ test "a page names the model that each remark was written about" {
     expect page.text_at("name") == "Brook" and page.text_at("qualities.1.name") == "Noise"
     expect page.text_at("qualities.1.remarks.items.1.author") == "ann"
     expect page.json_at("qualities.1.remarks.items.0.source")
-      == `{"model":"brook","name":"Brook","build":1,"borrowed":false,"same_parts":true}`
+      == `{"model":"brook","name":"Brook","build":1,"repairs":[],"borrowed":false,"same_parts":true}`
     expect page.json_at("qualities.1.remarks.items.1.source")
-      == `{"model":"aqua","name":"Aqua","build":1,"borrowed":true,"same_parts":true}`
+      == `{"model":"aqua","name":"Aqua","build":1,"repairs":[],"borrowed":true,"same_parts":true}`
   })
 }
 

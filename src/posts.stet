@@ -31,12 +31,19 @@ pub fn Byline.check_author(self, member: Str) {
 
 // A remark, or a question as it was asked.
 pub data Post { by: Byline, quality: Code, text: Words }
-pub data PostIndexes { author: store.Index<Text>, quality: store.Index<Text> }
+
+// Each `repaired` index has the posts about repaired machines, by quality.
+pub data PostIndexes {
+  author: store.Index<Text>,
+  quality: store.Index<Text>,
+  repaired: store.Index<Text>,
+}
 
 pub PostIndexes is store.Indexes<Text, Post> {
   fn add_keys(edit self, _id: Text, post: Post) {
     @author.add_amount(post.by.author_id, post.text.size)
     @quality.add(post.quality)
+    if not post.by.repairs.is_empty() { @repaired.add(post.quality) }
   }
 }
 
@@ -98,13 +105,15 @@ pub RatingIndexes is store.Indexes<RatingKey, Rating> {
 
 pub type Ratings = store.Table<RatingKey, Rating, store.InMemory, RatingIndexes>
 
-// Its question may be missing, since earlier releases deleted one that was withdrawn.
-pub data Answer { by: Byline, question: Text, text: Words }
+// Its question may be missing, since earlier releases deleted one that was withdrawn. Nor did they
+// save its question's `quality`, which is only here for the index.
+pub data Answer { by: Byline, question: Text, text: Words, quality: Code? = none }
 
 pub data AnswerIndexes {
   author: store.Index<Text>,
   question: store.Index<Text>,
   author_and_question: store.Index<(Text, Text)>,
+  repaired: store.Index<Text>,
 }
 
 pub AnswerIndexes is store.Indexes<Text, Answer> {
@@ -112,6 +121,9 @@ pub AnswerIndexes is store.Indexes<Text, Answer> {
     @author.add_amount(answer.by.author_id, answer.text.size)
     @question.add(answer.question)
     @author_and_question.add_unique((answer.by.author_id, answer.question))
+    if answer.quality is some(quality) and not answer.by.repairs.is_empty() {
+      @repaired.add(quality)
+    }
   }
 }
 

@@ -166,7 +166,13 @@ fn show(state: State, scope: Scope, id: Str, question: Question) -> ShownQuestio
   claim if scope.is_true_of(state) and result is some(item) {
     item.text == question.asked?.text
       and item.author == question.asked?.author_name
-      and lending.describes(item.source, state, question.build, scope.page, scope.quality)
+      and lending.describes(
+        item.source,
+        state,
+        question.build.as_built(),
+        scope.page,
+        scope.quality,
+      )
   }
 
   if not is_listed(state, scope, id, question) { return none }
@@ -177,7 +183,8 @@ fn show(state: State, scope: Scope, id: Str, question: Question) -> ShownQuestio
     author: asked?.author_name,
     text: asked?.text,
     posted_at,
-    source: scope.sources.get(build) else Source(state, build, scope.page, scope.quality),
+    source: scope.as_built.get(build)
+      else Source(state, build.as_built(), scope.page, scope.quality),
     answers: answers.shown(state, scope, id, newest_answers),
   }
 }
@@ -190,7 +197,7 @@ pub fn is_listed(state: State, scope: Scope, id: Str, question: Question) -> Boo
     result == belongs(state, id, question, scope.page, scope.quality)
   }
 
-  (question.asked is not none and scope.sources.has(question.build))
+  (question.asked is not none and scope.as_built.has(question.build))
     or answers.has_any(state, scope, id)
 }
 
@@ -201,7 +208,7 @@ pub spec fn belongs(
   page: BuildId,
   quality: Code,
 ) -> Bool {
-  (question.asked is not none and lending.applies(state, question.build, page, quality))
+  (question.asked is not none and lending.applies(state, question.build.as_built(), page, quality))
     or answers.any_applies(state, id, page, quality)
 }
 
@@ -216,5 +223,5 @@ spec fn is_rightly_shown(
   belongs(state, item.id, question, page, quality)
     and item.text == question.asked?.text
     and item.author == question.asked?.author_name
-    and lending.describes(item.source, state, question.build, page, quality)
+    and lending.describes(item.source, state, question.build.as_built(), page, quality)
 }

@@ -99,18 +99,18 @@ pub fn summary(state: State, scope: Scope) -> Summary {
 fn shares_of(votes: [Vote], scope: Scope) -> List<Share> {
   claim every share in result {
     any vote in votes {
-      scope.sources.get(vote.build) == some(share.source)
+      scope.as_built.get(vote.build) == some(share.source)
         and share.owners == votes.count(other => other.build == vote.build)
     }
   }
 
   claim every vote in votes {
-    if scope.sources.get(vote.build) is some(source) {
+    if scope.as_built.get(vote.build) is some(source) {
       any share in result { share.source == source }
     }
   }
 
-  claim if every build, source in scope.sources {
+  claim if every build, source in scope.as_built {
     source.model == build.model and source.build == build.build
   } {
     every i in 0..result.size {
@@ -125,7 +125,7 @@ fn shares_of(votes: [Vote], scope: Scope) -> List<Share> {
 
   prove every build, group in by_build { group.size == votes.count(vote => vote.build == build) }
   prove every build, group in by_build { votes.has(group[0]) and group[0].build == build }
-  scope.sources.filter_map((build, source) => {
+  scope.as_built.filter_map((build, source) => {
     Share { source, owners: (try by_build.get(build)).size }
   })
 }
@@ -152,18 +152,20 @@ fn counted_votes(state: State, scope: Scope) -> List<Vote> {
 // Every rating in the scope, high or low, and no others.
 fn votes_in(state: State, scope: Scope) -> List<Vote> {
   claim every vote in result {
-    scope.sources.get(vote.build) is some(source)
+    scope.as_built.get(vote.build) is some(source)
       and vote.same_parts == source.same_parts
       and vote.is_borrowed == source.borrowed
       and is_saved(vote, state, scope.quality)
   }
 
   claim every build: BuildId {
-    if scope.sources.has(build) { has_all_of(result, state, scope.quality, build) }
+    if scope.as_built.has(build) { has_all_of(result, state, scope.quality, build) }
   }
 
   var votes = List<Vote>()
-  for build, source in scope.sources { votes.append(votes_on(state, scope.quality, build, source)) }
+  for build, source in scope.as_built {
+    votes.append(votes_on(state, scope.quality, build, source))
+  }
 
   votes
 }
@@ -213,13 +215,13 @@ spec fn are_shares(
 ) -> Bool {
   (every share in shares {
     any vote in votes {
-      lending.describes(share.source, state, vote.build, page, quality)
+      lending.describes(share.source, state, vote.build.as_built(), page, quality)
         and share.owners == votes.count(other => other.build == vote.build)
     }
   })
     and (every vote in votes {
       any share in shares {
-        lending.describes(share.source, state, vote.build, page, quality)
+        lending.describes(share.source, state, vote.build.as_built(), page, quality)
       }
     })
     and every i in 0..shares.size {
@@ -233,11 +235,12 @@ spec fn are_counted(votes: [Vote], state: State, page: BuildId, quality: Code) -
     every j in 0..i { votes[i].owner != votes[j].owner }
   })
     and (every vote in votes {
-      is_saved(vote, state, quality) and lending.applies(state, vote.build, page, quality)
+      is_saved(vote, state, quality)
+        and lending.applies(state, vote.build.as_built(), page, quality)
     })
     and every build: BuildId {
       every owner: Text {
-        if lending.applies(state, build, page, quality)
+        if lending.applies(state, build.as_built(), page, quality)
             and state.ratings.row((quality, build, owner)) is some(rating) {
           any vote in votes {
             vote.owner == owner and stands_for(vote, build, rating.sequence, state, page, quality)

@@ -21,7 +21,7 @@ test "high and low ratings are borrowed alike, and their models are named" {
     expect noise("brook", "owners") == "3" and noise("brook", "average") == "3.33"
     expect noise("brook", "stars") == "[1,0,0,1,1]"
     expect noise("brook", "sources.0")
-      == `{"source":{"model":"aqua","name":"Aqua","build":1,"borrowed":true,"same_parts":true},"owners":2}`
+      == `{"source":{"model":"aqua","name":"Aqua","build":1,"repairs":[],"borrowed":true,"same_parts":true},"owners":2}`
     expect noise("creek", "owners") == "0" and noise("creek", "average") == "null"
     expect noise("creek", "sources") == "[]"
   })
@@ -73,7 +73,7 @@ test "a borrowed rating of the same parts comes before one of the model's other 
     expect ann.delete("/me/ratings/brook/1/noise").status() == 204
     expect noise("aqua", "average") == "5.00" and noise("brook", "average") == "null"
     expect noise("aqua", "sources.0.source")
-      == `{"model":"aqua","name":"Aqua","build":1,"borrowed":false,"same_parts":false}`
+      == `{"model":"aqua","name":"Aqua","build":1,"repairs":[],"borrowed":false,"same_parts":false}`
   })
 }
 

@@ -131,7 +131,7 @@ pub fn bearing(revision: Str) -> Text {
 }
 
 // A motor that determines noise. `contains` is the JSON for what's inside it.
-fn motor_holding(contains: Str) -> Text {
+pub fn motor_holding(contains: Str) -> Text {
   `{"part":"M1","revision":"A","determines":["noise"],"contains":` + contains + "}"
 }
 
@@ -139,7 +139,7 @@ fn motor_with(bearing_revision: Str) -> Text {
   motor_holding(json.object().raw("bearing", bearing(bearing_revision)).finish())
 }
 
-fn washer_with(motor: Str, panel: Str) -> Text {
+pub fn washer_with(motor: Str, panel: Str) -> Text {
   fields = json.object().put("part", panel).put("revision", "A").raw("determines", `["ease"]`)
   json.object().raw("motor", motor).object("panel", fields).finish()
 }

@@ -1,0 +1,112 @@
+// Where the posts about repaired machines appear. `scenes.fleet` describes the machines and kits.
+import server/scenarios { anonymous, kill, start }
+import ./scenes {
+  Fleet, answer, ask_about, bearing, column, fit, fleet, motor_holding, put_build, put_kit, remark,
+  washer_with, with_server,
+}
+
+with scenarios
+
+const pages: [Str] = ["aqua?build=1", "aqua?build=2", "brook", "cove"]
+
+// A page's remarks on one quality, each with its repairs and a mark if it's about other parts.
+fn remarks_on(page: Str, quality: Str) -> Text {
+  (model, query) = page.cut('?')
+  listed = anonymous().get("/models/{model}/qualities/{quality}/remarks?{query else ""}")
+  remarks = List.filled_by(listed.int_at("items.size"), at => {
+    mark = if listed.json_at("items.{at}.source.same_parts") == "true" { "" } else { " other" }
+    listed.text_at("items.{at}.text") + listed.json_at("items.{at}.source.repairs") + mark
+  })
+
+  remarks.join(", ")
+}
+
+fn on_each_page(quality: Str) -> List<Text> { pages.map(page => remarks_on(page, quality)) }
+
+test "a remark follows the parts that its machine had, whatever its owner does later" {
+  with_server(() => {
+    ann = fleet().ann
+    _ = remark(ann, "aqua", "noise", "It whines.")
+    _ = fit(ann, ["quiet"])
+    _ = remark(ann, "aqua", "noise", "Silent now.")
+    expect on_each_page("noise") == [
+      `Silent now.["quiet"] other, It whines.[]`,
+      `Silent now.["quiet"], It whines.[] other`,
+      `Silent now.["quiet"]`,
+      "It whines.[]",
+    ]
+    expect anonymous().get("/models/brook").json_at("qualities.2.remarks.items.0.source")
+      == `{"model":"aqua","name":"Name","build":1,"repairs":["quiet"],"borrowed":true,"same_parts":true}`
+
+    before = pages.map(page => anonymous().get("/models/{page}").body)
+    expect fit(ann, []).status() == 204 and ann.delete("/me/machines/aqua/1").status() == 204
+    kill()
+    start([])
+    expect pages.map(page => anonymous().get("/models/{page}").body) == before
+  })
+}
+
+test "if nothing determines a quality, a repaired machine is like its own build alone" {
+  with_server(() => {
+    ann = fleet().ann
+    _ = fit(ann, ["quiet"])
+    _ = remark(ann, "aqua", "looks", "Smart")
+    expect on_each_page("looks") == [`Smart["quiet"]`, `Smart["quiet"] other`, "", ""]
+  })
+}
+
+test "an answer stays on the page of the parts that it was about" {
+  with_server(() => {
+    Fleet { ann, sam, .. } = fleet()
+    question = ask_about(sam, "brook", "noise", "Loud?")
+    _ = fit(ann, ["quiet"])
+    expect answer(ann, question, "aqua", "No").status() == 201
+    _ = fit(ann, [])
+
+    listed = anonymous().get("/models/brook/qualities/noise/questions")
+    expect listed.json_at("items.0.source.repairs") == "[]"
+    expect listed.json_at("items.0.answers.items.0.source.repairs") == `["quiet"]`
+    expect anonymous().get("/models/cove/questions/{question}/answers").status() == 404
+  })
+}
+
+test "kits apply in order" {
+  with_server(() => {
+    Fleet { ann, bob, .. } = fleet()
+    _ = fit(ann, ["quiet", "old-motor"])
+    _ = fit(bob, ["old-motor", "quiet"])
+    _ = remark(ann, "aqua", "noise", "Ann")
+    _ = remark(bob, "aqua", "noise", "Bob")
+    expect remarks_on("cove", "noise") == `Ann["quiet","old-motor"]`
+    expect remarks_on("brook", "noise") == `Bob["old-motor","quiet"]`
+  })
+}
+
+test "earlier posts follow corrections to a kit or a build" {
+  with_server(() => {
+    Fleet { admin, ann, bob, sam, .. } = fleet()
+    _ = fit(ann, ["quiet"])
+    _ = remark(ann, "aqua", "noise", "Hush")
+    (same, other) = (`Hush["quiet"]`, `Hush["quiet"] other`)
+
+    _ = put_kit(admin, "quiet", ["aqua", "cove"], ["motor", "bearing"], bearing("C"))
+    expect on_each_page("noise") == [other, other, "", ""]
+
+    _ = put_kit(admin, "quiet", ["cove"], ["motor", "bearing"], bearing("B"))
+    expect on_each_page("noise") == [other, same, same, ""]
+    expect fit(bob, ["quiet"]).status() == 409
+
+    // Without its path, Ann's machine is like no build, even for what the kit doesn't touch.
+    expect put_build(admin, "aqua", 1, washer_with(motor_holding(`{}`), "DIAL")).status() == 204
+    expect on_each_page("noise") == [other, other, "", ""]
+    _ = sam.post("/questions", `{"model":"aqua","build":1,"quality":"ease","text":"Easy?"}`)
+    expect column(bob.get("/me/inbox"), "text") == ["Easy?"]
+    expect column(ann.get("/me/inbox"), "text").is_empty()
+    expect remark(ann, "aqua", "looks", "Hush").status() == 201
+    expect on_each_page("looks") == [other, other, "", ""]
+
+    _ = put_kit(admin, "quiet", [], ["motor"], motor_holding(`{"bearing":` + bearing("B") + "}"))
+    expect on_each_page("noise") == [other, same, same, ""]
+    expect column(ann.get("/me/inbox"), "text") == ["Easy?"]
+  })
+}
