@@ -27,7 +27,7 @@ fn set_up_customer(name: Str) -> Customer {
   _ = post_build(admin, "aqua", build, nested)
   _ = put_build(admin, "aqua", build, nested.replace("DIAL", "TOUCH"))
   panel = `{"part":"P","revision":"A","determines":["ease"]}`
-  for kit in ["panel", "spare-panel"] { _ = put_kit(admin, kit, ["aqua"], ["panel"], panel) }
+  for kit in ["panel", "{name}-panel"] { _ = put_kit(admin, kit, ["aqua"], ["panel"], panel) }
   _ = put_on_sale(admin, "aqua", 1)
   _ = admin.delete("/models/aqua/on-sale")
   _ = admin.put("/engineers/{name}", "")
@@ -35,7 +35,8 @@ fn set_up_customer(name: Str) -> Customer {
   _ = owner.put("/me/machines/aqua/1", "")
   _ = remark(owner, "aqua", "noise", "{name} finds it quiet")
   _ = give_stars(owner, "aqua", "noise", 4)
-  _ = fit(owner, ["panel", "spare-panel"])
+  _ = fit(owner, ["panel", "{name}-panel"])
+  _ = give_stars(owner, "aqua", "noise", 5)
   question = ask_about(owner, "brook", "noise", "{name} wonders if it hums")
   _ = answer(owner, question, "aqua", "{name} says it doesn't")
 

@@ -93,15 +93,22 @@ pub QuestionIndexes is store.Indexes<Text, Question> {
 
 pub type Questions = store.Table<Text, Question, store.InMemory, QuestionIndexes>
 
-// Keyed by quality, build and owner, so rating again replaces the earlier one. A later rating has a
-// greater `sequence`, even if the clock is set back.
-pub type RatingKey = (Code, BuildId, Text)
-pub data Rating { stars: Stars, sequence: Text }
-pub data RatingIndexes { author: store.Index<Text> }
+// Keyed by quality, build, owner and a number. An owner has one rating for each list of repairs,
+// which a key can't hold, so they're numbered from 0. A later rating has a greater `sequence`, even
+// if the clock is set back.
+pub type RatingKey = (Code, BuildId, Text, Int)
+pub data Rating { stars: Stars, sequence: Text, repairs: Repairs = [] }
+pub data RatingIndexes { author: store.Index<Text>, repaired: store.Index<Text> }
 
 pub RatingIndexes is store.Indexes<RatingKey, Rating> {
-  fn add_keys(edit self, key: RatingKey, _rating: Rating) { @author.add(key.2) }
+  fn add_keys(edit self, key: RatingKey, rating: Rating) {
+    @author.add(key.2)
+    if not rating.repairs.is_empty() { @repaired.add(key.0) }
+  }
 }
+
+// Before there were repairs, an owner had one rating of a build's quality.
+pub fn number_rating(old: (Code, BuildId, Text)) -> RatingKey? { (old.0, old.1, old.2, 0) }
 
 pub type Ratings = store.Table<RatingKey, Rating, store.InMemory, RatingIndexes>
 

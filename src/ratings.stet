@@ -4,11 +4,11 @@ import json { Json }
 import server/http { Request, Response, SignedIn }
 import server/saved_state
 import server/verbs { Verbs }
-import ./catalog { BuildId, BuildNumber, Code }
+import ./catalog { BuildId, BuildNumber, Code, Origin, Repairs }
 import ./lending { Scope, Source }
 import ./machines
 import ./paging { Listing, Wanted }
-import ./posts { Rating }
+import ./posts { Rating, RatingKey }
 import ./state { database, State }
 import ./tally { Average, Stars, Vote }
 
@@ -35,20 +35,55 @@ fn rate(
         and (old state).owns(tx.user_id, BuildId { model, build }))
     claim if succeeds {
       any saved_state.Tx.new_id(_) returned sequence {
-        state.ratings.row((quality, BuildId { model, build }, tx.user_id))
-          == some(Rating { stars: new.stars, sequence })
+        (old state).machine(tx.user_id, BuildId { model, build }) is some(origin)
+          and saves_only(state, old state, (quality, origin.build, tx.user_id), Rating {
+            stars: new.stars,
+            sequence,
+            repairs: origin.repairs,
+          })
       }
     }
 
     id = BuildId { model, build }
     if not state.qualities.has(quality) { fail error.not_found() }
-    _ = machines.owned(state, tx.user_id, id)
+    repairs = machines.owned(state, tx.user_id, id).repairs
 
-    state.ratings.put((quality, id, tx.user_id), Rating { stars: new.stars, sequence: tx.new_id() })
+    rating = Rating { stars: new.stars, sequence: tx.new_id(), repairs }
+    save(edit state, (quality, id, tx.user_id), rating)
     http.empty(204)
   })
 }
 
+// The quality, build and owner, which all of one machine's ratings of that quality share.
+type Rated = (Code, BuildId, Text)
+
+fn save(edit state: State, rated: Rated, rating: Rating) {
+  claim saves_only(state, old state, rated, rating)
+
+  earlier = state.ratings.all().under(rated).to_list()
+  if earlier.first_where(((_, other)) => other.repairs == rating.repairs) is some((key, _)) {
+    state.ratings.put(key, rating)
+  } else {
+    state.ratings.insert((rated.0, rated.1, rated.2, earlier.size), rating)
+  }
+}
+
+// The rating takes the place of the one that has the same repairs, if any, and of no other.
+spec fn saves_only(after: State, before: State, rated: Rated, rating: Rating) -> Bool {
+  (quality, build, owner) = rated
+  any number: Int {
+    after.ratings.row((quality, build, owner, number)) == some(rating)
+      and after.ratings.differs_only_at(before.ratings, (quality, build, owner, number))
+      and match before.ratings.row((quality, build, owner, number)) {
+        some(replaced) => replaced.repairs == rating.repairs
+        none => every other: Int {
+          before.ratings.row((quality, build, owner, other))?.repairs != rating.repairs
+        }
+      }
+  }
+}
+
+// This removes the rating for every list of repairs, so their numbers never have a gap.
 fn delete(
   caller: SignedIn<Text>,
   request: Request,
@@ -57,28 +92,46 @@ fn delete(
   quality: Code,
 ) -> Response {
   database.write(request, caller, (state, tx) => {
-    key = (quality, BuildId { model, build }, tx.user_id)
-    if not state.ratings.has(key) { fail error.not_found() }
+    claim if succeeds {
+      every key: RatingKey {
+        state.ratings.row(key)
+          == if (key.0, key.1, key.2) == (quality, BuildId { model, build }, tx.user_id) {
+            none
+          } else {
+            (old state).ratings.row(key)
+          }
+      }
+    }
 
-    state.ratings.remove(key)
+    keys = state.ratings.keys_in(:under((quality, BuildId { model, build }, tx.user_id)))
+    if keys.is_empty() { fail error.not_found() }
+
+    for key in keys { state.ratings.remove(key) }
     http.empty(204)
   })
 }
 
-data OwnRating is Json { model: Text, build: Int, quality: Text, stars: Int }
+data OwnRating is Json { model: Text, build: Int, repairs: Repairs, quality: Text, stars: Int }
 
 fn list_own(caller: SignedIn<Text>, request: Request, wanted: Wanted) -> Listing<OwnRating> {
   database.read(request, state => {
     rows = state.ratings.all_with_key(it => it.author, caller.id)
-    Listing(rows.page(wanted.from, wanted.limit, ((quality, id, _), rating) => {
-      OwnRating { model: id.model, build: id.build, quality, stars: rating.stars }
+    Listing(rows.page(wanted.from, wanted.limit, ((quality, id, _, _), rating) => {
+      OwnRating {
+        model: id.model,
+        build: id.build,
+        repairs: rating.repairs,
+        quality,
+        stars: rating.stars,
+      }
     }))
   })
 }
 
 // ## On a page
 
-// `sources` says how many of the owners rated each build, so a borrowed rating names its model too.
+// `sources` says how many of the owners rated each build with each list of repairs, so a borrowed
+// rating names those too.
 pub data Summary { owners: Int, average: Average?, stars: List<Int>, sources: List<Share> }
 pub Summary is Json { writes_null = true }
 pub data Share { source: Source, owners: Int }
@@ -91,42 +144,23 @@ pub fn summary(state: State, scope: Scope) -> Summary {
     owners: counted.size,
     average: tally.average(counted),
     stars: tally.histogram(counted),
-    sources: shares_of(counted, scope),
+    sources: shares_of(counted, state, scope),
   }
 }
 
-// How many of the votes are about each build that has any.
-fn shares_of(votes: [Vote], scope: Scope) -> List<Share> {
-  claim every share in result {
-    any vote in votes {
-      scope.as_built.get(vote.build) == some(share.source)
-        and share.owners == votes.count(other => other.build == vote.build)
-    }
-  }
-
-  claim every vote in votes {
-    if scope.as_built.get(vote.build) is some(source) {
-      any share in result { share.source == source }
-    }
-  }
-
-  claim if every build, source in scope.as_built {
-    source.model == build.model and source.build == build.build
+// How many of the votes are about each kind of machine that has any. They're sorted, so that their
+// order says nothing about who voted.
+fn shares_of(votes: [Vote], state: State, scope: Scope) -> List<Share> {
+  claim if scope.is_true_of(state) and every vote in votes {
+    lending.applies(state, vote.origin, scope.page, scope.quality)
   } {
-    every i in 0..result.size {
-      every j in 0..i { result[i].source != result[j].source }
-    }
+    are_shares(result, votes, state, scope.page, scope.quality)
   }
 
-  by_build = votes.group_by(vote => vote.build)
-  prove every build, group in by_build {
-    identical(group, votes.filter(vote => vote.build == build))
-  }
-
-  prove every build, group in by_build { group.size == votes.count(vote => vote.build == build) }
-  prove every build, group in by_build { votes.has(group[0]) and group[0].build == build }
-  scope.as_built.filter_map((build, source) => {
-    Share { source, owners: (try by_build.get(build)).size }
+  by_origin = votes.group_by(vote => vote.origin)
+  by_origin.keys().sorted().map(origin => Share {
+    source: scope.source(state, origin) else panic("a counted vote is in scope"),
+    owners: by_origin[origin].size,
   })
 }
 
@@ -136,11 +170,11 @@ fn counted_votes(state: State, scope: Scope) -> List<Vote> {
   // What an owner said of a page's parts is never replaced by what they said of others.
   claim if scope.is_true_of(state) {
     every vote in result {
-      every build: BuildId {
-        if state.builds.row(build) is not none
-            and lending.is_equivalent(state, build.as_built(), scope.page, scope.quality)
-            and state.ratings.row((scope.quality, build, vote.owner)) is not none {
-          lending.is_equivalent(state, vote.build.as_built(), scope.page, scope.quality)
+      every key: RatingKey {
+        if key.2 == vote.owner
+            and rating_on(state, key, scope.page, scope.quality) is some(rating)
+            and lending.is_equivalent(state, origin_of(key, rating), scope.page, scope.quality) {
+          lending.is_equivalent(state, vote.origin, scope.page, scope.quality)
         }
       }
     }
@@ -151,45 +185,49 @@ fn counted_votes(state: State, scope: Scope) -> List<Vote> {
 
 // Every rating in the scope, high or low, and no others.
 fn votes_in(state: State, scope: Scope) -> List<Vote> {
-  claim every vote in result {
-    scope.as_built.get(vote.build) is some(source)
-      and vote.same_parts == source.same_parts
-      and vote.is_borrowed == source.borrowed
-      and is_saved(vote, state, scope.quality)
+  claim if scope.is_true_of(state) {
+    every vote in result { is_cast(vote, state, scope.page, scope.quality) }
   }
 
-  claim every build: BuildId {
-    if scope.as_built.has(build) { has_all_of(result, state, scope.quality, build) }
+  claim if scope.is_true_of(state) {
+    every key: RatingKey {
+      if rating_on(state, key, scope.page, scope.quality) is some(rating) {
+        any vote in result { is_vote_for(vote, key, rating) }
+      }
+    }
   }
 
   var votes = List<Vote>()
   for build, source in scope.as_built {
-    votes.append(votes_on(state, scope.quality, build, source))
+    for row in state.ratings.all().under((scope.quality, build)) {
+      rating = row.value()
+      if rating.repairs.is_empty() { votes.push(to_vote(row.key(), rating, source)) }
+    }
+  }
+
+  for row in state.ratings.all_with_key(it => it.repaired, scope.quality) {
+    (key, rating) = (row.key(), row.value())
+    if scope.source(state, origin_of(key, rating)) is some(source) {
+      votes.push(to_vote(key, rating, source))
+    }
   }
 
   votes
 }
 
-fn votes_on(state: State, quality: Code, build: BuildId, source: Source) -> List<Vote> {
-  claim every vote in result {
-    vote.build == build
-      and vote.same_parts == source.same_parts
-      and vote.is_borrowed == source.borrowed
+fn origin_of(key: RatingKey, rating: Rating) -> Origin {
+  Origin { build: key.1, repairs: rating.repairs }
+}
+
+fn to_vote(key: RatingKey, rating: Rating, source: Source) -> Vote {
+  Vote {
+    owner: key.2,
+    origin: origin_of(key, rating),
+    same_parts: source.same_parts,
+    is_borrowed: source.borrowed,
+    sequence: rating.sequence,
+    stars: rating.stars,
   }
-
-  claim every vote in result { is_saved(vote, state, quality) }
-  claim has_all_of(result, state, quality, build)
-
-  state.ratings.all().under((quality, build)).to_list().map((((_, _, owner), rating)) => {
-    Vote {
-      owner,
-      build,
-      same_parts: source.same_parts,
-      is_borrowed: source.borrowed,
-      sequence: rating.sequence,
-      stars: rating.stars,
-    }
-  })
 }
 
 // ## The rule, for claims
@@ -205,7 +243,7 @@ pub spec fn Summary.is_true_of(self, state: State, page: BuildId, quality: Code)
   }
 }
 
-// Each build that has votes is named once, with how many it has, and no other is.
+// Each kind of machine that has votes is named once, with how many it has, and no other is.
 spec fn are_shares(
   shares: [Share],
   votes: [Vote],
@@ -215,13 +253,13 @@ spec fn are_shares(
 ) -> Bool {
   (every share in shares {
     any vote in votes {
-      lending.describes(share.source, state, vote.build.as_built(), page, quality)
-        and share.owners == votes.count(other => other.build == vote.build)
+      lending.describes(share.source, state, vote.origin, page, quality)
+        and share.owners == votes.count(other => other.origin == vote.origin)
     }
   })
     and (every vote in votes {
       any share in shares {
-        lending.describes(share.source, state, vote.build.as_built(), page, quality)
+        lending.describes(share.source, state, vote.origin, page, quality)
       }
     })
     and every i in 0..shares.size {
@@ -231,57 +269,61 @@ spec fn are_shares(
 
 // There's one vote for each owner who has a rating that applies to the page, and no others.
 spec fn are_counted(votes: [Vote], state: State, page: BuildId, quality: Code) -> Bool {
-  (every i in 0..votes.size {
-    every j in 0..i { votes[i].owner != votes[j].owner }
-  })
-    and (every vote in votes {
-      is_saved(vote, state, quality)
-        and lending.applies(state, vote.build.as_built(), page, quality)
-    })
-    and every build: BuildId {
-      every owner: Text {
-        if lending.applies(state, build.as_built(), page, quality)
-            and state.ratings.row((quality, build, owner)) is some(rating) {
-          any vote in votes {
-            vote.owner == owner and stands_for(vote, build, rating.sequence, state, page, quality)
-          }
+  votes.all_distinct(vote => vote.owner)
+    and (every vote in votes { is_cast(vote, state, page, quality) })
+    and every key: RatingKey {
+      if rating_on(state, key, page, quality) is some(rating) {
+        any vote in votes {
+          vote.owner == key.2
+            and stands_for(vote, origin_of(key, rating), rating.sequence, state, page, quality)
         }
       }
     }
 }
 
-// Whether a vote may count in place of its owner's rating of `build`. The page's own parts come
+// Whether a vote may count in place of its owner's rating of `other`. The page's own parts come
 // first, then its own model, and then the later rating. Neither's stars come into it.
 spec fn stands_for(
   vote: Vote,
-  build: BuildId,
+  other: Origin,
   sequence: Str,
   state: State,
   page: BuildId,
   quality: Code,
 ) -> Bool {
-  has_same_parts = lending.is_equivalent(state, vote.build.as_built(), page, quality)
-  if has_same_parts != lending.is_equivalent(state, build.as_built(), page, quality) {
-    return has_same_parts
-  }
+  has_same_parts = lending.is_equivalent(state, vote.origin, page, quality)
+  if has_same_parts != lending.is_equivalent(state, other, page, quality) { return has_same_parts }
 
-  match (vote.build.model == page.model, build.model == page.model) {
+  match (vote.origin.build.model == page.model, other.build.model == page.model) {
     (true, false) => true
     (false, true) => false
     else => vote.sequence >= sequence
   }
 }
 
-spec fn is_saved(vote: Vote, state: State, quality: Code) -> Bool {
-  state.ratings.row((quality, vote.build, vote.owner)) is some(rating)
-    and vote.stars == rating.stars
-    and vote.sequence == rating.sequence
+// The rating with this key, if there's one and it applies to the page.
+spec fn rating_on(state: State, key: RatingKey, page: BuildId, quality: Code) -> Rating? {
+  rating = state.ratings.row(key) else return none
+  if key.0 == quality and lending.applies(state, origin_of(key, rating), page, quality) {
+    rating
+  } else {
+    none
+  }
 }
 
-spec fn has_all_of(votes: [Vote], state: State, quality: Code, build: BuildId) -> Bool {
-  every owner: Text {
-    if state.ratings.row((quality, build, owner)) is not none {
-      any vote in votes { vote.owner == owner and vote.build == build }
+// It's a saved rating that applies to the page, and it's truly marked.
+spec fn is_cast(vote: Vote, state: State, page: BuildId, quality: Code) -> Bool {
+  vote.same_parts == lending.is_equivalent(state, vote.origin, page, quality)
+    and vote.is_borrowed == (vote.origin.build.model != page.model)
+    and any key: RatingKey {
+      rating_on(state, key, page, quality) is some(rating) and is_vote_for(vote, key, rating)
     }
-  }
+}
+
+spec fn is_vote_for(vote: Vote, key: RatingKey, rating: Rating) -> Bool {
+  vote.owner == key.2
+    and vote.origin.build == key.1
+    and vote.origin.repairs == rating.repairs
+    and vote.stars == rating.stars
+    and vote.sequence == rating.sequence
 }

@@ -1,7 +1,8 @@
 import tasks
 import server/scenarios { anonymous, kill, move_clock, start }
 import ./scenes {
-  give_stars, owner_of, post_build, record_range, revised_range, washer, with_server,
+  Fleet, column, fit, fleet, give_stars, owner_of, post_build, record_range, revised_range, washer,
+  with_server,
 }
 
 with scenarios
@@ -44,7 +45,7 @@ test "an owner of several machines counts once on each page" {
     expect ann.delete("/me/ratings/brook/1/noise").status() == 404
     expect noise("brook", "stars") == "[0,0,0,0,1]"
     expect ann.get("/me/ratings").json_at("items")
-      == `[{"model":"aqua","build":1,"quality":"noise","stars":5}]`
+      == `[{"model":"aqua","build":1,"repairs":[],"quality":"noise","stars":5}]`
   })
 }
 
@@ -117,5 +118,76 @@ test "a rating needs an owner, a recorded quality and 1 to 5 stars" {
     }
 
     expect noise("aqua", "owners") == "0"
+  })
+}
+
+// ## Repaired machines, which `scenes.fleet` describes
+
+const fleet_pages: [Str] = ["aqua?build=1", "aqua?build=2", "brook", "cove"]
+
+// One figure on each page, such as "2.rating" for noise, as its average and its number of owners.
+fn on_each_page(figure: Str) -> List<Text> {
+  fleet_pages.map(path => {
+    page = anonymous().get("/models/{path}")
+    "{page.json_at("qualities.{figure}.average")} of {page.int_at("qualities.{figure}.owners")}"
+  })
+}
+
+test "rating again replaces only a rating with the same repairs, and deleting removes them all" {
+  with_server(() => {
+    ann = fleet().ann
+    _ = give_stars(ann, "aqua", "noise", 1)
+    _ = fit(ann, ["quiet"])
+    _ = give_stars(ann, "aqua", "noise", 5)
+    expect on_each_page("2.rating") == ["1.00 of 1", "5.00 of 1", "5.00 of 1", "1.00 of 1"]
+
+    _ = give_stars(ann, "aqua", "noise", 4)
+    expect ann.get("/me/ratings").json_at("items")
+      == `[{"model":"aqua","build":1,"repairs":[],"quality":"noise","stars":1},{"model":"aqua","build":1,"repairs":["quiet"],"quality":"noise","stars":4}]`
+    expect on_each_page("2.rating") == ["1.00 of 1", "4.00 of 1", "4.00 of 1", "1.00 of 1"]
+
+    _ = give_stars(ann, "aqua", "ease", 3)
+    expect ann.delete("/me/ratings/aqua/1/noise").status() == 204
+    expect on_each_page("2.rating").all(figure => figure == "null of 0")
+    expect column(ann.get("/me/ratings"), "quality") == ["ease"]
+  })
+}
+
+test "of two ratings of the same parts, before and after a repair, the later counts" {
+  with_server(() => {
+    ann = fleet().ann
+    _ = give_stars(ann, "aqua", "ease", 2)
+    _ = fit(ann, ["quiet"])
+    _ = give_stars(ann, "aqua", "ease", 4)
+    expect on_each_page("0.rating") == ["4.00 of 1", "4.00 of 1", "null of 0", "4.00 of 1"]
+    expect anonymous().get("/models/cove").json_at("qualities.0.rating.sources")
+      == `[{"source":{"model":"aqua","name":"Name","build":1,"repairs":["quiet"],"borrowed":true,"same_parts":true},"owners":1}]`
+
+    _ = fit(ann, [])
+    _ = give_stars(ann, "aqua", "ease", 3)
+    expect on_each_page("0.rating") == ["3.00 of 1", "3.00 of 1", "null of 0", "3.00 of 1"]
+  })
+}
+
+test "a rating that's sent during a repair is about the machine before it or after it" {
+  with_server(() => {
+    ann = fleet().ann
+    statuses = simulate(only: [], () => tasks.map_index(3, at => {
+      (if at == 1 { fit(ann, ["quiet"]) } else { give_stars(ann, "aqua", "noise", 5) }).status()
+    }))
+
+    expect statuses == [204, 204, 204]
+
+    own = ann.get("/me/ratings")
+    lists = List.filled_by(own.int_at("items.size"), at => own.json_at("items.{at}.repairs"))
+    expect lists is ["[]"] | [`["quiet"]`] | ["[]", `["quiet"]`]
+
+    (old_bearing, new_bearing) = (lists.has("[]"), lists.has(`["quiet"]`))
+    expect on_each_page("2.rating")
+      == [true, true, new_bearing, old_bearing].map<Text>(counts => if counts {
+        "5.00 of 1"
+      } else {
+        "null of 0"
+      })
   })
 }

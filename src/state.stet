@@ -34,7 +34,7 @@ pub type State {
   pub answers: Answers = store.Table(),
 }
 
-pub State is store.Tables
+pub State is store.Tables { ratings as store.key_version(2, by: posts.number_rating) }
 
 pub const database = saved_state.Database<State>.new()
 
@@ -99,6 +99,10 @@ pub fn State.repaired_origins(self, quality: Code) -> Set<Origin> {
 
   for row in @answers.all_with_key(it => it.repaired, quality) {
     origins.add(row.value().by.origin())
+  }
+
+  for row in @ratings.all_with_key(it => it.repaired, quality) {
+    origins.add(Origin { build: row.key().1, repairs: row.value().repairs })
   }
 
   origins
@@ -273,7 +277,7 @@ pub State is saved_state.Stored {
       before.remarks,
       (_, was, now) => is_own(tx.user_id, was?.by, now?.by),
     )
-      and ratings.all_changes(before.ratings, ((_, _, owner), _, _) => owner == tx.user_id)
+      and ratings.all_changes(before.ratings, ((_, _, owner, _), _, _) => owner == tx.user_id)
       and answers.all_changes(before.answers, (_, was, now) => is_own(tx.user_id, was?.by, now?.by))
       and questions.all_changes(
         before.questions,
@@ -296,7 +300,8 @@ pub State is saved_state.Stored {
       and answers.all_new_values(before.answers, row => row.by, by => after.is_by_owner(by))
       and ratings.all_changes(
         before.ratings,
-        ((_, build, owner), _, row) => row is none or after.owns(owner, build),
+        ((_, build, owner, _), _, row) => row is none
+          or after.machine(owner, build)?.repairs == row?.repairs,
       )
     kept_only_owners =
       tx.keeps_rule("only a machine's owner reviews it, with its present repairs", only_owners)
@@ -305,7 +310,12 @@ pub State is saved_state.Stored {
     stays_about_its_machine = remarks.all_changes(
       before.remarks,
       (_, was, now) => is_same_machine(was?.by, now?.by),
-    ) and answers.all_changes(before.answers, (_, was, now) => is_same_machine(was?.by, now?.by))
+    )
+      and answers.all_changes(before.answers, (_, was, now) => is_same_machine(was?.by, now?.by))
+      and ratings.all_changes(
+        before.ratings,
+        (_, was, now) => was is none or now is none or was?.repairs == now?.repairs,
+      )
     kept_its_machine =
       tx.keeps_rule("a post stays about the same build and repairs", stays_about_its_machine)
     proved require kept_its_machine

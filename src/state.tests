@@ -51,7 +51,7 @@ fn answer_by(author: Str, question: Str = "q1") -> Answer {
 }
 
 fn rate(edit state: State, owner: Str, quality: Code = "noise") {
-  state.ratings.put((quality, aqua, owner), Rating { stars: 1, sequence: "1" })
+  state.ratings.put((quality, aqua, owner, 0), Rating { stars: 1, sequence: "1" })
 }
 
 // Returns whether the rules let this member make this edit.
@@ -143,7 +143,7 @@ test "a member has at most 20 machines" {
 test "only its author adds, changes or removes a post" {
   expect is_allowed("ann", state => state.remarks.remove("r1"))
   expect not is_allowed("eve", admin_role, state => state.remarks.remove("r1"))
-  expect not is_allowed("eve", admin_role, state => state.ratings.remove(("noise", aqua, "ann")))
+  expect not is_allowed("eve", admin_role, state => state.ratings.remove(("noise", aqua, "ann", 0)))
   expect not is_allowed("bo", state => rate(edit state, "ann", "ease"))
   expect is_allowed("ann", state => state.answers.remove("a1"))
   expect not is_allowed("sam", state => state.answers.remove("a1"))
@@ -236,6 +236,18 @@ test "a new post has its machine's present repairs, and an earlier one keeps its
   })
 }
 
+test "a new rating has its machine's present repairs, and an earlier one keeps its own" {
+  var before = sample_state()
+  register(edit before, "ann", aqua, ["quiet"])
+  (number, is_repaired) = (each(0, 1), each(true, false))
+  rating = Rating { stars: 5, sequence: "2", repairs: if is_repaired { ["quiet"] } else { [] } }
+  expect (is_repaired and number == 1) == is_allowed(
+    "ann",
+    before: before,
+    state => state.ratings.put(("noise", aqua, "ann", number), rating),
+  )
+}
+
 test "an answer comes from a machine that's equivalent to the one asked about" {
   build = BuildId { ..aqua, build: each(1, 2) }
   expect (build == aqua) == is_allowed("eve", engineer_role, state => {
@@ -263,6 +275,12 @@ test "a member has at most 1,000 posts of each kind" {
   expect (count == 1_000) == is_allowed(
     "ann",
     state => for number in 1..count { rate(edit state, "ann", Code("q{number}")) },
+  )
+  expect (count == 1_000) == is_allowed(
+    "ann",
+    state => for number in 1..count {
+      state.ratings.put(("noise", aqua, "ann", number), Rating { stars: 1, sequence: "1" })
+    },
   )
   expect (count == 1_000) == is_allowed(
     "sam",
@@ -317,5 +335,5 @@ test "a removed member's rows are deleted, and nobody else's are" {
   expect state.remarks.all().keys() == ["r1"]
     and state.questions.all().keys() == ["q1", "unanswered", "withdrawn"]
   expect state.answers.all().keys() == ["a1", "last"]
-  expect state.ratings.all().keys() == [("noise", aqua, "ann")]
+  expect state.ratings.all().keys() == [("noise", aqua, "ann", 0)]
 }

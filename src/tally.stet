@@ -1,5 +1,5 @@
 // Adds up ratings, so that each owner counts once.
-import ./catalog { BuildId }
+import ./catalog { Origin }
 
 pub type Stars = Int where 1 <= it <= 5, "must be 1 to 5"
 pub type Average = Decimal(2)
@@ -7,7 +7,7 @@ pub type Average = Decimal(2)
 // One rating that applies to a page. A later one has a greater `sequence`.
 pub data Vote {
   owner: Text,
-  build: BuildId,
+  origin: Origin,
   same_parts: Bool,
   is_borrowed: Bool,
   sequence: Text,
@@ -21,7 +21,7 @@ pub fn one_each(votes: [Vote]) -> List<Vote> {
     any chosen in result { chosen.owner == vote.owner and not vote.outranks(chosen) }
   }
 
-  // Nobody gets a second vote by owning a second machine.
+  // Nobody gets a second vote by owning a second machine, or by repairing one.
   claim every i in 0..result.size {
     every j in 0..i { result[i].owner != result[j].owner }
   }

@@ -1,7 +1,9 @@
+import ./catalog { BuildId }
+
 fn vote(owner: Str, sequence: Str, stars: Stars, is_borrowed: Bool = false) -> Vote {
   Vote {
     owner,
-    build: BuildId { model: "aqua", build: 1 },
+    origin: BuildId { model: "aqua", build: 1 }.as_built(),
     same_parts: true,
     is_borrowed,
     sequence,
