@@ -40,6 +40,7 @@ data Section {
   quality: Code,
   name: Text,
   rating: Summary,
+  same_parts_rating: Summary,
   remarks: Listing<ShownPost>,
   questions: Listing<ShownQuestion>,
 }
@@ -78,7 +79,8 @@ fn show_page(_: Anyone, request: Request, model: Code, choice: Choice) -> Page {
 }
 
 fn Section.new(state: State, page: BuildId, quality: Code, name: Str) -> Section {
-  claim result.quality == quality and result.rating.is_true_of(state, page, quality)
+  claim result.quality == quality
+  claim ratings.are_true(result.rating, result.same_parts_rating, state, page, quality)
   claim every item in result.remarks.items { remarks.is_rightly_shown(item, state, page, quality) }
 
   // It has the start of each whole list, with nothing taken out, so the claims on those lists hold.
@@ -86,10 +88,12 @@ fn Section.new(state: State, page: BuildId, quality: Code, name: Str) -> Section
   claim result.questions == questions.shown(state, Scope(state, page, quality), newest_few)
 
   scope = Scope(state, page, quality)
+  (rating, same_parts_rating) = ratings.summaries(state, scope)
   Section {
     quality,
     name,
-    rating: ratings.summary(state, scope),
+    rating,
+    same_parts_rating,
     remarks: remarks.shown(state, scope, newest_few),
     questions: questions.shown(state, scope, newest_few),
   }

@@ -136,15 +136,29 @@ pub data Summary { owners: Int, average: Average?, stars: List<Int>, sources: Li
 pub Summary is Json { writes_null = true }
 pub data Share { source: Source, owners: Int }
 
-pub fn summary(state: State, scope: Scope) -> Summary {
-  claim if scope.is_true_of(state) { result.is_true_of(state, scope.page, scope.quality) }
+// Returns a section's `rating` and its `same_parts_rating`.
+pub fn summaries(state: State, scope: Scope) -> (Summary, Summary) {
+  claim if scope.is_true_of(state) {
+    are_true(result.0, result.1, state, scope.page, scope.quality)
+  }
 
+  // An owner who rated the same parts is always counted by them, so the second misses nobody.
   counted = counted_votes(state, scope)
+  (Summary(counted, state, scope), Summary(counted.filter(vote => vote.same_parts), state, scope))
+}
+
+fn Summary.new(votes: [Vote], state: State, scope: Scope) -> Summary {
+  claim if scope.is_true_of(state) and every vote in votes {
+    lending.applies(state, vote.origin, scope.page, scope.quality)
+  } {
+    result.adds_up(votes, state, scope.page, scope.quality)
+  }
+
   Summary {
-    owners: counted.size,
-    average: tally.average(counted),
-    stars: tally.histogram(counted),
-    sources: shares_of(counted, state, scope),
+    owners: votes.size,
+    average: tally.average(votes),
+    stars: tally.histogram(votes),
+    sources: shares_of(votes, state, scope),
   }
 }
 
@@ -232,15 +246,26 @@ fn to_vote(key: RatingKey, rating: Rating, source: Source) -> Vote {
 
 // ## The rule, for claims
 
-// Every figure is worked out from the same votes, which are the ones that count.
-pub spec fn Summary.is_true_of(self, state: State, page: BuildId, quality: Code) -> Bool {
+// Both are worked out from the votes that count, and the second from just those of the same parts.
+pub spec fn are_true(
+  all: Summary,
+  same_parts: Summary,
+  state: State,
+  page: BuildId,
+  quality: Code,
+) -> Bool {
   any votes: [Vote] {
     are_counted(votes, state, page, quality)
-      and @owners == votes.size
-      and tally.is_average(@average, votes)
-      and tally.is_histogram(@stars, votes)
-      and are_shares(@sources, votes, state, page, quality)
+      and all.adds_up(votes, state, page, quality)
+      and same_parts.adds_up(votes.filter(vote => vote.same_parts), state, page, quality)
   }
+}
+
+spec fn Summary.adds_up(self, votes: [Vote], state: State, page: BuildId, quality: Code) -> Bool {
+  @owners == votes.size
+    and tally.is_average(@average, votes)
+    and tally.is_histogram(@stars, votes)
+    and are_shares(@sources, votes, state, page, quality)
 }
 
 // Each kind of machine that has votes is named once, with how many it has, and no other is.

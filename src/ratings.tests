@@ -169,6 +169,26 @@ test "of two ratings of the same parts, before and after a repair, the later cou
   })
 }
 
+test "the same-parts rating leaves out the model's machines that have other parts" {
+  with_server(() => {
+    Fleet { ann, bob, cyd, .. } = fleet()
+    _ = give_stars(bob, "aqua", "noise", 1)
+    _ = fit(ann, ["quiet"])
+    _ = give_stars(ann, "aqua", "noise", 5)
+    _ = give_stars(cyd, "brook", "noise", 4)
+    expect on_each_page("2.rating") == ["3.00 of 2", "3.33 of 3", "4.50 of 2", "1.00 of 1"]
+    expect on_each_page("2.same_parts_rating")
+      == ["1.00 of 1", "4.50 of 2", "4.50 of 2", "1.00 of 1"]
+
+    page = anonymous().get("/models/aqua?build=1")
+    expect page.int_at("qualities.2.rating.sources.size") == 2
+    expect page.json_at("qualities.2.same_parts_rating.sources.0")
+      == page.json_at("qualities.2.rating.sources.0")
+    expect page.json_at("qualities.1.same_parts_rating")
+      == `{"owners":0,"average":null,"stars":[0,0,0,0,0],"sources":[]}`
+  })
+}
+
 test "a rating that's sent during a repair is about the machine before it or after it" {
   with_server(() => {
     ann = fleet().ann
