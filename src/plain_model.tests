@@ -4,8 +4,8 @@ import format
 import json { Json }
 import server/scenarios { Reply, TestClient, anonymous, kill, start }
 import ./scenes {
-  answer, give_stars, post_build, put_build, put_on_sale, record_range, remark, sign_up,
-  with_server,
+  answer, fit, give_stars, post_build, put_build, put_kit, put_on_sale, record_range, remark,
+  sign_up, with_server,
 }
 
 table Machine | model: Str | build: Int {
@@ -30,11 +30,24 @@ type Stars = Int where 1 <= it <= 5
 type Tweak = revise(Slot) | replace(Slot) | toggle_mark(Slot, Quality) | omit_bearing
 type Tweaks = List<Tweak> where it.size <= 2
 
+// A kit has one of the assemblies of a tweaked design, and fits every model but perhaps one.
+type Kit = first | second | third
+data KitDesign { slot: Slot, tweaks: Tweaks, misfit: Machine? }
+type Kits = List<Kit> where it.size <= 3
+
+// A machine with the kits that are fitted to it.
+data Unit { machine: Machine, kits: List<Kit> = [] }
+
+fn names_of(kits: [Kit]) -> List<Text> { kits.map(kit => copy kit.name) }
+
 type Kind = remarks | questions | answers
 type Pick = Int where 0 <= it <= 30  // a place in a list, which wraps round
 
 type Action =
   | correct(Machine, Tweaks)
+  | correct_kit(Kit, KitDesign)
+  | repair(Member, Machine, Kits)
+  | repair_all(Kits)
   | give_up(Member, Machine)
   | review(Member, Machine, Quality, Stars)
   | all_review(Quality, [(Machine, Stars); 5])
@@ -60,7 +73,7 @@ data Part { slot: Slot, number: Text, revision: Text, marks: List<Quality> }
 data Said {
   id: Text,
   by: Member,
-  machine: Machine,
+  unit: Unit,
   quality: Quality,
   text: Text,
   posted_at: Text,
@@ -68,25 +81,19 @@ data Said {
   is_withdrawn: Bool = false,
 }
 
-fn Said.new(reply: Reply, by: Member, machine: Machine, quality: Quality, text: Str) -> Said {
-  Said {
-    id: reply.text_at("id"),
-    by,
-    machine,
-    quality,
-    text,
-    posted_at: reply.text_at("posted_at"),
-  }
+fn Said.new(reply: Reply, by: Member, unit: Unit, quality: Quality, text: Str) -> Said {
+  Said { id: reply.text_at("id"), by, unit, quality, text, posted_at: reply.text_at("posted_at") }
 }
 
-data Rated { by: Member, machine: Machine, quality: Quality, stars: Int }
+data Rated { by: Member, unit: Unit, quality: Quality, stars: Int }
 
 // Each list of posts is newest first.
 data World {
   parts: Map<Machine, List<Part>> = Map(),
   names: Map<Text, Text> = Map.of_pairs([("aqua", "Aqua"), ("brook", "Brook"), ("creek", "Creek")]),
   named_builds: Map<Text, Int> = Map(),
-  owned: List<(Member, Machine)> = [],
+  kits: Map<Kit, KitDesign> = Map(),
+  owned: Map<(Member, Machine), List<Kit>> = Map(),
   ratings: List<Rated> = [],
   remarks: List<Said> = [],
   questions: List<Said> = [],
@@ -109,39 +116,63 @@ fn parts_with(tweaks: [Tweak]) -> List<Part> {
 fn json_inside(parts: [Part], outer: Str) -> Text {
   var object = json.object()
   for part in parts.filter(part => part.slot.path == "{outer}{part.slot.name}/") {
-    fields = json.object()
-      .put("part", part.number)
-      .put("revision", part.revision)
-      .put("determines", part.marks.map(mark => mark.name))
-    object =
-      object.object(part.slot.name, fields.raw("contains", json_inside(parts, part.slot.path)))
+    object = object.raw(part.slot.name, json_of(part, parts))
   }
 
   object.finish()
 }
 
-fn World.relevant(self, machine: Machine, quality: Quality) -> List<Text> {
-  parts = @parts[machine]
+fn json_of(part: Part, parts: [Part]) -> Text {
+  json.object()
+    .put("part", part.number)
+    .put("revision", part.revision)
+    .put("determines", part.marks.map(mark => mark.name))
+    .raw("contains", json_inside(parts, part.slot.path))
+    .finish()
+}
+
+fn Part.is_within(self, slot: Slot) -> Bool { @slot.path.starts_with(slot.path) }
+
+// The kit's own assembly comes first.
+fn KitDesign.parts(self) -> List<Part> {
+  tweaks = @tweaks.filter(tweak => tweak != :omit_bearing or @slot != :bearing)
+  parts_with(tweaks).filter(part => part.is_within(@slot))
+}
+
+fn KitDesign.fits(self, model: Str) -> Bool {
+  not (@misfit is some(machine) and machine.model == model)
+}
+
+// Returns none if a kit's path isn't there when its turn comes.
+fn World.parts_of(self, unit: Unit) -> List<Part>? {
+  var parts = copy @parts[unit.machine]
+  for kit in unit.kits {
+    design = @kits[kit]
+    if not parts.any(part => part.slot == design.slot) { return none }
+    parts = parts.filter(part => not part.is_within(design.slot)) + design.parts()
+  }
+
   parts
-    .filter(
-      part => parts.any(
-        outer => outer.marks.has(quality) and part.slot.path.starts_with(outer.slot.path)
-      )
-    )
+}
+
+fn relevant(parts: [Part], quality: Quality) -> List<Text> {
+  parts
+    .filter(part => parts.any(outer => outer.marks.has(quality) and part.is_within(outer.slot)))
     .map(part => "{part.slot.path} {part.number} {part.revision}")
+    .sorted()
 }
 
-fn World.are_alike(self, one: Machine, other: Machine, quality: Quality) -> Bool {
-  relevant = @relevant(one, quality)
-  one == other or (not relevant.is_empty() and relevant == @relevant(other, quality))
+fn World.are_alike(self, unit: Unit, other: Machine, quality: Quality) -> Bool {
+  ours = relevant(@parts_of(unit) else return false, quality)
+  ours == relevant(@parts[other], quality) and (unit.machine == other or not ours.is_empty())
 }
 
-fn World.applies(self, machine: Machine, page: Machine, quality: Quality) -> Bool {
-  machine.model == page.model or @are_alike(machine, page, quality)
+fn World.applies(self, unit: Unit, page: Machine, quality: Quality) -> Bool {
+  unit.machine.model == page.model or @are_alike(unit, page, quality)
 }
 
 fn World.on_page(self, posts: [Said], page: Machine, quality: Quality) -> List<Said> {
-  posts.filter(post => post.quality == quality and @applies(post.machine, page, quality))
+  posts.filter(post => post.quality == quality and @applies(post.unit, page, quality))
 }
 
 fn World.answers_on(self, question_id: Str, page: Machine, quality: Quality) -> List<Said> {
@@ -151,7 +182,7 @@ fn World.answers_on(self, question_id: Str, page: Machine, quality: Quality) -> 
 fn World.questions_on(self, page: Machine, quality: Quality) -> List<Said> {
   @questions.filter(question => {
     is_answered_here = not @answers_on(question.id, page, quality).is_empty()
-    is_asked_here = not question.is_withdrawn and @applies(question.machine, page, quality)
+    is_asked_here = not question.is_withdrawn and @applies(question.unit, page, quality)
     question.quality == quality and (is_answered_here or is_asked_here)
   })
 }
@@ -165,9 +196,9 @@ fn World.has_answered(self, member: Member, question: Said) -> Bool {
   @answers.any(post => post.by == member and post.question == question.id)
 }
 
-fn World.register(edit self, client: TestClient, member: Member, machine: Machine) {
+fn World.register(edit self, client: TestClient, member: Member, machine: Machine) -> Unit {
   expect client.put("/me/machines/{machine.model}/{machine.build}", "").status() == 204
-  @owned.push_unique((member, machine))
+  Unit { machine, kits: @owned.get_or_insert((member, machine), []) }
 }
 
 fn World.act(edit self, admin: TestClient, edit clients: List<TestClient>, action: Action) {
@@ -178,21 +209,47 @@ fn World.act(edit self, admin: TestClient, edit clients: List<TestClient>, actio
           .status()
         == 204
     }
+    :correct_kit(kit, design) => {
+      @kits[kit] = design
+      parts = design.parts()
+      fits = @names.keys().filter(model => design.fits(model))
+      path = design.slot.path.trim_suffix("/").split('/').map(slot => copy slot)
+      expect put_kit(admin, kit.name, fits, path, json_of(parts[0], parts)).status() == 204
+    }
+    :repair(by, machine, kits) => {
+      reply = fit(clients[Int(by)], names_of(kits), machine.model, machine.build)
+      expect reply.status()
+        == if Set.of(kits).size < kits.size {
+          400
+        } else if not @owned.has((by, machine)) {
+          403
+        } else if kits.any(kit => not @kits[kit].fits(machine.model))
+            or @parts_of(Unit { machine, kits }) is none {
+              409
+            } else {
+              204
+            }
+
+      if reply.status() == 204 { @owned[(by, machine)] = kits }
+    }
+    :repair_all(kits) => for (by, machine) in @owned.keys() {
+      @act(admin, edit clients, :repair(by, machine, kits))
+    }
     :give_up(by, machine) => {
       reply = clients[Int(by)].delete("/me/machines/{machine.model}/{machine.build}")
       expect reply.status() == if @owned.has((by, machine)) { 204 } else { 404 }
-      @owned.retain(pair => pair != (by, machine))
+      _ = @owned.swap_remove((by, machine))
     }
     :review(by, machine, quality, stars) => {
       client = clients[Int(by)]
-      @register(client, by, machine)
+      unit = @register(client, by, machine)
       expect give_stars(client, machine.model, quality.name, stars, machine.build).status() == 204
-      @ratings.retain(was => (was.by, was.machine, was.quality) != (by, machine, quality))
-      @ratings.insert(0, Rated { by, machine, quality, stars })
+      @ratings.retain(was => (was.by, was.unit, was.quality) != (by, unit, quality))
+      @ratings.insert(0, Rated { by, unit, quality, stars })
 
       text = verdicts[stars - 1]
       reply = remark(client, machine.model, quality.name, text, machine.build)
-      @remarks.insert(0, Said(reply, by, machine, quality, text))
+      @remarks.insert(0, Said(reply, by, unit, quality, text))
     }
     :all_review(quality, reviews) => for at, (machine, stars) in reviews {
       @act(admin, edit clients, :review(Member.all[at], machine, quality, stars))
@@ -202,17 +259,17 @@ fn World.act(edit self, admin: TestClient, edit clients: List<TestClient>, actio
       if not @is_on_sale(machine) { body = body.put("build", machine.build) }
       text = "{verdicts[@questions.size % 5]}?"
       reply = clients[Int(by)].post("/questions", body.put("text", text).finish())
-      @questions.insert(0, Said(reply, by, machine, quality, text))
+      @questions.insert(0, Said(reply, by, Unit { machine }, quality, text))
     }
     :all_ask(quality, machines) => for at, machine in machines {
       @act(admin, edit clients, :ask(Member.all[at], machine, quality))
     }
     :answer_all(by, machine) => {
-      @register(clients[Int(by)], by, machine)
+      unit = @register(clients[Int(by)], by, machine)
       for question in copy @questions {
         text = verdicts[@answers.size % 5]
         reply = answer(clients[Int(by)], question.id, machine.model, text, machine.build)
-        is_alike = @are_alike(machine, question.machine, question.quality)
+        is_alike = @are_alike(unit, question.unit.machine, question.quality)
         expect reply.status()
           == if question.is_withdrawn {
             404
@@ -225,7 +282,7 @@ fn World.act(edit self, admin: TestClient, edit clients: List<TestClient>, actio
           }
 
         if reply.status() == 201 {
-          said = Said(reply, by, machine, question.quality, text)
+          said = Said(reply, by, unit, question.quality, text)
           @answers.insert(0, Said { ..said, question: question.id })
         }
       }
@@ -254,7 +311,9 @@ fn World.act(edit self, admin: TestClient, edit clients: List<TestClient>, actio
         == if post.is_withdrawn { 404 } else { 204 }
     }
     :unrate(pick) => if not @ratings.is_empty() {
-      Rated { by, machine, quality, .. } = @ratings.remove(pick % @ratings.size)
+      Rated { by, unit, quality, .. } = copy @ratings[pick % @ratings.size]
+      machine = unit.machine
+      @ratings.retain(was => (was.by, was.unit.machine, was.quality) != (by, machine, quality))
       path = "/me/ratings/{machine.model}/{machine.build}/{quality.name}"
       expect clients[Int(by)].delete(path).status() == 204
     }
@@ -277,7 +336,7 @@ fn World.act(edit self, admin: TestClient, edit clients: List<TestClient>, actio
       expect clients[Int(member)].call("DELETE", "/me", body).status() == 204
       clients[Int(member)] = sign_up(member.name)
 
-      @owned.retain(((owner, _)) => owner != member)
+      @owned.retain(((owner, _), _) => owner != member)
       @ratings.retain(rated => rated.by != member)
       @remarks.retain(post => post.by != member)
       for edit question in @questions {
@@ -297,12 +356,28 @@ fn World.act(edit self, admin: TestClient, edit clients: List<TestClient>, actio
 
 type Average = Decimal(2)
 
-data Source { model: Text, name: Text, build: Int, borrowed: Bool, same_parts: Bool }
+data Source {
+  model: Text,
+  name: Text,
+  build: Int,
+  repairs: List<Text>,
+  borrowed: Bool,
+  same_parts: Bool,
+}
+
 data Share { source: Source, owners: Int }
 data Rating { owners: Int, average: Average?, stars: List<Int>, sources: List<Share> }
 data Post is Json { id: Text, author: Text?, text: Text?, posted_at: Text, source: Source }
 data Question is Json { post: format.Flat<Post>, answers: Listing<Post> }
-data Section { quality: Text, rating: Rating, remarks: Listing<Post>, questions: Listing<Question> }
+
+data Section {
+  quality: Text,
+  rating: Rating,
+  same_parts_rating: Rating,
+  remarks: Listing<Post>,
+  questions: Listing<Question>,
+}
+
 data Page is Json { model: Text, name: Text, build: Int, qualities: List<Section> }
 
 data Named { model: Text, name: Text, build: Int }
@@ -334,13 +409,15 @@ fn read_on<T: Json + Owned + Copy>(client: TestClient, path: Str, first: Listing
 
 // ## What it should send
 
-fn World.source(self, machine: Machine, page: Machine, quality: Quality) -> Source {
+fn World.source(self, unit: Unit, page: Machine, quality: Quality) -> Source {
+  machine = unit.machine
   Source {
     model: machine.model,
     name: @names[machine.model],
     build: machine.build,
+    repairs: names_of(unit.kits),
     borrowed: machine.model != page.model,
-    same_parts: @are_alike(machine, page, quality),
+    same_parts: @are_alike(unit, page, quality),
   }
 }
 
@@ -350,21 +427,25 @@ fn World.listed(self, posts: [Said], page: Machine, quality: Quality) -> List<Po
     author: if post.is_withdrawn { none } else { post.by.name },
     text: if post.is_withdrawn { none } else { post.text },
     posted_at: post.posted_at,
-    source: @source(post.machine, page, quality),
+    source: @source(post.unit, page, quality),
   })
 }
 
-fn World.rating(self, page: Machine, quality: Quality) -> Rating {
+fn World.rating(self, ratings: [Rated], page: Machine, quality: Quality) -> Rating {
   counted = Member.all.filter_map(member => {
-    theirs = @ratings.filter(
+    theirs = ratings.filter(
       rated => rated.by == member
         and rated.quality == quality
-        and @applies(rated.machine, page, quality)
+        and @applies(rated.unit, page, quality)
     )
-    alike = theirs.filter(rated => @are_alike(rated.machine, page, quality))
+    alike = theirs.filter(rated => @are_alike(rated.unit, page, quality))
     tied = if alike.is_empty() { theirs } else { alike }
-    tied.first_where(rated => rated.machine.model == page.model) else tied.first()
+    tied.first_where(rated => rated.unit.machine.model == page.model) else tied.first()
   })
+
+  var units =
+    counted.map(rated => rated.unit).sorted_by(unit => (Int(unit.machine), names_of(unit.kits)))
+  units.dedup()
 
   // With five owners or fewer, a mean is never halfway between two hundredths.
   (owners, total) = (counted.size, counted.sum(rated => rated.stars))
@@ -372,12 +453,10 @@ fn World.rating(self, page: Machine, quality: Quality) -> Rating {
     owners,
     average: if owners == 0 { none } else { Average.units((100 * total + owners / 2) / owners) },
     stars: List.filled_by(5, at => counted.count(rated => rated.stars == at + 1)),
-    sources: Machine.all
-      .map(machine => Share {
-        source: @source(machine, page, quality),
-        owners: counted.count(rated => rated.machine == machine),
-      })
-      .filter(share => share.owners > 0),
+    sources: units.map(unit => Share {
+      source: @source(unit, page, quality),
+      owners: counted.count(rated => rated.unit == unit),
+    }),
   }
 }
 
@@ -390,12 +469,14 @@ fn World.check_page(self, page: Machine) {
 
   for quality in Quality.all {
     section = shown.qualities[Int(quality)]
-    expect section.rating == @rating(page, quality)
+    expect section.rating == @rating(@ratings, page, quality)
+
+    alike =
+      @ratings.filter(rated => rated.quality == quality and @are_alike(rated.unit, page, quality))
+    expect section.same_parts_rating == @rating(alike, page, quality)
 
     // Whichever rating is chosen, everyone who rated these parts is counted by them.
-    raters = @ratings
-      .filter(rated => rated.quality == quality and @are_alike(rated.machine, page, quality))
-      .map(rated => rated.by)
+    raters = alike.map(rated => rated.by)
     expect section.rating.sources
         .filter(share => share.source.same_parts)
         .sum(share => share.owners)
@@ -440,8 +521,8 @@ fn World.named(self, machine: Machine) -> Named {
 // The member's machines that they could answer from.
 fn World.qualifying(self, member: Member, question: Said) -> List<Machine> {
   Machine.all.filter(
-    machine => @owned.has((member, machine))
-      and @are_alike(machine, question.machine, question.quality)
+    machine => @owned.get((member, machine)) is some(kits)
+      and @are_alike(Unit { machine, kits }, question.unit.machine, question.quality)
   )
 }
 
@@ -460,12 +541,12 @@ fn World.check_inbox(self, client: TestClient, member: Member) {
     item = sent[at]
     expect (item.author, item.quality, item.text)
       == (question.by.name, question.quality.name, question.text)
-    expect item.about == @named(question.machine)
+    expect item.about == @named(question.unit.machine)
     expect @qualifying(member, question).any(machine => item.answer_from == @named(machine))
   }
 }
 
-fn compare(designs: [Tweaks; 4], actions: [Action]) {
+fn compare(designs: [Tweaks; 4], kits: [KitDesign; 3], actions: [Action]) {
   with_server(() => {
     admin = record_range()
     var clients = Member.all.map(member => sign_up(member.name))
@@ -476,6 +557,10 @@ fn compare(designs: [Tweaks; 4], actions: [Action]) {
       world.act(admin, edit clients, :correct(machine, designs[Int(machine)]))
     }
 
+    for kit in Kit.all {
+      world.act(admin, edit clients, :correct_kit(kit, kits[Int(kit)]))
+    }
+
     for action in actions {
       world.act(admin, edit clients, action)
       for page in Machine.all { world.check_page(page) }
@@ -484,10 +569,54 @@ fn compare(designs: [Tweaks; 4], actions: [Action]) {
   })
 }
 
-test "every page and inbox agrees with a plain model" (designs: [Tweaks; 4], actions: Actions)
-    with scenarios {
+test "every page and inbox agrees with a plain model" (
+  designs: [Tweaks; 4],
+  kits: [KitDesign; 3],
+  actions: Actions,
+) with scenarios {
   set_time_limit(120s)
-  compare(designs, actions)
+  compare(designs, kits, actions)
+}
+
+// A revised bearing, the usual motor, and a motor that has no bearing.
+fn revised_kits() -> [KitDesign; 3] {
+  [
+    KitDesign { slot: :bearing, tweaks: [:revise(:bearing)], misfit: none },
+    KitDesign { slot: :motor, tweaks: [], misfit: :creek },
+    KitDesign { slot: :motor, tweaks: [:omit_bearing], misfit: none },
+  ]
+}
+
+test "rounds of repairs, reviews and corrections agree with the plain model" with scenarios {
+  machines: [Machine; 5] = [:aqua_1, :brook, :creek, :aqua_2, :aqua_1]
+  reviews: List<Action> = [
+    Action.all_review(each(Quality.all), [
+      (:aqua_1, 1),
+      (:brook, 5),
+      (:creek, 2),
+      (:aqua_2, 4),
+      (:aqua_1, 3),
+    ]),
+    Action.all_ask(:noise, machines),
+    Action.all_answer(machines),
+  ]
+
+  var actions = copy reviews
+  lists: List<Kits> = [[:first], [:first, :second], [:first, :third], [:third, :first], []]
+  for kits in lists { actions += [Action.repair_all(kits)] + reviews }
+  actions += [
+    Action.repair_all([:first]),
+    :correct(:aqua_1, [:omit_bearing]),
+    :correct_kit(:first, KitDesign {
+      slot: :drive,
+      tweaks: [:toggle_mark(:motor, :noise)],
+      misfit: :brook,
+    }),
+    :correct(:brook, [:toggle_mark(:motor, :noise)]),
+    :unrate(0),
+    :leave(:bo),
+  ]
+  compare([[], [:revise(:bearing)], [:revise(:bearing)], []], revised_kits(), actions)
 }
 
 // Generated runs often reach this too, but this one always has lists that run to several parts,
@@ -497,25 +626,22 @@ test "long lists agree with the plain model" with scenarios {
   reviews =
     Action.all_review(:noise, [(:aqua_1, 1), (:brook, 5), (:creek, 2), (:aqua_2, 4), (:brook, 1)])
   questions = Action.all_ask(:noise, machines)
-  compare(
-    [[], [], [], []],
-    [
-      reviews,
-      reviews,
-      reviews,
-      questions,
-      questions,
-      questions,
-      :all_answer(machines),
-      :correct(:creek, [:revise(:bearing)]),
-      :correct(:aqua_2, [:revise(:bearing)]),
-      :sell(:aqua_1),
-      :rename(:brook),
-      :remove(:remarks, 3),
-      :remove(:questions, 3),
-      :remove(:answers, 0),
-      :unrate(0),
-      :leave(:bo),
-    ],
-  )
+  compare([[], [], [], []], revised_kits(), [
+    reviews,
+    reviews,
+    reviews,
+    questions,
+    questions,
+    questions,
+    :all_answer(machines),
+    :correct(:creek, [:revise(:bearing)]),
+    :correct(:aqua_2, [:revise(:bearing)]),
+    :sell(:aqua_1),
+    :rename(:brook),
+    :remove(:remarks, 3),
+    :remove(:questions, 3),
+    :remove(:answers, 0),
+    :unrate(0),
+    :leave(:bo),
+  ])
 }
