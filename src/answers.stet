@@ -30,7 +30,7 @@ data OwnAnswer is Json {
 }
 
 fn OwnAnswer.new(id: Str, answer: Answer) -> OwnAnswer {
-  Answer { by, question, text, .. } = answer
+  Answer { by, question, text } = answer
   OwnAnswer {
     id,
     question,
@@ -63,8 +63,7 @@ fn add(caller: SignedIn<Text>, request: Request, id: Str, new: NewAnswer) -> Res
     origin = check_may_answer(state, tx.user_id, build, id)
 
     answer_id = tx.new_id()
-    quality = state.questions.get(id)?.quality
-    answer = Answer { by: Byline(tx, origin), question: id, text: new.text, quality }
+    answer = Answer { by: Byline(tx, origin), question: id, text: new.text }
     state.answers.insert(answer_id, answer)
     Created(OwnAnswer(answer_id, answer)).respond()
   })
@@ -131,22 +130,20 @@ pub fn shown(state: State, scope: Scope, question_id: Str, wanted: Wanted) -> Li
   rows = state.answers.all_with_key(it => it.question, question_id)
   paging.newest_first(rows, wanted, (id, answer) => {
     // Only its machine decides whether an answer is listed, and not its words or its author.
-    claim if scope.is_true_of(state) {
-      (result is not none) == lending.applies(state, answer.by.origin(), scope.page, scope.quality)
-    }
+    claim (result is not none) == scope.sources.has(answer.by.origin())
 
-    scope.show(state, id, answer.by, answer.text)
+    scope.show(id, answer.by, answer.text)
   })
 }
 
 // Returns whether any of a question's answers belongs in a scope.
 pub fn has_any(state: State, scope: Scope, question_id: Str) -> Bool {
-  claim if scope.is_true_of(state) {
+  claim if scope.is_true_for(state, question_id) {
     result == any_applies(state, question_id, scope.page, scope.quality)
   }
 
   for row in state.answers.all_with_key(it => it.question, question_id) {
-    if scope.source(state, row.value().by.origin()) is not none { return true }
+    if scope.sources.has(row.value().by.origin()) { return true }
   }
 
   false

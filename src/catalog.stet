@@ -49,4 +49,8 @@ fn has_no_repeats(kits: [Code]) -> Bool { kits.all(kit => kits.count(other => ot
 pub data Origin { build: BuildId, repairs: Repairs }
 pub Origin is Ordered
 
-pub fn BuildId.as_built(self) -> Origin { Origin { build: self, repairs: [] } }
+pub fn BuildId.as_built(self) -> Origin {
+  claim result.build == self and result.repairs.size == 0
+
+  Origin { build: self, repairs: [] }
+}

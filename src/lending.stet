@@ -3,6 +3,7 @@
 import json { Json }
 import ./catalog { BuildId, Code, Origin, Repairs }
 import ./design { Assemblies }
+import ./origins
 import ./posts { Byline }
 import ./repairs
 import ./state { State }
@@ -33,57 +34,29 @@ pub fn Source.new(state: State, origin: Origin, page: BuildId, quality: Code) ->
   }
 }
 
-// Returns none if this machine's posts don't belong on the page.
-fn source_on(state: State, origin: Origin, page: BuildId, quality: Code) -> Source? {
-  claim is_verdict(result, state, origin, page, quality)
-
-  if not state.builds.has(origin.build) { return none }
-  source = Source(state, origin, page, quality)
-  if source.same_parts or not source.borrowed { source } else { none }
-}
-
 // The machines whose posts about `quality` belong on the page of build `page`. It's worked out for
 // each request and never saved, so it can't outlast a correction.
 pub type Scope {
   pub readonly page: BuildId,
   pub readonly quality: Code,
-  pub readonly as_built: Map<BuildId, Source>,
-
-  // Many posts are about the same repaired machine, which is only compared once. This just saves
-  // time, since one that's missing is compared when it's met.
-  repaired: Map<Origin, Source?>,
+  pub readonly sources: Map<Origin, Source>,
 }
 
 pub fn Scope.new(state: State, page: BuildId, quality: Code) -> Scope {
   claim result.page == page and result.quality == quality and result.is_true_of(state)
 
-  var as_built = Map<BuildId, Source>()
-  builds = state.builds.all().keys()
-  for done, build in builds {
-    invariant every id: BuildId {
-      as_built.has(id) == (builds[..done].has(id) and applies(state, id.as_built(), page, quality))
+  var sources = Map<Origin, Source>()
+  in_use = origins.in_use(state, quality)
+  for done, origin in in_use {
+    invariant every other: Origin {
+      sources.has(other) == (in_use[..done].has(other) and applies(state, other, page, quality))
     }
 
-    if source_on(state, build.as_built(), page, quality) is some(source) {
-      as_built[build] = source
-    }
+    source = Source(state, origin, page, quality)
+    if source.same_parts or not source.borrowed { sources[origin] = source }
   }
 
-  var repaired = Map<Origin, Source?>()
-  for origin in state.repaired_origins(quality) {
-    repaired[origin] = source_on(state, origin, page, quality)
-  }
-
-  Scope { page, quality, as_built, repaired }
-}
-
-// Returns none if this machine's posts don't belong on the page.
-pub fn Scope.source(self, state: State, origin: Origin) -> Source? {
-  claim if @is_true_of(state) { is_verdict(result, state, origin, @page, @quality) }
-
-  if origin.repairs.is_empty() { return @as_built.get(origin.build) }
-  if @repaired.get(origin) is some(known) { return known }
-  source_on(state, origin, @page, @quality)
+  Scope { page, quality, sources }
 }
 
 // A remark or an answer as it appears on a page.
@@ -91,12 +64,10 @@ pub data ShownPost { id: Text, author: Text, text: Text, posted_at: Moment, sour
 pub ShownPost is Json
 
 // Returns none if the post doesn't belong on the page.
-pub fn Scope.show(self, state: State, id: Str, by: Byline, text: Str) -> ShownPost? {
-  claim if @is_true_of(state) {
-    (result is not none) == applies(state, by.origin(), @page, @quality)
-  }
+pub fn Scope.show(self, id: Str, by: Byline, text: Str) -> ShownPost? {
+  claim (result is not none) == @sources.has(by.origin())
 
-  source = try @source(state, by.origin())
+  source = try @sources.get(by.origin())
   ShownPost { id, author: by.author_name, text, posted_at: by.posted_at, source }
 }
 
@@ -133,26 +104,21 @@ pub fn Assembled.is_like(self, state: State, other: BuildId, quality: Code) -> B
 
 // ## The rule, for claims
 
+// It has only machines that apply, and every one of those that a post could need.
 pub spec fn Scope.is_true_of(self, state: State) -> Bool {
-  (every build: BuildId {
-    @as_built.has(build) == applies(state, build.as_built(), @page, @quality)
+  (every origin, source in @sources {
+    applies(state, origin, @page, @quality) and describes(source, state, origin, @page, @quality)
   })
-    and (every build, source in @as_built {
-      describes(source, state, build.as_built(), @page, @quality)
-    })
-    and every origin, known in @repaired { is_verdict(known, state, origin, @page, @quality) }
+    and every origin: Origin {
+      if origins.is_in_use(state, origin, @quality) and applies(state, origin, @page, @quality) {
+        @sources.has(origin)
+      }
+    }
 }
 
-// There's a source just if the machine's posts apply, and it's true.
-spec fn is_verdict(
-  found: Source?,
-  state: State,
-  origin: Origin,
-  page: BuildId,
-  quality: Code,
-) -> Bool {
-  (found is not none) == applies(state, origin, page, quality)
-    and if found is some(source) { describes(source, state, origin, page, quality) }
+// It's also about this question's quality, so it can judge that question's answers.
+pub spec fn Scope.is_true_for(self, state: State, question_id: Str) -> Bool {
+  @is_true_of(state) and state.questions.row(question_id)?.quality == @quality
 }
 
 pub spec fn Assembled.is_true_of(self, state: State) -> Bool {
@@ -162,6 +128,7 @@ pub spec fn Assembled.is_true_of(self, state: State) -> Bool {
 // It's that build as built, or has the same relevant parts as repaired, or it's of that build and
 // has no relevant parts either way.
 pub spec fn is_equivalent(state: State, one: Origin, other: BuildId, quality: Code) -> Bool {
+  opaque
   (one.build == other and one.repairs.size == 0)
     or (repairs.parts_of(state, one.build, one.repairs) is some(ours)
       and state.builds.row(other) is some(theirs)
@@ -204,4 +171,19 @@ pub spec fn ShownPost.is_rightly_shown(
     and @author == by.author_name
     and applies(state, by.origin(), page, quality)
     and describes(@source, state, by.origin(), page, quality)
+}
+
+// A list takes the posts whose machine is in its scope, so it takes exactly those that apply.
+pub proof fn a_scope_misses_no_post(state: State, scope: Scope, id: Text) {
+  claim if scope.is_true_of(state)
+      and state.remarks.row(id) is some(remark)
+      and remark.quality == scope.quality {
+    scope.sources.has(remark.by.origin())
+      == applies(state, remark.by.origin(), scope.page, scope.quality)
+  }
+
+  claim if state.answers.row(id) is some(answer) and scope.is_true_for(state, answer.question) {
+    scope.sources.has(answer.by.origin())
+      == applies(state, answer.by.origin(), scope.page, scope.quality)
+  }
 }

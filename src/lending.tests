@@ -16,7 +16,7 @@ fn listed(model: Code, build: BuildNumber, quality: Code) -> List<Source> {
   add(edit state, "aqua", 2, "B")
   add(edit state, "brook", 1, "A")
   add(edit state, "creek", 1, "B")
-  Scope(state, BuildId { model, build }, quality).as_built.values()
+  Scope(state, BuildId { model, build }, quality).sources.values()
 }
 
 test "a page draws on all its model's builds, and on the siblings that match its own build" {

@@ -23,7 +23,11 @@ pub fn Byline.new(tx: Tx, origin: Origin) -> Byline {
   Byline { author_id: tx.user_id, author_name: member.name, build, repairs, posted_at: tx.now }
 }
 
-pub fn Byline.origin(self) -> Origin { Origin { build: @build, repairs: @repairs } }
+pub fn Byline.origin(self) -> Origin {
+  claim result.build == @build and result.repairs == @repairs
+
+  Origin { build: @build, repairs: @repairs }
+}
 
 pub fn Byline.check_author(self, member: Str) {
   if @author_id != member { fail error.forbidden(code: "not_the_author") }
@@ -32,7 +36,8 @@ pub fn Byline.check_author(self, member: Str) {
 // A remark, or a question as it was asked.
 pub data Post { by: Byline, quality: Code, text: Words }
 
-// Each `repaired` index has the posts about repaired machines, by quality.
+// Each `repaired` index has just the posts about repaired machines, so that finding those machines
+// doesn't visit every post.
 pub data PostIndexes {
   author: store.Index<Text>,
   quality: store.Index<Text>,
@@ -98,6 +103,13 @@ pub type Questions = store.Table<Text, Question, store.InMemory, QuestionIndexes
 // if the clock is set back.
 pub type RatingKey = (Code, BuildId, Text, Int)
 pub data Rating { stars: Stars, sequence: Text, repairs: Repairs = [] }
+
+pub fn Rating.origin(self, key: RatingKey) -> Origin {
+  claim result.build == key.1 and result.repairs == @repairs
+
+  Origin { build: key.1, repairs: @repairs }
+}
+
 pub data RatingIndexes { author: store.Index<Text>, repaired: store.Index<Text> }
 
 pub RatingIndexes is store.Indexes<RatingKey, Rating> {
@@ -112,15 +124,14 @@ pub fn number_rating(old: (Code, BuildId, Text)) -> RatingKey? { (old.0, old.1, 
 
 pub type Ratings = store.Table<RatingKey, Rating, store.InMemory, RatingIndexes>
 
-// Its question may be missing, since earlier releases deleted one that was withdrawn. Nor did they
-// save its question's `quality`, which is only here for the index.
-pub data Answer { by: Byline, question: Text, text: Words, quality: Code? = none }
+// Its question may be missing, since earlier releases deleted one that was withdrawn.
+pub data Answer { by: Byline, question: Text, text: Words }
 
 pub data AnswerIndexes {
   author: store.Index<Text>,
   question: store.Index<Text>,
   author_and_question: store.Index<(Text, Text)>,
-  repaired: store.Index<Text>,
+  repaired: store.Index<Int>,  // all under 0, since an answer doesn't hold its quality
 }
 
 pub AnswerIndexes is store.Indexes<Text, Answer> {
@@ -128,9 +139,7 @@ pub AnswerIndexes is store.Indexes<Text, Answer> {
     @author.add_amount(answer.by.author_id, answer.text.size)
     @question.add(answer.question)
     @author_and_question.add_unique((answer.by.author_id, answer.question))
-    if answer.quality is some(quality) and not answer.by.repairs.is_empty() {
-      @repaired.add(quality)
-    }
+    if not answer.by.repairs.is_empty() { @repaired.add(0) }
   }
 }
 

@@ -132,12 +132,13 @@ pub fn shown(state: State, scope: Scope, wanted: Wanted) -> Listing<ShownQuestio
   rows = state.questions.all_with_key(it => it.quality, scope.quality)
   paging.newest_first(rows, wanted, (id, question) => {
     // Nobody's words or name decide whether a question is listed.
-    claim if scope.is_true_of(state) {
+    claim if scope.is_true_for(state, id) {
       (result is not none) == belongs(state, id, question, scope.page, scope.quality)
     }
 
     // No answer that applies is left without a question to appear under.
-    claim if scope.is_true_of(state) and answers.any_applies(state, id, scope.page, scope.quality) {
+    claim if scope.is_true_for(state, id)
+        and answers.any_applies(state, id, scope.page, scope.quality) {
       result is not none
     }
 
@@ -145,7 +146,7 @@ pub fn shown(state: State, scope: Scope, wanted: Wanted) -> Listing<ShownQuestio
       item.id == id and item.answers == answers.shown(state, scope, id, newest_answers)
     }
 
-    claim if scope.is_true_of(state) and result is some(item) {
+    claim if scope.is_true_for(state, id) and result is some(item) {
       is_rightly_shown(item, question, state, scope.page, scope.quality)
     }
 
@@ -155,7 +156,7 @@ pub fn shown(state: State, scope: Scope, wanted: Wanted) -> Listing<ShownQuestio
 
 // Returns none if the question doesn't belong on the page.
 fn show(state: State, scope: Scope, id: Str, question: Question) -> ShownQuestion? {
-  claim if scope.is_true_of(state) {
+  claim if scope.is_true_for(state, id) {
     (result is not none) == belongs(state, id, question, scope.page, scope.quality)
   }
 
@@ -163,7 +164,7 @@ fn show(state: State, scope: Scope, id: Str, question: Question) -> ShownQuestio
     item.id == id and item.answers == answers.shown(state, scope, id, newest_answers)
   }
 
-  claim if scope.is_true_of(state) and result is some(item) {
+  claim if scope.is_true_for(state, id) and result is some(item) {
     item.text == question.asked?.text
       and item.author == question.asked?.author_name
       and lending.describes(
@@ -183,7 +184,7 @@ fn show(state: State, scope: Scope, id: Str, question: Question) -> ShownQuestio
     author: asked?.author_name,
     text: asked?.text,
     posted_at,
-    source: scope.as_built.get(build)
+    source: scope.sources.get(build.as_built())
       else Source(state, build.as_built(), scope.page, scope.quality),
     answers: answers.shown(state, scope, id, newest_answers),
   }
@@ -193,11 +194,11 @@ fn show(state: State, scope: Scope, id: Str, question: Question) -> ShownQuestio
 // The question then stays on the pages where that answer belongs, or the answer would be lost. A
 // withdrawn question is on those pages alone.
 pub fn is_listed(state: State, scope: Scope, id: Str, question: Question) -> Bool {
-  claim if scope.is_true_of(state) {
+  claim if scope.is_true_for(state, id) {
     result == belongs(state, id, question, scope.page, scope.quality)
   }
 
-  (question.asked is not none and scope.as_built.has(question.build))
+  (question.asked is not none and scope.sources.has(question.build.as_built()))
     or answers.has_any(state, scope, id)
 }
 

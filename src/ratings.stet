@@ -62,7 +62,10 @@ fn save(edit state: State, rated: Rated, rating: Rating) {
 
   earlier = state.ratings.all().under(rated).to_list()
   if earlier.first_where(((_, other)) => other.repairs == rating.repairs) is some((key, _)) {
+    prove state.ratings.row(key)?.repairs == rating.repairs
+    prove key == (rated.0, rated.1, rated.2, key.3)
     state.ratings.put(key, rating)
+    prove state.ratings.row((rated.0, rated.1, rated.2, key.3)) == some(rating)
   } else {
     state.ratings.insert((rated.0, rated.1, rated.2, earlier.size), rating)
   }
@@ -103,10 +106,8 @@ fn delete(
       }
     }
 
-    keys = state.ratings.keys_in(:under((quality, BuildId { model, build }, tx.user_id)))
-    if keys.is_empty() { fail error.not_found() }
-
-    for key in keys { state.ratings.remove(key) }
+    rated = (quality, BuildId { model, build }, tx.user_id)
+    if state.ratings.remove_range(:under(rated)).is_empty() { fail error.not_found() }
     http.empty(204)
   })
 }
@@ -144,38 +145,57 @@ pub fn summaries(state: State, scope: Scope) -> (Summary, Summary) {
 
   // An owner who rated the same parts is always counted by them, so the second misses nobody.
   counted = counted_votes(state, scope)
-  (Summary(counted, state, scope), Summary(counted.filter(vote => vote.same_parts), state, scope))
+  (Summary(counted, scope), Summary(counted.filter(vote => vote.same_parts), scope))
 }
 
-fn Summary.new(votes: [Vote], state: State, scope: Scope) -> Summary {
-  claim if scope.is_true_of(state) and every vote in votes {
-    lending.applies(state, vote.origin, scope.page, scope.quality)
-  } {
-    result.adds_up(votes, state, scope.page, scope.quality)
-  }
-
+fn Summary.new(votes: [Vote], scope: Scope) -> Summary {
   Summary {
     owners: votes.size,
     average: tally.average(votes),
     stars: tally.histogram(votes),
-    sources: shares_of(votes, state, scope),
+    sources: shares_of(votes, scope),
   }
 }
 
 // How many of the votes are about each kind of machine that has any. They're sorted, so that their
 // order says nothing about who voted.
-fn shares_of(votes: [Vote], state: State, scope: Scope) -> List<Share> {
-  claim if scope.is_true_of(state) and every vote in votes {
-    lending.applies(state, vote.origin, scope.page, scope.quality)
+fn shares_of(votes: [Vote], scope: Scope) -> List<Share> {
+  claim every share in result {
+    any vote in votes {
+      scope.sources.get(vote.origin) == some(share.source)
+        and share.owners == votes.count(other => other.origin == vote.origin)
+    }
+  }
+
+  claim every vote in votes {
+    any share in result { scope.sources.get(vote.origin) == some(share.source) }
+  }
+
+  claim if every origin, source in scope.sources {
+    source.model == origin.build.model
+      and source.build == origin.build.build
+      and source.repairs == origin.repairs
   } {
-    are_shares(result, votes, state, scope.page, scope.quality)
+    every i in 0..result.size {
+      every j in 0..i { result[i].source != result[j].source }
+    }
   }
 
   by_origin = votes.group_by(vote => vote.origin)
-  by_origin.keys().sorted().map(origin => Share {
-    source: scope.source(state, origin) else panic("a counted vote is in scope"),
-    owners: by_origin[origin].size,
-  })
+  prove every origin, group in by_origin {
+    identical(group, votes.filter(vote => vote.origin == origin))
+  }
+
+  prove every origin, group in by_origin {
+    group.size == votes.count(vote => vote.origin == origin)
+  }
+
+  prove every origin, group in by_origin { votes.has(group[0]) and group[0].origin == origin }
+  origins = by_origin.keys().sorted()
+  prove every origin in origins { by_origin.has(origin) }
+  prove every vote in votes { origins.has(vote.origin) }
+  prove origins.all_distinct(origin => origin)
+  origins.map(origin => Share { source: scope.sources[origin], owners: by_origin[origin].size })
 }
 
 fn counted_votes(state: State, scope: Scope) -> List<Vote> {
@@ -187,7 +207,7 @@ fn counted_votes(state: State, scope: Scope) -> List<Vote> {
       every key: RatingKey {
         if key.2 == vote.owner
             and rating_on(state, key, scope.page, scope.quality) is some(rating)
-            and lending.is_equivalent(state, origin_of(key, rating), scope.page, scope.quality) {
+            and lending.is_equivalent(state, rating.origin(key), scope.page, scope.quality) {
           lending.is_equivalent(state, vote.origin, scope.page, scope.quality)
         }
       }
@@ -211,32 +231,85 @@ fn votes_in(state: State, scope: Scope) -> List<Vote> {
     }
   }
 
-  var votes = List<Vote>()
-  for build, source in scope.as_built {
-    for row in state.ratings.all().under((scope.quality, build)) {
-      rating = row.value()
-      if rating.repairs.is_empty() { votes.push(to_vote(row.key(), rating, source)) }
+  var votes = repaired_votes(state, scope)
+  for origin, source in scope.sources {
+    invariant if scope.is_true_of(state) {
+      every key: RatingKey {
+        if rating_on(state, key, scope.page, scope.quality) is some(rating)
+            and (rating.repairs.size > 0 or not _rest.has(rating.origin(key))) {
+          any vote in votes { is_vote_for(vote, key, rating) }
+        }
+      }
     }
-  }
 
-  for row in state.ratings.all_with_key(it => it.repaired, scope.quality) {
-    (key, rating) = (row.key(), row.value())
-    if scope.source(state, origin_of(key, rating)) is some(source) {
-      votes.push(to_vote(key, rating, source))
-    }
+    if origin.repairs.is_empty() { votes.append(as_built_votes(state, scope, origin, source)) }
   }
 
   votes
 }
 
-fn origin_of(key: RatingKey, rating: Rating) -> Origin {
-  Origin { build: key.1, repairs: rating.repairs }
+fn as_built_votes(state: State, scope: Scope, origin: Origin, source: Source) -> List<Vote> {
+  claim if scope.is_true_of(state)
+      and scope.sources.get(origin) == source
+      and origin.repairs.size == 0 {
+    every vote in result { is_cast(vote, state, scope.page, scope.quality) }
+  }
+
+  claim every key: RatingKey {
+    if key.0 == scope.quality
+        and key.1 == origin.build
+        and state.ratings.row(key) is some(rating)
+        and rating.repairs.size == 0 {
+      any vote in result { is_vote_for(vote, key, rating) }
+    }
+  }
+
+  rows = state.ratings.all().under((scope.quality, origin.build)).to_list()
+  prove every (key, rating) in rows {
+    key.0 == scope.quality
+      and key.1 == origin.build
+      and identical(state.ratings.row(key), some(rating))
+  }
+
+  prove every (key, rating) in rows {
+    if rating.repairs.size == 0 and origin.repairs.size == 0 {
+      identical(rating.origin(key), origin)
+    }
+  }
+
+  prove every (key, rating) in rows { is_vote_for(to_vote(key, rating, source), key, rating) }
+
+  rows.filter_map(((key, rating)) => {
+    if rating.repairs.is_empty() { to_vote(key, rating, source) } else { none }
+  })
+}
+
+fn repaired_votes(state: State, scope: Scope) -> List<Vote> {
+  claim if scope.is_true_of(state) {
+    every vote in result { is_cast(vote, state, scope.page, scope.quality) }
+  }
+
+  claim if scope.is_true_of(state) {
+    every key: RatingKey {
+      if rating_on(state, key, scope.page, scope.quality) is some(rating)
+          and rating.repairs.size > 0 {
+        any vote in result { is_vote_for(vote, key, rating) }
+      }
+    }
+  }
+
+  state.ratings
+    .all_with_key(it => it.repaired, scope.quality)
+    .to_list()
+    .filter_map(((key, rating)) => {
+      to_vote(key, rating, try scope.sources.get(rating.origin(key)))
+    })
 }
 
 fn to_vote(key: RatingKey, rating: Rating, source: Source) -> Vote {
   Vote {
     owner: key.2,
-    origin: origin_of(key, rating),
+    origin: rating.origin(key),
     same_parts: source.same_parts,
     is_borrowed: source.borrowed,
     sequence: rating.sequence,
@@ -300,7 +373,7 @@ spec fn are_counted(votes: [Vote], state: State, page: BuildId, quality: Code) -
       if rating_on(state, key, page, quality) is some(rating) {
         any vote in votes {
           vote.owner == key.2
-            and stands_for(vote, origin_of(key, rating), rating.sequence, state, page, quality)
+            and stands_for(vote, rating.origin(key), rating.sequence, state, page, quality)
         }
       }
     }
@@ -329,7 +402,7 @@ spec fn stands_for(
 // The rating with this key, if there's one and it applies to the page.
 spec fn rating_on(state: State, key: RatingKey, page: BuildId, quality: Code) -> Rating? {
   rating = state.ratings.row(key) else return none
-  if key.0 == quality and lending.applies(state, origin_of(key, rating), page, quality) {
+  if key.0 == quality and lending.applies(state, rating.origin(key), page, quality) {
     rating
   } else {
     none

@@ -95,11 +95,9 @@ pub fn shown(state: State, scope: Scope, wanted: Wanted) -> Listing<ShownPost> {
   rows = state.remarks.all_with_key(it => it.quality, scope.quality)
   paging.newest_first(rows, wanted, (id, remark) => {
     // Only its machine decides whether a remark is listed, and not its words or its author.
-    claim if scope.is_true_of(state) {
-      (result is not none) == lending.applies(state, remark.by.origin(), scope.page, scope.quality)
-    }
+    claim (result is not none) == scope.sources.has(remark.by.origin())
 
-    scope.show(state, id, remark.by, remark.text)
+    scope.show(id, remark.by, remark.text)
   })
 }
 

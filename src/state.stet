@@ -90,24 +90,6 @@ pub fn State.machine(self, member: Str, build: BuildId) -> Origin? {
   Origin { build, repairs: (try @machines.get((member, build))).repairs }
 }
 
-// The repaired machines that have posts about this quality.
-pub fn State.repaired_origins(self, quality: Code) -> Set<Origin> {
-  var origins = Set<Origin>()
-  for row in @remarks.all_with_key(it => it.repaired, quality) {
-    origins.add(row.value().by.origin())
-  }
-
-  for row in @answers.all_with_key(it => it.repaired, quality) {
-    origins.add(row.value().by.origin())
-  }
-
-  for row in @ratings.all_with_key(it => it.repaired, quality) {
-    origins.add(Origin { build: row.key().1, repairs: row.value().repairs })
-  }
-
-  origins
-}
-
 pub fn State.has_answered(self, member: Str, question: Str) -> Bool {
   claim result == any id: Text {
     @answers.row(id) is some(answer)
