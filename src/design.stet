@@ -173,13 +173,13 @@ pub spec fn entry_within(assembly: Assembly, path: [Code]) -> Entry? {
 
 // ## The harm
 
-spec fn assembly_at(assemblies: Assemblies, path: [Code]) -> Assembly? {
+pub spec fn assembly_at(assemblies: Assemblies, path: [Code]) -> Assembly? {
   slot = path.first() else return none
   assembly = assemblies.get(slot) else return none
   if path.size > 1 { assembly_at(assembly.contains, path[1..]) } else { assembly }
 }
 
-spec fn part_at(assemblies: Assemblies, path: [Code]) -> (Marking, Marking)? {
+pub spec fn part_at(assemblies: Assemblies, path: [Code]) -> (Marking, Marking)? {
   assembly = assembly_at(assemblies, path) else return none
   (assembly.part, assembly.revision)
 }
@@ -199,6 +199,7 @@ pub proof fn a_changed_part_stops_borrowing(
 
   claim not same_relevant_parts(ours, theirs, quality)
   claim not same_relevant_parts(theirs, ours, quality)
+  claim has_relevant_parts(ours, quality)
 
   relevance_reaches_inside(ours, outer, path[outer.size..], quality, false)
   relevance_reaches_inside(theirs, outer, path[outer.size..], quality, false)

@@ -187,3 +187,41 @@ pub proof fn a_scope_misses_no_post(state: State, scope: Scope, id: Text) {
       == applies(state, answer.by.origin(), scope.page, scope.quality)
   }
 }
+
+// ## The harm
+
+// If a page's motor determines noise, and the last kit fitted to a machine put another bearing in
+// its motor, nothing said of that machine's noise passes for the page's, even if it's of that
+// build.
+pub proof fn a_new_part_is_never_taken_for_the_old(
+  state: State,
+  origin: Origin,
+  page: BuildId,
+  quality: Code,
+  outer: [Code],
+) {
+  claim if origin.repairs.last() is some(code)
+      and state.kits.row(code) is some(kit)
+      and state.builds.row(page) is some(theirs)
+      and design.assembly_at(theirs.assemblies, outer) is some(marked)
+      and marked.determines.has(quality)
+      and outer.is_prefix_of(kit.path)
+      and design.part_at(theirs.assemblies, kit.path)
+        != (kit.assembly.part, kit.assembly.revision) {
+    not is_equivalent(state, origin, page, quality)
+  }
+
+  code = origin.repairs.last() else return
+  kit = state.kits.row(code) else return
+  build = state.builds.row(page) else return
+  theirs = build.assemblies
+  ours = repairs.parts_of(state, origin.build, origin.repairs) else return
+  marked = design.assembly_at(theirs, outer) else return
+  prove design.entry_at(ours, kit.path) == design.entry_within(kit.assembly, [])
+  prove design.part_at(ours, kit.path) == (kit.assembly.part, kit.assembly.revision)
+  if marked.determines.has(quality)
+      and outer.is_prefix_of(kit.path)
+      and design.part_at(theirs, kit.path) != design.part_at(ours, kit.path) {
+    design.a_changed_part_stops_borrowing(theirs, ours, quality, outer, kit.path)
+  }
+}
