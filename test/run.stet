@@ -1,6 +1,6 @@
-// Runs the built server at full size: forty models in two builds of 1,000 assemblies each, and 50
-// qualities. It's started in an empty folder, with the program's path in PROGRAM and its address in
-// URL. Tests of behavior, races and failures are in src/.
+// Runs the built server at full size: forty models in two builds of 1,000 assemblies each, 50
+// qualities and 200 kits. It's started in an empty folder, with the program's path in PROGRAM and
+// its address in URL. Tests of behavior, races and failures are in src/.
 import exec
 import json
 import settings
@@ -9,6 +9,7 @@ import web
 
 const model_count = 40
 const quality_count = 50
+const kit_count = 200
 const password = "a long password"
 const longest = "🧺".repeat(4_000)
 
@@ -44,18 +45,23 @@ fn signed_in(guest: web.Client, url: Url, path: Url, name: Str) -> web.Client {
 
 // One drive that determines every quality. Only the last of its 999 parts is ever revised, so a
 // comparison has to look at them all.
-fn assemblies(last_revision: Str) -> Text {
+fn drive(last_revision: Str) -> Text {
   var parts = json.object()
   for slot in 1..=999 {
     revision = if slot == 999 { last_revision } else { "A" }
     parts = parts.object("s{slot}", json.object().put("part", "P{slot}").put("revision", revision))
   }
 
-  drive = json.object()
+  json.object()
     .put("part", "DRIVE")
     .put("revision", "A")
     .put("determines", List.filled_by(quality_count, at => "q{at}"))
-  json.object().object("drive", drive.object("contains", parts)).finish()
+    .object("contains", parts)
+    .finish()
+}
+
+fn assemblies(last_revision: Str) -> Text {
+  json.object().raw("drive", drive(last_revision)).finish()
 }
 
 fn record_range(admin: web.Client) {
@@ -85,6 +91,43 @@ fn send_back_largest(admin: web.Client) {
   record = admin.get("/models/largest/builds/1").body
   confirm(record.size > (1 << 20) - 5, "the record is as large as it can be")
   _ = send(admin, "PUT", "/models/largest/builds/1", record.utf8_lossy())
+}
+
+// Each kit fits every model, and has the whole drive of their second builds.
+fn record_kits(admin: web.Client) {
+  record = json.object()
+    .put("name", "Drive")
+    .put("fits", List.filled_by(model_count, at => "m{at}"))
+    .raw("path", `["drive"]`)
+    .raw("assembly", drive("B"))
+    .finish()
+  for kit in 0..kit_count { _ = send(admin, "PUT", "/kits/k{kit}", record) }
+}
+
+// Fits five kits to a model's first build. Each `turn` has another list.
+fn repair(owner: web.Client, model: Int, turn: Int) {
+  kits: List<Text> = ["k{turn % 100}", "k{100 + turn / 100}", "k197", "k198", "k199"]
+  _ = send(
+    owner,
+    "PUT",
+    "/me/machines/m{model}/1/repairs",
+    json.object().put("kits", kits).finish(),
+  )
+}
+
+// Rex has as many machines as he may, all repaired, and gives every rating after another repair.
+fn rate_every_repair(guest: web.Client, rex: web.Client) {
+  for model in 0..20 { _ = send(rex, "PUT", "/me/machines/m{model}/1", "") }
+  for turn in 0..1_000 {
+    repair(rex, turn % 20, turn)
+    _ = send(rex, "PUT", "/me/ratings/m{turn % 20}/1/q0", `{"stars":5}`)
+  }
+
+  page = json.parse(guest.get("/models/m39").body)
+  rating = page.at("qualities").item(0).at("same_parts_rating")
+  source = rating.at("sources").item(0).at("source")
+  confirm(rating.at("owners").int() == 1, "Rex counts once")
+  confirm(source.at("repairs").item(0).text() == "k99", "his latest rating names its repairs")
 }
 
 fn longest_post(build: Int) -> Text {
@@ -138,6 +181,16 @@ fn main() {
   )
   inbox = json.parse(ann.get("/me/inbox").body)
   confirm(inbox.at("items").items().count() == 1, "Ann is sent one question")
+
+  record_kits(admin)
+  rex = signed_in(guest, url, "/join", "rex")
+  rate_every_repair(guest, rex)
+  invited = json.parse(rex.get("/me/inbox").body)
+  confirm(invited.at("items").items().count() == 1, "Rex is sent one question")
+  confirm(
+    invited.at("items").item(0).at("about").at("build").int() == 2,
+    "it's about his new drive",
+  )
 
   // Her answer outlasts its asker, whose name is gone however soon the server is killed.
   id = inbox.at("items").item(0).at("id").text()
