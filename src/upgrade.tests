@@ -1,0 +1,65 @@
+// Starts the server on rows that were saved as the release before repairs had them.
+import server/rules
+import server/saved_state { Tx }
+import server/scenarios { anonymous, kill, start }
+import server/store
+import ./catalog { Build, BuildId, Code, Model, Quality }
+import ./main
+
+data OldRating { stars: Int, sequence: Text }
+data OldByline { author_id: Text, author_name: Text, build: BuildId, posted_at: Moment }
+data OldPost { by: OldByline, quality: Code, text: Text }
+
+type OldState {
+  qualities: store.Table<Code, Quality> = store.Table(),
+  models: store.Table<Code, Model> = store.Table(),
+  builds: store.Table<BuildId, Build> = store.Table(),
+  remarks: store.Table<Text, OldPost> = store.Table(),
+  ratings: store.Table<(Code, BuildId, Text), OldRating> = store.Table(),
+}
+
+OldState is store.Tables
+
+OldState is saved_state.Stored {
+  keeps_members = true
+
+  fn rules(_before: OldState, _after: OldState, edit _tx: Tx) {}
+}
+
+const old_database = saved_state.Database<OldState>.new()
+
+fn save_old_rows() {
+  build = BuildId { model: "aqua", build: 1 }
+  by = OldByline { author_id: "ann", author_name: "ann", build, posted_at: Moment.epoch() }
+  with saved_state.Store = old_database.open() {
+    old_database.change(rules.no_caller(), (state, _) => {
+      state.qualities.put("noise", Quality { name: "Noise" })
+      state.models.put("aqua", Model { name: "Aqua" })
+      state.builds.put(build, Build { assemblies: Frozen.of(Map()) })
+      state.remarks.put("r1", OldPost { by, quality: "noise", text: "Loud" })
+      state.ratings.put(("noise", build, "ann"), OldRating { stars: 2, sequence: "1" })
+      state.ratings.put(("noise", build, "bob"), OldRating { stars: 5, sequence: "2" })
+    })
+  }
+}
+
+fn upgraded_main() -> u8 {
+  if Env.get("RESTARTED") is none {
+    save_old_rows() catch _ { return 1 }
+  }
+
+  main.main()
+}
+
+test "earlier ratings and remarks are about machines as built" with scenarios {
+  scenarios.run(upgraded_main, () => {
+    for _ in 0..2 {
+      page = anonymous().get("/models/aqua")
+      expect page.json_at("qualities.0.same_parts_rating.stars") == "[0,1,0,0,1]"
+      expect page.json_at("qualities.0.rating.sources.0.source.repairs") == "[]"
+      expect page.json_at("qualities.0.remarks.items.0.source.repairs") == "[]"
+      kill()
+      start(["RESTARTED=1"])
+    }
+  })
+}
