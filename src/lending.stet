@@ -217,8 +217,6 @@ pub proof fn a_new_part_is_never_taken_for_the_old(
   theirs = build.assemblies
   ours = repairs.parts_of(state, origin.build, origin.repairs) else return
   marked = design.assembly_at(theirs, outer) else return
-  prove design.entry_at(ours, kit.path) == design.entry_within(kit.assembly, [])
-  prove design.part_at(ours, kit.path) == (kit.assembly.part, kit.assembly.revision)
   if marked.determines.has(quality)
       and outer.is_prefix_of(kit.path)
       and design.part_at(theirs, kit.path) != design.part_at(ours, kit.path) {
