@@ -1,7 +1,7 @@
 # Notes
 
 ## Open questions
-- May an owner keep a kit in a new list of repairs after their model was dropped from its `fits`? Today every kit in a list that's sent has to fit, so that gets 409 and their repairs stay as they were. They can't add a second kit without leaving out the first.
+- What should correcting a question that already has answers do? The ticket says that it leaves its old pages, but rule 8 keeps each answer on its pages. Today a change of quality gets 409, since the answers would go with it and be lent by parts that they weren't about. A change of model or build is accepted, and the question also stays wherever one of its answers applies. New words are accepted too, and nothing tells a reader that an answer was to the earlier ones.
 
 ## Rules that must always hold
 1. I'm shown another model's remark, rating or answer only if every assembly that determines that quality is the same in both machines, as repaired, down to its production revision. If nobody has recorded what determines it, nothing is borrowed.
@@ -14,6 +14,8 @@
 8. Nothing that an asker does takes my answer off a page.
 9. Only engineers and the admin decide which build is on sale.
 10. Nothing that I later do to my machine changes which parts my earlier posts are about.
+11. Only I can correct my question.
+12. Once I've corrected my question, it goes to exactly the owners who'd have got it had I asked it that way.
 
 ## Other rules
 - Ownership and repairs are self-declared. Nothing checks a purchase, one person with two accounts is two owners, and the maker's staff can be owners too.
@@ -26,12 +28,14 @@
 - Qualities, models, builds and kits can't be deleted. A model has no page until it has a build.
 - A kit replaces an assembly, and never adds a slot at its path. Its `fits` may be empty, and reads back as it was sent. Its limit of 1,000 assemblies is on the kit alone, so a repaired machine may have more.
 - A list of repairs that's wrong in several ways gets the first of 400, 403, 404 and 409 that applies.
-- Dropping a model from a kit's `fits` undoes no repair. If a correction leaves a repair without its path, that machine is equivalent to no build until that's mended. Its owner can still remark on it and rate it.
+- Dropping a model from a kit's `fits` undoes no repair, and an owner may keep that kit in any new list, in any place. Once they leave it out, it has to fit again. If a correction leaves a repair without its path, that machine is equivalent to no build until that's mended. Its owner can still remark on it and rate it.
 - If nothing determines a quality either in a repaired machine or in its build, it's equivalent to that build alone. If something does in just one of the two, it isn't equivalent to that build.
 - Giving up a machine forgets its repairs, and registering it again while it's still owned keeps them.
 - Pages and questions are for builds as built, so a question's source has no repairs, even if its asker's machine has.
 - The build on sale is the one that engineers have named, or else the highest. Pages, their lists and new questions use it when no build is given. The choice survives renaming the model and adding builds.
-- A question stays about the build that it was asked about. It isn't sent to owners of the same model whose relevant parts differ.
+- A question stays about the build that it was asked about, until its asker corrects that. It isn't sent to owners of the same model whose relevant parts differ.
+- A corrected question keeps its answers, so it isn't sent again to those who gave them. Its quality can change only while it has none.
+- A correction to a question that's wrong in several ways gets the first that applies of 400, 404 for the question, 403, 404 for what the body names, and 409.
 - A page lists an open question if it applies, or if any of its answers does. So a sibling's question can be there with `same_parts` false, and it then has only the answers that apply.
 - Questions are delivered only to the inbox, which also has those from before the owner registered. It leaves out the ones that they asked or have answered. No mail is sent.
 - An owner answers a question once, unless they remove that answer. They may post several remarks on one quality.
@@ -48,4 +52,4 @@
 - Only a member sees their list of machines, though each of their remarks and answers names one, with its repairs.
 - Changing a password ends all of the member's earlier sessions. A wrong old password, or a new one that joining would refuse, changes nothing. There's no reset.
 - Nobody can dismiss an admin.
-- A member's remarks, questions and answers may together hold 200,000 bytes of UTF-8 text. A post that would pass that gets 409, and removing one frees its share. A member who is already over keeps every post, and can do everything but add another.
+- A member's remarks, questions and answers may together hold 200,000 bytes of UTF-8 text. A post or a correction that would pass that gets 409, and removing one frees its share. A member who is already over keeps every post, and can do everything but add another or lengthen a question.
