@@ -60,7 +60,7 @@ A page and its lists are for the build on sale, unless you add `?build=N`. That'
 | Members | |
 |-|-|
 | `PUT`, `DELETE /me/machines/:model/:build` | Register a machine, or give it up |
-| `PUT /me/machines/:model/:build/repairs` | `{kits}`. The whole list of kits fitted to it, in order: up to five, or `[]` for as built. An unknown kit gets 404, and one that doesn't fit the model or whose path isn't there 409 |
+| `PUT /me/machines/:model/:build/repairs` | `{kits}`. The whole list of kits fitted to it, in order: up to five, or `[]` for as built. An unknown kit gets 404. One whose path isn't there gets 409, as does one that doesn't fit the model, unless the machine has it already |
 | `PUT`, `DELETE /me/ratings/:model/:build/:quality` | `{stars}`, from 1 to 5. You have one for each list of repairs, and deleting removes them all |
 | `POST /remarks` | `{model, build, quality, text}` |
 | `POST /questions` | `{model, build?, quality, text}`. This needs no machine |
@@ -99,7 +99,7 @@ The numbers are those of the rules in NOTES.md. Rules 1 to 4 are proved of a mod
 | 7 | No route changes a quality, a model, a build or a kit for anyone but an engineer or the admin | That only the admin appoints and dismisses engineers |
 | 8 | No change deletes a question that has an answer, or moves it to another quality. Its asker can always withdraw it, which erases their name and words. It's then listed, without them, exactly where one of its answers applies | That leaving withdraws every question, that a withdrawn one keeps its place, source and time, and that it's deleted with its last answer |
 | 9 | No route changes the build on sale for anyone but an engineer or the admin, or names one that isn't recorded. Naming one puts it on sale, and renaming a model or adding a build keeps that choice. A page, a list or a question without a build is for the named one, or else the highest | That a recorded build can be named, and the `on_sale` that's sent |
-| 10 | No route saves a remark, rating or answer with any repairs but its machine's present ones, or changes the build or repairs of one that's saved. A list of repairs is saved, for that machine alone, exactly when it's the caller's, and every kit fits its model and finds its path | Which status a refused list gets, the limit of five different kits, that giving up a machine forgets its repairs and registering again doesn't, and that earlier data opens with none |
+| 10 | No route saves a remark, rating or answer with any repairs but its machine's present ones, or changes the build or repairs of one that's saved. A list of repairs is saved, for that machine alone, exactly when it's the caller's, and every kit finds its path, and either fits its model or is on that machine already | Which status a refused list gets, the limit of five different kits, that giving up a machine forgets its repairs and registering again doesn't, and that earlier data opens with none |
 
 The proofs stop in three places:
 - **At the store,** whose word they take for what its tables do. It also cuts each list into parts, and promises a proof nothing about which rows are in which. So what's proved is that it's given every row and the caller's cursor, that the right rows become items, and that its answer isn't altered.

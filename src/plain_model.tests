@@ -155,6 +155,10 @@ fn World.parts_of(self, unit: Unit) -> List<Part>? {
   parts
 }
 
+fn World.may_have(self, owner: Member, machine: Machine, kit: Kit) -> Bool {
+  @owned[(owner, machine)].has(kit) or @kits[kit].fits(machine.model)
+}
+
 fn relevant(parts: [Part], quality: Quality) -> List<Text> {
   parts
     .filter(part => parts.any(outer => outer.marks.has(quality) and part.is_within(outer.slot)))
@@ -223,7 +227,7 @@ fn World.act(edit self, admin: TestClient, edit clients: List<TestClient>, actio
           400
         } else if not @owned.has((by, machine)) {
           403
-        } else if kits.any(kit => not @kits[kit].fits(machine.model))
+        } else if kits.any(kit => not @may_have(by, machine, kit))
             or @parts_of(Unit { machine, kits }) is none {
               409
             } else {
@@ -612,6 +616,7 @@ test "rounds of repairs, reviews and corrections agree with the plain model" wit
       tweaks: [:toggle_mark(:motor, :noise)],
       misfit: :brook,
     }),
+    :repair_all([:first, :second]),
     :correct(:brook, [:toggle_mark(:motor, :noise)]),
     :unrate(0),
     :leave(:bo),

@@ -3,7 +3,7 @@ import error
 import json { Json }
 import server/http { Request, Response, SignedIn }
 import server/verbs { Verbs }
-import ./catalog { BuildId, BuildNumber, Code, Repairs }
+import ./catalog { BuildId, BuildNumber, Code, Origin, Repairs }
 import ./design { Assemblies, Entry }
 import ./machines
 import ./state { database, State }
@@ -23,9 +23,10 @@ fn set(
 ) -> Response {
   database.write(request, caller, (state, tx) => {
     claim succeeds
-      == ((old state).owns(tx.user_id, BuildId { model, build })
+      == ((old state).machines.row((tx.user_id, BuildId { model, build })) is some(machine)
         and (every code in new.kits {
-          (old state).kits.row(code) is some(kit) and kit.fits.has(model)
+          (old state).kits.row(code) is some(kit)
+            and (kit.fits.has(model) or machine.repairs.has(code))
         })
         and parts_of(old state, BuildId { model, build }, new.kits) is not none)
     claim if succeeds {
@@ -37,21 +38,25 @@ fn set(
     }
 
     id = BuildId { model, build }
-    _ = machines.owned(state, tx.user_id, id)
-    check_kits(state, id, new.kits)
+    check_kits(state, machines.owned(state, tx.user_id, id), new.kits)
 
     _ = state.machines.update((tx.user_id, id), machine => { machine.repairs = new.kits })
     http.empty(204)
   })
 }
 
-fn check_kits(state: State, build: BuildId, repairs: Repairs) {
+fn check_kits(state: State, machine: Origin, repairs: Repairs) {
   if not repairs.all(code => state.kits.has(code)) { fail error.not_found() }
-  if not repairs.all(code => state.kits.get(code) is some(kit) and kit.fits.has(build.model)) {
+
+  // A kit that the machine has can stay, even if its model has been dropped from `fits`.
+  added = repairs.filter(code => not machine.repairs.has(code))
+  if not added.all(
+    code => state.kits.get(code) is some(kit) and kit.fits.has(machine.build.model)
+  ) {
     fail error.conflict("A kit doesn't fit that model.", code: "does_not_fit")
   }
 
-  if parts_of(state, build, repairs) is none {
+  if parts_of(state, machine.build, repairs) is none {
     fail error.conflict(
       "That machine lacks the assembly that a kit replaces.",
       code: "no_such_path",

@@ -1,5 +1,7 @@
 import server/scenarios { TestClient, kill, start }
-import ./scenes { Fleet, answer, ask_about, bearing, fit, fleet, put_kit, remark, with_server }
+import ./scenes {
+  Fleet, answer, ask_about, bearing, fit, fleet, motor_holding, put_kit, remark, with_server,
+}
 
 with scenarios
 
@@ -60,12 +62,38 @@ test "a kit's path has to be there when its turn comes" {
   })
 }
 
-test "dropping a model from a kit undoes no repair, and allows no new list with it" {
+test "a machine can keep a kit that no longer fits its model, but can't get it back" {
   with_server(() => {
     Fleet { admin, ann, .. } = fleet()
+    dial = `{"part":"DIAL","revision":"B","determines":["ease"]}`
+    expect put_kit(admin, "dial", ["aqua"], ["panel"], dial).status() == 204
+    expect put_kit(admin, "quiet", ["aqua"], ["motor"], motor_holding(`{}`)).status() == 204
+    expect fit(ann, ["quiet"]).status() == 204
+    expect put_kit(admin, "quiet", [], ["motor"], motor_holding(`{}`)).status() == 204
+    expect fitted(ann) == `["quiet"]`
+
+    expect fit(ann, ["quiet", "dial"]).status() == 204 and fitted(ann) == `["quiet","dial"]`
+    expect fit(ann, ["dial", "quiet"]).status() == 204 and fitted(ann) == `["dial","quiet"]`
+    expect fit(ann, ["dial"]).status() == 204
+    expect fit(ann, ["dial", "quiet"]).status() == 409 and fitted(ann) == `["dial"]`
+  })
+}
+
+test "a kit that no longer fits is kept on that machine alone, and still needs its path" {
+  with_server(() => {
+    Fleet { admin, ann, bob, .. } = fleet()
+    expect put_kit(admin, "bare", ["aqua"], ["motor"], motor_holding(`{}`)).status() == 204
     expect fit(ann, ["quiet"]).status() == 204
     expect put_kit(admin, "quiet", ["cove"], ["motor", "bearing"], bearing("B")).status() == 204
-    expect fit(ann, ["old-motor", "quiet"]).status() == 409 and fitted(ann) == `["quiet"]`
+
+    expect ann.put("/me/machines/aqua/2", "").status() == 204
+    for reply in [fit(ann, ["quiet"], build: 2), fit(bob, ["quiet"])] {
+      expect reply.text_at("error") == "does_not_fit"
+    }
+
+    expect fit(ann, ["bare", "quiet"]).text_at("error") == "no_such_path"
+    expect fitted(ann) == `["quiet"]`
+    expect fit(ann, ["old-motor", "quiet"]).status() == 204
   })
 }
 
