@@ -64,6 +64,7 @@ A page and its lists are for the build on sale, unless you add `?build=N`. That'
 | `PUT`, `DELETE /me/ratings/:model/:build/:quality` | `{stars}`, from 1 to 5. You have one for each list of repairs, and deleting removes them all |
 | `POST /remarks` | `{model, build, quality, text}` |
 | `POST /questions` | `{model, build?, quality, text}`. This needs no machine |
+| `PUT /questions/:id` | The same body, to correct your own. It keeps its id, its time and its place in lists. Without `build`, it keeps its build if the model is the same. Once it has an answer, another quality gets 409 |
 | `GET /me/inbox` | The questions that you can answer, each with the machine to answer from |
 | `POST /questions/:id/answers` | `{model, build, text}`, naming your own machine |
 | `DELETE /remarks/:id`, `/questions/:id`, `/answers/:id` | Remove your own. A question that has answers stays above them, with `author` and `text` null |

@@ -3,8 +3,8 @@ import server/access_test { Customer }
 import server/request_search
 import server/scenarios { day, wait }
 import ./scenes {
-  answer, ask_about, fit, give_stars, log_in, owner_of, post_build, put_build, put_kit, put_on_sale,
-  put_password, record_range, remark, sign_up, washer, with_server,
+  answer, ask_about, correct_question, fit, give_stars, log_in, owner_of, post_build, put_build,
+  put_kit, put_on_sale, put_password, record_range, remark, sign_up, washer, with_server,
 }
 
 with scenarios
@@ -38,6 +38,7 @@ fn set_up_customer(name: Str) -> Customer {
   _ = fit(owner, ["panel", "{name}-panel"])
   _ = give_stars(owner, "aqua", "noise", 5)
   question = ask_about(owner, "brook", "noise", "{name} wonders if it hums")
+  _ = correct_question(owner, question, "brook", "noise", "{name} wonders if it drones", build: 1)
   _ = answer(owner, question, "aqua", "{name} says it doesn't")
 
   // A leaver has to have used a record, or there's nothing for them to try once they've gone.

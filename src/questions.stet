@@ -12,11 +12,13 @@ import ./state { database, State }
 
 pub fn add_routes(edit router: http.Router<Text>) {
   router.write("POST /questions", ask)
+  router.write("PUT /questions/:id", correct)
   router.write("DELETE /questions/:id", withdraw)
   router.read("GET /me/questions", list_own)
 }
 
-// A shopper needn't know about builds. Without one, they're asking about the one on sale.
+// A shopper needn't know about builds. Without one, they're asking about the one on sale, unless
+// they're correcting a question about the same model.
 data NewQuestion is Json { model: Code, build: BuildNumber? = none, quality: Code, text: Words }
 
 data OwnQuestion is Json {
@@ -59,6 +61,28 @@ fn ask(caller: SignedIn<Text>, request: Request, new: NewQuestion) -> Response {
     question = Post { by: Byline(tx, build.as_built()), quality: new.quality, text: new.text }
     state.questions.insert(id, Question(question))
     Created(OwnQuestion(id, question)).respond()
+  })
+}
+
+// Pages and inboxes are worked out from the saved question, so they follow at once.
+fn correct(caller: SignedIn<Text>, request: Request, id: Str, new: NewQuestion) -> Response {
+  database.write(request, caller, (state, tx) => {
+    was = error.found(state.open_question(id))
+    was.by.check_author(tx.user_id)
+
+    kept_build = if new.model == was.by.build.model { some(was.by.build.build) } else { none }
+    build = error.found(state.find_build(new.model, new.build else kept_build))
+    if not state.qualities.has(new.quality) { fail error.not_found() }
+
+    // An answer's pages go by its question's quality and its own machine. So only a new quality
+    // could take it off one.
+    if new.quality != was.quality and state.has_answers(id) {
+      fail error.conflict("It has answers, so its quality can't change.", code: "has_answers")
+    }
+
+    question = Post { by: Byline { ..was.by, build }, quality: new.quality, text: new.text }
+    state.questions.put(id, Question(question))
+    http.json_of(200, OwnQuestion(id, question))
   })
 }
 

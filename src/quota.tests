@@ -2,7 +2,9 @@
 import json
 import tasks
 import server/scenarios { Reply, TestClient, kill, start }
-import ./scenes { Cast, answer, ask_about, give_stars, remark, revised_range, with_server }
+import ./scenes {
+  Cast, answer, ask_about, column, correct_question, give_stars, remark, revised_range, with_server,
+}
 
 with scenarios
 
@@ -73,5 +75,20 @@ test "posts that are sent at the same time can't pass the limit together" {
       () => tasks.map_index(3, at => post(cast, Kind.all[at], "x".repeat(4_000)).status()),
     )
     expect statuses.sorted() == [201, 201, 409]
+  })
+}
+
+test "a corrected question's text takes the old one's place" {
+  with_server(() => {
+    Cast { sam, .. } = revised_range()
+    ids = List.filled_by(50, _ => ask_about(sam, "aqua", "noise", "a".repeat(4_000)))
+    (id, same_size) = (ids[49], "b".repeat(4_000))
+    expect correct_question(sam, id, "aqua", "noise", same_size).status() == 200
+    expect correct_question(sam, id, "aqua", "noise", "b".repeat(3_999) + "é").status() == 409
+    expect column(sam.get("/me/questions?limit=1"), "text") == [same_size]
+
+    expect correct_question(sam, id, "aqua", "noise", "b".repeat(3_999)).status() == 200
+    expect correct_question(sam, ids[0], "aqua", "noise", "b".repeat(3_999) + "é").status() == 200
+    expect correct_question(sam, id, "aqua", "noise", same_size).status() == 409
   })
 }

@@ -114,6 +114,19 @@ pub fn ask_about(shopper: TestClient, model: Str, quality: Str, text: Str) -> Te
   shopper.post("/questions", body.finish()).text_at("id")
 }
 
+pub fn correct_question(
+  shopper: TestClient,
+  id: Str,
+  model: Str,
+  quality: Str,
+  text: Str,
+  build: Int? = none,
+) -> Reply {
+  var body = json.object().put("model", model).put("quality", quality).put("text", text)
+  if build is some(number) { body = body.put("build", number) }
+  shopper.put("/questions/{id}", body.finish())
+}
+
 // One field of each item in a list.
 pub fn column(listing: Reply, field: Str) -> List<Text> {
   List.filled_by(listing.int_at("items.size"), at => listing.text_at("items.{at}.{field}"))

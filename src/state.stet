@@ -103,7 +103,7 @@ pub fn State.has_answered(self, member: Str, question: Str) -> Bool {
 // Returns none if the question is unknown or withdrawn.
 pub fn State.open_question(self, id: Str) -> Post? { (try @questions.get(id)).as_asked() }
 
-fn State.has_answers(self, question: Str) -> Bool {
+pub fn State.has_answers(self, question: Str) -> Bool {
   claim result == any id: Text {
     @answers.row(id) is some(answer) and answer.question == question
   }

@@ -2,7 +2,7 @@
 // would notice if a rule were weakened or removed.
 
 import ./design { Assemblies, Assembly }
-import ./posts { Answer, Rating }
+import ./posts { Answer, Rating, Words }
 
 const aqua = BuildId { model: "aqua", build: 1 }
 
@@ -165,6 +165,13 @@ test "only its author withdraws a question, and nobody changes it after that" {
   expect not is_allowed("sam", state => state.questions.put("withdrawn", question_by("sam")))
 }
 
+test "only its asker corrects a question" {
+  (member, role) = (each("sam", "eve"), each(0, admin_role))
+  corrected = Question(Post { ..post_by("sam"), quality: "ease", text: "Easy?" })
+  expect (member == "sam")
+    == is_allowed(member, role, state => state.questions.put("unanswered", corrected))
+}
+
 test "a question stays for as long as it has an answer" {
   for id in ["q1", "withdrawn"] {
     expect not is_allowed("sam", state => state.questions.remove(id))
@@ -314,6 +321,12 @@ test "a member who is over the limit on text can do everything but add to it" {
     before: before,
     state => state.answers.put("a2", answer_by("ann", "unanswered")),
   )
+
+  for text in ["Hum", "Hums", "Noisy"] {
+    corrected = Question(Post { ..post_by("ann"), text: Words(text) })
+    expect (text.size <= "Loud".size)
+      == is_allowed("ann", before: before, state => state.questions.put("own", corrected))
+  }
 
   expect is_allowed("ann", before: before, state => rate(edit state, "ann", "ease"))
   expect is_allowed("ann", before: before, state => state.machines.remove(("ann", aqua)))

@@ -1,0 +1,211 @@
+// A shopper corrects their question, and pages and inboxes follow.
+import tasks
+import server/scenarios { TestClient, anonymous, kill, start }
+import ./scenes {
+  Fleet, answer, ask_about, column, correct_question, fleet, put_on_sale, with_server,
+}
+
+with scenarios
+
+const pages: [(Str, Int)] = [("aqua", 1), ("aqua", 2), ("brook", 1), ("cove", 1)]
+
+// Every section that lists the question, as in "aqua 2 noise".
+fn sections_with(id: Str) -> List<Text> {
+  var found = List<Text>()
+  for (model, build) in pages {
+    for quality in ["ease", "looks", "noise"] {
+      listed = anonymous().get("/models/{model}/qualities/{quality}/questions?build={build}")
+      if column(listed, "id").has(id) { found.push("{model} {build} {quality}") }
+    }
+  }
+
+  found
+}
+
+fn inbox(owner: TestClient) -> List<Text> { column(owner.get("/me/inbox"), "id") }
+
+test "a corrected question has its new words everywhere, and keeps its id, time and place" {
+  with_server(() => {
+    Fleet { ann, sam, .. } = fleet()
+    id = ask_about(sam, "cove", "noise", "Is it lowd?")
+    asked = sam.get("/me/questions").json_at("items.0")
+    scenarios.wait(1m)
+    _ = ask_about(sam, "cove", "noise", "Does it rattle?")
+
+    reply = correct_question(sam, id, "cove", "noise", "Is it loud?")
+    expect reply.status() == 200 and reply.body == asked.replace("lowd", "loud")
+    if each(false, true) {
+      kill()
+      start([])
+    }
+
+    own = sam.get("/me/questions")
+    expect own.json_at("items.1") == reply.body
+    on_page = anonymous().get("/models/cove/qualities/noise/questions")
+    for listed in [own, on_page, ann.get("/me/inbox")] {
+      expect column(listed, "text") == ["Does it rattle?", "Is it loud?"]
+    }
+
+    expect anonymous().get("/models/cove").text_at("qualities.2.questions.items.1.text")
+      == "Is it loud?"
+  })
+}
+
+test "a question that's corrected to another model goes to that one's pages and owners" {
+  with_server(() => {
+    Fleet { ann, cyd, sam, .. } = fleet()
+    id = ask_about(sam, "cove", "noise", "Is it loud?")
+    expect inbox(ann) == [id] and inbox(cyd) == []
+
+    expect correct_question(sam, id, "brook", "noise", "Is it loud?").status() == 200
+    expect inbox(ann) == [] and inbox(cyd) == [id]
+    expect sections_with(id) == ["aqua 2 noise", "brook 1 noise"]
+    expect anonymous().get("/models/aqua").json_at("qualities.2.questions.items.0.source")
+      == `{"model":"brook","name":"Name","build":1,"repairs":[],"borrowed":true,"same_parts":true}`
+    expect answer(ann, id, "aqua", "No").status() == 403
+    expect answer(cyd, id, "brook", "No").status() == 201
+  })
+}
+
+test "a question that's corrected to another quality goes to that one's sections and owners" {
+  with_server(() => {
+    Fleet { ann, cyd, sam, .. } = fleet()
+    id = ask_about(sam, "aqua", "ease", "Is it loud?")
+    expect inbox(ann) == [id] and inbox(cyd) == []
+
+    expect correct_question(sam, id, "aqua", "noise", "Is it loud?").status() == 200
+    expect inbox(ann) == [] and inbox(cyd) == [id]
+    expect sections_with(id) == ["aqua 1 noise", "aqua 2 noise", "brook 1 noise"]
+  })
+}
+
+test "without a build, a correction keeps the question's, or takes a new model's one on sale" {
+  with_server(() => {
+    Fleet { admin, sam, .. } = fleet()
+    body = `{"model":"aqua","build":1,"quality":"noise","text":"Lowd?"}`
+    id = sam.post("/questions", body).text_at("id")
+    expect correct_question(sam, id, "aqua", "noise", "Loud?").int_at("build") == 1
+    expect correct_question(sam, id, "cove", "noise", "Loud?").int_at("build") == 1
+    expect correct_question(sam, id, "aqua", "noise", "Loud?").int_at("build") == 2
+
+    expect put_on_sale(admin, "aqua", 1).status() == 204
+    expect correct_question(sam, id, "aqua", "ease", "Easy?").int_at("build") == 2
+    expect correct_question(sam, id, "cove", "ease", "Easy?").int_at("build") == 1
+    expect correct_question(sam, id, "aqua", "ease", "Easy?").int_at("build") == 1
+    expect correct_question(sam, id, "aqua", "ease", "Easy?", build: 2).int_at("build") == 2
+  })
+}
+
+test "a correction that's refused changes nothing" {
+  with_server(() => {
+    Fleet { admin, ann, sam, .. } = fleet()
+    id = ask_about(sam, "cove", "noise", "Is it loud?")
+    asked = sam.get("/me/questions").body
+    for other in [ann, admin] {
+      for model in ["cove", "delta"] {
+        expect correct_question(other, id, model, "noise", "Mine").status() == 403
+      }
+    }
+
+    expect correct_question(anonymous(), id, "cove", "noise", "Loud?").status() == 401
+    expect correct_question(sam, "unknown", "cove", "noise", "Loud?").status() == 404
+    expect correct_question(sam, id, "delta", "noise", "Loud?").status() == 404
+    expect correct_question(sam, id, "cove", "noise", "Loud?", build: 2).status() == 404
+    expect correct_question(sam, id, "cove", "smell", "Loud?").status() == 404
+    for text in [" ", "x".repeat(4_001)] {
+      expect correct_question(sam, id, "cove", "noise", text).status() == 400
+    }
+
+    expect sam.get("/me/questions").body == asked
+
+    // With an answer, a withdrawn question still has a row.
+    if each(false, true) { expect answer(ann, id, "aqua", "Very.").status() == 201 }
+    expect sam.delete("/questions/{id}").status() == 204
+    for member in [sam, ann] {
+      expect correct_question(member, id, "cove", "noise", "Loud?").status() == 404
+    }
+  })
+}
+
+// ## Questions that have answers
+
+// The answers under the question on each page.
+fn answers_to(id: Str) -> List<List<Text>> {
+  pages.map(((model, build)) => {
+    listed = anonymous().get("/models/{model}/questions/{id}/answers?build={build}")
+    if listed.status() == 404 { [] } else { column(listed, "text") }
+  })
+}
+
+test "a question's quality can change only while it has no answer" {
+  with_server(() => {
+    Fleet { ann, sam, .. } = fleet()
+    id = ask_about(sam, "cove", "noise", "Is it loud?")
+    answer_id = answer(ann, id, "aqua", "Very.").text_at("id")
+    asked = sam.get("/me/questions").body
+
+    refused = correct_question(sam, id, "cove", "ease", "Is it easy?")
+    expect refused.status() == 409 and refused.text_at("error") == "has_answers"
+    expect correct_question(sam, id, "cove", "smell", "Does it smell?").status() == 404
+    expect sam.get("/me/questions").body == asked
+    expect answers_to(id) == [["Very."], ["Very."], [], ["Very."]]
+
+    expect ann.delete("/answers/{answer_id}").status() == 204
+    expect correct_question(sam, id, "cove", "ease", "Is it easy?").status() == 200
+  })
+}
+
+test "an answer stays on its pages, and reaches no others, when its question's model is corrected" {
+  with_server(() => {
+    Fleet { ann, bob, cyd, sam, .. } = fleet()
+    id = ask_about(sam, "cove", "noise", "Is it lowd?")
+    expect answer(ann, id, "aqua", "Very.").status() == 201
+    expect inbox(bob) == [id]
+
+    expect correct_question(sam, id, "brook", "noise", "Is it loud?").status() == 200
+    expect answers_to(id) == [["Very."], ["Very."], [], ["Very."]]
+    expect inbox(bob) == [] and inbox(cyd) == [id]
+
+    (page, question) = (anonymous().get("/models/cove"), "qualities.2.questions.items.0")
+    expect page.text_at("{question}.text") == "Is it loud?"
+    expect page.json_at("{question}.source")
+      == `{"model":"brook","name":"Name","build":1,"repairs":[],"borrowed":true,"same_parts":false}`
+
+    expect correct_question(sam, id, "cove", "noise", "Is it loud?").status() == 200
+    expect inbox(ann) == [] and inbox(bob) == [id]
+  })
+}
+
+test "of an answer and a change of quality that are sent together, just one is accepted" {
+  with_server(() => {
+    Fleet { cyd, sam, .. } = fleet()
+    id = ask_about(sam, "aqua", "noise", "Is it loud?")
+    statuses = simulate(only: [], () => tasks.map_index(2, at => {
+      if at == 0 {
+        correct_question(sam, id, "aqua", "ease", "Is it easy?").status()
+      } else {
+        answer(cyd, id, "brook", "Very.").status()
+      }
+    }))
+
+    expect (statuses[0], statuses[1], answers_to(id)[2].size) is (200, 403, 0) | (409, 201, 1)
+  })
+}
+
+test "a correction that's sent as its question is withdrawn never brings it back" {
+  with_server(() => {
+    Fleet { ann, sam, .. } = fleet()
+    id = ask_about(sam, "cove", "noise", "Is it lowd?")
+    expect answer(ann, id, "aqua", "Very.").status() == 201
+    statuses = simulate(only: [], () => tasks.map_index(2, at => {
+      if at == 0 {
+        sam.delete("/questions/{id}").status()
+      } else {
+        correct_question(sam, id, "cove", "noise", "Is it loud?").status()
+      }
+    }))
+
+    expect (statuses[0], statuses[1]) is (204, 200) | (204, 404)
+    expect anonymous().get("/models/cove").json_at("qualities.2.questions.items.0.text") == "null"
+  })
+}
