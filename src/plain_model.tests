@@ -4,8 +4,8 @@ import format
 import json { Json }
 import server/scenarios { Reply, TestClient, anonymous, kill, start }
 import ./scenes {
-  answer, fit, give_stars, post_build, put_build, put_kit, put_on_sale, record_range, remark,
-  sign_up, with_server,
+  answer, correct_question, fit, give_stars, post_build, put_build, put_kit, put_on_sale,
+  record_range, remark, sign_up, with_server,
 }
 
 table Machine | model: Str | build: Int {
@@ -43,6 +43,9 @@ fn names_of(kits: [Kit]) -> List<Text> { kits.map(kit => copy kit.name) }
 type Kind = remarks | questions | answers
 type Pick = Int where 0 <= it <= 30  // a place in a list, which wraps round
 
+// Without `names_build`, only the machine's model is sent.
+data Correction { machine: Machine, names_build: Bool, quality: Quality }
+
 type Action =
   | correct(Machine, Tweaks)
   | correct_kit(Kit, KitDesign)
@@ -53,6 +56,8 @@ type Action =
   | all_review(Quality, [(Machine, Stars); 5])
   | ask(Member, Machine, Quality)
   | all_ask(Quality, [Machine; 5])
+  | correct_question(Pick, Correction)
+  | correct_questions(Correction)
   | answer_all(Member, Machine)
   | all_answer([Machine; 5])
   | remove(Kind, Pick)
@@ -196,6 +201,14 @@ fn World.is_on_sale(self, machine: Machine) -> Bool {
   Machine.all.all(other => other.model != machine.model or other.build <= machine.build)
 }
 
+fn World.meant_by(self, correction: Correction, earlier: Machine) -> Machine {
+  model = correction.machine.model
+  if correction.names_build { return correction.machine }
+  if model == earlier.model { return earlier }
+  Machine.all.first_where(machine => machine.model == model and @is_on_sale(machine))
+    else panic("each model has a build on sale")
+}
+
 fn World.has_answered(self, member: Member, question: Said) -> Bool {
   @answers.any(post => post.by == member and post.question == question.id)
 }
@@ -267,6 +280,36 @@ fn World.act(edit self, admin: TestClient, edit clients: List<TestClient>, actio
     }
     :all_ask(quality, machines) => for at, machine in machines {
       @act(admin, edit clients, :ask(Member.all[at], machine, quality))
+    }
+    :correct_question(pick, correction) => if not @questions.is_empty() {
+      at = pick % @questions.size
+      was = copy @questions[at]
+      Correction { machine, names_build, quality } = correction
+      build = if names_build { some(machine.build) } else { none }
+      text = "{was.text}?"
+      for other in [admin, clients[(Int(was.by) + 1) % clients.size]] {
+        expect correct_question(other, was.id, machine.model, quality.name, text, build).status()
+          == if was.is_withdrawn { 404 } else { 403 }
+      }
+
+      asker = clients[Int(was.by)]
+      reply = correct_question(asker, was.id, machine.model, quality.name, text, build)
+      expect reply.status()
+        == if was.is_withdrawn {
+          404
+        } else if quality != was.quality and @answers.any(post => post.question == was.id) {
+          409
+        } else {
+          200
+        }
+
+      if reply.status() == 200 {
+        unit = Unit { machine: @meant_by(correction, was.unit.machine) }
+        @questions[at] = Said { ..was, unit, quality, text }
+      }
+    }
+    :correct_questions(correction) => for at in 0..min(@questions.size, 5) {
+      @act(admin, edit clients, :correct_question(at, correction))
     }
     :answer_all(by, machine) => {
       unit = @register(clients[Int(by)], by, machine)
@@ -622,6 +665,25 @@ test "rounds of repairs, reviews and corrections agree with the plain model" wit
     :leave(:bo),
   ]
   compare([[], [:revise(:bearing)], [:revise(:bearing)], []], revised_kits(), actions)
+}
+
+test "corrections to answered, unanswered and withdrawn questions agree with the plain model"
+    with scenarios {
+  machines: [Machine; 5] = [:aqua_1, :brook, :creek, :aqua_2, :aqua_1]
+  correction = Correction {
+    machine: each(:aqua_1, :brook),
+    names_build: false,
+    quality: each(Quality.all),
+  }
+
+  compare([[], [:revise(:bearing)], [:revise(:bearing)], []], revised_kits(), [
+    :all_ask(:noise, machines),
+    :answer_all(:ann, :creek),
+    :remove(:questions, 0),
+    :correct_questions(correction),
+    :all_answer(machines),
+    :correct_questions(Correction { machine: :aqua_1, names_build: true, quality: :noise }),
+  ])
 }
 
 // Generated runs often reach this too, but this one always has lists that run to several parts,
