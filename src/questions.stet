@@ -67,6 +67,31 @@ fn ask(caller: SignedIn<Text>, request: Request, new: NewQuestion) -> Response {
 // Pages and inboxes are worked out from the saved question, so they follow at once.
 fn correct(caller: SignedIn<Text>, request: Request, id: Str, new: NewQuestion) -> Response {
   database.write(request, caller, (state, tx) => {
+    claim succeeds == may_correct(old state, tx.user_id, id, new.model, new.build, new.quality)
+
+    // It's saved as if it had been asked that way, by the same member at the same time.
+    claim if succeeds {
+      (old state).questions.row(id) is some(earlier)
+        and state.questions.row(id) is some(saved)
+        and (old state).is_chosen(
+          saved.build,
+          new.model,
+          build_meant(earlier, new.model, new.build),
+        )
+        and saved.quality == new.quality
+        and saved.posted_at == earlier.posted_at
+        and saved.asked?.text == new.text
+        and saved.asked?.author_id == tx.user_id
+        and saved.asked?.author_name == earlier.asked?.author_name
+        and state.questions.differs_only_at((old state).questions, id)
+    }
+
+    // Every answer is still listed under its question, in just the sections that had it.
+    claim every answer_id: Text, page: BuildId, quality: Code {
+      has_answer_listed(state, answer_id, page, quality)
+        == has_answer_listed(old state, answer_id, page, quality)
+    }
+
     was = error.found(state.open_question(id))
     was.by.check_author(tx.user_id)
 
@@ -84,6 +109,34 @@ fn correct(caller: SignedIn<Text>, request: Request, id: Str, new: NewQuestion) 
     state.questions.put(id, Question(question))
     http.json_of(200, OwnQuestion(id, question))
   })
+}
+
+spec fn may_correct(
+  state: State,
+  member: Str,
+  id: Str,
+  model: Code,
+  build: BuildNumber?,
+  quality: Code,
+) -> Bool {
+  state.questions.row(id) is some(earlier)
+    and earlier.asked?.author_id == member
+    and state.qualities.has(quality)
+    and state.find_build(model, build_meant(earlier, model, build)) is not none
+    and (quality == earlier.quality or not state.has_answers(id))
+}
+
+// None stands for the build on sale.
+spec fn build_meant(earlier: Question, model: Code, sent: BuildNumber?) -> BuildNumber? {
+  if sent is none and model == earlier.build.model { earlier.build.build } else { sent }
+}
+
+spec fn has_answer_listed(state: State, answer_id: Str, page: BuildId, quality: Code) -> Bool {
+  state.answers.row(answer_id) is some(answer)
+    and lending.applies(state, answer.by.origin(), page, quality)
+    and state.questions.row(answer.question) is some(question)
+    and question.quality == quality
+    and belongs(state, answer.question, question, page, quality)
 }
 
 fn withdraw(caller: SignedIn<Text>, request: Request, id: Str) -> Response {
