@@ -139,6 +139,18 @@ fn longest_post(build: Int) -> Text {
     .finish()
 }
 
+// Pat asks as many questions as she may, and corrects the first to the longest that there can be.
+fn correct_longest(pat: web.Client, owner: web.Client) {
+  short = longest_post(1).replace(longest, "?".repeat(184))
+  ids = List.filled_by(1_000, _ => send(pat, "POST", "/questions", short).at("id").text())
+  _ = send(pat, "PUT", "/questions/{ids[0]}", longest_post(2))
+
+  invited = json.parse(owner.get("/me/inbox").body).at("items").item(0)
+  confirm(invited.at("id").text() == ids[0], "the corrected question reaches the other build")
+  confirm(invited.at("text").text() == longest, "it has its new words")
+  _ = send(pat, "DELETE", "/me", "")
+}
+
 fn confirm(holds: Bool, what: Str) {
   if not holds { panic("expected that {what}") }
 }
@@ -192,7 +204,9 @@ fn main() {
     "it's about his new drive",
   )
 
-  // Her answer outlasts its asker, whose name is gone however soon the server is killed.
+  correct_longest(signed_in(guest, url, "/join", "pat"), rex)
+
+  // Ann's answer outlasts its asker, whose name is gone however soon the server is killed.
   id = inbox.at("items").item(0).at("id").text()
   answer = json.object().put("model", "m0").put("build", 1).put("text", longest)
   _ = send(ann, "POST", "/questions/{id}/answers", answer.finish())
