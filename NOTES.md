@@ -21,7 +21,7 @@
 - Ownership and repairs are self-declared. Nothing checks a purchase, one person with two accounts is two owners, and the maker's staff can be owners too.
 - A model's reviews of its other builds and of its repaired machines stay on its page, marked if they're about other parts. They're lent to a sibling only if that very machine matches.
 - Nobody moderates posts.
-- Corrections keep no history.
+- Corrections keep no history. Words that were replaced or removed are on no page or list, but can stay in the store's files for a day.
 - Part numbers and revisions are compared exactly, so "b" isn't "B". The same part in a slot of another name doesn't match, and nor do builds whose engineers marked different assemblies as relevant.
 - A new build never replaces an old one. Correcting a build's record or a kit does, and every page and inbox follows at once, even for earlier posts.
 - A record that's accepted can be sent back as it reads. One that an earlier release accepted may read back over the limit, and a correction then has to shorten it.

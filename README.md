@@ -83,7 +83,7 @@ A page and its lists are for the build on sale, unless you add `?build=N`. That'
 
 There can be 50 qualities and 200 kits. A build or a kit has up to 1,000 assemblies, 16 deep from the machine's top. Its record has to fit in 1 MiB (1,048,576 bytes) of JSON both as it's sent and as it reads back, or it gets 413. It reads back without spaces, and with `determines` and `contains` in every assembly, which adds up to 30 bytes to each.
 
-A member has up to 20 machines and 1,000 posts of each kind, each of up to 4,000 characters. Their remarks, questions and answers together hold up to 200,000 bytes of UTF-8 text, and a post that would pass that gets 409. This slows a flood and doesn't stop one, since anyone can open more accounts.
+A member has up to 20 machines and 1,000 posts of each kind, each of up to 4,000 characters. Their remarks, questions and answers together hold up to 200,000 bytes of UTF-8 text, and a post or a correction that would pass that gets 409. This slows a flood and doesn't stop one, since anyone can open more accounts.
 
 ## What's proved, and what isn't
 
@@ -98,9 +98,11 @@ The numbers are those of the rules in NOTES.md. Rules 1 to 4 are proved of a mod
 | 5 | A member is sent their own inbox. It's drawn from all the questions, and takes exactly the open ones of other people that they haven't answered and have an equivalent machine for, with its present repairs. Each names such a machine, and an answer from it is accepted. No route can save an answer from a machine that isn't equivalent, or to a withdrawn question | Its cursors |
 | 6 | No route can save a remark, rating or answer for a machine that its author hasn't registered, or change or delete someone else's post. Only leaving closes an account. | Signing in, changing a password, and that leaving deletes all of the leaver's data and nobody else's |
 | 7 | No route changes a quality, a model, a build or a kit for anyone but an engineer or the admin | That only the admin appoints and dismisses engineers |
-| 8 | No change deletes a question that has an answer, or moves it to another quality. Its asker can always withdraw it, which erases their name and words. It's then listed, without them, exactly where one of its answers applies | That leaving withdraws every question, that a withdrawn one keeps its place, source and time, and that it's deleted with its last answer |
+| 8 | No change deletes a question that has an answer, or moves it to another quality. After a correction, each answer belongs on just the pages that it did, with its question above it. Its asker can always withdraw it, which erases their name and words. It's then listed, without them, exactly where one of its answers applies | That leaving withdraws every question, that a withdrawn one keeps its place, source and time, and that it's deleted with its last answer |
 | 9 | No route changes the build on sale for anyone but an engineer or the admin, or names one that isn't recorded. Naming one puts it on sale, and renaming a model or adding a build keeps that choice. A page, a list or a question without a build is for the named one, or else the highest | That a recorded build can be named, and the `on_sale` that's sent |
 | 10 | No route saves a remark, rating or answer with any repairs but its machine's present ones, or changes the build or repairs of one that's saved. A list of repairs is saved, for that machine alone, exactly when it's the caller's, and every kit finds its path, and either fits its model or is on that machine already | Which status a refused list gets, the limit of five different kits, that giving up a machine forgets its repairs and registering again doesn't, and that earlier data opens with none |
+| 11 | No route changes an open question for anyone but its asker. A correction is accepted exactly when the question is open and the caller's, its build and quality are recorded, and it doesn't change the quality of one that has an answer | Which status a refused correction gets, and that it saves nothing |
+| 12 | A correction saves the words and quality that were sent, under the same id, asker and time, and changes no other question. Its build is the one that was sent, or else its own if the model is the same, or else the one on sale. Inboxes go by the question as it's now saved, so what's proved of rule 5 holds of it as corrected | The reply, and its place in lists |
 
 The proofs stop in three places:
 - **At the store,** whose word they take for what its tables do. It also cuts each list into parts, and promises a proof nothing about which rows are in which. So what's proved is that it's given every row and the caller's cursor, that the right rows become items, and that its answer isn't altered.
@@ -109,7 +111,7 @@ The proofs stop in three places:
 
 The quotas are checked at run time, on every change to the data. It's only tested that nobody else can tell which machines a member has registered or who gave a rating, and that only engineers can tell which parts a build has.
 
-The tests also compare every page and inbox with a plain model, to the end of every list, as five members repair their machines, post, remove posts and leave. Others send requests at the same time, cut the power during writes, and try each route as the wrong person.
+The tests also compare every page and inbox with a plain model, to the end of every list, as five members repair their machines, post, correct questions, remove posts and leave. Others send requests at the same time, cut the power during writes, and try each route as the wrong person.
 
 With 120 builds of 300 assemblies, 10 qualities, 60,000 ratings and 60,000 remarks, a page took about 20 ms and the server 90 MB. Every page compares every build for every quality, so its time grows with the catalog: about 0.1 s for 1,000 such builds, and 0.8 s for 400 builds of 1,000 assemblies with 50 qualities. With 160 builds in which each of 1,000 assemblies names all 50 qualities, a page took 3 s and a 20-machine inbox 17 s. Many such pages at once get 429 or 504.
 
