@@ -87,29 +87,55 @@ A member has up to 20 machines and 1,000 posts of each kind, each of up to 4,000
 
 ## What's proved, and what isn't
 
-The numbers are those of the rules in NOTES.md. Rules 1 to 4 are proved of a model's page and of its three lists, for the build that was asked for.
+These are the rules of NOTES.md, in short. Rules 1 to 4 are proved of a model's page and of its three lists, for the build that was asked for. A post *applies* to a page if it's about that model, or about a machine that's equivalent to the page's build.
 
-| Rule | Proved | Only tested |
-|-|-|-|
-| 1 | A repaired machine has, at each path, what the last kit to cover that path put there, or else what its build has. It's found equivalent to a build exactly when the definition above holds, and never if a part differs anywhere inside an assembly that determines the quality. Every remark or answer listed, and every rating counted, is from the page's own model or an equivalent machine. So is every question, unless it's there for such an answer. Adding or correcting a build or a kit saves what was sent, and changes no other | That a valid build or kit is accepted, and accepted again as it reads back, and that a misspelled quality or model isn't |
-| 2 | Every remark, question or answer listed has its own model, build and repairs, and its own words and author unless it was withdrawn, and says truly whether it's borrowed and has the same parts. A rating names each build and list of repairs that it counts, once, with its number of owners. A post is saved under its author's own name, and a page has its model's | Qualities' names, the times of posts, the order of a rating's `sources`, and a member's own lists |
-| 3 | An owner's remark or rating is accepted whatever it says, and saved as it was sent. A page has every quality. Each list is drawn from all the posts that apply, and none is dropped for its words or its author. An answer that applies brings its question with it, unless an earlier release deleted that. Every owner with a rating that applies is counted | That following a list's cursors reaches all of it, from the newest |
-| 4 | A rating counts one vote for each owner, whatever its stars. It's of the page's own parts if they rated those. Among those that tie, it's of the page's own model if there is one, and then the latest. The count of owners, the stars and the average are those of just these votes, and `same_parts_rating` is of just those among them that have the same parts. Rating again replaces one with the same repairs and no other, and deleting removes just that owner's ratings of that build and quality, all of them | That the store's ids, which say what's latest, keep rising |
-| 5 | A member is sent their own inbox. It's drawn from all the questions, and takes exactly the open ones of other people that they haven't answered and have an equivalent machine for, with its present repairs. Each names such a machine, and an answer from it is accepted. No route can save an answer from a machine that isn't equivalent, or to a withdrawn question | Its cursors |
-| 6 | No route can save a remark, rating or answer for a machine that its author hasn't registered, or change or delete someone else's post. Only leaving closes an account. | Signing in, changing a password, and that leaving deletes all of the leaver's data and nobody else's |
-| 7 | No route changes a quality, a model, a build or a kit for anyone but an engineer or the admin | That only the admin appoints and dismisses engineers |
-| 8 | No change deletes a question that has an answer, or moves it to another quality. After a correction, each answer belongs on just the pages that it did, with its question above it. Its asker can always withdraw it, which erases their name and words. It's then listed, without them, exactly where one of its answers applies | That leaving withdraws every question, that a withdrawn one keeps its place, source and time, and that it's deleted with its last answer |
-| 9 | No route changes the build on sale for anyone but an engineer or the admin, or names one that isn't recorded. Naming one puts it on sale, and renaming a model or adding a build keeps that choice. A page, a list or a question without a build is for the named one, or else the highest | That a recorded build can be named, and the `on_sale` that's sent |
-| 10 | No route saves a remark, rating or answer with any repairs but its machine's present ones, or changes the build or repairs of one that's saved. A list of repairs is saved, for that machine alone, exactly when it's the caller's, and every kit finds its path, and either fits its model or is on that machine already | Which status a refused list gets, the limit of five different kits, that giving up a machine forgets its repairs and registering again doesn't, and that earlier data opens with none |
-| 11 | No route changes an open question for anyone but its asker. A correction is accepted exactly when the question is open and the caller's, its build and quality are recorded, and it doesn't change the quality of one that has an answer | Which status a refused correction gets, and that it saves nothing |
-| 12 | A correction saves the words and quality that were sent, under the same id, asker and time, and changes no other question. Its build is the one that was sent, or else its own if the model is the same, or else the one on sale. Inboxes go by the question as it's now saved, so what's proved of rule 5 holds of it as corrected | The reply, and its place in lists |
+1. **A review is borrowed only where the parts are the same.**
+   - Proved: Every remark or answer that's listed, and every rating that's counted, applies to the page. So does every question, unless it's there for an answer that does. Machines are found equivalent exactly as "What's borrowed" says, and never if a part differs anywhere inside an assembly that determines the quality. A repaired machine has its build's parts, except where a kit replaced them, and a later kit overrides an earlier one. Recording or correcting a build or a kit saves what was sent, and changes no other.
+   - Only tested: That a valid build or kit is accepted, and accepted again as it reads back, and that one with a misspelled quality or model isn't.
+2. **Whatever is borrowed says where it came from.**
+   - Proved: Every remark, question or answer that's listed names its own model, build and repairs, and says truly whether it's borrowed and has the same parts. It's saved and shown with its author's name and words, unless it's a withdrawn question. A rating names each build and list of repairs that it counts, once, with its number of owners. A page has its own model's name.
+   - Only tested: Qualities' names, the times of posts, the order of a rating's `sources`, and a member's own lists.
+3. **Bad reviews reach me just as good ones do.**
+   - Proved: An owner's remark or rating is accepted whatever it says, and saved as it was sent. A page has every quality. Each list is drawn from all the posts that apply, and none is dropped for its words or its author. An answer that applies brings its question with it, unless an earlier release deleted that. Every owner with a rating that applies is counted.
+   - Only tested: That following a list's cursors reaches all of it, from the newest.
+4. **I count once in each figure.**
+   - Proved: Of my ratings that apply, just one counts, and its stars play no part in which. One of the page's own parts comes first, then one of its own model, and then the latest. The number of owners, the stars and the average come from just the ratings that count, and `same_parts_rating` from those of them that have the same parts. Rating again replaces only my rating with the same repairs. Deleting removes all my ratings of that build and quality, and no others.
+   - Only tested: That the store's ids, which say what's latest, keep rising.
+5. **My question goes to the owners of equivalent machines, and only they can answer it.**
+   - Proved: An owner's inbox takes exactly the open questions for which they have an equivalent machine, with its present repairs, except those that they asked or have answered. Each names such a machine, and an answer from it is accepted. No answer is saved from a machine that isn't equivalent, or to a withdrawn question.
+   - Only tested: The inbox's cursors, and the asker's name in it.
+6. **I review only my own machines, and nobody else can change my posts.**
+   - Proved: No remark, rating or answer is saved for a machine that its author hasn't registered. Nobody can change or delete someone else's post. Only leaving closes an account.
+   - Only tested: Signing in, changing a password, and that leaving deletes all of the leaver's data and nobody else's.
+7. **Only engineers change what a build or a kit is made of.**
+   - Proved: Nobody but an engineer or the admin can change a quality, a model, a build or a kit.
+   - Only tested: That only the admin appoints and dismisses engineers.
+8. **Nothing that an asker does takes my answer off a page.**
+   - Proved: A question that has an answer is never deleted, or moved to another quality. When its asker corrects it, each answer stays on just the pages that it was on, under that question. The asker can always withdraw the question, which erases their name and words. It's then listed, without them, exactly where one of its answers applies.
+   - Only tested: That leaving withdraws every question, that a withdrawn one keeps its place, source and time, and that it's deleted with its last answer.
+   - Not promised: That the question still says what I answered. Its asker can change its words and its model, and nothing tells a reader.
+9. **Only engineers and the admin decide which build is on sale.**
+   - Proved: Nobody else can change it, and it's always a recorded build. Naming one puts it on sale, and renaming the model or adding a build keeps that choice. A page, a list or a new question without a build is for the named one, or else the highest.
+   - Only tested: That a recorded build can be named, and the `on_sale` in replies.
+10. **Nothing that I later do to my machine changes which parts my earlier posts are about.**
+    - Proved: A remark, rating or answer is saved with the repairs that my machine has then, and its build and repairs never change. A list of repairs is accepted exactly when the machine is mine, every kit finds its path, and every kit fits the model or is on that machine already. It's saved for that machine alone.
+    - Only tested: Which status a refused list gets, the limit of five different kits, that giving up a machine forgets its repairs and registering again doesn't, and that data from before repairs opens with none.
+11. **Only I can correct my question.**
+    - Proved: Nobody else can change it. My correction is accepted exactly when the question is still open, the build and quality are recorded, and it doesn't change the quality of a question that has an answer.
+    - Only tested: Which status a refused correction gets, and that it saves nothing.
+12. **My corrected question goes to the owners who'd have got it had I asked it that way.**
+    - Proved: It's saved with the words and quality that I sent, under the same id, name and time, and no other question changes. Its build is the one that I sent, or else the one that it had if the model is the same, or else the one on sale. Rule 5 then holds of it as corrected.
+    - Only tested: The reply, and its place in lists.
+    - Not promised: That it reaches owners who answered it before the correction. They aren't sent it again, even if it's now about another of their machines.
 
 The proofs stop in three places:
 - **At the store,** whose word they take for what its tables do. It also cuts each list into parts, and promises a proof nothing about which rows are in which. So what's proved is that it's given every row and the caller's cursor, that the right rows become items, and that its answer isn't altered.
 - **At HTTP.** They begin where a route reads or changes the data, and end at the value that it returns. Reading a request and writing JSON are only tested. "Accepted" is of a request that has got that far, and is within its member's quota.
 - **At a panic or a limit.** A request that's stopped has no answer for a proof to describe.
 
-The quotas are checked at run time, on every change to the data. It's only tested that nobody else can tell which machines a member has registered or who gave a rating, and that only engineers can tell which parts a build has.
+The quotas are checked at run time, on every change to the data.
+
+Privacy is only tested: that nobody else sees a member's list of machines, that no rating names who gave it, and that only engineers can read which parts a build has. But a remark or an answer shows its author's build and repairs, and so does a rating's `sources`. Where few owners have that kind of machine, a reader can work out who gave a rating, and its stars.
 
 The tests also compare every page and inbox with a plain model, to the end of every list, as five members repair their machines, post, correct questions, remove posts and leave. Others send requests at the same time, cut the power during writes, and try each route as the wrong person.
 
