@@ -35,3 +35,28 @@ In 1 to 3, the catalog is that of TICKET.md's cases: Aqua 1 and Cove 1 share a m
    - With builds of 300 assemblies and 6,000 ordinary owners, half of whom had fitted one or two kits, a page took 1.1 s and was 2.6 MB. Fifteen pages at once took 3 to 6 s each.
 
    README.md gives the cost of one such member. Should there be a limit on a member's different lists of repairs, or a way to remove an account?
+
+## 2027-01-09, a second look, at 4b13496
+
+**No bug found.** Three more gaps are below for the owner to decide. The first review's four still stand, since the code hasn't changed.
+
+### What I tried
+
+I read all of the server's code, and tried what the first review doesn't list. The simulated disk and days were scenario tests that I didn't commit. The rest was against the built server.
+
+- **A full or failing disk,** simulated. Every write that I tried got 507 or 503, removals too, and pages went on. Writes resumed afterwards, and the page was the same after a power cut.
+- **Full memory,** at a limit of 128 MB. New posts got 507, and a list of 200 long remarks got 503 once. Removing, withdrawing, leaving, dismissing and changing a password all worked, and a kill lost none of 17,532 remarks.
+- **Erasing,** over two simulated days. Replaced, withdrawn and removed words, and a leaver's name, were out of the files within three hours, except as in 6.
+- **Upgrading the very first release's data,** with 60,000 posts. Twenty kills, spread over the upgrade, lost nothing. Nor did upgrading with no room for the files, or going back, which are both refused. A member who left just before the upgrade was removed after it.
+- **Losing a right in the middle of a request,** by dismissal, leaving, logging out, a new password or giving up the machine. Each such request was refused.
+- **Taking over a name.** Someone who joins under a leaver's name gets neither their role nor their stored replies. Nor does `ADMIN_NAME` promote an existing member. No new password reached the log or the files.
+- **Odd input:** codes that begin alike, such as `a`, `a-` and `a0`, builds up to 9999, part numbers that run into their revisions, odd queries, paths and content types, and cursors through 1,000 ratings with the longest codes.
+- **Size.** The fullest page, with 50 qualities and every post at its longest, was 31 MB and took 0.4 s. With 240,000 questions and as many answers, half of those from repaired machines, a page took 0.8 s, or 1.5 s for a model with no posts. That grows in step with the posts, and 32 such pages at once took up to 17 s.
+
+### For the owner to decide
+
+5. **An admin who has gone, or whose password is stolen, can't be shut out.** I restarted with `ADMIN_NAME=boss`, as README.md says to when an admin is lost. Boss got 403 `outranked` both for dismissing the first admin and for making them an engineer. The first admin then logged in, dismissed an engineer whom Boss had appointed, and corrected Aqua 1 to `{"assemblies": {}}`. That took every borrowed review off the Cove's page, and no earlier record is kept to put back. NOTES.md says "Nobody can dismiss an admin", so it's deliberate. Should whoever runs the server be able to?
+
+6. **Words that were sent with an `idempotency-key` outlast their removal, by more than NOTES.md says.** Sam asks "Call me on 555 0100" with such a header, corrects it, and withdraws it. After a restart, repeating his first request gets 201 with the old words, though nothing is posted again. In simulated time, replaced, withdrawn and removed words that had been sent this way were still in the store's files after 30 hours, and gone by 32. NOTES.md says "a day", and the ticket says "Its old words aren't kept". Only their author can get them back, with the same request, and leaving erases them. Is that acceptable, with NOTES.md saying so?
+
+7. **Joining under an email address publishes it.** `ann.smith@example.com` joins and asks a question, and anyone who reads the page gets that as its `author`. README.md allows such names, and NOTES.md says that posts show the account's name, but joining doesn't refuse or warn. There's no way to change a name, so her only cure is to remove her posts. Should such names be refused, or kept off pages?
