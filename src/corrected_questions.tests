@@ -137,6 +137,50 @@ fn answers_to(id: Str) -> List<List<Text>> {
   })
 }
 
+test "an answered question keeps its words, model, build and quality" {
+  with_server(() => {
+    Fleet { ann, cyd, sam, .. } = fleet()
+    id = ask_about(sam, "cove", "noise", "Is it quiet?")
+    expect answer(ann, id, "aqua", "Yes, always.").status() == 201
+    page = anonymous().get("/models/cove").body
+
+    for refused in [
+      correct_question(sam, id, "cove", "noise", "Does it catch fire?"),
+      correct_question(sam, id, "brook", "noise", "Is it quiet?"),
+      correct_question(sam, id, "aqua", "noise", "Is it quiet?", build: 1),
+      correct_question(sam, id, "cove", "ease", "Is it quiet?"),
+    ] {
+      expect refused.status() == 409 and refused.text_at("error") == "has_answers"
+    }
+
+    expect correct_question(sam, id, "cove", "noise", "Is it quiet?").status() == 200
+    expect correct_question(sam, id, "cove", "noise", "Is it quiet?", build: 1).status() == 200
+    expect correct_question(sam, id, "cove", "noise", " ").status() == 400
+    expect correct_question(sam, id, "delta", "noise", "Is it quiet?").status() == 404
+    expect correct_question(ann, id, "cove", "noise", "Is it loud?").status() == 403
+    expect anonymous().get("/models/cove").body == page and inbox(cyd) == []
+  })
+}
+
+test "a question can be corrected again once no answer is left, and can always be withdrawn" {
+  with_server(() => {
+    Fleet { ann, cyd, sam, .. } = fleet()
+    id = ask_about(sam, "cove", "noise", "Is it quiet?")
+    answer_id = answer(ann, id, "aqua", "Yes, always.").text_at("id")
+    expect ann.delete("/answers/{answer_id}").status() == 204
+    expect correct_question(sam, id, "brook", "noise", "Is the Brook quiet?").status() == 200
+    expect inbox(cyd) == [id] and sections_with(id) == ["aqua 2 noise", "brook 1 noise"]
+
+    expect answer(cyd, id, "brook", "Mostly.").status() == 201
+    expect correct_question(sam, id, "brook", "noise", "Does it catch fire?").status() == 409
+    expect sam.delete("/questions/{id}").status() == 204
+
+    (page, question) = (anonymous().get("/models/brook"), "qualities.2.questions.items.0")
+    expect page.text_at("{question}.answers.items.0.text") == "Mostly."
+    for field in ["author", "text"] { expect page.json_at("{question}.{field}") == "null" }
+  })
+}
+
 test "a question's quality can change only while it has no answer" {
   with_server(() => {
     Fleet { ann, sam, .. } = fleet()
