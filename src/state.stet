@@ -269,14 +269,15 @@ pub State is saved_state.Stored {
       tx.keeps_rule("only its author adds, changes or removes a post", only_own_posts)
     proved require kept_only_own_posts
 
-    // A page reaches an answer through its question, which it finds by quality.
-    no_answer_stranded = questions.all_changes(before.questions, (id, was, now) => {
-      was is none or now?.quality == was?.quality or not after.has_answers(id)
+    // A page reaches an answer through its question, and a reader takes its meaning from that.
+    no_answer_twisted = questions.all_changes(before.questions, (id, was, now) => {
+      earlier = was else return true
+      now == Question { ..earlier, asked: none } or not after.has_answers(id)
     })
 
-    kept_no_answer_stranded =
-      tx.keeps_rule("a question stays for as long as it has an answer", no_answer_stranded)
-    proved require kept_no_answer_stranded
+    kept_no_answer_twisted =
+      tx.keeps_rule("a question that has an answer can only be withdrawn", no_answer_twisted)
+    proved require kept_no_answer_twisted
 
     only_owners = remarks.all_new_values(before.remarks, row => row.by, by => after.is_by_owner(by))
       and answers.all_new_values(before.answers, row => row.by, by => after.is_by_owner(by))

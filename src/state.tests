@@ -185,6 +185,19 @@ test "a question stays for as long as it has an answer" {
   expect is_allowed("cy", state => state.remove_answer("last"))
 }
 
+test "a question that has an answer can only be withdrawn" {
+  (id, asked) = (each("q1", "unanswered"), each(question_by("sam"), withdrawn()))
+  changed = each(
+    Question(Post { ..post_by("sam"), text: "On fire?" }),
+    Question { ..asked, build: BuildId { ..aqua, model: "brook" } },
+    Question { ..asked, build: BuildId { ..aqua, build: 2 } },
+    Question { ..asked, quality: "ease" },
+    Question { ..asked, posted_at: Moment.epoch() + 1s },
+  )
+  expect is_allowed("sam", state => state.questions.put(id, asked))
+  expect (id == "unanswered") == is_allowed("sam", state => state.questions.put(id, changed))
+}
+
 test "nobody answers a withdrawn question" {
   expect is_allowed("ann", state => state.answers.put("a2", answer_by("ann", "unanswered")))
   expect not is_allowed("ann", state => state.answers.put("a2", answer_by("ann", "withdrawn")))
