@@ -1,7 +1,7 @@
 # Notes
 
 ## Open questions
-- What should correcting a question that already has answers do? The ticket says that it leaves its old pages, but rule 8 keeps each answer on its pages. Today a change of quality gets 409, since the answers would go with it and be lent by parts that they weren't about. A change of model or build is accepted, and the question also stays wherever one of its answers applies. New words are accepted too, and nothing tells a reader that an answer was to the earlier ones.
+None.
 
 ## Rules that must always hold
 1. I'm shown another model's remark, rating or answer only if every assembly that determines that quality is the same in both machines, as repaired, down to its production revision. If nobody has recorded what determines it, nothing is borrowed.
@@ -16,6 +16,7 @@
 10. Nothing that I later do to my machine changes which parts my earlier posts are about.
 11. Only I can correct my question.
 12. Once I've corrected my question, it goes to exactly the owners who'd have got it had I asked it that way.
+13. While my answer stands, its question can be withdrawn but never changed.
 
 ## Other rules
 - Ownership and repairs are self-declared. Nothing checks a purchase, one person with two accounts is two owners, and the maker's staff can be owners too.
@@ -34,7 +35,7 @@
 - Pages and questions are for builds as built, so a question's source has no repairs, even if its asker's machine has.
 - The build on sale is the one that engineers have named, or else the highest. Pages, their lists and new questions use it when no build is given. The choice survives renaming the model and adding builds.
 - A question stays about the build that it was asked about, until its asker corrects that. It isn't sent to owners of the same model whose relevant parts differ.
-- A corrected question keeps its answers, so it isn't sent again to those who gave them. Its quality can change only while it has none.
+- A question that an earlier release changed after it was answered stays as it is, with its answers. It isn't sent again to those who gave them.
 - A correction to a question that's wrong in several ways gets the first that applies of 400, 404 for the question, 403, 404 for what the body names, and 409.
 - A page lists an open question if it applies, or if any of its answers does. So a sibling's question can be there with `same_parts` false, and it then has only the answers that apply.
 - Questions are delivered only to the inbox, which also has those from before the owner registered. It leaves out the ones that they asked or have answered. No mail is sent.

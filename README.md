@@ -64,7 +64,7 @@ A page and its lists are for the build on sale, unless you add `?build=N`. That'
 | `PUT`, `DELETE /me/ratings/:model/:build/:quality` | `{stars}`, from 1 to 5. You have one for each list of repairs, and deleting removes them all |
 | `POST /remarks` | `{model, build, quality, text}` |
 | `POST /questions` | `{model, build?, quality, text}`. This needs no machine |
-| `PUT /questions/:id` | The same body, to correct your own. It keeps its id, its time and its place in lists. Without `build`, it keeps its build if the model is the same. Once it has an answer, another quality gets 409 |
+| `PUT /questions/:id` | The same body, to correct your own. It keeps its id, its time and its place in lists. Without `build`, it keeps its build if the model is the same. While it has an answer, a change to its words, model, build or quality gets 409 |
 | `GET /me/inbox` | The questions that you can answer, each with the machine to answer from |
 | `POST /questions/:id/answers` | `{model, build, text}`, naming your own machine |
 | `DELETE /remarks/:id`, `/questions/:id`, `/answers/:id` | Remove your own. A question that has answers stays above them, with `author` and `text` null |
@@ -111,9 +111,8 @@ These are the rules of NOTES.md, in short. Rules 1 to 4 are proved of a model's 
    - Proved: Nobody but an engineer or the admin can change a quality, a model, a build or a kit.
    - Only tested: That only the admin appoints and dismisses engineers.
 8. **Nothing that an asker does takes my answer off a page.**
-   - Proved: A question that has an answer is never deleted, or moved to another quality. When its asker corrects it, each answer stays on just the pages that it was on, under that question. The asker can always withdraw the question, which erases their name and words. It's then listed, without them, exactly where one of its answers applies.
+   - Proved: A question that has an answer is never deleted. A correction leaves each answer on just the pages that it was on, under its question. The asker can always withdraw the question, which erases their name and words. It's then listed, without them, exactly where one of its answers applies.
    - Only tested: That leaving withdraws every question, that a withdrawn one keeps its place, source and time, and that it's deleted with its last answer.
-   - Not promised: That the question still says what I answered. Its asker can change its words and its model, and nothing tells a reader.
 9. **Only engineers and the admin decide which build is on sale.**
    - Proved: Nobody else can change it, and it's always a recorded build. Naming one puts it on sale, and renaming the model or adding a build keeps that choice. A page, a list or a new question without a build is for the named one, or else the highest.
    - Only tested: That a recorded build can be named, and the `on_sale` in replies.
@@ -121,12 +120,14 @@ These are the rules of NOTES.md, in short. Rules 1 to 4 are proved of a model's 
     - Proved: A remark, rating or answer is saved with the repairs that my machine has then, and its build and repairs never change. A list of repairs is accepted exactly when the machine is mine, every kit finds its path, and every kit fits the model or is on that machine already. It's saved for that machine alone.
     - Only tested: Which status a refused list gets, the limit of five different kits, that giving up a machine forgets its repairs and registering again doesn't, and that data from before repairs opens with none.
 11. **Only I can correct my question.**
-    - Proved: Nobody else can change it. My correction is accepted exactly when the question is still open, the build and quality are recorded, and it doesn't change the quality of a question that has an answer.
+    - Proved: Nobody else can change it. My correction is accepted exactly when the question is still open, the build and quality are recorded, and either it has no answer or I leave its words, model, build and quality as they are.
     - Only tested: Which status a refused correction gets, and that it saves nothing.
 12. **My corrected question goes to the owners who'd have got it had I asked it that way.**
     - Proved: It's saved with the words and quality that I sent, under the same id, name and time, and no other question changes. Its build is the one that I sent, or else the one that it had if the model is the same, or else the one on sale. Rule 5 then holds of it as corrected.
     - Only tested: The reply, and its place in lists.
-    - Not promised: That it reaches owners who answered it before the correction. They aren't sent it again, even if it's now about another of their machines.
+13. **While my answer stands, its question can be withdrawn but never changed.**
+    - Proved: Nothing changes a question that has an answer, except to erase its asker's name and words.
+    - Not promised: That I answer the words that I read. A question can still change while its first answer is being written, and nothing tells whoever is writing it. Questions that an earlier release let change stay as they are.
 
 The proofs stop in three places:
 - **At the store,** whose word they take for what its tables do. It also cuts each list into parts, and promises a proof nothing about which rows are in which. So what's proved is that it's given every row and the caller's cursor, that the right rows become items, and that its answer isn't altered.

@@ -1,6 +1,9 @@
 // A shopper corrects their question, and pages and inboxes follow.
 import tasks
 import server/scenarios { TestClient, anonymous, kill, start }
+import ./catalog { BuildId }
+import ./last_release
+import ./posts { Answer, Byline, Post, Question }
 import ./scenes {
   Fleet, answer, ask_about, column, correct_question, fleet, put_on_sale, with_server,
 }
@@ -199,14 +202,29 @@ test "a question's quality can change only while it has no answer" {
   })
 }
 
-test "an answer stays on its pages, and reaches no others, when its question's model is corrected" {
+test "an answered question can be sent as it stands, whichever build is on sale" {
   with_server(() => {
-    Fleet { ann, bob, cyd, sam, .. } = fleet()
-    id = ask_about(sam, "cove", "noise", "Is it lowd?")
-    expect answer(ann, id, "aqua", "Very.").status() == 201
-    expect inbox(bob) == [id]
+    Fleet { admin, cyd, sam, .. } = fleet()
+    id = ask_about(sam, "aqua", "noise", "Is it loud?")
+    expect answer(cyd, id, "brook", "Very.").status() == 201
+    expect put_on_sale(admin, "aqua", 1).status() == 204
+    expect correct_question(sam, id, "aqua", "noise", "Is it loud?").int_at("build") == 2
+    expect correct_question(sam, id, "aqua", "noise", "Is it loud?", build: 1).status() == 409
+  })
+}
 
-    expect correct_question(sam, id, "brook", "noise", "Is it loud?").status() == 200
+// Pat asked about the Cove, and moved that to the Brook once it had been answered from an Aqua 1.
+fn save_moved_question(edit rows: last_release.Rows, by: Byline) {
+  asked = Byline { ..by, build: BuildId { model: "brook", build: 1 } }
+  rows.questions.put("q1", Question(Post { by: asked, quality: "noise", text: "Is it loud?" }))
+  answered = Byline { ..by, author_id: "m1", author_name: "amy" }
+  rows.answers.put("a1", Answer { by: answered, question: "q1", text: "Very." })
+}
+
+test "a question that the last release moved after it was answered stays as it is" {
+  last_release.with_server("pat", save_moved_question, () => {
+    Fleet { bob, cyd, .. } = fleet()
+    (pat, id) = (scenes.log_in("pat"), "q1")
     expect answers_to(id) == [["Very."], ["Very."], [], ["Very."]]
     expect inbox(bob) == [] and inbox(cyd) == [id]
 
@@ -215,8 +233,8 @@ test "an answer stays on its pages, and reaches no others, when its question's m
     expect page.json_at("{question}.source")
       == `{"model":"brook","name":"Name","build":1,"repairs":[],"borrowed":true,"same_parts":false}`
 
-    expect correct_question(sam, id, "cove", "noise", "Is it loud?").status() == 200
-    expect inbox(ann) == [] and inbox(bob) == [id]
+    expect correct_question(pat, id, "cove", "noise", "Is it loud?").status() == 409
+    expect correct_question(pat, id, "brook", "noise", "Is it loud?").status() == 200
   })
 }
 
@@ -236,10 +254,29 @@ test "of an answer and a change of quality that are sent together, just one is a
   })
 }
 
-test "a correction that's sent as its question is withdrawn never brings it back" {
+test "of an answer and new words that are sent together, the words never come second" {
   with_server(() => {
     Fleet { ann, sam, .. } = fleet()
     id = ask_about(sam, "cove", "noise", "Is it lowd?")
+    seen = simulate(only: [], () => tasks.map_index(2, at => {
+      status = if at == 0 {
+        correct_question(sam, id, "cove", "noise", "Is it loud?").status()
+      } else {
+        answer(ann, id, "aqua", "Very.").status()
+      }
+
+      (status, sam.get("/me/questions").text_at("items.0.text"))
+    }))
+
+    expect seen == [(200, "Is it loud?"), (201, "Is it loud?")]
+      or seen == [(409, "Is it lowd?"), (201, "Is it lowd?")]
+  })
+}
+
+test "a correction that's sent as its question is withdrawn never brings it back" {
+  with_server(() => {
+    Fleet { ann, sam, .. } = fleet()
+    id = ask_about(sam, "cove", "noise", "Is it loud?")
     expect answer(ann, id, "aqua", "Very.").status() == 201
     statuses = simulate(only: [], () => tasks.map_index(2, at => {
       if at == 0 {

@@ -44,7 +44,7 @@ type Kind = remarks | questions | answers
 type Pick = Int where 0 <= it <= 30  // a place in a list, which wraps round
 
 // Without `names_build`, only the machine's model is sent.
-data Correction { machine: Machine, names_build: Bool, quality: Quality }
+data Correction { machine: Machine, names_build: Bool, quality: Quality, rewords: Bool }
 
 type Action =
   | correct(Machine, Tweaks)
@@ -284,9 +284,11 @@ fn World.act(edit self, admin: TestClient, edit clients: List<TestClient>, actio
     :correct_question(pick, correction) => if not @questions.is_empty() {
       at = pick % @questions.size
       was = copy @questions[at]
-      Correction { machine, names_build, quality } = correction
+      Correction { machine, names_build, quality, rewords } = correction
       build = if names_build { some(machine.build) } else { none }
-      text = "{was.text}?"
+      text = if rewords { "{was.text}?" } else { copy was.text }
+      unit = Unit { machine: @meant_by(correction, was.unit.machine) }
+      is_changed = (text, unit, quality) != (was.text, was.unit, was.quality)
       for other in [admin, clients[(Int(was.by) + 1) % clients.size]] {
         expect correct_question(other, was.id, machine.model, quality.name, text, build).status()
           == if was.is_withdrawn { 404 } else { 403 }
@@ -297,16 +299,13 @@ fn World.act(edit self, admin: TestClient, edit clients: List<TestClient>, actio
       expect reply.status()
         == if was.is_withdrawn {
           404
-        } else if quality != was.quality and @answers.any(post => post.question == was.id) {
+        } else if is_changed and @answers.any(post => post.question == was.id) {
           409
         } else {
           200
         }
 
-      if reply.status() == 200 {
-        unit = Unit { machine: @meant_by(correction, was.unit.machine) }
-        @questions[at] = Said { ..was, unit, quality, text }
-      }
+      if reply.status() == 200 { @questions[at] = Said { ..was, unit, quality, text } }
     }
     :correct_questions(correction) => for at in 0..min(@questions.size, 5) {
       @act(admin, edit clients, :correct_question(at, correction))
@@ -674,6 +673,7 @@ test "corrections to answered, unanswered and withdrawn questions agree with the
     machine: each(:aqua_1, :brook),
     names_build: false,
     quality: each(Quality.all),
+    rewords: each(false, true),
   }
 
   compare([[], [:revise(:bearing)], [:revise(:bearing)], []], revised_kits(), [
@@ -682,7 +682,12 @@ test "corrections to answered, unanswered and withdrawn questions agree with the
     :remove(:questions, 0),
     :correct_questions(correction),
     :all_answer(machines),
-    :correct_questions(Correction { machine: :aqua_1, names_build: true, quality: :noise }),
+    :correct_questions(Correction {
+      machine: :aqua_1,
+      names_build: true,
+      quality: :noise,
+      rewords: false,
+    }),
   ])
 }
 

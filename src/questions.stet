@@ -67,7 +67,8 @@ fn ask(caller: SignedIn<Text>, request: Request, new: NewQuestion) -> Response {
 // Pages and inboxes are worked out from the saved question, so they follow at once.
 fn correct(caller: SignedIn<Text>, request: Request, id: Str, new: NewQuestion) -> Response {
   database.write(request, caller, (state, tx) => {
-    claim succeeds == may_correct(old state, tx.user_id, id, new.model, new.build, new.quality)
+    claim succeeds
+      == may_correct(old state, tx.user_id, id, new.model, new.build, new.quality, new.text)
 
     // It's saved as if it had been asked that way, by the same member at the same time.
     claim if succeeds {
@@ -99,13 +100,11 @@ fn correct(caller: SignedIn<Text>, request: Request, id: Str, new: NewQuestion) 
     build = error.found(state.find_build(new.model, new.build else kept_build))
     if not state.qualities.has(new.quality) { fail error.not_found() }
 
-    // An answer's pages go by its question's quality and its own machine. So only a new quality
-    // could take it off one.
-    if new.quality != was.quality and state.has_answers(id) {
-      fail error.conflict("It has answers, so its quality can't change.", code: "has_answers")
+    question = Post { by: Byline { ..was.by, build }, quality: new.quality, text: new.text }
+    if question != was and state.has_answers(id) {
+      fail error.conflict("It has answers, so it can't be changed.", code: "has_answers")
     }
 
-    question = Post { by: Byline { ..was.by, build }, quality: new.quality, text: new.text }
     state.questions.put(id, Question(question))
     http.json_of(200, OwnQuestion(id, question))
   })
@@ -118,12 +117,14 @@ spec fn may_correct(
   model: Code,
   build: BuildNumber?,
   quality: Code,
+  text: Words,
 ) -> Bool {
   state.questions.row(id) is some(earlier)
     and earlier.asked?.author_id == member
     and state.qualities.has(quality)
-    and state.find_build(model, build_meant(earlier, model, build)) is not none
-    and (quality == earlier.quality or not state.has_answers(id))
+    and state.find_build(model, build_meant(earlier, model, build)) is some(meant)
+    and (not state.has_answers(id)
+      or (earlier.asked?.text == text and earlier.build == meant and earlier.quality == quality))
 }
 
 // None stands for the build on sale.

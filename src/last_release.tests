@@ -1,0 +1,59 @@
+// Starts the server on data that the last release accepted, and that today's rules would refuse.
+import server/members
+import server/rules
+import server/saved_state { Tx }
+import server/scenarios
+import server/store
+import ./catalog { Build, BuildId, Code, Kit, Model, Quality }
+import ./main
+import ./posts { Answers, Byline, Posts, Questions, Ratings }
+import ./state { Machine }
+
+// The server's tables, without its rules.
+pub data Rows {
+  qualities: store.Table<Code, Quality> = store.Table(),
+  models: store.Table<Code, Model> = store.Table(),
+  builds: store.Table<BuildId, Build> = store.Table(),
+  kits: store.Table<Code, Kit> = store.Table(),
+  machines: store.Table<(Text, BuildId), Machine> = store.Table(),
+  remarks: Posts = store.Table(),
+  ratings: Ratings = store.Table(),
+  questions: Questions = store.Table(),
+  answers: Answers = store.Table(),
+}
+
+pub Rows is store.Tables { ratings as store.key_version(2, by: posts.number_rating) }
+
+pub Rows is saved_state.Stored {
+  keeps_members = true
+
+  fn rules(_before: Rows, _after: Rows, edit _tx: Tx) {}
+}
+
+const database = saved_state.Database<Rows>.new()
+
+// The data has one member, whose rows `save` adds. It's given their byline for an Aqua 1. A scene
+// that restarts the server has to set RESTARTED.
+pub fn with_server(member: Str, save: concurrent fn(edit Rows, Byline), scene: fn()) {
+  settings: [Str] = ["ADMIN_NAME=admin", "ADMIN_PASSWORD=admin password"]
+  scenarios.run(() => save_and_serve(member, save), settings: settings, scene)
+}
+
+fn save_and_serve(name: Str, save: fn(edit Rows, Byline)) -> u8 {
+  if Env.get("RESTARTED") is none {
+    save_data(name, save) catch _ { return 1 }
+  }
+
+  main.main()
+}
+
+fn save_data(name: Str, save: fn(edit Rows, Byline)) {
+  with saved_state.Store = database.open() {
+    password = members.hash_password("{name} password", database)
+    database.change(rules.no_caller(), (rows, tx) => {
+      author_id = members.add_account(edit tx, name, password, database).id
+      build = BuildId { model: "aqua", build: 1 }
+      save(edit rows, Byline { author_id, author_name: name, build, posted_at: tx.now })
+    })
+  }
+}
