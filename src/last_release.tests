@@ -32,10 +32,13 @@ pub Rows is saved_state.Stored {
 
 const database = saved_state.Database<Rows>.new()
 
-// The data has one member, whose rows `save` adds. It's given their byline for an Aqua 1. A scene
-// that restarts the server has to set RESTARTED.
+// The data has two admins, "admin" and then "root", and one member, whose rows `save` adds. It's
+// given their byline for an Aqua 1. A scene that restarts the server has to set RESTARTED.
 pub fn with_server(member: Str, save: concurrent fn(edit Rows, Byline), scene: fn()) {
-  settings: [Str] = ["ADMIN_NAME=admin", "ADMIN_PASSWORD=admin password"]
+  settings: [Str] = [
+    "ADMIN_NAME=admin", "ADMIN_PASSWORD=admin password", "ROOT_NAME=root",
+    "ROOT_PASSWORD=root password",
+  ]
   scenarios.run(() => save_and_serve(member, save), settings: settings, scene)
 }
 
@@ -49,6 +52,8 @@ fn save_and_serve(name: Str, save: fn(edit Rows, Byline)) -> u8 {
 
 fn save_data(name: Str, save: fn(edit Rows, Byline)) {
   with saved_state.Store = database.open() {
+    members.add_admin_from_env("ADMIN_NAME", "ADMIN_PASSWORD", database, role: 2)
+    members.add_admin_from_env("ROOT_NAME", "ROOT_PASSWORD", database, role: 2)
     password = members.hash_password("{name} password", database)
     database.change(rules.no_caller(), (rows, tx) => {
       author_id = members.add_account(edit tx, name, password, database).id
