@@ -53,3 +53,80 @@ test "admins who are added to the last release's data rank in that order, above 
     },
   )
 }
+
+// ## Any order of events
+
+type Name = admin | boss | chief
+
+// A restart has that name in its settings.
+type Event = restart(Name) | dismiss(Name, Name) | appoint(Name, Name) | leave(Name) | join(Name)
+
+// `admins` is in the order that they were added.
+data Staff {
+  sessions: Map<Name, TestClient>,
+  admins: List<Name> = [:admin],
+  engineers: Set<Name> = Set(),
+  ever_added: Set<Name> = Set.of([Name.admin]),
+}
+
+fn Staff.status_of_setting_role(self, by: Name, target: Name) -> Int {
+  place = @admins.find(by) else return 403
+  if not @sessions.has(target) { return 404 }
+  if @admins[place..].has(target) { 403 } else { 204 }
+}
+
+fn Staff.play(edit self, event: Event) {
+  match event {
+    :restart(name) => {
+      restart_with_admin(name.name)
+      if @sessions.has(name) or @ever_added.has(name) { return }
+      @sessions[name] = log_in(name.name)
+      @admins.push(name)
+      _ = @ever_added.add(name)
+    }
+    :dismiss(by, target) | :appoint(by, target) => {
+      (caller, path) = (@sessions.get(by) else return, "/engineers/{target.name}")
+      reply = if event is :dismiss(_, _) { caller.delete(path) } else { caller.put(path, "") }
+      expect reply.status() == @status_of_setting_role(by, target)
+      if reply.status() != 204 { return }
+      @take_rights(target)
+      if event is :appoint(_, _) { _ = @engineers.add(target) }
+    }
+    :leave(name) => {
+      session = @sessions.swap_remove(name) else return
+      expect session.delete("/me").status() == 204
+      @take_rights(name)
+    }
+    :join(name) => if not @sessions.has(name) { @sessions[name] = sign_up(name.name) }
+  }
+}
+
+fn Staff.take_rights(edit self, name: Name) {
+  @admins.retain(admin => admin != name)
+  _ = @engineers.swap_remove(name)
+}
+
+fn play_all(events: [Event]) {
+  with_server(() => {
+    var staff = Staff { sessions: Map.of_pairs([(Name.admin, record_range())]) }
+    for event in events {
+      staff.play(event)
+      for name, session in staff.sessions {
+        is_staff = staff.admins.has(name) or staff.engineers.has(name)
+        expect correct_a_build(session) == if is_staff { 204 } else { 403 }
+      }
+    }
+  })
+}
+
+test "an admin can dismiss or demote just those who were added earlier" (events: [Event; 16]) {
+  set_time_limit(120s)
+  play_all(events)
+}
+
+test "the latest admin outranks the rest, whoever has left or been dismissed" {
+  gone: Event = each(Event.leave(:admin), Event.leave(:boss), Event.dismiss(:boss, :admin))
+  (by, target) = (each(Name.all), each(Name.all))
+  last = each(Event.dismiss(by, target), Event.appoint(by, target))
+  play_all([:restart(:boss), gone, :restart(:chief), :restart(:admin), :restart(:boss), last])
+}
