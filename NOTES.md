@@ -12,11 +12,12 @@ None.
 6. I can only review a machine that I've registered, and nobody else can change or remove what I post.
 7. Only engineers can change the record of what a build or a repair kit is made of.
 8. Nothing that an asker does takes my answer off a page.
-9. Only engineers and the admin decide which build is on sale.
+9. Only engineers and admins decide which build is on sale.
 10. Nothing that I later do to my machine changes which parts my earlier posts are about.
 11. Only I can correct my question.
 12. Once I've corrected my question, it goes to exactly the owners who'd have got it had I asked it that way.
 13. While my answer stands, its question can be withdrawn but never changed.
+14. No admin can dismiss or demote one who was added after them.
 
 ## Other rules
 - Ownership and repairs are self-declared. Nothing checks a purchase, one person with two accounts is two owners, and the maker's staff can be owners too.
@@ -52,5 +53,6 @@ None.
 - Only engineers can read a build's assemblies, or a kit's path and assembly.
 - Only a member sees their list of machines, though each of their remarks and answers names one, with its repairs.
 - Changing a password ends all of the member's earlier sessions. A wrong old password, or a new one that joining would refuse, changes nothing. There's no reset.
-- Nobody can dismiss an admin.
+- Admins whom an earlier release added rank equally, so none of them can dismiss another. One who's been made an engineer is like any other engineer, whom any admin can dismiss.
+- The `role` in a login's reply is 0 for a member, 1 for an engineer and 2 or more for an admin. A later admin's is higher.
 - A member's remarks, questions and answers may together hold 200,000 bytes of UTF-8 text. A post or a correction that would pass that gets 409, and removing one frees its share. A member who is already over keeps every post, and can do everything but add another or lengthen a question.

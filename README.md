@@ -7,7 +7,7 @@ An HTTP review service for an appliance maker. Engineers record what each model 
     stet build
     ADMIN_NAME=admin ADMIN_PASSWORD='a long password' tmp/main
 
-It listens on `HOST` and `PORT` (127.0.0.1:8080), and keeps its data in the folder `DATA` (data/). The admin is added at the first start. If they leave or lose their password, start it with an `ADMIN_NAME` that hasn't been used, which adds another.
+It listens on `HOST` and `PORT` (127.0.0.1:8080), and keeps its data in the folder `DATA` (data/). The admin is added at the first start.
 
 It opens an earlier release's data, but an earlier release can't open its data. So back that folder up before you upgrade.
 
@@ -33,6 +33,17 @@ In another shell, record two washers with one motor, review one, and read the ot
     curl $api/models/brook
 
 Ann's remark and rating are there, each with `"source":{"model":"aqua","name":"The aqua","build":1,"repairs":[],"borrowed":true,"same_parts":true}`.
+
+### Replacing an admin
+
+If an admin leaves, or their password is lost or stolen:
+
+1. Restart the server with a new `ADMIN_PASSWORD`, and an `ADMIN_NAME` that no member has and no admin has had. That adds an admin, and dismisses nobody.
+2. Log in as the new admin. If you get 401, the name was taken or the password was refused, and the log says which. Go back to step 1.
+3. Send `DELETE /engineers/OLD_NAME`, or `PUT` to make them an engineer. It holds from their next request, with any token, and no restart undoes it. A dismissed admin is an ordinary member, and keeps their posts.
+4. Their engineers stay, so dismiss any that you don't trust in the same way, and check the records.
+
+An admin can dismiss or demote only those who were added before them. Trying it on yourself or on a later admin gets 403.
 
 ## What's borrowed
 
@@ -79,7 +90,7 @@ A page and its lists are for the build on sale, unless you add `?build=N`. That'
 | `GET`, `PUT /models/:model/builds/:build` | `{assemblies}`. Read a record, or correct a wrong one |
 | `GET`, `PUT /kits/:kit` | `{name, fits, path, assembly}`. Read, record or correct a kit. `fits` lists models, and `path` the slots that lead to the assembly that it replaces, such as `["motor", "bearing"]` |
 | `PUT`, `DELETE /models/:model/on-sale` | `{build}`. Name the build on sale, or go back to the highest |
-| `PUT`, `DELETE /engineers/:name` | Appoint or dismiss an engineer. Only the admin may. Anyone can join under any free name, even an email address, so ask the person for theirs first |
+| `PUT`, `DELETE /engineers/:name` | Appoint or dismiss an engineer, or demote or dismiss an earlier admin. Only an admin may. Anyone can join under any free name, even an email address, so ask the person for theirs first |
 
 There can be 50 qualities and 200 kits. A build or a kit has up to 1,000 assemblies, 16 deep from the machine's top. Its record has to fit in 1 MiB (1,048,576 bytes) of JSON both as it's sent and as it reads back, or it gets 413. It reads back without spaces, and with `determines` and `contains` in every assembly, which adds up to 30 bytes to each.
 
@@ -108,12 +119,12 @@ These are the rules of NOTES.md, in short. Rules 1 to 4 are proved of a model's 
    - Proved: No remark, rating or answer is saved for a machine that its author hasn't registered. Nobody can change or delete someone else's post. Only leaving closes an account.
    - Only tested: Signing in, changing a password, and that leaving deletes all of the leaver's data and nobody else's.
 7. **Only engineers change what a build or a kit is made of.**
-   - Proved: Nobody but an engineer or the admin can change a quality, a model, a build or a kit.
-   - Only tested: That only the admin appoints and dismisses engineers.
+   - Proved: Nobody but an engineer or an admin can change a quality, a model, a build or a kit.
+   - Only tested: That only an admin appoints and dismisses engineers.
 8. **Nothing that an asker does takes my answer off a page.**
    - Proved: A question that has an answer is never deleted. A correction leaves each answer on just the pages that it was on, under its question. The asker can always withdraw the question, which erases their name and words. It's then listed, without them, exactly where one of its answers applies.
    - Only tested: That leaving withdraws every question, that a withdrawn one keeps its place, source and time, and that it's deleted with its last answer.
-9. **Only engineers and the admin decide which build is on sale.**
+9. **Only engineers and admins decide which build is on sale.**
    - Proved: Nobody else can change it, and it's always a recorded build. Naming one puts it on sale, and renaming the model or adding a build keeps that choice. A page, a list or a new question without a build is for the named one, or else the highest.
    - Only tested: That a recorded build can be named, and the `on_sale` in replies.
 10. **Nothing that I later do to my machine changes which parts my earlier posts are about.**
@@ -128,6 +139,9 @@ These are the rules of NOTES.md, in short. Rules 1 to 4 are proved of a model's 
 13. **While my answer stands, its question can be withdrawn but never changed.**
     - Proved: Nothing changes a question that has an answer, except to erase its asker's name and words.
     - Not promised: That I answer the words that I read. A question can still change while its first answer is being written, and nothing tells whoever is writing it. Questions that an earlier release let change stay as they are.
+14. **No admin can dismiss or demote one who was added after them.**
+    - Proved: The role that's worked out for a new admin is above that of every member whom the store lists.
+    - Only tested: That they get that role, that nobody can change an equal or a higher one, and that a dismissal holds for old tokens and after a restart.
 
 The proofs stop in three places:
 - **At the store,** whose word they take for what its tables do. It also cuts each list into parts, and promises a proof nothing about which rows are in which. So what's proved is that it's given every row and the caller's cursor, that the right rows become items, and that its answer isn't altered.

@@ -10,5 +10,7 @@ limits src/main.stet
   nobody may use saved_state.Tx.skip_proof
   // Whoever can give a role can make an engineer.
   only src/accounts may use members.set_role, members.Members.any_by_name
+  // With this, an admin could dismiss a later one.
+  nobody may use members.allowed_by_app
   // With these, one person could act as another, and remove their posts.
   nobody may use members.set_password, saved_state.Tx.act_for

@@ -1,4 +1,4 @@
-// Signing up, logging in, changing a password and leaving, and appointing engineers.
+// Signing up, logging in, changing a password and leaving, and adding and dismissing staff.
 import error
 import json { Json }
 import unicode
@@ -74,6 +74,22 @@ pub fn leave(caller: SignedIn<Text>, request: Request) -> Response {
     members.remove_account(edit tx, tx.user_id, members.as_self(), database)
     http.empty(204)
   })
+}
+
+// Adds the admin whom the settings name, unless that name has been used. Their role is above
+// everyone's, and `members.as_staff` lets a caller change only a lower role. So an admin can
+// dismiss just those who were added earlier.
+pub fn add_admin() {
+  role = role_above(database.members().list().items)
+  members.add_admin_from_env("ADMIN_NAME", "ADMIN_PASSWORD", database, role: role)
+}
+
+fn role_above(everyone: [members.Member]) -> Int {
+  claim result >= admin_role and every member in everyone { result > member.role }
+
+  var role = admin_role
+  for member in everyone { role = max(role, member.role + 1) }
+  role
 }
 
 fn appoint(caller: Staff<Text>, request: Request, name: Str) -> Response {

@@ -30,7 +30,7 @@ test "a member who joined under an email address is appointed and dismissed too"
   })
 }
 
-test "nobody else appoints an engineer, and the admin can't be dismissed" {
+test "nobody else appoints an engineer, and the only admin can't be dismissed" {
   with_server(() => {
     (admin, eve, ann) = (scenes.log_in("admin"), sign_up("eve"), sign_up("ann"))
     expect admin.put("/engineers/eve", "").status() == 204

@@ -36,7 +36,9 @@ const database = saved_state.Database<Rows>.new()
 // given their byline for an Aqua 1. A scene that restarts the server has to set RESTARTED.
 pub fn with_server(member: Str, save: concurrent fn(edit Rows, Byline), scene: fn()) {
   settings: [Str] = [
-    "ADMIN_NAME=admin", "ADMIN_PASSWORD=admin password", "ROOT_NAME=root",
+    "ADMIN_NAME=admin",
+    "ADMIN_PASSWORD=admin password",
+    "ROOT_NAME=root",
     "ROOT_PASSWORD=root password",
   ]
   scenarios.run(() => save_and_serve(member, save), settings: settings, scene)

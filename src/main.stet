@@ -20,7 +20,7 @@ import ./questions
 import ./ratings
 import ./remarks
 import ./repairs
-import ./state { admin_role, database, engineer_role }
+import ./state { database, engineer_role }
 
 // A removed member's posts are deleted in their own name, which `State.rules` allows. So nobody is
 // removed unless they leave.
@@ -56,7 +56,7 @@ fn main() {
   // Check the settings first, since opening the data may upgrade it, and that can't be undone.
   http_config.validate(host)
   with saved_state.Store = database.open() {
-    members.add_admin_from_env("ADMIN_NAME", "ADMIN_PASSWORD", database, role: admin_role)
+    accounts.add_admin()
     cores.each(config.core_count(port), _ => {
       http.serve(
         host,

@@ -7,7 +7,8 @@ import ./catalog {
 import ./lending
 import ./posts { Answers, Byline, Post, Posts, Question, Questions, RatingKey, Ratings }
 
-// A higher role includes the lower ones. Shoppers and owners have role 0.
+// A higher role includes the lower ones. Shoppers and owners have role 0. The first admin has
+// `admin_role`, and each later one has a higher role than anyone had then.
 pub const engineer_role = 1
 pub const admin_role = 2
 
