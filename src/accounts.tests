@@ -46,6 +46,19 @@ fn status_of(path: Str, name: Str, password: Str) -> Int {
     .status()
 }
 
+test "nobody joins under a name that has an @" {
+  with_server(() => {
+    for name in ["ann.smith@example.com", "@ann"] {
+      login = json.object().put("name", name).put("password", "a long secret").finish()
+      refused = anonymous().post("/join", login)
+      expect refused.status() == 400 and refused.text_at("message").contains("shown on posts")
+      expect status_of("/login", name, "a long secret") == 401
+    }
+
+    expect status_of("/join", "ann.smith", "a long secret") == 200
+  })
+}
+
 test "changing a password needs the old one, and ends every earlier session" {
   with_server(() => {
     cast = revised_range()
