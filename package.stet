@@ -10,6 +10,9 @@ limits src/main.stet
   nobody may use saved_state.Tx.skip_proof
   // Whoever can give a role can make an engineer.
   only src/accounts may use members.set_role, members.Members.any_by_name
+  // main.stet's claim about new names doesn't cover these ways to get one.
+  nobody may use members.sign_up, members.sign_up_by_name, members.add_account
+  nobody may use members.change_name, members.set_name
   // With this, an admin could dismiss a later one.
   nobody may use members.allowed_by_app
   // With these, one person could act as another, and remove their posts.

@@ -26,6 +26,9 @@ import ./state { database, engineer_role }
 // removed unless they leave.
 claim never uses members.remove_account except [accounts.leave]
 
+// Posts show their author's name, so nobody joins under one that could be an email address.
+claim before members.sign_up_and_log_in(_, login, _, _) { not login.name.contains("@") }
+
 fn add_routes(edit router: http.Router<Text>) {
   accounts.add_routes(edit router)
   engineering.add_routes(edit router)
