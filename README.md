@@ -57,7 +57,7 @@ Bodies are JSON, and a `?` marks an optional field. An error is `{"error": CODE,
 
 | Anyone | |
 |-|-|
-| `POST /join`, `POST /login` | `{name, password}`. Returns a `token`, to send as `Authorization: Bearer` |
+| `POST /join`, `POST /login` | `{name, password}`. Returns a `token`, to send as `Authorization: Bearer`. Joining under a name that has an `@` gets 400 |
 | `GET /qualities`, `GET /models` | The qualities, and the models with their build numbers and `on_sale`, which is null for one with no build |
 | `GET /kits` | Each repair kit's code, `name` and the models that it `fits` |
 | `GET /models/:model` | The page: for each quality, its `rating`, its `same_parts_rating`, which leaves out ratings of other parts, its 5 newest remarks, and its 5 newest questions with up to 3 answers each |
@@ -90,7 +90,7 @@ A page and its lists are for the build on sale, unless you add `?build=N`. That'
 | `GET`, `PUT /models/:model/builds/:build` | `{assemblies}`. Read a record, or correct a wrong one |
 | `GET`, `PUT /kits/:kit` | `{name, fits, path, assembly}`. Read, record or correct a kit. `fits` lists models, and `path` the slots that lead to the assembly that it replaces, such as `["motor", "bearing"]` |
 | `PUT`, `DELETE /models/:model/on-sale` | `{build}`. Name the build on sale, or go back to the highest |
-| `PUT`, `DELETE /engineers/:name` | Appoint or dismiss an engineer, or demote or dismiss an earlier admin. Only an admin may. Anyone can join under any free name, even an email address, so ask the person for theirs first |
+| `PUT`, `DELETE /engineers/:name` | Appoint or dismiss an engineer, or demote or dismiss an earlier admin. Only an admin may. Anyone can join under any free name, so ask the person for theirs first |
 
 There can be 50 qualities and 200 kits. A build or a kit has up to 1,000 assemblies, 16 deep from the machine's top. Its record has to fit in 1 MiB (1,048,576 bytes) of JSON both as it's sent and as it reads back, or it gets 413. It reads back without spaces, and with `determines` and `contains` in every assembly, which adds up to 30 bytes to each.
 
@@ -150,7 +150,9 @@ The proofs stop in three places:
 
 The quotas are checked at run time, on every change to the data.
 
-Privacy is only tested: that nobody else sees a member's list of machines, that no rating names who gave it, and that only engineers can read which parts a build has. But a remark or an answer shows its author's build and repairs, and so does a rating's `sources`. Where few owners have that kind of machine, a reader can work out who gave a rating, and its stars.
+Names are public, since every remark, question and answer shows its author's, and they can't be changed. It's proved that nobody joins under one that has an `@`, but nothing else in a name is checked for privacy. `ADMIN_NAME` may have one, and so may an account from an earlier release.
+
+Other privacy is only tested: that nobody else sees a member's list of machines, that no rating names who gave it, and that only engineers can read which parts a build has. But a remark or an answer shows its author's build and repairs, and so does a rating's `sources`. Where few owners have that kind of machine, a reader can work out who gave a rating, and its stars.
 
 The tests also compare every page and inbox with a plain model, to the end of every list, as five members repair their machines, post, correct questions, remove posts and leave. Others send requests at the same time, cut the power during writes, and try each route as the wrong person.
 

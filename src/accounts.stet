@@ -27,7 +27,18 @@ pub fn add_routes(edit router: http.Router<Text>) {
 
 // server/members limits these two itself.
 fn join(_: Anyone<NoLimit>, request: Request) -> Response {
-  members.sign_up_by_name(request, database)
+  login = members.login_in(request, "name")
+  error.check(
+    not login.name.contains("@"),
+    "Names are shown on posts, so yours can't be an email address or have an @.",
+    code: "bad_name",
+  )
+  members.sign_up_and_log_in(
+    request,
+    login,
+    database,
+    (_, member) => member.to_member().to_response(),
+  )
 }
 
 fn log_in(_: Anyone<NoLimit>, request: Request) -> Response {

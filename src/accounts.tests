@@ -1,6 +1,7 @@
 import tasks
 import server/scenarios { TestClient, anonymous, as_user, kill, start }
-import ./scenes { put_password, revised_range, sign_up, with_server }
+import ./last_release
+import ./scenes { ask_about, put_password, record_range, revised_range, sign_up, with_server }
 
 with scenarios
 
@@ -20,13 +21,29 @@ test "the admin appoints and dismisses an engineer" {
   })
 }
 
-test "a member who joined under an email address is appointed and dismissed too" {
+test "a member who joined under an email address before that was refused works as before" {
+  last_release.with_server(
+    "eve@example.com",
+    (_, _) => {},
+    () => {
+      (admin, eve) = (record_range(), scenes.log_in("eve@example.com"))
+      _ = ask_about(eve, "aqua", "noise", "Is it loud?")
+      expect admin.put("/engineers/eve@example.com", "").status() == 204
+      expect record_quality(eve) == 200
+      expect admin.delete("/engineers/eve@example.com").status() == 204
+      expect record_quality(eve) == 403
+      expect put_password(eve, "eve@example.com password", " eVE@example.com ").status() == 400
+
+      // A 409 would tell a stranger that she has an account.
+      expect status_of("/join", "eve@example.com", "a long secret") == 400
+    },
+  )
+}
+
+test "an admin's name may have an @" {
   with_server(() => {
-    (admin, eve) = (scenes.log_in("admin"), sign_up("eve@maker.example"))
-    expect admin.put("/engineers/eve@maker.example", "").status() == 204
-    expect record_quality(eve) == 200
-    expect admin.delete("/engineers/eve@maker.example").status() == 204
-    expect record_quality(eve) == 403
+    start(["ADMIN_NAME=boss@example.com", "ADMIN_PASSWORD=boss@example.com password"])
+    expect record_quality(scenes.log_in("boss@example.com")) == 200
   })
 }
 
@@ -55,6 +72,10 @@ test "nobody joins under a name that has an @" {
       expect status_of("/login", name, "a long secret") == 401
     }
 
+    expect anonymous()
+        .post("/join", "name=ann%40example.com&password=a+long+secret", :form)
+        .status()
+      == 400
     expect status_of("/join", "ann.smith", "a long secret") == 200
   })
 }
@@ -88,7 +109,7 @@ test "a new password that joining would refuse changes nothing" {
     ("ann", "iloveyou"),
     ("ann", "x".repeat(4_097)),
     ("ann-the-owner", "ann-the-owner"),
-    ("Ann@maker.example", " aNN@maker.example "),
+    ("Ann.of.maker", " aNN.of.maker "),
     ("Straßeneck", "STRASSENECK"),
     ("Éléonore", "éléonore"),
     ("ÉLÉONORE", "Éléonore"),
