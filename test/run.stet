@@ -6,42 +6,12 @@ import json
 import settings
 import unix
 import web
+import ./built_server { confirm, send, signed_in, start }
 
 const model_count = 40
 const quality_count = 50
 const kit_count = 200
-const password = "a long password"
 const longest = "🧺".repeat(4_000)
-
-// Starts the server, and waits until it says that it's ready.
-fn start() -> exec.Child {
-  program = settings.program("PROGRAM") else panic("PROGRAM isn't set")
-  options = exec.Start {
-    output: :pipe,
-    error: :discard,
-    settings: [
-      exec.EnvVar { name: "ADMIN_NAME", value: "admin" },
-      exec.EnvVar { name: "ADMIN_PASSWORD", value: password },
-    ],
-    overrides: exec.any_environment(),
-  }
-
-  :started(server) = exec.start(program, options) else panic("the server didn't start")
-  if Exec.stream(server, :output)?.next() is none { panic("the server didn't start") }
-  server
-}
-
-fn send(api: web.Client, method: Str, path: Url, body: Str) -> json.Doc {
-  reply =
-    api.request(path, web.Request { method, body: :bytes("application/json", copy body.bytes) })
-  json.parse(if reply.body.is_empty() { "null".bytes } else { reply.body })
-}
-
-fn signed_in(guest: web.Client, url: Url, path: Url, name: Str) -> web.Client {
-  login = json.object().put("name", name).put("password", password).finish()
-  token = send(guest, "POST", path, login).at("token").text()
-  web.Client { ..guest, auth: web.bearer_from_secret(copy token, url) }
-}
 
 // One drive that determines every quality. Only the last of its 999 parts is ever revised, so a
 // comparison has to look at them all.
@@ -149,10 +119,6 @@ fn correct_longest(pat: web.Client, owner: web.Client) {
   confirm(invited.at("id").text() == ids[0], "the corrected question reaches the other build")
   confirm(invited.at("text").text() == longest, "it has its new words")
   _ = send(pat, "DELETE", "/me", "")
-}
-
-fn confirm(holds: Bool, what: Str) {
-  if not holds { panic("expected that {what}") }
 }
 
 fn main() {
