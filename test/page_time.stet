@@ -20,12 +20,24 @@ table Unit | designs: Int | first_quality: Int | qualities: Size {
   panel    | 5            | 8                  | 2
 }
 
+// How many assemblies each unit has, and whether a kit replaces a whole unit or one part of it.
+table Shape  | unit_size: Int | replaces_unit: Bool {
+  small      | 8              | false
+  large      | 333            | false
+  large_kits | 333            | true
+  usual      | 100            | false
+}
+
 fn part(number: Str) -> json.Writer { json.object().put("part", number).put("revision", "A") }
 
-fn parts(prefix: Str, count: Int) -> json.Writer {
+fn Unit.assembly(self, design: Int, shape: Shape) -> json.Writer {
   var slots = json.object()
-  for slot in 0..count { slots = slots.object("s{slot}", part("{prefix}-{slot}")) }
-  slots
+  for slot in 0..shape.unit_size - 1 {
+    slots = slots.object("s{slot}", part("{@name}{design}-{slot}"))
+  }
+
+  determines = List.filled_by(@qualities, at => "q{@first_quality + at}")
+  part("{@name}{design}").put("determines", determines).object("contains", slots)
 }
 
 fn record_range(admin: web.Client) {
@@ -33,33 +45,44 @@ fn record_range(admin: web.Client) {
     _ = send(admin, "PUT", "/qualities/q{quality}", `{"name":"Quality"}`)
   }
 
-  var rng = random.new(1)
   for model in 0..model_count {
     _ = send(admin, "PUT", "/models/m{model}", `{"name":"Washer"}`)
     for build in 1..=3 {
+      body = json.object().put("build", build).raw("assemblies", `{}`)
+      _ = send(admin, "POST", "/models/m{model}/builds", body.finish())
+    }
+  }
+}
+
+// Corrects every build and kit to this shape. The same builds match in each.
+fn reshape(admin: web.Client, shape: Shape) {
+  var rng = random.new(1)
+  for model in 0..model_count {
+    for build in 1..=3 {
       var assemblies = json.object()
       for unit in Unit.all {
-        design = "{unit.name}{rng.below(unit.designs)}"
-        determines = List.filled_by(unit.qualities, at => "q{unit.first_quality + at}")
-        assemblies = assemblies.object(
-          unit.name,
-          part(design).put("determines", determines).object("contains", parts(design, 99)),
-        )
+        assemblies = assemblies.object(unit.name, unit.assembly(rng.below(unit.designs), shape))
       }
 
-      body = json.object().put("build", build).object("assemblies", assemblies)
-      _ = send(admin, "POST", "/models/m{model}/builds", body.finish())
+      body = json.object().object("assemblies", assemblies)
+      _ = send(admin, "PUT", "/models/m{model}/builds/{build}", body.finish())
     }
   }
 
   for kit in 0..kit_count {
     (unit, slot) = (Unit.all[kit % 3], kit / 3)
-    path: List<Text> = [unit.name, "s{slot}"]
+    design = slot % unit.designs
+    var path: List<Text> = [unit.name], assembly = unit.assembly(design, shape)
+    if not shape.replaces_unit {
+      path.push("s{slot}")
+      assembly = part("{unit.name}{design}-{slot}")
+    }
+
     record = json.object()
       .put("name", "Kit")
       .put("fits", List.filled_by(model_count, at => "m{at}"))
       .put("path", path)
-      .object("assembly", part("{unit.name}{kit % 2}-{slot}"))
+      .object("assembly", assembly)
     _ = send(admin, "PUT", "/kits/k{kit}", record.finish())
   }
 }
@@ -82,32 +105,49 @@ fn rate_repaired(member: web.Client, seed: Int) {
 }
 
 // The fastest of several tries, since other work on the machine can only add to one.
-fn page_time(guest: web.Client) -> Duration {
+fn page_time(reader: web.Client) -> Duration {
   var fastest = 60s
   for _ in 0..10 {
     started = Clock.monotonic()
-    _ = guest.get("/models/m0")
+    _ = reader.get("/models/m0")
     fastest = min(fastest, Clock.monotonic() - started)
   }
 
   fastest
 }
 
+fn page_times(admin: web.Client) -> Map<Shape, Duration> {
+  Map.of(Shape.all, shape => {
+    reshape(admin, shape)
+    (shape, page_time(admin))
+  })
+}
+
 fn main() {
   url = settings.url("URL") else panic("URL isn't set")
   server = start()
   guest = web.Client { site: web.site(url), timeout: 60s }
-  record_range(signed_in(guest, url, "/login", "admin"))
-  unrated = page_time(guest)
+  admin = signed_in(guest, url, "/login", "admin")
+  record_range(admin)
+  unrated = page_times(admin)
 
   members = List.filled_by(member_count, at => signed_in(guest, url, "/join", "member{at}"))
   _ = tasks.map_index(8, first => {
     for at in first..member_count by 8 { rate_repaired(members[at], at) }
   })
 
+  rated = page_times(admin)
+
+  // What a repaired machine adds to a page doesn't grow with its build or its kits.
+  least = rated[:small] - unrated[:small]
+  for shape in Shape.all {
+    added = rated[shape] - unrated[shape]
+    confirm(added < least * 5, "what adds {least} to small builds doesn't add {added} to {shape}")
+  }
+
   // Putting each machine together took 75 times as long, or more. This allows a third of that.
-  rated = page_time(guest)
-  confirm(rated < unrated * 25, "a page of {unrated} doesn't take {rated} once it's rated")
+  (before, after) = (unrated[:usual], rated[:usual])
+  confirm(after < before * 25, "a page of {before} doesn't take {after} once it's rated")
 
   _ = exec.stop(server, :term, 10s)
 }
