@@ -158,4 +158,4 @@ The tests also compare every page and inbox with a plain model, to the end of ev
 
 With 120 builds of 300 assemblies, 10 qualities, 60,000 ratings and 60,000 remarks, a page took about 20 ms and the server 90 MB. Every page compares every build for every quality, so its time grows with the catalog: about 0.1 s for 1,000 such builds, and 0.8 s for 400 builds of 1,000 assemblies with 50 qualities. With 160 builds in which each of 1,000 assemblies names all 50 qualities, a page took 3 s and a 20-machine inbox 17 s. Many such pages at once get 429 or 504.
 
-A page also fits the kits and compares the parts once for each quality and each kind of repaired machine that has posts about it. With 120 builds of 300 assemblies and 10 qualities, about 230 such kinds took a page from 10 ms to 90 ms. A member can make a new kind for each post, if there are enough kits. With builds and kits of 1,000 assemblies, one member's 3,000 posts added 0.7 s to every page.
+For repaired machines, a page compares each build and each kit once for each quality, and puts no machine together. With 120 builds of 300 assemblies and 10 qualities, a page took 0.01 s, and 0.12 s once 3,000 repaired machines had been rated for every quality.

@@ -45,6 +45,13 @@ pub fn replace_at(edit assemblies: Assemblies, path: [Code], take new: Assembly)
   true
 }
 
+pub fn has_path(assemblies: Assemblies, path: [Code]) -> Bool {
+  claim result == (entry_at(assemblies, path) is not none)
+
+  outer = assemblies.get(path.first() else return false) else return false
+  path.size == 1 or has_path(outer.contains, path[1..])
+}
+
 // Returns whether what's said of one machine's quality holds for the other's.
 pub fn are_equivalent(ours: Assemblies, theirs: Assemblies, quality: Code) -> Bool {
   claim result == same_relevant_parts(ours, theirs, quality)

@@ -2,6 +2,7 @@
 // which depends only on the catalog, so it can't favor the kind ones.
 import json { Json }
 import ./catalog { BuildId, Code, Origin, Repairs }
+import ./comparison { Comparison }
 import ./design { Assemblies }
 import ./origins
 import ./posts { Byline }
@@ -24,13 +25,17 @@ pub Source is Json
 pub fn Source.new(state: State, origin: Origin, page: BuildId, quality: Code) -> Source {
   claim describes(result, state, origin, page, quality)
 
+  source_of(state, origin, page, are_equivalent(state, origin, page, quality))
+}
+
+fn source_of(state: State, origin: Origin, page: BuildId, same_parts: Bool) -> Source {
   Source {
     model: origin.build.model,
     name: state.model_name(origin.build),
     build: origin.build.build,
     repairs: origin.repairs,
     borrowed: origin.build.model != page.model,
-    same_parts: are_equivalent(state, origin, page, quality),
+    same_parts,
   }
 }
 
@@ -45,15 +50,17 @@ pub type Scope {
 pub fn Scope.new(state: State, page: BuildId, quality: Code) -> Scope {
   claim result.page == page and result.quality == quality and result.is_true_of(state)
 
-  var sources = Map<Origin, Source>()
+  var sources = Map<Origin, Source>(), compared = Comparison(state, page, quality)
   in_use = origins.in_use(state, quality)
   for done, origin in in_use {
     invariant every other: Origin {
       sources.has(other) == (in_use[..done].has(other) and applies(state, other, page, quality))
     }
 
-    source = Source(state, origin, page, quality)
-    if source.same_parts or not source.borrowed { sources[origin] = source }
+    same_parts = compared.matches(origin)
+    if same_parts or origin.build.model == page.model {
+      sources[origin] = source_of(state, origin, page, same_parts)
+    }
   }
 
   Scope { page, quality, sources }

@@ -5,6 +5,7 @@ import server/http { Request, Response, SignedIn }
 import server/verbs { Verbs }
 import ./catalog { BuildId, BuildNumber, Code, Origin, Repairs }
 import ./design { Assemblies, Entry }
+import ./differences
 import ./machines
 import ./state { database, State }
 
@@ -87,10 +88,39 @@ pub fn parts_of(state: State, build: BuildId, repairs: [Code]) -> Frozen<Assembl
   Frozen.of(parts)
 }
 
+// Returns whether `parts_of` would find every kit's path, without putting the machine together.
+pub fn find_their_paths(state: State, build: BuildId, repairs: [Code]) -> Bool {
+  claim result == has_every_path(state, build, repairs)
+
+  for turn, code in repairs {
+    if state.kits.read(code, kit => has_path(state, build, repairs[..turn], kit.path)) != true {
+      return false
+    }
+  }
+
+  state.builds.has(build)
+}
+
+fn has_path(state: State, build: BuildId, repairs: [Code], path: [Code]) -> Bool {
+  claim result == (entry_after(state, build, repairs, path) is not none)
+
+  code = repairs.last()
+    else return state.builds.get(build) is some(record) and design.has_path(record.assemblies, path)
+
+  state.kits.read(code, kit => {
+    if not differences.leads_to(kit.path, path) {
+      // allow(may-not-terminate): `repairs` gets shorter, and has at most five kits
+      return has_path(state, build, repairs[..repairs.size - 1], path)
+    }
+
+    path.size == kit.path.size or design.has_path(kit.assembly.contains, path[kit.path.size..])
+  }) == true
+}
+
 // ## The rule, for claims
 
 // What's at a path comes from the last kit whose own path leads to it, or else from the build.
-spec fn entry_after(state: State, build: BuildId, repairs: [Code], path: [Code]) -> Entry? {
+pub spec fn entry_after(state: State, build: BuildId, repairs: [Code], path: [Code]) -> Entry? {
   code = repairs.last() else {
     record = state.builds.row(build) else return none
     return design.entry_at(record.assemblies, path)
@@ -104,7 +134,7 @@ spec fn entry_after(state: State, build: BuildId, repairs: [Code], path: [Code])
   }
 }
 
-spec fn has_every_path(state: State, build: BuildId, repairs: [Code]) -> Bool {
+pub spec fn has_every_path(state: State, build: BuildId, repairs: [Code]) -> Bool {
   state.builds.row(build) is not none and every turn, code in repairs {
     state.kits.row(code) is some(kit)
       and entry_after(state, build, repairs[..turn], kit.path) is not none
