@@ -213,6 +213,13 @@ fn World.has_answered(self, member: Member, question: Said) -> Bool {
   @answers.any(post => post.by == member and post.question == question.id)
 }
 
+// Whether the member's posts leave room for one about this machine.
+fn World.has_room(self, member: Member, unit: Unit) -> Bool {
+  units = (@remarks + @answers).filter(post => post.by == member).map(post => post.unit)
+    + @ratings.filter(rated => rated.by == member).map(rated => rated.unit)
+  Set.of((units + [unit]).filter(other => not other.kits.is_empty())).size <= 20
+}
+
 fn World.register(edit self, client: TestClient, member: Member, machine: Machine) -> Unit {
   expect client.put("/me/machines/{machine.model}/{machine.build}", "").status() == 204
   Unit { machine, kits: @owned.get_or_insert((member, machine), []) }
@@ -260,12 +267,14 @@ fn World.act(edit self, admin: TestClient, edit clients: List<TestClient>, actio
     :review(by, machine, quality, stars) => {
       client = clients[Int(by)]
       unit = @register(client, by, machine)
-      expect give_stars(client, machine.model, quality.name, stars, machine.build).status() == 204
+      (has_room, text) = (@has_room(by, unit), verdicts[stars - 1])
+      rated = give_stars(client, machine.model, quality.name, stars, machine.build)
+      reply = remark(client, machine.model, quality.name, text, machine.build)
+      expect (rated.status(), reply.status()) == if has_room { (204, 201) } else { (409, 409) }
+      if not has_room { return }
+
       @ratings.retain(was => (was.by, was.unit, was.quality) != (by, unit, quality))
       @ratings.insert(0, Rated { by, unit, quality, stars })
-
-      text = verdicts[stars - 1]
-      reply = remark(client, machine.model, quality.name, text, machine.build)
       @remarks.insert(0, Said(reply, by, unit, quality, text))
     }
     :all_review(quality, reviews) => for at, (machine, stars) in reviews {
@@ -321,7 +330,7 @@ fn World.act(edit self, admin: TestClient, edit clients: List<TestClient>, actio
             404
           } else if not is_alike {
             403
-          } else if @has_answered(by, question) {
+          } else if @has_answered(by, question) or not @has_room(by, unit) {
             409
           } else {
             201

@@ -1,4 +1,6 @@
 // The limit of 20 kinds of repaired machine in all of a member's posts together.
+import json
+import tasks
 import server/scenarios { TestClient, anonymous, kill, start }
 import ./catalog { Code }
 import ./last_release
@@ -75,6 +77,125 @@ test "a member who is already over keeps every post, and can do everything but a
       expect remark_with(amy, "k22").status() == 409
       expect amy.delete("/remarks/k1").status() == 204 and remark_with(amy, "k22").status() == 409
       expect amy.delete("/remarks/k2").status() == 204 and remark_with(amy, "k22").status() == 201
+    },
+  )
+}
+
+// ## Any posts, in any order
+
+type Form = remark | rating | answer
+
+data Kind { model: Text, build: Int, kits: List<Text> }
+
+// These differ from each other in just a model, a build, a kit or an order. The first is as built,
+// and the second is among those that the member starts with.
+const kinds: List<Kind> = [
+  Kind { model: "aqua", build: 1, kits: [] },
+  Kind { model: "aqua", build: 1, kits: ["k1"] },
+  Kind { model: "aqua", build: 2, kits: ["k1"] },
+  Kind { model: "cove", build: 1, kits: ["k1"] },
+  Kind { model: "aqua", build: 1, kits: ["k1", "k2"] },
+  Kind { model: "aqua", build: 1, kits: ["k2", "k1"] },
+]
+
+type Pick = Int where 0 <= it <= 5
+type Step = post(Form, Pick) | remove_recent(Pick)
+type NearLimit = Int where 18 <= it <= 22
+
+// Returns the status, and the path that removes the post if it was accepted.
+fn post(owner: TestClient, asker: TestClient, form: Form, kind: Kind) -> (Int, Text) {
+  Kind { model, build, .. } = kind
+  reply = match form {
+    :remark => remark(owner, model, "noise", "Quiet", build)
+    :rating => give_stars(owner, model, "noise", 5, build)
+    :answer => {
+      body = json.object().put("model", model).put("build", build).put("quality", "noise")
+      question = asker.post("/questions", body.put("text", "Quiet?").finish()).text_at("id")
+      answer(owner, question, model, "Yes", build)
+    }
+  }
+
+  (
+    reply.status(),
+    match reply.status() {
+      201 => "/{form.name}s/{reply.text_at("id")}"
+      else => "/me/ratings/{model}/{build}/noise"
+    },
+  )
+}
+
+fn register(owner: TestClient, kind: Kind) {
+  expect owner.put("/me/machines/{kind.model}/{kind.build}", "").status() == 204
+  expect fit(owner, kind.kits, kind.model, kind.build).status() == 204
+}
+
+fn play(at_first: Int, steps: [Step]) {
+  last_release.with_server(
+    "amy",
+    (rows, by) => save_remarks(edit rows, by, at_first),
+    () => {
+      (sam, amy) = (fleet_with_panels().sam, log_in("amy"))
+      var posted = List.filled_by(at_first, at => {
+        ("/remarks/k{at + 1}", Kind { model: "aqua", build: 1, kits: ["k{at + 1}"] })
+      })
+
+      for step in steps {
+        match step {
+          :post(form, pick) => {
+            kind = kinds[pick]
+            register(amy, kind)
+            (status, path) = post(amy, sam, form, kind)
+            held = Set.of(posted.map(((_, other)) => other).filter(other => other.kits.size > 0))
+            if kind.kits.is_empty() or held.has(kind) or held.size < 20 {
+              expect status == if form is :rating { 204 } else { 201 }
+              posted.push((path, kind))
+            } else {
+              expect status == 409
+            }
+          }
+          :remove_recent(pick) => {
+            path = copy posted[posted.size - 1 - pick].0
+            expect amy.delete(path).status() == 204
+            posted.retain(((other, _)) => other != path)
+          }
+        }
+      }
+
+      expect amy.delete("/me").status() == 204
+    },
+  )
+}
+
+test "a post is refused just if it would add a kind beyond 20" (
+  at_first: NearLimit,
+  steps: [Step; 12],
+) {
+  set_time_limit(120s)
+  play(at_first, steps)
+}
+
+test "any two kinds are told apart, whatever is posted about them" {
+  (first, second) = (Pick(each(0..=5)), Pick(each(0..=5)))
+  play(19, [
+    :post(each(Form.all), first),
+    :post(:remark, second),
+    :post(:rating, second),
+    :post(:answer, second),
+  ])
+}
+
+test "posts that are sent at the same time can't pass the limit together" {
+  last_release.with_server(
+    "amy",
+    (rows, by) => save_remarks(edit rows, by, 19),
+    () => {
+      (sam, amy) = (fleet_with_panels().sam, log_in("amy"))
+      for kind in kinds[2..5] { register(amy, kind) }
+      statuses = simulate(
+        only: [],
+        () => tasks.map_index(3, at => post(amy, sam, Form.all[at], kinds[2 + at]).0),
+      )
+      expect statuses.sorted() == [201, 409, 409] or statuses.sorted() == [204, 409, 409]
     },
   )
 }
