@@ -18,6 +18,7 @@ None.
 12. Once I've corrected my question, it goes to exactly the owners who'd have got it had I asked it that way.
 13. While my answer stands, its question can be withdrawn but never changed.
 14. No admin can dismiss or demote one who was added after them.
+15. No post takes a member beyond 20 kinds of repaired machine.
 
 ## Other rules
 - Ownership and repairs are self-declared. Nothing checks a purchase, one person with two accounts is two owners, and the maker's staff can be owners too.
@@ -56,3 +57,5 @@ None.
 - Admins whom an earlier release added rank equally, so none of them can dismiss another. One who's been made an engineer is like any other engineer, whom any admin can dismiss.
 - The `role` in a login's reply is 0 for a member, 1 for an engineer and 2 or more for an admin. A later admin's is higher.
 - A member's remarks, questions and answers may together hold 200,000 bytes of UTF-8 text. A post or a correction that would pass that gets 409, and removing one frees its share. A member who is already over keeps every post, and can do everything but add another or lengthen a question.
+- A member who is over the limit on kinds of repaired machine keeps every post, and can do everything but add a kind. Giving up a machine frees no place, and an answer to a withdrawn question still holds one.
+- An inbox takes no account of quotas, so it can name a machine whose answer would get 409.

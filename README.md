@@ -94,7 +94,11 @@ A page and its lists are for the build on sale, unless you add `?build=N`. That'
 
 There can be 50 qualities and 200 kits. A build or a kit has up to 1,000 assemblies, 16 deep from the machine's top. Its record has to fit in 1 MiB (1,048,576 bytes) of JSON both as it's sent and as it reads back, or it gets 413. It reads back without spaces, and with `determines` and `contains` in every assembly, which adds up to 30 bytes to each.
 
-A member has up to 20 machines and 1,000 posts of each kind, each of up to 4,000 characters. Their remarks, questions and answers together hold up to 200,000 bytes of UTF-8 text, and a post or a correction that would pass that gets 409. This slows a flood and doesn't stop one, since anyone can open more accounts.
+A member has up to 20 machines and 1,000 posts of each kind, each of up to 4,000 characters. Their remarks, questions and answers together hold up to 200,000 bytes of UTF-8 text, and a post or a correction that would pass that gets 409.
+
+Their remarks, ratings and answers may together be about 20 *kinds* of repaired machine. A kind is a model, a build and a list of kits, in order, that isn't empty. A post that would add a kind beyond that gets 409, and removing the last post about a kind frees its place. Setting repairs isn't limited.
+
+These limits slow a flood and don't stop one, since anyone can open more accounts.
 
 ## What's proved, and what isn't
 
@@ -142,13 +146,13 @@ These are the rules of NOTES.md, in short. Rules 1 to 4 are proved of a model's 
 14. **No admin can dismiss or demote one who was added after them.**
     - Proved: The role that's worked out for a new admin is above that of every member whom the store lists.
     - Only tested: That they get that role, that nobody can change an equal or a higher one, and that a dismissal holds for old tokens and after a restart.
+15. **No post takes a member beyond 20 kinds of repaired machine.**
+    - Checked at run time, on every change to the data, as all the quotas are. Counting the kinds is only tested.
 
 The proofs stop in three places:
 - **At the store,** whose word they take for what its tables do. It also cuts each list into parts, and promises a proof nothing about which rows are in which. So what's proved is that it's given every row and the caller's cursor, that the right rows become items, and that its answer isn't altered.
 - **At HTTP.** They begin where a route reads or changes the data, and end at the value that it returns. Reading a request and writing JSON are only tested. "Accepted" is of a request that has got that far, and is within its member's quota.
 - **At a panic or a limit.** A request that's stopped has no answer for a proof to describe.
-
-The quotas are checked at run time, on every change to the data.
 
 Names are public, since every remark, question and answer shows its author's, and they can't be changed. It's proved that nobody joins under one that has an `@`, but nothing else in a name is checked for privacy. `ADMIN_NAME` may have one, and so may an account from an earlier release.
 

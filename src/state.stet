@@ -21,6 +21,9 @@ const max_machines = 20
 const max_posts_of_a_kind = 1_000
 const max_text_bytes = 200_000
 
+// This is for each member too. Every page has to judge each kind of repaired machine.
+const max_repaired_kinds = 20
+
 pub data Machine { registered_at: Moment, repairs: Repairs = [] }
 
 pub type State {
@@ -335,6 +338,20 @@ pub State is saved_state.Stored {
       after.text_bytes(tx.user_id) <= max(max_text_bytes, before.text_bytes(tx.user_id)),
       message: "Your posts would have too much text. Remove one first.",
     )
+
+    // Counting kinds reads all of the member's posts, so it's skipped unless one could be new.
+    adds_no_repairs = remarks.all_new_values(
+      before.remarks,
+      row => row.by.repairs,
+      list => list.is_empty(),
+    )
+      and answers.all_new_values(before.answers, row => row.by.repairs, list => list.is_empty())
+      and ratings.all_new_values(before.ratings, row => row.repairs, list => list.is_empty())
+    tx.guard_rule(
+      "no post takes a member beyond 20 kinds of repaired machine",
+      adds_no_repairs or has_room_for_kinds(before, after, tx.user_id),
+      message: "Your posts would be about more than 20 kinds of repaired machine.",
+    )
   }
 }
 
@@ -359,6 +376,20 @@ fn State.text_bytes(self, member: Str) -> Int {
   @remarks.sum_by(it => it.author, member)
     + @questions.sum_by(it => it.author, member)
     + @answers.sum_by(it => it.author, member)
+}
+
+// Someone who was over before there was a limit can do everything but add a kind.
+fn has_room_for_kinds(before: State, after: State, member: Str) -> Bool {
+  kinds = after.repaired_kinds(member)
+  kinds.size <= max_repaired_kinds or before.repaired_kinds(member).has_all(kinds)
+}
+
+// The repaired machines that a member's remarks, ratings and answers are about.
+fn State.repaired_kinds(self, member: Str) -> Set<Origin> {
+  origins = @remarks.all_with_key(it => it.author, member).map(row => row.value().by.origin())
+    + @ratings.all_with_key(it => it.author, member).map(row => row.value().origin(row.key()))
+    + @answers.all_with_key(it => it.author, member).map(row => row.value().by.origin())
+  Set.of(origins.filter(origin => not origin.repairs.is_empty()))
 }
 
 fn State.is_by_owner(self, by: Byline) -> Bool { @machine(by.author_id, by.build) == by.origin() }

@@ -315,6 +315,26 @@ test "a member has at most 1,000 posts of each kind" {
   )
 }
 
+test "no post takes a member beyond 20 kinds of repaired machine" {
+  var before = sample_state()
+  (count, kit) = (each(19, 20, 21), Code(each("k1", "new")))
+  for number in 1..=count {
+    by = Byline { ..byline("ann"), repairs: [Code("k{number}")] }
+    before.remarks.put("k{number}", Post { ..post_by("ann"), by })
+  }
+
+  register(edit before, "ann", aqua, [kit])
+  repaired = Post { ..post_by("ann"), by: Byline { ..byline("ann"), repairs: [kit] } }
+  expect (count < 20 or kit == "k1")
+    == is_allowed("ann", before: before, state => state.remarks.put("r2", repaired))
+
+  // Someone who is over can't trade one kind for another.
+  expect (count <= 20 or kit == "k1") == is_allowed("ann", before: before, state => {
+    state.remarks.remove("k2")
+    state.remarks.put("r2", repaired)
+  })
+}
+
 test "a member who is over the limit on text can do everything but add to it" {
   var before = sample_state(), tx = saved_state.fake_tx("ann", Moment.epoch())
   for number in 0..60 {

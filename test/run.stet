@@ -76,7 +76,7 @@ fn record_kits(admin: web.Client) {
 
 // Fits five kits to a model's first build. Each `turn` has another list.
 fn repair(owner: web.Client, model: Int, turn: Int) {
-  kits: List<Text> = ["k{turn % 100}", "k{100 + turn / 100}", "k197", "k198", "k199"]
+  kits: List<Text> = ["k{turn}", "k196", "k197", "k198", "k199"]
   _ = send(
     owner,
     "PUT",
@@ -85,19 +85,22 @@ fn repair(owner: web.Client, model: Int, turn: Int) {
   )
 }
 
-// Rex has as many machines as he may, all repaired, and gives every rating after another repair.
+// Rex has as many machines and kinds of repaired machine as he may, and rates every quality of
+// each.
 fn rate_every_repair(guest: web.Client, rex: web.Client) {
-  for model in 0..20 { _ = send(rex, "PUT", "/me/machines/m{model}/1", "") }
-  for turn in 0..1_000 {
-    repair(rex, turn % 20, turn)
-    _ = send(rex, "PUT", "/me/ratings/m{turn % 20}/1/q0", `{"stars":5}`)
+  for model in 0..20 {
+    _ = send(rex, "PUT", "/me/machines/m{model}/1", "")
+    repair(rex, model, model)
+    for quality in 0..quality_count {
+      _ = send(rex, "PUT", "/me/ratings/m{model}/1/q{quality}", `{"stars":5}`)
+    }
   }
 
   page = json.parse(guest.get("/models/m39").body)
   rating = page.at("qualities").item(0).at("same_parts_rating")
   source = rating.at("sources").item(0).at("source")
   confirm(rating.at("owners").int() == 1, "Rex counts once")
-  confirm(source.at("repairs").item(0).text() == "k99", "his latest rating names its repairs")
+  confirm(source.at("repairs").item(0).text() == "k19", "his latest rating names its repairs")
 }
 
 fn longest_post(build: Int) -> Text {
