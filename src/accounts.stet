@@ -1,6 +1,7 @@
 // Signing up, logging in, changing a password and leaving, and adding and dismissing staff.
 import error
 import json { Json }
+import settings
 import unicode
 import server/account { Password }
 import server/http { Anyone, NoLimit, Request, Response, SignedIn, Staff }
@@ -91,7 +92,10 @@ pub fn leave(caller: SignedIn<Text>, request: Request) -> Response {
 // everyone's, and `members.as_staff` lets a caller change only a lower role. So an admin can
 // dismiss just those who were added earlier.
 pub fn add_admin() {
-  role = role_above(database.members().list().items)
+  // A name that's taken adds nobody, and the log has a warning if its member lacks this role.
+  everyone = database.members()
+  is_taken = settings.text("ADMIN_NAME") is some(name) and everyone.any_by_name(name) is not none
+  role = if is_taken { admin_role } else { role_above(everyone.list().items) }
   members.add_admin_from_env("ADMIN_NAME", "ADMIN_PASSWORD", database, role: role)
 }
 

@@ -54,6 +54,20 @@ test "admins who are added to the last release's data rank in that order, above 
   )
 }
 
+test "a restart warns just if the name in the settings is no longer an admin's" {
+  with_server(() => {
+    restart_with_admin("boss")
+    (name, is_dismissed) = (each("admin", "boss"), each(false, true))
+    if is_dismissed {
+      expect log_in("boss").delete("/engineers/admin").status() == 204
+    }
+
+    since = scenarios.checkpoint()
+    restart_with_admin(name)
+    expect since.was_logged("no working admin") == (is_dismissed and name == "admin")
+  })
+}
+
 // ## Any order of events
 
 type Name = admin | boss | chief
