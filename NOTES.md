@@ -1,7 +1,7 @@
 # Notes
 
 ## Open questions
-None.
+- Should an admin be able to list the engineers? A dismissed admin's engineers stay, and no route says who they are, so a thief who appointed an account of their own keeps an engineer's rights until someone learns its name.
 
 ## Rules that must always hold
 1. I'm shown another model's remark, rating or answer only if every assembly that determines that quality is the same in both machines, as repaired, down to its production revision. If nobody has recorded what determines it, nothing is borrowed.
@@ -24,7 +24,7 @@ None.
 - Ownership and repairs are self-declared. Nothing checks a purchase, one person with two accounts is two owners, and the maker's staff can be owners too.
 - A model's reviews of its other builds and of its repaired machines stay on its page, marked if they're about other parts. They're lent to a sibling only if that very machine matches.
 - Nobody moderates posts.
-- Corrections keep no history. Words that were replaced or removed are on no page or list, but can stay in the store's files for a day.
+- Corrections keep no history. Words that were replaced or removed are on no page or list, but can stay in the store's files for a day. Words sent with an `idempotency-key` outlast their removal in its stored reply, which their author gets back by repeating the request within a day, and which can stay in the files beyond a day.
 - Part numbers and revisions are compared exactly, so "b" isn't "B". The same part in a slot of another name doesn't match, and nor do builds whose engineers marked different assemblies as relevant.
 - A new build never replaces an old one. Correcting a build's record or a kit does, and every page and inbox follows at once, even for earlier posts.
 - A record that's accepted can be sent back as it reads. One that an earlier release accepted may read back over the limit, and a correction then has to shorten it.
@@ -46,7 +46,7 @@ None.
 - A withdrawn question is in no inbox, and isn't in its asker's own list or limits. Answering it, or withdrawing it again, gets 404. Once it has no answer, nothing of it is kept.
 - Questions that an earlier release deleted stay gone. Their answers are only in their authors' own lists.
 - Giving up a machine stops its questions, and keeps what was posted about it.
-- Remarks, questions and answers show their author's account name, and are listed from the newest. Ratings are anonymous.
+- Remarks, questions and answers show their author's account name, and are listed from the newest. A rating bears no name, but a rare build or list of repairs can give its author away.
 - Of an owner's ratings that apply to a page, one with `same_parts` true comes first. Among those that tie, the page's own model comes before a borrowed one, and then the latest wins.
 - Rating again replaces only a rating that was given with the same kits in the same order. Each one that's kept counts toward the limit, and deleting removes all of them for that build and quality.
 - A rating's `sources` are in order of model, build and then repairs.

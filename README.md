@@ -41,7 +41,7 @@ If an admin leaves, or their password is lost or stolen:
 1. Restart the server with a new `ADMIN_PASSWORD`, and an `ADMIN_NAME` that no member has and no admin has had. That adds an admin, and dismisses nobody.
 2. Log in as the new admin. If you get 401, nobody was added, and the log says why. Go back to step 1.
 3. Send `DELETE /engineers/OLD_NAME`, or `PUT` to make them an engineer. It holds from their next request, with any token, and no restart undoes it. A dismissed admin is an ordinary member, and keeps their posts.
-4. Their engineers stay, so dismiss any that you don't trust in the same way, and check the records.
+4. Their engineers stay, so dismiss any that you don't trust in the same way, and check the records. No route lists them.
 
 An admin can dismiss or demote only those who were added before them. Trying it on yourself or on a later admin gets 403.
 
@@ -163,3 +163,7 @@ The tests also compare every page and inbox with a plain model, to the end of ev
 With 120 builds of 300 assemblies, 10 qualities, 60,000 ratings and 60,000 remarks, a page took about 20 ms and the server 90 MB. Every page compares every build for every quality, so its time grows with the catalog: about 0.1 s for 1,000 such builds, and 0.8 s for 400 builds of 1,000 assemblies with 50 qualities. With 160 builds in which each of 1,000 assemblies names all 50 qualities, a page took 3 s and a 20-machine inbox 17 s. Many such pages at once get 429 or 504.
 
 For repaired machines, a page compares each build and each kit once for each quality, and puts no machine together. With 120 builds of 300 assemblies and 10 qualities, a page took 0.01 s, and 0.12 s once 3,000 repaired machines had been rated for every quality.
+
+Many accounts can still slow every page, since its time grows with all the posts about repaired machines, and nobody but their authors can remove those. With builds of 1,000 assemblies, where a page took 0.04 s, members each rated 20 kinds for 10 qualities. It took 0.08 s after 16 of them, 0.2 s after 128 and 0.6 s after 500. Sixteen who had each posted 1,000 lists before the limit made it 0.14 s. Questions and answers count too: at 240,000 of each, a page took 0.8 to 1.5 s.
+
+A post about a repaired machine counts its author's kinds, which adds about 2 ms for each 1,000 posts that they have.
