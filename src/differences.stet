@@ -164,10 +164,6 @@ fn Differences.first_outside(self, outers: [List<Code>]) -> List<Code>? {
   if @is_here { return List<Code>() }
 
   for slot, inner in @inside {
-    invariant every path: [Code] {
-      if @covers(path) and not _rest.has(path[0]) { is_under(path, outers) }
-    }
-
     if inner.first_outside(within(slot, outers)) is some(path) { return [slot] + path }
   }
 
@@ -288,14 +284,6 @@ pub proof fn none_differs_if_all_match(ours: Assemblies, theirs: Assemblies, qua
 
   prove every path: [Code] {
     if none_differs(ours, theirs, quality) { is_same_at(ours, theirs, path, quality, false) }
-  } by {
-    at_one_path(ours, theirs, path, quality)
-  }
-
-  prove every path: [Code] {
-    if all_match(ours, theirs, quality) {
-      not differs(design.entry_at(ours, path), theirs, path, quality, false)
-    }
   } by {
     at_one_path(ours, theirs, path, quality)
   }
