@@ -54,7 +54,7 @@
 - Only engineers can read a build's assemblies, or a kit's path and assembly.
 - Only a member sees their list of machines, though each of their remarks and answers names one, with its repairs.
 - Changing a password ends all of the member's earlier sessions. A wrong old password, or a new one that joining would refuse, changes nothing. There's no reset.
-- Admins whom an earlier release added rank equally, so none of them can dismiss another. One who's been made an engineer is like any other engineer, whom any admin can dismiss.
+- Admins whom an earlier release added rank equally, so none of them can dismiss another. An admin who's been made an engineer is like any other engineer, whom any admin can dismiss.
 - The `role` in a login's reply is 0 for a member, 1 for an engineer and 2 or more for an admin. A later admin's is higher.
 - A member's remarks, questions and answers may together hold 200,000 bytes of UTF-8 text. A post or a correction that would pass that gets 409, and removing one frees its share. A member who is already over keeps every post, and can do everything but add another or lengthen a question.
 - A member who is over the limit on kinds of repaired machine keeps every post, and can do everything but add a kind. Giving up a machine frees no place, and an answer to a withdrawn question still holds one.

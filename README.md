@@ -38,7 +38,7 @@ Ann's remark and rating are there, each with `"source":{"model":"aqua","name":"T
 
 If an admin leaves, or their password is lost or stolen:
 
-1. Restart the server with a new `ADMIN_PASSWORD`, and an `ADMIN_NAME` that no member has and no admin has had. That adds an admin, and dismisses nobody.
+1. Restart the server with a new `ADMIN_PASSWORD`, and an `ADMIN_NAME` that no member has, and that it has never been started with. That adds an admin, and dismisses nobody.
 2. Log in as the new admin. If you get 401, nobody was added, and the log says why. Go back to step 1.
 3. Send `DELETE /engineers/OLD_NAME`, or `PUT` to make them an engineer. It holds from their next request, with any token, and no restart undoes it. A dismissed admin is an ordinary member, and keeps their posts.
 4. Their engineers stay, so dismiss any that you don't trust in the same way, and check the records. No route lists them.

@@ -75,12 +75,12 @@ type Name = admin | boss | chief
 // A restart has that name in its settings.
 type Event = restart(Name) | dismiss(Name, Name) | appoint(Name, Name) | leave(Name) | join(Name)
 
-// `admins` is in the order that they were added.
+// `admins` is in the order that they were added. A name in the settings is tried just once.
 data Staff {
   sessions: Map<Name, TestClient>,
   admins: List<Name> = [:admin],
   engineers: Set<Name> = Set(),
-  ever_added: Set<Name> = Set.of([Name.admin]),
+  tried: Set<Name> = Set.of([Name.admin]),
 }
 
 fn Staff.status_of_setting_role(self, by: Name, target: Name) -> Int {
@@ -93,10 +93,15 @@ fn Staff.play(edit self, event: Event) {
   match event {
     :restart(name) => {
       restart_with_admin(name.name)
-      if @sessions.has(name) or @ever_added.has(name) { return }
+      is_used = @sessions.has(name) or @tried.has(name)
+      _ = @tried.add(name)
+      if is_used {
+        if not @sessions.has(name) { expect_no_account(name) }
+        return
+      }
+
       @sessions[name] = log_in(name.name)
       @admins.push(name)
-      _ = @ever_added.add(name)
     }
     :dismiss(by, target) | :appoint(by, target) => {
       (caller, path) = (@sessions.get(by) else return, "/engineers/{target.name}")
@@ -113,6 +118,11 @@ fn Staff.play(edit self, event: Event) {
     }
     :join(name) => if not @sessions.has(name) { @sessions[name] = sign_up(name.name) }
   }
+}
+
+fn expect_no_account(name: Name) {
+  login = "name={name.name}&password={name.name}+password"
+  expect anonymous().post("/login", login, :form).status() == 401
 }
 
 fn Staff.take_rights(edit self, name: Name) {
@@ -143,4 +153,9 @@ test "the latest admin outranks the rest, whoever has left or been dismissed" {
   (by, target) = (each(Name.all), each(Name.all))
   last = each(Event.dismiss(by, target), Event.appoint(by, target))
   play_all([:restart(:boss), gone, :restart(:chief), :restart(:admin), :restart(:boss), last])
+}
+
+test "a leaver's name adds an admin, unless the settings had it while it was taken" {
+  meanwhile = Event.restart(each(Name.admin, Name.boss))
+  play_all([:join(:boss), meanwhile, :leave(:boss), :restart(:boss), :dismiss(:boss, :admin)])
 }
