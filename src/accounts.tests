@@ -1,7 +1,9 @@
 import tasks
-import server/scenarios { TestClient, anonymous, as_user, kill, start }
+import server/scenarios { TestClient, anonymous, as_user, start }
 import ./last_release
-import ./scenes { ask_about, put_password, record_range, revised_range, sign_up, with_server }
+import ./scenes {
+  ask_about, put_password, record_range, restart, revised_range, sign_up, with_server,
+}
 
 with scenarios
 
@@ -90,10 +92,7 @@ test "changing a password needs the old one, and ends every earlier session" {
 
     reply = put_password(cast.ann, "ann password", "a fresh secret")
     expect reply.status() == 200
-    if each(false, true) {
-      kill()
-      start([])
-    }
+    if each(false, true) { restart() }
 
     expect as_user("ann").with_login(reply).get("/me/machines").int_at("machines.size") == 3
     for session in sessions { expect session.get("/me/machines").status() == 401 }
@@ -137,8 +136,7 @@ test "a new password may have any character that joining allows" {
 test "the admin's new password outlasts a restart with the old one in the settings" {
   with_server(() => {
     reply = put_password(scenes.log_in("admin"), "admin password", "a fresh secret")
-    kill()
-    start([])
+    restart()
     expect record_quality(as_user("admin").with_login(reply)) == 200
     expect status_of("/login", "admin", "admin password") == 401
   })

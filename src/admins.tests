@@ -1,13 +1,14 @@
 // Whoever runs the server adds an admin, who can shut out the earlier ones.
-import server/scenarios { TestClient, anonymous, kill, start }
+import server/scenarios { TestClient, anonymous }
 import ./last_release
-import ./scenes { ask_about, column, log_in, put_build, record_range, sign_up, washer, with_server }
+import ./scenes {
+  ask_about, column, log_in, put_build, record_range, restart, sign_up, washer, with_server,
+}
 
 with scenarios
 
 fn restart_with_admin(name: Str) {
-  kill()
-  start(["ADMIN_NAME={name}", "ADMIN_PASSWORD={name} password", "RESTARTED=1"])
+  restart(["ADMIN_NAME={name}", "ADMIN_PASSWORD={name} password", "RESTARTED=1"])
 }
 
 fn correct_a_build(member: TestClient) -> Int {

@@ -1,11 +1,12 @@
 // A shopper corrects their question, and pages and inboxes follow.
 import tasks
-import server/scenarios { TestClient, anonymous, kill, start }
+import server/scenarios { anonymous }
 import ./catalog { BuildId }
 import ./last_release
 import ./posts { Answer, Byline, Post, Question }
 import ./scenes {
-  Fleet, answer, ask_about, column, correct_question, fleet, put_on_sale, with_server,
+  Fleet, answer, ask_about, column, correct_question, fleet, in_inbox, log_in, put_on_sale, restart,
+  with_server,
 }
 
 with scenarios
@@ -25,8 +26,6 @@ fn sections_with(id: Str) -> List<Text> {
   found
 }
 
-fn inbox(owner: TestClient) -> List<Text> { column(owner.get("/me/inbox"), "id") }
-
 test "a corrected question has its new words everywhere, and keeps its id, time and place" {
   with_server(() => {
     Fleet { ann, sam, .. } = fleet()
@@ -37,10 +36,7 @@ test "a corrected question has its new words everywhere, and keeps its id, time 
 
     reply = correct_question(sam, id, "cove", "noise", "Is it loud?")
     expect reply.status() == 200 and reply.body == asked.replace("lowd", "loud")
-    if each(false, true) {
-      kill()
-      start([])
-    }
+    if each(false, true) { restart() }
 
     own = sam.get("/me/questions")
     expect own.json_at("items.1") == reply.body
@@ -58,10 +54,10 @@ test "a question that's corrected to another model goes to that one's pages and 
   with_server(() => {
     Fleet { ann, cyd, sam, .. } = fleet()
     id = ask_about(sam, "cove", "noise", "Is it loud?")
-    expect inbox(ann) == [id] and inbox(cyd) == []
+    expect in_inbox(ann, "id") == [id] and in_inbox(cyd, "id") == []
 
     expect correct_question(sam, id, "brook", "noise", "Is it loud?").status() == 200
-    expect inbox(ann) == [] and inbox(cyd) == [id]
+    expect in_inbox(ann, "id") == [] and in_inbox(cyd, "id") == [id]
     expect sections_with(id) == ["aqua 2 noise", "brook 1 noise"]
     expect anonymous().get("/models/aqua").json_at("qualities.2.questions.items.0.source")
       == `{"model":"brook","name":"Name","build":1,"repairs":[],"borrowed":true,"same_parts":true}`
@@ -74,10 +70,10 @@ test "a question that's corrected to another quality goes to that one's sections
   with_server(() => {
     Fleet { ann, cyd, sam, .. } = fleet()
     id = ask_about(sam, "aqua", "ease", "Is it loud?")
-    expect inbox(ann) == [id] and inbox(cyd) == []
+    expect in_inbox(ann, "id") == [id] and in_inbox(cyd, "id") == []
 
     expect correct_question(sam, id, "aqua", "noise", "Is it loud?").status() == 200
-    expect inbox(ann) == [] and inbox(cyd) == [id]
+    expect in_inbox(ann, "id") == [] and in_inbox(cyd, "id") == [id]
     expect sections_with(id) == ["aqua 1 noise", "aqua 2 noise", "brook 1 noise"]
   })
 }
@@ -85,8 +81,7 @@ test "a question that's corrected to another quality goes to that one's sections
 test "without a build, a correction keeps the question's, or takes a new model's one on sale" {
   with_server(() => {
     Fleet { admin, sam, .. } = fleet()
-    body = `{"model":"aqua","build":1,"quality":"noise","text":"Lowd?"}`
-    id = sam.post("/questions", body).text_at("id")
+    id = ask_about(sam, "aqua", "noise", "Lowd?", build: 1)
     expect correct_question(sam, id, "aqua", "noise", "Loud?").int_at("build") == 1
     expect correct_question(sam, id, "cove", "noise", "Loud?").int_at("build") == 1
     expect correct_question(sam, id, "aqua", "noise", "Loud?").int_at("build") == 2
@@ -161,7 +156,7 @@ test "an answered question keeps its words, model, build and quality" {
     expect correct_question(sam, id, "cove", "noise", " ").status() == 400
     expect correct_question(sam, id, "delta", "noise", "Is it quiet?").status() == 404
     expect correct_question(ann, id, "cove", "noise", "Is it loud?").status() == 403
-    expect anonymous().get("/models/cove").body == page and inbox(cyd) == []
+    expect anonymous().get("/models/cove").body == page and in_inbox(cyd, "id") == []
   })
 }
 
@@ -172,7 +167,7 @@ test "a question can be corrected again once no answer is left, and can always b
     answer_id = answer(ann, id, "aqua", "Yes, always.").text_at("id")
     expect ann.delete("/answers/{answer_id}").status() == 204
     expect correct_question(sam, id, "brook", "noise", "Is the Brook quiet?").status() == 200
-    expect inbox(cyd) == [id] and sections_with(id) == ["aqua 2 noise", "brook 1 noise"]
+    expect in_inbox(cyd, "id") == [id] and sections_with(id) == ["aqua 2 noise", "brook 1 noise"]
 
     expect answer(cyd, id, "brook", "Mostly.").status() == 201
     expect correct_question(sam, id, "brook", "noise", "Does it catch fire?").status() == 409
@@ -224,9 +219,9 @@ fn save_moved_question(edit rows: last_release.Rows, by: Byline) {
 test "a question that the last release moved after it was answered stays as it is" {
   last_release.with_server("pat", save_moved_question, () => {
     Fleet { bob, cyd, .. } = fleet()
-    (pat, id) = (scenes.log_in("pat"), "q1")
+    (pat, id) = (log_in("pat"), "q1")
     expect answers_to(id) == [["Very."], ["Very."], [], ["Very."]]
-    expect inbox(bob) == [] and inbox(cyd) == [id]
+    expect in_inbox(bob, "id") == [] and in_inbox(cyd, "id") == [id]
 
     (page, question) = (anonymous().get("/models/cove"), "qualities.2.questions.items.0")
     expect page.text_at("{question}.text") == "Is it loud?"

@@ -1,8 +1,8 @@
 import json
-import server/scenarios { anonymous, kill, start }
+import server/scenarios { anonymous }
 import ./scenes {
-  Cast, ask_about, chain, column, post_build, put_build, put_on_sale, log_in, owner_of,
-  record_range, remark, revised_range, row_of, sign_up, washer, with_server,
+  Cast, ask_about, chain, column, log_in, owner_of, post_build, put_build, put_on_sale,
+  record_range, remark, restart, revised_range, row_of, sign_up, washer, with_server,
 }
 
 with scenarios
@@ -12,8 +12,7 @@ test "a quality is recorded, renamed and kept through a crash" {
     admin = log_in("admin")
     expect admin.put("/qualities/noise", `{"name":"Nois"}`).status() == 200
     expect admin.put("/qualities/noise", `{"name":"Noise"}`).status() == 200
-    kill()
-    start([])
+    restart()
     expect anonymous().get("/qualities").json_at("qualities")
       == `[{"quality":"noise","name":"Noise"}]`
   })
@@ -58,8 +57,7 @@ test "the build that an engineer names stays on sale until they go back to the h
     expect post_build(eve, "aqua", 3, washer("C", "DIAL")).int_at("on_sale") == 2
     expect eve.put("/models/aqua", `{"name":"Aqua Plus"}`).int_at("on_sale") == 2
     expect ann.delete("/models/aqua/on-sale").status() == 403
-    kill()
-    start([])
+    restart()
 
     borrowed = "/models/aqua/qualities/noise/remarks"
     expect anonymous().get("/models").json_at("models.0")
@@ -152,8 +150,7 @@ test "a build has at most 16 levels and 1,000 assemblies" {
     expect post_build(admin, "aqua", 2, chain(16)).status() == 201
     expect post_build(admin, "aqua", 3, row_of(1_000)).status() == 201
 
-    kill()
-    start([])
+    restart()
     expect admin.get("/models/aqua/builds/2").body.count(`"part"`) == 16
     expect admin.get("/models/aqua/builds/3").body.count(`"part"`) == 1_000
   })

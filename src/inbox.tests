@@ -1,12 +1,10 @@
-import server/scenarios { TestClient }
+import server/scenarios
 import ./scenes {
-  Fleet, answer, ask_about, column, fit, fleet, put_kit, owner_of, post_build, put_build,
-  record_range, sign_up, washer, with_server,
+  Fleet, answer, ask_about, column, fit, fleet, in_inbox, owner_of, post_build, post_question,
+  put_build, put_kit, record_range, sign_up, washer, with_server,
 }
 
 with scenarios
-
-fn questions_for(owner: TestClient) -> List<Text> { column(owner.get("/me/inbox"), "text") }
 
 test "a question goes to the owners of every model that's equivalent in that respect" {
   with_server(() => {
@@ -15,10 +13,10 @@ test "a question goes to the owners of every model that's equivalent in that res
     _ = ask_about(sam, "aqua", "noise", "Loud?")
     _ = ask_about(sam, "aqua", "ease", "Easy?")
 
-    expect questions_for(owner_of("ann", ["aqua"])) == ["Easy?", "Loud?"]
-    expect questions_for(owner_of("bo", ["brook"])) == ["Loud?"]
-    expect questions_for(owner_of("cy", ["creek"])) == ["Easy?"]
-    expect questions_for(sign_up("di")).is_empty()
+    expect in_inbox(owner_of("ann", ["aqua"]), "text") == ["Easy?", "Loud?"]
+    expect in_inbox(owner_of("bo", ["brook"]), "text") == ["Loud?"]
+    expect in_inbox(owner_of("cy", ["creek"]), "text") == ["Easy?"]
+    expect in_inbox(sign_up("di"), "text").is_empty()
 
     inbox = owner_of("ed", ["brook", "creek"]).get("/me/inbox")
     expect column(inbox, "about.name") == ["Aqua", "Aqua"]
@@ -32,9 +30,9 @@ test "an inbox leaves out what its owner asked or answered, and has a question o
     ann = owner_of("ann", ["aqua", "brook"])
     _ = ask_about(ann, "aqua", "noise", "Is yours loud too?")
     id = ask_about(sign_up("sam"), "brook", "noise", "Loud?")
-    expect column(ann.get("/me/inbox"), "answer_from.model") == ["brook"]
+    expect in_inbox(ann, "answer_from.model") == ["brook"]
     expect answer(ann, id, "brook", "No").status() == 201
-    expect questions_for(ann).is_empty()
+    expect in_inbox(ann, "text").is_empty()
   })
 }
 
@@ -44,13 +42,13 @@ test "an inbox follows revisions, corrections and what's still owned" {
     (ann, cy) = (owner_of("ann", ["aqua"]), owner_of("cy", ["creek"]))
     expect post_build(admin, "aqua", 2, washer("B", "DIAL")).status() == 201
     _ = ask_about(sign_up("sam"), "aqua", "noise", "Loud?")
-    expect questions_for(ann).is_empty() and questions_for(cy) == ["Loud?"]
+    expect in_inbox(ann, "text").is_empty() and in_inbox(cy, "text") == ["Loud?"]
 
     expect put_build(admin, "aqua", 2, washer("A", "DIAL")).status() == 204
-    expect questions_for(ann) == ["Loud?"] and questions_for(cy).is_empty()
+    expect in_inbox(ann, "text") == ["Loud?"] and in_inbox(cy, "text").is_empty()
 
     expect ann.delete("/me/machines/aqua/1").status() == 204
-    expect questions_for(ann).is_empty()
+    expect in_inbox(ann, "text").is_empty()
   })
 }
 
@@ -59,29 +57,29 @@ test "an inbox and the right to answer go by the machine's present repairs" {
     Fleet { ann, sam, .. } = fleet()
     cove = ask_about(sam, "cove", "noise", "Cove?")
     brook = ask_about(sam, "brook", "noise", "Brook?")
-    _ = sam.post("/questions", `{"model":"aqua","build":1,"quality":"looks","text":"Looks?"}`)
-    expect questions_for(ann) == ["Looks?", "Cove?"]
+    _ = ask_about(sam, "aqua", "looks", "Looks?", build: 1)
+    expect in_inbox(ann, "text") == ["Looks?", "Cove?"]
 
     _ = fit(ann, ["quiet"])
-    expect questions_for(ann) == ["Looks?", "Brook?"]
+    expect in_inbox(ann, "text") == ["Looks?", "Brook?"]
     expect answer(ann, cove, "aqua", "Loud").status() == 403
     expect answer(ann, brook, "aqua", "Quiet").status() == 201
 
     _ = fit(ann, [])
-    expect questions_for(ann) == ["Looks?", "Cove?"]
+    expect in_inbox(ann, "text") == ["Looks?", "Cove?"]
   })
 }
 
 test "a repaired machine doesn't answer for its own build's other parts" {
   with_server(() => {
     Fleet { ann, sam, .. } = fleet()
-    reply = sam.post("/questions", `{"model":"aqua","build":1,"quality":"noise","text":"Loud?"}`)
+    id = ask_about(sam, "aqua", "noise", "Loud?", build: 1)
     expect ann.put("/me/machines/cove/1", "").status() == 204
-    expect column(ann.get("/me/inbox"), "answer_from.model") == ["aqua"]
+    expect in_inbox(ann, "answer_from.model") == ["aqua"]
 
     _ = fit(ann, ["quiet"])
-    expect column(ann.get("/me/inbox"), "answer_from.model") == ["cove"]
-    expect answer(ann, reply.text_at("id"), "aqua", "No").status() == 403
+    expect in_inbox(ann, "answer_from.model") == ["cove"]
+    expect answer(ann, id, "aqua", "No").status() == 403
   })
 }
 
@@ -89,8 +87,7 @@ test "a kit that adds or removes all that determines a quality ends the match wi
   with_server(() => {
     Fleet { admin, ann, sam, .. } = fleet()
     for quality in ["ease", "looks", "noise"] {
-      body = `{"model":"aqua","build":1,"quality":"WORD","text":"WORD"}`.replace("WORD", quality)
-      expect sam.post("/questions", body).status() == 201
+      expect post_question(sam, "aqua", quality, quality, build: 1).status() == 201
     }
 
     _ = put_kit(
@@ -100,6 +97,6 @@ test "a kit that adds or removes all that determines a quality ends the match wi
       ["panel"],
       `{"part":"DIAL","revision":"A","determines":["looks"]}`,
     )
-    expect fit(ann, ["fascia"]).status() == 204 and questions_for(ann) == ["noise"]
+    expect fit(ann, ["fascia"]).status() == 204 and in_inbox(ann, "text") == ["noise"]
   })
 }

@@ -1,6 +1,6 @@
-import server/scenarios { TestClient, anonymous, kill, start }
+import server/scenarios { TestClient, anonymous }
 import ./scenes {
-  Fleet, bearing, chain, fleet, kit_json, put_kit, record_range, row_of, sign_up, with_server,
+  bearing, chain, fleet, kit_json, put_kit, record_range, restart, row_of, sign_up, with_server,
 }
 
 with scenarios
@@ -20,8 +20,7 @@ test "a kit is recorded, corrected and kept through a crash" {
     expect put_kit(admin, "quiet", ["aqua"], ["motor"], bearing("A")).status() == 204
     expect put_kit(eve, "quiet", ["creek", "aqua"], ["motor", "bearing"], bearing("B")).status()
       == 204
-    kill()
-    start([])
+    restart()
 
     saved = eve.get("/kits/quiet").body
     expect saved

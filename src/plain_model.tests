@@ -2,10 +2,10 @@
 // model is written from SPEC.md and NOTES.md, and calls none of the server's code.
 import format
 import json { Json }
-import server/scenarios { Reply, TestClient, anonymous, kill, start }
+import server/scenarios { Reply, TestClient, anonymous }
 import ./scenes {
-  answer, correct_question, fit, give_stars, post_build, put_build, put_kit, put_on_sale,
-  record_range, remark, sign_up, with_server,
+  answer, correct_question, fit, give_stars, post_build, post_question, put_build, put_kit,
+  put_on_sale, record_range, remark, restart, sign_up, with_server,
 }
 
 table Machine | model: Str | build: Int {
@@ -281,10 +281,9 @@ fn World.act(edit self, admin: TestClient, edit clients: List<TestClient>, actio
       @act(admin, edit clients, :review(Member.all[at], machine, quality, stars))
     }
     :ask(by, machine, quality) => {
-      var body = json.object().put("model", machine.model).put("quality", quality.name)
-      if not @is_on_sale(machine) { body = body.put("build", machine.build) }
+      build = if @is_on_sale(machine) { none } else { some(machine.build) }
       text = "{verdicts[@questions.size % 5]}?"
-      reply = clients[Int(by)].post("/questions", body.put("text", text).finish())
+      reply = post_question(clients[Int(by)], machine.model, quality.name, text, build)
       @questions.insert(0, Said(reply, by, Unit { machine }, quality, text))
     }
     :all_ask(quality, machines) => for at, machine in machines {
@@ -400,10 +399,7 @@ fn World.act(edit self, admin: TestClient, edit clients: List<TestClient>, actio
 
       @answers.retain(post => post.by != member)
     }
-    :crash => {
-      kill()
-      start([])
-    }
+    :crash => { restart() }
   }
 }
 

@@ -1,7 +1,7 @@
-import server/scenarios { anonymous, kill, set_disk_fault, start }
+import server/scenarios { anonymous, set_disk_fault }
 import ./scenes {
-  Cast, answer, ask_about, column, post_build, record_range, revised_range, sign_up, washer,
-  with_server,
+  Cast, answer, ask_about, column, post_build, post_question, record_range, restart, revised_range,
+  sign_up, washer, with_server,
 }
 
 with scenarios
@@ -24,11 +24,14 @@ test "a question is about the build on sale, unless it names a recorded one" {
   with_server(() => {
     expect post_build(record_range(), "aqua", 2, washer("B", "DIAL")).status() == 201
     sam = sign_up("sam")
-    body = `{"model":"aqua","build":1,"quality":"noise","text":"Is it loud?"}`
-    expect sam.post("/questions", body).int_at("build") == 1
-    expect sam.post("/questions", body.replace(`"build":1,`, "")).int_at("build") == 2
-    for (right, wrong) in [("1", "3"), ("aqua", "delta"), ("noise", "smell")] {
-      expect sam.post("/questions", body.replace(right, wrong)).status() == 404
+    expect post_question(sam, "aqua", "noise", "Is it loud?", build: 1).int_at("build") == 1
+    expect post_question(sam, "aqua", "noise", "Is it loud?").int_at("build") == 2
+    for (model, build, quality) in [
+      ("aqua", 3, "noise"),
+      ("delta", 1, "noise"),
+      ("aqua", 1, "smell"),
+    ] {
+      expect post_question(sam, model, quality, "Is it loud?", build).status() == 404
     }
   })
 }
@@ -87,10 +90,7 @@ test "an asker who leaves takes only their unanswered questions off the pages" {
     // With a slow disk, any work that's left until after the reply isn't done in time.
     set_disk_fault(:slow(200ms))
     expect sam.delete("/me").status() == 204
-    if each(false, true) {
-      kill()
-      start([])
-    }
+    if each(false, true) { restart() }
 
     listed = anonymous().get("/models/aqua/qualities/noise/questions")
     expect column(listed, "id") == [id]

@@ -1,9 +1,9 @@
 // The limit on the text in all of a member's posts together.
-import json
 import tasks
-import server/scenarios { Reply, TestClient, kill, start }
+import server/scenarios { Reply, TestClient }
 import ./scenes {
-  Cast, answer, ask_about, column, correct_question, give_stars, remark, revised_range, with_server,
+  Cast, answer, ask_about, column, correct_question, give_stars, post_question, remark, restart,
+  revised_range, with_server,
 }
 
 with scenarios
@@ -21,8 +21,7 @@ test "remarks, questions and answers share 200,000 bytes, and removing one frees
     for _ in 0..2 { _ = ask_about(ann, "aqua", "noise", "x".repeat(4_000)) }
 
     question = ask_about(sam, "aqua", "noise", "Is it loud?")
-    kill()
-    start([])
+    restart()
     expect answer(ann, question, "brook", "Y").status() == 409
     expect give_stars(ann, "brook", "noise", 1).status() == 204
 
@@ -39,8 +38,7 @@ fn post(cast: Cast, kind: Kind, text: Str) -> Reply {
     :remarks => remark(cast.ann, "brook", "noise", text)
     :answers => answer(cast.ann, ask_about(cast.sam, "brook", "noise", "Loud?"), "brook", text)
     :questions => {
-      body = json.object().put("model", "brook").put("quality", "noise").put("text", text)
-      reply = cast.ann.post("/questions", body.finish())
+      reply = post_question(cast.ann, "brook", "noise", text)
       if reply.status() == 201 {
         expect answer(cast.bob, reply.text_at("id"), "brook", "Yes").status() == 201
       }

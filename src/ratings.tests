@@ -1,8 +1,8 @@
 import tasks
-import server/scenarios { anonymous, kill, move_clock, start }
+import server/scenarios { anonymous, move_clock }
 import ./scenes {
-  Fleet, column, fit, fleet, give_stars, owner_of, post_build, record_range, revised_range, washer,
-  with_server,
+  Fleet, column, fit, fleet, give_stars, owner_of, post_build, record_range, restart, revised_range,
+  washer, with_server,
 }
 
 with scenarios
@@ -86,8 +86,7 @@ test "an owner's later rating counts, even if the clock was set back in between"
     expect give_stars(ann, earlier, "noise", 5).status() == 204
 
     move_clock(-2h)
-    kill()
-    start([])
+    restart()
     expect give_stars(ann, later, "noise", 1).status() == 204
     expect noise("creek", "stars") == "[1,0,0,0,0]"
   })

@@ -1,12 +1,11 @@
 // The limit of 20 kinds of repaired machine in all of a member's posts together.
-import json
 import tasks
-import server/scenarios { TestClient, anonymous, kill, start }
+import server/scenarios { TestClient, anonymous }
 import ./catalog { Code }
 import ./last_release
 import ./posts { Byline, Post }
 import ./scenes {
-  Fleet, answer, ask_about, fit, fleet, give_stars, log_in, put_kit, remark, with_server,
+  Fleet, answer, ask_about, fit, fleet, give_stars, log_in, put_kit, remark, restart, with_server,
 }
 
 with scenarios
@@ -42,10 +41,7 @@ test "a post about a 21st kind is refused until the last post about another is r
     Fleet { ann, bob, sam, .. } = fleet_with_panels()
     question = ask_about(sam, "cove", "noise", "Is it quiet?")
     ids = List.filled_by(20, at => remark_with(ann, "k{at + 1}").text_at("id"))
-    if each(false, true) {
-      kill()
-      start([])
-    }
+    if each(false, true) { restart() }
 
     page = anonymous().get("/models/aqua").body
     expect remark_with(ann, "k21").status() == 409
@@ -108,11 +104,7 @@ fn post(owner: TestClient, asker: TestClient, form: Form, kind: Kind) -> (Int, T
   reply = match form {
     :remark => remark(owner, model, "noise", "Quiet", build)
     :rating => give_stars(owner, model, "noise", 5, build)
-    :answer => {
-      body = json.object().put("model", model).put("build", build).put("quality", "noise")
-      question = asker.post("/questions", body.put("text", "Quiet?").finish()).text_at("id")
-      answer(owner, question, model, "Yes", build)
-    }
+    :answer => answer(owner, ask_about(asker, model, "noise", "Quiet?", build), model, "Yes", build)
   }
 
   (

@@ -1,8 +1,8 @@
 // Where the posts about repaired machines appear. `scenes.fleet` describes the machines and kits.
-import server/scenarios { anonymous, kill, start }
+import server/scenarios { anonymous }
 import ./scenes {
-  Fleet, answer, ask_about, bearing, column, fit, fleet, motor_holding, put_build, put_kit, remark,
-  washer_with, with_server,
+  Fleet, answer, ask_about, bearing, fit, fleet, in_inbox, motor_holding, put_build, put_kit,
+  remark, restart, washer_with, with_server,
 }
 
 with scenarios
@@ -40,8 +40,7 @@ test "a remark follows the parts that its machine had, whatever its owner does l
 
     before = pages.map(page => anonymous().get("/models/{page}").body)
     expect fit(ann, []).status() == 204 and ann.delete("/me/machines/aqua/1").status() == 204
-    kill()
-    start([])
+    restart()
     expect pages.map(page => anonymous().get("/models/{page}").body) == before
   })
 }
@@ -99,14 +98,14 @@ test "earlier posts follow corrections to a kit or a build" {
     // Without its path, Ann's machine is like no build, even for what the kit doesn't touch.
     expect put_build(admin, "aqua", 1, washer_with(motor_holding(`{}`), "DIAL")).status() == 204
     expect on_each_page("noise") == [other, other, "", ""]
-    _ = sam.post("/questions", `{"model":"aqua","build":1,"quality":"ease","text":"Easy?"}`)
-    expect column(bob.get("/me/inbox"), "text") == ["Easy?"]
-    expect column(ann.get("/me/inbox"), "text").is_empty()
+    _ = ask_about(sam, "aqua", "ease", "Easy?", build: 1)
+    expect in_inbox(bob, "text") == ["Easy?"]
+    expect in_inbox(ann, "text").is_empty()
     expect remark(ann, "aqua", "looks", "Hush").status() == 201
     expect on_each_page("looks") == [other, other, "", ""]
 
     _ = put_kit(admin, "quiet", [], ["motor"], motor_holding(`{"bearing":` + bearing("B") + "}"))
     expect on_each_page("noise") == [other, same, same, ""]
-    expect column(ann.get("/me/inbox"), "text") == ["Easy?"]
+    expect in_inbox(ann, "text") == ["Easy?"]
   })
 }

@@ -1,6 +1,7 @@
-import server/scenarios { TestClient, kill, start }
+import server/scenarios { TestClient }
 import ./scenes {
-  Fleet, answer, ask_about, bearing, fit, fleet, motor_holding, put_kit, remark, with_server,
+  Fleet, answer, ask_about, bearing, fit, fleet, motor_holding, put_kit, remark, restart,
+  with_server,
 }
 
 with scenarios
@@ -17,8 +18,7 @@ test "repairs are set as a whole, and last until the machine is given up" {
 
     expect fit(ann, ["quiet"]).status() == 204
     expect ann.put("/me/machines/aqua/1", "").status() == 204
-    kill()
-    start([])
+    restart()
     expect fitted(ann) == `["quiet"]`
 
     expect ann.delete("/me/machines/aqua/1").status() == 204

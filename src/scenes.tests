@@ -1,11 +1,17 @@
 // Steps that the scenario tests share. Those run the real server on a simulated network, disk and
 // clock.
 import json
-import server/scenarios { Reply, TestClient, anonymous, as_user }
+import server/scenarios { Reply, TestClient, anonymous, as_user, kill, start }
 import ./main
 
 pub fn with_server(scene: fn()) {
   scenarios.run(main.main, settings: ["ADMIN_NAME=admin", "ADMIN_PASSWORD=admin password"], scene)
+}
+
+// Kills the server and starts it again. These settings are added to the earlier ones.
+pub fn restart(settings: [Text] = []) {
+  kill()
+  start(settings)
 }
 
 pub fn sign_up(name: Str) -> TestClient {
@@ -108,10 +114,26 @@ pub fn give_stars(
   owner.put("/me/ratings/{model}/{build}/{quality}", json.object().put("stars", stars).finish())
 }
 
-// Asks about the build that's on sale, and returns the question's id.
-pub fn ask_about(shopper: TestClient, model: Str, quality: Str, text: Str) -> Text {
-  body = json.object().put("model", model).put("quality", quality).put("text", text)
-  shopper.post("/questions", body.finish()).text_at("id")
+// Without a build, this asks about the one on sale.
+pub fn post_question(
+  shopper: TestClient,
+  model: Str,
+  quality: Str,
+  text: Str,
+  build: Int? = none,
+) -> Reply {
+  shopper.post("/questions", question_json(model, quality, text, build))
+}
+
+// Posts a question that has to be accepted, and returns its id.
+pub fn ask_about(
+  shopper: TestClient,
+  model: Str,
+  quality: Str,
+  text: Str,
+  build: Int? = none,
+) -> Text {
+  post_question(shopper, model, quality, text, build).text_at("id")
 }
 
 pub fn correct_question(
@@ -122,9 +144,18 @@ pub fn correct_question(
   text: Str,
   build: Int? = none,
 ) -> Reply {
+  shopper.put("/questions/{id}", question_json(model, quality, text, build))
+}
+
+fn question_json(model: Str, quality: Str, text: Str, build: Int?) -> Text {
   var body = json.object().put("model", model).put("quality", quality).put("text", text)
   if build is some(number) { body = body.put("build", number) }
-  shopper.put("/questions/{id}", body.finish())
+  body.finish()
+}
+
+// One field of each question in a member's inbox.
+pub fn in_inbox(member: TestClient, field: Str) -> List<Text> {
+  column(member.get("/me/inbox"), field)
 }
 
 // One field of each item in a list.

@@ -1,10 +1,11 @@
 // Starts the server on rows that were saved as the release before repairs had them.
 import server/rules
 import server/saved_state { Tx }
-import server/scenarios { anonymous, kill, start }
+import server/scenarios { anonymous }
 import server/store
 import ./catalog { Build, BuildId, Code, Model, Quality }
 import ./main
+import ./scenes { restart }
 
 data OldRating { stars: Int, sequence: Text }
 data OldByline { author_id: Text, author_name: Text, build: BuildId, posted_at: Moment }
@@ -58,8 +59,7 @@ test "earlier ratings and remarks are about machines as built" with scenarios {
       expect page.json_at("qualities.0.same_parts_rating.stars") == "[0,1,0,0,1]"
       expect page.json_at("qualities.0.rating.sources.0.source.repairs") == "[]"
       expect page.json_at("qualities.0.remarks.items.0.source.repairs") == "[]"
-      kill()
-      start(["RESTARTED=1"])
+      restart(["RESTARTED=1"])
     }
   })
 }
