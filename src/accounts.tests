@@ -1,6 +1,6 @@
 import tasks
 import server/scenarios { TestClient, anonymous, as_user, start }
-import ./last_release
+import ./old_data
 import ./scenes {
   ask_about, put_password, record_range, restart, revised_range, sign_up, with_server,
 }
@@ -24,7 +24,7 @@ test "the admin appoints and dismisses an engineer" {
 }
 
 test "a member who joined under an email address before that was refused works as before" {
-  last_release.with_server(
+  old_data.with_server(
     "eve@example.com",
     (_, _) => {},
     () => {

@@ -1,6 +1,6 @@
 // Whoever runs the server adds an admin, who can shut out the earlier ones.
 import server/scenarios { TestClient, anonymous }
-import ./last_release
+import ./old_data
 import ./scenes {
   ask_about, column, log_in, put_build, record_range, restart, sign_up, washer, with_server,
 }
@@ -8,7 +8,7 @@ import ./scenes {
 with scenarios
 
 fn restart_with_admin(name: Str) {
-  restart(["ADMIN_NAME={name}", "ADMIN_PASSWORD={name} password", "RESTARTED=1"])
+  restart(["ADMIN_NAME={name}", "ADMIN_PASSWORD={name} password"])
 }
 
 fn correct_a_build(member: TestClient) -> Int {
@@ -36,8 +36,8 @@ test "a new admin dismisses an earlier one, who keeps their posts and whose engi
   })
 }
 
-test "admins who are added to the last release's data rank in that order, above its own" {
-  last_release.with_server(
+test "admins who are added to an earlier release's data rank in that order, above its own" {
+  old_data.with_server(
     "sam",
     (_, _) => {},
     () => {

@@ -2,7 +2,7 @@
 import tasks
 import server/scenarios { anonymous }
 import ./catalog { BuildId }
-import ./last_release
+import ./old_data
 import ./posts { Answer, Byline, Post, Question }
 import ./scenes {
   Fleet, answer, ask_about, column, correct_question, fleet, in_inbox, log_in, put_on_sale, restart,
@@ -209,15 +209,15 @@ test "an answered question can be sent as it stands, whichever build is on sale"
 }
 
 // Pat asked about the Cove, and moved that to the Brook once it had been answered from an Aqua 1.
-fn save_moved_question(edit rows: last_release.Rows, by: Byline) {
+fn save_moved_question(edit rows: old_data.Rows, by: Byline) {
   asked = Byline { ..by, build: BuildId { model: "brook", build: 1 } }
   rows.questions.put("q1", Question(Post { by: asked, quality: "noise", text: "Is it loud?" }))
   answered = Byline { ..by, author_id: "m1", author_name: "amy" }
   rows.answers.put("a1", Answer { by: answered, question: "q1", text: "Very." })
 }
 
-test "a question that the last release moved after it was answered stays as it is" {
-  last_release.with_server("pat", save_moved_question, () => {
+test "a question that an earlier release moved after it was answered stays as it is" {
+  old_data.with_server("pat", save_moved_question, () => {
     Fleet { bob, cyd, .. } = fleet()
     (pat, id) = (log_in("pat"), "q1")
     expect answers_to(id) == [["Very."], ["Very."], [], ["Very."]]

@@ -2,7 +2,7 @@
 import tasks
 import server/scenarios { TestClient, anonymous }
 import ./catalog { Code }
-import ./last_release
+import ./old_data
 import ./posts { Byline, Post }
 import ./scenes {
   Fleet, answer, ask_about, fit, fleet, give_stars, log_in, put_kit, remark, restart, with_server,
@@ -27,9 +27,9 @@ fn remark_with(owner: TestClient, kit: Str) -> scenarios.Reply {
   remark(owner, "aqua", "noise", "Quiet")
 }
 
-// A member of the last release posted a remark with each kit alone, up to this one. Its id is the
+// A member of an earlier release posted a remark with each kit alone, up to this one. Its id is the
 // kit's.
-fn save_remarks(edit rows: last_release.Rows, by: Byline, last_kit: Int) {
+fn save_remarks(edit rows: old_data.Rows, by: Byline, last_kit: Int) {
   for number in 1..=last_kit {
     repaired = Byline { ..by, repairs: [Code("k{number}")] }
     rows.remarks.put("k{number}", Post { by: repaired, quality: "noise", text: "Quiet" })
@@ -60,7 +60,7 @@ test "a post about a 21st kind is refused until the last post about another is r
 }
 
 test "a member who is already over keeps every post, and can do everything but add a kind" {
-  last_release.with_server(
+  old_data.with_server(
     "amy",
     (rows, by) => save_remarks(edit rows, by, 21),
     () => {
@@ -122,7 +122,7 @@ fn register(owner: TestClient, kind: Kind) {
 }
 
 fn play(at_first: Int, steps: [Step]) {
-  last_release.with_server(
+  old_data.with_server(
     "amy",
     (rows, by) => save_remarks(edit rows, by, at_first),
     () => {
@@ -177,7 +177,7 @@ test "any two kinds are told apart, whatever is posted about them" {
 }
 
 test "posts that are sent at the same time can't pass the limit together" {
-  last_release.with_server(
+  old_data.with_server(
     "amy",
     (rows, by) => save_remarks(edit rows, by, 19),
     () => {

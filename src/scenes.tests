@@ -4,9 +4,9 @@ import json
 import server/scenarios { Reply, TestClient, anonymous, as_user, kill, start }
 import ./main
 
-pub fn with_server(scene: fn()) {
-  scenarios.run(main.main, settings: ["ADMIN_NAME=admin", "ADMIN_PASSWORD=admin password"], scene)
-}
+pub const admin_settings: [Str] = ["ADMIN_NAME=admin", "ADMIN_PASSWORD=admin password"]
+
+pub fn with_server(scene: fn()) { scenarios.run(main.main, settings: admin_settings, scene) }
 
 // Kills the server and starts it again. These settings are added to the earlier ones.
 pub fn restart(settings: [Text] = []) {

@@ -1,4 +1,5 @@
-// Starts the server on data that the last release accepted, and that today's rules would refuse.
+// Starts the server on data that an earlier release could have saved.
+import io
 import server/members
 import server/rules
 import server/saved_state { Tx }
@@ -7,7 +8,26 @@ import server/store
 import ./catalog { Build, BuildId, Code, Kit, Model, Quality }
 import ./main
 import ./posts { Answers, Byline, Posts, Questions, Ratings }
+import ./scenes { admin_settings }
 import ./state { Machine }
+
+const root_settings: [Str] = ["ROOT_NAME=root", "ROOT_PASSWORD=root password"]
+
+// `save` opens the store and fills it, before the server's first start.
+pub fn with_server_after<E>(save: concurrent fn() fails E, scene: fn()) {
+  scenarios.run(() => save_and_serve(save), settings: admin_settings + root_settings, scene)
+}
+
+fn save_and_serve<E>(save: fn() fails E) -> u8 {
+  is_first_start = io.list_names("data").is_empty() catch _ { return 1 }
+  if is_first_start {
+    save() catch _ { return 1 }
+  }
+
+  main.main()
+}
+
+// ## Rows that today's rules would refuse
 
 // The server's tables, without its rules.
 pub data Rows {
@@ -33,23 +53,9 @@ pub Rows is saved_state.Stored {
 const database = saved_state.Database<Rows>.new()
 
 // The data has two admins, "admin" and then "root", and one member, whose rows `save` adds. It's
-// given their byline for an Aqua 1. A scene that restarts the server has to set RESTARTED.
+// given their byline for an Aqua 1.
 pub fn with_server(member: Str, save: concurrent fn(edit Rows, Byline), scene: fn()) {
-  settings: [Str] = [
-    "ADMIN_NAME=admin",
-    "ADMIN_PASSWORD=admin password",
-    "ROOT_NAME=root",
-    "ROOT_PASSWORD=root password",
-  ]
-  scenarios.run(() => save_and_serve(member, save), settings: settings, scene)
-}
-
-fn save_and_serve(name: Str, save: fn(edit Rows, Byline)) -> u8 {
-  if Env.get("RESTARTED") is none {
-    save_data(name, save) catch _ { return 1 }
-  }
-
-  main.main()
+  with_server_after(() => save_data(member, save), scene)
 }
 
 fn save_data(name: Str, save: fn(edit Rows, Byline)) {
