@@ -2,7 +2,8 @@
 import server/scenarios { TestClient, anonymous }
 import ./old_data
 import ./scenes {
-  ask_about, column, log_in, put_build, record_range, restart, sign_up, washer, with_server,
+  ask_about, column, log_in, put_build, questions_on, record_range, restart, sign_up, washer,
+  with_server,
 }
 
 with scenarios
@@ -29,7 +30,7 @@ test "a new admin dismisses an earlier one, who keeps their posts and whose engi
     expect boss.delete("/engineers/admin").status() == 204
     expect correct_a_build(admin) == 403 and admin.delete("/engineers/eve").status() == 403
     expect correct_a_build(eve) == 204
-    expect column(anonymous().get("/models/aqua/qualities/noise/questions"), "author") == ["admin"]
+    expect column(questions_on("aqua", "noise"), "author") == ["admin"]
 
     restart_with_admin(each("admin", "Admin"))
     expect correct_a_build(log_in("admin")) == 403

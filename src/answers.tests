@@ -1,15 +1,11 @@
 import tasks
-import server/scenarios { anonymous }
+import server/scenarios
 import ./scenes {
-  answer, ask_about, column, owner_of, post_build, put_build, record_range, sign_up, washer,
-  with_server,
+  answer, answers_on, ask_about, column, owner_of, post_build, put_build, record_range, section,
+  sign_up, washer, with_server,
 }
 
 with scenarios
-
-fn answers_on(model: Str, question: Str, query: Str = "") -> scenarios.Reply {
-  anonymous().get("/models/{model}/questions/{question}/answers{query}")
-}
 
 test "only an owner of an equivalent machine answers, and the answer names that machine" {
   with_server(() => {
@@ -21,9 +17,7 @@ test "only an owner of an equivalent machine answers, and the answer names that 
     expect answer(bo, "unknown", "brook", "Yes").status() == 404
     expect answer(bo, id, "brook", "Yes").status() == 201
 
-    expect anonymous()
-        .get("/models/aqua")
-        .json_at("qualities.1.questions.items.0.answers.items.0.source")
+    expect section("aqua", "noise").json_at("questions.items.0.answers.items.0.source")
       == `{"model":"brook","name":"Brook","build":1,"repairs":[],"borrowed":true,"same_parts":true}`
     expect column(answers_on("brook", id), "text") == ["Yes"]
     expect answers_on("creek", id).status() == 404
@@ -48,10 +42,10 @@ test "a borrowed answer leaves a page once its machine no longer matches" {
 
     expect post_build(admin, "aqua", 2, washer("C", "DIAL")).status() == 201
     expect column(answers_on("aqua", id), "text") == ["No"]
-    expect column(answers_on("aqua", id, "?build=1"), "text") == ["Yes", "No"]
+    expect column(answers_on("aqua", id, build: 1), "text") == ["Yes", "No"]
 
     expect put_build(admin, "brook", 1, washer("B", "TOUCH")).status() == 204
-    expect column(answers_on("aqua", id, "?build=1"), "text") == ["No"]
+    expect column(answers_on("aqua", id, build: 1), "text") == ["No"]
   })
 }
 
@@ -67,9 +61,9 @@ test "an answer stays on its own model's page when the sibling asked about stops
       else => expect put_build(admin, "aqua", 1, washer("C", "DIAL")).status() == 204
     }
 
-    (page, question) = (anonymous().get("/models/brook"), "qualities.1.questions.items.0")
-    expect page.text_at("{question}.answers.items.0.text") == "Deafening"
-    expect page.json_at("{question}.source")
+    (noise, question) = (section("brook", "noise"), "questions.items.0")
+    expect noise.text_at("{question}.answers.items.0.text") == "Deafening"
+    expect noise.json_at("{question}.source")
       == `{"model":"aqua","name":"Aqua","build":1,"repairs":[],"borrowed":true,"same_parts":false}`
     expect column(answers_on("brook", id), "text") == ["Deafening"]
     expect answers_on("creek", id).status() == 404

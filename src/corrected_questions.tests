@@ -5,21 +5,19 @@ import ./catalog { BuildId }
 import ./old_data
 import ./posts { Answer, Byline, Post, Question }
 import ./scenes {
-  Fleet, answer, ask_about, column, correct_question, fleet, in_inbox, log_in, put_on_sale, restart,
-  with_server,
+  Fleet, Machine, answer, answers_on, ask_about, column, correct_question, fleet, in_inbox, log_in,
+  page_of, put_on_sale, questions_on, restart, section, with_server,
 }
 
 with scenarios
 
-const pages: [(Str, Int)] = [("aqua", 1), ("aqua", 2), ("brook", 1), ("cove", 1)]
-
 // Every section that lists the question, as in "aqua 2 noise".
 fn sections_with(id: Str) -> List<Text> {
   var found = List<Text>()
-  for (model, build) in pages {
+  for page in Machine.all {
     for quality in ["ease", "looks", "noise"] {
-      listed = anonymous().get("/models/{model}/qualities/{quality}/questions?build={build}")
-      if column(listed, "id").has(id) { found.push("{model} {build} {quality}") }
+      listed = questions_on(page.model, quality, page.build)
+      if column(listed, "id").has(id) { found.push("{page.model} {page.build} {quality}") }
     }
   }
 
@@ -40,13 +38,12 @@ test "a corrected question has its new words everywhere, and keeps its id, time 
 
     own = sam.get("/me/questions")
     expect own.json_at("items.1") == reply.body
-    on_page = anonymous().get("/models/cove/qualities/noise/questions")
+    on_page = questions_on("cove", "noise")
     for listed in [own, on_page, ann.get("/me/inbox")] {
       expect column(listed, "text") == ["Does it rattle?", "Is it loud?"]
     }
 
-    expect anonymous().get("/models/cove").text_at("qualities.2.questions.items.1.text")
-      == "Is it loud?"
+    expect section("cove", "noise").text_at("questions.items.1.text") == "Is it loud?"
   })
 }
 
@@ -59,7 +56,7 @@ test "a question that's corrected to another model goes to that one's pages and 
     expect correct_question(sam, id, "brook", "noise", "Is it loud?").status() == 200
     expect in_inbox(ann, "id") == [] and in_inbox(cyd, "id") == [id]
     expect sections_with(id) == ["aqua 2 noise", "brook 1 noise"]
-    expect anonymous().get("/models/aqua").json_at("qualities.2.questions.items.0.source")
+    expect section("aqua", "noise").json_at("questions.items.0.source")
       == `{"model":"brook","name":"Name","build":1,"repairs":[],"borrowed":true,"same_parts":true}`
     expect answer(ann, id, "aqua", "No").status() == 403
     expect answer(cyd, id, "brook", "No").status() == 201
@@ -129,8 +126,8 @@ test "a correction that's refused changes nothing" {
 
 // The answers under the question on each page.
 fn answers_to(id: Str) -> List<List<Text>> {
-  pages.map(((model, build)) => {
-    listed = anonymous().get("/models/{model}/questions/{id}/answers?build={build}")
+  Machine.all.map(page => {
+    listed = answers_on(page.model, id, page.build)
     if listed.status() == 404 { [] } else { column(listed, "text") }
   })
 }
@@ -140,7 +137,7 @@ test "an answered question keeps its words, model, build and quality" {
     Fleet { ann, cyd, sam, .. } = fleet()
     id = ask_about(sam, "cove", "noise", "Is it quiet?")
     expect answer(ann, id, "aqua", "Yes, always.").status() == 201
-    page = anonymous().get("/models/cove").body
+    page = page_of("cove").body
 
     for refused in [
       correct_question(sam, id, "cove", "noise", "Does it catch fire?"),
@@ -156,7 +153,7 @@ test "an answered question keeps its words, model, build and quality" {
     expect correct_question(sam, id, "cove", "noise", " ").status() == 400
     expect correct_question(sam, id, "delta", "noise", "Is it quiet?").status() == 404
     expect correct_question(ann, id, "cove", "noise", "Is it loud?").status() == 403
-    expect anonymous().get("/models/cove").body == page and in_inbox(cyd, "id") == []
+    expect page_of("cove").body == page and in_inbox(cyd, "id") == []
   })
 }
 
@@ -173,9 +170,9 @@ test "a question can be corrected again once no answer is left, and can always b
     expect correct_question(sam, id, "brook", "noise", "Does it catch fire?").status() == 409
     expect sam.delete("/questions/{id}").status() == 204
 
-    (page, question) = (anonymous().get("/models/brook"), "qualities.2.questions.items.0")
-    expect page.text_at("{question}.answers.items.0.text") == "Mostly."
-    for field in ["author", "text"] { expect page.json_at("{question}.{field}") == "null" }
+    (noise, question) = (section("brook", "noise"), "questions.items.0")
+    expect noise.text_at("{question}.answers.items.0.text") == "Mostly."
+    for field in ["author", "text"] { expect noise.json_at("{question}.{field}") == "null" }
   })
 }
 
@@ -223,9 +220,9 @@ test "a question that an earlier release moved after it was answered stays as it
     expect answers_to(id) == [["Very."], ["Very."], [], ["Very."]]
     expect in_inbox(bob, "id") == [] and in_inbox(cyd, "id") == [id]
 
-    (page, question) = (anonymous().get("/models/cove"), "qualities.2.questions.items.0")
-    expect page.text_at("{question}.text") == "Is it loud?"
-    expect page.json_at("{question}.source")
+    (noise, question) = (section("cove", "noise"), "questions.items.0")
+    expect noise.text_at("{question}.text") == "Is it loud?"
+    expect noise.json_at("{question}.source")
       == `{"model":"brook","name":"Name","build":1,"repairs":[],"borrowed":true,"same_parts":false}`
 
     expect correct_question(pat, id, "cove", "noise", "Is it loud?").status() == 409
@@ -245,7 +242,8 @@ test "of an answer and a change of quality that are sent together, just one is a
       }
     }))
 
-    expect (statuses[0], statuses[1], answers_to(id)[2].size) is (200, 403, 0) | (409, 201, 1)
+    expect (statuses[0], statuses[1], answers_to(id)[Int(Machine.brook)].size) is (200, 403, 0)
+      | (409, 201, 1)
   })
 }
 
@@ -282,6 +280,6 @@ test "a correction that's sent as its question is withdrawn never brings it back
     }))
 
     expect (statuses[0], statuses[1]) is (204, 200) | (204, 404)
-    expect anonymous().get("/models/cove").json_at("qualities.2.questions.items.0.text") == "null"
+    expect section("cove", "noise").json_at("questions.items.0.text") == "null"
   })
 }

@@ -1,8 +1,8 @@
 import json
 import server/scenarios { anonymous }
 import ./scenes {
-  Cast, ask_about, chain, column, log_in, owner_of, post_build, put_build, put_on_sale,
-  record_range, remark, restart, revised_range, row_of, sign_up, washer, with_server,
+  Cast, ask_about, chain, column, log_in, owner_of, page_of, post_build, put_build, put_on_sale,
+  record_range, remark, remarks_on, restart, revised_range, row_of, sign_up, washer, with_server,
 }
 
 with scenarios
@@ -51,7 +51,7 @@ test "the build that an engineer names stays on sale until they go back to the h
     expect post_build(eve, "aqua", 22, washer("C", "DIAL")).int_at("on_sale") == 22
     expect put_on_sale(eve, "aqua", 7).status() == 404
     expect put_on_sale(ann, "aqua", 2).status() == 403
-    expect anonymous().get("/models/aqua").int_at("build") == 22
+    expect page_of("aqua").int_at("build") == 22
 
     expect put_on_sale(eve, "aqua", 2).status() == 204
     expect post_build(eve, "aqua", 3, washer("C", "DIAL")).int_at("on_sale") == 2
@@ -59,17 +59,16 @@ test "the build that an engineer names stays on sale until they go back to the h
     expect ann.delete("/models/aqua/on-sale").status() == 403
     restart()
 
-    borrowed = "/models/aqua/qualities/noise/remarks"
     expect anonymous().get("/models").json_at("models.0")
       == `{"model":"aqua","name":"Aqua Plus","builds":[1,2,3,22],"on_sale":2}`
-    expect anonymous().get("/models/aqua").int_at("build") == 2
-    expect anonymous().get("/models/aqua?build=22").int_at("build") == 22
-    expect column(anonymous().get(borrowed), "text") == ["Loud"]
+    expect page_of("aqua").int_at("build") == 2
+    expect page_of("aqua", build: 22).int_at("build") == 22
+    expect column(remarks_on("aqua", "noise"), "text") == ["Loud"]
     _ = ask_about(sam, "aqua", "noise", "Is it loud?")
 
     expect eve.delete("/models/aqua/on-sale").status() == 204
-    expect anonymous().get("/models/aqua").int_at("build") == 22
-    expect column(anonymous().get(borrowed), "text").is_empty()
+    expect page_of("aqua").int_at("build") == 22
+    expect column(remarks_on("aqua", "noise"), "text").is_empty()
     expect sam.get("/me/questions").int_at("items.0.build") == 2
   })
 }
@@ -115,17 +114,17 @@ test "only a serving engineer corrects a nested assembly, and pages follow the c
     expect admin.delete("/engineers/dee").status() == 204
     _ = remark(ann, "aqua", "noise", "Quiet")
 
-    (revised, borrowed) = (nested.replace("OLD", "NEW"), "/models/brook/qualities/noise/remarks")
+    revised = nested.replace("OLD", "NEW")
     for (caller, status) in [(anonymous(), 401), (ann, 403), (dismissed, 403)] {
       expect put_build(caller, "aqua", 1, revised).status() == status
       expect caller.get("/models/aqua/builds/1").status() == status
-      expect anonymous().get(borrowed).int_at("items.size") == 1
+      expect remarks_on("brook", "noise").int_at("items.size") == 1
     }
 
     expect put_build(eve, "aqua", 1, revised).status() == 204
     expect eve.get("/models/aqua/builds/1").text_at("assemblies.motor.contains.bearing.revision")
       == "NEW"
-    expect anonymous().get(borrowed).int_at("items.size") == 0
+    expect remarks_on("brook", "noise").int_at("items.size") == 0
   })
 }
 

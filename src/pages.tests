@@ -1,13 +1,18 @@
 import server/scenarios { anonymous }
 import ./scenes {
-  column, owner_of, post_build, put_build, record_range, remark, washer, with_server,
+  column, owner_of, page_of, post_build, put_build, record_range, remark, remarks_on, section,
+  washer, with_server,
 }
 
 with scenarios
 
 // The texts of the remarks about one quality, from the newest.
-fn texts(model: Str, quality: Str, query: Str = "") -> List<Text> {
-  column(anonymous().get("/models/{model}/qualities/{quality}/remarks{query}"), "text")
+fn texts(model: Str, quality: Str, build: Int? = none) -> List<Text> {
+  column(remarks_on(model, quality, build), "text")
+}
+
+fn brook_noise_from(cursor: Str) -> List<Text> {
+  column(anonymous().get("/models/brook/qualities/noise/remarks?from={cursor}"), "text")
 }
 
 test "good and bad remarks are borrowed for just the qualities whose parts match" {
@@ -32,12 +37,12 @@ test "a page names the model that each remark was written about" {
     _ = remark(owner_of("ann", ["aqua"]), "aqua", "noise", "Quiet")
     _ = remark(owner_of("bo", ["brook"]), "brook", "noise", "Loud")
 
-    page = anonymous().get("/models/brook")
-    expect page.text_at("name") == "Brook" and page.text_at("qualities.1.name") == "Noise"
-    expect page.text_at("qualities.1.remarks.items.1.author") == "ann"
-    expect page.json_at("qualities.1.remarks.items.0.source")
+    noise = section("brook", "noise")
+    expect page_of("brook").text_at("name") == "Brook" and noise.text_at("name") == "Noise"
+    expect noise.text_at("remarks.items.1.author") == "ann"
+    expect noise.json_at("remarks.items.0.source")
       == `{"model":"brook","name":"Brook","build":1,"repairs":[],"borrowed":false,"same_parts":true}`
-    expect page.json_at("qualities.1.remarks.items.1.source")
+    expect noise.json_at("remarks.items.1.source")
       == `{"model":"aqua","name":"Aqua","build":1,"repairs":[],"borrowed":true,"same_parts":true}`
   })
 }
@@ -51,13 +56,12 @@ test "a revision in production changes what's borrowed, and loses none of the mo
 
     expect post_build(admin, "aqua", 2, washer("B", "DIAL")).status() == 201
     expect texts("aqua", "noise") == ["creek", "aqua"]
-    expect texts("aqua", "noise", "?build=1") == ["brook", "aqua"]
+    expect texts("aqua", "noise", build: 1) == ["brook", "aqua"]
     expect texts("brook", "noise") == ["brook", "aqua"]
     expect texts("creek", "noise") == ["creek"]
 
-    page = anonymous().get("/models/aqua")
-    expect page.int_at("build") == 2
-    expect page.json_at("qualities.1.remarks.items.1.source.same_parts") == "false"
+    expect page_of("aqua").int_at("build") == 2
+    expect section("aqua", "noise").json_at("remarks.items.1.source.same_parts") == "false"
   })
 }
 
@@ -79,10 +83,9 @@ test "a page's cursor leads to the rest of its remarks" {
       for model in ["aqua", "creek"] { _ = remark(ann, model, "noise", "{model} {number}") }
     }
 
-    page = anonymous().get("/models/brook")
-    expect page.text_at("qualities.1.remarks.items.4.text") == "aqua 2"
-    expect texts("brook", "noise", "?from={page.text_at("qualities.1.remarks.next")}")
-      == ["aqua 1", "aqua 0"]
+    noise = section("brook", "noise")
+    expect noise.text_at("remarks.items.4.text") == "aqua 2"
+    expect brook_noise_from(noise.text_at("remarks.next")) == ["aqua 1", "aqua 0"]
   })
 }
 
@@ -122,8 +125,8 @@ test "a cursor skips nothing when remarks come and go between parts" {
     first = anonymous().get("/models/brook/qualities/noise/remarks?limit=2")
     for id in column(first, "id") { expect ann.delete("/remarks/{id}").status() == 204 }
     _ = remark(ann, "aqua", "noise", "5")
-    expect texts("brook", "noise", "?from={first.text_at("next")}") == ["2", "1"]
-    expect texts("brook", "noise", "?from=nonsense") == ["5", "2", "1"]
+    expect brook_noise_from(first.text_at("next")) == ["2", "1"]
+    expect brook_noise_from("nonsense") == ["5", "2", "1"]
   })
 }
 

@@ -1,7 +1,7 @@
-import server/scenarios { anonymous, set_disk_fault }
+import server/scenarios { set_disk_fault }
 import ./scenes {
-  Cast, answer, ask_about, column, post_build, post_question, record_range, restart, revised_range,
-  sign_up, washer, with_server,
+  Cast, answer, answers_on, ask_about, column, post_build, post_question, questions_on,
+  record_range, restart, revised_range, section, sign_up, washer, with_server,
 }
 
 with scenarios
@@ -10,12 +10,10 @@ test "a question is on its model's page, and on those that match" {
   with_server(() => {
     _ = record_range()
     _ = ask_about(sign_up("sam"), "aqua", "noise", "Is it loud?")
-    expect anonymous().get("/models/aqua").text_at("qualities.1.questions.items.0.text")
-      == "Is it loud?"
-    expect column(anonymous().get("/models/brook/qualities/noise/questions"), "source.name")
-      == ["Aqua"]
-    for path in ["creek/qualities/noise", "aqua/qualities/ease"] {
-      expect anonymous().get("/models/{path}/questions").int_at("items.size") == 0
+    expect section("aqua", "noise").text_at("questions.items.0.text") == "Is it loud?"
+    expect column(questions_on("brook", "noise"), "source.name") == ["Aqua"]
+    for (model, quality) in [("creek", "noise"), ("aqua", "ease")] {
+      expect questions_on(model, quality).int_at("items.size") == 0
     }
   })
 }
@@ -43,13 +41,13 @@ test "only its author withdraws a question" {
     expect admin.delete("/questions/{id}").status() == 403
     expect column(sam.get("/me/questions"), "id") == [id]
     expect sam.delete("/questions/{id}").status() == 204
-    expect anonymous().get("/models/aqua/qualities/noise/questions").int_at("items.size") == 0
+    expect questions_on("aqua", "noise").int_at("items.size") == 0
   })
 }
 
 // A field of the list of questions about noise on a page.
-fn on_page(page: Str, field: Str) -> Text {
-  anonymous().get("/models/{page}").json_at("qualities.1.questions.{field}")
+fn on_page(model: Str, field: Str, build: Int? = none) -> Text {
+  section(model, "noise", build).json_at("questions.{field}")
 }
 
 test "a withdrawn question keeps its answers on their pages, and loses its asker's name and words" {
@@ -65,11 +63,11 @@ test "a withdrawn question keeps its answers on their pages, and loses its asker
       expect on_page(page, "items")
         == before[at].replace(`"sam"`, "null").replace(`"Is it loud?"`, "null")
       expect on_page(page, "items.0.answers.items.0.source.name") == `"Brook"`
-      expect column(anonymous().get("/models/{page}/questions/{id}/answers"), "text") == ["Very."]
+      expect column(answers_on(page, id), "text") == ["Very."]
     }
 
-    expect on_page("aqua?build=1", "items") == "[]"
-    expect anonymous().get("/models/aqua/questions/{id}/answers?build=1").status() == 404
+    expect on_page("aqua", "items", build: 1) == "[]"
+    expect answers_on("aqua", id, build: 1).status() == 404
     expect ann.get("/me/inbox").json_at("items") == "[]"
     expect sam.get("/me/questions").json_at("items") == "[]"
     expect answer(ann, id, "brook", "No").status() == 404
@@ -92,7 +90,7 @@ test "an asker who leaves takes only their unanswered questions off the pages" {
     expect sam.delete("/me").status() == 204
     if each(false, true) { restart() }
 
-    listed = anonymous().get("/models/aqua/qualities/noise/questions")
+    listed = questions_on("aqua", "noise")
     expect column(listed, "id") == [id]
     expect on_page("aqua", "items.0.author") == "null" and on_page("aqua", "items.0.text") == "null"
     expect on_page("aqua", "items.0.answers.items.0.text") == `"Very."`

@@ -1,15 +1,15 @@
 import tasks
-import server/scenarios { anonymous, move_clock }
+import server/scenarios { move_clock }
 import ./scenes {
-  Fleet, column, fit, fleet, give_stars, owner_of, post_build, record_range, restart, revised_range,
-  washer, with_server,
+  Fleet, Machine, column, fit, fleet, give_stars, owner_of, post_build, record_range, restart,
+  revised_range, section, washer, with_server,
 }
 
 with scenarios
 
 // A field of the noise rating on a model's page.
-fn noise(model: Str, field: Str) -> Text {
-  anonymous().get("/models/{model}").json_at("qualities.1.rating.{field}")
+fn noise(model: Str, field: Str, build: Int? = none) -> Text {
+  section(model, "noise", build).json_at("rating.{field}")
 }
 
 test "high and low ratings are borrowed alike, and their models are named" {
@@ -52,14 +52,14 @@ test "an owner of several machines counts once on each page" {
 test "an owner's rating of a page's parts isn't replaced by a later one of other parts" {
   with_server(() => {
     ann = revised_range().ann
-    pages = ["aqua?build=2", "aqua?build=1", "brook"]
+    pages = [Machine.aqua_2, Machine.aqua_1, Machine.brook]
     _ = give_stars(ann, "aqua", "noise", 1, build: 2)
     _ = give_stars(ann, "aqua", "noise", 5, build: 1)
-    expect pages.map(page => noise(page, "average")) == ["1.00", "5.00", "1.00"]
-    expect pages.all(page => noise(page, "owners") == "1")
+    expect pages.map(page => noise(page.model, "average", page.build)) == ["1.00", "5.00", "1.00"]
+    expect pages.all(page => noise(page.model, "owners", page.build) == "1")
 
     _ = give_stars(ann, "brook", "noise", 2)
-    expect pages.map(page => noise(page, "average")) == ["1.00", "5.00", "2.00"]
+    expect pages.map(page => noise(page.model, "average", page.build)) == ["1.00", "5.00", "2.00"]
   })
 }
 
@@ -122,13 +122,11 @@ test "a rating needs an owner, a recorded quality and 1 to 5 stars" {
 
 // ## Repaired machines, which `scenes.fleet` describes
 
-const fleet_pages: [Str] = ["aqua?build=1", "aqua?build=2", "brook", "cove"]
-
-// One figure on each page, such as "2.rating" for noise, as its average and its number of owners.
-fn on_each_page(figure: Str) -> List<Text> {
-  fleet_pages.map(path => {
-    page = anonymous().get("/models/{path}")
-    "{page.json_at("qualities.{figure}.average")} of {page.int_at("qualities.{figure}.owners")}"
+// One figure on each page, as its average and its number of owners.
+fn on_each_page(quality: Str, figure: Str = "rating") -> List<Text> {
+  Machine.all.map(page => {
+    shown = section(page.model, quality, page.build)
+    "{shown.json_at("{figure}.average")} of {shown.int_at("{figure}.owners")}"
   })
 }
 
@@ -138,16 +136,16 @@ test "rating again replaces only a rating with the same repairs, and deleting re
     _ = give_stars(ann, "aqua", "noise", 1)
     _ = fit(ann, ["quiet"])
     _ = give_stars(ann, "aqua", "noise", 5)
-    expect on_each_page("2.rating") == ["1.00 of 1", "5.00 of 1", "5.00 of 1", "1.00 of 1"]
+    expect on_each_page("noise") == ["1.00 of 1", "5.00 of 1", "5.00 of 1", "1.00 of 1"]
 
     _ = give_stars(ann, "aqua", "noise", 4)
     expect ann.get("/me/ratings").json_at("items")
       == `[{"model":"aqua","build":1,"repairs":[],"quality":"noise","stars":1},{"model":"aqua","build":1,"repairs":["quiet"],"quality":"noise","stars":4}]`
-    expect on_each_page("2.rating") == ["1.00 of 1", "4.00 of 1", "4.00 of 1", "1.00 of 1"]
+    expect on_each_page("noise") == ["1.00 of 1", "4.00 of 1", "4.00 of 1", "1.00 of 1"]
 
     _ = give_stars(ann, "aqua", "ease", 3)
     expect ann.delete("/me/ratings/aqua/1/noise").status() == 204
-    expect on_each_page("2.rating").all(figure => figure == "null of 0")
+    expect on_each_page("noise").all(figure => figure == "null of 0")
     expect column(ann.get("/me/ratings"), "quality") == ["ease"]
   })
 }
@@ -158,13 +156,13 @@ test "of two ratings of the same parts, before and after a repair, the later cou
     _ = give_stars(ann, "aqua", "ease", 2)
     _ = fit(ann, ["quiet"])
     _ = give_stars(ann, "aqua", "ease", 4)
-    expect on_each_page("0.rating") == ["4.00 of 1", "4.00 of 1", "null of 0", "4.00 of 1"]
-    expect anonymous().get("/models/cove").json_at("qualities.0.rating.sources")
+    expect on_each_page("ease") == ["4.00 of 1", "4.00 of 1", "null of 0", "4.00 of 1"]
+    expect section("cove", "ease").json_at("rating.sources")
       == `[{"source":{"model":"aqua","name":"Name","build":1,"repairs":["quiet"],"borrowed":true,"same_parts":true},"owners":1}]`
 
     _ = fit(ann, [])
     _ = give_stars(ann, "aqua", "ease", 3)
-    expect on_each_page("0.rating") == ["3.00 of 1", "3.00 of 1", "null of 0", "3.00 of 1"]
+    expect on_each_page("ease") == ["3.00 of 1", "3.00 of 1", "null of 0", "3.00 of 1"]
   })
 }
 
@@ -175,15 +173,14 @@ test "the same-parts rating leaves out the model's machines that have other part
     _ = fit(ann, ["quiet"])
     _ = give_stars(ann, "aqua", "noise", 5)
     _ = give_stars(cyd, "brook", "noise", 4)
-    expect on_each_page("2.rating") == ["3.00 of 2", "3.33 of 3", "4.50 of 2", "1.00 of 1"]
-    expect on_each_page("2.same_parts_rating")
+    expect on_each_page("noise") == ["3.00 of 2", "3.33 of 3", "4.50 of 2", "1.00 of 1"]
+    expect on_each_page("noise", "same_parts_rating")
       == ["1.00 of 1", "4.50 of 2", "4.50 of 2", "1.00 of 1"]
 
-    page = anonymous().get("/models/aqua?build=1")
-    expect page.int_at("qualities.2.rating.sources.size") == 2
-    expect page.json_at("qualities.2.same_parts_rating.sources.0")
-      == page.json_at("qualities.2.rating.sources.0")
-    expect page.json_at("qualities.1.same_parts_rating")
+    shown = section("aqua", "noise", build: 1)
+    expect shown.int_at("rating.sources.size") == 2
+    expect shown.json_at("same_parts_rating.sources.0") == shown.json_at("rating.sources.0")
+    expect section("aqua", "looks", build: 1).json_at("same_parts_rating")
       == `{"owners":0,"average":null,"stars":[0,0,0,0,0],"sources":[]}`
   })
 }
@@ -202,7 +199,7 @@ test "a rating that's sent during a repair is about the machine before it or aft
     expect lists is ["[]"] | [`["quiet"]`] | ["[]", `["quiet"]`]
 
     (old_bearing, new_bearing) = (lists.has("[]"), lists.has(`["quiet"]`))
-    expect on_each_page("2.rating")
+    expect on_each_page("noise")
       == [true, true, new_bearing, old_bearing].map<Text>(counts => if counts {
         "5.00 of 1"
       } else {

@@ -1,11 +1,12 @@
 // The limit of 20 kinds of repaired machine in all of a member's posts together.
 import tasks
-import server/scenarios { TestClient, anonymous }
+import server/scenarios { TestClient }
 import ./catalog { Code }
 import ./old_data
 import ./posts { Byline, Post }
 import ./scenes {
-  Fleet, answer, ask_about, fit, fleet, give_stars, log_in, put_kit, remark, restart, with_server,
+  Fleet, answer, ask_about, fit, fleet, give_stars, log_in, page_of, put_kit, remark, remarks_on,
+  restart, with_server,
 }
 
 with scenarios
@@ -43,11 +44,11 @@ test "a post about a 21st kind is refused until the last post about another is r
     ids = List.filled_by(20, at => remark_with(ann, "k{at + 1}").text_at("id"))
     if each(false, true) { restart() }
 
-    page = anonymous().get("/models/aqua").body
+    page = page_of("aqua").body
     expect remark_with(ann, "k21").status() == 409
     expect give_stars(ann, "aqua", "noise", 5).status() == 409
     expect answer(ann, question, "aqua", "Yes").status() == 409
-    expect anonymous().get("/models/aqua").body == page
+    expect page_of("aqua").body == page
     expect remark_with(bob, "k21").status() == 201
 
     expect fit(ann, []).status() == 204 and remark(ann, "aqua", "noise", "Quiet").status() == 201
@@ -67,7 +68,7 @@ test "a member who is already over keeps every post, and can do everything but a
       _ = fleet_with_panels()
       amy = log_in("amy")
       expect amy.put("/me/machines/aqua/1", "").status() == 204
-      expect anonymous().get("/models/aqua/qualities/noise/remarks").int_at("items.size") == 21
+      expect remarks_on("aqua", "noise").int_at("items.size") == 21
 
       expect remark_with(amy, "k21").status() == 201
       expect remark_with(amy, "k22").status() == 409

@@ -1,18 +1,16 @@
 // Where the posts about repaired machines appear. `scenes.fleet` describes the machines and kits.
-import server/scenarios { anonymous }
+import server/scenarios
 import ./scenes {
-  Fleet, answer, ask_about, bearing, fit, fleet, in_inbox, motor_holding, put_build, put_kit,
-  remark, restart, washer_with, with_server,
+  Fleet, Machine, answer, answers_on, ask_about, bearing, fit, fleet, in_inbox, motor_holding,
+  page_of, put_build, put_kit, questions_on, remark, remarks_on, restart, section, washer_with,
+  with_server,
 }
 
 with scenarios
 
-const pages: [Str] = ["aqua?build=1", "aqua?build=2", "brook", "cove"]
-
 // A page's remarks on one quality, each with its repairs and a mark if it's about other parts.
-fn remarks_on(page: Str, quality: Str) -> Text {
-  (model, query) = page.cut('?')
-  listed = anonymous().get("/models/{model}/qualities/{quality}/remarks?{query else ""}")
+fn marked_remarks(page: Machine, quality: Str) -> Text {
+  listed = remarks_on(page.model, quality, page.build)
   remarks = List.filled_by(listed.int_at("items.size"), at => {
     mark = if listed.json_at("items.{at}.source.same_parts") == "true" { "" } else { " other" }
     listed.text_at("items.{at}.text") + listed.json_at("items.{at}.source.repairs") + mark
@@ -21,7 +19,9 @@ fn remarks_on(page: Str, quality: Str) -> Text {
   remarks.join(", ")
 }
 
-fn on_each_page(quality: Str) -> List<Text> { pages.map(page => remarks_on(page, quality)) }
+fn on_each_page(quality: Str) -> List<Text> {
+  Machine.all.map(page => marked_remarks(page, quality))
+}
 
 test "a remark follows the parts that its machine had, whatever its owner does later" {
   with_server(() => {
@@ -35,13 +35,13 @@ test "a remark follows the parts that its machine had, whatever its owner does l
       `Silent now.["quiet"]`,
       "It whines.[]",
     ]
-    expect anonymous().get("/models/brook").json_at("qualities.2.remarks.items.0.source")
+    expect section("brook", "noise").json_at("remarks.items.0.source")
       == `{"model":"aqua","name":"Name","build":1,"repairs":["quiet"],"borrowed":true,"same_parts":true}`
 
-    before = pages.map(page => anonymous().get("/models/{page}").body)
+    before = Machine.all.map(page => page_of(page.model, page.build).body)
     expect fit(ann, []).status() == 204 and ann.delete("/me/machines/aqua/1").status() == 204
     restart()
-    expect pages.map(page => anonymous().get("/models/{page}").body) == before
+    expect Machine.all.map(page => page_of(page.model, page.build).body) == before
   })
 }
 
@@ -62,10 +62,10 @@ test "an answer stays on the page of the parts that it was about" {
     expect answer(ann, question, "aqua", "No").status() == 201
     _ = fit(ann, [])
 
-    listed = anonymous().get("/models/brook/qualities/noise/questions")
+    listed = questions_on("brook", "noise")
     expect listed.json_at("items.0.source.repairs") == "[]"
     expect listed.json_at("items.0.answers.items.0.source.repairs") == `["quiet"]`
-    expect anonymous().get("/models/cove/questions/{question}/answers").status() == 404
+    expect answers_on("cove", question).status() == 404
   })
 }
 
@@ -76,8 +76,8 @@ test "kits apply in order" {
     _ = fit(bob, ["old-motor", "quiet"])
     _ = remark(ann, "aqua", "noise", "Ann")
     _ = remark(bob, "aqua", "noise", "Bob")
-    expect remarks_on("cove", "noise") == `Ann["quiet","old-motor"]`
-    expect remarks_on("brook", "noise") == `Bob["old-motor","quiet"]`
+    expect marked_remarks(:cove, "noise") == `Ann["quiet","old-motor"]`
+    expect marked_remarks(:brook, "noise") == `Bob["old-motor","quiet"]`
   })
 }
 

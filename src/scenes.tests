@@ -168,7 +168,49 @@ pub fn answer(owner: TestClient, question: Str, model: Str, text: Str, build: In
   owner.post("/questions/{question}/answers", body.finish())
 }
 
+// ## Reading a page
+// Without a build, each of these reads the one on sale.
+
+fn read_page(path: Str, build: Int?) -> Reply {
+  anonymous()
+    .get(if build is some(number) { "/models/{path}?build={number}" } else { "/models/{path}" })
+}
+
+pub fn page_of(model: Str, build: Int? = none) -> Reply { read_page(model, build) }
+
+// One quality's section of a page, to read as if it were the whole reply.
+pub fn section(model: Str, quality: Str, build: Int? = none) -> Reply {
+  page = page_of(model, build)
+  for at in 0..page.int_at("qualities.size") {
+    if page.text_at("qualities.{at}.quality") == quality {
+      return Reply { ..page, body: page.json_at("qualities.{at}") }
+    }
+  }
+
+  panic("the page has no section for {quality}")
+}
+
+pub fn remarks_on(model: Str, quality: Str, build: Int? = none) -> Reply {
+  read_page("{model}/qualities/{quality}/remarks", build)
+}
+
+pub fn questions_on(model: Str, quality: Str, build: Int? = none) -> Reply {
+  read_page("{model}/qualities/{quality}/questions", build)
+}
+
+pub fn answers_on(model: Str, question: Str, build: Int? = none) -> Reply {
+  read_page("{model}/questions/{question}/answers", build)
+}
+
 // ## Repairs
+
+// The fleet's builds, each of which has a page.
+pub table Machine | model: Str | build: Int | bearing: Str | panel: Str {
+  aqua_1          | "aqua"     | 1          | "A"          | "DIAL"
+  aqua_2          | "aqua"     | 2          | "B"          | "DIAL"
+  brook           | "brook"    | 1          | "B"          | "TOUCH"
+  cove            | "cove"     | 1          | "A"          | "DIAL"
+}
 
 pub fn bearing(revision: Str) -> Text {
   json.object().put("part", "6204").put("revision", revision).finish()
@@ -221,13 +263,9 @@ pub fn fleet() -> Fleet {
     expect admin.put("/{path}", `{"name":"Name"}`).status() == 200
   }
 
-  for (model, build, revision, panel) in [
-    ("aqua", 1, "A", "DIAL"),
-    ("aqua", 2, "B", "DIAL"),
-    ("brook", 1, "B", "TOUCH"),
-    ("cove", 1, "A", "DIAL"),
-  ] {
-    expect post_build(admin, model, build, washer_with(motor_with(revision), panel)).status() == 201
+  for machine in Machine.all {
+    assemblies = washer_with(motor_with(machine.bearing), machine.panel)
+    expect post_build(admin, machine.model, machine.build, assemblies).status() == 201
   }
 
   expect put_kit(admin, "quiet", ["aqua", "cove"], ["motor", "bearing"], bearing("B")).status()

@@ -1,11 +1,11 @@
 // Rows in the layout of the first release, before there were repairs or withdrawn questions.
 import server/rules
 import server/saved_state { Tx }
-import server/scenarios { anonymous }
+import server/scenarios
 import server/store
 import ./catalog { Build, BuildId, Code, Model, Quality }
 import ./old_data
-import ./scenes { restart }
+import ./scenes { questions_on, restart, section }
 
 data OldRating { stars: Int, sequence: Text }
 data OldByline { author_id: Text, author_name: Text, build: BuildId, posted_at: Moment }
@@ -49,10 +49,10 @@ fn save_old_rows() {
 test "earlier ratings and remarks are about machines as built" with scenarios {
   old_data.with_server_after(save_old_rows, () => {
     for _ in 0..2 {
-      page = anonymous().get("/models/aqua")
-      expect page.json_at("qualities.0.same_parts_rating.stars") == "[0,1,0,0,1]"
-      expect page.json_at("qualities.0.rating.sources.0.source.repairs") == "[]"
-      expect page.json_at("qualities.0.remarks.items.0.source.repairs") == "[]"
+      noise = section("aqua", "noise")
+      expect noise.json_at("same_parts_rating.stars") == "[0,1,0,0,1]"
+      expect noise.json_at("rating.sources.0.source.repairs") == "[]"
+      expect noise.json_at("remarks.items.0.source.repairs") == "[]"
       restart()
     }
   })
@@ -61,7 +61,7 @@ test "earlier ratings and remarks are about machines as built" with scenarios {
 test "an earlier question keeps its asker, words, build and time" with scenarios {
   old_data.with_server_after(save_old_rows, () => {
     for _ in 0..2 {
-      expect anonymous().get("/models/aqua/qualities/noise/questions").json_at("items")
+      expect questions_on("aqua", "noise").json_at("items")
         == `[{"id":"q1","author":"ann","text":"Loud?","posted_at":"1970-01-01T01:00:00.000Z","source":{"model":"aqua","name":"Aqua","build":1,"repairs":[],"borrowed":false,"same_parts":true},"answers":{"items":[],"next":null}}]`
       restart()
     }
