@@ -1,8 +1,8 @@
 import tasks
 import server/scenarios
 import ./scenes {
-  answer, answers_on, ask_about, column, owner_of, post_build, put_build, record_range, section,
-  sign_up, washer, with_server,
+  Machine, answer, answers_on, ask_about, column, owner_of, post_build, put_build, record_range,
+  section, sign_up, washer, with_server,
 }
 
 with scenarios
@@ -10,26 +10,26 @@ with scenarios
 test "only an owner of an equivalent machine answers, and the answer names that machine" {
   with_server(() => {
     _ = record_range()
-    (sam, bo) = (sign_up("sam"), owner_of("bo", ["brook", "creek"]))
+    (sam, bo) = (sign_up("sam"), owner_of("bo", [:brook, :cove]))
     id = ask_about(sam, "aqua", "noise", "Is it loud?")
-    expect answer(sam, id, "aqua", "No").text_at("error") == "not_an_owner"
-    expect answer(bo, id, "creek", "No").text_at("error") == "not_equivalent"
-    expect answer(bo, "unknown", "brook", "Yes").status() == 404
-    expect answer(bo, id, "brook", "Yes").status() == 201
+    expect answer(sam, id, :aqua_1, "No").text_at("error") == "not_an_owner"
+    expect answer(bo, id, :cove, "No").text_at("error") == "not_equivalent"
+    expect answer(bo, "unknown", :brook, "Yes").status() == 404
+    expect answer(bo, id, :brook, "Yes").status() == 201
 
     expect section("aqua", "noise").json_at("questions.items.0.answers.items.0.source")
       == `{"model":"brook","name":"Brook","build":1,"repairs":[],"borrowed":true,"same_parts":true}`
     expect column(answers_on("brook", id), "text") == ["Yes"]
-    expect answers_on("creek", id).status() == 404
+    expect answers_on("cove", id).status() == 404
   })
 }
 
 test "an owner of the same model can't answer for a build with other parts" {
   with_server(() => {
     expect post_build(record_range(), "aqua", 2, washer("B", "DIAL")).status() == 201
-    (sam, ann) = (sign_up("sam"), owner_of("ann", ["aqua"]))
-    expect answer(ann, ask_about(sam, "aqua", "noise", "Loud?"), "aqua", "No").status() == 403
-    expect answer(ann, ask_about(sam, "aqua", "ease", "Easy?"), "aqua", "No").status() == 201
+    (sam, ann) = (sign_up("sam"), owner_of("ann", [:aqua_1]))
+    expect answer(ann, ask_about(sam, "aqua", "noise", "Loud?"), :aqua_1, "No").status() == 403
+    expect answer(ann, ask_about(sam, "aqua", "ease", "Easy?"), :aqua_1, "No").status() == 201
   })
 }
 
@@ -37,8 +37,8 @@ test "a borrowed answer leaves a page once its machine no longer matches" {
   with_server(() => {
     admin = record_range()
     id = ask_about(sign_up("sam"), "aqua", "noise", "Is it loud?")
-    _ = answer(owner_of("ann", ["aqua"]), id, "aqua", "No")
-    _ = answer(owner_of("bo", ["brook"]), id, "brook", "Yes")
+    _ = answer(owner_of("ann", [:aqua_1]), id, :aqua_1, "No")
+    _ = answer(owner_of("bo", [:brook]), id, :brook, "Yes")
 
     expect post_build(admin, "aqua", 2, washer("C", "DIAL")).status() == 201
     expect column(answers_on("aqua", id), "text") == ["No"]
@@ -53,8 +53,8 @@ test "an answer stays on its own model's page when the sibling asked about stops
   with_server(() => {
     admin = record_range()
     id = ask_about(sign_up("sam"), "aqua", "noise", "Is it loud?")
-    _ = answer(owner_of("ann", ["aqua"]), id, "aqua", "No")
-    _ = answer(owner_of("bo", ["brook"]), id, "brook", "Deafening")
+    _ = answer(owner_of("ann", [:aqua_1]), id, :aqua_1, "No")
+    _ = answer(owner_of("bo", [:brook]), id, :brook, "Deafening")
 
     match each("new build", "correction") {
       "new build" => expect post_build(admin, "brook", 2, washer("C", "TOUCH")).status() == 201
@@ -66,7 +66,7 @@ test "an answer stays on its own model's page when the sibling asked about stops
     expect noise.json_at("{question}.source")
       == `{"model":"aqua","name":"Aqua","build":1,"repairs":[],"borrowed":true,"same_parts":false}`
     expect column(answers_on("brook", id), "text") == ["Deafening"]
-    expect answers_on("creek", id).status() == 404
+    expect answers_on("cove", id).status() == 404
   })
 }
 
@@ -74,10 +74,12 @@ test "an owner answers once, even from two machines at the same time" {
   with_server(() => {
     _ = record_range()
     id = ask_about(sign_up("sam"), "aqua", "noise", "Is it loud?")
-    models = ["aqua", "brook"]
-    ann = owner_of("ann", models)
-    statuses =
-      simulate(only: [], () => tasks.map_index(2, at => answer(ann, id, models[at], "No").status()))
+    machines = [Machine.aqua_1, Machine.brook]
+    ann = owner_of("ann", machines)
+    statuses = simulate(
+      only: [],
+      () => tasks.map_index(2, at => answer(ann, id, machines[at], "No").status()),
+    )
     expect statuses.has(201) and statuses.has(409)
     expect answers_on("aqua", id).int_at("items.size") == 1
   })
@@ -86,9 +88,9 @@ test "an owner answers once, even from two machines at the same time" {
 test "an answer stays its author's, even once the question is withdrawn" {
   with_server(() => {
     _ = record_range()
-    (sam, ann) = (sign_up("sam"), owner_of("ann", ["aqua"]))
+    (sam, ann) = (sign_up("sam"), owner_of("ann", [:aqua_1]))
     question = ask_about(sam, "aqua", "noise", "Is it loud?")
-    id = answer(ann, question, "aqua", "No").text_at("id")
+    id = answer(ann, question, :aqua_1, "No").text_at("id")
     expect sam.delete("/answers/{id}").status() == 403
 
     expect sam.delete("/questions/{question}").status() == 204
@@ -102,13 +104,13 @@ test "an answer stays its author's, even once the question is withdrawn" {
 test "an answer that's sent as its question is withdrawn is either refused or on the page" {
   with_server(() => {
     _ = record_range()
-    (sam, ann) = (sign_up("sam"), owner_of("ann", ["aqua"]))
+    (sam, ann) = (sign_up("sam"), owner_of("ann", [:aqua_1]))
     id = ask_about(sam, "aqua", "noise", "Is it loud?")
     statuses = simulate(only: [], () => tasks.map_index(2, at => {
       if at == 0 {
         sam.delete("/questions/{id}").status()
       } else {
-        answer(ann, id, "aqua", "Very").status()
+        answer(ann, id, :aqua_1, "Very").status()
       }
     }))
 

@@ -58,8 +58,8 @@ test "a question that's corrected to another model goes to that one's pages and 
     expect sections_with(id) == ["aqua 2 noise", "brook 1 noise"]
     expect section("aqua", "noise").json_at("questions.items.0.source")
       == `{"model":"brook","name":"Name","build":1,"repairs":[],"borrowed":true,"same_parts":true}`
-    expect answer(ann, id, "aqua", "No").status() == 403
-    expect answer(cyd, id, "brook", "No").status() == 201
+    expect answer(ann, id, :aqua_1, "No").status() == 403
+    expect answer(cyd, id, :brook, "No").status() == 201
   })
 }
 
@@ -114,7 +114,7 @@ test "a correction that's refused changes nothing" {
     expect sam.get("/me/questions").body == asked
 
     // With an answer, a withdrawn question still has a row.
-    if each(false, true) { expect answer(ann, id, "aqua", "Very.").status() == 201 }
+    if each(false, true) { expect answer(ann, id, :aqua_1, "Very.").status() == 201 }
     expect sam.delete("/questions/{id}").status() == 204
     for member in [sam, ann] {
       expect correct_question(member, id, "cove", "noise", "Loud?").status() == 404
@@ -136,7 +136,7 @@ test "an answered question keeps its words, model, build and quality" {
   with_server(() => {
     Fleet { ann, cyd, sam, .. } = fleet()
     id = ask_about(sam, "cove", "noise", "Is it quiet?")
-    expect answer(ann, id, "aqua", "Yes, always.").status() == 201
+    expect answer(ann, id, :aqua_1, "Yes, always.").status() == 201
     page = page_of("cove").body
 
     for refused in [
@@ -161,12 +161,12 @@ test "a question can be corrected again once no answer is left, and can always b
   with_server(() => {
     Fleet { ann, cyd, sam, .. } = fleet()
     id = ask_about(sam, "cove", "noise", "Is it quiet?")
-    answer_id = answer(ann, id, "aqua", "Yes, always.").text_at("id")
+    answer_id = answer(ann, id, :aqua_1, "Yes, always.").text_at("id")
     expect ann.delete("/answers/{answer_id}").status() == 204
     expect correct_question(sam, id, "brook", "noise", "Is the Brook quiet?").status() == 200
     expect in_inbox(cyd, "id") == [id] and sections_with(id) == ["aqua 2 noise", "brook 1 noise"]
 
-    expect answer(cyd, id, "brook", "Mostly.").status() == 201
+    expect answer(cyd, id, :brook, "Mostly.").status() == 201
     expect correct_question(sam, id, "brook", "noise", "Does it catch fire?").status() == 409
     expect sam.delete("/questions/{id}").status() == 204
 
@@ -180,7 +180,7 @@ test "a question's quality can change only while it has no answer" {
   with_server(() => {
     Fleet { ann, sam, .. } = fleet()
     id = ask_about(sam, "cove", "noise", "Is it loud?")
-    answer_id = answer(ann, id, "aqua", "Very.").text_at("id")
+    answer_id = answer(ann, id, :aqua_1, "Very.").text_at("id")
     asked = sam.get("/me/questions").body
 
     refused = correct_question(sam, id, "cove", "ease", "Is it easy?")
@@ -198,7 +198,7 @@ test "an answered question can be sent as it stands, whichever build is on sale"
   with_server(() => {
     Fleet { admin, cyd, sam, .. } = fleet()
     id = ask_about(sam, "aqua", "noise", "Is it loud?")
-    expect answer(cyd, id, "brook", "Very.").status() == 201
+    expect answer(cyd, id, :brook, "Very.").status() == 201
     expect put_on_sale(admin, "aqua", 1).status() == 204
     expect correct_question(sam, id, "aqua", "noise", "Is it loud?").int_at("build") == 2
     expect correct_question(sam, id, "aqua", "noise", "Is it loud?", build: 1).status() == 409
@@ -238,7 +238,7 @@ test "of an answer and a change of quality that are sent together, just one is a
       if at == 0 {
         correct_question(sam, id, "aqua", "ease", "Is it easy?").status()
       } else {
-        answer(cyd, id, "brook", "Very.").status()
+        answer(cyd, id, :brook, "Very.").status()
       }
     }))
 
@@ -255,7 +255,7 @@ test "of an answer and new words that are sent together, the words never come se
       status = if at == 0 {
         correct_question(sam, id, "cove", "noise", "Is it loud?").status()
       } else {
-        answer(ann, id, "aqua", "Very.").status()
+        answer(ann, id, :aqua_1, "Very.").status()
       }
 
       (status, sam.get("/me/questions").text_at("items.0.text"))
@@ -270,7 +270,7 @@ test "a correction that's sent as its question is withdrawn never brings it back
   with_server(() => {
     Fleet { ann, sam, .. } = fleet()
     id = ask_about(sam, "cove", "noise", "Is it loud?")
-    expect answer(ann, id, "aqua", "Very.").status() == 201
+    expect answer(ann, id, :aqua_1, "Very.").status() == 201
     statuses = simulate(only: [], () => tasks.map_index(2, at => {
       if at == 0 {
         sam.delete("/questions/{id}").status()

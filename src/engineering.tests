@@ -47,7 +47,7 @@ test "the build that an engineer names stays on sale until they go back to the h
     Cast { admin, ann, bob, sam } = revised_range()
     eve = sign_up("eve")
     expect admin.put("/engineers/eve", "").status() == 204
-    expect remark(bob, "brook", "noise", "Loud").status() == 201
+    expect remark(bob, :brook, "noise", "Loud").status() == 201
     expect post_build(eve, "aqua", 22, washer("C", "DIAL")).int_at("on_sale") == 22
     expect put_on_sale(eve, "aqua", 7).status() == 404
     expect put_on_sale(ann, "aqua", 2).status() == 403
@@ -102,7 +102,7 @@ test "only an engineer reads or corrects a build" {
 
 test "only a serving engineer corrects a nested assembly, and pages follow the correction" {
   with_server(() => {
-    (admin, ann) = (record_range(), owner_of("ann", ["aqua"]))
+    (admin, ann) = (record_range(), owner_of("ann", [:aqua_1]))
     (eve, dismissed) = (sign_up("eve"), sign_up("dee"))
     for name in ["eve", "dee"] { expect admin.put("/engineers/{name}", "").status() == 204 }
 
@@ -112,7 +112,7 @@ test "only a serving engineer corrects a nested assembly, and pages follow the c
     }
 
     expect admin.delete("/engineers/dee").status() == 204
-    _ = remark(ann, "aqua", "noise", "Quiet")
+    _ = remark(ann, :aqua_1, "noise", "Quiet")
 
     revised = nested.replace("OLD", "NEW")
     for (caller, status) in [(anonymous(), 401), (ann, 403), (dismissed, 403)] {

@@ -1,7 +1,7 @@
 import server/scenarios
 import ./scenes {
-  Fleet, answer, ask_about, column, fit, fleet, in_inbox, owner_of, post_build, post_question,
-  put_build, put_kit, record_range, sign_up, washer, with_server,
+  Fleet, answer, ask_about, column, fit, fleet, give_up, in_inbox, owner_of, post_build,
+  post_question, put_build, put_kit, record_range, register, sign_up, washer, with_server,
 }
 
 with scenarios
@@ -13,25 +13,25 @@ test "a question goes to the owners of every model that's equivalent in that res
     _ = ask_about(sam, "aqua", "noise", "Loud?")
     _ = ask_about(sam, "aqua", "ease", "Easy?")
 
-    expect in_inbox(owner_of("ann", ["aqua"]), "text") == ["Easy?", "Loud?"]
-    expect in_inbox(owner_of("bo", ["brook"]), "text") == ["Loud?"]
-    expect in_inbox(owner_of("cy", ["creek"]), "text") == ["Easy?"]
+    expect in_inbox(owner_of("ann", [:aqua_1]), "text") == ["Easy?", "Loud?"]
+    expect in_inbox(owner_of("bo", [:brook]), "text") == ["Loud?"]
+    expect in_inbox(owner_of("cy", [:cove]), "text") == ["Easy?"]
     expect in_inbox(sign_up("di"), "text").is_empty()
 
-    inbox = owner_of("ed", ["brook", "creek"]).get("/me/inbox")
+    inbox = owner_of("ed", [:brook, :cove]).get("/me/inbox")
     expect column(inbox, "about.name") == ["Aqua", "Aqua"]
-    expect column(inbox, "answer_from.model") == ["creek", "brook"]
+    expect column(inbox, "answer_from.model") == ["cove", "brook"]
   })
 }
 
 test "an inbox leaves out what its owner asked or answered, and has a question once" {
   with_server(() => {
     _ = record_range()
-    ann = owner_of("ann", ["aqua", "brook"])
+    ann = owner_of("ann", [:aqua_1, :brook])
     _ = ask_about(ann, "aqua", "noise", "Is yours loud too?")
     id = ask_about(sign_up("sam"), "brook", "noise", "Loud?")
     expect in_inbox(ann, "answer_from.model") == ["brook"]
-    expect answer(ann, id, "brook", "No").status() == 201
+    expect answer(ann, id, :brook, "No").status() == 201
     expect in_inbox(ann, "text").is_empty()
   })
 }
@@ -39,7 +39,7 @@ test "an inbox leaves out what its owner asked or answered, and has a question o
 test "an inbox follows revisions, corrections and what's still owned" {
   with_server(() => {
     admin = record_range()
-    (ann, cy) = (owner_of("ann", ["aqua"]), owner_of("cy", ["creek"]))
+    (ann, cy) = (owner_of("ann", [:aqua_1]), owner_of("cy", [:cove]))
     expect post_build(admin, "aqua", 2, washer("B", "DIAL")).status() == 201
     _ = ask_about(sign_up("sam"), "aqua", "noise", "Loud?")
     expect in_inbox(ann, "text").is_empty() and in_inbox(cy, "text") == ["Loud?"]
@@ -47,7 +47,7 @@ test "an inbox follows revisions, corrections and what's still owned" {
     expect put_build(admin, "aqua", 2, washer("A", "DIAL")).status() == 204
     expect in_inbox(ann, "text") == ["Loud?"] and in_inbox(cy, "text").is_empty()
 
-    expect ann.delete("/me/machines/aqua/1").status() == 204
+    expect give_up(ann, :aqua_1).status() == 204
     expect in_inbox(ann, "text").is_empty()
   })
 }
@@ -60,12 +60,12 @@ test "an inbox and the right to answer go by the machine's present repairs" {
     _ = ask_about(sam, "aqua", "looks", "Looks?", build: 1)
     expect in_inbox(ann, "text") == ["Looks?", "Cove?"]
 
-    _ = fit(ann, ["quiet"])
+    _ = fit(ann, :aqua_1, ["quiet"])
     expect in_inbox(ann, "text") == ["Looks?", "Brook?"]
-    expect answer(ann, cove, "aqua", "Loud").status() == 403
-    expect answer(ann, brook, "aqua", "Quiet").status() == 201
+    expect answer(ann, cove, :aqua_1, "Loud").status() == 403
+    expect answer(ann, brook, :aqua_1, "Quiet").status() == 201
 
-    _ = fit(ann, [])
+    _ = fit(ann, :aqua_1, [])
     expect in_inbox(ann, "text") == ["Looks?", "Cove?"]
   })
 }
@@ -74,12 +74,12 @@ test "a repaired machine doesn't answer for its own build's other parts" {
   with_server(() => {
     Fleet { ann, sam, .. } = fleet()
     id = ask_about(sam, "aqua", "noise", "Loud?", build: 1)
-    expect ann.put("/me/machines/cove/1", "").status() == 204
+    expect register(ann, :cove).status() == 204
     expect in_inbox(ann, "answer_from.model") == ["aqua"]
 
-    _ = fit(ann, ["quiet"])
+    _ = fit(ann, :aqua_1, ["quiet"])
     expect in_inbox(ann, "answer_from.model") == ["cove"]
-    expect answer(ann, id, "aqua", "No").status() == 403
+    expect answer(ann, id, :aqua_1, "No").status() == 403
   })
 }
 
@@ -97,6 +97,6 @@ test "a kit that adds or removes all that determines a quality ends the match wi
       ["panel"],
       `{"part":"DIAL","revision":"A","determines":["looks"]}`,
     )
-    expect fit(ann, ["fascia"]).status() == 204 and in_inbox(ann, "text") == ["noise"]
+    expect fit(ann, :aqua_1, ["fascia"]).status() == 204 and in_inbox(ann, "text") == ["noise"]
   })
 }

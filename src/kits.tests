@@ -18,13 +18,13 @@ test "a kit is recorded, corrected and kept through a crash" {
     expect admin.put("/engineers/eve", "").status() == 204
     expect eve.get("/kits/quiet").status() == 404
     expect put_kit(admin, "quiet", ["aqua"], ["motor"], bearing("A")).status() == 204
-    expect put_kit(eve, "quiet", ["creek", "aqua"], ["motor", "bearing"], bearing("B")).status()
+    expect put_kit(eve, "quiet", ["cove", "aqua"], ["motor", "bearing"], bearing("B")).status()
       == 204
     restart()
 
     saved = eve.get("/kits/quiet").body
     expect saved
-      == `{"name":"The quiet kit","fits":["creek","aqua"],"path":["motor","bearing"],"assembly":{"part":"6204","revision":"B","determines":[],"contains":{}}}`
+      == `{"name":"The quiet kit","fits":["cove","aqua"],"path":["motor","bearing"],"assembly":{"part":"6204","revision":"B","determines":[],"contains":{}}}`
     expect eve.put("/kits/quiet", saved).status() == 204
   })
 }

@@ -4,7 +4,7 @@ import server/request_search
 import server/scenarios { day, wait }
 import ./scenes {
   answer, ask_about, correct_question, fit, give_stars, log_in, owner_of, post_build, put_build,
-  put_kit, put_on_sale, put_password, record_range, remark, sign_up, washer, with_server,
+  put_kit, put_on_sale, put_password, record_range, register, remark, sign_up, washer, with_server,
 }
 
 with scenarios
@@ -32,18 +32,18 @@ fn set_up_customer(name: Str) -> Customer {
   _ = admin.delete("/models/aqua/on-sale")
   _ = admin.put("/engineers/{name}", "")
   _ = admin.delete("/engineers/{name}")
-  _ = owner.put("/me/machines/aqua/1", "")
-  _ = remark(owner, "aqua", "noise", "{name} finds it quiet")
-  _ = give_stars(owner, "aqua", "noise", 4)
-  _ = fit(owner, ["panel", "{name}-panel"])
-  _ = give_stars(owner, "aqua", "noise", 5)
+  _ = register(owner, :aqua_1)
+  _ = remark(owner, :aqua_1, "noise", "{name} finds it quiet")
+  _ = give_stars(owner, :aqua_1, "noise", 4)
+  _ = fit(owner, :aqua_1, ["panel", "{name}-panel"])
+  _ = give_stars(owner, :aqua_1, "noise", 5)
   question = ask_about(owner, "brook", "noise", "{name} wonders if it hums")
   _ = correct_question(owner, question, "brook", "noise", "{name} wonders if it drones", build: 1)
-  _ = answer(owner, question, "aqua", "{name} says it doesn't")
+  _ = answer(owner, question, :aqua_1, "{name} says it doesn't")
 
   // A leaver has to have used a record, or there's nothing for them to try once they've gone.
-  leaver = owner_of("{name}-leaver", ["aqua"])
-  _ = spare.put("/me/machines/aqua/1", "")
+  leaver = owner_of("{name}-leaver", [:aqua_1])
+  _ = register(spare, :aqua_1)
 
   Customer {
     people: [owner],

@@ -1,7 +1,7 @@
 import server/scenarios { anonymous }
 import ./scenes {
-  column, owner_of, page_of, post_build, put_build, record_range, remark, remarks_on, section,
-  washer, with_server,
+  Machine, column, owner_of, page_of, post_build, put_build, record_range, remark, remarks_on,
+  section, washer, with_server,
 }
 
 with scenarios
@@ -18,24 +18,24 @@ fn brook_noise_from(cursor: Str) -> List<Text> {
 test "good and bad remarks are borrowed for just the qualities whose parts match" {
   with_server(() => {
     _ = record_range()
-    ann = owner_of("ann", ["aqua"])
-    for text in ["Whisper quiet", "Deafening"] { _ = remark(ann, "aqua", "noise", text) }
-    for text in ["Simple", "Baffling"] { _ = remark(ann, "aqua", "ease", text) }
+    ann = owner_of("ann", [:aqua_1])
+    for text in ["Whisper quiet", "Deafening"] { _ = remark(ann, :aqua_1, "noise", text) }
+    for text in ["Simple", "Baffling"] { _ = remark(ann, :aqua_1, "ease", text) }
 
     for model in ["aqua", "brook"] {
       expect texts(model, "noise") == ["Deafening", "Whisper quiet"]
     }
 
-    for model in ["aqua", "creek"] { expect texts(model, "ease") == ["Baffling", "Simple"] }
-    expect texts("creek", "noise").is_empty() and texts("brook", "ease").is_empty()
+    for model in ["aqua", "cove"] { expect texts(model, "ease") == ["Baffling", "Simple"] }
+    expect texts("cove", "noise").is_empty() and texts("brook", "ease").is_empty()
   })
 }
 
 test "a page names the model that each remark was written about" {
   with_server(() => {
     _ = record_range()
-    _ = remark(owner_of("ann", ["aqua"]), "aqua", "noise", "Quiet")
-    _ = remark(owner_of("bo", ["brook"]), "brook", "noise", "Loud")
+    _ = remark(owner_of("ann", [:aqua_1]), :aqua_1, "noise", "Quiet")
+    _ = remark(owner_of("bo", [:brook]), :brook, "noise", "Loud")
 
     noise = section("brook", "noise")
     expect page_of("brook").text_at("name") == "Brook" and noise.text_at("name") == "Noise"
@@ -50,15 +50,15 @@ test "a page names the model that each remark was written about" {
 test "a revision in production changes what's borrowed, and loses none of the model's own remarks" {
   with_server(() => {
     admin = record_range()
-    for model in ["aqua", "brook", "creek"] {
-      _ = remark(owner_of("{model}-owner", [model]), model, "noise", model)
+    for machine in [Machine.aqua_1, Machine.brook, Machine.cove] {
+      _ = remark(owner_of("{machine.model}-owner", [machine]), machine, "noise", machine.model)
     }
 
     expect post_build(admin, "aqua", 2, washer("B", "DIAL")).status() == 201
-    expect texts("aqua", "noise") == ["creek", "aqua"]
+    expect texts("aqua", "noise") == ["cove", "aqua"]
     expect texts("aqua", "noise", build: 1) == ["brook", "aqua"]
     expect texts("brook", "noise") == ["brook", "aqua"]
-    expect texts("creek", "noise") == ["creek"]
+    expect texts("cove", "noise") == ["cove"]
 
     expect page_of("aqua").int_at("build") == 2
     expect section("aqua", "noise").json_at("remarks.items.1.source.same_parts") == "false"
@@ -68,19 +68,21 @@ test "a revision in production changes what's borrowed, and loses none of the mo
 test "a corrected record moves remarks at once" {
   with_server(() => {
     admin = record_range()
-    _ = remark(owner_of("ann", ["aqua"]), "aqua", "noise", "Quiet")
+    _ = remark(owner_of("ann", [:aqua_1]), :aqua_1, "noise", "Quiet")
     expect texts("brook", "noise") == ["Quiet"]
     expect put_build(admin, "aqua", 1, washer("B", "DIAL")).status() == 204
-    expect texts("brook", "noise").is_empty() and texts("creek", "noise") == ["Quiet"]
+    expect texts("brook", "noise").is_empty() and texts("cove", "noise") == ["Quiet"]
   })
 }
 
 test "a page's cursor leads to the rest of its remarks" {
   with_server(() => {
     _ = record_range()
-    ann = owner_of("ann", ["aqua", "creek"])
+    ann = owner_of("ann", [:aqua_1, :cove])
     for number in 0..7 {
-      for model in ["aqua", "creek"] { _ = remark(ann, model, "noise", "{model} {number}") }
+      for machine in [Machine.aqua_1, Machine.cove] {
+        _ = remark(ann, machine, "noise", "{machine.model} {number}")
+      }
     }
 
     noise = section("brook", "noise")
@@ -95,13 +97,13 @@ test "no remark is lost behind many that don't apply, or because a part is too l
   with_server(() => {
     _ = record_range()
     (ann, writers) =
-      (owner_of("ann", ["creek"]), List.filled_by(20, at => owner_of("writer{at}", ["aqua"])))
+      (owner_of("ann", [:cove]), List.filled_by(20, at => owner_of("writer{at}", [:aqua_1])))
     longest = "🧺".repeat(4_000)
     ids = List.filled_by(
       200,
-      at => remark(writers[at % 20], "aqua", "noise", longest).text_at("id"),
+      at => remark(writers[at % 20], :aqua_1, "noise", longest).text_at("id"),
     )
-    for _ in 0..500 { expect remark(ann, "creek", "noise", "Loud").status() == 201 }
+    for _ in 0..500 { expect remark(ann, :cove, "noise", "Loud").status() == 201 }
 
     var listed = List<Text>(), from = ""
     loop {
@@ -119,12 +121,12 @@ test "no remark is lost behind many that don't apply, or because a part is too l
 test "a cursor skips nothing when remarks come and go between parts" {
   with_server(() => {
     _ = record_range()
-    ann = owner_of("ann", ["aqua"])
-    for text in ["1", "2", "3", "4"] { _ = remark(ann, "aqua", "noise", text) }
+    ann = owner_of("ann", [:aqua_1])
+    for text in ["1", "2", "3", "4"] { _ = remark(ann, :aqua_1, "noise", text) }
 
     first = anonymous().get("/models/brook/qualities/noise/remarks?limit=2")
     for id in column(first, "id") { expect ann.delete("/remarks/{id}").status() == 204 }
-    _ = remark(ann, "aqua", "noise", "5")
+    _ = remark(ann, :aqua_1, "noise", "5")
     expect brook_noise_from(first.text_at("next")) == ["2", "1"]
     expect brook_noise_from("nonsense") == ["5", "2", "1"]
   })
@@ -142,8 +144,8 @@ test "there's no page for what isn't recorded" {
 test "a member who leaves takes their remarks off every page" {
   with_server(() => {
     _ = record_range()
-    ann = owner_of("ann", ["aqua"])
-    _ = remark(ann, "aqua", "noise", "Quiet")
+    ann = owner_of("ann", [:aqua_1])
+    _ = remark(ann, :aqua_1, "noise", "Quiet")
     expect ann.delete("/me").status() == 204
     expect texts("aqua", "noise").is_empty() and texts("brook", "noise").is_empty()
   })

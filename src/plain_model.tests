@@ -4,15 +4,8 @@ import format
 import json { Json }
 import server/scenarios { Reply, TestClient, anonymous }
 import ./scenes {
-  answer, correct_question, fit, give_stars, post_build, post_question, put_build, put_kit,
-  put_on_sale, record_range, remark, restart, sign_up, with_server,
-}
-
-table Machine | model: Str | build: Int {
-  aqua_1      | "aqua"     | 1
-  aqua_2      | "aqua"     | 2
-  brook       | "brook"    | 1
-  creek       | "creek"    | 1
+  Machine, answer, correct_question, fit, give_stars, give_up, post_build, post_question, put_build,
+  put_kit, put_on_sale, record_range, register, remark, restart, sign_up, with_server,
 }
 
 table Slot | path: Str {
@@ -95,7 +88,7 @@ data Rated { by: Member, unit: Unit, quality: Quality, stars: Int }
 // Each list of posts is newest first.
 data World {
   parts: Map<Machine, List<Part>> = Map(),
-  names: Map<Text, Text> = Map.of_pairs([("aqua", "Aqua"), ("brook", "Brook"), ("creek", "Creek")]),
+  names: Map<Text, Text> = Map.of_pairs([("aqua", "Aqua"), ("brook", "Brook"), ("cove", "Cove")]),
   named_builds: Map<Text, Int> = Map(),
   kits: Map<Kit, KitDesign> = Map(),
   owned: Map<(Member, Machine), List<Kit>> = Map(),
@@ -221,7 +214,7 @@ fn World.has_room(self, member: Member, unit: Unit) -> Bool {
 }
 
 fn World.register(edit self, client: TestClient, member: Member, machine: Machine) -> Unit {
-  expect client.put("/me/machines/{machine.model}/{machine.build}", "").status() == 204
+  expect register(client, machine).status() == 204
   Unit { machine, kits: @owned.get_or_insert((member, machine), []) }
 }
 
@@ -241,7 +234,7 @@ fn World.act(edit self, admin: TestClient, edit clients: List<TestClient>, actio
       expect put_kit(admin, kit.name, fits, path, json_of(parts[0], parts)).status() == 204
     }
     :repair(by, machine, kits) => {
-      reply = fit(clients[Int(by)], names_of(kits), machine.model, machine.build)
+      reply = fit(clients[Int(by)], machine, names_of(kits))
       expect reply.status()
         == if Set.of(kits).size < kits.size {
           400
@@ -260,7 +253,7 @@ fn World.act(edit self, admin: TestClient, edit clients: List<TestClient>, actio
       @act(admin, edit clients, :repair(by, machine, kits))
     }
     :give_up(by, machine) => {
-      reply = clients[Int(by)].delete("/me/machines/{machine.model}/{machine.build}")
+      reply = give_up(clients[Int(by)], machine)
       expect reply.status() == if @owned.has((by, machine)) { 204 } else { 404 }
       _ = @owned.swap_remove((by, machine))
     }
@@ -268,8 +261,8 @@ fn World.act(edit self, admin: TestClient, edit clients: List<TestClient>, actio
       client = clients[Int(by)]
       unit = @register(client, by, machine)
       (has_room, text) = (@has_room(by, unit), verdicts[stars - 1])
-      rated = give_stars(client, machine.model, quality.name, stars, machine.build)
-      reply = remark(client, machine.model, quality.name, text, machine.build)
+      rated = give_stars(client, machine, quality.name, stars)
+      reply = remark(client, machine, quality.name, text)
       expect (rated.status(), reply.status()) == if has_room { (204, 201) } else { (409, 409) }
       if not has_room { return }
 
@@ -322,7 +315,7 @@ fn World.act(edit self, admin: TestClient, edit clients: List<TestClient>, actio
       unit = @register(clients[Int(by)], by, machine)
       for question in copy @questions {
         text = verdicts[@answers.size % 5]
-        reply = answer(clients[Int(by)], question.id, machine.model, text, machine.build)
+        reply = answer(clients[Int(by)], question.id, machine, text)
         is_alike = @are_alike(unit, question.unit.machine, question.quality)
         expect reply.status()
           == if question.is_withdrawn {
@@ -633,18 +626,18 @@ test "every page and inbox agrees with a plain model" (
 fn revised_kits() -> [KitDesign; 3] {
   [
     KitDesign { slot: :bearing, tweaks: [:revise(:bearing)], misfit: none },
-    KitDesign { slot: :motor, tweaks: [], misfit: :creek },
+    KitDesign { slot: :motor, tweaks: [], misfit: :cove },
     KitDesign { slot: :motor, tweaks: [:omit_bearing], misfit: none },
   ]
 }
 
 test "rounds of repairs, reviews and corrections agree with the plain model" with scenarios {
-  machines: [Machine; 5] = [:aqua_1, :brook, :creek, :aqua_2, :aqua_1]
+  machines: [Machine; 5] = [:aqua_1, :brook, :cove, :aqua_2, :aqua_1]
   reviews: List<Action> = [
     Action.all_review(each(Quality.all), [
       (:aqua_1, 1),
       (:brook, 5),
-      (:creek, 2),
+      (:cove, 2),
       (:aqua_2, 4),
       (:aqua_1, 3),
     ]),
@@ -673,7 +666,7 @@ test "rounds of repairs, reviews and corrections agree with the plain model" wit
 
 test "corrections to answered, unanswered and withdrawn questions agree with the plain model"
     with scenarios {
-  machines: [Machine; 5] = [:aqua_1, :brook, :creek, :aqua_2, :aqua_1]
+  machines: [Machine; 5] = [:aqua_1, :brook, :cove, :aqua_2, :aqua_1]
   correction = Correction {
     machine: each(:aqua_1, :brook),
     names_build: false,
@@ -683,7 +676,7 @@ test "corrections to answered, unanswered and withdrawn questions agree with the
 
   compare([[], [:revise(:bearing)], [:revise(:bearing)], []], revised_kits(), [
     :all_ask(:noise, machines),
-    :answer_all(:ann, :creek),
+    :answer_all(:ann, :cove),
     :remove(:questions, 0),
     :correct_questions(correction),
     :all_answer(machines),
@@ -699,9 +692,9 @@ test "corrections to answered, unanswered and withdrawn questions agree with the
 // Generated runs often reach this too, but this one always has lists that run to several parts,
 // with posts that don't apply among them.
 test "long lists agree with the plain model" with scenarios {
-  machines: [Machine; 5] = [:aqua_1, :brook, :creek, :aqua_2, :brook]
+  machines: [Machine; 5] = [:aqua_1, :brook, :cove, :aqua_2, :brook]
   reviews =
-    Action.all_review(:noise, [(:aqua_1, 1), (:brook, 5), (:creek, 2), (:aqua_2, 4), (:brook, 1)])
+    Action.all_review(:noise, [(:aqua_1, 1), (:brook, 5), (:cove, 2), (:aqua_2, 4), (:brook, 1)])
   questions = Action.all_ask(:noise, machines)
   compare([[], [], [], []], revised_kits(), [
     reviews,
@@ -711,7 +704,7 @@ test "long lists agree with the plain model" with scenarios {
     questions,
     questions,
     :all_answer(machines),
-    :correct(:creek, [:revise(:bearing)]),
+    :correct(:cove, [:revise(:bearing)]),
     :correct(:aqua_2, [:revise(:bearing)]),
     :sell(:aqua_1),
     :rename(:brook),

@@ -3,8 +3,8 @@
 import server/scenarios { TestClient, anonymous }
 import server/two_worlds
 import ./scenes {
-  answer, ask_about, give_stars, log_in, owner_of, post_build, put_build, put_kit, remark, sign_up,
-  with_server,
+  answer, ask_about, give_stars, log_in, owner_of, post_build, put_build, put_kit, register, remark,
+  sign_up, with_server,
 }
 
 with scenarios
@@ -42,7 +42,7 @@ test "nobody else can tell which machines a member has registered" {
     _ = worlds.secretly(
       owner: ann,
       outsiders: [bo, admin, anonymous()],
-      () => ann.put("/me/machines/aqua/1", ""),
+      () => register(ann, :aqua_1),
     )
     try_to_record_a_kit([bo, admin])
   })
@@ -52,13 +52,13 @@ test "nobody else can tell who gave a rating" {
   set_time_limit(5m)
   two_worlds.run(with_server, worlds => {
     (admin, bo) = (record(["aqua"]), sign_up("bo"))
-    (ann, cy) = (owner_of("ann", ["aqua"]), owner_of("cy", ["aqua"]))
-    _ = remark(ann, "aqua", "noise", "Loud")
+    (ann, cy) = (owner_of("ann", [:aqua_1]), owner_of("cy", [:aqua_1]))
+    _ = remark(ann, :aqua_1, "noise", "Loud")
     _ = worlds.secretly_either(
       owner: ann,
       outsiders: [bo, admin, anonymous()],
-      () => give_stars(ann, "aqua", "noise", 1),
-      () => give_stars(cy, "aqua", "noise", 1),
+      () => give_stars(ann, :aqua_1, "noise", 1),
+      () => give_stars(cy, :aqua_1, "noise", 1),
     )
     try_to_record_a_kit([bo, admin])
   })
@@ -68,7 +68,7 @@ test "nobody else can tell who gave a rating" {
 test "only engineers can tell which parts a build has" {
   set_time_limit(5m)
   two_worlds.run(with_server, worlds => {
-    (admin, ann) = (record(["aqua", "brook"]), owner_of("ann", ["aqua"]))
+    (admin, ann) = (record(["aqua", "brook"]), owner_of("ann", [:aqua_1]))
     question = ask_about(ann, "brook", "noise", "Loud?")
     _ = worlds.secretly_either(
       owner: admin,
@@ -76,7 +76,7 @@ test "only engineers can tell which parts a build has" {
       () => put_build(admin, "aqua", 1, motor("M2")),
       () => put_build(admin, "aqua", 1, motor("M3")),
     )
-    expect answer(ann, question, "aqua", "Yes").status() == 403
+    expect answer(ann, question, :aqua_1, "Yes").status() == 403
     try_to_record_a_kit([ann])
   })
 }

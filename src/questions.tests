@@ -12,7 +12,7 @@ test "a question is on its model's page, and on those that match" {
     _ = ask_about(sign_up("sam"), "aqua", "noise", "Is it loud?")
     expect section("aqua", "noise").text_at("questions.items.0.text") == "Is it loud?"
     expect column(questions_on("brook", "noise"), "source.name") == ["Aqua"]
-    for (model, quality) in [("creek", "noise"), ("aqua", "ease")] {
+    for (model, quality) in [("cove", "noise"), ("aqua", "ease")] {
       expect questions_on(model, quality).int_at("items.size") == 0
     }
   })
@@ -54,7 +54,7 @@ test "a withdrawn question keeps its answers on their pages, and loses its asker
   with_server(() => {
     Cast { ann, bob, sam, .. } = revised_range()
     id = ask_about(sam, "aqua", "noise", "Is it loud?")
-    answer_id = answer(bob, id, "brook", "Very.").text_at("id")
+    answer_id = answer(bob, id, :brook, "Very.").text_at("id")
     pages = ["aqua", "brook"]
     before = pages.map(page => on_page(page, "items"))
     expect sam.delete("/questions/{id}").status() == 204
@@ -70,7 +70,7 @@ test "a withdrawn question keeps its answers on their pages, and loses its asker
     expect answers_on("aqua", id, build: 1).status() == 404
     expect ann.get("/me/inbox").json_at("items") == "[]"
     expect sam.get("/me/questions").json_at("items") == "[]"
-    expect answer(ann, id, "brook", "No").status() == 404
+    expect answer(ann, id, :brook, "No").status() == 404
     for member in [sam, bob] { expect member.delete("/questions/{id}").status() == 404 }
 
     expect bob.delete("/answers/{answer_id}").status() == 204
@@ -83,7 +83,7 @@ test "an asker who leaves takes only their unanswered questions off the pages" {
     Cast { bob, sam, .. } = revised_range()
     id = ask_about(sam, "aqua", "noise", "Is it loud?")
     _ = ask_about(sam, "aqua", "noise", "Does it rattle?")
-    expect answer(bob, id, "brook", "Very.").status() == 201
+    expect answer(bob, id, :brook, "Very.").status() == 201
 
     // With a slow disk, any work that's left until after the reply isn't done in time.
     set_disk_fault(:slow(200ms))

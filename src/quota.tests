@@ -10,23 +10,23 @@ with scenarios
 
 // Posts 192,000 bytes, in 12 remarks, and returns their ids.
 fn nearly_fill(owner: TestClient) -> List<Text> {
-  List.filled_by(12, _ => remark(owner, "brook", "noise", "🧺".repeat(4_000)).text_at("id"))
+  List.filled_by(12, _ => remark(owner, :brook, "noise", "🧺".repeat(4_000)).text_at("id"))
 }
 
 test "remarks, questions and answers share 200,000 bytes, and removing one frees its share" {
   with_server(() => {
     Cast { ann, sam, .. } = revised_range()
     remarks = nearly_fill(ann)
-    expect remark(ann, "brook", "noise", "🧺".repeat(4_000)).status() == 409
+    expect remark(ann, :brook, "noise", "🧺".repeat(4_000)).status() == 409
     for _ in 0..2 { _ = ask_about(ann, "aqua", "noise", "x".repeat(4_000)) }
 
     question = ask_about(sam, "aqua", "noise", "Is it loud?")
     restart()
-    expect answer(ann, question, "brook", "Y").status() == 409
-    expect give_stars(ann, "brook", "noise", 1).status() == 204
+    expect answer(ann, question, :brook, "Y").status() == 409
+    expect give_stars(ann, :brook, "noise", 1).status() == 204
 
     expect ann.delete("/remarks/{remarks[0]}").status() == 204
-    expect answer(ann, question, "brook", "Y").status() == 201
+    expect answer(ann, question, :brook, "Y").status() == 201
   })
 }
 
@@ -35,12 +35,12 @@ type Kind = remarks | questions | answers
 // Ann posts about the Brook. Sam asks what she answers, and Bob answers what she asks.
 fn post(cast: Cast, kind: Kind, text: Str) -> Reply {
   match kind {
-    :remarks => remark(cast.ann, "brook", "noise", text)
-    :answers => answer(cast.ann, ask_about(cast.sam, "brook", "noise", "Loud?"), "brook", text)
+    :remarks => remark(cast.ann, :brook, "noise", text)
+    :answers => answer(cast.ann, ask_about(cast.sam, "brook", "noise", "Loud?"), :brook, text)
     :questions => {
       reply = post_question(cast.ann, "brook", "noise", text)
       if reply.status() == 201 {
-        expect answer(cast.bob, reply.text_at("id"), "brook", "Yes").status() == 201
+        expect answer(cast.bob, reply.text_at("id"), :brook, "Yes").status() == 201
       }
 
       reply

@@ -15,31 +15,31 @@ fn noise(model: Str, field: Str, build: Int? = none) -> Text {
 test "high and low ratings are borrowed alike, and their models are named" {
   with_server(() => {
     _ = record_range()
-    expect give_stars(owner_of("ann", ["aqua"]), "aqua", "noise", 5).status() == 204
-    expect give_stars(owner_of("bo", ["aqua"]), "aqua", "noise", 1).status() == 204
-    expect give_stars(owner_of("cy", ["brook"]), "brook", "noise", 4).status() == 204
+    expect give_stars(owner_of("ann", [:aqua_1]), :aqua_1, "noise", 5).status() == 204
+    expect give_stars(owner_of("bo", [:aqua_1]), :aqua_1, "noise", 1).status() == 204
+    expect give_stars(owner_of("cy", [:brook]), :brook, "noise", 4).status() == 204
 
     expect noise("brook", "owners") == "3" and noise("brook", "average") == "3.33"
     expect noise("brook", "stars") == "[1,0,0,1,1]"
     expect noise("brook", "sources.0")
       == `{"source":{"model":"aqua","name":"Aqua","build":1,"repairs":[],"borrowed":true,"same_parts":true},"owners":2}`
-    expect noise("creek", "owners") == "0" and noise("creek", "average") == "null"
-    expect noise("creek", "sources") == "[]"
+    expect noise("cove", "owners") == "0" and noise("cove", "average") == "null"
+    expect noise("cove", "sources") == "[]"
   })
 }
 
 test "an owner of several machines counts once on each page" {
   with_server(() => {
     admin = record_range()
-    expect post_build(admin, "creek", 2, washer("A", "DIAL")).status() == 201
-    ann = owner_of("ann", ["aqua", "brook"])
-    _ = give_stars(ann, "brook", "noise", 2)
-    _ = give_stars(ann, "aqua", "noise", 5)
+    expect post_build(admin, "cove", 2, washer("A", "DIAL")).status() == 201
+    ann = owner_of("ann", [:aqua_1, :brook])
+    _ = give_stars(ann, :brook, "noise", 2)
+    _ = give_stars(ann, :aqua_1, "noise", 5)
     expect noise("aqua", "stars") == "[0,0,0,0,1]" and noise("brook", "stars") == "[0,1,0,0,0]"
-    expect noise("creek", "stars") == "[0,0,0,0,1]"
+    expect noise("cove", "stars") == "[0,0,0,0,1]"
 
-    _ = give_stars(ann, "brook", "noise", 1)
-    expect noise("creek", "stars") == "[1,0,0,0,0]" and noise("creek", "sources.size") == "1"
+    _ = give_stars(ann, :brook, "noise", 1)
+    expect noise("cove", "stars") == "[1,0,0,0,0]" and noise("cove", "sources.size") == "1"
 
     expect ann.delete("/me/ratings/brook/1/noise").status() == 204
     expect ann.delete("/me/ratings/brook/1/noise").status() == 404
@@ -53,12 +53,12 @@ test "an owner's rating of a page's parts isn't replaced by a later one of other
   with_server(() => {
     ann = revised_range().ann
     pages = [Machine.aqua_2, Machine.aqua_1, Machine.brook]
-    _ = give_stars(ann, "aqua", "noise", 1, build: 2)
-    _ = give_stars(ann, "aqua", "noise", 5, build: 1)
+    _ = give_stars(ann, :aqua_2, "noise", 1)
+    _ = give_stars(ann, :aqua_1, "noise", 5)
     expect pages.map(page => noise(page.model, "average", page.build)) == ["1.00", "5.00", "1.00"]
     expect pages.all(page => noise(page.model, "owners", page.build) == "1")
 
-    _ = give_stars(ann, "brook", "noise", 2)
+    _ = give_stars(ann, :brook, "noise", 2)
     expect pages.map(page => noise(page.model, "average", page.build)) == ["1.00", "5.00", "2.00"]
   })
 }
@@ -66,8 +66,8 @@ test "an owner's rating of a page's parts isn't replaced by a later one of other
 test "a borrowed rating of the same parts comes before one of the model's other parts" {
   with_server(() => {
     ann = revised_range().ann
-    _ = give_stars(ann, "brook", "noise", 2)
-    _ = give_stars(ann, "aqua", "noise", 5, build: 1)
+    _ = give_stars(ann, :brook, "noise", 2)
+    _ = give_stars(ann, :aqua_1, "noise", 5)
     expect noise("aqua", "average") == "2.00"
       and noise("aqua", "sources.0.source.name") == `"Brook"`
 
@@ -80,23 +80,28 @@ test "a borrowed rating of the same parts comes before one of the model's other 
 
 test "an owner's later rating counts, even if the clock was set back in between" {
   with_server(() => {
-    expect post_build(record_range(), "creek", 2, washer("A", "DIAL")).status() == 201
-    ann = owner_of("ann", ["aqua", "brook"])
-    (earlier, later) = each(("aqua", "brook"), ("brook", "aqua"))
+    expect post_build(record_range(), "cove", 2, washer("A", "DIAL")).status() == 201
+    ann = owner_of("ann", [:aqua_1, :brook])
+    (earlier, later) = each((Machine.aqua_1, Machine.brook), (Machine.brook, Machine.aqua_1))
     expect give_stars(ann, earlier, "noise", 5).status() == 204
 
     move_clock(-2h)
     restart()
     expect give_stars(ann, later, "noise", 1).status() == 204
-    expect noise("creek", "stars") == "[1,0,0,0,0]"
+    expect noise("cove", "stars") == "[1,0,0,0,0]"
   })
 }
 
 test "ratings that one owner sends at the same time count once" {
   with_server(() => {
     _ = record_range()
-    (ann, bo) = (owner_of("ann", ["aqua", "brook"]), owner_of("bo", ["aqua"]))
-    sent = [(ann, "aqua"), (ann, "aqua"), (ann, "brook"), (bo, "aqua")]
+    (ann, bo) = (owner_of("ann", [:aqua_1, :brook]), owner_of("bo", [:aqua_1]))
+    sent = [
+      (ann, Machine.aqua_1),
+      (ann, Machine.aqua_1),
+      (ann, Machine.brook),
+      (bo, Machine.aqua_1),
+    ]
     statuses = simulate(
       only: [],
       () => tasks.map_index(4, at => give_stars(sent[at].0, sent[at].1, "noise", 5).status()),
@@ -109,11 +114,11 @@ test "ratings that one owner sends at the same time count once" {
 test "a rating needs an owner, a recorded quality and 1 to 5 stars" {
   with_server(() => {
     _ = record_range()
-    ann = owner_of("ann", ["aqua"])
-    expect give_stars(ann, "brook", "noise", 3).status() == 403
-    expect give_stars(ann, "aqua", "smell", 3).status() == 404
+    ann = owner_of("ann", [:aqua_1])
+    expect give_stars(ann, :brook, "noise", 3).status() == 403
+    expect give_stars(ann, :aqua_1, "smell", 3).status() == 404
     for stars in [0, 6] {
-      expect give_stars(ann, "aqua", "noise", stars).status() == 400
+      expect give_stars(ann, :aqua_1, "noise", stars).status() == 400
     }
 
     expect noise("aqua", "owners") == "0"
@@ -133,17 +138,17 @@ fn on_each_page(quality: Str, figure: Str = "rating") -> List<Text> {
 test "rating again replaces only a rating with the same repairs, and deleting removes them all" {
   with_server(() => {
     ann = fleet().ann
-    _ = give_stars(ann, "aqua", "noise", 1)
-    _ = fit(ann, ["quiet"])
-    _ = give_stars(ann, "aqua", "noise", 5)
+    _ = give_stars(ann, :aqua_1, "noise", 1)
+    _ = fit(ann, :aqua_1, ["quiet"])
+    _ = give_stars(ann, :aqua_1, "noise", 5)
     expect on_each_page("noise") == ["1.00 of 1", "5.00 of 1", "5.00 of 1", "1.00 of 1"]
 
-    _ = give_stars(ann, "aqua", "noise", 4)
+    _ = give_stars(ann, :aqua_1, "noise", 4)
     expect ann.get("/me/ratings").json_at("items")
       == `[{"model":"aqua","build":1,"repairs":[],"quality":"noise","stars":1},{"model":"aqua","build":1,"repairs":["quiet"],"quality":"noise","stars":4}]`
     expect on_each_page("noise") == ["1.00 of 1", "4.00 of 1", "4.00 of 1", "1.00 of 1"]
 
-    _ = give_stars(ann, "aqua", "ease", 3)
+    _ = give_stars(ann, :aqua_1, "ease", 3)
     expect ann.delete("/me/ratings/aqua/1/noise").status() == 204
     expect on_each_page("noise").all(figure => figure == "null of 0")
     expect column(ann.get("/me/ratings"), "quality") == ["ease"]
@@ -153,15 +158,15 @@ test "rating again replaces only a rating with the same repairs, and deleting re
 test "of two ratings of the same parts, before and after a repair, the later counts" {
   with_server(() => {
     ann = fleet().ann
-    _ = give_stars(ann, "aqua", "ease", 2)
-    _ = fit(ann, ["quiet"])
-    _ = give_stars(ann, "aqua", "ease", 4)
+    _ = give_stars(ann, :aqua_1, "ease", 2)
+    _ = fit(ann, :aqua_1, ["quiet"])
+    _ = give_stars(ann, :aqua_1, "ease", 4)
     expect on_each_page("ease") == ["4.00 of 1", "4.00 of 1", "null of 0", "4.00 of 1"]
     expect section("cove", "ease").json_at("rating.sources")
       == `[{"source":{"model":"aqua","name":"Name","build":1,"repairs":["quiet"],"borrowed":true,"same_parts":true},"owners":1}]`
 
-    _ = fit(ann, [])
-    _ = give_stars(ann, "aqua", "ease", 3)
+    _ = fit(ann, :aqua_1, [])
+    _ = give_stars(ann, :aqua_1, "ease", 3)
     expect on_each_page("ease") == ["3.00 of 1", "3.00 of 1", "null of 0", "3.00 of 1"]
   })
 }
@@ -169,10 +174,10 @@ test "of two ratings of the same parts, before and after a repair, the later cou
 test "the same-parts rating leaves out the model's machines that have other parts" {
   with_server(() => {
     Fleet { ann, bob, cyd, .. } = fleet()
-    _ = give_stars(bob, "aqua", "noise", 1)
-    _ = fit(ann, ["quiet"])
-    _ = give_stars(ann, "aqua", "noise", 5)
-    _ = give_stars(cyd, "brook", "noise", 4)
+    _ = give_stars(bob, :aqua_1, "noise", 1)
+    _ = fit(ann, :aqua_1, ["quiet"])
+    _ = give_stars(ann, :aqua_1, "noise", 5)
+    _ = give_stars(cyd, :brook, "noise", 4)
     expect on_each_page("noise") == ["3.00 of 2", "3.33 of 3", "4.50 of 2", "1.00 of 1"]
     expect on_each_page("noise", "same_parts_rating")
       == ["1.00 of 1", "4.50 of 2", "4.50 of 2", "1.00 of 1"]
@@ -189,7 +194,11 @@ test "a rating that's sent during a repair is about the machine before it or aft
   with_server(() => {
     ann = fleet().ann
     statuses = simulate(only: [], () => tasks.map_index(3, at => {
-      (if at == 1 { fit(ann, ["quiet"]) } else { give_stars(ann, "aqua", "noise", 5) }).status()
+      (if at == 1 {
+        fit(ann, :aqua_1, ["quiet"])
+      } else {
+        give_stars(ann, :aqua_1, "noise", 5)
+      }).status()
     }))
 
     expect statuses == [204, 204, 204]

@@ -5,8 +5,8 @@ import ./catalog { Code }
 import ./old_data
 import ./posts { Byline, Post }
 import ./scenes {
-  Fleet, answer, ask_about, fit, fleet, give_stars, log_in, page_of, put_kit, remark, remarks_on,
-  restart, with_server,
+  Fleet, Machine, answer, ask_about, fit, fleet, give_stars, log_in, page_of, put_kit, register,
+  remark, remarks_on, restart, with_server,
 }
 
 with scenarios
@@ -24,8 +24,8 @@ fn fleet_with_panels() -> Fleet {
 
 // Fits just this kit to the owner's Aqua 1, and returns the reply to a remark.
 fn remark_with(owner: TestClient, kit: Str) -> scenarios.Reply {
-  expect fit(owner, [kit]).status() == 204
-  remark(owner, "aqua", "noise", "Quiet")
+  expect fit(owner, :aqua_1, [kit]).status() == 204
+  remark(owner, :aqua_1, "noise", "Quiet")
 }
 
 // A member of an earlier release posted a remark with each kit alone, up to this one. Its id is the
@@ -46,13 +46,15 @@ test "a post about a 21st kind is refused until the last post about another is r
 
     page = page_of("aqua").body
     expect remark_with(ann, "k21").status() == 409
-    expect give_stars(ann, "aqua", "noise", 5).status() == 409
-    expect answer(ann, question, "aqua", "Yes").status() == 409
+    expect give_stars(ann, :aqua_1, "noise", 5).status() == 409
+    expect answer(ann, question, :aqua_1, "Yes").status() == 409
     expect page_of("aqua").body == page
     expect remark_with(bob, "k21").status() == 201
 
-    expect fit(ann, []).status() == 204 and remark(ann, "aqua", "noise", "Quiet").status() == 201
-    expect fit(ann, ["k1"]).status() == 204 and give_stars(ann, "aqua", "noise", 5).status() == 204
+    expect fit(ann, :aqua_1, []).status() == 204
+      and remark(ann, :aqua_1, "noise", "Quiet").status() == 201
+    expect fit(ann, :aqua_1, ["k1"]).status() == 204
+      and give_stars(ann, :aqua_1, "noise", 5).status() == 204
     expect ann.delete("/remarks/{ids[0]}").status() == 204
     expect remark_with(ann, "k21").status() == 409
     expect ann.delete("/me/ratings/aqua/1/noise").status() == 204
@@ -67,7 +69,7 @@ test "a member who is already over keeps every post, and can do everything but a
     () => {
       _ = fleet_with_panels()
       amy = log_in("amy")
-      expect amy.put("/me/machines/aqua/1", "").status() == 204
+      expect register(amy, :aqua_1).status() == 204
       expect remarks_on("aqua", "noise").int_at("items.size") == 21
 
       expect remark_with(amy, "k21").status() == 201
@@ -82,17 +84,17 @@ test "a member who is already over keeps every post, and can do everything but a
 
 type Form = remark | rating | answer
 
-data Kind { model: Text, build: Int, kits: List<Text> }
+data Kind { machine: Machine, kits: List<Text> }
 
 // These differ from each other in just a model, a build, a kit or an order. The first is as built,
 // and the second is among those that the member starts with.
 const kinds: List<Kind> = [
-  Kind { model: "aqua", build: 1, kits: [] },
-  Kind { model: "aqua", build: 1, kits: ["k1"] },
-  Kind { model: "aqua", build: 2, kits: ["k1"] },
-  Kind { model: "cove", build: 1, kits: ["k1"] },
-  Kind { model: "aqua", build: 1, kits: ["k1", "k2"] },
-  Kind { model: "aqua", build: 1, kits: ["k2", "k1"] },
+  Kind { machine: :aqua_1, kits: [] },
+  Kind { machine: :aqua_1, kits: ["k1"] },
+  Kind { machine: :aqua_2, kits: ["k1"] },
+  Kind { machine: :cove, kits: ["k1"] },
+  Kind { machine: :aqua_1, kits: ["k1", "k2"] },
+  Kind { machine: :aqua_1, kits: ["k2", "k1"] },
 ]
 
 type Pick = Int where 0 <= it <= 5
@@ -101,11 +103,11 @@ type NearLimit = Int where 18 <= it <= 22
 
 // Returns the status, and the path that removes the post if it was accepted.
 fn post(owner: TestClient, asker: TestClient, form: Form, kind: Kind) -> (Int, Text) {
-  Kind { model, build, .. } = kind
+  (machine, model, build) = (kind.machine, kind.machine.model, kind.machine.build)
   reply = match form {
-    :remark => remark(owner, model, "noise", "Quiet", build)
-    :rating => give_stars(owner, model, "noise", 5, build)
-    :answer => answer(owner, ask_about(asker, model, "noise", "Quiet?", build), model, "Yes", build)
+    :remark => remark(owner, machine, "noise", "Quiet")
+    :rating => give_stars(owner, machine, "noise", 5)
+    :answer => answer(owner, ask_about(asker, model, "noise", "Quiet?", build), machine, "Yes")
   }
 
   (
@@ -117,9 +119,9 @@ fn post(owner: TestClient, asker: TestClient, form: Form, kind: Kind) -> (Int, T
   )
 }
 
-fn register(owner: TestClient, kind: Kind) {
-  expect owner.put("/me/machines/{kind.model}/{kind.build}", "").status() == 204
-  expect fit(owner, kind.kits, kind.model, kind.build).status() == 204
+fn set_up(owner: TestClient, kind: Kind) {
+  expect register(owner, kind.machine).status() == 204
+  expect fit(owner, kind.machine, kind.kits).status() == 204
 }
 
 fn play(at_first: Int, steps: [Step]) {
@@ -129,14 +131,14 @@ fn play(at_first: Int, steps: [Step]) {
     () => {
       (sam, amy) = (fleet_with_panels().sam, log_in("amy"))
       var posted = List.filled_by(at_first, at => {
-        ("/remarks/k{at + 1}", Kind { model: "aqua", build: 1, kits: ["k{at + 1}"] })
+        ("/remarks/k{at + 1}", Kind { machine: :aqua_1, kits: ["k{at + 1}"] })
       })
 
       for step in steps {
         match step {
           :post(form, pick) => {
             kind = kinds[pick]
-            register(amy, kind)
+            set_up(amy, kind)
             (status, path) = post(amy, sam, form, kind)
             held = Set.of(posted.map(((_, other)) => other).filter(other => other.kits.size > 0))
             if kind.kits.is_empty() or held.has(kind) or held.size < 20 {
@@ -183,7 +185,7 @@ test "posts that are sent at the same time can't pass the limit together" {
     (rows, by) => save_remarks(edit rows, by, 19),
     () => {
       (sam, amy) = (fleet_with_panels().sam, log_in("amy"))
-      for kind in kinds[2..5] { register(amy, kind) }
+      for kind in kinds[2..5] { set_up(amy, kind) }
       statuses = simulate(
         only: [],
         () => tasks.map_index(3, at => post(amy, sam, Form.all[at], kinds[2 + at]).0),

@@ -1,9 +1,9 @@
 // Where the posts about repaired machines appear. `scenes.fleet` describes the machines and kits.
 import server/scenarios
 import ./scenes {
-  Fleet, Machine, answer, answers_on, ask_about, bearing, fit, fleet, in_inbox, motor_holding,
-  page_of, put_build, put_kit, questions_on, remark, remarks_on, restart, section, washer_with,
-  with_server,
+  Fleet, Machine, answer, answers_on, ask_about, bearing, fit, fleet, give_up, in_inbox,
+  motor_holding, page_of, put_build, put_kit, questions_on, remark, remarks_on, restart, section,
+  washer_with, with_server,
 }
 
 with scenarios
@@ -26,9 +26,9 @@ fn on_each_page(quality: Str) -> List<Text> {
 test "a remark follows the parts that its machine had, whatever its owner does later" {
   with_server(() => {
     ann = fleet().ann
-    _ = remark(ann, "aqua", "noise", "It whines.")
-    _ = fit(ann, ["quiet"])
-    _ = remark(ann, "aqua", "noise", "Silent now.")
+    _ = remark(ann, :aqua_1, "noise", "It whines.")
+    _ = fit(ann, :aqua_1, ["quiet"])
+    _ = remark(ann, :aqua_1, "noise", "Silent now.")
     expect on_each_page("noise") == [
       `Silent now.["quiet"] other, It whines.[]`,
       `Silent now.["quiet"], It whines.[] other`,
@@ -39,7 +39,7 @@ test "a remark follows the parts that its machine had, whatever its owner does l
       == `{"model":"aqua","name":"Name","build":1,"repairs":["quiet"],"borrowed":true,"same_parts":true}`
 
     before = Machine.all.map(page => page_of(page.model, page.build).body)
-    expect fit(ann, []).status() == 204 and ann.delete("/me/machines/aqua/1").status() == 204
+    expect fit(ann, :aqua_1, []).status() == 204 and give_up(ann, :aqua_1).status() == 204
     restart()
     expect Machine.all.map(page => page_of(page.model, page.build).body) == before
   })
@@ -48,8 +48,8 @@ test "a remark follows the parts that its machine had, whatever its owner does l
 test "if nothing determines a quality, a repaired machine is like its own build alone" {
   with_server(() => {
     ann = fleet().ann
-    _ = fit(ann, ["quiet"])
-    _ = remark(ann, "aqua", "looks", "Smart")
+    _ = fit(ann, :aqua_1, ["quiet"])
+    _ = remark(ann, :aqua_1, "looks", "Smart")
     expect on_each_page("looks") == [`Smart["quiet"]`, `Smart["quiet"] other`, "", ""]
   })
 }
@@ -58,9 +58,9 @@ test "an answer stays on the page of the parts that it was about" {
   with_server(() => {
     Fleet { ann, sam, .. } = fleet()
     question = ask_about(sam, "brook", "noise", "Loud?")
-    _ = fit(ann, ["quiet"])
-    expect answer(ann, question, "aqua", "No").status() == 201
-    _ = fit(ann, [])
+    _ = fit(ann, :aqua_1, ["quiet"])
+    expect answer(ann, question, :aqua_1, "No").status() == 201
+    _ = fit(ann, :aqua_1, [])
 
     listed = questions_on("brook", "noise")
     expect listed.json_at("items.0.source.repairs") == "[]"
@@ -72,10 +72,10 @@ test "an answer stays on the page of the parts that it was about" {
 test "kits apply in order" {
   with_server(() => {
     Fleet { ann, bob, .. } = fleet()
-    _ = fit(ann, ["quiet", "old-motor"])
-    _ = fit(bob, ["old-motor", "quiet"])
-    _ = remark(ann, "aqua", "noise", "Ann")
-    _ = remark(bob, "aqua", "noise", "Bob")
+    _ = fit(ann, :aqua_1, ["quiet", "old-motor"])
+    _ = fit(bob, :aqua_1, ["old-motor", "quiet"])
+    _ = remark(ann, :aqua_1, "noise", "Ann")
+    _ = remark(bob, :aqua_1, "noise", "Bob")
     expect marked_remarks(:cove, "noise") == `Ann["quiet","old-motor"]`
     expect marked_remarks(:brook, "noise") == `Bob["old-motor","quiet"]`
   })
@@ -84,8 +84,8 @@ test "kits apply in order" {
 test "earlier posts follow corrections to a kit or a build" {
   with_server(() => {
     Fleet { admin, ann, bob, sam, .. } = fleet()
-    _ = fit(ann, ["quiet"])
-    _ = remark(ann, "aqua", "noise", "Hush")
+    _ = fit(ann, :aqua_1, ["quiet"])
+    _ = remark(ann, :aqua_1, "noise", "Hush")
     (same, other) = (`Hush["quiet"]`, `Hush["quiet"] other`)
 
     _ = put_kit(admin, "quiet", ["aqua", "cove"], ["motor", "bearing"], bearing("C"))
@@ -93,7 +93,7 @@ test "earlier posts follow corrections to a kit or a build" {
 
     _ = put_kit(admin, "quiet", ["cove"], ["motor", "bearing"], bearing("B"))
     expect on_each_page("noise") == [other, same, same, ""]
-    expect fit(bob, ["quiet"]).status() == 409
+    expect fit(bob, :aqua_1, ["quiet"]).status() == 409
 
     // Without its path, Ann's machine is like no build, even for what the kit doesn't touch.
     expect put_build(admin, "aqua", 1, washer_with(motor_holding(`{}`), "DIAL")).status() == 204
@@ -101,7 +101,7 @@ test "earlier posts follow corrections to a kit or a build" {
     _ = ask_about(sam, "aqua", "ease", "Easy?", build: 1)
     expect in_inbox(bob, "text") == ["Easy?"]
     expect in_inbox(ann, "text").is_empty()
-    expect remark(ann, "aqua", "looks", "Hush").status() == 201
+    expect remark(ann, :aqua_1, "looks", "Hush").status() == 201
     expect on_each_page("looks") == [other, other, "", ""]
 
     _ = put_kit(admin, "quiet", [], ["motor"], motor_holding(`{"bearing":` + bearing("B") + "}"))

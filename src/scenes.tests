@@ -58,7 +58,7 @@ pub fn put_on_sale(engineer: TestClient, model: Str, build: Int) -> Reply {
 }
 
 // Records three models, and returns the admin. Aqua shares its motor with Brook. It shares its
-// panel with Creek, whose motor is a later revision.
+// panel with Cove, whose motor is a later revision.
 pub fn record_range() -> TestClient {
   admin = log_in("admin")
   expect admin.put("/qualities/noise", `{"name":"Noise"}`).status() == 200
@@ -66,7 +66,7 @@ pub fn record_range() -> TestClient {
   for (name, motor_revision, panel) in [
     ("Aqua", "A", "DIAL"),
     ("Brook", "A", "TOUCH"),
-    ("Creek", "B", "DIAL"),
+    ("Cove", "B", "DIAL"),
   ] {
     model = name.lower_ascii()
     expect admin.put("/models/{model}", json.object().put("name", name).finish()).status() == 200
@@ -76,13 +76,18 @@ pub fn record_range() -> TestClient {
   admin
 }
 
-// Signs up a member who owns the first build of each of these models.
-pub fn owner_of(name: Str, models: [Str]) -> TestClient {
-  owner = sign_up(name)
-  for model in models {
-    expect owner.put("/me/machines/{model}/1", "").status() == 204
-  }
+pub fn register(member: TestClient, machine: Machine) -> Reply {
+  member.put("/me/machines/{machine.model}/{machine.build}", "")
+}
 
+pub fn give_up(owner: TestClient, machine: Machine) -> Reply {
+  owner.delete("/me/machines/{machine.model}/{machine.build}")
+}
+
+// Signs up a member who owns these machines.
+pub fn owner_of(name: Str, machines: [Machine]) -> TestClient {
+  owner = sign_up(name)
+  for machine in machines { expect register(owner, machine).status() == 204 }
   owner
 }
 
@@ -94,24 +99,22 @@ pub fn revised_range() -> Cast {
   admin = record_range()
   expect post_build(admin, "aqua", 2, washer("B", "DIAL")).status() == 201
   expect put_build(admin, "brook", 1, washer("B", "TOUCH")).status() == 204
-  ann = owner_of("ann", ["aqua", "brook"])
-  expect ann.put("/me/machines/aqua/2", "").status() == 204
-  Cast { admin, ann, bob: owner_of("bob", ["brook"]), sam: sign_up("sam") }
+  ann = owner_of("ann", [:aqua_1, :brook])
+  expect register(ann, :aqua_2).status() == 204
+  Cast { admin, ann, bob: owner_of("bob", [:brook]), sam: sign_up("sam") }
 }
 
-pub fn remark(owner: TestClient, model: Str, quality: Str, text: Str, build: Int = 1) -> Reply {
-  body = json.object().put("model", model).put("build", build).put("quality", quality)
-  owner.post("/remarks", body.put("text", text).finish())
+pub fn remark(owner: TestClient, machine: Machine, quality: Str, text: Str) -> Reply {
+  owner.post("/remarks", naming(machine).put("quality", quality).put("text", text).finish())
 }
 
-pub fn give_stars(
-  owner: TestClient,
-  model: Str,
-  quality: Str,
-  stars: Int,
-  build: Int = 1,
-) -> Reply {
-  owner.put("/me/ratings/{model}/{build}/{quality}", json.object().put("stars", stars).finish())
+fn naming(machine: Machine) -> json.Writer {
+  json.object().put("model", machine.model).put("build", machine.build)
+}
+
+pub fn give_stars(owner: TestClient, machine: Machine, quality: Str, stars: Int) -> Reply {
+  path = "/me/ratings/{machine.model}/{machine.build}/{quality}"
+  owner.put(path, json.object().put("stars", stars).finish())
 }
 
 // Without a build, this asks about the one on sale.
@@ -163,9 +166,8 @@ pub fn column(listing: Reply, field: Str) -> List<Text> {
   List.filled_by(listing.int_at("items.size"), at => listing.text_at("items.{at}.{field}"))
 }
 
-pub fn answer(owner: TestClient, question: Str, model: Str, text: Str, build: Int = 1) -> Reply {
-  body = json.object().put("model", model).put("build", build).put("text", text)
-  owner.post("/questions/{question}/answers", body.finish())
+pub fn answer(owner: TestClient, question: Str, machine: Machine, text: Str) -> Reply {
+  owner.post("/questions/{question}/answers", naming(machine).put("text", text).finish())
 }
 
 // ## Reading a page
@@ -239,8 +241,9 @@ pub fn put_kit(engineer: TestClient, kit: Str, fits: [Text], path: [Text], assem
   engineer.put("/kits/{kit}", kit_json(kit, fits, path, assembly))
 }
 
-pub fn fit(owner: TestClient, kits: [Text], model: Str = "aqua", build: Int = 1) -> Reply {
-  owner.put("/me/machines/{model}/{build}/repairs", json.object().put("kits", copy kits).finish())
+pub fn fit(owner: TestClient, machine: Machine, kits: [Text]) -> Reply {
+  path = "/me/machines/{machine.model}/{machine.build}/repairs"
+  owner.put(path, json.object().put("kits", copy kits).finish())
 }
 
 pub data Fleet {
@@ -273,9 +276,9 @@ pub fn fleet() -> Fleet {
   expect put_kit(admin, "old-motor", ["aqua"], ["motor"], motor_with("A")).status() == 204
   Fleet {
     admin,
-    ann: owner_of("ann", ["aqua"]),
-    bob: owner_of("bob", ["aqua"]),
-    cyd: owner_of("cyd", ["brook"]),
+    ann: owner_of("ann", [:aqua_1]),
+    bob: owner_of("bob", [:aqua_1]),
+    cyd: owner_of("cyd", [:brook]),
     sam: sign_up("sam"),
   }
 }
