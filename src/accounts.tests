@@ -1,9 +1,8 @@
 import tasks
 import server/scenarios { TestClient, anonymous, as_user, start }
 import ./old_data
-import ./scenes {
-  ask_about, put_password, record_range, restart, revised_range, sign_up, with_server,
-}
+import ./fleet { fleet }
+import ./scenes { ask_about, put_password, record_range, restart, sign_up, with_server }
 
 with scenarios
 
@@ -84,7 +83,7 @@ test "nobody joins under a name that has an @" {
 
 test "changing a password needs the old one, and ends every earlier session" {
   with_server(() => {
-    cast = revised_range()
+    cast = fleet()
     sessions = [cast.ann, scenes.log_in("ann")]
     expect put_password(cast.ann, "a wrong guess", "a fresh secret").status() == 403
     expect cast.ann.put("/me/password", `{"new_password":"a fresh secret"}`).status() == 400
@@ -94,7 +93,7 @@ test "changing a password needs the old one, and ends every earlier session" {
     expect reply.status() == 200
     if each(false, true) { restart() }
 
-    expect as_user("ann").with_login(reply).get("/me/machines").int_at("machines.size") == 3
+    expect as_user("ann").with_login(reply).get("/me/machines").int_at("machines.size") == 1
     for session in sessions { expect session.get("/me/machines").status() == 401 }
     expect status_of("/login", "ann", "ann password") == 401
     expect status_of("/login", "ann", "a fresh secret") == 200

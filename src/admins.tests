@@ -1,9 +1,9 @@
 // Whoever runs the server adds an admin, who can shut out the earlier ones.
 import server/scenarios { TestClient, anonymous }
 import ./old_data
+import ./fleet { motor, washer }
 import ./scenes {
-  ask_about, column, log_in, put_build, questions_on, record_range, restart, sign_up, washer,
-  with_server,
+  ask_about, column, log_in, put_build, questions_on, record_range, restart, sign_up, with_server,
 }
 
 with scenarios
@@ -13,7 +13,7 @@ fn restart_with_admin(name: Str) {
 }
 
 fn correct_a_build(member: TestClient) -> Int {
-  put_build(member, "aqua", 1, washer("A", "DIAL")).status()
+  put_build(member, "aqua", 1, washer(motor("A"), "DIAL")).status()
 }
 
 test "a new admin dismisses an earlier one, who keeps their posts and whose engineers stay" {

@@ -1,8 +1,9 @@
 import tasks
 import server/scenarios
+import ./fleet { Machine, motor, washer }
 import ./scenes {
-  Machine, answer, answers_on, ask_about, column, owner_of, post_build, put_build, record_range,
-  section, sign_up, washer, with_server,
+  answer, answers_on, ask_about, column, owner_of, post_build, put_build, record_range, section,
+  sign_up, with_server,
 }
 
 with scenarios
@@ -26,7 +27,7 @@ test "only an owner of an equivalent machine answers, and the answer names that 
 
 test "an owner of the same model can't answer for a build with other parts" {
   with_server(() => {
-    expect post_build(record_range(), "aqua", 2, washer("B", "DIAL")).status() == 201
+    expect post_build(record_range(), "aqua", 2, washer(motor("B"), "DIAL")).status() == 201
     (sam, ann) = (sign_up("sam"), owner_of("ann", [:aqua_1]))
     expect answer(ann, ask_about(sam, "aqua", "noise", "Loud?"), :aqua_1, "No").status() == 403
     expect answer(ann, ask_about(sam, "aqua", "ease", "Easy?"), :aqua_1, "No").status() == 201
@@ -40,11 +41,11 @@ test "a borrowed answer leaves a page once its machine no longer matches" {
     _ = answer(owner_of("ann", [:aqua_1]), id, :aqua_1, "No")
     _ = answer(owner_of("bo", [:brook]), id, :brook, "Yes")
 
-    expect post_build(admin, "aqua", 2, washer("C", "DIAL")).status() == 201
+    expect post_build(admin, "aqua", 2, washer(motor("C"), "DIAL")).status() == 201
     expect column(answers_on("aqua", id), "text") == ["No"]
     expect column(answers_on("aqua", id, build: 1), "text") == ["Yes", "No"]
 
-    expect put_build(admin, "brook", 1, washer("B", "TOUCH")).status() == 204
+    expect put_build(admin, "brook", 1, washer(motor("B"), "TOUCH")).status() == 204
     expect column(answers_on("aqua", id, build: 1), "text") == ["No"]
   })
 }
@@ -57,8 +58,9 @@ test "an answer stays on its own model's page when the sibling asked about stops
     _ = answer(owner_of("bo", [:brook]), id, :brook, "Deafening")
 
     match each("new build", "correction") {
-      "new build" => expect post_build(admin, "brook", 2, washer("C", "TOUCH")).status() == 201
-      else => expect put_build(admin, "aqua", 1, washer("C", "DIAL")).status() == 204
+      "new build" =>
+        expect post_build(admin, "brook", 2, washer(motor("C"), "TOUCH")).status() == 201
+      else => expect put_build(admin, "aqua", 1, washer(motor("C"), "DIAL")).status() == 204
     }
 
     (noise, question) = (section("brook", "noise"), "questions.items.0")

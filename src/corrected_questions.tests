@@ -4,9 +4,10 @@ import server/scenarios { anonymous }
 import ./catalog { BuildId }
 import ./old_data
 import ./posts { Answer, Byline, Post, Question }
+import ./fleet { Fleet, Machine, fleet }
 import ./scenes {
-  Fleet, Machine, answer, answers_on, ask_about, column, correct_question, fleet, in_inbox, log_in,
-  page_of, put_on_sale, questions_on, restart, section, with_server,
+  answer, answers_on, ask_about, column, correct_question, in_inbox, log_in, page_of, put_on_sale,
+  questions_on, restart, section, with_server,
 }
 
 with scenarios
@@ -57,7 +58,7 @@ test "a question that's corrected to another model goes to that one's pages and 
     expect in_inbox(ann, "id") == [] and in_inbox(cyd, "id") == [id]
     expect sections_with(id) == ["aqua 2 noise", "brook 1 noise"]
     expect section("aqua", "noise").json_at("questions.items.0.source")
-      == `{"model":"brook","name":"Name","build":1,"repairs":[],"borrowed":true,"same_parts":true}`
+      == `{"model":"brook","name":"Brook","build":1,"repairs":[],"borrowed":true,"same_parts":true}`
     expect answer(ann, id, :aqua_1, "No").status() == 403
     expect answer(cyd, id, :brook, "No").status() == 201
   })
@@ -223,7 +224,7 @@ test "a question that an earlier release moved after it was answered stays as it
     (noise, question) = (section("cove", "noise"), "questions.items.0")
     expect noise.text_at("{question}.text") == "Is it loud?"
     expect noise.json_at("{question}.source")
-      == `{"model":"brook","name":"Name","build":1,"repairs":[],"borrowed":true,"same_parts":false}`
+      == `{"model":"brook","name":"Brook","build":1,"repairs":[],"borrowed":true,"same_parts":false}`
 
     expect correct_question(pat, id, "cove", "noise", "Is it loud?").status() == 409
     expect correct_question(pat, id, "brook", "noise", "Is it loud?").status() == 200

@@ -1,8 +1,9 @@
 import json
 import server/scenarios { anonymous }
+import ./fleet { Fleet, fleet, motor, washer }
 import ./scenes {
-  Cast, ask_about, chain, column, log_in, owner_of, page_of, post_build, put_build, put_on_sale,
-  record_range, remark, remarks_on, restart, revised_range, row_of, sign_up, washer, with_server,
+  ask_about, chain, column, log_in, owner_of, page_of, post_build, put_build, put_on_sale,
+  record_range, remark, remarks_on, restart, row_of, sign_up, with_server,
 }
 
 with scenarios
@@ -32,10 +33,11 @@ test "a new build is listed, and never replaces an earlier one" {
   with_server(() => {
     admin = record_range()
     first = admin.get("/models/aqua/builds/1").body
-    expect post_build(admin, "aqua", 1, washer("B", "DIAL")).text_at("error") == "build_exists"
-    expect post_build(admin, "aqua", 10, washer("C", "DIAL")).status() == 201
-    expect post_build(admin, "aqua", 2, washer("B", "DIAL")).status() == 201
-    expect post_build(admin, "delta", 1, washer("B", "DIAL")).status() == 404
+    expect post_build(admin, "aqua", 1, washer(motor("B"), "DIAL")).text_at("error")
+      == "build_exists"
+    expect post_build(admin, "aqua", 10, washer(motor("C"), "DIAL")).status() == 201
+    expect post_build(admin, "aqua", 2, washer(motor("B"), "DIAL")).status() == 201
+    expect post_build(admin, "delta", 1, washer(motor("B"), "DIAL")).status() == 404
     expect admin.get("/models/aqua/builds/1").body == first
     expect anonymous().get("/models").json_at("models.0")
       == `{"model":"aqua","name":"Aqua","builds":[1,2,10],"on_sale":10}`
@@ -44,17 +46,17 @@ test "a new build is listed, and never replaces an earlier one" {
 
 test "the build that an engineer names stays on sale until they go back to the highest" {
   with_server(() => {
-    Cast { admin, ann, bob, sam } = revised_range()
+    Fleet { admin, ann, cyd, sam, .. } = fleet()
     eve = sign_up("eve")
     expect admin.put("/engineers/eve", "").status() == 204
-    expect remark(bob, :brook, "noise", "Loud").status() == 201
-    expect post_build(eve, "aqua", 22, washer("C", "DIAL")).int_at("on_sale") == 22
+    expect remark(cyd, :brook, "noise", "Loud").status() == 201
+    expect post_build(eve, "aqua", 22, washer(motor("C"), "DIAL")).int_at("on_sale") == 22
     expect put_on_sale(eve, "aqua", 7).status() == 404
     expect put_on_sale(ann, "aqua", 2).status() == 403
     expect page_of("aqua").int_at("build") == 22
 
     expect put_on_sale(eve, "aqua", 2).status() == 204
-    expect post_build(eve, "aqua", 3, washer("C", "DIAL")).int_at("on_sale") == 2
+    expect post_build(eve, "aqua", 3, washer(motor("C"), "DIAL")).int_at("on_sale") == 2
     expect eve.put("/models/aqua", `{"name":"Aqua Plus"}`).int_at("on_sale") == 2
     expect ann.delete("/models/aqua/on-sale").status() == 403
     restart()
@@ -90,12 +92,12 @@ test "only an engineer reads or corrects a build" {
   with_server(() => {
     (admin, ann) = (record_range(), sign_up("ann"))
     expect ann.get("/models/aqua/builds/1").status() == 403
-    expect put_build(ann, "aqua", 1, washer("C", "DIAL")).status() == 403
-    expect put_build(admin, "aqua", 2, washer("B", "DIAL")).status() == 404
-    expect put_build(admin, "aqua", 1, washer("B", "DIAL")).status() == 204
+    expect put_build(ann, "aqua", 1, washer(motor("C"), "DIAL")).status() == 403
+    expect put_build(admin, "aqua", 2, washer(motor("B"), "DIAL")).status() == 404
+    expect put_build(admin, "aqua", 1, washer(motor("B"), "DIAL")).status() == 204
 
     saved = admin.get("/models/aqua/builds/1")
-    expect saved.text_at("assemblies.motor.revision") == "B"
+    expect saved.text_at("assemblies.motor.contains.bearing.revision") == "B"
     expect admin.put("/models/aqua/builds/1", saved.body).status() == 204
   })
 }

@@ -1,7 +1,8 @@
 import server/scenarios
+import ./fleet { Fleet, fleet, motor, washer }
 import ./scenes {
-  Fleet, answer, ask_about, column, fit, fleet, give_up, in_inbox, owner_of, post_build,
-  post_question, put_build, put_kit, record_range, register, sign_up, washer, with_server,
+  answer, ask_about, column, fit, give_up, in_inbox, owner_of, post_build, post_question, put_build,
+  put_kit, record_range, register, sign_up, with_server,
 }
 
 with scenarios
@@ -40,11 +41,11 @@ test "an inbox follows revisions, corrections and what's still owned" {
   with_server(() => {
     admin = record_range()
     (ann, cy) = (owner_of("ann", [:aqua_1]), owner_of("cy", [:cove]))
-    expect post_build(admin, "aqua", 2, washer("B", "DIAL")).status() == 201
+    expect post_build(admin, "aqua", 2, washer(motor("B"), "DIAL")).status() == 201
     _ = ask_about(sign_up("sam"), "aqua", "noise", "Loud?")
     expect in_inbox(ann, "text").is_empty() and in_inbox(cy, "text") == ["Loud?"]
 
-    expect put_build(admin, "aqua", 2, washer("A", "DIAL")).status() == 204
+    expect put_build(admin, "aqua", 2, washer(motor("A"), "DIAL")).status() == 204
     expect in_inbox(ann, "text") == ["Loud?"] and in_inbox(cy, "text").is_empty()
 
     expect give_up(ann, :aqua_1).status() == 204

@@ -1,7 +1,6 @@
 import server/scenarios { TestClient, anonymous }
-import ./scenes {
-  bearing, chain, fleet, kit_json, put_kit, record_range, restart, row_of, sign_up, with_server,
-}
+import ./fleet { bearing, fleet }
+import ./scenes { chain, kit_json, put_kit, record_range, restart, row_of, sign_up, with_server }
 
 with scenarios
 

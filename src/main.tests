@@ -2,9 +2,10 @@
 import server/access_test { Customer }
 import server/request_search
 import server/scenarios { day, wait }
+import ./fleet { motor, washer }
 import ./scenes {
   answer, ask_about, correct_question, fit, give_stars, log_in, owner_of, post_build, put_build,
-  put_kit, put_on_sale, put_password, record_range, register, remark, sign_up, washer, with_server,
+  put_kit, put_on_sale, put_password, record_range, register, remark, sign_up, with_server,
 }
 
 with scenarios
@@ -23,7 +24,7 @@ fn set_up_customer(name: Str) -> Customer {
 
   (admin, owner, spare) = (log_in("admin"), log_in(name), log_in(name))
   build = admin.get("/models").int_at("models.0.builds.size") + 1
-  nested = `{"drive":{"part":"D","revision":"A","contains":` + washer("A", "DIAL") + "}}"
+  nested = `{"drive":{"part":"D","revision":"A","contains":` + washer(motor("A"), "DIAL") + "}}"
   _ = post_build(admin, "aqua", build, nested)
   _ = put_build(admin, "aqua", build, nested.replace("DIAL", "TOUCH"))
   panel = `{"part":"P","revision":"A","determines":["ease"]}`

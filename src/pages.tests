@@ -1,7 +1,8 @@
 import server/scenarios { anonymous }
+import ./fleet { Machine, motor, washer }
 import ./scenes {
-  Machine, column, owner_of, page_of, post_build, put_build, record_range, remark, remarks_on,
-  section, washer, with_server,
+  column, owner_of, page_of, post_build, put_build, record_range, remark, remarks_on, section,
+  with_server,
 }
 
 with scenarios
@@ -54,7 +55,7 @@ test "a revision in production changes what's borrowed, and loses none of the mo
       _ = remark(owner_of("{machine.model}-owner", [machine]), machine, "noise", machine.model)
     }
 
-    expect post_build(admin, "aqua", 2, washer("B", "DIAL")).status() == 201
+    expect post_build(admin, "aqua", 2, washer(motor("B"), "DIAL")).status() == 201
     expect texts("aqua", "noise") == ["cove", "aqua"]
     expect texts("aqua", "noise", build: 1) == ["brook", "aqua"]
     expect texts("brook", "noise") == ["brook", "aqua"]
@@ -70,7 +71,7 @@ test "a corrected record moves remarks at once" {
     admin = record_range()
     _ = remark(owner_of("ann", [:aqua_1]), :aqua_1, "noise", "Quiet")
     expect texts("brook", "noise") == ["Quiet"]
-    expect put_build(admin, "aqua", 1, washer("B", "DIAL")).status() == 204
+    expect put_build(admin, "aqua", 1, washer(motor("B"), "DIAL")).status() == 204
     expect texts("brook", "noise").is_empty() and texts("cove", "noise") == ["Quiet"]
   })
 }

@@ -3,9 +3,10 @@
 import format
 import json { Json }
 import server/scenarios { Reply, TestClient, anonymous }
+import ./fleet { Machine }
 import ./scenes {
-  Machine, answer, correct_question, fit, give_stars, give_up, post_build, post_question, put_build,
-  put_kit, put_on_sale, record_range, register, remark, restart, sign_up, with_server,
+  answer, correct_question, fit, give_stars, give_up, post_build, post_question, put_build, put_kit,
+  put_on_sale, record_range, register, remark, restart, sign_up, with_server,
 }
 
 table Slot | path: Str {

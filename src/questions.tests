@@ -1,7 +1,8 @@
 import server/scenarios { set_disk_fault }
+import ./fleet { Fleet, fleet, motor, washer }
 import ./scenes {
-  Cast, answer, answers_on, ask_about, column, post_build, post_question, questions_on,
-  record_range, restart, revised_range, section, sign_up, washer, with_server,
+  answer, answers_on, ask_about, column, owner_of, post_build, post_question, questions_on,
+  record_range, restart, section, sign_up, with_server,
 }
 
 with scenarios
@@ -20,7 +21,7 @@ test "a question is on its model's page, and on those that match" {
 
 test "a question is about the build on sale, unless it names a recorded one" {
   with_server(() => {
-    expect post_build(record_range(), "aqua", 2, washer("B", "DIAL")).status() == 201
+    expect post_build(record_range(), "aqua", 2, washer(motor("B"), "DIAL")).status() == 201
     sam = sign_up("sam")
     expect post_question(sam, "aqua", "noise", "Is it loud?", build: 1).int_at("build") == 1
     expect post_question(sam, "aqua", "noise", "Is it loud?").int_at("build") == 2
@@ -52,9 +53,10 @@ fn on_page(model: Str, field: Str, build: Int? = none) -> Text {
 
 test "a withdrawn question keeps its answers on their pages, and loses its asker's name and words" {
   with_server(() => {
-    Cast { ann, bob, sam, .. } = revised_range()
+    Fleet { cyd, sam, .. } = fleet()
+    dee = owner_of("dee", [:aqua_1, :aqua_2, :brook])
     id = ask_about(sam, "aqua", "noise", "Is it loud?")
-    answer_id = answer(bob, id, :brook, "Very.").text_at("id")
+    answer_id = answer(cyd, id, :brook, "Very.").text_at("id")
     pages = ["aqua", "brook"]
     before = pages.map(page => on_page(page, "items"))
     expect sam.delete("/questions/{id}").status() == 204
@@ -68,22 +70,22 @@ test "a withdrawn question keeps its answers on their pages, and loses its asker
 
     expect on_page("aqua", "items", build: 1) == "[]"
     expect answers_on("aqua", id, build: 1).status() == 404
-    expect ann.get("/me/inbox").json_at("items") == "[]"
+    expect dee.get("/me/inbox").json_at("items") == "[]"
     expect sam.get("/me/questions").json_at("items") == "[]"
-    expect answer(ann, id, :brook, "No").status() == 404
-    for member in [sam, bob] { expect member.delete("/questions/{id}").status() == 404 }
+    expect answer(dee, id, :brook, "No").status() == 404
+    for member in [sam, cyd] { expect member.delete("/questions/{id}").status() == 404 }
 
-    expect bob.delete("/answers/{answer_id}").status() == 204
+    expect cyd.delete("/answers/{answer_id}").status() == 204
     for page in pages { expect on_page(page, "items") == "[]" }
   })
 }
 
 test "an asker who leaves takes only their unanswered questions off the pages" {
   with_server(() => {
-    Cast { bob, sam, .. } = revised_range()
+    Fleet { cyd, sam, .. } = fleet()
     id = ask_about(sam, "aqua", "noise", "Is it loud?")
     _ = ask_about(sam, "aqua", "noise", "Does it rattle?")
-    expect answer(bob, id, :brook, "Very.").status() == 201
+    expect answer(cyd, id, :brook, "Very.").status() == 201
 
     // With a slow disk, any work that's left until after the reply isn't done in time.
     set_disk_fault(:slow(200ms))

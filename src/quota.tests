@@ -1,46 +1,47 @@
 // The limit on the text in all of a member's posts together.
 import tasks
 import server/scenarios { Reply, TestClient }
+import ./fleet { Fleet, fleet }
 import ./scenes {
-  Cast, answer, ask_about, column, correct_question, give_stars, post_question, remark, restart,
-  revised_range, with_server,
+  answer, ask_about, column, correct_question, give_stars, post_question, remark, restart,
+  with_server,
 }
 
 with scenarios
 
 // Posts 192,000 bytes, in 12 remarks, and returns their ids.
 fn nearly_fill(owner: TestClient) -> List<Text> {
-  List.filled_by(12, _ => remark(owner, :brook, "noise", "🧺".repeat(4_000)).text_at("id"))
+  List.filled_by(12, _ => remark(owner, :aqua_1, "noise", "🧺".repeat(4_000)).text_at("id"))
 }
 
 test "remarks, questions and answers share 200,000 bytes, and removing one frees its share" {
   with_server(() => {
-    Cast { ann, sam, .. } = revised_range()
+    Fleet { ann, sam, .. } = fleet()
     remarks = nearly_fill(ann)
-    expect remark(ann, :brook, "noise", "🧺".repeat(4_000)).status() == 409
+    expect remark(ann, :aqua_1, "noise", "🧺".repeat(4_000)).status() == 409
     for _ in 0..2 { _ = ask_about(ann, "aqua", "noise", "x".repeat(4_000)) }
 
-    question = ask_about(sam, "aqua", "noise", "Is it loud?")
+    question = ask_about(sam, "cove", "noise", "Is it loud?")
     restart()
-    expect answer(ann, question, :brook, "Y").status() == 409
-    expect give_stars(ann, :brook, "noise", 1).status() == 204
+    expect answer(ann, question, :aqua_1, "Y").status() == 409
+    expect give_stars(ann, :aqua_1, "noise", 1).status() == 204
 
     expect ann.delete("/remarks/{remarks[0]}").status() == 204
-    expect answer(ann, question, :brook, "Y").status() == 201
+    expect answer(ann, question, :aqua_1, "Y").status() == 201
   })
 }
 
 type Kind = remarks | questions | answers
 
-// Ann posts about the Brook. Sam asks what she answers, and Bob answers what she asks.
-fn post(cast: Cast, kind: Kind, text: Str) -> Reply {
+// Ann posts about noise. Sam asks what she answers, and Bob answers what she asks.
+fn post(cast: Fleet, kind: Kind, text: Str) -> Reply {
   match kind {
-    :remarks => remark(cast.ann, :brook, "noise", text)
-    :answers => answer(cast.ann, ask_about(cast.sam, "brook", "noise", "Loud?"), :brook, text)
+    :remarks => remark(cast.ann, :aqua_1, "noise", text)
+    :answers => answer(cast.ann, ask_about(cast.sam, "cove", "noise", "Loud?"), :aqua_1, text)
     :questions => {
-      reply = post_question(cast.ann, "brook", "noise", text)
+      reply = post_question(cast.ann, "cove", "noise", text)
       if reply.status() == 201 {
-        expect answer(cast.bob, reply.text_at("id"), :brook, "Yes").status() == 201
+        expect answer(cast.bob, reply.text_at("id"), :aqua_1, "Yes").status() == 201
       }
 
       reply
@@ -51,7 +52,7 @@ fn post(cast: Cast, kind: Kind, text: Str) -> Reply {
 test "each kind of post counts to the byte, and is freed when it's removed" {
   (first, second) = (each(Kind.all), each(Kind.all))
   with_server(() => {
-    cast = revised_range()
+    cast = fleet()
     _ = nearly_fill(cast.ann)
     rest = "é".repeat(3_999)  // 7,998 bytes
     id = post(cast, first, rest).text_at("id")
@@ -66,7 +67,7 @@ test "each kind of post counts to the byte, and is freed when it's removed" {
 
 test "posts that are sent at the same time can't pass the limit together" {
   with_server(() => {
-    cast = revised_range()
+    cast = fleet()
     _ = nearly_fill(cast.ann)
     statuses = simulate(
       only: [],
@@ -78,7 +79,7 @@ test "posts that are sent at the same time can't pass the limit together" {
 
 test "a corrected question's text takes the old one's place" {
   with_server(() => {
-    Cast { sam, .. } = revised_range()
+    Fleet { sam, .. } = fleet()
     ids = List.filled_by(50, _ => ask_about(sam, "aqua", "noise", "a".repeat(4_000)))
     (id, same_size) = (ids[49], "b".repeat(4_000))
     expect correct_question(sam, id, "aqua", "noise", same_size).status() == 200

@@ -1,8 +1,8 @@
 import tasks
 import server/scenarios { move_clock }
+import ./fleet { Fleet, Machine, fleet, motor, record_catalog, washer }
 import ./scenes {
-  Fleet, Machine, column, fit, fleet, give_stars, owner_of, post_build, record_range, restart,
-  revised_range, section, washer, with_server,
+  column, fit, give_stars, owner_of, post_build, record_range, restart, section, with_server,
 }
 
 with scenarios
@@ -31,7 +31,7 @@ test "high and low ratings are borrowed alike, and their models are named" {
 test "an owner of several machines counts once on each page" {
   with_server(() => {
     admin = record_range()
-    expect post_build(admin, "cove", 2, washer("A", "DIAL")).status() == 201
+    expect post_build(admin, "cove", 2, washer(motor("A"), "DIAL")).status() == 201
     ann = owner_of("ann", [:aqua_1, :brook])
     _ = give_stars(ann, :brook, "noise", 2)
     _ = give_stars(ann, :aqua_1, "noise", 5)
@@ -51,7 +51,8 @@ test "an owner of several machines counts once on each page" {
 
 test "an owner's rating of a page's parts isn't replaced by a later one of other parts" {
   with_server(() => {
-    ann = revised_range().ann
+    _ = record_catalog()
+    ann = owner_of("ann", [:aqua_1, :aqua_2, :brook])
     pages = [Machine.aqua_2, Machine.aqua_1, Machine.brook]
     _ = give_stars(ann, :aqua_2, "noise", 1)
     _ = give_stars(ann, :aqua_1, "noise", 5)
@@ -65,7 +66,8 @@ test "an owner's rating of a page's parts isn't replaced by a later one of other
 
 test "a borrowed rating of the same parts comes before one of the model's other parts" {
   with_server(() => {
-    ann = revised_range().ann
+    _ = record_catalog()
+    ann = owner_of("ann", [:aqua_1, :aqua_2, :brook])
     _ = give_stars(ann, :brook, "noise", 2)
     _ = give_stars(ann, :aqua_1, "noise", 5)
     expect noise("aqua", "average") == "2.00"
@@ -80,7 +82,7 @@ test "a borrowed rating of the same parts comes before one of the model's other 
 
 test "an owner's later rating counts, even if the clock was set back in between" {
   with_server(() => {
-    expect post_build(record_range(), "cove", 2, washer("A", "DIAL")).status() == 201
+    expect post_build(record_range(), "cove", 2, washer(motor("A"), "DIAL")).status() == 201
     ann = owner_of("ann", [:aqua_1, :brook])
     (earlier, later) = each((Machine.aqua_1, Machine.brook), (Machine.brook, Machine.aqua_1))
     expect give_stars(ann, earlier, "noise", 5).status() == 204
@@ -125,7 +127,7 @@ test "a rating needs an owner, a recorded quality and 1 to 5 stars" {
   })
 }
 
-// ## Repaired machines, which `scenes.fleet` describes
+// ## Repaired machines, whose kits fleet.tests describes
 
 // One figure on each page, as its average and its number of owners.
 fn on_each_page(quality: Str, figure: Str = "rating") -> List<Text> {
@@ -163,7 +165,7 @@ test "of two ratings of the same parts, before and after a repair, the later cou
     _ = give_stars(ann, :aqua_1, "ease", 4)
     expect on_each_page("ease") == ["4.00 of 1", "4.00 of 1", "null of 0", "4.00 of 1"]
     expect section("cove", "ease").json_at("rating.sources")
-      == `[{"source":{"model":"aqua","name":"Name","build":1,"repairs":["quiet"],"borrowed":true,"same_parts":true},"owners":1}]`
+      == `[{"source":{"model":"aqua","name":"Aqua","build":1,"repairs":["quiet"],"borrowed":true,"same_parts":true},"owners":1}]`
 
     _ = fit(ann, :aqua_1, [])
     _ = give_stars(ann, :aqua_1, "ease", 3)

@@ -4,9 +4,10 @@ import server/scenarios { TestClient }
 import ./catalog { Code }
 import ./old_data
 import ./posts { Byline, Post }
+import ./fleet { Fleet, Machine, fleet, panel }
 import ./scenes {
-  Fleet, Machine, answer, ask_about, fit, fleet, give_stars, log_in, page_of, put_kit, register,
-  remark, remarks_on, restart, with_server,
+  answer, ask_about, fit, give_stars, log_in, page_of, put_kit, register, remark, remarks_on,
+  restart, with_server,
 }
 
 with scenarios
@@ -15,8 +16,9 @@ with scenarios
 fn fleet_with_panels() -> Fleet {
   cast = fleet()
   for number in 1..=22 {
-    panel = `{"part":"P#","revision":"A","determines":["ease"]}`.replace("#", "{number}")
-    expect put_kit(cast.admin, "k{number}", ["aqua", "cove"], ["panel"], panel).status() == 204
+    expect put_kit(cast.admin, "k{number}", ["aqua", "cove"], ["panel"], panel("P{number}"))
+        .status()
+      == 204
   }
 
   cast

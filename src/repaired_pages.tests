@@ -1,9 +1,9 @@
-// Where the posts about repaired machines appear. `scenes.fleet` describes the machines and kits.
+// Where the posts about repaired machines appear. fleet.tests describes the machines and kits.
 import server/scenarios
+import ./fleet { Fleet, Machine, bearing, fleet, motor, motor_holding, washer }
 import ./scenes {
-  Fleet, Machine, answer, answers_on, ask_about, bearing, fit, fleet, give_up, in_inbox,
-  motor_holding, page_of, put_build, put_kit, questions_on, remark, remarks_on, restart, section,
-  washer_with, with_server,
+  answer, answers_on, ask_about, fit, give_up, in_inbox, page_of, put_build, put_kit, questions_on,
+  remark, remarks_on, restart, section, with_server,
 }
 
 with scenarios
@@ -36,7 +36,7 @@ test "a remark follows the parts that its machine had, whatever its owner does l
       "It whines.[]",
     ]
     expect section("brook", "noise").json_at("remarks.items.0.source")
-      == `{"model":"aqua","name":"Name","build":1,"repairs":["quiet"],"borrowed":true,"same_parts":true}`
+      == `{"model":"aqua","name":"Aqua","build":1,"repairs":["quiet"],"borrowed":true,"same_parts":true}`
 
     before = Machine.all.map(page => page_of(page.model, page.build).body)
     expect fit(ann, :aqua_1, []).status() == 204 and give_up(ann, :aqua_1).status() == 204
@@ -96,7 +96,7 @@ test "earlier posts follow corrections to a kit or a build" {
     expect fit(bob, :aqua_1, ["quiet"]).status() == 409
 
     // Without its path, Ann's machine is like no build, even for what the kit doesn't touch.
-    expect put_build(admin, "aqua", 1, washer_with(motor_holding(`{}`), "DIAL")).status() == 204
+    expect put_build(admin, "aqua", 1, washer(motor_holding(`{}`), "DIAL")).status() == 204
     expect on_each_page("noise") == [other, other, "", ""]
     _ = ask_about(sam, "aqua", "ease", "Easy?", build: 1)
     expect in_inbox(bob, "text") == ["Easy?"]
@@ -104,7 +104,7 @@ test "earlier posts follow corrections to a kit or a build" {
     expect remark(ann, :aqua_1, "looks", "Hush").status() == 201
     expect on_each_page("looks") == [other, other, "", ""]
 
-    _ = put_kit(admin, "quiet", [], ["motor"], motor_holding(`{"bearing":` + bearing("B") + "}"))
+    _ = put_kit(admin, "quiet", [], ["motor"], motor("B"))
     expect on_each_page("noise") == [other, same, same, ""]
     expect in_inbox(ann, "text") == ["Easy?"]
   })

@@ -1,8 +1,6 @@
 import server/scenarios { TestClient }
-import ./scenes {
-  Fleet, answer, ask_about, bearing, fit, fleet, give_up, motor_holding, put_kit, register, remark,
-  restart, with_server,
-}
+import ./fleet { Fleet, bearing, fleet, motor_holding }
+import ./scenes { answer, ask_about, fit, give_up, put_kit, register, remark, restart, with_server }
 
 with scenarios
 

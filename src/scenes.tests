@@ -2,6 +2,7 @@
 // clock.
 import json
 import server/scenarios { Reply, TestClient, anonymous, as_user, kill, start }
+import ./fleet { Machine, motor, washer }
 import ./main
 
 pub const admin_settings: [Str] = ["ADMIN_NAME=admin", "ADMIN_PASSWORD=admin password"]
@@ -26,13 +27,6 @@ pub fn log_in(name: Str) -> TestClient {
 pub fn put_password(member: TestClient, old_password: Str, new_password: Str) -> Reply {
   body = json.object().put("old_password", old_password).put("new_password", new_password)
   member.put("/me/password", body.finish())
-}
-
-// The JSON for a washer's assemblies. Its motor determines noise, and its panel ease of use.
-pub fn washer(motor_revision: Str, panel: Str) -> Text {
-  `{"motor":{"part":"M1","revision":"REVISION","determines":["noise"]},"panel":{"part":"PANEL","revision":"A","determines":["ease"]}}`
-    .replace("REVISION", motor_revision)
-    .replace("PANEL", panel)
 }
 
 pub fn chain(levels: Int) -> Text {
@@ -70,7 +64,7 @@ pub fn record_range() -> TestClient {
   ] {
     model = name.lower_ascii()
     expect admin.put("/models/{model}", json.object().put("name", name).finish()).status() == 200
-    expect post_build(admin, model, 1, washer(motor_revision, panel)).status() == 201
+    expect post_build(admin, model, 1, washer(motor(motor_revision), panel)).status() == 201
   }
 
   admin
@@ -89,19 +83,6 @@ pub fn owner_of(name: Str, machines: [Machine]) -> TestClient {
   owner = sign_up(name)
   for machine in machines { expect register(owner, machine).status() == 204 }
   owner
-}
-
-pub data Cast { admin: TestClient, ann: TestClient, bob: TestClient, sam: TestClient }
-
-// Aqua's build 1 has the old motor, and its build 2 and Brook have the revised one. Ann owns all
-// three, Bob owns the Brook, and Sam owns nothing.
-pub fn revised_range() -> Cast {
-  admin = record_range()
-  expect post_build(admin, "aqua", 2, washer("B", "DIAL")).status() == 201
-  expect put_build(admin, "brook", 1, washer("B", "TOUCH")).status() == 204
-  ann = owner_of("ann", [:aqua_1, :brook])
-  expect register(ann, :aqua_2).status() == 204
-  Cast { admin, ann, bob: owner_of("bob", [:brook]), sam: sign_up("sam") }
 }
 
 pub fn remark(owner: TestClient, machine: Machine, quality: Str, text: Str) -> Reply {
@@ -206,32 +187,6 @@ pub fn answers_on(model: Str, question: Str, build: Int? = none) -> Reply {
 
 // ## Repairs
 
-// The fleet's builds, each of which has a page.
-pub table Machine | model: Str | build: Int | bearing: Str | panel: Str {
-  aqua_1          | "aqua"     | 1          | "A"          | "DIAL"
-  aqua_2          | "aqua"     | 2          | "B"          | "DIAL"
-  brook           | "brook"    | 1          | "B"          | "TOUCH"
-  cove            | "cove"     | 1          | "A"          | "DIAL"
-}
-
-pub fn bearing(revision: Str) -> Text {
-  json.object().put("part", "6204").put("revision", revision).finish()
-}
-
-// A motor that determines noise. `contains` is the JSON for what's inside it.
-pub fn motor_holding(contains: Str) -> Text {
-  `{"part":"M1","revision":"A","determines":["noise"],"contains":` + contains + "}"
-}
-
-fn motor_with(bearing_revision: Str) -> Text {
-  motor_holding(json.object().raw("bearing", bearing(bearing_revision)).finish())
-}
-
-pub fn washer_with(motor: Str, panel: Str) -> Text {
-  fields = json.object().put("part", panel).put("revision", "A").raw("determines", `["ease"]`)
-  json.object().raw("motor", motor).object("panel", fields).finish()
-}
-
 pub fn kit_json(kit: Str, fits: [Text], path: [Text], assembly: Str) -> Text {
   fields = json.object().put("name", "The {kit} kit").put("fits", copy fits).put("path", copy path)
   fields.raw("assembly", assembly).finish()
@@ -244,41 +199,4 @@ pub fn put_kit(engineer: TestClient, kit: Str, fits: [Text], path: [Text], assem
 pub fn fit(owner: TestClient, machine: Machine, kits: [Text]) -> Reply {
   path = "/me/machines/{machine.model}/{machine.build}/repairs"
   owner.put(path, json.object().put("kits", copy kits).finish())
-}
-
-pub data Fleet {
-  admin: TestClient,
-  ann: TestClient,
-  bob: TestClient,
-  cyd: TestClient,
-  sam: TestClient,
-}
-
-// Aqua 1 and the Cove have bearing A, and Aqua 2 and the Brook have B. Only the Brook's panel
-// differs, and nothing determines looks. The kit `quiet` has bearing B, and `old-motor` is Aqua 1's
-// whole motor. Ann and Bob each own an Aqua 1, Cyd owns the Brook, and Sam owns nothing.
-pub fn fleet() -> Fleet {
-  admin = log_in("admin")
-  for path in [
-    "qualities/ease", "qualities/looks", "qualities/noise", "models/aqua", "models/brook",
-    "models/cove",
-  ] {
-    expect admin.put("/{path}", `{"name":"Name"}`).status() == 200
-  }
-
-  for machine in Machine.all {
-    assemblies = washer_with(motor_with(machine.bearing), machine.panel)
-    expect post_build(admin, machine.model, machine.build, assemblies).status() == 201
-  }
-
-  expect put_kit(admin, "quiet", ["aqua", "cove"], ["motor", "bearing"], bearing("B")).status()
-    == 204
-  expect put_kit(admin, "old-motor", ["aqua"], ["motor"], motor_with("A")).status() == 204
-  Fleet {
-    admin,
-    ann: owner_of("ann", [:aqua_1]),
-    bob: owner_of("bob", [:aqua_1]),
-    cyd: owner_of("cyd", [:brook]),
-    sam: sign_up("sam"),
-  }
 }
