@@ -1,8 +1,8 @@
 import tasks
 import server/scenarios { TestClient, anonymous, as_user, start }
 import ./old_data
-import ./fleet { fleet }
-import ./scenes { ask_about, put_password, record_range, restart, sign_up, with_server }
+import ./fleet { fleet, record_catalog }
+import ./scenes { ask_about, put_password, restart, sign_up, with_server }
 
 with scenarios
 
@@ -27,7 +27,7 @@ test "a member who joined under an email address before that was refused works a
     "eve@example.com",
     (_, _) => {},
     () => {
-      (admin, eve) = (record_range(), scenes.log_in("eve@example.com"))
+      (admin, eve) = (record_catalog(), scenes.log_in("eve@example.com"))
       _ = ask_about(eve, "aqua", "noise", "Is it loud?")
       expect admin.put("/engineers/eve@example.com", "").status() == 204
       expect record_quality(eve) == 200
@@ -125,7 +125,7 @@ test "a new password that joining would refuse changes nothing" {
 test "a new password may have any character that joining allows" {
   with_server(() => {
     password = "ann-the-owner\u{0}"
-    expect status_of("/join", "bo", password) == 200
+    expect status_of("/join", "bob", password) == 200
     expect put_password(sign_up("ann-the-owner"), "ann-the-owner password", password).status()
       == 200
     expect status_of("/login", "ann-the-owner", password) == 200

@@ -1,9 +1,9 @@
 // Whoever runs the server adds an admin, who can shut out the earlier ones.
 import server/scenarios { TestClient, anonymous }
 import ./old_data
-import ./fleet { motor, washer }
+import ./fleet { motor, record_catalog, washer }
 import ./scenes {
-  ask_about, column, log_in, put_build, questions_on, record_range, restart, sign_up, with_server,
+  ask_about, column, log_in, put_build, questions_on, restart, sign_up, with_server,
 }
 
 with scenarios
@@ -18,7 +18,7 @@ fn correct_a_build(member: TestClient) -> Int {
 
 test "a new admin dismisses an earlier one, who keeps their posts and whose engineers stay" {
   with_server(() => {
-    (admin, eve) = (record_range(), sign_up("eve"))
+    (admin, eve) = (record_catalog(), sign_up("eve"))
     expect admin.put("/engineers/eve", "").status() == 204
     _ = ask_about(admin, "aqua", "noise", "Is it loud?")
 
@@ -42,7 +42,7 @@ test "admins who are added to an earlier release's data rank in that order, abov
     "sam",
     (_, _) => {},
     () => {
-      admin = record_range()
+      admin = record_catalog()
       expect admin.delete("/engineers/root").status() == 403
       for name in ["boss", "chief", "boss"] { restart_with_admin(name) }
 
@@ -134,7 +134,7 @@ fn Staff.take_rights(edit self, name: Name) {
 
 fn play_all(events: [Event]) {
   with_server(() => {
-    var staff = Staff { sessions: Map.of_pairs([(Name.admin, record_range())]) }
+    var staff = Staff { sessions: Map.of_pairs([(Name.admin, record_catalog())]) }
     for event in events {
       staff.play(event)
       for name, session in staff.sessions {

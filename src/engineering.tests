@@ -1,9 +1,9 @@
 import json
 import server/scenarios { anonymous }
-import ./fleet { Fleet, fleet, motor, washer }
+import ./fleet { Fleet, fleet, motor, record_catalog, washer }
 import ./scenes {
-  ask_about, chain, column, log_in, owner_of, page_of, post_build, put_build, put_on_sale,
-  record_range, remark, remarks_on, restart, row_of, sign_up, with_server,
+  ask_about, chain, column, log_in, owner_of, page_of, post_build, put_build, put_on_sale, remark,
+  remarks_on, restart, row_of, sign_up, with_server,
 }
 
 with scenarios
@@ -31,16 +31,16 @@ test "a quality needs an engineer, a code and a name" {
 
 test "a new build is listed, and never replaces an earlier one" {
   with_server(() => {
-    admin = record_range()
+    admin = record_catalog()
     first = admin.get("/models/aqua/builds/1").body
     expect post_build(admin, "aqua", 1, washer(motor("B"), "DIAL")).text_at("error")
       == "build_exists"
     expect post_build(admin, "aqua", 10, washer(motor("C"), "DIAL")).status() == 201
-    expect post_build(admin, "aqua", 2, washer(motor("B"), "DIAL")).status() == 201
+    expect post_build(admin, "aqua", 3, washer(motor("B"), "DIAL")).status() == 201
     expect post_build(admin, "delta", 1, washer(motor("B"), "DIAL")).status() == 404
     expect admin.get("/models/aqua/builds/1").body == first
     expect anonymous().get("/models").json_at("models.0")
-      == `{"model":"aqua","name":"Aqua","builds":[1,2,10],"on_sale":10}`
+      == `{"model":"aqua","name":"Aqua","builds":[1,2,3,10],"on_sale":10}`
   })
 }
 
@@ -77,7 +77,7 @@ test "the build that an engineer names stays on sale until they go back to the h
 
 test "a model without a build has none on sale, and an unknown one gets 404" {
   with_server(() => {
-    admin = record_range()
+    admin = record_catalog()
     expect put_on_sale(admin, "delta", 1).status() == 404
     expect admin.delete("/models/delta/on-sale").status() == 404
 
@@ -90,10 +90,10 @@ test "a model without a build has none on sale, and an unknown one gets 404" {
 
 test "only an engineer reads or corrects a build" {
   with_server(() => {
-    (admin, ann) = (record_range(), sign_up("ann"))
+    (admin, ann) = (record_catalog(), sign_up("ann"))
     expect ann.get("/models/aqua/builds/1").status() == 403
     expect put_build(ann, "aqua", 1, washer(motor("C"), "DIAL")).status() == 403
-    expect put_build(admin, "aqua", 2, washer(motor("B"), "DIAL")).status() == 404
+    expect put_build(admin, "aqua", 3, washer(motor("B"), "DIAL")).status() == 404
     expect put_build(admin, "aqua", 1, washer(motor("B"), "DIAL")).status() == 204
 
     saved = admin.get("/models/aqua/builds/1")
@@ -104,7 +104,7 @@ test "only an engineer reads or corrects a build" {
 
 test "only a serving engineer corrects a nested assembly, and pages follow the correction" {
   with_server(() => {
-    (admin, ann) = (record_range(), owner_of("ann", [:aqua_1]))
+    (admin, ann) = (record_catalog(), owner_of("ann", [:aqua_1]))
     (eve, dismissed) = (sign_up("eve"), sign_up("dee"))
     for name in ["eve", "dee"] { expect admin.put("/engineers/{name}", "").status() == 204 }
 
@@ -132,34 +132,34 @@ test "only a serving engineer corrects a nested assembly, and pages follow the c
 
 test "a misspelled quality or field is refused, however deep it is" {
   with_server(() => {
-    admin = record_range()
+    admin = record_catalog()
     nested = `{"drive":{"part":"D","revision":"A","contains":{"motor":{"part":"M","revision":"A","determines":["noise"]}}}}`
-    expect post_build(admin, "aqua", 2, nested.replace("noise", "nosie")).text_at("error")
+    expect post_build(admin, "aqua", 3, nested.replace("noise", "nosie")).text_at("error")
       == "unknown_quality"
     expect put_build(admin, "aqua", 1, nested.replace("noise", "nosie")).status() == 400
-    expect post_build(admin, "aqua", 2, nested.replace("determines", "determine")).status() == 400
-    expect post_build(admin, "aqua", 2, nested).status() == 201
+    expect post_build(admin, "aqua", 3, nested.replace("determines", "determine")).status() == 400
+    expect post_build(admin, "aqua", 3, nested).status() == 201
   })
 }
 
 test "a build has at most 16 levels and 1,000 assemblies" {
   with_server(() => {
-    admin = record_range()
-    expect post_build(admin, "aqua", 2, chain(17)).text_at("error") == "too_deep"
-    expect post_build(admin, "aqua", 2, chain(5_000)).status() == 400
-    expect post_build(admin, "aqua", 2, row_of(1_001)).text_at("error") == "too_many_assemblies"
-    expect post_build(admin, "aqua", 2, chain(16)).status() == 201
-    expect post_build(admin, "aqua", 3, row_of(1_000)).status() == 201
+    admin = record_catalog()
+    expect post_build(admin, "aqua", 3, chain(17)).text_at("error") == "too_deep"
+    expect post_build(admin, "aqua", 3, chain(5_000)).status() == 400
+    expect post_build(admin, "aqua", 3, row_of(1_001)).text_at("error") == "too_many_assemblies"
+    expect post_build(admin, "aqua", 3, chain(16)).status() == 201
+    expect post_build(admin, "aqua", 4, row_of(1_000)).status() == 201
 
     restart()
-    expect admin.get("/models/aqua/builds/2").body.count(`"part"`) == 16
-    expect admin.get("/models/aqua/builds/3").body.count(`"part"`) == 1_000
+    expect admin.get("/models/aqua/builds/3").body.count(`"part"`) == 16
+    expect admin.get("/models/aqua/builds/4").body.count(`"part"`) == 1_000
   })
 }
 
 test "a record that fits in a request is refused if it wouldn't once it's read back" {
   with_server(() => {
-    admin = record_range()
+    admin = record_catalog()
     codes = List.filled_by(15, at => "{at}".pad_start(64, 'q'))
     for code in codes {
       expect admin.put("/qualities/{code}", `{"name":"Quality"}`).status() == 200
@@ -224,15 +224,15 @@ fn padded_record(branches: [Branch], padding: Int, is_terse: Bool) -> Text {
 
 fn check_round_trip(branches: [Branch], excess: Int, is_new: Bool) {
   with_server(() => {
-    admin = record_range()
+    admin = record_catalog()
     expect admin.put("/qualities/{longest_code}", `{"name":"Quality"}`).status() == 200
-    path = "/models/aqua/builds/{if is_new { 2 } else { 1 }}"
+    path = "/models/aqua/builds/{if is_new { 3 } else { 1 }}"
     before = admin.get(path).body
 
     padding = mebibyte + excess - `{"assemblies":}`.size - padded_record(branches, 0, false).size
     sent = padded_record(branches, padding, true)
     reply = if is_new {
-      post_build(admin, "aqua", 2, sent)
+      post_build(admin, "aqua", 3, sent)
     } else {
       put_build(admin, "aqua", 1, sent)
     }

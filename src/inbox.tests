@@ -1,22 +1,22 @@
 import server/scenarios
-import ./fleet { Fleet, fleet, motor, washer }
+import ./fleet { Fleet, fleet, motor, record_catalog, washer }
 import ./scenes {
   answer, ask_about, column, fit, give_up, in_inbox, owner_of, post_build, post_question, put_build,
-  put_kit, record_range, register, sign_up, with_server,
+  put_kit, register, sign_up, with_server,
 }
 
 with scenarios
 
 test "a question goes to the owners of every model that's equivalent in that respect" {
   with_server(() => {
-    _ = record_range()
+    _ = record_catalog()
     sam = sign_up("sam")
     _ = ask_about(sam, "aqua", "noise", "Loud?")
     _ = ask_about(sam, "aqua", "ease", "Easy?")
 
-    expect in_inbox(owner_of("ann", [:aqua_1]), "text") == ["Easy?", "Loud?"]
-    expect in_inbox(owner_of("bo", [:brook]), "text") == ["Loud?"]
-    expect in_inbox(owner_of("cy", [:cove]), "text") == ["Easy?"]
+    expect in_inbox(owner_of("ann", [:aqua_2]), "text") == ["Easy?", "Loud?"]
+    expect in_inbox(owner_of("bob", [:brook]), "text") == ["Loud?"]
+    expect in_inbox(owner_of("cyd", [:cove]), "text") == ["Easy?"]
     expect in_inbox(sign_up("di"), "text").is_empty()
 
     inbox = owner_of("ed", [:brook, :cove]).get("/me/inbox")
@@ -27,8 +27,8 @@ test "a question goes to the owners of every model that's equivalent in that res
 
 test "an inbox leaves out what its owner asked or answered, and has a question once" {
   with_server(() => {
-    _ = record_range()
-    ann = owner_of("ann", [:aqua_1, :brook])
+    _ = record_catalog()
+    ann = owner_of("ann", [:aqua_2, :brook])
     _ = ask_about(ann, "aqua", "noise", "Is yours loud too?")
     id = ask_about(sign_up("sam"), "brook", "noise", "Loud?")
     expect in_inbox(ann, "answer_from.model") == ["brook"]
@@ -39,16 +39,16 @@ test "an inbox leaves out what its owner asked or answered, and has a question o
 
 test "an inbox follows revisions, corrections and what's still owned" {
   with_server(() => {
-    admin = record_range()
-    (ann, cy) = (owner_of("ann", [:aqua_1]), owner_of("cy", [:cove]))
-    expect post_build(admin, "aqua", 2, washer(motor("B"), "DIAL")).status() == 201
+    admin = record_catalog()
+    (ann, cyd) = (owner_of("ann", [:aqua_2]), owner_of("cyd", [:cove]))
+    expect post_build(admin, "aqua", 3, washer(motor("A"), "DIAL")).status() == 201
     _ = ask_about(sign_up("sam"), "aqua", "noise", "Loud?")
-    expect in_inbox(ann, "text").is_empty() and in_inbox(cy, "text") == ["Loud?"]
+    expect in_inbox(ann, "text").is_empty() and in_inbox(cyd, "text") == ["Loud?"]
 
-    expect put_build(admin, "aqua", 2, washer(motor("A"), "DIAL")).status() == 204
-    expect in_inbox(ann, "text") == ["Loud?"] and in_inbox(cy, "text").is_empty()
+    expect put_build(admin, "aqua", 3, washer(motor("B"), "DIAL")).status() == 204
+    expect in_inbox(ann, "text") == ["Loud?"] and in_inbox(cyd, "text").is_empty()
 
-    expect give_up(ann, :aqua_1).status() == 204
+    expect give_up(ann, :aqua_2).status() == 204
     expect in_inbox(ann, "text").is_empty()
   })
 }

@@ -1,6 +1,6 @@
 import server/scenarios { TestClient, anonymous }
-import ./fleet { bearing, fleet }
-import ./scenes { chain, kit_json, put_kit, record_range, restart, row_of, sign_up, with_server }
+import ./fleet { bearing, fleet, record_catalog }
+import ./scenes { chain, kit_json, put_kit, restart, row_of, sign_up, with_server }
 
 with scenarios
 
@@ -13,7 +13,7 @@ fn error_for(engineer: TestClient, levels: Int, contains: Str) -> Text {
 
 test "a kit is recorded, corrected and kept through a crash" {
   with_server(() => {
-    (admin, eve) = (record_range(), sign_up("eve"))
+    (admin, eve) = (record_catalog(), sign_up("eve"))
     expect admin.put("/engineers/eve", "").status() == 204
     expect eve.get("/kits/quiet").status() == 404
     expect put_kit(admin, "quiet", ["aqua"], ["motor"], bearing("A")).status() == 204
@@ -42,7 +42,7 @@ test "anyone lists the kits, and only engineers record one or see its parts" {
 
 test "a kit needs a code, a name, recorded models and qualities, and a path" {
   with_server(() => {
-    admin = record_range()
+    admin = record_catalog()
     assembly = `{"part":"P","revision":"A","determines":["noise"]}`
     record = kit_json("quiet", ["aqua"], ["motor"], assembly)
     expect admin.put("/kits/Quiet", record).status() == 404
@@ -65,7 +65,7 @@ test "a kit needs a code, a name, recorded models and qualities, and a path" {
 
 test "a kit has at most 1,000 assemblies, and reaches at most 16 levels from the machine's top" {
   with_server(() => {
-    admin = record_range()
+    admin = record_catalog()
     for levels in [1, 2, 16] {
       expect error_for(admin, levels, chain(16 - levels)) == ""
       expect error_for(admin, levels, chain(17 - levels)) == "400 too_deep"
@@ -79,7 +79,7 @@ test "a kit has at most 1,000 assemblies, and reaches at most 16 levels from the
 
 test "a kit's record may read back at exactly 1 MiB" {
   with_server(() => {
-    admin = record_range()
+    admin = record_catalog()
     marks = List.filled(131_050, `"noise"`).join(",")
     terse = `{"part":"P","revision":"A","determines":[` + marks + "]}"
     expect put_kit(admin, "kit", ["aqua"], ["motor"], terse).status() == 204
@@ -98,7 +98,7 @@ test "a kit's record may read back at exactly 1 MiB" {
 
 test "there can be 200 kits, which can still be corrected" {
   with_server(() => {
-    admin = record_range()
+    admin = record_catalog()
     for number in 1..=201 {
       expect put_kit(admin, "k{number}", [], ["motor"], bearing("A")).status()
         == if number <= 200 { 204 } else { 409 }

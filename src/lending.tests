@@ -9,13 +9,13 @@ fn add(edit state: State, model: Code, build: BuildNumber, motor_revision: Marki
   state.builds.put(BuildId { model, build }, Build { assemblies: Frozen.of(assemblies) })
 }
 
-// Aqua's motor was revised in its second build. Brook has the old one, and Creek the new one.
+// Aqua's motor was revised in its second build. Cove has the old one, and Brook the new one.
 fn listed(model: Code, build: BuildNumber, quality: Code) -> List<Source> {
   var state = State {}
   add(edit state, "aqua", 1, "A")
   add(edit state, "aqua", 2, "B")
-  add(edit state, "brook", 1, "A")
-  add(edit state, "creek", 1, "B")
+  add(edit state, "cove", 1, "A")
+  add(edit state, "brook", 1, "B")
   Scope(state, BuildId { model, build }, quality).sources.values()
 }
 
@@ -38,8 +38,8 @@ test "a page draws on all its model's builds, and on the siblings that match its
       same_parts: true,
     },
     Source {
-      model: "creek",
-      name: "The creek",
+      model: "brook",
+      name: "The brook",
       build: 1,
       repairs: [],
       borrowed: true,
@@ -49,7 +49,7 @@ test "a page draws on all its model's builds, and on the siblings that match its
 }
 
 test "a sibling lends only the build that matches" {
-  expect listed("brook", 1, "noise") == [
+  expect listed("cove", 1, "noise") == [
     Source {
       model: "aqua",
       name: "The aqua",
@@ -59,8 +59,8 @@ test "a sibling lends only the build that matches" {
       same_parts: true,
     },
     Source {
-      model: "brook",
-      name: "The brook",
+      model: "cove",
+      name: "The cove",
       build: 1,
       repairs: [],
       borrowed: false,
@@ -70,10 +70,10 @@ test "a sibling lends only the build that matches" {
 }
 
 test "a quality that nothing determines has only the model's own posts" {
-  expect listed("brook", 1, "ease") == [
+  expect listed("cove", 1, "ease") == [
     Source {
-      model: "brook",
-      name: "The brook",
+      model: "cove",
+      name: "The cove",
       build: 1,
       repairs: [],
       borrowed: false,

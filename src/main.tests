@@ -2,17 +2,17 @@
 import server/access_test { Customer }
 import server/request_search
 import server/scenarios { day, wait }
-import ./fleet { motor, washer }
+import ./fleet { motor, panel, record_catalog, washer }
 import ./scenes {
   answer, ask_about, correct_question, fit, give_stars, log_in, owner_of, post_build, put_build,
-  put_kit, put_on_sale, put_password, record_range, register, remark, sign_up, with_server,
+  put_kit, put_on_sale, put_password, register, remark, sign_up, with_server,
 }
 
 with scenarios
 
-fn with_range(scene: fn()) {
+fn with_catalog(scene: fn()) {
   with_server(() => {
-    _ = record_range()
+    _ = record_catalog()
     scene()
   })
 }
@@ -27,8 +27,7 @@ fn set_up_customer(name: Str) -> Customer {
   nested = `{"drive":{"part":"D","revision":"A","contains":` + washer(motor("A"), "DIAL") + "}}"
   _ = post_build(admin, "aqua", build, nested)
   _ = put_build(admin, "aqua", build, nested.replace("DIAL", "TOUCH"))
-  panel = `{"part":"P","revision":"A","determines":["ease"]}`
-  for kit in ["panel", "{name}-panel"] { _ = put_kit(admin, kit, ["aqua"], ["panel"], panel) }
+  for kit in ["panel", "{name}-panel"] { _ = put_kit(admin, kit, ["aqua"], ["panel"], panel("P")) }
   _ = put_on_sale(admin, "aqua", 1)
   _ = admin.delete("/models/aqua/on-sale")
   _ = admin.put("/engineers/{name}", "")
@@ -38,8 +37,8 @@ fn set_up_customer(name: Str) -> Customer {
   _ = give_stars(owner, :aqua_1, "noise", 4)
   _ = fit(owner, :aqua_1, ["panel", "{name}-panel"])
   _ = give_stars(owner, :aqua_1, "noise", 5)
-  question = ask_about(owner, "brook", "noise", "{name} wonders if it hums")
-  _ = correct_question(owner, question, "brook", "noise", "{name} wonders if it drones", build: 1)
+  question = ask_about(owner, "cove", "noise", "{name} wonders if it hums")
+  _ = correct_question(owner, question, "cove", "noise", "{name} wonders if it drones", build: 1)
   _ = answer(owner, question, :aqua_1, "{name} says it doesn't")
 
   // A leaver has to have used a record, or there's nothing for them to try once they've gone.
@@ -69,7 +68,7 @@ fn set_up_customer(name: Str) -> Customer {
 // request.
 test "each route keeps members apart" {
   set_time_limit(5m)
-  access_test.run(with_range, set_up_customer, [
+  access_test.run(with_catalog, set_up_customer, [
     :shared("/qualities"),
     :shared("GET /models/*"),
     :shared("GET /kits"),
@@ -80,7 +79,7 @@ test "each route keeps members apart" {
 
 test "no sequence of requests breaks a rule" (seed: request_search.Seed) {
   set_time_limit(5m)
-  request_search.run(with_range, seed, set_up_customer)
+  request_search.run(with_catalog, seed, set_up_customer)
 }
 
 test "an old session needs the password to delete the account" {

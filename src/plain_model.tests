@@ -3,10 +3,10 @@
 import format
 import json { Json }
 import server/scenarios { Reply, TestClient, anonymous }
-import ./fleet { Machine }
+import ./fleet { Machine, record_catalog }
 import ./scenes {
-  answer, correct_question, fit, give_stars, give_up, post_build, post_question, put_build, put_kit,
-  put_on_sale, record_range, register, remark, restart, sign_up, with_server,
+  answer, correct_question, fit, give_stars, give_up, post_question, put_build, put_kit,
+  put_on_sale, register, remark, restart, sign_up, with_server,
 }
 
 table Slot | path: Str {
@@ -16,8 +16,8 @@ table Slot | path: Str {
   panel    | "panel/"
 }
 
-type Member = ann | bo | cy | di | ed  // more than a page shows of one question's answers
-type Quality = ease | noise            // in a page's order
+type Member = ann | bob | cyd | di | ed  // more than a page shows of one question's answers
+type Quality = ease | noise
 type Stars = Int where 1 <= it <= 5
 
 // Machines differ from a common design in a few ways, so that they often match.
@@ -510,10 +510,11 @@ fn World.check_page(self, page: Machine) {
   query = if @is_on_sale(page) { "limit=4" } else { "limit=4&build={page.build}" }
   shown = json.decode<Page>(reader.get("{path}?{query}").body)
   expect (shown.model, shown.name, shown.build) == (page.model, @names[page.model], page.build)
-  expect shown.qualities.map(section => section.quality) == ["ease", "noise"]
+  expect shown.qualities.map(section => section.quality) == ["ease", "looks", "noise"]
 
   for quality in Quality.all {
-    section = shown.qualities[Int(quality)]
+    section = shown.qualities.first_where(listed => listed.quality == quality.name)
+      else panic("a page has every quality")
     expect section.rating == @rating(@ratings, page, quality)
 
     alike =
@@ -593,9 +594,8 @@ fn World.check_inbox(self, client: TestClient, member: Member) {
 
 fn compare(designs: [Tweaks; 4], kits: [KitDesign; 3], actions: [Action]) {
   with_server(() => {
-    admin = record_range()
+    admin = record_catalog()
     var clients = Member.all.map(member => sign_up(member.name))
-    expect post_build(admin, "aqua", 2, `{}`).status() == 201
 
     var world = World {}
     for machine in Machine.all {
@@ -660,7 +660,7 @@ test "rounds of repairs, reviews and corrections agree with the plain model" wit
     :repair_all([:first, :second]),
     :correct(:brook, [:toggle_mark(:motor, :noise)]),
     :unrate(0),
-    :leave(:bo),
+    :leave(:bob),
   ]
   compare([[], [:revise(:bearing)], [:revise(:bearing)], []], revised_kits(), actions)
 }
@@ -713,6 +713,6 @@ test "long lists agree with the plain model" with scenarios {
     :remove(:questions, 3),
     :remove(:answers, 0),
     :unrate(0),
-    :leave(:bo),
+    :leave(:bob),
   ])
 }

@@ -1,5 +1,5 @@
 // Each scene is played with and without a secret, and no outsider may be sent anything different.
-// Every word in a scene is tried in every input, so these keep to a very small catalog.
+// Every word in a scene is tried in every input, so these keep to a very small part of the fleet.
 import server/scenarios { TestClient, anonymous }
 import server/two_worlds
 import ./scenes {
@@ -37,39 +37,39 @@ fn record(models: [Str]) -> TestClient {
 test "nobody else can tell which machines a member has registered" {
   set_time_limit(5m)
   two_worlds.run(with_server, worlds => {
-    (admin, ann, bo) = (record(["aqua"]), sign_up("ann"), sign_up("bo"))
-    _ = ask_about(bo, "aqua", "noise", "Loud?")
+    (admin, ann, bob) = (record(["aqua"]), sign_up("ann"), sign_up("bob"))
+    _ = ask_about(bob, "aqua", "noise", "Loud?")
     _ = worlds.secretly(
       owner: ann,
-      outsiders: [bo, admin, anonymous()],
+      outsiders: [bob, admin, anonymous()],
       () => register(ann, :aqua_1),
     )
-    try_to_record_a_kit([bo, admin])
+    try_to_record_a_kit([bob, admin])
   })
 }
 
 test "nobody else can tell who gave a rating" {
   set_time_limit(5m)
   two_worlds.run(with_server, worlds => {
-    (admin, bo) = (record(["aqua"]), sign_up("bo"))
-    (ann, cy) = (owner_of("ann", [:aqua_1]), owner_of("cy", [:aqua_1]))
+    (admin, bob) = (record(["aqua"]), sign_up("bob"))
+    (ann, cyd) = (owner_of("ann", [:aqua_1]), owner_of("cyd", [:aqua_1]))
     _ = remark(ann, :aqua_1, "noise", "Loud")
     _ = worlds.secretly_either(
       owner: ann,
-      outsiders: [bo, admin, anonymous()],
+      outsiders: [bob, admin, anonymous()],
       () => give_stars(ann, :aqua_1, "noise", 1),
-      () => give_stars(cy, :aqua_1, "noise", 1),
+      () => give_stars(cyd, :aqua_1, "noise", 1),
     )
-    try_to_record_a_kit([bo, admin])
+    try_to_record_a_kit([bob, admin])
   })
 }
 
-// Anyone may learn which builds match, so neither of the two motors matches Brook's.
+// Anyone may learn which builds match, so neither of the two motors matches the Cove's.
 test "only engineers can tell which parts a build has" {
   set_time_limit(5m)
   two_worlds.run(with_server, worlds => {
-    (admin, ann) = (record(["aqua", "brook"]), owner_of("ann", [:aqua_1]))
-    question = ask_about(ann, "brook", "noise", "Loud?")
+    (admin, ann) = (record(["aqua", "cove"]), owner_of("ann", [:aqua_1]))
+    question = ask_about(ann, "cove", "noise", "Loud?")
     _ = worlds.secretly_either(
       owner: admin,
       outsiders: [ann, anonymous()],

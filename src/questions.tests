@@ -1,15 +1,15 @@
 import server/scenarios { set_disk_fault }
-import ./fleet { Fleet, fleet, motor, washer }
+import ./fleet { Fleet, fleet, record_catalog }
 import ./scenes {
-  answer, answers_on, ask_about, column, owner_of, post_build, post_question, questions_on,
-  record_range, restart, section, sign_up, with_server,
+  answer, answers_on, ask_about, column, owner_of, post_question, questions_on, restart, section,
+  sign_up, with_server,
 }
 
 with scenarios
 
 test "a question is on its model's page, and on those that match" {
   with_server(() => {
-    _ = record_range()
+    _ = record_catalog()
     _ = ask_about(sign_up("sam"), "aqua", "noise", "Is it loud?")
     expect section("aqua", "noise").text_at("questions.items.0.text") == "Is it loud?"
     expect column(questions_on("brook", "noise"), "source.name") == ["Aqua"]
@@ -21,7 +21,7 @@ test "a question is on its model's page, and on those that match" {
 
 test "a question is about the build on sale, unless it names a recorded one" {
   with_server(() => {
-    expect post_build(record_range(), "aqua", 2, washer(motor("B"), "DIAL")).status() == 201
+    _ = record_catalog()
     sam = sign_up("sam")
     expect post_question(sam, "aqua", "noise", "Is it loud?", build: 1).int_at("build") == 1
     expect post_question(sam, "aqua", "noise", "Is it loud?").int_at("build") == 2
@@ -37,7 +37,7 @@ test "a question is about the build on sale, unless it names a recorded one" {
 
 test "only its author withdraws a question" {
   with_server(() => {
-    (admin, sam) = (record_range(), sign_up("sam"))
+    (admin, sam) = (record_catalog(), sign_up("sam"))
     id = ask_about(sam, "aqua", "noise", "Is it loud?")
     expect admin.delete("/questions/{id}").status() == 403
     expect column(sam.get("/me/questions"), "id") == [id]

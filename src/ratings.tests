@@ -1,9 +1,7 @@
 import tasks
 import server/scenarios { move_clock }
 import ./fleet { Fleet, Machine, fleet, motor, record_catalog, washer }
-import ./scenes {
-  column, fit, give_stars, owner_of, post_build, record_range, restart, section, with_server,
-}
+import ./scenes { column, fit, give_stars, owner_of, post_build, restart, section, with_server }
 
 with scenarios
 
@@ -14,15 +12,15 @@ fn noise(model: Str, field: Str, build: Int? = none) -> Text {
 
 test "high and low ratings are borrowed alike, and their models are named" {
   with_server(() => {
-    _ = record_range()
-    expect give_stars(owner_of("ann", [:aqua_1]), :aqua_1, "noise", 5).status() == 204
-    expect give_stars(owner_of("bo", [:aqua_1]), :aqua_1, "noise", 1).status() == 204
-    expect give_stars(owner_of("cy", [:brook]), :brook, "noise", 4).status() == 204
+    _ = record_catalog()
+    expect give_stars(owner_of("ann", [:aqua_2]), :aqua_2, "noise", 5).status() == 204
+    expect give_stars(owner_of("bob", [:aqua_2]), :aqua_2, "noise", 1).status() == 204
+    expect give_stars(owner_of("cyd", [:brook]), :brook, "noise", 4).status() == 204
 
     expect noise("brook", "owners") == "3" and noise("brook", "average") == "3.33"
     expect noise("brook", "stars") == "[1,0,0,1,1]"
     expect noise("brook", "sources.0")
-      == `{"source":{"model":"aqua","name":"Aqua","build":1,"repairs":[],"borrowed":true,"same_parts":true},"owners":2}`
+      == `{"source":{"model":"aqua","name":"Aqua","build":2,"repairs":[],"borrowed":true,"same_parts":true},"owners":2}`
     expect noise("cove", "owners") == "0" and noise("cove", "average") == "null"
     expect noise("cove", "sources") == "[]"
   })
@@ -30,11 +28,11 @@ test "high and low ratings are borrowed alike, and their models are named" {
 
 test "an owner of several machines counts once on each page" {
   with_server(() => {
-    admin = record_range()
-    expect post_build(admin, "cove", 2, washer(motor("A"), "DIAL")).status() == 201
-    ann = owner_of("ann", [:aqua_1, :brook])
+    admin = record_catalog()
+    expect post_build(admin, "cove", 2, washer(motor("B"), "DIAL")).status() == 201
+    ann = owner_of("ann", [:aqua_2, :brook])
     _ = give_stars(ann, :brook, "noise", 2)
-    _ = give_stars(ann, :aqua_1, "noise", 5)
+    _ = give_stars(ann, :aqua_2, "noise", 5)
     expect noise("aqua", "stars") == "[0,0,0,0,1]" and noise("brook", "stars") == "[0,1,0,0,0]"
     expect noise("cove", "stars") == "[0,0,0,0,1]"
 
@@ -45,7 +43,7 @@ test "an owner of several machines counts once on each page" {
     expect ann.delete("/me/ratings/brook/1/noise").status() == 404
     expect noise("brook", "stars") == "[0,0,0,0,1]"
     expect ann.get("/me/ratings").json_at("items")
-      == `[{"model":"aqua","build":1,"repairs":[],"quality":"noise","stars":5}]`
+      == `[{"model":"aqua","build":2,"repairs":[],"quality":"noise","stars":5}]`
   })
 }
 
@@ -82,9 +80,9 @@ test "a borrowed rating of the same parts comes before one of the model's other 
 
 test "an owner's later rating counts, even if the clock was set back in between" {
   with_server(() => {
-    expect post_build(record_range(), "cove", 2, washer(motor("A"), "DIAL")).status() == 201
-    ann = owner_of("ann", [:aqua_1, :brook])
-    (earlier, later) = each((Machine.aqua_1, Machine.brook), (Machine.brook, Machine.aqua_1))
+    expect post_build(record_catalog(), "cove", 2, washer(motor("B"), "DIAL")).status() == 201
+    ann = owner_of("ann", [:aqua_2, :brook])
+    (earlier, later) = each((Machine.aqua_2, Machine.brook), (Machine.brook, Machine.aqua_2))
     expect give_stars(ann, earlier, "noise", 5).status() == 204
 
     move_clock(-2h)
@@ -96,13 +94,13 @@ test "an owner's later rating counts, even if the clock was set back in between"
 
 test "ratings that one owner sends at the same time count once" {
   with_server(() => {
-    _ = record_range()
-    (ann, bo) = (owner_of("ann", [:aqua_1, :brook]), owner_of("bo", [:aqua_1]))
+    _ = record_catalog()
+    (ann, bob) = (owner_of("ann", [:aqua_2, :brook]), owner_of("bob", [:aqua_2]))
     sent = [
-      (ann, Machine.aqua_1),
-      (ann, Machine.aqua_1),
+      (ann, Machine.aqua_2),
+      (ann, Machine.aqua_2),
       (ann, Machine.brook),
-      (bo, Machine.aqua_1),
+      (bob, Machine.aqua_2),
     ]
     statuses = simulate(
       only: [],
@@ -115,12 +113,12 @@ test "ratings that one owner sends at the same time count once" {
 
 test "a rating needs an owner, a recorded quality and 1 to 5 stars" {
   with_server(() => {
-    _ = record_range()
-    ann = owner_of("ann", [:aqua_1])
+    _ = record_catalog()
+    ann = owner_of("ann", [:aqua_2])
     expect give_stars(ann, :brook, "noise", 3).status() == 403
-    expect give_stars(ann, :aqua_1, "smell", 3).status() == 404
+    expect give_stars(ann, :aqua_2, "smell", 3).status() == 404
     for stars in [0, 6] {
-      expect give_stars(ann, :aqua_1, "noise", stars).status() == 400
+      expect give_stars(ann, :aqua_2, "noise", stars).status() == 400
     }
 
     expect noise("aqua", "owners") == "0"

@@ -1,15 +1,18 @@
 import tasks
 import server/scenarios { TestClient }
-import ./scenes { give_up, owner_of, record_range, remark, with_server }
+import ./fleet { record_catalog }
+import ./scenes { give_up, owner_of, remark, with_server }
 
 with scenarios
 
 test "an owner remarks only on a recorded quality of a build that they own" {
   with_server(() => {
-    _ = record_range()
+    _ = record_catalog()
     ann = owner_of("ann", [:aqua_1])
     expect remark(ann, :brook, "noise", "Loud").text_at("error") == "not_an_owner"
     expect remark(ann, :aqua_2, "noise", "Loud").status() == 403
+    unrecorded = `{"model":"aqua","build":3,"quality":"noise","text":"Loud"}`
+    expect ann.post("/remarks", unrecorded).status() == 403
     expect remark(ann, :aqua_1, "smell", "Loud").status() == 404
     expect remark(ann, :aqua_1, "noise", " ").status() == 400
     expect remark(ann, :aqua_1, "noise", "é".repeat(4_001)).status() == 400
@@ -20,11 +23,11 @@ test "an owner remarks only on a recorded quality of a build that they own" {
 
 test "only its author removes a remark, even after giving up the machine" {
   with_server(() => {
-    (admin, ann) = (record_range(), owner_of("ann", [:aqua_1]))
+    (admin, ann) = (record_catalog(), owner_of("ann", [:aqua_1]))
     path = "/remarks/{remark(ann, :aqua_1, "noise", "Dreadful").text_at("id")}"
     expect give_up(ann, :aqua_1).status() == 204
     expect admin.delete(path).status() == 403
-    expect owner_of("bo", [:aqua_1]).delete(path).status() == 403
+    expect owner_of("bob", [:aqua_1]).delete(path).status() == 403
     expect ann.delete(path).status() == 204
     expect ann.delete(path).status() == 404
   })
@@ -37,7 +40,7 @@ fn keyed_remark(owner: TestClient, number: Int) -> scenarios.Reply {
 test "whatever fails, an acknowledged remark is kept and a retry doesn't save it twice" {
   set_time_limit(120s)
   with_server(() => {
-    _ = record_range()
+    _ = record_catalog()
     ann = owner_of("ann", [:aqua_1])
     replies = simulate(() => tasks.map_index(3, number => keyed_remark(ann, number)))
 

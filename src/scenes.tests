@@ -2,7 +2,7 @@
 // clock.
 import json
 import server/scenarios { Reply, TestClient, anonymous, as_user, kill, start }
-import ./fleet { Machine, motor, washer }
+import ./fleet { Machine }
 import ./main
 
 pub const admin_settings: [Str] = ["ADMIN_NAME=admin", "ADMIN_PASSWORD=admin password"]
@@ -49,25 +49,6 @@ pub fn put_build(engineer: TestClient, model: Str, build: Int, assemblies: Str) 
 
 pub fn put_on_sale(engineer: TestClient, model: Str, build: Int) -> Reply {
   engineer.put("/models/{model}/on-sale", json.object().put("build", build).finish())
-}
-
-// Records three models, and returns the admin. Aqua shares its motor with Brook. It shares its
-// panel with Cove, whose motor is a later revision.
-pub fn record_range() -> TestClient {
-  admin = log_in("admin")
-  expect admin.put("/qualities/noise", `{"name":"Noise"}`).status() == 200
-  expect admin.put("/qualities/ease", `{"name":"Ease of use"}`).status() == 200
-  for (name, motor_revision, panel) in [
-    ("Aqua", "A", "DIAL"),
-    ("Brook", "A", "TOUCH"),
-    ("Cove", "B", "DIAL"),
-  ] {
-    model = name.lower_ascii()
-    expect admin.put("/models/{model}", json.object().put("name", name).finish()).status() == 200
-    expect post_build(admin, model, 1, washer(motor(motor_revision), panel)).status() == 201
-  }
-
-  admin
 }
 
 pub fn register(member: TestClient, machine: Machine) -> Reply {
