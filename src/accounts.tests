@@ -81,6 +81,19 @@ test "nobody joins under a name that has an @" {
   })
 }
 
+test "logging out ends just that session, even after a restart" {
+  with_server(() => {
+    (first, second) = (fleet().ann, scenes.log_in("ann"))
+    expect first.post("/logout", "").status() == 204
+    restart()
+
+    expect first.get("/me/machines").status() == 401
+    listed = second.get("/me/machines")
+    expect listed.int_at("machines.size") == 1
+    expect listed.text_at("machines.0.model") == "aqua" and listed.int_at("machines.0.build") == 1
+  })
+}
+
 test "changing a password needs the old one, and ends every earlier session" {
   with_server(() => {
     cast = fleet()

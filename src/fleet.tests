@@ -56,6 +56,18 @@ pub fn fleet() -> Fleet {
   }
 }
 
+// The kits k1 to k22 each replace the panel, so none of them changes the noise.
+pub fn fleet_with_panels() -> Fleet {
+  cast = fleet()
+  for number in 1..=22 {
+    expect put_kit(cast.admin, "k{number}", ["aqua", "cove"], ["panel"], panel("P{number}"))
+        .status()
+      == 204
+  }
+
+  cast
+}
+
 // ## Assemblies, as JSON
 
 pub fn washer(motor_json: Str, panel_part: Str) -> Text {

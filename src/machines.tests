@@ -1,6 +1,6 @@
 import server/scenarios
-import ./fleet { record_catalog }
-import ./scenes { sign_up, with_server }
+import ./fleet { Fleet, fleet, motor, record_catalog, washer }
+import ./scenes { give_up, post_build, sign_up, with_server }
 
 with scenarios
 
@@ -18,5 +18,24 @@ test "a member registers a recorded build once, and only they see or remove it" 
 
     expect ann.delete("/me/machines/aqua/1").status() == 204
     expect ann.get("/me/machines").int_at("machines.size") == 0
+  })
+}
+
+test "a member who has 20 machines registers another only after giving one up" {
+  with_server(() => {
+    Fleet { admin, ann, .. } = fleet()
+    for build in 3..=21 {
+      expect post_build(admin, "aqua", build, washer(motor("B"), "DIAL")).status() == 201
+    }
+
+    for build in 2..=20 {
+      expect ann.put("/me/machines/aqua/{build}", "").status() == 204
+    }
+
+    expect ann.put("/me/machines/aqua/21", "").status() == 409
+    expect ann.put("/me/machines/aqua/20", "").status() == 204
+
+    expect give_up(ann, :aqua_1).status() == 204
+    expect ann.put("/me/machines/aqua/21", "").status() == 204
   })
 }

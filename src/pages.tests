@@ -1,5 +1,5 @@
 import server/scenarios { anonymous }
-import ./fleet { Machine, motor, record_catalog, washer }
+import ./fleet { Machine, fleet, motor, record_catalog, washer }
 import ./scenes {
   column, owner_of, page_of, post_build, put_build, remark, remarks_on, section, with_server,
 }
@@ -88,6 +88,22 @@ test "a page's cursor leads to the rest of its remarks" {
     noise = section("brook", "noise")
     expect noise.text_at("remarks.items.4.text") == "aqua 2"
     expect brook_noise_from(noise.text_at("remarks.next")) == ["aqua 1", "aqua 0"]
+  })
+}
+
+test "a list has 50 items unless it's given a limit, and starts again if `from` is no cursor" {
+  path = each("/models/cove/qualities/noise/remarks", "/me/remarks")
+  with_server(() => {
+    ann = fleet().ann
+    for number in 1..=51 { _ = remark(ann, :aqua_1, "noise", "{number}") }
+
+    first = ann.get(path)
+    expect column(first, "text") == List.filled_by(50, at => "{51 - at}")
+    rest = ann.get("{path}?from={first.text_at("next")}")
+    expect column(rest, "text") == ["1"] and rest.json_at("next") == "null"
+
+    expect column(ann.get("{path}?from=junk&limit=1"), "text") == ["51"]
+    for limit in [0, 201] { expect ann.get("{path}?limit={limit}").status() == 400 }
   })
 }
 

@@ -102,3 +102,21 @@ test "an asker who leaves takes only their unanswered questions off the pages" {
     expect newcomer.delete("/questions/{id}").status() == 404
   })
 }
+
+test "repeating a withdrawn question's request gets the first reply, and asks nothing" {
+  with_server(() => {
+    sam = fleet().sam
+    keyed = sam.with_header("idempotency-key", "key-1")
+    first = post_question(keyed, "cove", "noise", "Is it quiet?")
+    expect sam.delete("/questions/{first.text_at("id")}").status() == 204
+    restart()
+
+    repeated = post_question(keyed, "cove", "noise", "Is it quiet?")
+    expect repeated.status() == 201 and repeated.body == first.body
+    for listed in [sam.get("/me/questions"), questions_on("cove", "noise")] {
+      expect listed.json_at("items") == "[]"
+    }
+
+    expect post_question(keyed, "cove", "noise", "Is it loud?").status() == 409
+  })
+}

@@ -1,7 +1,9 @@
 import tasks
 import server/scenarios { move_clock }
-import ./fleet { Fleet, Machine, fleet, motor, record_catalog, washer }
-import ./scenes { column, fit, give_stars, owner_of, post_build, restart, section, with_server }
+import ./fleet { Fleet, Machine, fleet, fleet_with_panels, motor, record_catalog, washer }
+import ./scenes {
+  column, fit, give_stars, owner_of, post_build, restart, section, sign_up, with_server,
+}
 
 with scenarios
 
@@ -187,6 +189,37 @@ test "the same-parts rating leaves out the model's machines that have other part
     expect shown.json_at("same_parts_rating.sources.0") == shown.json_at("rating.sources.0")
     expect section("aqua", "looks", build: 1).json_at("same_parts_rating")
       == `{"owners":0,"average":null,"stars":[0,0,0,0,0],"sources":[]}`
+  })
+}
+
+test "a rating's sources are in order of model, build and repairs, whoever rated first" {
+  with_server(() => {
+    admin = fleet_with_panels().admin
+    expect post_build(admin, "aqua", 10, washer(motor("A"), "DIAL")).status() == 201
+    _ = give_stars(owner_of("first", [:cove]), :cove, "noise", 5)
+    second = sign_up("second")
+    _ = second.put("/me/machines/aqua/10", "")
+    _ = second.put("/me/ratings/aqua/10/noise", `{"stars":5}`)
+    _ = give_stars(owner_of("third", [:aqua_2]), :aqua_2, "noise", 1)
+    lists: List<List<Text>> = [["k2"], ["k10"], []]
+    for at, kits in lists {
+      owner = owner_of("later{at}", [:aqua_1])
+      _ = fit(owner, :aqua_1, kits)
+      _ = give_stars(owner, :aqua_1, "noise", 5)
+    }
+
+    shown = section("aqua", "noise")
+    expect shown.json_at("rating.average") == "4.33" and shown.int_at("rating.owners") == 6
+    expect shown.json_at("same_parts_rating.average") == "5.00"
+      and shown.int_at("same_parts_rating.owners") == 5
+
+    sources = List.filled_by(shown.int_at("rating.sources.size"), at => {
+      source = "rating.sources.{at}.source"
+      "{shown.text_at("{source}.name")} {shown.int_at("{source}.build")} {shown.json_at("{source}.repairs")}"
+    })
+
+    expect sources
+      == ["Aqua 1 []", `Aqua 1 ["k10"]`, `Aqua 1 ["k2"]`, "Aqua 2 []", "Aqua 10 []", "Cove 1 []"]
   })
 }
 

@@ -4,25 +4,13 @@ import server/scenarios { TestClient }
 import ./catalog { Code }
 import ./old_data
 import ./posts { Byline, Post }
-import ./fleet { Fleet, Machine, fleet, panel }
+import ./fleet { Fleet, Machine, fleet_with_panels }
 import ./scenes {
-  answer, ask_about, fit, give_stars, log_in, page_of, put_kit, register, remark, remarks_on,
-  restart, with_server,
+  answer, ask_about, fit, give_stars, give_up, in_inbox, log_in, page_of, register, remark,
+  remarks_on, restart, with_server,
 }
 
 with scenarios
-
-// The kits k1 to k22 each replace the panel, so none of them changes the noise.
-fn fleet_with_panels() -> Fleet {
-  cast = fleet()
-  for number in 1..=22 {
-    expect put_kit(cast.admin, "k{number}", ["aqua", "cove"], ["panel"], panel("P{number}"))
-        .status()
-      == 204
-  }
-
-  cast
-}
 
 // Fits just this kit to the owner's Aqua 1, and returns the reply to a remark.
 fn remark_with(owner: TestClient, kit: Str) -> scenarios.Reply {
@@ -61,6 +49,25 @@ test "a post about a 21st kind is refused until the last post about another is r
     expect remark_with(ann, "k21").status() == 409
     expect ann.delete("/me/ratings/aqua/1/noise").status() == 204
     expect remark_with(ann, "k21").status() == 201
+  })
+}
+
+test "an answer holds its kind's place after its question is withdrawn and its machine given up" {
+  with_server(() => {
+    Fleet { ann, sam, .. } = fleet_with_panels()
+    (first, second) =
+      (ask_about(sam, "cove", "noise", "Loud?"), ask_about(sam, "cove", "noise", "Hum?"))
+    for number in 1..=19 { expect remark_with(ann, "k{number}").status() == 201 }
+    expect fit(ann, :aqua_1, ["k20"]).status() == 204
+    answer_id = answer(ann, first, :aqua_1, "No").text_at("id")
+    expect sam.delete("/questions/{first}").status() == 204
+
+    expect give_up(ann, :aqua_1).status() == 204 and register(ann, :aqua_1).status() == 204
+    expect fit(ann, :aqua_1, ["k21"]).status() == 204
+    expect in_inbox(ann, "id") == [second] and answer(ann, second, :aqua_1, "No").status() == 409
+
+    expect ann.delete("/answers/{answer_id}").status() == 204
+    expect answer(ann, second, :aqua_1, "No").status() == 201
   })
 }
 
