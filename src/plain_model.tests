@@ -88,6 +88,8 @@ data Rated { by: Member, unit: Unit, quality: Quality, stars: Int }
 
 // Each list of posts is newest first.
 data World {
+  admin: TestClient,
+  clients: Map<Member, TestClient>,
   parts: Map<Machine, List<Part>> = Map(),
   names: Map<Text, Text> = Map.of_pairs([("aqua", "Aqua"), ("brook", "Brook"), ("cove", "Cove")]),
   named_builds: Map<Text, Int> = Map(),
@@ -214,187 +216,217 @@ fn World.has_room(self, member: Member, unit: Unit) -> Bool {
   Set.of((units + [unit]).filter(other => not other.kits.is_empty())).size <= 20
 }
 
-fn World.register(edit self, client: TestClient, member: Member, machine: Machine) -> Unit {
-  expect register(client, machine).status() == 204
-  Unit { machine, kits: @owned.get_or_insert((member, machine), []) }
+// ## Actions
+// Each sends its requests, checks their statuses against the model, and brings the model up to
+// date.
+
+fn World.act(edit self, action: Action) {
+  match action {
+    :correct(machine, tweaks) => @correct_build(machine, tweaks)
+    :correct_kit(kit, design) => @correct_kit(kit, design)
+    :repair(by, machine, kits) => @repair(by, machine, kits)
+    :repair_all(kits) => for (by, machine) in @owned.keys() { @repair(by, machine, kits) }
+    :give_up(by, machine) => @give_up(by, machine)
+    :review(by, machine, quality, stars) => @review(by, machine, quality, stars)
+    :all_review(quality, reviews) => for at, (machine, stars) in reviews {
+      @review(Member.all[at], machine, quality, stars)
+    }
+    :ask(by, machine, quality) => @ask(by, machine, quality)
+    :all_ask(quality, machines) => for at, machine in machines {
+      @ask(Member.all[at], machine, quality)
+    }
+    :correct_question(pick, correction) => @correct_question(pick, correction)
+    :correct_questions(correction) => for at in 0..min(@questions.size, 5) {
+      @correct_question(at, correction)
+    }
+    :answer_all(by, machine) => @answer_all(by, machine)
+    :all_answer(machines) => for at, machine in machines { @answer_all(Member.all[at], machine) }
+    :remove(kind, pick) => @remove(kind, pick)
+    :unrate(pick) => @unrate(pick)
+    :rename(machine) => @rename(machine.model)
+    :sell(machine) => @sell(machine)
+    :sell_highest(machine) => @sell_highest(machine.model)
+    :leave(member) => @leave(member)
+    :crash => restart()
+  }
 }
 
-fn World.act(edit self, admin: TestClient, edit clients: List<TestClient>, action: Action) {
-  match action {
-    :correct(machine, tweaks) => {
-      @parts[machine] = parts_with(tweaks)
-      expect put_build(admin, machine.model, machine.build, json_inside(@parts[machine], ""))
-          .status()
-        == 204
-    }
-    :correct_kit(kit, design) => {
-      @kits[kit] = design
-      parts = design.parts()
-      fits = @names.keys().filter(model => design.fits(model))
-      path = design.slot.path.trim_suffix("/").split('/').map(slot => copy slot)
-      expect put_kit(admin, kit.name, fits, path, json_of(parts[0], parts)).status() == 204
-    }
-    :repair(by, machine, kits) => {
-      reply = fit(clients[Int(by)], machine, names_of(kits))
-      expect reply.status()
-        == if Set.of(kits).size < kits.size {
-          400
-        } else if not @owned.has((by, machine)) {
-          403
-        } else if kits.any(kit => not @may_have(by, machine, kit))
-            or @parts_of(Unit { machine, kits }) is none {
-              409
-            } else {
-              204
-            }
+fn World.correct_build(edit self, machine: Machine, tweaks: Tweaks) {
+  @parts[machine] = parts_with(tweaks)
+  assemblies = json_inside(@parts[machine], "")
+  expect put_build(@admin, machine.model, machine.build, assemblies).status() == 204
+}
 
-      if reply.status() == 204 { @owned[(by, machine)] = kits }
-    }
-    :repair_all(kits) => for (by, machine) in @owned.keys() {
-      @act(admin, edit clients, :repair(by, machine, kits))
-    }
-    :give_up(by, machine) => {
-      reply = give_up(clients[Int(by)], machine)
-      expect reply.status() == if @owned.has((by, machine)) { 204 } else { 404 }
-      _ = @owned.swap_remove((by, machine))
-    }
-    :review(by, machine, quality, stars) => {
-      client = clients[Int(by)]
-      unit = @register(client, by, machine)
-      (has_room, text) = (@has_room(by, unit), verdicts[stars - 1])
-      rated = give_stars(client, machine, quality.name, stars)
-      reply = remark(client, machine, quality.name, text)
-      expect (rated.status(), reply.status()) == if has_room { (204, 201) } else { (409, 409) }
-      if not has_room { return }
+fn World.correct_kit(edit self, kit: Kit, design: KitDesign) {
+  @kits[kit] = design
+  parts = design.parts()
+  fits = @names.keys().filter(model => design.fits(model))
+  path = design.slot.path.trim_suffix("/").split('/').map(slot => copy slot)
+  expect put_kit(@admin, kit.name, fits, path, json_of(parts[0], parts)).status() == 204
+}
 
-      @ratings.retain(was => (was.by, was.unit, was.quality) != (by, unit, quality))
-      @ratings.insert(0, Rated { by, unit, quality, stars })
-      @remarks.insert(0, Said(reply, by, unit, quality, text))
-    }
-    :all_review(quality, reviews) => for at, (machine, stars) in reviews {
-      @act(admin, edit clients, :review(Member.all[at], machine, quality, stars))
-    }
-    :ask(by, machine, quality) => {
-      build = if @is_on_sale(machine) { none } else { some(machine.build) }
-      text = "{verdicts[@questions.size % 5]}?"
-      reply = post_question(clients[Int(by)], machine.model, quality.name, text, build)
-      @questions.insert(0, Said(reply, by, Unit { machine }, quality, text))
-    }
-    :all_ask(quality, machines) => for at, machine in machines {
-      @act(admin, edit clients, :ask(Member.all[at], machine, quality))
-    }
-    :correct_question(pick, correction) => if not @questions.is_empty() {
-      at = pick % @questions.size
-      was = copy @questions[at]
-      Correction { machine, names_build, quality, rewords } = correction
-      build = if names_build { some(machine.build) } else { none }
-      text = if rewords { "{was.text}?" } else { copy was.text }
-      unit = Unit { machine: @meant_by(correction, was.unit.machine) }
-      is_changed = (text, unit, quality) != (was.text, was.unit, was.quality)
-      for other in [admin, clients[(Int(was.by) + 1) % clients.size]] {
-        expect correct_question(other, was.id, machine.model, quality.name, text, build).status()
-          == if was.is_withdrawn { 404 } else { 403 }
-      }
+fn World.register(edit self, by: Member, machine: Machine) -> Unit {
+  expect register(@clients[by], machine).status() == 204
+  Unit { machine, kits: @owned.get_or_insert((by, machine), []) }
+}
 
-      asker = clients[Int(was.by)]
-      reply = correct_question(asker, was.id, machine.model, quality.name, text, build)
-      expect reply.status()
-        == if was.is_withdrawn {
-          404
-        } else if is_changed and @answers.any(post => post.question == was.id) {
-          409
-        } else {
-          200
-        }
+fn World.repair(edit self, by: Member, machine: Machine, kits: Kits) {
+  status = fit(@clients[by], machine, names_of(kits)).status()
+  expect status == @status_of_repair(by, machine, kits)
+  if status == 204 { @owned[(by, machine)] = kits }
+}
 
-      if reply.status() == 200 { @questions[at] = Said { ..was, unit, quality, text } }
-    }
-    :correct_questions(correction) => for at in 0..min(@questions.size, 5) {
-      @act(admin, edit clients, :correct_question(at, correction))
-    }
-    :answer_all(by, machine) => {
-      unit = @register(clients[Int(by)], by, machine)
-      for question in copy @questions {
-        text = verdicts[@answers.size % 5]
-        reply = answer(clients[Int(by)], question.id, machine, text)
-        is_alike = @are_alike(unit, question.unit.machine, question.quality)
-        expect reply.status()
-          == if question.is_withdrawn {
-            404
-          } else if not is_alike {
-            403
-          } else if @has_answered(by, question) or not @has_room(by, unit) {
-            409
-          } else {
-            201
-          }
+fn World.status_of_repair(self, by: Member, machine: Machine, kits: Kits) -> Int {
+  if Set.of(kits).size < kits.size { return 400 }
+  if not @owned.has((by, machine)) { return 403 }
+  if kits.any(kit => not @may_have(by, machine, kit)) { return 409 }
+  if @parts_of(Unit { machine, kits }) is none { 409 } else { 204 }
+}
 
-        if reply.status() == 201 {
-          said = Said(reply, by, unit, question.quality, text)
-          @answers.insert(0, Said { ..said, question: question.id })
-        }
-      }
-    }
-    :all_answer(machines) => for at, machine in machines {
-      @act(admin, edit clients, :answer_all(Member.all[at], machine))
-    }
-    :remove(kind, pick) => {
-      edit posts = match kind {
-        :remarks => @remarks
-        :questions => @questions
-        :answers => @answers
-      }
+fn World.give_up(edit self, by: Member, machine: Machine) {
+  was_owned = @owned.swap_remove((by, machine)) is not none
+  expect give_up(@clients[by], machine).status() == if was_owned { 204 } else { 404 }
+}
 
-      if posts.is_empty() { return }
-      at = pick % posts.size
-      post = copy posts[at]
-      if kind is :questions { posts[at].is_withdrawn = true } else { _ = posts.remove(at) }
+// Registers the machine, rates it and remarks on it.
+fn World.review(edit self, by: Member, machine: Machine, quality: Quality, stars: Stars) {
+  unit = @register(by, machine)
+  (has_room, text) = (@has_room(by, unit), verdicts[stars - 1])
+  rated = give_stars(@clients[by], machine, quality.name, stars)
+  reply = remark(@clients[by], machine, quality.name, text)
+  expect (rated.status(), reply.status()) == if has_room { (204, 201) } else { (409, 409) }
+  if not has_room { return }
 
-      path = "/{kind.name}/{post.id}"
-      for other in [admin, clients[(Int(post.by) + 1) % clients.size]] {
-        expect other.delete(path).status() == if post.is_withdrawn { 404 } else { 403 }
-      }
+  @ratings.retain(was => (was.by, was.unit, was.quality) != (by, unit, quality))
+  @ratings.insert(0, Rated { by, unit, quality, stars })
+  @remarks.insert(0, Said(reply, by, unit, quality, text))
+}
 
-      expect clients[Int(post.by)].delete(path).status()
-        == if post.is_withdrawn { 404 } else { 204 }
-    }
-    :unrate(pick) => if not @ratings.is_empty() {
-      Rated { by, unit, quality, .. } = copy @ratings[pick % @ratings.size]
-      machine = unit.machine
-      @ratings.retain(was => (was.by, was.unit.machine, was.quality) != (by, machine, quality))
-      path = "/me/ratings/{machine.model}/{machine.build}/{quality.name}"
-      expect clients[Int(by)].delete(path).status() == 204
-    }
-    :rename(machine) => {
-      @names[machine.model] += "+"
-      body = json.object().put("name", @names[machine.model]).finish()
-      expect admin.put("/models/{machine.model}", body).status() == 200
-    }
-    :sell(machine) => {
-      @named_builds[machine.model] = machine.build
-      expect put_on_sale(admin, machine.model, machine.build).status() == 204
-    }
-    :sell_highest(machine) => {
-      _ = @named_builds.swap_remove(machine.model)
-      expect admin.delete("/models/{machine.model}/on-sale").status() == 204
-    }
-    // Someone new then takes their name, and inherits nothing.
-    :leave(member) => {
-      body = json.object().put("password", "{member.name} password").finish()
-      expect clients[Int(member)].call("DELETE", "/me", body).status() == 204
-      clients[Int(member)] = sign_up(member.name)
+fn World.ask(edit self, by: Member, machine: Machine, quality: Quality) {
+  build = if @is_on_sale(machine) { none } else { some(machine.build) }
+  text = "{verdicts[@questions.size % 5]}?"
+  reply = post_question(@clients[by], machine.model, quality.name, text, build)
+  @questions.insert(0, Said(reply, by, Unit { machine }, quality, text))
+}
 
-      @owned.retain(((owner, _), _) => owner != member)
-      @ratings.retain(rated => rated.by != member)
-      @remarks.retain(post => post.by != member)
-      for edit question in @questions {
-        if question.by == member { question.is_withdrawn = true }
-      }
-
-      @answers.retain(post => post.by != member)
-    }
-    :crash => { restart() }
+// Others try the correction first, and then its asker sends it.
+fn World.correct_question(edit self, pick: Pick, correction: Correction) {
+  if @questions.is_empty() { return }
+  at = pick % @questions.size
+  was = copy @questions[at]
+  now = Said {
+    ..was,
+    unit: Unit { machine: @meant_by(correction, was.unit.machine) },
+    quality: correction.quality,
+    text: if correction.rewords { "{was.text}?" } else { was.text },
   }
+
+  for other in @others_than(was.by) {
+    expect correction.send(other, now) == if was.is_withdrawn { 404 } else { 403 }
+  }
+
+  status = correction.send(@clients[was.by], now)
+  expect status == @status_of_correction(was, now)
+  if status == 200 { @questions[at] = now }
+}
+
+fn Correction.send(self, client: TestClient, now: Said) -> Int {
+  build = if @names_build { some(@machine.build) } else { none }
+  correct_question(client, now.id, @machine.model, @quality.name, now.text, build).status()
+}
+
+fn World.status_of_correction(self, was: Said, now: Said) -> Int {
+  if was.is_withdrawn { return 404 }
+  if now != was and @answers.any(post => post.question == was.id) { 409 } else { 200 }
+}
+
+// The admin and one other member, neither of whom may touch this member's posts.
+fn World.others_than(self, member: Member) -> List<TestClient> {
+  [@admin, @clients[Member.all[(Int(member) + 1) % Member.all.size]]]
+}
+
+// Registers the machine, and tries to answer every question from it.
+fn World.answer_all(edit self, by: Member, machine: Machine) {
+  unit = @register(by, machine)
+  for question in copy @questions { @answer(by, unit, question) }
+}
+
+fn World.answer(edit self, by: Member, unit: Unit, question: Said) {
+  text = verdicts[@answers.size % 5]
+  reply = answer(@clients[by], question.id, unit.machine, text)
+  expect reply.status() == @status_of_answer(by, unit, question)
+  if reply.status() != 201 { return }
+
+  said = Said(reply, by, unit, question.quality, text)
+  @answers.insert(0, Said { ..said, question: question.id })
+}
+
+fn World.status_of_answer(self, by: Member, unit: Unit, question: Said) -> Int {
+  if question.is_withdrawn { return 404 }
+  if not @are_alike(unit, question.unit.machine, question.quality) { return 403 }
+  if @has_answered(by, question) or not @has_room(by, unit) { 409 } else { 201 }
+}
+
+// Others try to remove the post first, and then its author does.
+fn World.remove(edit self, kind: Kind, pick: Pick) {
+  edit posts = match kind {
+    :remarks => @remarks
+    :questions => @questions
+    :answers => @answers
+  }
+
+  if posts.is_empty() { return }
+  at = pick % posts.size
+  post = copy posts[at]
+  if kind is :questions { posts[at].is_withdrawn = true } else { _ = posts.remove(at) }
+
+  path = "/{kind.name}/{post.id}"
+  for other in @others_than(post.by) {
+    expect other.delete(path).status() == if post.is_withdrawn { 404 } else { 403 }
+  }
+
+  expect @clients[post.by].delete(path).status() == if post.is_withdrawn { 404 } else { 204 }
+}
+
+fn World.unrate(edit self, pick: Pick) {
+  if @ratings.is_empty() { return }
+  Rated { by, unit, quality, .. } = copy @ratings[pick % @ratings.size]
+  machine = unit.machine
+  @ratings.retain(was => (was.by, was.unit.machine, was.quality) != (by, machine, quality))
+  path = "/me/ratings/{machine.model}/{machine.build}/{quality.name}"
+  expect @clients[by].delete(path).status() == 204
+}
+
+fn World.rename(edit self, model: Str) {
+  @names[model] += "+"
+  body = json.object().put("name", @names[model]).finish()
+  expect @admin.put("/models/{model}", body).status() == 200
+}
+
+fn World.sell(edit self, machine: Machine) {
+  @named_builds[machine.model] = machine.build
+  expect put_on_sale(@admin, machine.model, machine.build).status() == 204
+}
+
+fn World.sell_highest(edit self, model: Str) {
+  _ = @named_builds.swap_remove(model)
+  expect @admin.delete("/models/{model}/on-sale").status() == 204
+}
+
+// Someone new then takes their name, and inherits nothing.
+fn World.leave(edit self, member: Member) {
+  body = json.object().put("password", "{member.name} password").finish()
+  expect @clients[member].call("DELETE", "/me", body).status() == 204
+  @clients[member] = sign_up(member.name)
+
+  @owned.retain(((owner, _), _) => owner != member)
+  @ratings.retain(rated => rated.by != member)
+  @remarks.retain(post => post.by != member)
+  for edit question in @questions {
+    if question.by == member { question.is_withdrawn = true }
+  }
+
+  @answers.retain(post => post.by != member)
 }
 
 // ## What the server sends
@@ -572,7 +604,7 @@ fn World.qualifying(self, member: Member, question: Said) -> List<Machine> {
   )
 }
 
-fn World.check_inbox(self, client: TestClient, member: Member) {
+fn World.check_inbox(self, member: Member) {
   waiting = @questions.filter(question => {
     question.by != member
       and not question.is_withdrawn
@@ -580,7 +612,7 @@ fn World.check_inbox(self, client: TestClient, member: Member) {
       and not @qualifying(member, question).is_empty()
   })
 
-  path = "/me/inbox?limit=4"
+  (client, path) = (@clients[member], "/me/inbox?limit=4")
   sent = read_on(client, path, json.decode<Listing<Invitation>>(client.get(path).body))
   expect sent.map(item => item.id) == waiting.map(question => question.id)
   for at, question in waiting {
@@ -594,22 +626,18 @@ fn World.check_inbox(self, client: TestClient, member: Member) {
 
 fn compare(designs: [Tweaks; 4], kits: [KitDesign; 3], actions: [Action]) {
   with_server(() => {
-    admin = record_catalog()
-    var clients = Member.all.map(member => sign_up(member.name))
-
-    var world = World {}
-    for machine in Machine.all {
-      world.act(admin, edit clients, :correct(machine, designs[Int(machine)]))
+    var world = World {
+      admin: record_catalog(),
+      clients: Map.of(Member.all, member => (member, sign_up(member.name))),
     }
 
-    for kit in Kit.all {
-      world.act(admin, edit clients, :correct_kit(kit, kits[Int(kit)]))
-    }
+    for machine in Machine.all { world.correct_build(machine, designs[Int(machine)]) }
+    for kit in Kit.all { world.correct_kit(kit, kits[Int(kit)]) }
 
     for action in actions {
-      world.act(admin, edit clients, action)
+      world.act(action)
       for page in Machine.all { world.check_page(page) }
-      for member in Member.all { world.check_inbox(clients[Int(member)], member) }
+      for member in Member.all { world.check_inbox(member) }
     }
   })
 }
