@@ -6,6 +6,7 @@ import server/verbs { Verbs }
 import ./catalog { BuildId, BuildNumber, Code, Origin, Repairs }
 import ./lending { Scope, ShownPost }
 import ./machines
+import ./matching
 import ./paging { Listing, Wanted }
 import ./posts { Answer, Byline, Words }
 import ./state { database, State }
@@ -73,7 +74,7 @@ spec fn may_answer(state: State, member: Str, build: BuildId, question_id: Str) 
   state.questions.row(question_id) is some(question)
     and question.asked is not none
     and state.machine(member, build) is some(origin)
-    and lending.is_equivalent(state, origin, question.build, question.quality)
+    and matching.is_equivalent(state, origin, question.build, question.quality)
     and not state.has_answered(member, question_id)
 }
 
@@ -84,7 +85,7 @@ fn check_may_answer(state: State, member: Str, build: BuildId, question_id: Str)
 
   question = error.found(state.open_question(question_id))
   origin = machines.owned(state, member, build)
-  if not lending.are_equivalent(state, origin, question.by.build, question.quality) {
+  if not matching.are_equivalent(state, origin, question.by.build, question.quality) {
     fail error.forbidden("That machine's parts differ for this quality.", code: "not_equivalent")
   }
 

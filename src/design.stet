@@ -52,8 +52,8 @@ pub fn has_path(assemblies: Assemblies, path: [Code]) -> Bool {
   path.size == 1 or has_path(outer.contains, path[1..])
 }
 
-// Returns whether what's said of one machine's quality holds for the other's.
-pub fn are_equivalent(ours: Assemblies, theirs: Assemblies, quality: Code) -> Bool {
+// Compares two whole sets of assemblies. `matching.are_equivalent` adds builds and kits to this.
+pub fn have_same_relevant_parts(ours: Assemblies, theirs: Assemblies, quality: Code) -> Bool {
   claim result == same_relevant_parts(ours, theirs, quality)
 
   // Two machines with nothing recorded for a quality have nothing known in common.

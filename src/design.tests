@@ -13,8 +13,9 @@ const washer = """
 fn still_shares(quality: Code, original: Str, replacement: Str) -> Bool {
   expect washer.contains(original)
   (ours, theirs) = (parse(washer), parse(washer.replace(original, replacement)))
-  expect are_equivalent(ours, theirs, quality) == are_equivalent(theirs, ours, quality)
-  are_equivalent(ours, theirs, quality)
+  expect have_same_relevant_parts(ours, theirs, quality)
+    == have_same_relevant_parts(theirs, ours, quality)
+  have_same_relevant_parts(ours, theirs, quality)
 }
 
 test "another part or revision stops just the qualities that it determines" {
@@ -51,14 +52,14 @@ test "both records have to agree on what's relevant" {
 }
 
 test "a quality that nothing determines isn't shared, even by identical machines" {
-  expect not are_equivalent(parse(washer), parse(washer), "cleaning")
-  expect not are_equivalent(Assemblies(), Assemblies(), "noise")
+  expect not have_same_relevant_parts(parse(washer), parse(washer), "cleaning")
+  expect not have_same_relevant_parts(Assemblies(), Assemblies(), "noise")
 }
 
 test "the order of the slots doesn't matter" {
   motor = `"motor": {"part": "M", "revision": "A", "determines": ["noise"]}`
   drum = `"drum": {"part": "D", "revision": "A", "determines": ["noise"]}`
-  expect are_equivalent(parse("\{{motor}, {drum}}"), parse("\{{drum}, {motor}}"), "noise")
+  expect have_same_relevant_parts(parse("\{{motor}, {drum}}"), parse("\{{drum}, {motor}}"), "noise")
 }
 
 test "a slot can't be filled twice, and a revision can't be left out" {

@@ -6,12 +6,13 @@ import ./design { Assemblies, Assembly, Entry, Marking }
 // A tree of the slots that lead to the outermost assemblies that differ, and of no others.
 pub type Differences { is_here: Bool = false, inside: Map<Code, Differences> = Map() }
 
-// Compares a build with theirs. `is_inside` says that an enclosing assembly is relevant.
+// Compares a build with theirs. `is_inside` says that an enclosing assembly is relevant, so callers
+// who start at a machine's top leave it out.
 pub fn of_build(
   ours: Assemblies,
   theirs: Assemblies,
   quality: Code,
-  is_inside: Bool,
+  is_inside: Bool = false,
 ) -> Differences {
   claim result.are_of_build(ours, theirs, quality, is_inside)
 
@@ -63,7 +64,7 @@ pub fn of_kit(
   at: [Code],
   theirs: Assemblies,
   quality: Code,
-  is_inside: Bool,
+  is_inside: Bool = false,
 ) -> Differences {
   require at.size > 0
   claim result.are_of_kit(our, at, theirs, quality, is_inside)
@@ -283,34 +284,41 @@ pub proof fn none_differs_if_all_match(ours: Assemblies, theirs: Assemblies, qua
   claim none_differs(ours, theirs, quality) == all_match(ours, theirs, quality)
 
   prove every path: [Code] {
-    if none_differs(ours, theirs, quality) { is_same_at(ours, theirs, path, quality, false) }
+    if none_differs(ours, theirs, quality) {
+      is_same_at(ours, theirs, path, quality, is_inside: false)
+    }
   } by {
     at_one_path(ours, theirs, path, quality)
   }
 }
 
 proof fn at_one_path(ours: Assemblies, theirs: Assemblies, path: [Code], quality: Code) {
-  claim if none_differs(ours, theirs, quality) { is_same_at(ours, theirs, path, quality, false) }
+  claim if none_differs(ours, theirs, quality) {
+    is_same_at(ours, theirs, path, quality, is_inside: false)
+  }
+
   claim if all_match(ours, theirs, quality) {
-    not differs(design.entry_at(ours, path), theirs, path, quality, false)
+    not differs(design.entry_at(ours, path), theirs, path, quality, is_inside: false)
   }
 
-  outer = outermost(ours, theirs, path, quality, false)
+  outer = outermost(ours, theirs, path, quality, is_inside: false)
   prove if none_differs(ours, theirs, quality) {
-    not differs(design.entry_at(ours, outer), theirs, outer, quality, false)
+    not differs(design.entry_at(ours, outer), theirs, outer, quality, is_inside: false)
   }
 
-  prove if all_match(ours, theirs, quality) { is_same_at(ours, theirs, outer, quality, false) }
+  prove if all_match(ours, theirs, quality) {
+    is_same_at(ours, theirs, outer, quality, is_inside: false)
+  }
 }
 
 spec fn none_differs(ours: Assemblies, theirs: Assemblies, quality: Code) -> Bool {
   every path: [Code] {
-    not differs(design.entry_at(ours, path), theirs, path, quality, false)
+    not differs(design.entry_at(ours, path), theirs, path, quality, is_inside: false)
   }
 }
 
 spec fn all_match(ours: Assemblies, theirs: Assemblies, quality: Code) -> Bool {
-  every path: [Code] { is_same_at(ours, theirs, path, quality, false) }
+  every path: [Code] { is_same_at(ours, theirs, path, quality, is_inside: false) }
 }
 
 spec fn is_same_at(

@@ -18,12 +18,12 @@ fn joined(found: Differences, outer: Str = "") -> List<Text> {
 
 fn in_edited_build(original: Str, replacement: Str) -> List<Text> {
   ours = json.decode<Assemblies>(washer.replace(original, replacement))
-  joined(of_build(ours, json.decode<Assemblies>(washer), "noise", false))
+  joined(of_build(ours, json.decode<Assemblies>(washer), "noise"))
 }
 
 fn in_kit(at: [Code], part: Marking, determines: List<Code> = []) -> List<Text> {
   our = Assembly { part, revision: "A", determines }
-  joined(of_kit(our, at, json.decode<Assemblies>(washer), "noise", false))
+  joined(of_kit(our, at, json.decode<Assemblies>(washer), "noise"))
 }
 
 test "a build differs at the outermost relevant assemblies that don't match" {
@@ -51,7 +51,7 @@ test "a kit differs where it lacks a relevant assembly" {
 
 test "differences are under some paths only if every one of them is" {
   ours = json.decode<Assemblies>(washer.replace(`"rotor"`, `"fan"`))
-  found = of_build(ours, json.decode<Assemblies>(washer), "noise", false)
+  found = of_build(ours, json.decode<Assemblies>(washer), "noise")
   expect found.are_under([["drive"]]) and found.are_under([["door"], ["drive", "motor"]])
   expect found.are_under([["drive", "motor", "rotor"], ["drive", "motor", "fan"]])
   expect not found.are_under([["drive", "motor", "rotor"], ["drive", "motor", "fan", "blade"]])

@@ -3,8 +3,9 @@
 import json { Json }
 import server/http { Request, SignedIn }
 import server/verbs { Verbs }
+import ./assembled { Assembled }
 import ./catalog { BuildId, Code, Origin }
-import ./lending { Assembled }
+import ./matching
 import ./paging { Listing, Wanted }
 import ./posts { Question }
 import ./state { database, State }
@@ -98,11 +99,11 @@ fn qualifying(state: State, owned: [Assembled], asked: BuildId, quality: Code) -
   }
 
   for machine in owned {
-    if machine.origin.build == asked and machine.is_like(state, asked, quality) { return asked }
+    if machine.origin.build == asked and machine.matches(state, asked, quality) { return asked }
   }
 
   for machine in owned {
-    if machine.is_like(state, asked, quality) { return machine.origin.build }
+    if machine.matches(state, asked, quality) { return machine.origin.build }
   }
 
   none
@@ -121,7 +122,7 @@ spec fn is_sent(state: State, member: Str, id: Str, question: Question) -> Bool 
 
 spec fn can_answer_from(state: State, member: Str, machine: BuildId, question: Question) -> Bool {
   state.machine(member, machine) is some(origin)
-    and lending.is_equivalent(state, origin, question.build, question.quality)
+    and matching.is_equivalent(state, origin, question.build, question.quality)
 }
 
 // It has the question's own words and model, and a machine whose answer would be accepted.
@@ -166,10 +167,11 @@ spec fn is_qualifying(
 ) -> Bool {
   match found {
     some(build) => any machine in owned {
-      machine.origin.build == build and lending.is_equivalent(state, machine.origin, asked, quality)
+      machine.origin.build == build
+        and matching.is_equivalent(state, machine.origin, asked, quality)
     }
     none => every machine in owned {
-      not lending.is_equivalent(state, machine.origin, asked, quality)
+      not matching.is_equivalent(state, machine.origin, asked, quality)
     }
   }
 }

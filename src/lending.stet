@@ -3,10 +3,9 @@
 import json { Json }
 import ./catalog { BuildId, Code, Origin, Repairs }
 import ./comparison { Comparison }
-import ./design { Assemblies }
+import ./matching
 import ./origins
 import ./posts { Byline }
-import ./repairs
 import ./state { State }
 
 // What a reader is told about where a post came from. A remark, rating or answer that's borrowed
@@ -25,7 +24,7 @@ pub Source is Json
 pub fn Source.new(state: State, origin: Origin, page: BuildId, quality: Code) -> Source {
   claim describes(result, state, origin, page, quality)
 
-  source_of(state, origin, page, are_equivalent(state, origin, page, quality))
+  source_of(state, origin, page, matching.are_equivalent(state, origin, page, quality))
 }
 
 fn source_of(state: State, origin: Origin, page: BuildId, same_parts: Bool) -> Source {
@@ -78,37 +77,6 @@ pub fn Scope.show(self, id: Str, by: Byline, text: Str) -> ShownPost? {
   ShownPost { id, author: by.author_name, text, posted_at: by.posted_at, source }
 }
 
-// Returns whether an owner of this machine can speak for the other build, as built.
-pub fn are_equivalent(state: State, one: Origin, other: BuildId, quality: Code) -> Bool {
-  claim result == is_equivalent(state, one, other, quality)
-
-  Assembled(state, one).is_like(state, other, quality)
-}
-
-// A machine with its kits fitted, to compare with many builds. It has no parts if a correction has
-// left one of those kits without its path.
-pub type Assembled { pub readonly origin: Origin, parts: Frozen<Assemblies>? }
-
-pub fn Assembled.new(state: State, origin: Origin) -> Assembled {
-  claim result.origin == origin and result.is_true_of(state)
-
-  Assembled { origin, parts: repairs.parts_of(state, origin.build, origin.repairs) }
-}
-
-pub fn Assembled.is_like(self, state: State, other: BuildId, quality: Code) -> Bool {
-  claim if @is_true_of(state) { result == is_equivalent(state, @origin, other, quality) }
-
-  is_own_build = @origin.build == other
-  if is_own_build and @origin.repairs.is_empty() { return true }
-
-  ours = @parts else return false
-  theirs = (state.builds.get(other) else return false).assemblies
-  design.are_equivalent(ours, theirs, quality)
-    or (is_own_build
-      and not design.is_determined(ours, quality)
-      and not design.is_determined(theirs, quality))
-}
-
 // ## The rule, for claims
 
 // It has only machines that apply, and every one of those that a post could need.
@@ -128,26 +96,9 @@ pub spec fn Scope.is_true_for(self, state: State, question_id: Str) -> Bool {
   @is_true_of(state) and state.questions.row(question_id)?.quality == @quality
 }
 
-pub spec fn Assembled.is_true_of(self, state: State) -> Bool {
-  identical(@parts, repairs.parts_of(state, @origin.build, @origin.repairs))
-}
-
-// It's that build as built, or has the same relevant parts as repaired, or it's of that build and
-// has no relevant parts either way.
-pub spec fn is_equivalent(state: State, one: Origin, other: BuildId, quality: Code) -> Bool {
-  opaque
-  (one.build == other and one.repairs.size == 0)
-    or (repairs.parts_of(state, one.build, one.repairs) is some(ours)
-      and state.builds.row(other) is some(theirs)
-      and (design.same_relevant_parts(ours, theirs.assemblies, quality)
-        or (one.build == other
-          and not design.has_relevant_parts(ours, quality)
-          and not design.has_relevant_parts(theirs.assemblies, quality))))
-}
-
 pub spec fn applies(state: State, origin: Origin, page: BuildId, quality: Code) -> Bool {
   state.builds.row(origin.build) is not none
-    and (origin.build.model == page.model or is_equivalent(state, origin, page, quality))
+    and (origin.build.model == page.model or matching.is_equivalent(state, origin, page, quality))
 }
 
 pub spec fn describes(
@@ -162,7 +113,7 @@ pub spec fn describes(
     and source.repairs == origin.repairs
     and (state.models.row(origin.build.model) is some(model) and source.name == model.name)
     and source.borrowed == (origin.build.model != page.model)
-    and source.same_parts == is_equivalent(state, origin, page, quality)
+    and source.same_parts == matching.is_equivalent(state, origin, page, quality)
 }
 
 // The post applies to the page, and is shown with its own words, author, model and repairs.
@@ -192,41 +143,5 @@ pub proof fn a_scope_misses_no_post(state: State, scope: Scope, id: Text) {
   claim if state.answers.row(id) is some(answer) and scope.is_true_for(state, answer.question) {
     scope.sources.has(answer.by.origin())
       == applies(state, answer.by.origin(), scope.page, scope.quality)
-  }
-}
-
-// ## The harm
-
-// If a page's motor determines noise, and the last kit fitted to a machine put another bearing in
-// its motor, nothing said of that machine's noise passes for the page's, even if it's of that
-// build.
-pub proof fn a_new_part_is_never_taken_for_the_old(
-  state: State,
-  origin: Origin,
-  page: BuildId,
-  quality: Code,
-  outer: [Code],
-) {
-  claim if origin.repairs.last() is some(code)
-      and state.kits.row(code) is some(kit)
-      and state.builds.row(page) is some(theirs)
-      and design.assembly_at(theirs.assemblies, outer) is some(marked)
-      and marked.determines.has(quality)
-      and outer.is_prefix_of(kit.path)
-      and design.part_at(theirs.assemblies, kit.path)
-        != (kit.assembly.part, kit.assembly.revision) {
-    not is_equivalent(state, origin, page, quality)
-  }
-
-  code = origin.repairs.last() else return
-  kit = state.kits.row(code) else return
-  build = state.builds.row(page) else return
-  theirs = build.assemblies
-  ours = repairs.parts_of(state, origin.build, origin.repairs) else return
-  marked = design.assembly_at(theirs, outer) else return
-  if marked.determines.has(quality)
-      and outer.is_prefix_of(kit.path)
-      and design.part_at(theirs, kit.path) != design.part_at(ours, kit.path) {
-    design.a_changed_part_stops_borrowing(theirs, ours, quality, outer, kit.path)
   }
 }

@@ -7,6 +7,7 @@ import server/verbs { Verbs }
 import ./catalog { BuildId, BuildNumber, Code, Origin, Repairs }
 import ./lending { Scope, Source }
 import ./machines
+import ./matching
 import ./paging { Listing, Wanted }
 import ./posts { Rating, RatingKey }
 import ./state { database, State }
@@ -207,8 +208,8 @@ fn counted_votes(state: State, scope: Scope) -> List<Vote> {
       every key: RatingKey {
         if key.2 == vote.owner
             and rating_on(state, key, scope.page, scope.quality) is some(rating)
-            and lending.is_equivalent(state, rating.origin(key), scope.page, scope.quality) {
-          lending.is_equivalent(state, vote.origin, scope.page, scope.quality)
+            and matching.is_equivalent(state, rating.origin(key), scope.page, scope.quality) {
+          matching.is_equivalent(state, vote.origin, scope.page, scope.quality)
         }
       }
     }
@@ -389,8 +390,8 @@ spec fn stands_for(
   page: BuildId,
   quality: Code,
 ) -> Bool {
-  has_same_parts = lending.is_equivalent(state, vote.origin, page, quality)
-  if has_same_parts != lending.is_equivalent(state, other, page, quality) { return has_same_parts }
+  has_same_parts = matching.is_equivalent(state, vote.origin, page, quality)
+  if has_same_parts != matching.is_equivalent(state, other, page, quality) { return has_same_parts }
 
   match (vote.origin.build.model == page.model, other.build.model == page.model) {
     (true, false) => true
@@ -411,7 +412,7 @@ spec fn rating_on(state: State, key: RatingKey, page: BuildId, quality: Code) ->
 
 // It's a saved rating that applies to the page, and it's truly marked.
 spec fn is_cast(vote: Vote, state: State, page: BuildId, quality: Code) -> Bool {
-  vote.same_parts == lending.is_equivalent(state, vote.origin, page, quality)
+  vote.same_parts == matching.is_equivalent(state, vote.origin, page, quality)
     and vote.is_borrowed == (vote.origin.build.model != page.model)
     and any key: RatingKey {
       rating_on(state, key, page, quality) is some(rating) and is_vote_for(vote, key, rating)

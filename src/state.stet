@@ -4,7 +4,7 @@ import server/store
 import ./catalog {
   Build, BuildId, BuildNumber, Code, Kit, max_build_number, Model, Origin, Quality, Repairs,
 }
-import ./lending
+import ./matching
 import ./posts { Answers, Byline, Post, Posts, Question, Questions, RatingKey, Ratings }
 
 // A higher role includes the lower ones. Shoppers and owners have role 0. The first admin has
@@ -313,7 +313,7 @@ pub State is saved_state.Stored {
       ((id, origin)) => {
         questions.get(id) is some(question)
           and question.asked is not none
-          and lending.are_equivalent(after, origin, question.build, question.quality)
+          and matching.are_equivalent(after, origin, question.build, question.quality)
       },
     )
 
