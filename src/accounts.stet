@@ -6,6 +6,7 @@ import unicode
 import server/account { Password }
 import server/http { Anyone, NoLimit, Request, Response, SignedIn, Staff }
 import server/members
+import server/saved_state { Tx }
 import server/verbs { Verbs }
 import ./state { admin_role, database, engineer_role, State }
 
@@ -23,7 +24,7 @@ pub fn add_routes(edit router: http.Router<Text>) {
   })
 
   // `leave` deletes a member's rows itself. This is for any that an earlier release hadn't got to.
-  members.on_removed(edit router, database, State.remove_member)
+  members.on_removed(edit router, database, finish_leaving)
 }
 
 // server/members limits these two itself.
@@ -82,10 +83,16 @@ pub fn leave(caller: SignedIn<Text>, request: Request) -> Response {
   // It's one change, so no page has their name or words once they've been told that they've left.
   database.write(request, caller, (state, tx) => {
     tx.allow_when_full()
-    state.remove_member(edit tx, tx.user_id)
+    state.remove_member(tx.user_id)
     members.remove_account(edit tx, tx.user_id, members.as_self(), database)
     http.empty(204)
   })
+}
+
+// server/members makes this change as the removed member, so the id that it passes is `tx.user_id`.
+// The proofs of `State.rules` don't know that, and go by `tx.user_id`.
+fn finish_leaving(edit state: State, edit tx: Tx, _member_id: Str) {
+  state.remove_member(tx.user_id)
 }
 
 // Adds the admin whom the settings name, unless that name has been used. Their role is above

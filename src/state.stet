@@ -1,28 +1,17 @@
-// The stored data, and the rules that every change to it has to follow.
+// The stored data, and the list of rules that every change to it has to follow.
 import server/saved_state { Tx }
 import server/store
 import ./catalog {
   Build, BuildId, BuildNumber, Code, Kit, max_build_number, Model, Origin, Quality, Repairs,
 }
-import ./matching
-import ./posts { Answers, Byline, Post, Posts, Question, Questions, RatingKey, Ratings }
+import ./posts { Answers, Post, Posts, Questions, RatingKey, Ratings }
+import ./quotas
+import ./store_rules
 
 // A higher role includes the lower ones. Shoppers and owners have role 0. The first admin has
 // `admin_role`, and each later one has a higher role than anyone had then.
 pub const engineer_role = 1
 pub const admin_role = 2
-
-// A model's page has a section for every quality.
-const max_qualities = 50
-const max_kits = 200
-
-// These are for each member. With them, removing a member's rows fits in one change.
-const max_machines = 20
-const max_posts_of_a_kind = 1_000
-const max_text_bytes = 200_000
-
-// This is for each member too. Every page has to judge each kind of repaired machine.
-const max_repaired_kinds = 20
 
 pub data Machine { registered_at: Moment, repairs: Repairs = [] }
 
@@ -41,6 +30,8 @@ pub type State {
 pub State is store.Tables { ratings as store.key_version(2, by: posts.number_rating) }
 
 pub const database = saved_state.Database<State>.new()
+
+// ## Queries
 
 // The model's builds, from the lowest to the highest.
 pub fn State.build_numbers(self, model: Code) -> List<BuildNumber> {
@@ -115,6 +106,8 @@ pub fn State.has_answers(self, question: Str) -> Bool {
   @answers.count_by(it => it.question, question) > 0
 }
 
+// ## Removing
+
 // Erases the asker's name and words. Without an answer, the rest could never be shown, so it goes
 // too.
 pub fn State.withdraw_question(edit self, id: Str) {
@@ -136,8 +129,9 @@ pub fn State.remove_answer(edit self, id: Str) {
   }
 }
 
-// Deletes a leaving member's rows, in a change that's made as that member.
-pub fn State.remove_member(edit self, edit tx: Tx, _member_id: Str) {
+// Deletes a leaving member's rows. The rules allow that only in a change that's made as that
+// member.
+pub fn State.remove_member(edit self, member: Str) {
   // A new table won't compile until it's listed here.
   State {
     qualities: _,
@@ -151,11 +145,11 @@ pub fn State.remove_member(edit self, edit tx: Tx, _member_id: Str) {
     answers: _,
   } = self
 
-  _ = @machines.remove_range(:under(tx.user_id))
-  for id in @remarks.all_with_key(it => it.author, tx.user_id).keys() { @remarks.remove(id) }
-  @remove_answers_of(tx.user_id)
-  for id in @questions.all_with_key(it => it.author, tx.user_id).keys() { @withdraw_question(id) }
-  remove_ratings(edit @ratings, tx.user_id)
+  _ = @machines.remove_range(:under(member))
+  for id in @remarks.all_with_key(it => it.author, member).keys() { @remarks.remove(id) }
+  @remove_answers_of(member)
+  for id in @questions.all_with_key(it => it.author, member).keys() { @withdraw_question(id) }
+  remove_ratings(edit @ratings, member)
 }
 
 fn State.remove_answers_of(edit self, member: Str) {
@@ -190,206 +184,42 @@ fn remove_ratings(edit ratings: Ratings, member: Str) {
   for own in ratings.all_with_key(it => it.author, member).keys() { ratings.remove(own) }
 }
 
+// ## Rules
+
 pub State is saved_state.Stored {
   keeps_members = true
 
+  // A change that breaks several rules is refused for the first, so the order decides the reply.
   fn rules(before: State, after: State, edit tx: Tx) {
     // A new table won't compile until it's listed here.
-    State { qualities, models, builds, kits, machines, remarks, ratings, questions, answers } =
-      after
+    State {
+      qualities: _,
+      models: _,
+      builds: _,
+      kits: _,
+      machines: _,
+      remarks: _,
+      ratings: _,
+      questions: _,
+      answers: _,
+    } = after
 
-    is_catalog_unchanged = qualities.all_changes(before.qualities, (_, _, _) => false)
-      and models.all_changes(before.models, (_, _, _) => false)
-      and builds.all_changes(before.builds, (_, _, _) => false)
-      and kits.all_changes(before.kits, (_, _, _) => false)
-    kept_only_engineers = tx.keeps_rule(
-      "only engineers change the catalog",
-      tx.role >= engineer_role or is_catalog_unchanged,
-    )
-    proved require kept_only_engineers
+    store_rules.only_engineers_change_the_catalog(before, after, edit tx)
+    store_rules.the_catalog_stays_whole(before, after, edit tx)
+    store_rules.the_build_on_sale_is_recorded(before, after, edit tx)
+    quotas.limit_qualities(after, edit tx)
+    quotas.limit_kits(after, edit tx)
 
-    // Posts refer to these, and have to be able to name their model.
-    is_catalog_whole = qualities.all_changes(before.qualities, (_, _, row) => row is not none)
-      and models.all_changes(before.models, (_, _, row) => row is not none)
-      and kits.all_changes(before.kits, (_, _, row) => row is not none)
-      and builds.all_changes(
-        before.builds,
-        (id, was, now) => now is not none and (was is not none or models.has(id.model)),
-      )
-    kept_catalog_whole =
-      tx.keeps_rule("the catalog loses nothing, and each build has a model", is_catalog_whole)
-    proved require kept_catalog_whole
+    store_rules.members_register_their_own_machines(before, after, edit tx)
+    quotas.limit_machines(after, edit tx)
 
-    // Otherwise the model would have no page.
-    is_on_sale_recorded = models.all_changes(before.models, (model, was, now) => {
-      build = now?.named_build else return true
-      was?.named_build == build or builds.has(BuildId { model, build })
-    })
-
-    kept_on_sale_recorded =
-      tx.keeps_rule("the build on sale is a recorded one", is_on_sale_recorded)
-    proved require kept_on_sale_recorded
-
-    tx.guard_rule(
-      "there are at most 50 qualities",
-      qualities.size() <= max_qualities,
-      message: "There are too many qualities.",
-    )
-
-    tx.guard_rule(
-      "there are at most 200 kits",
-      kits.size() <= max_kits,
-      message: "There are too many kits.",
-    )
-
-    only_own_machines = machines.all_changes(before.machines, ((owner, build), _, row) => {
-      owner == tx.user_id and (row is none or builds.has(build))
-    })
-
-    kept_only_own_machines = tx.keeps_rule(
-      "a member registers only recorded builds, and only for themselves",
-      only_own_machines,
-    )
-    proved require kept_only_own_machines
-
-    tx.guard_rule(
-      "a member has at most 20 machines",
-      machines.count_under(tx.user_id) <= max_machines,
-      message: "You have too many machines.",
-    )
-
-    // There's no exception for staff, so the maker can't remove an unfavorable post.
-    only_own_posts = remarks.all_changes(
-      before.remarks,
-      (_, was, now) => is_own(tx.user_id, was?.by, now?.by),
-    )
-      and ratings.all_changes(before.ratings, ((_, _, owner, _), _, _) => owner == tx.user_id)
-      and answers.all_changes(before.answers, (_, was, now) => is_own(tx.user_id, was?.by, now?.by))
-      and questions.all_changes(
-        before.questions,
-        (_, was, now) => is_own_question(tx.user_id, was, now),
-      )
-    kept_only_own_posts =
-      tx.keeps_rule("only its author adds, changes or removes a post", only_own_posts)
-    proved require kept_only_own_posts
-
-    // A page reaches an answer through its question, and a reader takes its meaning from that.
-    no_answer_twisted = questions.all_changes(before.questions, (id, was, now) => {
-      earlier = was else return true
-      now == Question { ..earlier, asked: none } or not after.has_answers(id)
-    })
-
-    kept_no_answer_twisted =
-      tx.keeps_rule("a question that has an answer can only be withdrawn", no_answer_twisted)
-    proved require kept_no_answer_twisted
-
-    only_owners = remarks.all_new_values(before.remarks, row => row.by, by => after.is_by_owner(by))
-      and answers.all_new_values(before.answers, row => row.by, by => after.is_by_owner(by))
-      and ratings.all_changes(
-        before.ratings,
-        ((_, build, owner, _), _, row) => row is none
-          or after.machine(owner, build)?.repairs == row?.repairs,
-      )
-    kept_only_owners =
-      tx.keeps_rule("only a machine's owner reviews it, with its present repairs", only_owners)
-    proved require kept_only_owners
-
-    stays_about_its_machine = remarks.all_changes(
-      before.remarks,
-      (_, was, now) => is_same_machine(was?.by, now?.by),
-    )
-      and answers.all_changes(before.answers, (_, was, now) => is_same_machine(was?.by, now?.by))
-      and ratings.all_changes(
-        before.ratings,
-        (_, was, now) => was is none or now is none or was?.repairs == now?.repairs,
-      )
-    kept_its_machine =
-      tx.keeps_rule("a post stays about the same build and repairs", stays_about_its_machine)
-    proved require kept_its_machine
-
-    only_equivalent = answers.all_new_values(
-      before.answers,
-      row => (row.question, row.by.origin()),
-      ((id, origin)) => {
-        questions.get(id) is some(question)
-          and question.asked is not none
-          and matching.are_equivalent(after, origin, question.build, question.quality)
-      },
-    )
-
-    kept_only_equivalent = tx.keeps_rule(
-      "an answer comes from a machine that's equivalent to the one in an open question",
-      only_equivalent,
-    )
-    proved require kept_only_equivalent
-
-    tx.guard_rule(
-      "a member has at most 1,000 posts of each kind",
-      remarks.count_by(it => it.author, tx.user_id) <= max_posts_of_a_kind
-        and ratings.count_by(it => it.author, tx.user_id) <= max_posts_of_a_kind
-        and questions.count_by(it => it.author, tx.user_id) <= max_posts_of_a_kind
-        and answers.count_by(it => it.author, tx.user_id) <= max_posts_of_a_kind,
-      message: "You have too many posts of that kind.",
-    )
-
-    // Someone who posted more before there was a limit can do everything but add to it.
-    tx.guard_rule(
-      "a member's posts have at most 200,000 bytes of text",
-      after.text_bytes(tx.user_id) <= max(max_text_bytes, before.text_bytes(tx.user_id)),
-      message: "Your posts would have too much text. Remove one first.",
-    )
-
-    // Counting kinds reads all of the member's posts, so it's skipped unless one could be new.
-    adds_no_repairs = remarks.all_new_values(
-      before.remarks,
-      row => row.by.repairs,
-      list => list.is_empty(),
-    )
-      and answers.all_new_values(before.answers, row => row.by.repairs, list => list.is_empty())
-      and ratings.all_new_values(before.ratings, row => row.repairs, list => list.is_empty())
-    tx.guard_rule(
-      "no post takes a member beyond 20 kinds of repaired machine",
-      adds_no_repairs or has_room_for_kinds(before, after, tx.user_id),
-      message: "Your posts would be about more than 20 kinds of repaired machine.",
-    )
+    store_rules.only_its_author_touches_a_post(before, after, edit tx)
+    store_rules.an_answered_question_stays(before, after, edit tx)
+    store_rules.only_owners_review(before, after, edit tx)
+    store_rules.a_post_keeps_its_machine(before, after, edit tx)
+    store_rules.only_equivalent_machines_answer(before, after, edit tx)
+    quotas.limit_posts(after, edit tx)
+    quotas.limit_text(before, after, edit tx)
+    quotas.limit_repaired_origins(before, after, edit tx)
   }
 }
-
-// Takes a post's byline from before and after a change, where none means that it didn't exist.
-fn is_own(member: Str, was: Byline?, now: Byline?) -> Bool {
-  (was is none or was?.author_id == member) and (now is none or now?.author_id == member)
-}
-
-fn is_same_machine(was: Byline?, now: Byline?) -> Bool {
-  was is none or now is none or (was?.build == now?.build and was?.repairs == now?.repairs)
-}
-
-// A withdrawn question is nobody's. It can't be changed, and another rule says when it may go.
-fn is_own_question(member: Str, was: Question?, now: Question?) -> Bool {
-  earlier = was else return now?.asked?.author_id == member
-  asked = earlier.asked else return now is none
-  asked.author_id == member and (now?.asked is none or now?.asked?.author_id == member)
-}
-
-// The size of the text in a member's remarks, open questions and answers.
-fn State.text_bytes(self, member: Str) -> Int {
-  @remarks.sum_by(it => it.author, member)
-    + @questions.sum_by(it => it.author, member)
-    + @answers.sum_by(it => it.author, member)
-}
-
-// Someone who was over before there was a limit can do everything but add a kind.
-fn has_room_for_kinds(before: State, after: State, member: Str) -> Bool {
-  kinds = after.repaired_kinds(member)
-  kinds.size <= max_repaired_kinds or before.repaired_kinds(member).has_all(kinds)
-}
-
-// The repaired machines that a member's remarks, ratings and answers are about.
-fn State.repaired_kinds(self, member: Str) -> Set<Origin> {
-  origins = @remarks.all_with_key(it => it.author, member).map(row => row.value().by.origin())
-    + @ratings.all_with_key(it => it.author, member).map(row => row.value().origin(row.key()))
-    + @answers.all_with_key(it => it.author, member).map(row => row.value().by.origin())
-  Set.of(origins.filter(origin => not origin.repairs.is_empty()))
-}
-
-fn State.is_by_owner(self, by: Byline) -> Bool { @machine(by.author_id, by.build) == by.origin() }

@@ -2,7 +2,7 @@
 // would notice if a rule were weakened or removed.
 
 import ./design { Assemblies, Assembly }
-import ./posts { Answer, Rating, Words }
+import ./posts { Answer, Byline, Question, Rating, Words }
 
 const aqua = BuildId { model: "aqua", build: 1 }
 
@@ -61,10 +61,15 @@ fn is_allowed(
   before: State = sample_state(),
   make_edit: fn(edit State),
 ) -> Bool {
+  refusal(user_id, role, before, make_edit) is none
+}
+
+// The message of the rule that refuses this edit, or its name if it has none.
+fn refusal(user_id: Str, role: Int, before: State, make_edit: fn(edit State)) -> Text? {
   var after = copy before, tx = saved_state.fake_tx(user_id, Moment.epoch(), role)
   make_edit(edit after)
   saved_state.run_rules(before, after, edit tx)
-  tx.broken_rule is none
+  (try tx.broken_rule).text()
 }
 
 fn add_qualities(edit state: State, count: Int) {
@@ -204,9 +209,9 @@ test "nobody answers a withdrawn question" {
 }
 
 test "nothing is kept of a withdrawn question that has no answer" {
-  var state = sample_state(), tx = saved_state.fake_tx("cy", Moment.epoch())
+  var state = sample_state()
   state.withdraw_question("unanswered")
-  if each(true, false) { state.remove_answer("last") } else { state.remove_member(edit tx, "cy") }
+  if each(true, false) { state.remove_answer("last") } else { state.remove_member("cy") }
   expect state.questions.all().keys() == ["q1"]
 }
 
@@ -286,7 +291,7 @@ test "an answer comes from a machine that's equivalent as repaired" {
   })
 }
 
-test "a member has at most 1,000 posts of each kind" {
+test "a member has at most 1,000 each of remarks, ratings, questions and answers" {
   count = each(1_000, 1_001)
   expect (count == 1_000) == is_allowed(
     "ann",
@@ -336,7 +341,7 @@ test "no post takes a member beyond 20 kinds of repaired machine" {
 }
 
 test "a member who is over the limit on text can do everything but add to it" {
-  var before = sample_state(), tx = saved_state.fake_tx("ann", Moment.epoch())
+  var before = sample_state()
   for number in 0..60 {
     before.remarks.put("long{number}", Post { ..post_by("ann"), text: "x".repeat(4_000) })
   }
@@ -365,18 +370,37 @@ test "a member who is over the limit on text can do everything but add to it" {
   expect is_allowed("ann", before: before, state => state.machines.remove(("ann", aqua)))
   expect is_allowed("ann", before: before, state => state.remarks.remove("r1"))
   expect is_allowed("ann", before: before, state => state.withdraw_question("own"))
-  expect is_allowed("ann", before: before, state => state.remove_member(edit tx, "ann"))
+  expect is_allowed("ann", before: before, state => state.remove_member("ann"))
   expect is_allowed("sam", before: before, state => state.questions.put("q2", question_by("sam")))
 }
 
+test "a post that's beyond several limits is refused for their number, then text, then repairs" {
+  var before = sample_state()
+  (is_too_many, is_too_long) = (each(true, false), each(true, false))
+  for number in 1..if is_too_many { 1_000 } else { 100 } {
+    by = Byline { ..byline("ann"), repairs: [Code("k{number % 20}")] }
+    text = Words("x".repeat(if is_too_long { 4_000 } else { 1 }))
+    before.remarks.put("k{number}", Post { ..post_by("ann"), by, text })
+  }
+
+  register(edit before, "ann", aqua, ["new"])
+  repaired = Post { ..post_by("ann"), by: Byline { ..byline("ann"), repairs: ["new"] } }
+  expect refusal("ann", 0, before, state => state.remarks.put("r2", repaired))
+    == match (is_too_many, is_too_long) {
+      (true, _) => "You have too many posts of that kind."
+      (false, true) => "Your posts would have too much text. Remove one first."
+      (false, false) => "Your posts would be about more than 20 kinds of repaired machine."
+    }
+}
+
 test "a removed member's rows are deleted, and nobody else's are" {
-  var state = sample_state(), tx = saved_state.fake_tx("bo", Moment.epoch())
+  var state = sample_state()
   register(edit state, "bo", aqua)
   state.remarks.put("r2", post_by("bo"))
   rate(edit state, "bo")
   state.questions.put("q2", question_by("bo"))
   state.answers.put("a2", answer_by("bo"))
-  state.remove_member(edit tx, "bo")
+  state.remove_member("bo")
   expect state.machines.all().keys() == [("ann", aqua)]
   expect state.remarks.all().keys() == ["r1"]
     and state.questions.all().keys() == ["q1", "unanswered", "withdrawn"]
