@@ -83,9 +83,11 @@ fn check_may_answer(state: State, member: Str, build: BuildId, question_id: Str)
   claim succeeds == may_answer(state, member, build, question_id)
   claim if succeeds { state.machine(member, build) == result }
 
-  question = error.found(state.open_question(question_id))
+  question = error.found(state.questions.get(question_id))
+  if question.asked is none { fail error.not_found() }
+
   origin = machines.owned(state, member, build)
-  if not matching.are_equivalent(state, origin, question.by.build, question.quality) {
+  if not matching.are_equivalent(state, origin, question.build, question.quality) {
     fail error.forbidden("That machine's parts differ for this quality.", code: "not_equivalent")
   }
 
@@ -98,7 +100,7 @@ fn check_may_answer(state: State, member: Str, build: BuildId, question_id: Str)
 
 fn delete(caller: SignedIn<Text>, request: Request, id: Str) -> Response {
   database.write(request, caller, (state, tx) => {
-    error.found(state.answers.get(id)).by.check_author(tx.user_id)
+    posts.check_author(error.found(state.answers.get(id)).by.author_id, tx.user_id)
     state.remove_answer(id)
     http.empty(204)
   })

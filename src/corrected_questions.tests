@@ -3,7 +3,7 @@ import tasks
 import server/scenarios { anonymous }
 import ./catalog { BuildId }
 import ./old_data
-import ./posts { Answer, Byline, Post, Question }
+import ./posts { Answer, Asked, Byline, Question }
 import ./fleet { Fleet, Machine, fleet }
 import ./scenes {
   answer, answers_on, ask_about, column, correct_question, in_inbox, log_in, page_of, put_on_sale,
@@ -208,8 +208,9 @@ test "an answered question can be sent as it stands, whichever build is on sale"
 
 // Pat asked about the Cove, and moved that to the Brook once it had been answered from an Aqua 1.
 fn save_moved_question(edit rows: old_data.Rows, by: Byline) {
-  asked = Byline { ..by, build: BuildId { model: "brook", build: 1 } }
-  rows.questions.put("q1", Question(Post { by: asked, quality: "noise", text: "Is it loud?" }))
+  asked = Asked { author_id: by.author_id, author_name: by.author_name, text: "Is it loud?" }
+  build = BuildId { model: "brook", build: 1 }
+  rows.questions.put("q1", Question { asked, build, quality: "noise", posted_at: by.posted_at })
   answered = Byline { ..by, author_id: "m1", author_name: "amy" }
   rows.answers.put("a1", Answer { by: answered, question: "q1", text: "Very." })
 }

@@ -7,7 +7,7 @@ import server/scenarios
 import server/store
 import ./catalog { Build, BuildId, Code, Kit, Model, Quality }
 import ./main
-import ./posts { Answers, Byline, Posts, Questions, Ratings }
+import ./posts { Answers, Byline, Questions, Ratings, Remarks }
 import ./scenes { admin_settings }
 import ./state { Machine }
 
@@ -36,7 +36,7 @@ pub data Rows {
   builds: store.Table<BuildId, Build> = store.Table(),
   kits: store.Table<Code, Kit> = store.Table(),
   machines: store.Table<(Text, BuildId), Machine> = store.Table(),
-  remarks: Posts = store.Table(),
+  remarks: Remarks = store.Table(),
   ratings: Ratings = store.Table(),
   questions: Questions = store.Table(),
   answers: Answers = store.Table(),

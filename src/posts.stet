@@ -1,4 +1,4 @@
-// What members write, as it's stored, and what remarks and questions have in common.
+// What members write, as it's stored: remarks, questions, ratings and answers.
 import error
 import server/saved_state { Tx }
 import server/store
@@ -8,7 +8,8 @@ import ./tally { Stars }
 pub type Words = Text
   where not it.is_blank() and it.char_count() <= 4_000, "must be 1 to 4,000 characters"
 
-// Who wrote a post and when, and which machine it's about, with the repairs that it had then.
+// Who wrote a remark or an answer and when, and which machine it's about, with the repairs that it
+// had then.
 pub data Byline {
   author_id: Text,
   author_name: Text,
@@ -18,9 +19,12 @@ pub data Byline {
 }
 
 pub fn Byline.new(tx: Tx, origin: Origin) -> Byline {
-  member = tx.members.get(tx.user_id) else panic("only a member posts")
   Origin { build, repairs } = origin
-  Byline { author_id: tx.user_id, author_name: member.name, build, repairs, posted_at: tx.now }
+  Byline { author_id: tx.user_id, author_name: poster_name(tx), build, repairs, posted_at: tx.now }
+}
+
+fn poster_name(tx: Tx) -> Text {
+  tx.members.get(tx.user_id)?.name else panic("only a member posts")
 }
 
 pub fn Byline.origin(self) -> Origin {
@@ -29,61 +33,70 @@ pub fn Byline.origin(self) -> Origin {
   Origin { build: @build, repairs: @repairs }
 }
 
-pub fn Byline.check_author(self, member: Str) {
-  if @author_id != member { fail error.forbidden(code: "not_the_author") }
+pub fn check_author(author_id: Str, member: Str) {
+  if author_id != member { fail error.forbidden(code: "not_the_author") }
 }
 
-// A remark, or a question as it was asked.
-pub data Post { by: Byline, quality: Code, text: Words }
+pub data Remark { by: Byline, quality: Code, text: Words }
 
 // Each `repaired` index has just the posts about repaired machines, so that finding those machines
 // doesn't visit every post.
-pub data PostIndexes {
+pub data RemarkIndexes {
   author: store.Index<Text>,
   quality: store.Index<Text>,
   repaired: store.Index<Text>,
 }
 
-pub PostIndexes is store.Indexes<Text, Post> {
-  fn add_keys(edit self, _id: Text, post: Post) {
-    @author.add_amount(post.by.author_id, post.text.size)
-    @quality.add(post.quality)
-    if not post.by.repairs.is_empty() { @repaired.add(post.quality) }
+pub RemarkIndexes is store.Indexes<Text, Remark> {
+  fn add_keys(edit self, _id: Text, remark: Remark) {
+    @author.add_amount(remark.by.author_id, remark.text.size)
+    @quality.add(remark.quality)
+    if not remark.by.repairs.is_empty() { @repaired.add(remark.quality) }
   }
 }
 
 // These are kept by id, and ids sort by age.
-pub type Posts = store.Table<Text, Post, store.InMemory, PostIndexes>
+pub type Remarks = store.Table<Text, Remark, store.InMemory, RemarkIndexes>
 
-// Withdrawing a question erases `asked`. The rest stays, for its answers to appear under.
+// A question is about a build as built. Withdrawing it erases `asked`, and the rest stays for its
+// answers to appear under.
 pub data Question { asked: Asked?, build: BuildId, quality: Code, posted_at: Moment }
 pub data Asked { author_id: Text, author_name: Text, text: Words }
 
+pub fn Asked.new(tx: Tx, text: Words) -> Asked {
+  Asked { author_id: tx.user_id, author_name: poster_name(tx), text }
+}
+
+// Refuses anyone but the asker. A withdrawn question is nobody's, so it isn't found.
+pub fn Question.asked_by(self, member: Str) -> Asked {
+  asked = error.found(@asked)
+  check_author(asked.author_id, member)
+  asked
+}
+
+// The first release saved a question in this shape, and never with repairs.
+data QuestionV1 { by: Byline, quality: Code, text: Words }
+
 pub Question is store.Row {
   version = 2
-  fn upgrade(take old: Post) -> Question { Question(old) }
+
+  fn upgrade(take old: QuestionV1) -> Question { from_first_release(old) }
 }
 
-pub fn Question.new(post: Post) -> Question {
-  // A question is about a build as built.
-  claim result.as_asked() == some(Post { ..post, by: Byline { ..post.by, repairs: [] } })
+fn from_first_release(saved: QuestionV1) -> Question {
+  claim result.asked?.author_id == saved.by.author_id
+    and result.asked?.author_name == saved.by.author_name
+    and result.asked?.text == saved.text
+    and result.build == saved.by.build
+    and result.quality == saved.quality
+    and result.posted_at == saved.by.posted_at
 
-  Byline { author_id, author_name, build, posted_at, .. } = post.by
+  Byline { author_id, author_name, build, posted_at, .. } = saved.by
   Question {
-    asked: Asked { author_id, author_name, text: post.text },
+    asked: Asked { author_id, author_name, text: saved.text },
     build,
-    quality: post.quality,
+    quality: saved.quality,
     posted_at,
-  }
-}
-
-// Returns none if the question has been withdrawn.
-pub fn Question.as_asked(self) -> Post? {
-  Asked { author_id, author_name, text } = try @asked
-  Post {
-    by: Byline { author_id, author_name, build: @build, repairs: [], posted_at: @posted_at },
-    quality: @quality,
-    text,
   }
 }
 

@@ -7,7 +7,7 @@ import ./answers
 import ./catalog { BuildId, BuildNumber, Code }
 import ./lending { Scope, ShownPost, Source }
 import ./paging { Listing, Wanted }
-import ./posts { Byline, Post, Question, Words }
+import ./posts { Asked, Question, Words }
 import ./state { database, State }
 
 pub fn add_routes(edit router: http.Router<Text>) {
@@ -30,10 +30,10 @@ data OwnQuestion is Json {
   posted_at: Moment,
 }
 
-fn OwnQuestion.new(id: Str, question: Post) -> OwnQuestion {
-  Post { by, quality, text } = question
-  BuildId { model, build } = by.build
-  OwnQuestion { id, model, build, quality, text, posted_at: by.posted_at }
+fn OwnQuestion.new(id: Str, question: Question) -> OwnQuestion {
+  Question { asked, build, quality, posted_at } = question
+  text = asked?.text else panic("a withdrawn question is nobody's own")
+  OwnQuestion { id, model: build.model, build: build.build, quality, text, posted_at }
 }
 
 fn ask(caller: SignedIn<Text>, request: Request, new: NewQuestion) -> Response {
@@ -58,8 +58,14 @@ fn ask(caller: SignedIn<Text>, request: Request, new: NewQuestion) -> Response {
     if not state.qualities.has(new.quality) { fail error.not_found() }
 
     id = tx.new_id()
-    question = Post { by: Byline(tx, build.as_built()), quality: new.quality, text: new.text }
-    state.questions.insert(id, Question(question))
+    question = Question {
+      asked: Asked(tx, new.text),
+      build,
+      quality: new.quality,
+      posted_at: tx.now,
+    }
+
+    state.questions.insert(id, question)
     Created(OwnQuestion(id, question)).respond()
   })
 }
@@ -93,19 +99,25 @@ fn correct(caller: SignedIn<Text>, request: Request, id: Str, new: NewQuestion) 
         == has_answer_listed(old state, answer_id, page, quality)
     }
 
-    was = error.found(state.open_question(id))
-    was.by.check_author(tx.user_id)
+    was = error.found(state.questions.get(id))
+    asked = was.asked_by(tx.user_id)
 
-    kept_build = if new.model == was.by.build.model { some(was.by.build.build) } else { none }
+    kept_build = if new.model == was.build.model { some(was.build.build) } else { none }
     build = error.found(state.find_build(new.model, new.build else kept_build))
     if not state.qualities.has(new.quality) { fail error.not_found() }
 
-    question = Post { by: Byline { ..was.by, build }, quality: new.quality, text: new.text }
+    question = Question {
+      ..was,
+      asked: Asked { ..asked, text: new.text },
+      build,
+      quality: new.quality,
+    }
+
     if question != was and state.has_answers(id) {
       fail error.conflict("It has answers, so it can't be changed.", code: "has_answers")
     }
 
-    state.questions.put(id, Question(question))
+    state.questions.put(id, question)
     http.json_of(200, OwnQuestion(id, question))
   })
 }
@@ -150,7 +162,7 @@ fn withdraw(caller: SignedIn<Text>, request: Request, id: Str) -> Response {
         and state.questions.differs_only_at((old state).questions, id)
     }
 
-    error.found(state.open_question(id)).by.check_author(tx.user_id)
+    _ = error.found(state.questions.get(id)).asked_by(tx.user_id)
     tx.allow_when_full()  // as a removal is, though this may be an edit
     state.withdraw_question(id)
     http.empty(204)
@@ -160,13 +172,7 @@ fn withdraw(caller: SignedIn<Text>, request: Request, id: Str) -> Response {
 fn list_own(caller: SignedIn<Text>, request: Request, wanted: Wanted) -> Listing<OwnQuestion> {
   database.read(request, state => {
     rows = state.questions.all_with_key(it => it.author, caller.id).reversed()
-    Listing(
-      rows.page(
-        wanted.from,
-        wanted.limit,
-        (id, question) => OwnQuestion(id, try question.as_asked()),
-      )
-    )
+    Listing(rows.page(wanted.from, wanted.limit, (id, question) => OwnQuestion(id, question)))
   })
 }
 

@@ -7,7 +7,7 @@ import ./catalog { BuildId, BuildNumber, Code, Repairs }
 import ./lending { Scope, ShownPost }
 import ./machines
 import ./paging { Listing, Wanted }
-import ./posts { Byline, Post, Words }
+import ./posts { Byline, Remark, Words }
 import ./state { database, State }
 
 pub fn add_routes(edit router: http.Router<Text>) {
@@ -28,8 +28,8 @@ data OwnRemark is Json {
   posted_at: Moment,
 }
 
-fn OwnRemark.new(id: Str, remark: Post) -> OwnRemark {
-  Post { by, quality, text } = remark
+fn OwnRemark.new(id: Str, remark: Remark) -> OwnRemark {
+  Remark { by, quality, text } = remark
   BuildId { model, build } = by.build
   OwnRemark { id, model, build, repairs: by.repairs, quality, text, posted_at: by.posted_at }
 }
@@ -57,7 +57,7 @@ fn add(caller: SignedIn<Text>, request: Request, new: NewRemark) -> Response {
     origin = machines.owned(state, tx.user_id, build)
 
     id = tx.new_id()
-    remark = Post { by: Byline(tx, origin), quality: new.quality, text: new.text }
+    remark = Remark { by: Byline(tx, origin), quality: new.quality, text: new.text }
     state.remarks.insert(id, remark)
     Created(OwnRemark(id, remark)).respond()
   })
@@ -65,7 +65,7 @@ fn add(caller: SignedIn<Text>, request: Request, new: NewRemark) -> Response {
 
 fn delete(caller: SignedIn<Text>, request: Request, id: Str) -> Response {
   database.write(request, caller, (state, tx) => {
-    error.found(state.remarks.get(id)).by.check_author(tx.user_id)
+    posts.check_author(error.found(state.remarks.get(id)).by.author_id, tx.user_id)
     state.remarks.remove(id)
     http.empty(204)
   })

@@ -3,7 +3,7 @@ import tasks
 import server/scenarios { TestClient }
 import ./catalog { Code }
 import ./old_data
-import ./posts { Byline, Post }
+import ./posts { Byline, Remark }
 import ./fleet { Fleet, Machine, fleet_with_panels }
 import ./scenes {
   answer, ask_about, fit, give_stars, give_up, in_inbox, log_in, page_of, register, remark,
@@ -23,7 +23,7 @@ fn remark_with(owner: TestClient, kit: Str) -> scenarios.Reply {
 fn save_remarks(edit rows: old_data.Rows, by: Byline, last_kit: Int) {
   for number in 1..=last_kit {
     repaired = Byline { ..by, repairs: [Code("k{number}")] }
-    rows.remarks.put("k{number}", Post { by: repaired, quality: "noise", text: "Quiet" })
+    rows.remarks.put("k{number}", Remark { by: repaired, quality: "noise", text: "Quiet" })
   }
 }
 

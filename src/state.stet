@@ -4,7 +4,7 @@ import server/store
 import ./catalog {
   Build, BuildId, BuildNumber, Code, Kit, max_build_number, Model, Origin, Quality, Repairs,
 }
-import ./posts { Answers, Post, Posts, Questions, RatingKey, Ratings }
+import ./posts { Answers, Questions, RatingKey, Ratings, Remarks }
 import ./quotas
 import ./store_rules
 
@@ -21,7 +21,7 @@ pub type State {
   pub builds: store.Table<BuildId, Build> = store.Table(),
   pub kits: store.Table<Code, Kit> = store.Table(),
   pub machines: store.Table<(Text, BuildId), Machine> = store.Table(),  // by owner and build
-  pub remarks: Posts = store.Table(),
+  pub remarks: Remarks = store.Table(),
   pub ratings: Ratings = store.Table(),
   pub questions: Questions = store.Table(),
   pub answers: Answers = store.Table(),
@@ -94,9 +94,6 @@ pub fn State.has_answered(self, member: Str, question: Str) -> Bool {
 
   @answers.count_by(it => it.author_and_question, (member, question)) > 0
 }
-
-// Returns none if the question is unknown or withdrawn.
-pub fn State.open_question(self, id: Str) -> Post? { (try @questions.get(id)).as_asked() }
 
 pub fn State.has_answers(self, question: Str) -> Bool {
   claim result == any id: Text {

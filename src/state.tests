@@ -2,7 +2,7 @@
 // would notice if a rule were weakened or removed.
 
 import ./design { Assemblies, Assembly }
-import ./posts { Answer, Byline, Question, Rating, Words }
+import ./posts { Answer, Asked, Byline, Question, Rating, Remark, Words }
 
 const aqua = BuildId { model: "aqua", build: 1 }
 
@@ -12,7 +12,7 @@ fn sample_state() -> State {
   add_model(edit state, aqua)
   add_kit(edit state, "quiet")
   register(edit state, "ann", aqua)
-  state.remarks.put("r1", post_by("ann"))
+  state.remarks.put("r1", remark_by("ann"))
   rate(edit state, "ann")
   state.questions.put("q1", question_by("sam"))
   state.questions.put("unanswered", question_by("sam"))
@@ -40,9 +40,14 @@ fn byline(author: Str) -> Byline {
   Byline { author_id: author, author_name: author, build: aqua, posted_at: Moment.epoch() }
 }
 
-fn post_by(author: Str) -> Post { Post { by: byline(author), quality: "noise", text: "Loud" } }
+fn remark_by(author: Str) -> Remark {
+  Remark { by: byline(author), quality: "noise", text: "Loud" }
+}
 
-fn question_by(author: Str) -> Question { Question(post_by(author)) }
+fn question_by(author: Str, text: Words = "Loud") -> Question {
+  asked = Asked { author_id: author, author_name: author, text }
+  Question { asked, build: aqua, quality: "noise", posted_at: Moment.epoch() }
+}
 
 fn withdrawn() -> Question { Question { ..question_by("sam"), asked: none } }
 
@@ -154,9 +159,9 @@ test "only its author adds, changes or removes a post" {
   expect not is_allowed("sam", state => state.answers.remove("a1"))
   expect is_allowed("sam", state => state.questions.remove("unanswered"))
   expect not is_allowed("eve", admin_role, state => state.questions.remove("unanswered"))
-  expect not is_allowed("bo", state => state.remarks.put("r2", post_by("ann")))
-  expect not is_allowed("bo", state => state.remarks.put("r1", Post {
-    ..post_by("ann"),
+  expect not is_allowed("bo", state => state.remarks.put("r2", remark_by("ann")))
+  expect not is_allowed("bo", state => state.remarks.put("r1", Remark {
+    ..remark_by("ann"),
     text: "Quiet",
   }))
 }
@@ -172,7 +177,7 @@ test "only its author withdraws a question, and nobody changes it after that" {
 
 test "only its asker corrects a question" {
   (member, role) = (each("sam", "eve"), each(0, admin_role))
-  corrected = Question(Post { ..post_by("sam"), quality: "ease", text: "Easy?" })
+  corrected = Question { ..question_by("sam", "Easy?"), quality: "ease" }
   expect (member == "sam")
     == is_allowed(member, role, state => state.questions.put("unanswered", corrected))
 }
@@ -193,7 +198,7 @@ test "a question stays for as long as it has an answer" {
 test "a question that has an answer can only be withdrawn" {
   (id, asked) = (each("q1", "unanswered"), each(question_by("sam"), withdrawn()))
   changed = each(
-    Question(Post { ..post_by("sam"), text: "On fire?" }),
+    question_by("sam", "On fire?"),
     Question { ..asked, build: BuildId { ..aqua, model: "brook" } },
     Question { ..asked, build: BuildId { ..aqua, build: 2 } },
     Question { ..asked, quality: "ease" },
@@ -230,8 +235,8 @@ test "an answer can be removed if an earlier release deleted its question" {
 }
 
 test "only a machine's owner reviews it" {
-  expect is_allowed("ann", state => state.remarks.put("r2", post_by("ann")))
-  expect not is_allowed("bo", state => state.remarks.put("r2", post_by("bo")))
+  expect is_allowed("ann", state => state.remarks.put("r2", remark_by("ann")))
+  expect not is_allowed("bo", state => state.remarks.put("r2", remark_by("bo")))
   expect is_allowed("ann", state => rate(edit state, "ann", "ease"))
   expect not is_allowed("bo", state => rate(edit state, "bo"))
   expect not is_allowed("bo", state => state.answers.put("a2", answer_by("bo")))
@@ -247,8 +252,8 @@ test "a new post has its machine's present repairs, and an earlier one keeps its
 
   // "r1" is there already, and was posted before the repair.
   expect (is_repaired == (id == "r2"))
-    == is_allowed("ann", before: before, state => state.remarks.put(id, Post {
-      ..post_by("ann"),
+    == is_allowed("ann", before: before, state => state.remarks.put(id, Remark {
+      ..remark_by("ann"),
       by,
     }))
 
@@ -295,7 +300,7 @@ test "a member has at most 1,000 each of remarks, ratings, questions and answers
   count = each(1_000, 1_001)
   expect (count == 1_000) == is_allowed(
     "ann",
-    state => for number in 1..=count { state.remarks.put("r{number}", post_by("ann")) },
+    state => for number in 1..=count { state.remarks.put("r{number}", remark_by("ann")) },
   )
   expect (count == 1_000) == is_allowed(
     "ann",
@@ -325,11 +330,11 @@ test "no post takes a member beyond 20 kinds of repaired machine" {
   (count, kit) = (each(19, 20, 21), Code(each("k1", "new")))
   for number in 1..=count {
     by = Byline { ..byline("ann"), repairs: [Code("k{number}")] }
-    before.remarks.put("k{number}", Post { ..post_by("ann"), by })
+    before.remarks.put("k{number}", Remark { ..remark_by("ann"), by })
   }
 
   register(edit before, "ann", aqua, [kit])
-  repaired = Post { ..post_by("ann"), by: Byline { ..byline("ann"), repairs: [kit] } }
+  repaired = Remark { ..remark_by("ann"), by: Byline { ..byline("ann"), repairs: [kit] } }
   expect (count < 20 or kit == "k1")
     == is_allowed("ann", before: before, state => state.remarks.put("r2", repaired))
 
@@ -343,12 +348,12 @@ test "no post takes a member beyond 20 kinds of repaired machine" {
 test "a member who is over the limit on text can do everything but add to it" {
   var before = sample_state()
   for number in 0..60 {
-    before.remarks.put("long{number}", Post { ..post_by("ann"), text: "x".repeat(4_000) })
+    before.remarks.put("long{number}", Remark { ..remark_by("ann"), text: "x".repeat(4_000) })
   }
 
   before.questions.put("own", question_by("ann"))
 
-  expect not is_allowed("ann", before: before, state => state.remarks.put("r2", post_by("ann")))
+  expect not is_allowed("ann", before: before, state => state.remarks.put("r2", remark_by("ann")))
   expect not is_allowed(
     "ann",
     before: before,
@@ -361,7 +366,7 @@ test "a member who is over the limit on text can do everything but add to it" {
   )
 
   for text in ["Hum", "Hums", "Noisy"] {
-    corrected = Question(Post { ..post_by("ann"), text: Words(text) })
+    corrected = question_by("ann", Words(text))
     expect (text.size <= "Loud".size)
       == is_allowed("ann", before: before, state => state.questions.put("own", corrected))
   }
@@ -380,11 +385,11 @@ test "a post that's beyond several limits is refused for their number, then text
   for number in 1..if is_too_many { 1_000 } else { 100 } {
     by = Byline { ..byline("ann"), repairs: [Code("k{number % 20}")] }
     text = Words("x".repeat(if is_too_long { 4_000 } else { 1 }))
-    before.remarks.put("k{number}", Post { ..post_by("ann"), by, text })
+    before.remarks.put("k{number}", Remark { ..remark_by("ann"), by, text })
   }
 
   register(edit before, "ann", aqua, ["new"])
-  repaired = Post { ..post_by("ann"), by: Byline { ..byline("ann"), repairs: ["new"] } }
+  repaired = Remark { ..remark_by("ann"), by: Byline { ..byline("ann"), repairs: ["new"] } }
   expect refusal("ann", 0, before, state => state.remarks.put("r2", repaired))
     == match (is_too_many, is_too_long) {
       (true, _) => "You have too many posts of that kind."
@@ -396,7 +401,7 @@ test "a post that's beyond several limits is refused for their number, then text
 test "a removed member's rows are deleted, and nobody else's are" {
   var state = sample_state()
   register(edit state, "bo", aqua)
-  state.remarks.put("r2", post_by("bo"))
+  state.remarks.put("r2", remark_by("bo"))
   rate(edit state, "bo")
   state.questions.put("q2", question_by("bo"))
   state.answers.put("a2", answer_by("bo"))
