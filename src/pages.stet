@@ -6,10 +6,11 @@ import server/http { Anyone, Request }
 import server/verbs { Verbs }
 import ./answers
 import ./catalog { BuildId, BuildNumber, Code }
+import ./counting_rule
+import ./figures { Summary }
 import ./lending { Scope, ShownPost }
 import ./paging { Listing, Wanted }
 import ./questions { ShownQuestion }
-import ./ratings { Summary }
 import ./remarks
 import ./state { database, State }
 
@@ -80,7 +81,7 @@ fn show_page(_: Anyone, request: Request, model: Code, choice: Choice) -> Page {
 
 fn Section.new(state: State, page: BuildId, quality: Code, name: Str) -> Section {
   claim result.quality == quality
-  claim ratings.are_true(result.rating, result.same_parts_rating, state, page, quality)
+  claim counting_rule.are_true(result.rating, result.same_parts_rating, state, page, quality)
   claim every item in result.remarks.items { remarks.is_rightly_shown(item, state, page, quality) }
 
   // It has the start of each whole list, with nothing taken out, so the claims on those lists hold.
@@ -88,7 +89,7 @@ fn Section.new(state: State, page: BuildId, quality: Code, name: Str) -> Section
   claim result.questions == questions.shown(state, Scope(state, page, quality), newest_few)
 
   scope = Scope(state, page, quality)
-  (rating, same_parts_rating) = ratings.summaries(state, scope)
+  (rating, same_parts_rating) = figures.summaries(state, scope)
   Section {
     quality,
     name,
