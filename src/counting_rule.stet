@@ -4,7 +4,7 @@ import ./catalog { BuildId, Code, Origin }
 import ./figures { Share, Summary }
 import ./lending
 import ./matching
-import ./posts { Rating, RatingKey }
+import ./posts { build_in, owner_in, quality_in, Rating, RatingKey }
 import ./state { State }
 import ./tally { Vote }
 
@@ -67,7 +67,7 @@ pub spec fn are_counted(votes: [Vote], state: State, page: BuildId, quality: Cod
     and every key: RatingKey {
       if rating_on(state, key, page, quality) is some(rating) {
         any vote in votes {
-          vote.owner == key.2
+          vote.owner == owner_in(key)
             and stands_for(vote, rating.origin(key), rating.sequence, state, page, quality)
         }
       }
@@ -97,7 +97,7 @@ spec fn stands_for(
 // The rating with this key, if there's one and it applies to the page.
 pub spec fn rating_on(state: State, key: RatingKey, page: BuildId, quality: Code) -> Rating? {
   rating = state.ratings.row(key) else return none
-  if key.0 == quality and lending.applies(state, rating.origin(key), page, quality) {
+  if quality_in(key) == quality and lending.applies(state, rating.origin(key), page, quality) {
     rating
   } else {
     none
@@ -114,8 +114,8 @@ pub spec fn is_cast(vote: Vote, state: State, page: BuildId, quality: Code) -> B
 }
 
 pub spec fn is_vote_for(vote: Vote, key: RatingKey, rating: Rating) -> Bool {
-  vote.owner == key.2
-    and vote.origin.build == key.1
+  vote.owner == owner_in(key)
+    and vote.origin.build == build_in(key)
     and vote.origin.repairs == rating.repairs
     and vote.stars == rating.stars
     and vote.sequence == rating.sequence

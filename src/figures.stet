@@ -4,7 +4,7 @@ import ./catalog { Origin }
 import ./counting_rule { are_counted, are_true, is_cast, is_vote_for, rating_on }
 import ./lending { Scope, Source }
 import ./matching
-import ./posts { Rating, RatingKey }
+import ./posts { build_in, owner_in, quality_in, Rating, RatingKey }
 import ./state { State }
 import ./tally { Average, Vote }
 
@@ -82,7 +82,7 @@ fn counted_votes(state: State, scope: Scope) -> List<Vote> {
   claim if scope.is_true_of(state) {
     every vote in result {
       every key: RatingKey {
-        if key.2 == vote.owner
+        if owner_in(key) == vote.owner
             and rating_on(state, key, scope.page, scope.quality) is some(rating)
             and matching.is_equivalent(state, rating.origin(key), scope.page, scope.quality) {
           matching.is_equivalent(state, vote.origin, scope.page, scope.quality)
@@ -138,8 +138,8 @@ fn as_built_votes(state: State, scope: Scope, origin: Origin, source: Source) ->
   }
 
   claim every key: RatingKey {
-    if key.0 == scope.quality
-        and key.1 == origin.build
+    if quality_in(key) == scope.quality
+        and build_in(key) == origin.build
         and state.ratings.row(key) is some(rating)
         and rating.repairs.size == 0 {
       any vote in result { is_vote_for(vote, key, rating) }
@@ -148,8 +148,8 @@ fn as_built_votes(state: State, scope: Scope, origin: Origin, source: Source) ->
 
   rows = state.ratings.all().under((scope.quality, origin.build)).to_list()
   prove every (key, rating) in rows {
-    key.0 == scope.quality
-      and key.1 == origin.build
+    quality_in(key) == scope.quality
+      and build_in(key) == origin.build
       and identical(state.ratings.row(key), some(rating))
   }
 
@@ -190,7 +190,7 @@ fn repaired_votes(state: State, scope: Scope) -> List<Vote> {
 
 fn to_vote(key: RatingKey, rating: Rating, source: Source) -> Vote {
   Vote {
-    owner: key.2,
+    owner: owner_in(key),
     origin: rating.origin(key),
     same_parts: source.same_parts,
     is_borrowed: source.borrowed,

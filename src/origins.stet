@@ -1,7 +1,7 @@
 // Finds the kinds of machine that a page may have posts about. Owners can combine kits in too many
 // ways to list, so the repaired ones come from the posts themselves.
 import ./catalog { Code, Origin }
-import ./posts { RatingKey }
+import ./posts { quality_in, RatingKey }
 import ./state { State }
 
 // Every build as built, and once each, the repaired machines that have posts about this quality.
@@ -35,7 +35,9 @@ fn remarked_on(state: State, quality: Code) -> List<Origin> {
 
 fn rated(state: State, quality: Code) -> List<Origin> {
   claim every key: RatingKey {
-    if state.ratings.row(key) is some(rating) and key.0 == quality and rating.repairs.size > 0 {
+    if state.ratings.row(key) is some(rating)
+        and quality_in(key) == quality
+        and rating.repairs.size > 0 {
       result.has(rating.origin(key))
     }
   }
@@ -73,7 +75,9 @@ pub spec fn is_in_use(state: State, origin: Origin, quality: Code) -> Bool {
         and remark.by.origin() == origin
     })
     or (any key: RatingKey {
-      state.ratings.row(key) is some(rating) and key.0 == quality and rating.origin(key) == origin
+      state.ratings.row(key) is some(rating)
+        and quality_in(key) == quality
+        and rating.origin(key) == origin
     })
     or any id: Text {
       state.answers.row(id) is some(answer)

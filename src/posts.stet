@@ -112,23 +112,29 @@ pub QuestionIndexes is store.Indexes<Text, Question> {
 pub type Questions = store.Table<Text, Question, store.InMemory, QuestionIndexes>
 
 // Keyed by quality, build, owner and a number. An owner has one rating for each list of repairs,
-// which a key can't hold, so they're numbered from 0. A later rating has a greater `sequence`, even
-// if the clock is set back.
+// which a key can't hold, so they're numbered from 0. It's a tuple because the store can't find
+// rows by the first fields of a record.
 pub type RatingKey = (Code, BuildId, Text, Int)
+
+pub fn quality_in(key: RatingKey) -> read Code { key.0 }
+pub fn build_in(key: RatingKey) -> read BuildId { key.1 }
+pub fn owner_in(key: RatingKey) -> Str { key.2 }
+
+// A later rating has a greater `sequence`, even if the clock is set back.
 pub data Rating { stars: Stars, sequence: Text, repairs: Repairs = [] }
 
 pub fn Rating.origin(self, key: RatingKey) -> Origin {
-  claim result.build == key.1 and result.repairs == @repairs
+  claim result.build == build_in(key) and result.repairs == @repairs
 
-  Origin { build: key.1, repairs: @repairs }
+  Origin { build: build_in(key), repairs: @repairs }
 }
 
 pub data RatingIndexes { author: store.Index<Text>, repaired: store.Index<Text> }
 
 pub RatingIndexes is store.Indexes<RatingKey, Rating> {
   fn add_keys(edit self, key: RatingKey, rating: Rating) {
-    @author.add(key.2)
-    if not rating.repairs.is_empty() { @repaired.add(key.0) }
+    @author.add(owner_in(key))
+    if not rating.repairs.is_empty() { @repaired.add(quality_in(key)) }
   }
 }
 

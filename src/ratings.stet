@@ -7,7 +7,7 @@ import server/verbs { Verbs }
 import ./catalog { BuildId, BuildNumber, Code, Repairs }
 import ./machines
 import ./paging { Listing, Wanted }
-import ./posts { Rating, RatingKey }
+import ./posts { build_in, owner_in, quality_in, Rating, RatingKey }
 import ./state { database, State }
 import ./tally { Stars }
 
@@ -59,14 +59,16 @@ type Rated = (Code, BuildId, Text)
 fn save(edit state: State, rated: Rated, rating: Rating) {
   claim saves_only(state, old state, rated, rating)
 
+  (quality, build, owner) = rated
   earlier = state.ratings.all().under(rated).to_list()
   if earlier.first_where(((_, other)) => other.repairs == rating.repairs) is some((key, _)) {
+    spec (_, _, _, number) = key
     prove state.ratings.row(key)?.repairs == rating.repairs
-    prove key == (rated.0, rated.1, rated.2, key.3)
+    prove key == (quality, build, owner, number)
     state.ratings.put(key, rating)
-    prove state.ratings.row((rated.0, rated.1, rated.2, key.3)) == some(rating)
+    prove state.ratings.row((quality, build, owner, number)) == some(rating)
   } else {
-    state.ratings.insert((rated.0, rated.1, rated.2, earlier.size), rating)
+    state.ratings.insert((quality, build, owner, earlier.size), rating)
   }
 }
 
@@ -97,11 +99,12 @@ fn delete(
     claim if succeeds {
       every key: RatingKey {
         state.ratings.row(key)
-          == if (key.0, key.1, key.2) == (quality, BuildId { model, build }, tx.user_id) {
-            none
-          } else {
-            (old state).ratings.row(key)
-          }
+          == if (quality_in(key), build_in(key), owner_in(key))
+              == (quality, BuildId { model, build }, tx.user_id) {
+                none
+              } else {
+                (old state).ratings.row(key)
+              }
       }
     }
 

@@ -4,7 +4,7 @@ import server/store
 import ./catalog {
   Build, BuildId, BuildNumber, Code, Kit, max_build_number, Model, Origin, Quality, Repairs,
 }
-import ./posts { Answers, Questions, RatingKey, Ratings, Remarks }
+import ./posts { Answers, owner_in, Questions, RatingKey, Ratings, Remarks }
 import ./quotas
 import ./store_rules
 
@@ -175,7 +175,8 @@ fn State.remove_answers_of(edit self, member: Str) {
 
 fn remove_ratings(edit ratings: Ratings, member: Str) {
   claim every key: RatingKey {
-    ratings.row(key) == (old ratings).row(key) or (key.2 == member and ratings.row(key) is none)
+    ratings.row(key) == (old ratings).row(key)
+      or (owner_in(key) == member and ratings.row(key) is none)
   }
 
   for own in ratings.all_with_key(it => it.author, member).keys() { ratings.remove(own) }
