@@ -41,6 +41,8 @@ pub fn parts_of(state: State, build: BuildId, repairs: [Code]) -> Frozen<Assembl
     }
   }
 
+  claim if repairs.size == 0 { identical(result, state.builds.row(build)?.assemblies) }
+
   as_built = (try state.builds.get(build)).assemblies
   if repairs.is_empty() { return as_built }
 

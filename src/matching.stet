@@ -4,8 +4,8 @@
 // each has a way of its own to save work. All three are proved to follow `is_equivalent`.
 // - An inbox matches a few machines with many builds, so it puts each machine together once, as an
 //   `assembled.Assembled`. Each match then stops at the first part that differs.
-// - A page matches thousands of machines with one build, and putting each together would take
-//   seconds. So a `comparison.Comparison` finds all of each build's and each kit's differences
+// - A page matches thousands of machines with one build, and putting each together would be too
+//   slow. So a `comparison.Comparison` finds all of each build's and each kit's differences
 //   once, and judges a repaired machine from those.
 import ./assembled { Assembled }
 import ./catalog { BuildId, Code, Origin }

@@ -202,20 +202,65 @@ pub State is saved_state.Stored {
       answers: _,
     } = after
 
-    store_rules.only_engineers_change_the_catalog(before, after, edit tx)
-    store_rules.the_catalog_stays_whole(before, after, edit tx)
-    store_rules.the_build_on_sale_is_recorded(before, after, edit tx)
+    kept_engineers = tx.keeps_rule(
+      "only engineers change the catalog",
+      store_rules.only_engineers_change_the_catalog(before, after, tx.role),
+    )
+    proved require kept_engineers
+
+    kept_catalog = tx.keeps_rule(
+      "the catalog loses nothing, and each build has a model",
+      store_rules.the_catalog_stays_whole(before, after),
+    )
+    proved require kept_catalog
+
+    kept_on_sale = tx.keeps_rule(
+      "the build on sale is a recorded one",
+      store_rules.the_build_on_sale_is_recorded(before, after),
+    )
+    proved require kept_on_sale
+
     quotas.limit_qualities(after, edit tx)
     quotas.limit_kits(after, edit tx)
 
-    store_rules.members_register_their_own_machines(before, after, edit tx)
+    kept_machines = tx.keeps_rule(
+      "a member registers only recorded builds, and only for themselves",
+      store_rules.members_register_their_own_machines(before, after, tx.user_id),
+    )
+    proved require kept_machines
+
     quotas.limit_machines(after, edit tx)
 
-    store_rules.only_its_author_touches_a_post(before, after, edit tx)
-    store_rules.an_answered_question_stays(before, after, edit tx)
-    store_rules.only_owners_review(before, after, edit tx)
-    store_rules.a_post_keeps_its_machine(before, after, edit tx)
-    store_rules.only_equivalent_machines_answer(before, after, edit tx)
+    kept_authors = tx.keeps_rule(
+      "only its author adds, changes or removes a post",
+      store_rules.only_its_author_touches_a_post(before, after, tx.user_id),
+    )
+    proved require kept_authors
+
+    kept_questions = tx.keeps_rule(
+      "a question that has an answer can only be withdrawn",
+      store_rules.an_answered_question_stays(before, after),
+    )
+    proved require kept_questions
+
+    kept_owners = tx.keeps_rule(
+      "only a machine's owner reviews it, with its present repairs",
+      store_rules.only_owners_review(before, after),
+    )
+    proved require kept_owners
+
+    kept_repairs = tx.keeps_rule(
+      "a post stays about the same build and repairs",
+      store_rules.a_post_keeps_its_machine(before, after),
+    )
+    proved require kept_repairs
+
+    kept_equivalence = tx.keeps_rule(
+      "an answer comes from a machine that's equivalent to the one in an open question",
+      store_rules.only_equivalent_machines_answer(before, after),
+    )
+    proved require kept_equivalence
+
     quotas.limit_posts(after, edit tx)
     quotas.limit_text(before, after, edit tx)
     quotas.limit_repaired_origins(before, after, edit tx)
