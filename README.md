@@ -109,10 +109,10 @@ With 120 builds of 300 assemblies, 10 qualities, 60,000 ratings and 60,000 remar
 The numbers are those of the rules in NOTES.md. The first four are proved of a page and its three lists.
 
 1. **A review is borrowed only where the parts are the same.** It's proved that every remark, answer and counted rating on a page applies to it, and so does every question, unless it's there for an answer that does. Machines are proved to match exactly as "What's borrowed" says, and a build or a kit to be saved as it was sent. Which records are accepted is only tested.
-2. **Whatever is borrowed says where it came from.** It's proved that each listed post has its author's name and words, unless it's withdrawn, and truly gives its model, build, repairs, `borrowed` and `same_parts`. A rating is proved to name each machine that it counts, with its number of owners. Times, the order of `sources` and a member's own lists are only tested.
-3. **Bad reviews reach me just as good ones do.** It's proved that an owner's post is accepted whatever it says, that a page has every quality, and that its lists and figures are drawn from all the posts that apply. That a list's cursors reach all of it is only tested.
+2. **Whatever is borrowed says where it came from.** It's proved that each listed post has its author's name and words, unless it's withdrawn, and truly gives its model, build, repairs, `borrowed` and `same_parts`. A rating is proved to name each build and list of repairs that it counts, with its number of owners. Times, the order of `sources` and a member's own lists are only tested.
+3. **Bad reviews reach me just as good ones do.** It's proved that an owner's remark or rating is accepted whatever it says, that a page has every quality, and that its lists and figures are drawn from all the posts that apply. That a list's cursors reach all of it is only tested.
 4. **I count once in each figure.** It's proved that the figures come from just one of my ratings, whatever its stars. One of the page's own parts comes first, then one of its own model, and then the latest. That the ids which say what's latest keep rising is only tested.
-5. **My question goes to the owners of equivalent machines.** It's proved that a question is saved as it was sent or corrected, that an inbox takes exactly the questions that it should, and that an answer is accepted only from an equivalent machine. The inbox's cursors are only tested.
+5. **My question goes to the owners of equivalent machines.** It's proved that a question is saved as it was sent or corrected, that an inbox takes exactly the open questions of others that its owner can still answer, and that an answer is accepted only from an equivalent machine. The inbox's cursors are only tested.
 6. **I review only my own machines, and nobody else can change my posts.** This is proved of every change to the data, as is that only leaving closes an account. Signing in, passwords, and that leaving removes all of the leaver's posts are only tested.
 7. **Only engineers and admins change the catalog.** This is proved, and so is which build is on sale. That only an admin appoints and dismisses engineers is only tested.
 8. **An asker can't change or hide what I answered.** It's proved that an answered question can only be withdrawn, and that it's then listed wherever one of its answers applies. That it's deleted with its last answer is only tested.
@@ -120,7 +120,7 @@ The numbers are those of the rules in NOTES.md. The first four are proved of a p
 10. **No admin can dismiss or demote a later one.** The role that's worked out for a new admin is proved to be above everyone's. That they get it, and that nobody can change an equal or a higher one, are only tested.
 11. **No post takes a member beyond 20 kinds of repaired machine.** This is checked on every change, as the other limits on a member are. The counting is only tested.
 
-The proofs take the store's word for what its tables do, and for how it cuts a list into parts. They don't cover reading a request, writing JSON or an error's status, or a request that's stopped by a panic or a limit.
+The proofs take the store's word for what its tables do, and for how it cuts a list into parts. They don't cover reading a request, writing JSON or an error's status, or a request that's stopped by a panic or refused by one of the limits.
 
 It's proved that nobody joins under a name that has an `@`. Other privacy is only tested: nobody else sees a member's list of machines, no rating names who gave it, and only engineers can read a build's parts.
 
