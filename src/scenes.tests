@@ -15,6 +15,8 @@ pub fn restart(settings: [Text] = []) {
   start(settings)
 }
 
+// ## Accounts
+
 pub fn sign_up(name: Str) -> TestClient {
   as_user(name).with_login(anonymous().post("/join", "name={name}&password={name}+password", :form))
 }
@@ -28,6 +30,8 @@ pub fn put_password(member: TestClient, old_password: Str, new_password: Str) ->
   body = json.object().put("old_password", old_password).put("new_password", new_password)
   member.put("/me/password", body.finish())
 }
+
+// ## Recording the catalog
 
 pub fn chain(levels: Int) -> Text {
   `{"a":{"part":"P","revision":"A","contains":`.repeat(levels) + `{}` + "}}".repeat(levels)
@@ -51,6 +55,17 @@ pub fn put_on_sale(engineer: TestClient, model: Str, build: Int) -> Reply {
   engineer.put("/models/{model}/on-sale", json.object().put("build", build).finish())
 }
 
+pub fn kit_json(kit: Str, fits: [Text], path: [Text], assembly: Str) -> Text {
+  fields = json.object().put("name", "The {kit} kit").put("fits", copy fits).put("path", copy path)
+  fields.raw("assembly", assembly).finish()
+}
+
+pub fn put_kit(engineer: TestClient, kit: Str, fits: [Text], path: [Text], assembly: Str) -> Reply {
+  engineer.put("/kits/{kit}", kit_json(kit, fits, path, assembly))
+}
+
+// ## Machines
+
 pub fn register(member: TestClient, machine: Machine) -> Reply {
   member.put("/me/machines/{machine.model}/{machine.build}", "")
 }
@@ -65,6 +80,13 @@ pub fn owner_of(name: Str, machines: [Machine]) -> TestClient {
   for machine in machines { expect register(owner, machine).status() == 204 }
   owner
 }
+
+pub fn fit(owner: TestClient, machine: Machine, kits: [Text]) -> Reply {
+  path = "/me/machines/{machine.model}/{machine.build}/repairs"
+  owner.put(path, json.object().put("kits", copy kits).finish())
+}
+
+// ## Posting
 
 pub fn remark(owner: TestClient, machine: Machine, quality: Str, text: Str) -> Reply {
   owner.post("/remarks", naming(machine).put("quality", quality).put("text", text).finish())
@@ -118,6 +140,12 @@ fn question_json(model: Str, quality: Str, text: Str, build: Int?) -> Text {
   body.finish()
 }
 
+pub fn answer(owner: TestClient, question: Str, machine: Machine, text: Str) -> Reply {
+  owner.post("/questions/{question}/answers", naming(machine).put("text", text).finish())
+}
+
+// ## Reading
+
 // One field of each question in a member's inbox.
 pub fn in_inbox(member: TestClient, field: Str) -> List<Text> {
   column(member.get("/me/inbox"), field)
@@ -128,13 +156,7 @@ pub fn column(listing: Reply, field: Str) -> List<Text> {
   List.filled_by(listing.int_at("items.size"), at => listing.text_at("items.{at}.{field}"))
 }
 
-pub fn answer(owner: TestClient, question: Str, machine: Machine, text: Str) -> Reply {
-  owner.post("/questions/{question}/answers", naming(machine).put("text", text).finish())
-}
-
-// ## Reading a page
-// Without a build, each of these reads the one on sale.
-
+// Without a build, this and the steps below read the one on sale.
 fn read_page(path: Str, build: Int?) -> Reply {
   anonymous()
     .get(if build is some(number) { "/models/{path}?build={number}" } else { "/models/{path}" })
@@ -164,20 +186,4 @@ pub fn questions_on(model: Str, quality: Str, build: Int? = none) -> Reply {
 
 pub fn answers_on(model: Str, question: Str, build: Int? = none) -> Reply {
   read_page("{model}/questions/{question}/answers", build)
-}
-
-// ## Repairs
-
-pub fn kit_json(kit: Str, fits: [Text], path: [Text], assembly: Str) -> Text {
-  fields = json.object().put("name", "The {kit} kit").put("fits", copy fits).put("path", copy path)
-  fields.raw("assembly", assembly).finish()
-}
-
-pub fn put_kit(engineer: TestClient, kit: Str, fits: [Text], path: [Text], assembly: Str) -> Reply {
-  engineer.put("/kits/{kit}", kit_json(kit, fits, path, assembly))
-}
-
-pub fn fit(owner: TestClient, machine: Machine, kits: [Text]) -> Reply {
-  path = "/me/machines/{machine.model}/{machine.build}/repairs"
-  owner.put(path, json.object().put("kits", copy kits).finish())
 }
